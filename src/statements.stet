@@ -1,0 +1,96 @@
+// What a sentence means, once its wording is gone. Stories and questions are both made of these.
+import ./nouns { Noun }
+import ./verbs { Verb }
+
+pub type Manner = on_purpose | by_accident
+
+// How a detail belongs to an event. :sake is the "for" of "for the cook" and of "for a ghost".
+pub type Role = location | under | through | source | sake | instrument | time
+
+pub data Detail { role: Role, noun: Noun }
+
+// What a sentence leaves unsaid is :anything, or none.
+pub data Event {
+  actor: Noun = :anything,
+  verb: Verb,
+  object: Noun = :anything,
+  details: List<Detail> = [],
+  manner: Manner? = none,
+}
+
+// `content` is what the main event's actor wants, thinks, knows or forgets. It needn't be true.
+pub data Statement { event: Event, content: Event? = none }
+
+pub fn event(actor: Noun, verb: Verb, object: Noun = :anything) -> Event {
+  Event { actor, verb, object }
+}
+
+// Details are kept in one order, so that the order of a sentence's phrases makes no difference.
+pub fn Event.plus(take self, role: Role, noun: Noun) -> Event {
+  @details.push_unique(Detail { role, noun })
+  @details.sort_by(detail => (Int(detail.role), Int(detail.noun)))
+  self
+}
+
+pub fn Event.detail(self, role: Role) -> Noun? {
+  @details.first_where(each => each.role == role)?.noun
+}
+
+pub fn Event.stated(take self) -> Statement { Statement { event: self } }
+
+pub fn Event.nouns(self) -> List<Noun> {
+  (@details.map(detail => detail.noun) + [@object, @actor]).filter(noun => noun != :anything)
+}
+
+pub fn Statement.nouns(self) -> List<Noun> {
+  if @content is some(content) { content.nouns() + @event.nouns() } else { @event.nouns() }
+}
+
+// Whether `asked` has to be true if this is.
+pub fn Event.entails(self, asked: Event) -> Bool {
+  @verb.is_a_way_to(asked.verb)
+    and @actor.is_a(asked.actor)
+    and @object.is_a(asked.object)
+    and (asked.manner is none or asked.manner == @manner)
+    and asked.details.all(wanted => {
+      @details.any(detail => detail.role == wanted.role and detail.noun.is_a(wanted.noun))
+    })
+}
+
+pub fn Statement.entails(self, asked: Statement) -> Bool {
+  if not @event.entails(asked.event) { return false }
+  wanted = asked.content else return true
+  @content is some(content) and content.entails(wanted)
+}
+
+// Whether `asked` is true of this, and also names everyone and everything that took a main part.
+pub fn Statement.is_pinned_by(self, asked: Statement) -> Bool {
+  if not @entails(asked) or not names_the_parts(asked.event, @event) { return false }
+  content = @content else return true
+  asked.content is some(guess) and names_the_parts(guess, content)
+}
+
+fn names_the_parts(asked: Event, actual: Event) -> Bool {
+  asked.actor == actual.actor
+    and asked.object == actual.object
+    and (asked.verb == actual.verb or not asked.verb.is_vague())
+}
+
+pub fn Event.replacing(self, change: fn(Noun) -> Noun) -> Event {
+  var changed = Event {
+    actor: change(@actor),
+    verb: @verb,
+    object: change(@object),
+    manner: @manner,
+  }
+
+  for detail in @details { changed = changed.plus(detail.role, change(detail.noun)) }
+  changed
+}
+
+pub fn Statement.replacing(self, change: fn(Noun) -> Noun) -> Statement {
+  Statement {
+    event: @event.replacing(change),
+    content: @content.map(inner => inner.replacing(change)),
+  }
+}
