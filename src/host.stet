@@ -1,0 +1,111 @@
+// How the host answers. An answer depends on the story and the question's meaning, and nothing
+// else.
+import ./nouns { Noun }
+import ./questions { Question }
+import ./statements { Event, Statement }
+import ./stories { Fact, Position, Story }
+
+pub type Answer =
+  | yes
+  | indirectly  // One thing led to the other, with more links between them.
+  | no
+  | imagined  // It isn't so, but someone in the story thought that it was.
+  | irrelevant(is_true: Bool)
+  | false_assumption(Statement)
+
+pub fn Answer.is_yes(self) -> Bool { self is :yes | :indirectly | :irrelevant(true) }
+
+pub fn answer(story: Story, question: Question) -> Answer uses nothing {
+  for assumption in question.assumptions() {
+    if not story.holds(meant(story, question, assumption)) { return :false_assumption(assumption) }
+  }
+
+  match question.query {
+    :whether(asked) => whether(story, meant(story, question, asked))
+    :because(effect, cause) =>
+      because(story, meant(story, question, effect), meant(story, question, cause))
+    :earlier(first, second) =>
+      earlier(story, meant(story, question, first), meant(story, question, second))
+    :is_a(noun, kind) => if referent(story, question, noun).is_a(kind) { :yes } else { :no }
+  }
+}
+
+// A part of the question, with :whoever replaced by the one whom it describes.
+fn meant(story: Story, question: Question, part: Statement) -> Statement {
+  part.replacing(noun => referent(story, question, noun))
+}
+
+fn referent(story: Story, question: Question, noun: Noun) -> Noun {
+  if noun != :whoever { return noun }
+  described = question.whoever else return noun
+  fact = story.facts.first_where(each => each.statement.event.entails(described)) else return noun
+  fact.statement.event.actor
+}
+
+fn whether(story: Story, asked: Statement) -> Answer {
+  if story.facts.any(fact => fact.origin != :aside and fact.statement.entails(asked)) {
+    return :yes
+  }
+
+  if story.holds(asked) { return :irrelevant(true) }
+  if story.facts.any(fact => imagines(fact.statement, asked)) { return :imagined }
+
+  // A plain "no" is a clue, so keep it for a guess that has anything in common with the chain.
+  if story.facts.any(fact => fact.origin is :chain(_) and overlaps(fact.statement, asked)) {
+    return :no
+  }
+
+  :irrelevant(false)
+}
+
+fn imagines(fact: Statement, asked: Statement) -> Bool {
+  if fact.event.verb != :believe or asked.content is not none { return false }
+  belief = fact.content else return false
+  is_about_presence = asked.event.verb is :exist | :matter and asked.event.details.is_empty()
+  belief.entails(asked.event)
+    or (is_about_presence and belief.nouns().any(noun => noun.is_a(asked.event.actor)))
+}
+
+fn overlaps(fact: Statement, asked: Statement) -> Bool {
+  verb = asked.event.verb
+  named = asked.nouns()
+  (fact.event.verb.is_a_way_to(verb) and not verb.is_vague())
+    or fact.nouns().any(noun => named.any(kind => noun.is_a(kind)))
+}
+
+fn positions(story: Story, asked: Statement) -> List<Position> {
+  story.facts.filter_map(fact => {
+    if fact.origin is :chain(position) and fact.statement.entails(asked) { position } else { none }
+  })
+}
+
+fn because(story: Story, effect: Statement, cause: Statement) -> Answer {
+  causes = positions(story, cause)
+  var found = Answer.no
+  for later in positions(story, effect) {
+    if later.is_given { continue }
+    for prior in causes {
+      // In "because of the goat", the goat can be a part of the effect itself.
+      if prior.beat < later.beat or (prior.beat == later.beat and cause.event.verb == :matter) {
+        if later.link - prior.link <= 1 { return :yes }
+        found = :indirectly
+      }
+    }
+  }
+
+  found
+}
+
+fn earlier(story: Story, first: Statement, second: Statement) -> Answer {
+  ends = moments(story, second)
+  if moments(story, first).any(start => ends.any(end => start < end)) { :yes } else { :no }
+}
+
+// What was always so comes first, then the afternoon's asides, and then the night's chain.
+fn moments(story: Story, asked: Statement) -> List<Int> {
+  story.facts.filter(fact => fact.statement.entails(asked)).map(fact => match fact.origin {
+    :chain(position) if not position.is_given => position.beat
+    :aside => -1
+    :chain(_) | :setting => -2
+  })
+}

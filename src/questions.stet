@@ -1,0 +1,67 @@
+// What a question means. Questions that differ only in their wording are equal as Questions.
+import ./nouns { Noun }
+import ./statements { Event, Statement, event }
+
+pub type Query =
+  | whether(Statement)
+  | because(effect: Statement, cause: Statement)
+  | earlier(first: Statement, second: Statement)
+  | is_a(noun: Noun, kind: Noun)
+
+pub data Question {
+  query: Query,
+  // The nouns that it calls "the", in the order of their table.
+  definite: List<Noun> = [],
+  // What it takes for granted in passing, as "the cook's ring" does.
+  granted: List<Event> = [],
+  // What the one that it calls :whoever did.
+  whoever: Event? = none,
+}
+
+pub fn Query.statements(self) -> List<Statement> {
+  match self {
+    :whether(only) => [only]
+    :because(a, b) | :earlier(a, b) => [a, b]
+    :is_a(_, _) => []
+  }
+}
+
+// All that must be true for the question to make sense, the most basic first.
+pub fn Question.assumptions(self) -> List<Statement> {
+  parts = @query.statements()
+  var events =
+    @definite.filter(noun => is_assumed_real(noun, parts)).map(noun => event(noun, :exist))
+  if @whoever is some(described) { events.push(described) }
+  events += @granted + parts.filter_map(part => taken_as_read(part))
+  assumed = events.map(each => each.stated())
+  match @query {
+    :because(effect, _) => assumed + [effect]
+    :earlier(first, second) => assumed + [first, second]
+    :whether(_) | :is_a(_, _) => assumed
+  }
+}
+
+fn is_assumed_real(noun: Noun, parts: [Statement]) -> Bool {
+  // "The wind" and "the morning" are just how English says these.
+  if noun.is_a(:nature) or noun.is_a(:time) or noun.is_a(:place) { return false }
+  if not noun.is_figment() { return true }
+
+  // Someone can fear the ghost without there being one, but can't be pushed by it.
+  parts.any(part => {
+    main = part.event
+    main.verb.shape.is_action and (main.actor == noun or main.object == noun)
+  })
+}
+
+// To ask how or when something was done assumes that it was, and only what's true can be known.
+fn taken_as_read(statement: Statement) -> Event? {
+  main = statement.event
+  if main.verb == :know { return statement.content }
+  asks_how =
+    main.manner is not none or main.details.any(detail => detail.role is :instrument | :time)
+  if asks_how and not main.verb.is_vague() {
+    event(main.actor, main.verb, main.object)
+  } else {
+    none
+  }
+}

@@ -1,0 +1,197 @@
+// A hidden story: a chain of links that ends in a scene, and every fact that follows from it.
+import ./nouns { Noun }
+import ./statements { Event, Statement, event }
+import ./verbs { Verb }
+
+pub table LinkKind | label: Str {
+  motive           | "a motive"
+  mistake          | "a mistake"
+  accident         | "an accident"
+  deed             | "a deed"
+}
+
+// Pinning down any one key establishes a link. A step is part of what happened, and a given was so
+// before the chain began.
+pub type BeatKind = key | step | given
+
+pub data Beat { kind: BeatKind, statement: Statement }
+
+pub fn key(take main: Event, take content: Event? = none) -> Beat {
+  Beat { kind: :key, statement: Statement { event: main, content } }
+}
+
+pub fn step(take main: Event, take content: Event? = none) -> Beat {
+  Beat { kind: :step, statement: Statement { event: main, content } }
+}
+
+pub fn given(take main: Event) -> Beat { Beat { kind: :given, statement: main.stated() } }
+
+// Beats are in order of cause and effect. `nudge` is the link's first hint.
+pub data Link { kind: LinkKind, place: Noun? = none, telling: Text, nudge: Text, beats: List<Beat> }
+
+pub fn Link.main_key(self) -> Statement {
+  beat = @beats.first_where(each => each.kind == :key) else panic("every link has a key")
+  beat.statement
+}
+
+// A red herring: something that happened the same day, and led to nothing.
+pub data Aside { event: Event, place: Noun }
+
+// `beat` counts from the start of the whole chain.
+pub data Position { link: Int, beat: Int, is_given: Bool }
+pub type Origin = chain(Position) | aside | setting
+pub data Fact { statement: Statement, origin: Origin }
+
+// Nothing can change a Story once it's made. Whatever its facts don't entail is false.
+pub type Story {
+  pub readonly scene: Text,
+  pub readonly links: List<Link>,
+  pub readonly facts: List<Fact>,
+}
+
+pub fn Story.new(take scene: Text, take links: List<Link>, asides: [Aside]) -> Story {
+  var facts = chain_facts(links)
+  for aside in asides {
+    statement = located(aside.event, aside.place).plus(:time, :day).stated()
+    facts += consequences(statement).map(each => Fact { statement: each, origin: :aside })
+  }
+
+  facts += setting(facts).map(each => Fact { statement: each.stated(), origin: :setting })
+  Story { scene, links, facts }
+}
+
+pub fn Story.holds(self, asked: Statement) -> Bool {
+  @facts.any(fact => fact.statement.entails(asked))
+}
+
+// The things of this kind that are really there, in an order that gives nothing away.
+pub fn Story.cast(self, kind: Noun) -> List<Noun> {
+  present(@facts).filter(noun => noun.is_a(kind))
+}
+
+// What the scene shows to have happened, without who did it.
+pub fn Story.ending(self) -> Event {
+  last = @links.last() else panic("every story has a link")
+  deed = last.main_key().event
+  event(:anything, deed.verb, deed.object)
+}
+
+fn present(facts: [Fact]) -> List<Noun> {
+  var found = Set<Noun>()
+  for fact in facts {
+    if fact.statement.event.verb == :exist { found.add(fact.statement.event.actor) }
+  }
+
+  Noun.all.filter(noun => found.has(noun) and not noun.is_general())
+}
+
+fn chain_facts(links: [Link]) -> List<Fact> {
+  var facts = List<Fact>(), beats_so_far = 0
+  for index, link in links {
+    for beat in link.beats {
+      position = Position { link: index, beat: beats_so_far, is_given: beat.kind == :given }
+      statement = staged(beat, link.place)
+      involved = real_nouns(statement).map(noun => event(noun, :matter).stated())
+      for each in consequences(statement) + involved {
+        facts.push(Fact { statement: each, origin: :chain(position) })
+      }
+
+      beats_so_far += 1
+    }
+  }
+
+  facts
+}
+
+// The chain runs its course in one night, but what's given, and how people feel, was so all day.
+fn staged(beat: Beat, place: Noun?) -> Statement {
+  var main = beat.statement.event.plus(:time, :night)
+  if beat.kind == :given or main.verb is :love | :envy | :dislike | :owe {
+    main = main.plus(:time, :day)
+  } else if place is some(there) {
+    main = located(main, there)
+  }
+
+  Statement { event: main, content: beat.statement.content }
+}
+
+fn located(take main: Event, place: Noun) -> Event {
+  placed = main.plus(:location, place)
+  if place.is_a(:room) { placed.plus(:location, :house) } else { placed }
+}
+
+fn real_nouns(statement: Statement) -> List<Noun> {
+  statement.nouns().filter(noun => not noun.is_figment())
+}
+
+const ways_to_have: [Verb] = [:use, :remove, :drop, :spill, :wear, :make, :sell]
+
+// The statement, and whatever anyone who heard it would take as read.
+fn consequences(statement: Statement) -> List<Statement> {
+  main = statement.event
+  var events: List<Event> = [main]
+  if main.detail(:instrument) is some(used) {
+    events.push(Event { ..main, verb: :use, object: used })
+  }
+
+  var follows = copy events[1..]
+  for each in events {
+    if each.actor.is_creature() and each.verb.is_a_way_to(:touch) and each.manner == :on_purpose {
+      follows.push(Event { ..each, verb: :see })
+    }
+
+    if each.actor.is_creature() and ways_to_have.any(way => each.verb.is_a_way_to(way)) {
+      follows.push(Event { ..each, verb: :have, manner: none })
+    }
+  }
+
+  // If the cook cracked the statue with a hammer, then the hammer cracked the statue.
+  if main.detail(:instrument) is some(used) { follows.push(Event { ..main, actor: used }) }
+
+  follows += whereabouts(main) + real_nouns(statement).map(noun => event(noun, :exist))
+  var statements = [statement] + follows.map(each => each.stated())
+  if main.actor.is_a(:person) and main.manner != :by_accident {
+    statements.push(Statement { event: event(main.actor, :know), content: main })
+  }
+
+  statements
+}
+
+// Those who took part were where it happened, and its object was also wherever it came from.
+fn whereabouts(main: Event) -> List<Event> {
+  var sightings = List<(Noun, Noun)>()
+  for detail in main.details {
+    if detail.role is not :location | :source { continue }
+    if main.verb.shape.is_action { sightings.push((main.object, detail.noun)) }
+    if detail.noun.is_a(:place) or not main.verb.shape.has_object {
+      sightings.push((main.actor, detail.noun))
+      if main.detail(:instrument) is some(used) { sightings.push((used, detail.noun)) }
+    }
+  }
+
+  times = main.details.filter(detail => detail.role == :time)
+  sightings
+    .filter(((who, _)) => who != :anything and not who.is_figment())
+    .map(((who, there)) => located(Event { actor: who, verb: :exist, details: times }, there))
+}
+
+// Everyone lives at the house and knows the others. The duchess owns what nobody else does.
+fn setting(facts: [Fact]) -> List<Event> {
+  nouns = present(facts)
+  people = nouns.filter(noun => noun.is_a(:person))
+  var events: List<Event> = [event(:house, :exist), event(:duchess, :own, :house)]
+  for person in people {
+    events.push(event(person, :exist).plus(:location, :house))
+    events += people.filter(other => other != person).map(other => event(person, :know, other))
+  }
+
+  for thing in nouns.filter(
+    noun => noun.is_a(:object) or noun.is_a(:pet) or noun.is_a(:farm_animal)
+  ) {
+    if not facts.any(fact => fact.statement.event.entails(event(:person, :own, thing))) {
+      events.push(event(:duchess, :own, thing))
+    }
+  }
+
+  events
+}
