@@ -118,6 +118,7 @@ pub table Noun | kinds: [Noun]                            | synonyms: Str = "" {
   bill         | [:document]
   book         | [:document]                              | "novel"
   newspaper    | [:document]
+  card         | [:object, :paper, :small]                | "playing card, poker"
   lamp         | [:object]                                | "candle, lantern, torch, light"
   plant        | [:alive]
   tree         | [:plant, :wooden, :large]                | "branch"
@@ -152,6 +153,7 @@ pub table Noun | kinds: [Noun]                            | synonyms: Str = "" {
   birthday     | [:occasion]
   wedding      | [:occasion]
   job          | []
+  secret       | []
   nature       | []                                       | "natural force, natural cause, natural disaster, natural event"
   weather      | [:nature]                                | "bad weather"
   rain         | [:weather]                               | "storm, rainwater"

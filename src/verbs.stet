@@ -55,7 +55,7 @@ pub table Verb | shape: Shape | implies: [Verb] | phrases: Str = name {
   // Getting about
   fall         | :motion      | [:go]           | "fall, fall over, fall down, tumble, land"
   trip         | :deed        | []              | "trip over, trip, trip on, stumble, stumble over, slip"
-  escape       | :motion      | [:go]           | "escape, get out, run away, fly away, break out, be loose, be on the loose"
+  escape       | :motion      | [:leave]        | "escape, get out, run away, fly away, break out, be loose, be on the loose"
   sneak        | :motion      | [:go]           | "sneak, creep, tiptoe, prowl, sneak around, sneak about, sneak out"
   leave        | :motion      | [:go]           | "leave, go away, go out, be away, be absent"
   hurry        | :motion      | [:leave]        | "hurry, rush, run, hurry off, rush off, be in a hurry"
@@ -72,6 +72,7 @@ pub table Verb | shape: Shape | implies: [Verb] | phrases: Str = name {
   scare        | :deed        | []              | "scare, frighten, startle, spook, alarm, deter, scare off, scare away, frighten off"
   eat          | :deed        | [:touch]        | "eat, swallow, chew"
   drink        | :deed        | []
+  drug         | :deed        | []              | "drug, poison, spike, sedate"
   make         | :deed        | []              | "make, create, produce"
   bake         | :deed        | [:make]         | "bake, cook"
   knit         | :deed        | [:make]         | "knit, sew"
@@ -112,7 +113,7 @@ pub table Verb | shape: Shape | implies: [Verb] | phrases: Str = name {
   own          | :relation    | [:have]         | "own, possess"
 
   // These happen in no story.
-  kill         | :deed        | []              | "kill, murder, shoot, poison"
+  kill         | :deed        | []              | "kill, murder, shoot"
   hurt         | :deed        | []              | "hurt, injure, harm, bite"
   die          | :motion      | []              | "die, be dead, drown"
   trick        | :deed        | []              | "play a trick on, play a trick, play a prank, play a joke, trick, prank, fool"
