@@ -153,6 +153,7 @@ pub table Noun | kinds: [Noun]                            | synonyms: Str = "" {
   birthday     | [:occasion]
   wedding      | [:occasion]
   job          | []
+  blame        | []                                       | "trouble, being blamed, being fired, being punished, getting in trouble"
   secret       | []
   nature       | []                                       | "natural force, natural cause, natural disaster, natural event"
   weather      | [:nature]                                | "bad weather"

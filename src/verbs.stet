@@ -60,6 +60,7 @@ pub table Verb | shape: Shape | implies: [Verb] | phrases: Str = name {
   leave        | :motion      | [:go]           | "leave, go away, go out, be away, be absent"
   hurry        | :motion      | [:leave]        | "hurry, rush, run, hurry off, rush off, be in a hurry"
   climb        | :deed        | [:touch]        | "climb, climb on, climb onto, climb up, stand on, get up"
+  reach        | :deed        | []              | "reach, get to, get down"
   stick        | :condition   | []              | "be stuck, be trapped, be caught, be tangled"
 
   // Everyday doings
@@ -112,7 +113,7 @@ pub table Verb | shape: Shape | implies: [Verb] | phrases: Str = name {
   have         | :relation    | []              | "have, keep"
   own          | :relation    | [:have]         | "own, possess"
 
-  // These happen in no story.
+  // Nobody in a story does these, though some would like to.
   kill         | :deed        | []              | "kill, murder, shoot"
   hurt         | :deed        | []              | "hurt, injure, harm, bite"
   die          | :motion      | []              | "die, be dead, drown"

@@ -17,7 +17,7 @@ pub const household: [Noun] = [
   :duchess,
 ]
 
-pub type Casting { rng: Rng, idle: List<Noun> }
+pub type Casting { rng: Rng, pub readonly idle: List<Noun> }
 
 pub fn Casting.new(take rng: Rng) -> Casting {
   idle = rng.sample(household, household.size)

@@ -9,11 +9,13 @@ import ./casting { Casting, did, slipped }
 const clumsy_animals: [Noun] = [:goat, :pig, :donkey, :dog]
 
 fn sneaking(edit cast: Casting, who: Noun, place: Noun) -> List<Link> {
-  other = cast.newcomer()
   (motive, aim, purpose) = match cast.below(3) {
-    0 => (in_love(who, other), event(who, :meet, other), "meet somebody")
+    0 => {
+      beloved = cast.newcomer()
+      (in_love(who, beloved), event(who, :meet, beloved), "meet somebody")
+    }
     1 => (hungry(who), event(who, :steal, :cheese), "steal some cheese")
-    else => (wagered(who, other), event(who, :win, :money), "win some money")
+    else => (wagered(who, cast.newcomer()), event(who, :win, :money), "win some money")
   }
 
   outing = Link {

@@ -1,0 +1,291 @@
+// The baffling scenes, and the reasons that someone might have to arrange one. Every scene has
+// several explanations, so having met it before doesn't give it away.
+import /src/nouns { Noun }
+import /src/statements { Event, Role, event }
+import /src/stories { Link, key, step }
+import ./beginnings { loose }
+import ./casting { Casting, did, slipped }
+import ./mishaps { alarmed, cracked, deceived, missing, soaked, stained }
+
+pub table Scene | sight: Str {
+  statue        | "The statue in the garden has always faced the house. This morning it faces the other way."
+  piano         | "The grand piano belongs in the library. This morning it stands in the middle of the garden."
+  scarecrow     | "This morning the scarecrow in the garden is wearing the duchess's velvet coat."
+  portrait      | "The duchess's portrait belongs in the hall. This morning it's hanging in the stable."
+  goldfish      | "This morning the goldfish is swimming in the teapot, in the best of health."
+}
+
+pub fn Scene.explain(self, edit cast: Casting) -> List<Link> {
+  who = cast.newcomer()
+  match self {
+    :statue => turned_statue(edit cast, who)
+    :piano => garden_piano(edit cast, who)
+    :scarecrow => dressed_scarecrow(edit cast, who)
+    :portrait => stabled_portrait(edit cast, who)
+    :goldfish => teapot_goldfish(edit cast, who)
+  }
+}
+
+fn turned_statue(edit cast: Casting, who: Noun) -> List<Link> {
+  (reasons, why) = match cast.below(4) {
+    0 => (cover_up(edit cast, who, :crack, :statue, :garden), "so that only its good side showed")
+    1 => (cover_up(edit cast, who, :stain, :statue, :garden), "so that only its good side showed")
+    2 => (hunt(edit cast, who, :under, :statue), "to look under it")
+    else => (deterrent(edit cast, who), "so that it would look like a guard")
+  }
+
+  turning = did(who, :turn, :statue)
+  lever = cast.one_of([:crowbar, :rope])
+  reasons + [
+    finale("The {who} turned the statue with a {lever}, {why}.", :garden, [
+      turning.plus(:instrument, lever),
+    ]),
+  ]
+}
+
+fn garden_piano(edit cast: Casting, who: Noun) -> List<Link> {
+  (reasons, why) = match cast.below(3) {
+    0 => (airing(edit cast, who, :piano, :library), "where the air could get at it")
+    1 => (fire_drill(edit cast, who, :piano, :library), "out of harm's way")
+    else => (rescue_from_a_tree(edit cast, who), "to have something to stand on")
+  }
+
+  wheeling = did(who, :put, :piano).plus(:source, :library).plus(:instrument, :trolley)
+  reasons + [
+    finale("The {who} wheeled the piano to the garden on a trolley, {why}.", :garden, [wheeling]),
+  ]
+}
+
+fn dressed_scarecrow(edit cast: Casting, who: Noun) -> List<Link> {
+  (reasons, why) = match cast.below(3) {
+    0 => (airing(edit cast, who, :coat, :hall), "where the air could get at it")
+    1 => (
+      cover_up(edit cast, who, :stain, :coat, :hall),
+      "where a little dirt would surprise nobody",
+    )
+    else => (deterrent(edit cast, who), "so that it would look like a guard")
+  }
+
+  deeds = [
+    did(who, :put, :coat).plus(:source, :hall).plus(:location, :scarecrow),
+    did(who, :dress, :scarecrow).plus(:instrument, :coat),
+  ]
+
+  reasons + [finale("The {who} put the coat on the scarecrow, {why}.", :garden, deeds)]
+}
+
+fn stabled_portrait(edit cast: Casting, who: Noun) -> List<Link> {
+  (reasons, why) = match cast.below(3) {
+    0 => (fire_drill(edit cast, who, :portrait, :hall), "out of harm's way")
+    1 => (cover_up(edit cast, who, :stain, :portrait, :hall), "where it's too gloomy to see much")
+    else => (
+      deceived(edit cast, who, :burglar, :garden) + [safekeeping(who, :portrait, :burglar)],
+      "where nobody would look for it",
+    )
+  }
+
+  hanging = did(who, :put, :portrait).plus(:source, :hall)
+  reasons + [finale("The {who} hung the portrait in the stable, {why}.", :stable, [hanging])]
+}
+
+fn teapot_goldfish(edit cast: Casting, who: Noun) -> List<Link> {
+  (reasons, why) = match cast.below(3) {
+    0 => (cracked(edit cast, :bowl, :library) + [lifesaving(who)], "since nothing else was at hand")
+    1 => (hunt(edit cast, who, :location, :bowl), "to get it out of the way")
+    else =>
+      (stalked(edit cast, :goldfish) + [safekeeping(who, :goldfish, :cat)], "since it has a lid")
+  }
+
+  scooping = did(who, :put, :goldfish)
+    .plus(:source, :bowl)
+    .plus(:location, :teapot)
+    .plus(:instrument, :ladle)
+  reasons + [
+    finale("The {who} put the goldfish in the teapot with a ladle, {why}.", :library, [scooping]),
+  ]
+}
+
+fn finale(take telling: Text, place: Noun, deeds: [Event]) -> Link {
+  Link {
+    kind: :deed,
+    place,
+    telling,
+    nudge: "Somebody in the household did this, and on purpose. Who?",
+    beats: deeds.map(each => key(each)),
+  }
+}
+
+// `mark` is a crack or a stain.
+fn cover_up(edit cast: Casting, who: Noun, mark: Noun, thing: Noun, place: Noun) -> List<Link> {
+  causes = if mark == :crack {
+    cracked(edit cast, thing, place)
+  } else {
+    stained(edit cast, thing, place)
+  }
+
+  hidden = [mark, Noun.damage]
+  guilt = Link {
+    kind: :motive,
+    place,
+    telling: "The {who} found a {mark} on the {thing}, was afraid of being blamed, and wanted to hide it.",
+    nudge: "There was something that the {who} didn't want anybody to see.",
+    beats: [
+      step(event(who, :find, mark)),
+      step(event(who, :see, mark)),
+      step(
+        event(who, :know),
+        event(:anything, if mark == :crack { :crack } else { :stain }, thing),
+      ),
+      step(event(who, :fear, :blame)),
+    ]
+      + hidden.map(each => key(event(who, :want), event(who, :hide, each)))
+      + hidden.map(each => key(did(who, :hide, each))),
+  }
+
+  causes + [guilt]
+}
+
+fn airing(edit cast: Casting, who: Noun, thing: Noun, place: Noun) -> List<Link> {
+  concern = Link {
+    kind: :motive,
+    place,
+    telling: "The {who} found the {thing} wet through, and wanted to dry it.",
+    nudge: "The {who} thought that fresh air would do the {thing} good.",
+    beats: [
+      step(event(who, :know), event(:anything, :soak, thing)),
+      step(event(who, :want), event(who, :protect, thing)),
+      key(event(who, :want), event(who, :dry, thing)),
+      key(did(who, :dry, thing)),
+    ],
+  }
+
+  soaked(edit cast, thing, place) + [concern]
+}
+
+fn hunt(edit cast: Casting, who: Noun, role: Role, spot: Noun) -> List<Link> {
+  jewel = cast.one_of([:ring, :watch, :locket])
+  position = if role == :under { "under" } else { "into" }
+  wrong_guess = Link {
+    kind: :mistake,
+    telling: "The {who} had lost a {jewel}, and thought that it had fallen {position} the {spot}.",
+    nudge: "The {who} was missing something small and precious.",
+    beats: [
+      key(slipped(who, :lose, jewel)),
+      step(event(who, :worry, jewel)),
+      step(slipped(who, :err)),
+      step(event(who, :believe), event(who, :lose, jewel)),
+      key(event(who, :believe), event(who, :drop, jewel).plus(role, spot)),
+      key(event(who, :believe), event(jewel, :fall).plus(role, spot)),
+      key(event(who, :believe), event(jewel, :exist).plus(role, spot)),
+      key(event(who, :want), event(who, :find, jewel).plus(role, spot)),
+      key(event(who, :want), event(who, :search, jewel).plus(role, spot)),
+      key(did(who, :search, jewel).plus(role, spot)),
+    ],
+  }
+
+  missing(edit cast, who, jewel) + [wrong_guess]
+}
+
+fn deterrent(edit cast: Casting, who: Noun) -> List<Link> {
+  bluff = Link {
+    kind: :motive,
+    place: :garden,
+    telling: "The {who} wanted to scare off a burglar.",
+    nudge: "The {who} meant it to be seen, by somebody unwelcome.",
+    beats: [
+      step(event(who, :want), event(who, :protect, :house).plus(:source, :burglar)),
+      step(event(who, :want), event(who, :trick, :burglar)),
+      key(event(who, :want), event(who, :scare, :burglar)),
+    ],
+  }
+
+  deceived(edit cast, who, :burglar, :garden) + [bluff]
+}
+
+fn fire_drill(edit cast: Casting, who: Noun, thing: Noun, place: Noun) -> List<Link> {
+  alarmed(edit cast, who, place) + [safekeeping(who, thing, :fire)]
+}
+
+fn safekeeping(who: Noun, thing: Noun, threat: Noun) -> Link {
+  protecting = did(who, :protect, thing).plus(:source, threat)
+  var link = Link {
+    kind: :motive,
+    telling: "The {who} wanted to protect the {thing} from a {threat}.",
+    nudge: "The {who} thought that the {thing} was in danger.",
+    beats: [
+      step(event(who, :worry, thing)),
+      key(event(who, :want), event(who, :protect, thing).plus(:source, threat)),
+      key(protecting),
+    ],
+  }
+
+  if threat.is_creature() {
+    hiding = event(who, :hide, thing).plus(:source, threat)
+    link.beats += [key(event(who, :want), hiding), key(Event { ..protecting, verb: :hide })]
+  }
+
+  link
+}
+
+fn lifesaving(who: Noun) -> Link {
+  Link {
+    kind: :motive,
+    place: :library,
+    telling: "The {who} saw that the bowl was leaking, and wanted to save the goldfish.",
+    nudge: "The {who} thought that the goldfish was in danger.",
+    beats: [
+      step(event(:bowl, :leak)),
+      step(event(:water, :leak).plus(:source, :bowl)),
+      step(event(who, :know), event(:bowl, :leak)),
+      step(event(who, :know), event(:anything, :crack, :bowl)),
+      step(event(who, :worry, :goldfish)),
+      key(event(who, :want), event(who, :protect, :goldfish)),
+      key(did(who, :protect, :goldfish)),
+    ],
+  }
+}
+
+fn stalked(edit cast: Casting, prey: Noun) -> List<Link> {
+  appetite = Link {
+    kind: :motive,
+    place: :library,
+    telling: "The cat got into the library, and wanted to eat the {prey}.",
+    nudge: "The {prey} looked delicious.",
+    beats: [
+      step(event(:cat, :hunger)),
+      key(event(:cat, :want), event(:cat, :eat, prey)),
+      key(event(:cat, :want), event(:cat, :chase, prey)),
+      key(event(:cat, :want), event(:cat, :kill, prey)),
+    ],
+  }
+
+  loose(edit cast, :cat) + [appetite]
+}
+
+fn rescue_from_a_tree(edit cast: Casting, who: Noun) -> List<Link> {
+  stray = cast.one_of([:cat, :parrot])
+  stranding = Link {
+    kind: :accident,
+    place: :garden,
+    telling: "The {stray} got stuck in a tree.",
+    nudge: "The {stray} was somewhere high up.",
+    beats: [key(slipped(stray, :stick).plus(:location, :tree)), key(did(stray, :climb, :tree))],
+  }
+
+  rescue = Link {
+    kind: :motive,
+    place: :garden,
+    telling: "The {who} wanted to rescue the {stray}, and couldn't reach it.",
+    nudge: "The {who} was worried about an animal.",
+    beats: [
+      step(event(who, :worry, stray)),
+      key(event(who, :want), event(who, :protect, stray).plus(:source, :tree)),
+      key(event(who, :want), event(who, :reach, stray)),
+      step(event(who, :want), event(who, :climb, :piano)),
+      step(did(who, :climb, :piano)),
+      key(did(who, :protect, stray).plus(:source, :tree)),
+    ],
+  }
+
+  loose(edit cast, stray) + [stranding, rescue]
+}
