@@ -16,7 +16,7 @@ pub table Verb | shape: Shape | implies: [Verb] | phrases: Str = name {
   act          | :deed        | []              | "do something to, do something, do anything to, do anything, tamper with"
   touch        | :deed        | []              | "touch, handle, hold, grab"
   use          | :deed        | [:touch]        | "use, need"
-  go           | :motion      | []              | "go, come, walk, get"
+  go           | :motion      | []              | "go, come, walk, get, enter, fly, get in, come in, fly in"
   err          | :motion      | []              | "make a mistake, make an error, misunderstand, be mistaken, be confused, be wrong"
 
   // Moving things
@@ -102,8 +102,8 @@ pub table Verb | shape: Shape | implies: [Verb] | phrases: Str = name {
   forget       | :deed        | [:err]          | "forget, forget about, neglect, fail"
   distract     | :condition   | []              | "be distracted, be careless"
   like         | :relation    | []              | "like, be fond of, care about, admire"
-  love         | :relation    | [:like]         | "love, be in love with, adore, fancy, have a crush on"
-  dislike      | :relation    | []              | "dislike, hate, resent, be angry with, be annoyed with, be mad at"
+  love         | :relation    | [:like]         | "be in love with, love, adore, fancy, have a crush on"
+  dislike      | :relation    | []              | "be angry with, be angry at, dislike, hate, resent, be annoyed with, be mad at"
   envy         | :relation    | [:dislike]      | "be jealous of, envy, be envious of"
   worry        | :relation    | []              | "be worried about, worry about, worry, be anxious about, be upset about"
   fear         | :relation    | [:worry]        | "be afraid of, fear, be scared of, be frightened of, panic"

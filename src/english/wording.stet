@@ -1,0 +1,186 @@
+// Puts a meaning back into English, so that the host can say what she took a question to mean.
+import /src/nouns { Noun }
+import /src/questions { Question }
+import /src/statements { Detail, Event, Statement }
+import ./inflection { participle, past }
+
+// `verb` is one word, in its plain form.
+type Clause { subject: Text, verb: Text, rest: Text }
+
+fn joined(parts: [Text]) -> Text { parts.filter(each => not each.is_empty()).join(" ") }
+
+fn Clause.asked(self) -> Text {
+  if @verb == "be" {
+    joined(["Was", @subject, @rest])
+  } else {
+    joined(["Did", @subject, @verb, @rest])
+  }
+}
+
+fn Clause.told(self) -> Text { joined([@subject, past(@verb), @rest]) }
+
+pub fn as_question(question: Question) -> Text {
+  match question.query {
+    :whether(asked) => "{clause(asked, question).asked()}?"
+    :because(effect, cause) =>
+      "{clause(effect, question).asked()} because {as_cause(cause, question)}?"
+    :earlier(first, second) =>
+      "{clause(first, question).asked()} before {as_statement(second, question)}?"
+    :is_a(noun, kind) => {
+      described = if kind.is_quality() { kind.label() } else { indefinite(kind) }
+      "Is {noun_phrase(noun, question)} {described}?"
+    }
+  }
+}
+
+// Words a part of the question, or something that it assumes.
+pub fn as_statement(statement: Statement, question: Question) -> Text {
+  clause(statement, question).told()
+}
+
+fn as_cause(cause: Statement, question: Question) -> Text {
+  if cause.event.verb == :matter { return "of {noun_phrase(cause.event.actor, question)}" }
+  as_statement(cause, question)
+}
+
+fn clause(statement: Statement, question: Question) -> Clause {
+  main = statement.event
+  var built = if statement.content is some(content) {
+    attitude(main, content, question)
+  } else {
+    core(main, question)
+  }
+
+  manner: Text = match main.manner {
+    some(:on_purpose) => "on purpose"
+    some(:by_accident) => "by accident"
+    none => ""
+  }
+
+  built.rest =
+    joined([built.rest] + main.details.map(each => detail_phrase(each, main, question)) + [manner])
+  built
+}
+
+fn core(main: Event, question: Question) -> Clause {
+  subject = noun_phrase(main.actor, question)
+  target = noun_phrase(main.object, question)
+  if main.verb == :exist {
+    if main.details.any(each => each.role != :time) {
+      return Clause { subject, verb: "be", rest: "" }
+    }
+
+    return Clause {
+      subject: "there",
+      verb: "be",
+      rest: noun_phrase(main.actor, Question { ..question, definite: [] }),
+    }
+  }
+
+  if main.verb == :act and main.actor == :anything {
+    return Clause {
+      subject,
+      verb: "happen",
+      rest: if main.object == :anything { "" } else { "to {target}" },
+    }
+  }
+
+  (verb, particles) = usual_phrase(main)
+  if not main.verb.shape.has_object { return Clause { subject, verb, rest: particles } }
+  if verb == "be" and main.object == :anything {
+    return Clause { subject, verb, rest: particles.cut_last(' ').0 }  // "Afraid of" loses its "of".
+  }
+
+  if verb != "be" and main.actor == :anything {
+    rest = if main.verb == :burn { "burning" } else { joined([participle(verb), particles]) }
+    return Clause { subject: target, verb: "be", rest }
+  }
+
+  Clause { subject, verb, rest: joined([particles, target]) }
+}
+
+// The first word of the verb's usual phrase, and the rest of it.
+fn usual_phrase(main: Event) -> (Text, Text) {
+  (first, rest) = main.verb.phrases.cut(',').0.cut(' ')
+  (first, rest else "")
+}
+
+fn attitude(main: Event, content: Event, question: Question) -> Clause {
+  inner = clause(content.stated(), question)
+  rest = if main.verb is :want | :forget | :tell {
+    joined([
+      if content.actor == main.actor { "" } else { inner.subject },
+      "to",
+      inner.verb,
+      inner.rest,
+    ])
+  } else {
+    "that {inner.told()}"
+  }
+
+  Clause { subject: noun_phrase(main.actor, question), verb: usual_phrase(main).0, rest }
+}
+
+fn detail_phrase(detail: Detail, main: Event, question: Question) -> Text {
+  if detail == Detail { role: :location, noun: :outdoors } { return "outdoors" }
+  preposition = match detail.role {
+    :time => return "during the {detail.noun}"
+    :location => location_word(detail.noun, main)
+    :under => "under"
+    :through => "through"
+    :source => "from"
+    :sake if main.verb == :bet => "with"
+    :sake if main.verb is :write | :give => "to"
+    :sake => "for"
+    :instrument => "with"
+  }
+
+  "{preposition} {noun_phrase(detail.noun, question)}"
+}
+
+const enclosures: [Noun] = [:place, :container, :liquid, :stove, :tree, :car]
+
+fn location_word(noun: Noun, main: Event) -> Str {
+  if main.verb is :move | :remove | :carry | :hurry and noun.is_a(:place) { return "to" }
+  if enclosures.any(kind => noun.is_a(kind)) { return "in" }
+  if noun.is_a(:occasion) { "at" } else { "on" }
+}
+
+fn noun_phrase(noun: Noun, question: Question) -> Text {
+  if noun == :whoever and question.whoever is some(described) {
+    anonymous = Question { ..question, whoever: none }
+    return as_statement(Event { ..described, actor: :whoever }.stated(), anonymous)
+  }
+
+  match noun {
+    :whoever => "whoever"
+    :anything => "something"
+    :person => "someone"
+    _ if noun.is_quality() => "something {noun}"
+    _ if question.definite.has(noun) or (noun.is_a(:place) and not noun.is_general()) =>
+      "the {noun.label()}"
+    else => indefinite(noun)
+  }
+}
+
+const uncountable: [Noun] = [
+  :magic,
+  :furniture,
+  :clothing,
+  :jewelry,
+  :money,
+  :food,
+  :cheese,
+  :damage,
+  :smoke,
+  :music,
+  :blame,
+]
+
+fn indefinite(noun: Noun) -> Text {
+  label = noun.label()
+  is_stuff = noun.is_a(:liquid) or noun.is_a(:nature) or uncountable.has(noun)
+  if is_stuff and noun is not :liquid | :drink | :earthquake { return label }
+  if noun == :card { return "cards" }
+  if "aeiou".has(label[0]) { "an {label}" } else { "a {label}" }
+}
