@@ -5,7 +5,7 @@
 
 // The first of a noun's `kinds` is the one that a hint calls it by.
 pub table Noun | kinds: [Noun]                            | synonyms: Str = "" {
-  anything     | []                                       | "something, thing, nothing"
+  anything     | []                                       | "something, thing"
   // Stands for someone whom a question describes, as in "the person who turned the statue".
   whoever      | []
 
@@ -23,7 +23,7 @@ pub table Noun | kinds: [Noun]                            | synonyms: Str = "" {
   supernatural | []                                       | "paranormal"
 
   // People
-  person       | [:alive]                                 | "someone, somebody, anyone, anybody, nobody, no one, people, human, adult"
+  person       | [:alive]                                 | "someone, somebody, anyone, anybody, people, human, adult"
   man          | [:person]                                | "men, male, gentleman"
   woman        | [:person]                                | "women, female, lady"
   servant      | [:person]                                | "staff, employee, worker, member of staff"

@@ -1,0 +1,152 @@
+// Every word and phrase that the host knows. A phrase may be in several lists, as "drink" is, and
+// its place in the sentence decides between them.
+import /src/nouns { Noun }
+import /src/statements { Detail, Event, Manner, Role, event }
+import /src/verbs { Verb }
+import ./inflection { gerund, participle, past, with_s }
+
+pub type Phrases<T> = Map<Text, T>
+
+// The small words that give a sentence its shape.
+pub table Cue   | phrases: Str {
+  preamble      | "so, ok, okay, well, and, but, hmm, is it true that, could it be that, i think, i guess"
+  open_question | "who, what, why, how, when, where, which, whose, whom"
+  conjunction   | "and, or"
+  be            | "is, was, are, were, be, been, being"
+  become        | "get, gets, got, gotten, become, became, feel, feels, felt, feeling, go, went"
+  helper        | "do, does, did, have, has, had, can, could, would, will, might, may, manage to"
+  negation      | "not"
+  there         | "there"
+  definite      | "the, this, that, his, her, their, its"
+  indefinite    | "a, an, some, any, one of the, any of the"
+  padding       | "old, poor, young, own, real, kind of, sort of, cup of, glass of, pile of, bucket of"
+  possessive    | "'s"
+  part          | "face, front, side, head, surface"
+  made_of       | "made of, made from, made out of"
+  belong        | "belong to, belongs to, belonged to"
+  by            | "by"
+  alone         | "by itself"
+  regarding     | "of, with, about, by"
+  filler        | "in it, in this, in the story, to the story, at all, here, right, in any way, somewhere"
+  purpose       | "to, in order to, so as to"
+}
+
+fn listed(phrases: Str) -> List<Text> {
+  phrases.split(',').filter(each => not each.is_blank()).map(each => "{each.trim()}")
+}
+
+// Stops the build if a phrase is given two meanings in one list.
+fn index<T: Equal + Copy>(rows: [(List<Text>, T)]) -> Phrases<T> {
+  var meanings = Map<Text, T>()
+  for (phrases, meaning) in rows {
+    for phrase in phrases {
+      if meanings.get(phrase) is some(other) and other != meaning { panic("{phrase} is ambiguous") }
+      meanings[phrase] = meaning
+    }
+  }
+
+  meanings
+}
+
+pub const cues = Cue.all.map(cue => index([(listed(cue.phrases), cue)]))
+
+pub const things = index(Noun.all.filter(noun => noun != :whoever).map(noun => {
+  names = [noun.label()] + listed(noun.synonyms)
+  (names + names.map(name => with_s(name)), noun)
+}))
+
+// Each verb's phrases that don't begin with "be", with their first word in these forms.
+fn inflected(forms: fn(Str) -> List<Text>) -> Phrases<Verb> {
+  index(Verb.all.map(verb => {
+    phrases = listed(verb.phrases)
+      .filter(phrase => not phrase.starts_with("be "))
+      .flat_map(phrase => {
+        first = phrase.cut(' ').0
+        forms(first).map(form => form + phrase.trim_prefix(first))
+      })
+
+    (phrases, verb)
+  }))
+}
+
+pub const actives = inflected(word => [word, with_s(word), past(word), participle(word)])
+pub const passives = inflected(word => [participle(word)])
+pub const gerunds = inflected(word => [gerund(word)])
+
+// What can follow "was" to say something of the subject, such as "afraid" or "afraid of".
+pub const states = index(Verb.all.map(verb => {
+  var phrases = List<Text>()
+  for phrase in listed(verb.phrases) {
+    state = phrase.strip_prefix("be ") else continue
+    phrases.push(state)
+    if verb.shape.has_object { phrases.push(state.cut_last(' ').0) }
+  }
+
+  (phrases, verb)
+}))
+
+// What can follow "was" to say that something was done to the subject.
+pub const results = index<Verb>([
+  (listed("wet, damp, wet through"), :soak),
+  (listed("dirty"), :stain),
+  (listed("open"), :open),
+  (listed("missing, gone"), :lose),
+  (listed("on fire, burnt"), :burn),
+  (listed("spilt"), :spill),
+  (listed("facing the wrong way, facing the other way, backward, backwards"), :turn),
+])
+
+pub const manners = index<Manner>([
+  (listed("deliberately, deliberate, intentionally, intentional, purposely"), :on_purpose),
+  (
+    listed("by accident, accidentally, accidental, by mistake, mistakenly, unintentionally"),
+    :by_accident,
+  ),
+])
+
+pub const prepositions = index<Role>([
+  (
+    listed("in, into, inside, on, onto, at, to, over, against, near, around, up, all over"),
+    :location,
+  ),
+  (listed("under, beneath, underneath, behind"), :under),
+  (listed("through, across"), :through),
+  (listed("from, out of, of, off, away from"), :source),
+  (listed("for, about"), :sake),
+  (listed("with, using, by using"), :instrument),
+  (listed("during"), :time),
+])
+
+pub const adverbs = index([
+  (listed("outside, outdoors"), Detail { role: :location, noun: :outdoors }),
+  (listed("inside, indoors"), Detail { role: :location, noun: :house }),
+  (listed("last night, overnight, yesterday evening"), Detail { role: :time, noun: :night }),
+  (listed("yesterday afternoon"), Detail { role: :time, noun: :day }),
+  (listed("this morning, today"), Detail { role: :time, noun: :morning }),
+])
+
+// What can follow "was" or "did", with an "it" that stands for nothing.
+pub const conditions = index([
+  (listed("it rain, it raining, it rained, it rainy, it stormy"), event(:rain, :exist)),
+  (listed("it snow, it snowing, it snowed, it cold"), event(:snow, :exist)),
+  (listed("it windy"), event(:wind, :exist)),
+  (listed("it sunny, it hot"), event(:sunshine, :exist)),
+  (listed("it dark, it night, it nighttime"), event(:night, :exist)),
+])
+
+const vocabulary = Set.of(
+  [
+    cues.flat_map(each => each.keys()),
+    things.keys(),
+    actives.keys(),
+    gerunds.keys(),
+    states.keys(),
+    results.keys(),
+    manners.keys(),
+    prepositions.keys(),
+    adverbs.keys(),
+    conditions.keys(),
+  ].flat_map(phrases => phrases.flat_map(phrase => phrase.words().map(word => "{word}")))
+)
+
+pub fn knows(word: Str) -> Bool { vocabulary.has(word) }

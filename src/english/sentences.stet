@@ -1,0 +1,74 @@
+// A typed line as plain words, read from left to right a phrase at a time.
+import ./lexicon { Cue, Phrases }
+
+const longest_phrase = 6
+
+// These apply in order. "On purpose" and "on its own" go, so that their "on" can't join a verb.
+const rewrites = [
+  ("’", "'"),
+  ("n't ", " not "),
+  ("'s ", " 's "),
+  (" it 's ", " it is "),
+  (" he 's ", " he is "),
+  (" she 's ", " she is "),
+  (" there 's ", " there is "),
+  (" never ", " not "),
+  (" nobody ", " not anybody "),
+  (" no one ", " not anybody "),
+  (" nothing ", " not anything "),
+  (" on purpose ", " deliberately "),
+  (" on its own ", " by itself "),
+]
+
+const idle_words = [
+  "really", "actually", "perhaps", "maybe", "possibly", "ever", "just", "also", "then", "already",
+  "somehow", "still", "very", "too", "secretly", "physically",
+]
+
+const punctuation = ascii_set("?!.,;:\"()-")
+
+pub type Sentence { pub readonly words: List<Text>, at: Size = 0 }
+
+pub fn Sentence.new(line: Str) -> Sentence {
+  spaced = line.lower_ascii().split_in(punctuation).join(" ")
+  var text = " {spaced.words().filter(word => not idle_words.has(word)).join(" ")} "
+  for (from, to) in rewrites { text = text.replace(from, to) }
+  Sentence { words: text.words().map(word => "{word}") }
+}
+
+pub fn Sentence.is_done(self) -> Bool { @at == @words.size }
+
+pub fn Sentence.position(self) -> Size { @at }
+
+pub fn Sentence.rewind(edit self, position: Size) { @at = position }
+
+pub fn Sentence.next_word(edit self) -> Text? {
+  word: Text = try @words.get(@at)
+  @at += 1
+  word
+}
+
+// How many words the longest of these phrases would take from here, or 0 if none is here. With a
+// `prefix`, it looks for the rest of a phrase that begins that way.
+pub fn Sentence.span<T>(self, phrases: Phrases<T>, prefix: Str = "") -> Int {
+  for size in reverse 1..=min(longest_phrase, @words.size - @at) {
+    if phrases.has(prefix + @ahead(size)) { return size }
+  }
+
+  0
+}
+
+fn Sentence.ahead(self, size: Int) -> Text { @words[@at..@at + size].join(" ") }
+
+// Moves past the longest of these phrases that's here, and returns its meaning.
+pub fn Sentence.accept<T: Copy>(edit self, phrases: Phrases<T>, prefix: Str = "") -> T? {
+  size = @span(phrases, prefix)
+  if size == 0 { return none }
+  phrase = prefix + @ahead(size)
+  @at += size
+  phrases.get(phrase)
+}
+
+pub fn Sentence.sees(self, cue: Cue) -> Bool { @span(lexicon.cues[Int(cue)]) > 0 }
+
+pub fn Sentence.skip(edit self, cue: Cue) -> Bool { @accept(lexicon.cues[Int(cue)]) is not none }
