@@ -216,6 +216,9 @@ pub fn Noun.is_creature(self) -> Bool { @is_a(:person) or @is_a(:animal) }
 // People in a story may believe in these, but they're never really there.
 pub fn Noun.is_figment(self) -> Bool { self is :ghost | :burglar }
 
+// English says "the wind", "the morning" and "the kitchen" without claiming that they play a part.
+pub fn Noun.is_ambient(self) -> Bool { @is_a(:nature) or @is_a(:time) or @is_a(:place) }
+
 pub fn Noun.broader(self) -> Noun { @kinds.first() else :anything }
 
 pub fn Noun.label(self) -> Text { @name.replace("_", " ") }

@@ -42,8 +42,6 @@ pub fn Question.assumptions(self) -> List<Statement> {
 }
 
 fn is_assumed_real(noun: Noun, parts: [Statement]) -> Bool {
-  // "The wind" and "the morning" are just how English says these.
-  if noun.is_a(:nature) or noun.is_a(:time) or noun.is_a(:place) { return false }
   if not noun.is_figment() { return true }
 
   // Someone can fear the ghost without there being one, but can't be pushed by it.

@@ -70,10 +70,11 @@ fn core(main: Event, question: Question) -> Clause {
       return Clause { subject, verb: "be", rest: "" }
     }
 
+    is_plain = main.actor is :anything | :person | :whoever or main.actor.is_quality()
     return Clause {
       subject: "there",
       verb: "be",
-      rest: noun_phrase(main.actor, Question { ..question, definite: [] }),
+      rest: if is_plain { subject } else { indefinite(main.actor) },
     }
   }
 
@@ -157,8 +158,10 @@ fn noun_phrase(noun: Noun, question: Question) -> Text {
     :anything => "something"
     :person => "someone"
     _ if noun.is_quality() => "something {noun}"
-    _ if question.definite.has(noun) or (noun.is_a(:place) and not noun.is_general()) =>
-      "the {noun.label()}"
+    _
+      if question.definite.has(noun)
+        or (noun.is_ambient() and noun is not :room | :building | :nature | :earthquake) =>
+          "the {noun.label()}"
     else => indefinite(noun)
   }
 }

@@ -1,0 +1,170 @@
+// One clause: a subject, a verb and what goes with them. Its order may be a question's or a
+// statement's. A "not" is dropped, since "Didn't he?" asks what "Did he?" does.
+part of parser
+
+// What the words before the main verb have said.
+data Lead { is_be: Bool = false, manner: Manner? = none }
+
+fn Parser.clause(edit self) -> Query {
+  var lead = Lead { is_be: @words.skip(:be) }
+  if not lead.is_be { _ = @words.skip(:helper) }
+  _ = @words.skip(:negation)
+  if @words.accept(lexicon.conditions) is some(condition) { return @completed(condition) }
+  if @words.skip(:there) { return @existence() }
+
+  subject = @noun_phrase() else fail @stuck()
+  @auxiliaries(edit lead)
+  if lead.is_be { @complement(subject, lead) } else { @active(subject, lexicon.actives, lead) }
+}
+
+// What follows "was there".
+fn Parser.existence(edit self) -> Query {
+  var lead = Lead {}
+  @auxiliaries(edit lead)
+  subject = @noun_phrase() else fail @stuck()
+  if @sees_complement() { @complement(subject, lead) } else { @completed(event(subject, :exist)) }
+}
+
+fn Parser.sees_complement(self) -> Bool {
+  @words.span(lexicon.states)
+      + @words.span(lexicon.results)
+      + @words.span(lexicon.passives)
+      + @words.span(lexicon.gerunds)
+    > 0
+}
+
+fn Parser.auxiliaries(edit self, edit lead: Lead) {
+  loop {
+    start = @words.position()
+    if @words.skip(:negation) { continue }
+    if @words.accept(lexicon.manners) is some(manner) {
+      lead.manner = manner
+      continue
+    }
+
+    // "Get", "do" and "have" are main verbs in "get out", "do it" and "have a rope".
+    if @words.span(lexicon.actives) > 1 { return }
+    if @words.skip(:be) or (@words.skip(:become) and @sees_complement()) {
+      lead.is_be = true
+      continue
+    }
+
+    @words.rewind(start)
+    if @words.skip(:helper) and @sees_verb() and not @sees_noun_phrase() { continue }
+    @words.rewind(start)
+    return
+  }
+}
+
+fn Parser.sees_verb(self) -> Bool {
+  @words.sees(:be)
+    or @words.sees(:negation)
+    or @words.span(lexicon.manners) + @words.span(lexicon.actives) > 0
+}
+
+// What follows "the cook was".
+fn Parser.complement(edit self, subject: Noun, lead: Lead) -> Query {
+  if @words.skip(:made_of) { return @identity(subject) }
+  if @words.span(lexicon.states) >= @words.span(lexicon.passives)
+      and @words.accept(lexicon.states) is some(verb) {
+    return @state(subject, verb)
+  }
+
+  if (@words.accept(lexicon.results) else @words.accept(lexicon.passives)) is some(verb) {
+    return @completed(Event { verb, object: subject, manner: lead.manner })
+  }
+
+  if @words.span(lexicon.gerunds) > 0 { return @active(subject, lexicon.gerunds, lead) }
+  if @words.span(lexicon.prepositions) + @words.span(lexicon.adverbs) > 0 {
+    return @completed(event(subject, :exist))
+  }
+
+  @identity(subject)
+}
+
+fn Parser.state(edit self, subject: Noun, verb: Verb) -> Query {
+  if not verb.shape.has_object { return @completed(event(subject, verb)) }
+  _ = @words.skip(:regarding)
+  @completed(event(subject, verb, @noun_phrase() else :anything))
+}
+
+// "Was the ghost the goat?" asks whether the goat was taken for one.
+fn Parser.identity(edit self, subject: Noun) -> Query {
+  kind = @noun_phrase() else fail @stuck()
+  if subject.is_figment() and @definite.has(subject) {
+    return :whether(event(:anything, :mistake, kind).plus(:sake, subject).stated())
+  }
+
+  :is_a(subject, kind)
+}
+
+fn Parser.active(edit self, subject: Noun, forms: Phrases<Verb>, lead: Lead) -> Query {
+  if @words.skip(:belong) {
+    owner = @noun_phrase() else fail @stuck()
+    return @completed(event(owner, :own, subject))
+  }
+
+  (verb, target) = @verb_and_object(forms)
+  var main = Event { actor: subject, verb, object: target else :anything, manner: lead.manner }
+  if target is none and verb.shape == :change and not subject.is_creature() {
+    swap(edit main.actor, edit main.object)  // "The statue turned."
+  }
+
+  @completed(main)
+}
+
+fn Parser.verb_and_object(edit self, forms: Phrases<Verb>) -> (Verb, Noun?) {
+  var trial = copy self
+  if trial.split_verb(forms) is some((verb, target)) {
+    self = trial
+    return (verb, target)
+  }
+
+  verb = @words.accept(forms) else fail @stuck()
+  (verb, if @words.span(lexicon.adverbs) > 0 { none } else { @noun_phrase() })
+}
+
+// A verb with its object in the middle, as in "knock the ladder over".
+fn Parser.split_verb(edit self, forms: Phrases<Verb>) -> (Verb, Noun)? {
+  first = try @words.next_word()
+  target = try @noun_phrase()
+  verb = try @words.accept(forms, prefix: "{first} ")
+  if @sees_noun_phrase() { none } else { (verb, target) }  // As in "put the coat on the scarecrow"
+}
+
+// Reads the rest of the clause.
+fn Parser.completed(edit self, take main: Event) -> Query {
+  while @adjunct(edit main) {}
+  plain = idioms.plain_form(main) else fail Puzzlement.unclear
+  :whether(idioms.as_experienced(plain).stated())
+}
+
+// Adds a phrase that says where, when, how or by whom. Returns false if none is here.
+fn Parser.adjunct(edit self, edit main: Event) -> Bool {
+  start = @words.position()
+  if @words.accept(lexicon.manners) is some(manner) {
+    main.manner = manner
+    return true
+  }
+
+  if @words.accept(lexicon.prepositions) is some(role) {
+    is_to = @words.words[start] == "to"
+    if not (is_to and @words.span(lexicon.actives) > 0) and @noun_phrase() is some(noun) {
+      is_partner = noun.is_a(:person) and (is_to or main.verb == :bet)
+      main =
+        main.plus(if noun.is_a(:time) { :time } else if is_partner { :sake } else { role }, noun)
+      return true
+    }
+  } else if main.actor == :anything and @words.skip(:alone) {
+    main.actor = main.object
+    return true
+  } else if @words.skip(:by) and @noun_phrase() is some(noun) {
+    if main.actor == :anything { main.actor = noun } else { main = main.plus(:location, noun) }
+    return true
+  }
+
+  @words.rewind(start)
+  detail = @words.accept(lexicon.adverbs) else return @words.skip(:filler)
+  main = main.plus(detail.role, detail.noun)
+  true
+}

@@ -1,0 +1,53 @@
+// English has several ways to say some things. This picks the one that stories are written in.
+import /src/statements { Event, event }
+
+// Returns none if the event makes no sense, as "sleep the statue" doesn't.
+pub fn plain_form(said: Event) -> Event? {
+  main = try with_fitting_object(said)
+  if main.verb == :err and main.detail(:sake) is not none {
+    // "was mistaken for"
+    return Event { ..main, actor: :anything, verb: :mistake, object: main.actor }
+  }
+
+  if main.verb == :remove and main.detail(:sake) is some(other) and other.is_figment() {
+    return Event { ..main, verb: :mistake }  // "took it for a ghost"
+  }
+
+  is_travel = main.details.any(detail => detail.role is :through | :source)
+  if main.verb == :go and main.detail(:location) is not none and not is_travel {
+    return Event { ..main, verb: :exist, manner: none }
+  }
+
+  if main.verb == :exist and main.details.is_empty() { event(main.actor, :exist) } else { main }
+}
+
+fn with_fitting_object(said: Event) -> Event? {
+  target = said.object
+  bare = Event { ..said, object: :anything }
+  if target.is_a(:place) and said.verb is :meet | :search {
+    return Event { ..bare, verb: if said.verb == :meet { :go } else { :search } }.plus(
+      :location, target,
+    )
+  }
+
+  if said.verb.shape.has_object or target == :anything { return said }
+  if target.is_a(:time) { return bare.plus(:time, target) }
+  match said.verb {
+    :escape => bare.plus(:source, target)
+    :leave if target.is_a(:place) => bare.plus(:source, target)
+    :leave => Event { ..said, verb: :put }
+    _ if target.is_a(:place) => bare.plus(:location, target)
+    :go => Event { ..said, verb: :receive }     // "got a letter"
+    :hurry => Event { ..said, verb: :turn_on }  // "ran a bath"
+    :overflow => Event { ..said, verb: :soak }
+    :bet if target == :money => bare
+    else => none
+  }
+}
+
+// "The goat scared the cook" is "the cook was afraid of the goat". This is for what happened, and
+// not for what someone wanted, since to want to scare someone isn't to want to be feared.
+pub fn as_experienced(main: Event) -> Event {
+  if main.verb != :scare { return main }
+  Event { actor: main.object, verb: :fear, object: main.actor, details: main.details }
+}

@@ -1,0 +1,48 @@
+// The phrases that name someone or something.
+part of parser
+
+// Reads nothing unless a noun phrase is here.
+fn Parser.noun_phrase(edit self) -> Noun? {
+  start = @words.position()
+  _ = @words.skip(:negation)
+  found = @named()
+  if found is none { @words.rewind(start) }
+  found
+}
+
+fn Parser.sees_noun_phrase(self) -> Bool {
+  var trial = copy self
+  trial.noun_phrase() is not none
+}
+
+fn Parser.named(edit self) -> Noun? {
+  is_definite = not @words.skip(:indefinite) and @words.skip(:definite)
+  noun = try @head()
+  if is_definite { @definite.push(noun) }
+  if not @words.skip(:possessive) or @words.skip(:part) { return noun }
+
+  possession = try @head()
+  @definite.push(possession)
+  @granted.push(event(noun, :have, possession))
+  possession
+}
+
+fn Parser.head(edit self) -> Noun? {
+  while @words.skip(:padding) {}
+  first = try @words.accept(lexicon.things)
+  after_first = @words.position()
+  if @words.accept(lexicon.things) is some(second) and compound(first, second) is some(both) {
+    return both
+  }
+
+  @words.rewind(after_first)
+  first
+}
+
+// Two nouns that name one thing: "something heavy", "stone statue" or "kitchen door".
+fn compound(first: Noun, second: Noun) -> Noun? {
+  if first == :anything and second.is_quality() { return second }
+  if first.is_quality() and second is :anything | :object { return first }
+  if first.is_quality() and second.is_a(first) { return second }
+  if first.is_a(:place) and second.is_a(:entrance) { second } else { none }
+}

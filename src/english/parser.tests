@@ -1,0 +1,92 @@
+import ./wording
+
+fn meaning(line: Str) -> Question { parse(line) }
+fn restated(line: Str) -> Text { wording.as_question(meaning(line)) }
+
+// Each row is one question in several wordings, with the host's own first.
+fn expect_equivalent(rows: Str) {
+  for row in rows.split_text("\n\n") {
+    lines = row.lines()
+    expect restated(lines[0]) == lines[0]
+    for line in lines[1..] { expect (line, meaning(line)) == (line, meaning(lines[0])) }
+  }
+}
+
+test "synonyms, tenses, voices and word order make no difference" {
+  expect_equivalent("""
+    Did the gardener turn the statue?
+    did the groundskeeper rotate the sculpture
+    Was the statue turned by the gardener?
+    Has the gardener turned the statue around?
+    Had the statue been turned round by the gardener?
+    Did the statue get turned by the gardener?
+    Was the gardener turning the statue?
+    Didn't the old gardener turn the stone statue?
+    So, is it true that the gardener really turned the statue?
+    The gardener did turn the statue, right?
+
+    Was the statue cracked?
+    Did the statue break?
+    Is the statue broken?
+    Did something chip the statue?
+
+    Did a goat knock over a tool in the garden during the night by accident?
+    Did a goat accidentally knock a tool over last night in the garden?
+    Was a tool toppled by mistake by a goat on the lawn at night?
+
+    Did someone open the gate on purpose?
+    Did anybody deliberately leave the yard gate open?
+    Was the gate left open on purpose by a person?
+
+    Was the cook afraid of an animal?
+    Did an animal scare the cook?
+    Was the cook frightened by an animal?
+    Did the chef feel scared of some creature?
+
+    Was the maid in the kitchen?
+    Did the maid go to the kitchen?
+    Did the maid enter the kitchen?
+
+    Did the duchess own the ring?
+    Does the ring belong to the duchess?
+
+    Was there rain?
+    Did it rain?
+    Was it raining?
+
+    Was an animal involved?
+    Are any animals relevant to the story?
+    Was there an animal involved?
+
+    Is the statue stone?
+    Is the statue made of marble?
+    """)
+}
+
+test restated {
+  "Is a gardener a person?"                     => "Is a gardener a person?"
+  "Did the statue turn by itself?"              => "Did the statue turn the statue?"
+  "Did the cook put the coat on the scarecrow?" => "Did the cook put the coat on the scarecrow?"
+  "Did the cook put the coat on?"               => "Did the cook wear the coat?"
+  "Did the cook have paint?"                    => "Did the cook have paint?"
+  "Did the cook leave the house?"               => "Did the cook leave from the house?"
+  "Did the cook run a bath?"                    => "Did the cook turn on a bath?"
+  "Did someone let the goat out of the yard?"   => "Did someone let out the goat from the yard?"
+  "Was the ghost a goat?"                       => "Was a goat mistaken for the ghost?"
+  "Did a heavy object fall?"                    => "Did something large fall?"
+}
+
+test "a question keeps what it takes for granted" {
+  asked = meaning("Did a bird steal the cook's ring?")
+  expect asked.definite == [:cook, :ring]
+  expect asked.granted == [event(:cook, :have, :ring)]
+}
+
+test "she says why she can't answer, and doesn't guess" {
+  expect meaning("Did a zeppelin land?") fails :unknown_word("zeppelin")
+  expect meaning("Who turned the statue?") fails :open_question
+  expect meaning("Did the cook or the maid sleep?") fails :two_questions
+  expect meaning("Did the cook sleep the statue?") fails :unclear
+  expect meaning("statue the turn did") fails :unclear
+  expect meaning("") fails :unclear
+}
