@@ -1,19 +1,32 @@
 // One clause: a subject, a verb and what goes with them. Its order may be a question's or a
-// statement's. A "not" is dropped, since "Didn't he?" asks what "Did he?" does.
+// statement's. Its "not" is dropped, since "Didn't he?" asks what "Did he?" does.
 part of parser
 
 // What the words before the main verb have said.
 data Lead { is_be: Bool = false, manner: Manner? = none }
 
 fn Parser.clause(edit self) -> Query {
-  var lead = Lead { is_be: @words.skip(:be) }
+  lead = Lead { is_be: @words.skip(:be) }
   if not lead.is_be { _ = @words.skip(:helper) }
   _ = @words.skip(:negation)
   if @words.accept(lexicon.conditions) is some(condition) { return @completed(condition) }
+  if @theme() is some(theme) { return @completed(theme) }
   if @words.skip(:there) { return @existence() }
+  @predicate(@noun_phrase() else fail @stuck(), lead)
+}
 
-  subject = @noun_phrase() else fail @stuck()
+fn Parser.predicate(edit self, subject: Noun, take lead: Lead) -> Query {
   @auxiliaries(edit lead)
+  if @words.skip(:caused_by) {
+    return :because(event(subject, :exist).stated(), @reason(:anything))
+  }
+
+  if @words.skip(:cause) { return :because(@effect(), event(subject, :matter).stated()) }
+  if subject == :anything and @words.skip(:happen) {
+    affected = if @words.skip(:purpose) { @noun_phrase() else fail @stuck() } else { Noun.anything }
+    return @completed(Event { verb: :act, object: affected, manner: lead.manner })
+  }
+
   if lead.is_be { @complement(subject, lead) } else { @active(subject, lexicon.actives, lead) }
 }
 
@@ -21,6 +34,7 @@ fn Parser.clause(edit self) -> Query {
 fn Parser.existence(edit self) -> Query {
   var lead = Lead {}
   @auxiliaries(edit lead)
+  if (@theme() else @happening()) is some(named) { return @completed(named) }
   subject = @noun_phrase() else fail @stuck()
   if @sees_complement() { @complement(subject, lead) } else { @completed(event(subject, :exist)) }
 }
@@ -84,6 +98,7 @@ fn Parser.complement(edit self, subject: Noun, lead: Lead) -> Query {
 
 fn Parser.state(edit self, subject: Noun, verb: Verb) -> Query {
   if not verb.shape.has_object { return @completed(event(subject, verb)) }
+  if @introduced(subject, verb) is some(query) { return query }
   _ = @words.skip(:regarding)
   @completed(event(subject, verb, @noun_phrase() else :anything))
 }
@@ -103,6 +118,13 @@ fn Parser.active(edit self, subject: Noun, forms: Phrases<Verb>, lead: Lead) -> 
     owner = @noun_phrase() else fail @stuck()
     return @completed(event(owner, :own, subject))
   }
+
+  start = @words.position()
+  if @words.accept(forms) is some(first) and @introduced(subject, first) is some(query) {
+    return query
+  }
+
+  @words.rewind(start)
 
   (verb, target) = @verb_and_object(forms)
   var main = Event { actor: subject, verb, object: target else :anything, manner: lead.manner }
@@ -136,7 +158,7 @@ fn Parser.split_verb(edit self, forms: Phrases<Verb>) -> (Verb, Noun)? {
 fn Parser.completed(edit self, take main: Event) -> Query {
   while @adjunct(edit main) {}
   plain = idioms.plain_form(main) else fail Puzzlement.unclear
-  :whether(idioms.as_experienced(plain).stated())
+  :whether(plain.stated())
 }
 
 // Adds a phrase that says where, when, how or by whom. Returns false if none is here.

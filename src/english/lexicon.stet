@@ -8,27 +8,43 @@ import ./inflection { gerund, participle, past, with_s }
 pub type Phrases<T> = Map<Text, T>
 
 // The small words that give a sentence its shape.
-pub table Cue   | phrases: Str {
-  preamble      | "so, ok, okay, well, and, but, hmm, is it true that, could it be that, i think, i guess"
-  open_question | "who, what, why, how, when, where, which, whose, whom"
-  conjunction   | "and, or"
-  be            | "is, was, are, were, be, been, being"
-  become        | "get, gets, got, gotten, become, became, feel, feels, felt, feeling, go, went"
-  helper        | "do, does, did, have, has, had, can, could, would, will, might, may, manage to"
-  negation      | "not"
-  there         | "there"
-  definite      | "the, this, that, his, her, their, its"
-  indefinite    | "a, an, some, any, one of the, any of the"
-  padding       | "old, poor, young, own, real, kind of, sort of, cup of, glass of, pile of, bucket of"
-  possessive    | "'s"
-  part          | "face, front, side, head, surface"
-  made_of       | "made of, made from, made out of"
-  belong        | "belong to, belongs to, belonged to"
-  by            | "by"
-  alone         | "by itself"
-  regarding     | "of, with, about, by"
-  filler        | "in it, in this, in the story, to the story, at all, here, right, in any way, somewhere"
-  purpose       | "to, in order to, so as to"
+pub table Cue     | phrases: Str {
+  preamble        | "so, ok, okay, well, and, but, hmm, is it true that, could it be that, i think, i guess"
+  open_question   | "who, what, why, how, when, where, which, whose, whom"
+  conjunction     | "and, or"
+  be              | "is, was, are, were, be, been, being"
+  become          | "get, gets, got, gotten, become, became, feel, feels, felt, feeling, go, went"
+  helper          | "do, does, did, have, has, had, can, could, would, will, might, may, manage to"
+  negation        | "not"
+  there           | "there"
+  definite        | "the, this, that, his, her, their, its"
+  indefinite      | "a, an, some, any, one of the, any of the"
+  padding         | "old, poor, young, own, real, kind of, sort of, cup of, glass of, pile of, bucket of"
+  possessive      | "'s"
+  part            | "face, front, side, head, surface"
+  made_of         | "made of, made from, made out of"
+  belong          | "belong to, belongs to, belonged to"
+  by              | "by"
+  alone           | "by itself"
+  regarding       | "of, with, about, by"
+  filler          | "in it, in this, in the story, to the story, at all, here, right, in any way, somewhere"
+  purpose         | "to, in order to, so as to"
+  so_that         | "so that, so"
+  because         | "because, since"
+  because_of      | "because of, due to"
+  out_of          | "out of, for, as"
+  cause           | "cause, causes, caused, lead to, leads to, led to"
+  caused_by       | "caused by"
+  before          | "before"
+  after           | "after"
+  when            | "when"
+  that            | "that"
+  whoever         | "whoever, whatever, the person who, the one who, the person that"
+  the_thief       | "the thief"
+  happen          | "happen, happens, happened, occur, occurred, committed"
+  concerns        | "it involve, the story involve, it about, it have to do with, it have anything to do with"
+  matters_that    | "does it matter that, is it relevant that, is it important that"
+  matters_whether | "does it matter, does it matter whether, does it matter if, is it relevant whether"
 }
 
 fn listed(phrases: Str) -> List<Text> {
@@ -134,6 +150,30 @@ pub const conditions = index([
   (listed("it dark, it night, it nighttime"), event(:night, :exist)),
 ])
 
+// Nouns for events.
+pub const happenings = index([
+  (listed("accident, accidents, mishap"), Event { verb: :act, manner: :by_accident }),
+  (listed("mistake, error, misunderstanding, confusion, mix up"), event(:person, :err)),
+  (listed("theft, robbery, burglary, crime, thief, stealing"), event(:anything, :steal)),
+  (listed("love, romance, affair, love affair"), event(:person, :love)),
+  (listed("jealousy, envy, rivalry"), event(:person, :envy)),
+  (listed("anger, hatred, spite, grudge"), event(:person, :dislike)),
+  (listed("fear, fright, panic"), event(:person, :fear)),
+  (listed("hunger, diet"), event(:alive, :hunger)),
+  (listed("debt, debts, poverty"), event(:person, :owe)),
+  (listed("greed"), event(:person, :want, :money)),
+  (listed("bet, wager, dare, gambling"), event(:person, :bet)),
+  (listed("prank, joke, trick, practical joke, fun"), event(:person, :trick)),
+  (listed("revenge, protest, insult, punishment"), event(:person, :annoy)),
+  (listed("argument, quarrel, fight"), event(:person, :quarrel)),
+  (listed("signal, warning, code"), event(:person, :signal)),
+  (listed("murder, killing"), event(:anything, :kill, :person)),
+  (listed("death"), event(:alive, :die)),
+  (listed("flood"), event(:anything, :overflow)),
+  (listed("leak"), event(:anything, :leak)),
+  (listed("vandalism"), Event { verb: :damage, manner: :on_purpose }),
+])
+
 const vocabulary = Set.of(
   [
     cues.flat_map(each => each.keys()),
@@ -146,6 +186,7 @@ const vocabulary = Set.of(
     prepositions.keys(),
     adverbs.keys(),
     conditions.keys(),
+    happenings.keys(),
   ].flat_map(phrases => phrases.flat_map(phrase => phrase.words().map(word => "{word}")))
 )
 

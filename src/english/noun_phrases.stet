@@ -16,6 +16,8 @@ fn Parser.sees_noun_phrase(self) -> Bool {
 }
 
 fn Parser.named(edit self) -> Noun? {
+  if @words.skip(:whoever) { return @refer_to(@description()) }
+  if @inner_clauses == 0 and @words.skip(:the_thief) { return @refer_to(event(:anything, :steal)) }
   is_definite = not @words.skip(:indefinite) and @words.skip(:definite)
   noun = try @head()
   if is_definite { @definite.push(noun) }

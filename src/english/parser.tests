@@ -90,3 +90,64 @@ test "she says why she can't answer, and doesn't guess" {
   expect meaning("statue the turn did") fails :unclear
   expect meaning("") fails :unclear
 }
+
+test "causes, purposes, wishes and beliefs can be worded in many ways too" {
+  expect_equivalent("""
+    Did the cook turn the statue because the cook wanted to hide the crack?
+    Did the cook turn the statue to hide the crack?
+    Was the statue turned by the cook in order to try to conceal the crack?
+    Did the cook turn the statue so that nobody would see the crack?
+    Did the cook turn the statue because the cook didn't want anyone to notice the crack?
+
+    Did the cook turn the statue with a rope?
+    Did the cook use a rope to turn the statue?
+    Was a rope used by the cook to turn the statue?
+
+    Did the goat escape before the cook turned the statue?
+    Did the cook turn the statue after the goat had got out?
+    Did the cook turn the statue when the goat escaped?
+
+    Did the cook mistake the goat for a ghost?
+    Did the cook think the goat was a ghost?
+    Did the cook take the goat for a ghost?
+
+    Did the cook think that the house was burning?
+    Did the cook believe the house was on fire?
+    Was the cook afraid that the house had caught fire?
+
+    Did the ladder fall because of the goat?
+    Did the goat make the ladder fall?
+    Did the goat cause the ladder to fall over?
+
+    Was someone jealous?
+    Was jealousy involved?
+    Was there any envy?
+    Does it have something to do with jealousy?
+    Does it matter whether anyone was jealous?
+
+    Is whoever stole something a bird?
+    Was the thief a bird?
+
+    Was whoever turned the statue afraid?
+    Was the person who turned the statue scared?
+    """)
+}
+
+test restated {
+  "Did the cook sleep out of fear?"        => "Did the cook fall asleep because the cook was afraid?"
+  "Did the cook sleep because of a theft?" => "Did the cook fall asleep because something was stolen?"
+  "Did the cook forget to shut the gate?"  => "Did the cook forget to close the gate?"
+  "Did the cook see the maid?"             => "Did the cook see the maid?"
+  "Did the cook see the maid fall?"        => "Did the cook know that the maid fell?"
+  "Did the cook sleep after drinking tea?" => "Did the cook drink tea before the cook fell asleep?"
+}
+
+test "an inner clause can't lose its not" {
+  expect meaning("Did the goat escape because the gate wasn't shut?") fails :negative
+  expect meaning("Did the cook think that nobody was hungry?") fails :negative
+}
+
+test "clauses can't nest without end" {
+  expect meaning("the cook thought that ".repeat(200) + "it rained") fails :unclear
+  expect meaning("was " + "whoever saw ".repeat(200) + "a ghost") fails :unclear
+}

@@ -17,6 +17,7 @@ const rewrites = [
   (" no one ", " not anybody "),
   (" nothing ", " not anything "),
   (" on purpose ", " deliberately "),
+  (" something to do with ", " anything to do with "),
   (" on its own ", " by itself "),
 ]
 

@@ -1,0 +1,181 @@
+// Clauses that hang on other clauses: causes, purposes, order in time, wishes and beliefs.
+part of parser
+
+// A Question has room for no more than this, and stopping here keeps the recursion shallow.
+const most_inner_clauses = 4
+
+fn Parser.sentence(edit self) -> Query {
+  first = @clause()
+  :whether(said) = first else return first
+  main = as_experienced(said)
+  actor = said.event.actor
+  if @words.skip(:because_of) { return :because(main, @reason(:anything)) }
+  if @words.skip(:out_of) { return :because(main, @reason(actor)) }
+  if @words.skip(:because) { return :because(main, as_experienced(@inner_statement())) }
+  if @words.skip(:before) { return :earlier(main, @occasion(actor)) }
+  if @words.skip(:after) { return :earlier(@occasion(actor), main) }
+  if @words.skip(:when) {
+    // "Was it broken when he came?" looks back from that moment, and "Did he run when…" looks on.
+    moment = @occasion(actor)
+    looks_back = actor == :anything or not main.event.verb.shape.is_action
+    return if looks_back { :earlier(main, moment) } else { :earlier(moment, main) }
+  }
+
+  if @words.skip(:purpose) { return with_purpose(main, @wish(actor, actor)) }
+  if @words.skip(:so_that) { :because(main, @wish(actor, none)) } else { :whether(main) }
+}
+
+fn as_experienced(said: Statement) -> Statement {
+  Statement { ..said, event: idioms.as_experienced(said.event) }
+}
+
+// To use a rope to turn something is to turn it with a rope.
+fn with_purpose(main: Statement, wish: Statement) -> Query {
+  means = main.event.object
+  is_tool = means.is_a(:tool) or means.is_general()
+  if main.event.verb == :use and is_tool and wish.content is some(aim) {
+    var both = Event { ..aim, manner: aim.manner else main.event.manner }.plus(:instrument, means)
+    for detail in main.event.details { both = both.plus(detail.role, detail.noun) }
+    return :whether(both.stated())
+  }
+
+  :because(main, wish)
+}
+
+// With a `subject`, the clause has none of its own, as in "to hide it" or "turning it".
+fn Parser.inner_clause(edit self, subject: Noun?) -> Query {
+  if @inner_clauses == most_inner_clauses { fail Puzzlement.unclear }
+  @inner_clauses += 1
+  actor = subject else return @clause()
+  @predicate(actor, Lead { is_be: @words.span(lexicon.gerunds) > 0 })
+}
+
+// Unlike the main clause, an inner one means something else without its "not".
+fn Parser.inner_statement(edit self, subject: Noun? = none) -> Statement {
+  start = @words.position()
+  :whether(inner) = @inner_clause(subject) else fail Puzzlement.unclear
+  if @is_negated_since(start) { fail Puzzlement.negative }
+  inner
+}
+
+fn Parser.is_negated_since(self, start: Int) -> Bool {
+  @words.words[max(start, @negations_read_to)..@words.position()].has("not")
+}
+
+// What follows "before" or "after".
+fn Parser.occasion(edit self, actor: Noun) -> Statement {
+  if @happening() is some(named) { return named.stated() }
+  as_experienced(@inner_statement(if @words.span(lexicon.gerunds) > 0 { actor } else { none }))
+}
+
+// "Because of love" may mean anyone's, but "out of love" means the actor's own.
+fn Parser.reason(edit self, actor: Noun) -> Statement {
+  if @happening() is some(named) {
+    return Event { ..named, actor: if actor == :anything { named.actor } else { actor } }.stated()
+  }
+
+  event(@noun_phrase() else fail @stuck(), :matter).stated()
+}
+
+// A noun for an event, such as "a theft". Reads nothing unless one is here.
+fn Parser.happening(edit self) -> Event? {
+  start = @words.position()
+  _ = @words.skip(:indefinite) or @words.skip(:definite)
+  named = @words.accept(lexicon.happenings)
+  if named is none { @words.rewind(start) }
+  named
+}
+
+// "Was love involved?", "Did a theft happen?" or "Is it about money?", after their first word.
+fn Parser.theme(edit self) -> Event? {
+  start = @words.position()
+  is_about = @words.skip(:concerns)
+  if @happening() is some(named) {
+    if is_about { return named }
+    _ = @words.skip(:be)
+    verb = @words.accept(lexicon.states) else @words.accept(lexicon.actives)
+    if verb == :matter or (verb is none and @words.skip(:happen)) { return named }
+  } else if is_about and @noun_phrase() is some(noun) {
+    return event(noun, :matter)
+  }
+
+  @words.rewind(start)
+  none
+}
+
+// What follows "cause" or "make".
+fn Parser.effect(edit self) -> Statement {
+  if @happening() is some(named) { return named.stated() }
+  affected = @noun_phrase() else fail @stuck()
+  _ = @words.skip(:purpose)
+  if @words.is_done() { event(affected, :exist).stated() } else { @inner_statement(affected) }
+}
+
+fn Parser.wish(edit self, holder: Noun, subject: Noun?) -> Statement {
+  start = @words.position()
+  :whether(inner) = @inner_clause(subject) else fail Puzzlement.unclear
+  var aim = copy inner.event
+  if inner.content is some(deeper) {
+    if aim.verb != :want { fail Puzzlement.unclear }
+    aim = deeper  // "To try to hide it"
+  }
+
+  // Not to want someone to see a thing is to want to hide it.
+  if aim.verb is :see | :find and aim.actor != holder and @is_negated_since(0) {
+    aim = Event { ..aim, actor: holder, verb: :hide }
+    @negations_read_to = @words.position()
+  }
+
+  if @is_negated_since(start) { fail Puzzlement.negative }
+  Statement { event: event(holder, :want), content: aim }
+}
+
+// Reads the clause that `verb` introduces, or nothing if it doesn't introduce one here.
+fn Parser.introduced(edit self, subject: Noun, verb: Verb) -> Query? {
+  var trial = copy self
+  query = try match verb {
+    :want | :forget | :tell => trial.infinitive(subject, verb)
+    :believe | :fear | :worry => trial.thought(subject, :believe)
+    :know | :see | :hear => trial.thought(subject, :know)
+    :make if trial.noun_phrase() is not none and trial.sees_verb() => {
+      return :because(@effect(), event(subject, :matter).stated())
+    }
+    else => none
+  }
+
+  self = trial
+  query
+}
+
+fn Parser.infinitive(edit self, subject: Noun, verb: Verb) -> Query? {
+  doer = @noun_phrase() else subject
+  if not (@words.skip(:purpose) and @sees_verb()) { return none }
+  :whether(Statement { ..@wish(subject, doer), event: event(subject, verb) })
+}
+
+fn Parser.thought(edit self, subject: Noun, verb: Verb) -> Query? {
+  _ = @words.skip(:that)
+  start = @words.position()
+  inner = @inner_clause(none) catch :unclear { return none }
+  if @is_negated_since(start) { fail Puzzlement.negative }
+  match inner {
+    :whether(held) if held.content is none =>
+      :whether(Statement { event: event(subject, verb), content: held.event })
+    :is_a(seen, kind) if verb == :believe =>
+      :whether(event(subject, :mistake, seen).plus(:sake, kind).stated())
+    else => fail Puzzlement.unclear
+  }
+}
+
+// What follows "whoever" or "the person who".
+fn Parser.description(edit self) -> Event {
+  described = @inner_statement(:anything)
+  if described.content is not none or described.event.actor != :anything { fail Puzzlement.unclear }
+  described.event
+}
+
+fn Parser.refer_to(edit self, take described: Event) -> Noun {
+  if @whoever is some(other) and other != described { fail Puzzlement.unclear }
+  @whoever = described
+  :whoever
+}
