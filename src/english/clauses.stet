@@ -6,17 +6,29 @@ part of parser
 data Lead { is_be: Bool = false, manner: Manner? = none }
 
 fn Parser.clause(edit self) -> Query {
+  @subject = none
+  @verb = none
   lead = Lead { is_be: @words.skip(:be) }
   if not lead.is_be { _ = @words.skip(:helper) }
   _ = @words.skip(:negation)
   if @words.accept(lexicon.conditions) is some(condition) { return @completed(condition) }
   if @theme() is some(theme) { return @completed(theme) }
   if @words.skip(:there) { return @existence() }
+  if @follow_up(lead) is some(query) { return query }
   @predicate(@noun_phrase() else fail @stuck(), lead)
 }
 
 fn Parser.predicate(edit self, subject: Noun, take lead: Lead) -> Query {
+  @subject = subject
+  @first_subject = @first_subject else subject
   @auxiliaries(edit lead)
+  if @words.skip(:do_it) {
+    return @resumed(
+      Event { ..@context.deed, actor: subject, manner: lead.manner }.stated(),
+      subject,
+    )
+  }
+
   if @words.skip(:caused_by) {
     return :because(event(subject, :exist).stated(), @reason(:anything))
   }
@@ -103,11 +115,20 @@ fn Parser.state(edit self, subject: Noun, verb: Verb) -> Query {
   @completed(event(subject, verb, @noun_phrase() else :anything))
 }
 
-// "Was the ghost the goat?" asks whether the goat was taken for one.
 fn Parser.identity(edit self, subject: Noun) -> Query {
   kind = @noun_phrase() else fail @stuck()
+
+  // "Was the ghost the goat?" asks whether the goat was taken for one.
   if subject.is_figment() and @definite.has(subject) {
     return :whether(event(:anything, :mistake, kind).plus(:sake, subject).stated())
+  }
+
+  if subject == :whoever {
+    if not kind.is_general() and @whoever is some(described) {
+      return :whether(Event { ..described, actor: kind }.stated())
+    }
+  } else if subject.is_general() and @definite.has(subject) {
+    return @which_one(subject, kind)
   }
 
   :is_a(subject, kind)
@@ -120,9 +141,8 @@ fn Parser.active(edit self, subject: Noun, forms: Phrases<Verb>, lead: Lead) -> 
   }
 
   start = @words.position()
-  if @words.accept(forms) is some(first) and @introduced(subject, first) is some(query) {
-    return query
-  }
+  @verb = @words.accept(forms)
+  if @verb is some(first) and @introduced(subject, first) is some(query) { return query }
 
   @words.rewind(start)
 

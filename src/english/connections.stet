@@ -176,6 +176,7 @@ fn Parser.description(edit self) -> Event {
 
 fn Parser.refer_to(edit self, take described: Event) -> Noun {
   if @whoever is some(other) and other != described { fail Puzzlement.unclear }
+  @definite += described.nouns().filter(noun => not noun.is_general())
   @whoever = described
   :whoever
 }

@@ -41,7 +41,9 @@ pub table Cue     | phrases: Str {
   that            | "that"
   whoever         | "whoever, whatever, the person who, the one who, the person that"
   the_thief       | "the thief"
-  happen          | "happen, happens, happened, occur, occurred, committed"
+  happen          | "happen, happens, happened, occur, occurred, committed, done"
+  do_it           | "do it, did it, done it, do this, do that, do so, responsible, to blame, guilty, the culprit"
+  what_about      | "what about, how about"
   concerns        | "it involve, the story involve, it about, it have to do with, it have anything to do with"
   matters_that    | "does it matter that, is it relevant that, is it important that"
   matters_whether | "does it matter, does it matter whether, does it matter if, is it relevant whether"
@@ -110,6 +112,17 @@ pub const results = index<Verb>([
   (listed("on fire, burnt"), :burn),
   (listed("spilt"), :spill),
   (listed("facing the wrong way, facing the other way, backward, backwards"), :turn),
+])
+
+// What each can stand for. :object stands in for all that can be called "it".
+pub const pronouns = index<Noun>([
+  (listed("he, him"), :man),
+  (listed("she, her"), :woman),
+  (
+    listed("they, them, the culprit, the person, this person, that person, the same person"),
+    :person,
+  ),
+  (listed("it, this, that"), :object),
 ])
 
 pub const manners = index<Manner>([
@@ -186,6 +199,7 @@ const vocabulary = Set.of(
     prepositions.keys(),
     adverbs.keys(),
     conditions.keys(),
+    pronouns.keys(),
     happenings.keys(),
   ].flat_map(phrases => phrases.flat_map(phrase => phrase.words().map(word => "{word}")))
 )

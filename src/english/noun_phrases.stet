@@ -5,18 +5,23 @@ part of parser
 fn Parser.noun_phrase(edit self) -> Noun? {
   start = @words.position()
   _ = @words.skip(:negation)
-  found = @named()
+  if @words.skip(:whoever) { return @refer_to(@description()) }
+
+  // "Her" and "that" are pronouns only if no noun follows, but "the culprit" always is one.
+  after_negation = @words.position()
+  if @words.span(lexicon.pronouns) <= 1 and @named() is some(noun) { return noun }
+  @words.rewind(after_negation)
+  found = @pronoun()
   if found is none { @words.rewind(start) }
   found
 }
 
 fn Parser.sees_noun_phrase(self) -> Bool {
   var trial = copy self
-  trial.noun_phrase() is not none
+  (trial.noun_phrase() is not none) catch :ambiguous(_) { true }
 }
 
 fn Parser.named(edit self) -> Noun? {
-  if @words.skip(:whoever) { return @refer_to(@description()) }
   if @inner_clauses == 0 and @words.skip(:the_thief) { return @refer_to(event(:anything, :steal)) }
   is_definite = not @words.skip(:indefinite) and @words.skip(:definite)
   noun = try @head()

@@ -1,19 +1,31 @@
 // Works out what a typed question means. It never sees the story, so it can't give any of it away,
 // and it gives up on a question sooner than skip a word that might change the answer.
-part noun_phrases, clauses, connections
+part noun_phrases, clauses, connections, follow_ups
 
 import /src/nouns { Noun }
 import /src/questions { Query, Question }
 import /src/statements { Event, Manner, Statement, event }
 import /src/verbs { Verb }
+import ./contexts { Context }
 import ./idioms
-import ./lexicon { Phrases }
+import ./lexicon { Cue, Phrases }
 import ./sentences { Sentence }
 
-pub type Puzzlement = unknown_word(Text) | open_question | two_questions | negative | unclear
+pub type Puzzlement =
+  | unknown_word(Text)
+  | ambiguous(Text)
+  | open_question
+  | two_questions
+  | negative
+  | unclear
 
 type Parser {
   words: Sentence,
+  context: Context,
+  // The main clause's subject, and the subject and verb of the clause that's being read.
+  first_subject: Noun? = none,
+  subject: Noun? = none,
+  verb: Verb? = none,
   definite: List<Noun> = [],
   granted: List<Event> = [],
   whoever: Event? = none,
@@ -22,26 +34,35 @@ type Parser {
   negations_read_to: Int = 0,
 }
 
-pub fn parse(line: Str) -> Question uses nothing {
-  var parser = Parser { words: Sentence.new(line) }
+pub fn parse(line: Str, context: Context) -> Question uses nothing {
+  var parser = Parser { words: Sentence.new(line), context }
   while parser.words.skip(:preamble) {}
   _ = parser.words.sees(:matters_that) or parser.words.skip(:matters_whether)
-  if parser.words.sees(:open_question) { fail Puzzlement.open_question }
+  if parser.words.sees(:open_question) and not parser.words.sees(:what_about) {
+    fail Puzzlement.open_question
+  }
+
   if parser.words.words.first_where(word => not lexicon.knows(word)) is some(strange) {
     fail Puzzlement.unknown_word(strange)
   }
 
   is_granted = parser.words.skip(:matters_that)
-  query = parser.sentence()
+  query = parser.fragment() else parser.sentence()
   if is_granted and query is :whether(fact) { parser.granted.push(fact.event) }
   if not parser.words.is_done() { fail parser.stuck() }
   parser.finish(query)
 }
 
 fn Parser.finish(self, take query: Query) -> Question {
+  var nouns =
+    query.statements().flat_map(each => each.nouns()) + @granted.flat_map(each => each.nouns())
+  if @whoever is some(described) { nouns += described.nouns() }
+  if query is :is_a(noun, _) { nouns.push(noun) }
   Question {
     query,
-    definite: Noun.all.filter(noun => @definite.has(noun) and not noun.is_ambient()),
+    definite: Noun.all.filter(
+      noun => @definite.has(noun) and nouns.has(noun) and not noun.is_ambient()
+    ),
     granted: @granted.sorted_by(each => Int(each.object)),
     whoever: @whoever,
   }

@@ -1,6 +1,8 @@
 import ./wording
 
-fn meaning(line: Str) -> Question { parse(line) }
+const opening = Context.new(event(:anything, :turn, :statue))
+
+fn meaning(line: Str) -> Question { parse(line, opening) }
 fn restated(line: Str) -> Text { wording.as_question(meaning(line)) }
 
 // Each row is one question in several wordings, with the host's own first.
@@ -150,4 +152,47 @@ test "an inner clause can't lose its not" {
 test "clauses can't nest without end" {
   expect meaning("the cook thought that ".repeat(200) + "it rained") fails :unclear
   expect meaning("was " + "whoever saw ".repeat(200) + "a ghost") fails :unclear
+}
+
+// Restates the last question of a conversation. The host denied those that begin with a minus sign.
+fn restated_in(conversation: Str) -> Text {
+  var context = copy opening, last = ""
+  for line in conversation.split_text("? ") {
+    question = parse(line, context)
+    context.remember(question, is_confirmed: not line.starts_with("-"))
+    last = wording.as_question(question)
+  }
+
+  last
+}
+
+test restated_in {
+  "Was it the cook?"                                     => "Did the cook turn the statue?"
+  "Did an animal do it?"                                 => "Did an animal turn the statue?"
+  "Was it an accident?"                                  => "Was the statue turned by accident?"
+  "Was it done by a man on purpose?"                     => "Did a man turn the statue on purpose?"
+  "Did it happen at night?"                              => "Was the statue turned during the night?"
+  "Was it a prank?"                                      => "Was the statue turned because someone played a trick on something?"
+  "Is it heavy?"                                         => "Is the statue large?"
+  "Did they use a tool?"                                 => "Did whoever turned the statue use a tool?"
+  "Was the culprit the maid?"                            => "Did the maid turn the statue?"
+  "Did he use a tool? Was it a rope?"                    => "Did someone use a rope?"
+  "Did the cook use a tool? Was the tool metal?"         => "Did the cook use something metal?"
+  "Did the cook use a rope? Did she turn it to hide a crack?" => "Did the cook turn the statue because the cook wanted to hide a crack?"
+  "Did someone open a gate on purpose? Was it the cook?" => "Did the cook open the gate?"
+  "Did someone open a gate? Was he afraid?"              => "Was whoever opened the gate afraid?"
+  "Did something hit it? -Was it a hammer? A ladder?"    => "Did a ladder hit the statue?"
+  "Did the cook love someone? -The butler? The maid?"    => "Was the cook in love with the maid?"
+  "Did the cook want to hide something? Was it a stain?" => "Did the cook want to hide a stain?"
+  "-Was the cook hungry? What about the vicar?"          => "Was the vicar hungry?"
+  "-Did anyone die? Was it the vicar?"                   => "Did the vicar turn the statue?"
+  "Was an animal involved? Was it the goat?"             => "Was the goat involved?"
+  "Did the vicar sleep? Did the cook see him?"           => "Did the cook see the vicar?"
+  "Did the cook think she saw a ghost?"                  => "Did the cook think that the cook saw a ghost?"
+  "Did the cook think it was a ghost?"                   => "Did the cook think that there was a ghost?"
+}
+
+test "she asks when she can't tell who is meant" {
+  expect restated_in("Did the cook turn it? Was he afraid?") fails :ambiguous("he")
+  expect restated_in("Was an animal involved? Was it big?") fails :ambiguous("the animal")
 }

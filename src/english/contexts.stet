@@ -1,0 +1,153 @@
+// What "he", "it" and "do it" mean at this point in the conversation. A Context is built only from
+// the scene and from what has been said aloud.
+import /src/nouns { Noun }
+import /src/questions { Question }
+import /src/statements { Event, Statement, event }
+import /src/verbs { Verb }
+
+pub type Referent = named(Noun) | described(Event)
+
+pub type Context {
+  ending: Event,
+  // The latest action that the host confirmed, and the person who was last in question.
+  pub readonly deed: Event,
+  agent: Referent,
+  // The latest statement that she confirmed, and the latest that she has denied since.
+  topic: Statement,
+  denied: Statement? = none,
+  // Each noun appears once, and the most recent is last.
+  mentioned: List<Noun>,
+}
+
+pub fn Context.new(take ending: Event) -> Context {
+  Context {
+    ending,
+    deed: ending,
+    agent: :described(ending),
+    topic: ending.stated(),
+    mentioned: [ending.object],
+  }
+}
+
+pub fn Context.remember(edit self, question: Question, is_confirmed: Bool) {
+  if question.query is :is_a(noun, _) { @mention(noun) }
+  for said in question.query.statements() {
+    main = said.event
+    for noun in [main.object, main.actor] {
+      if is_confirmed or question.definite.has(noun) { @mention(noun) }
+    }
+
+    anonymous = said.replacing(noun => if noun == :whoever { :person } else { noun })
+    if is_confirmed {
+      @confirm(anonymous, is_same_agent: main.actor == :whoever)
+    } else {
+      @denied = anonymous
+    }
+  }
+}
+
+fn Context.mention(edit self, noun: Noun) {
+  @mentioned.retain(each => each != noun)
+  @mentioned.push(noun)
+}
+
+fn Context.confirm(edit self, said: Statement, is_same_agent: Bool) {
+  main = said.event
+  is_deed = main.verb.shape.is_action and not main.verb.is_vague() and said.content is none
+  if is_deed { @deed = event(main.actor, main.verb, main.object) }
+  if main.actor.is_a(:person) and not main.actor.is_general() {
+    @agent = :named(main.actor)
+  } else if main.actor.is_a(:person)
+      and not main.verb.is_vague()
+      and said.content is none
+      and not is_same_agent {
+    @agent = :described(event(:anything, main.verb, main.object))
+    @mentioned.retain(each => not each.is_a(:person))
+  }
+
+  @topic = said
+  @denied = none
+}
+
+// Whom "he", "she" or "they" means, where `kind` is :man, :woman or :person.
+pub fn Context.somebody(self, kind: Noun, other_than: Noun?) -> Referent? {
+  latest =
+    @mentioned.last_where(each => each.is_a(kind) and not each.is_general() and each != other_than)
+  if kind != :person and latest is some(noun) { return :named(noun) }
+  if @agent is :named(noun) and (not noun.is_a(kind) or noun == other_than) { none } else { @agent }
+}
+
+// What "it" means. After a verb that has been used before, it's that verb's object again.
+pub fn Context.something(self, verb: Verb?, other_than: Noun?) -> Noun? {
+  if verb is some(used) and not used.is_vague() {
+    for known in [@deed, @ending] {
+      if known.verb.is_a_way_to(used) and known.object != :anything { return known.object }
+    }
+  }
+
+  @mentioned.last_where(each => (each.is_a(:object) or each.is_a(:animal)) and each != other_than)
+}
+
+// What "Was it the cook?" asks. A fragment, such as "The cook?", can echo any kind of question.
+pub fn Context.guess(self, noun: Noun, is_fragment: Bool) -> Statement {
+  narrower = @narrowed(noun)
+  if @denied is some(last) and (narrower is none or not last.entails(@topic)) {
+    if (is_fragment or last.event.verb.shape.is_action) and swapped(last, noun) is some(again) {
+      return again
+    }
+  }
+
+  if narrower is some(found) { return found }
+  if is_fragment and swapped(@topic, noun) is some(again) { return again }
+  if noun.is_a(:place) {
+    @deed.plus(:location, noun).stated()
+  } else {
+    Event { ..@deed, actor: noun }.stated()
+  }
+}
+
+// The topic, with this noun in place of something that it left open.
+pub fn Context.narrowed(self, noun: Noun) -> Statement? {
+  blank = @topic.nouns().last_where(each => {
+    each.is_general() and (noun.is_a(each) or likeness(each, noun) > 0 or noun.is_quality())
+  })
+
+  if blank is some(vague) { return with_swap(@topic, vague, noun) }
+  if @topic.content is some(content) {
+    return Statement { ..@topic, content: try filled(content, noun) }
+  }
+
+  (try filled(@topic.event, noun)).stated()
+}
+
+fn filled(main: Event, noun: Noun) -> Event? {
+  lacks_object = main.object == :anything and main.verb.shape.has_object
+  if main.actor == :anything and (noun.is_creature() or not lacks_object) {
+    return event(noun, main.verb, main.object)
+  }
+
+  if lacks_object { event(main.actor, main.verb, noun) } else { none }
+}
+
+// The statement, with this noun in place of the one that's most like it.
+fn swapped(said: Statement, noun: Noun) -> Statement? {
+  closest =
+    try said.nouns().filter(each => not each.is_general()).max_by(each => likeness(each, noun))
+  if likeness(closest, noun) > 0 { with_swap(said, closest, noun) } else { none }
+}
+
+fn likeness(a: Noun, b: Noun) -> Int {
+  Noun.all.count(
+    kind => kind != :anything and not kind.is_quality() and a.is_a(kind) and b.is_a(kind)
+  )
+}
+
+// Leaves out how and when, which would turn a wrong guess into a false assumption.
+fn with_swap(said: Statement, from: Noun, to: Noun) -> Statement {
+  var changed = said.replacing(each => if each == from { to } else { each })
+  changed.event.manner = none
+  changed.event.details.retain(
+    detail => detail.noun == to or detail.role is not :instrument | :time
+  )
+  changed
+}

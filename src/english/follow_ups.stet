@@ -1,0 +1,103 @@
+// The words that lean on what has been said before.
+part of parser
+
+const connectives: [Cue] = [:because, :because_of, :out_of, :purpose, :so_that, :before, :after]
+
+fn Parser.pronoun(edit self) -> Noun? {
+  word: Text = try @words.words.get(@words.position())
+  kind = try @words.accept(lexicon.pronouns)
+  if kind == :object {
+    return @recalled(@context.something(@verb, @subject) else fail Puzzlement.ambiguous(word))
+  }
+
+  // In "Did the cook run because she was afraid?", she is the cook.
+  if @first_subject is some(first) and first != @subject and could_be(first, kind) { return first }
+  match @context.somebody(kind, @subject) else fail Puzzlement.ambiguous(word) {
+    :named(noun) => @recalled(noun)
+    :described(doing) => @refer_to(doing)
+  }
+}
+
+fn could_be(noun: Noun, kind: Noun) -> Bool {
+  noun.is_a(kind) or noun is :whoever | :person | :servant | :guest
+}
+
+fn Parser.recalled(edit self, noun: Noun) -> Noun {
+  @definite.push(noun)
+  noun
+}
+
+// Takes up an earlier statement, and reads whatever this question adds to it.
+fn Parser.resumed(edit self, earlier: Statement, novelty: Noun? = none) -> Query {
+  @definite += earlier.nouns()
+    .filter(noun => noun != novelty and not noun.is_general() and not noun.is_figment())
+  if earlier.content is none { @completed(earlier.event) } else { :whether(earlier) }
+}
+
+// "The maid?" or "What about a rope?"
+fn Parser.fragment(edit self) -> Query? {
+  var trial = copy self
+  _ = trial.words.skip(:what_about)
+  noun = try trial.noun_phrase()
+  if not trial.words.is_done() { return none }
+  self = trial
+  @resumed(@context.guess(noun, is_fragment: true), noun)
+}
+
+// A clause whose subject is an "it" that stands for an event. Reads nothing unless one is here.
+fn Parser.follow_up(edit self, lead: Lead) -> Query? {
+  var trial = copy self
+  word = try trial.words.next_word()
+  if word != "it" and (word is not "this" | "that" or trial.words.span(lexicon.things) > 0) {
+    return none
+  }
+
+  query = try trial.about_the_deed(lead)
+  self = trial
+  query
+}
+
+fn Parser.about_the_deed(edit self, take lead: Lead) -> Query? {
+  @auxiliaries(edit lead)
+  var deed = Event { ..@context.deed, manner: lead.manner }
+  if @words.skip(:happen) {
+    if @words.sees(:by) and @words.span(lexicon.manners) == 0 { deed.actor = :anything }
+    return @resumed(deed.stated())
+  }
+
+  if not lead.is_be { return none }
+  if @happening() is some(named) {
+    if named.verb is :act | :err {
+      return @resumed(Event { ..deed, manner: :by_accident }.stated())
+    }
+
+    if @inner_clauses > 0 { return @completed(named) }
+    :whether(effect) = @resumed(deed.stated()) else return none
+    return :because(effect, named.stated())
+  }
+
+  if @sees_complement() { return none }
+  leads_on = connectives.any(cue => @words.sees(cue))
+  if lead.manner is not none
+      or leads_on
+      or @words.span(lexicon.prepositions) + @words.span(lexicon.adverbs) > 0 {
+    return @resumed(deed.stated())
+  }
+
+  noun = try @noun_phrase()
+  if noun.is_quality() and noun != :supernatural { return none }
+  if @inner_clauses > 0 { return @completed(event(noun, :exist)) }  // "She thought it was a ghost."
+  @resumed(@context.guess(noun, is_fragment: false), noun)
+}
+
+// "Was the tool a rope?" asks about the tool that was last spoken of.
+fn Parser.which_one(edit self, vague: Noun, kind: Noun) -> Query {
+  if @context.narrowed(kind) is some(narrower) {
+    if not (kind.is_quality() and narrower.event.verb is :exist | :matter) {
+      return @resumed(narrower, kind)
+    }
+  }
+
+  if not kind.is_a(vague) { fail Puzzlement.ambiguous("the {vague.label()}") }
+  :whether(event(kind, :matter).stated())
+}
