@@ -34,6 +34,18 @@ pub fn Link.main_key(self) -> Statement {
   beat.statement
 }
 
+pub fn Link.is_pinned_by(self, asked: Statement) -> Bool {
+  @keys().any(each => each.is_pinned_by(asked))
+}
+
+pub fn Link.is_touched_by(self, asked: Statement) -> Bool {
+  not asked.event.verb.is_vague() and @keys().any(each => each.entails(asked))
+}
+
+fn Link.keys(self) -> List<Statement> {
+  @beats.filter(beat => beat.kind == :key).map(beat => staged(beat, @place))
+}
+
 // A red herring: something that happened the same day, and led to nothing.
 pub data Aside { event: Event, place: Noun }
 

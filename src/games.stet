@@ -1,0 +1,71 @@
+// One game: a story that stays fixed, and how much of it the player has established.
+import ./host { Answer }
+import ./nouns { Noun }
+import ./questions { Question }
+import ./statements { Statement }
+import ./stories { Link, Story }
+
+pub type Game {
+  pub readonly story: Story,
+  // These two have an item for each link.
+  pub readonly established: List<Bool>,
+  pub readonly hints_given: List<Int>,
+}
+
+// `found` has the links that the question established. It `is_close` if it was true of another that
+// is still open, but didn't name everything in it.
+pub data Turn { answer: Answer, found: List<Int> = [], is_close: Bool = false }
+
+pub type Hint = nudge(Text) | suggestion(Question)
+
+pub fn Game.new(take story: Story) -> Game {
+  count = story.links.size
+  Game { story, established: List.filled(count, false), hints_given: List.filled(count, 0) }
+}
+
+pub fn Game.is_solved(self) -> Bool { not @established.has(false) }
+
+pub fn Game.ask(edit self, question: Question) -> Turn {
+  var turn = Turn { answer: host.answer(@story, question) }
+  if not turn.answer.is_yes() { return turn }
+  for index, link in @story.links {
+    if @established[index] { continue }
+    if pins_down(question, link) {
+      @established[index] = true
+      turn.found.push(index)
+    } else if question.query.statements().any(asked => link.is_touched_by(asked)) {
+      turn.is_close = true
+    }
+  }
+
+  turn
+}
+
+fn pins_down(question: Question, link: Link) -> Bool {
+  question.query.statements().any(asked => link.is_pinned_by(asked))
+}
+
+// Hints work back from the scene. Each link has a nudge, then a broad question, then an exact one.
+pub fn Game.hint(edit self) -> Hint {
+  index = @established.find_last_where(is_done => not is_done) else panic("the game is over")
+  link = @story.links[index]
+  @hints_given[index] += 1
+  on_show = @story.ending().object
+  match @hints_given[index] {
+    1 => :nudge(link.nudge)
+    2 => suggest(link.main_key()
+      .replacing(noun => if noun == on_show { noun } else { noun.broader() }))
+    else => suggest(link.main_key())
+  }
+}
+
+fn suggest(take fact: Statement) -> Hint {
+  is_mix_up = fact.event.verb == :mistake
+  fact.event.details.retain(detail => is_mix_up and detail.role == :sake)
+  fact.event.manner = none
+  named = fact.nouns().filter(noun => not noun.is_general() and not noun.is_figment())
+  :suggestion(Question {
+    query: :whether(fact),
+    definite: Noun.all.filter(noun => named.has(noun)),
+  })
+}

@@ -1,0 +1,45 @@
+import ./samples
+import ./statements { Event, event }
+
+const sample = samples.cracked_statue()
+
+fn Game.ask_if(edit self, take asked: Event) -> Turn {
+  @ask(Question { query: :whether(asked.stated()) })
+}
+
+test "a link takes a true and exact question, and is found only once" {
+  var game = Game.new(sample)
+  turning = event(:gardener, :turn, :statue)
+  expect game.ask_if(event(:man, :turn, :statue)) == Turn { answer: :yes, is_close: true }
+  expect game.ask_if(event(:gardener, :touch, :statue)) == Turn { answer: :yes }
+  expect game.ask_if(turning.plus(:instrument, :rope)) == Turn { answer: :no }
+  expect game.ask_if(turning.plus(:time, :night)) == Turn { answer: :yes, found: [4] }
+  expect game.ask_if(turning) == Turn { answer: :yes }
+}
+
+test "a cause and its effect are established together, but not the wrong way round" {
+  var game = Game.new(sample)
+  love = event(:cook, :love, :butler).stated()
+  opening = event(:cook, :open, :gate).stated()
+  expect game.ask(Question { query: :because(love, opening) }) == Turn { answer: :no }
+  expect game.ask(Question { query: :because(opening, love) }).found == [0, 1]
+}
+
+test "the game is solved by its last link, whichever that is" {
+  var game = Game.new(sample)
+  last = each(0..5)
+  for offset in 1..=5 {
+    expect not game.is_solved()
+    _ = game.ask(Question { query: :whether(sample.links[(last + offset) % 5].main_key()) })
+  }
+
+  expect game.is_solved()
+}
+
+test "hints grow plainer, and then move back along the chain" {
+  var game = Game.new(sample)
+  expect game.hint() == :nudge("Who did it?")
+  expect game.hint() is :suggestion(broad) and game.ask(broad).is_close
+  expect game.hint() is :suggestion(exact) and game.ask(exact).found == [4]
+  expect game.hint() == :nudge("What can't be seen now?")
+}
