@@ -85,7 +85,7 @@ pub fn Story.cast(self, kind: Noun) -> List<Noun> {
 pub fn Story.ending(self) -> Event {
   last = @links.last() else panic("every story has a link")
   deed = last.main_key().event
-  event(:anything, deed.verb, deed.object)
+  event(:anything, if deed.verb == :put { :move } else { deed.verb }, deed.object)
 }
 
 fn present(facts: [Fact]) -> List<Noun> {

@@ -18,10 +18,10 @@ fn Parser.clause(edit self) -> Query {
   @predicate(@noun_phrase() else fail @stuck(), lead)
 }
 
-fn Parser.predicate(edit self, subject: Noun, take lead: Lead) -> Query {
+fn Parser.predicate(edit self, subject: Noun, start: Lead) -> Query {
   @subject = subject
   @first_subject = @first_subject else subject
-  @auxiliaries(edit lead)
+  lead = @auxiliaries(start)
   if @words.skip(:do_it) {
     return @resumed(
       Event { ..@context.deed, actor: subject, manner: lead.manner }.stated(),
@@ -44,8 +44,7 @@ fn Parser.predicate(edit self, subject: Noun, take lead: Lead) -> Query {
 
 // What follows "was there".
 fn Parser.existence(edit self) -> Query {
-  var lead = Lead {}
-  @auxiliaries(edit lead)
+  lead = @auxiliaries(Lead {})
   if (@theme() else @happening()) is some(named) { return @completed(named) }
   subject = @noun_phrase() else fail @stuck()
   if @sees_complement() { @complement(subject, lead) } else { @completed(event(subject, :exist)) }
@@ -59,7 +58,8 @@ fn Parser.sees_complement(self) -> Bool {
     > 0
 }
 
-fn Parser.auxiliaries(edit self, edit lead: Lead) {
+fn Parser.auxiliaries(edit self, so_far: Lead) -> Lead {
+  var lead = so_far
   loop {
     start = @words.position()
     if @words.skip(:negation) { continue }
@@ -69,7 +69,7 @@ fn Parser.auxiliaries(edit self, edit lead: Lead) {
     }
 
     // "Get", "do" and "have" are main verbs in "get out", "do it" and "have a rope".
-    if @words.span(lexicon.actives) > 1 { return }
+    if @words.span(lexicon.actives) > 1 { return lead }
     if @words.skip(:be) or (@words.skip(:become) and @sees_complement()) {
       lead.is_be = true
       continue
@@ -78,7 +78,7 @@ fn Parser.auxiliaries(edit self, edit lead: Lead) {
     @words.rewind(start)
     if @words.skip(:helper) and @sees_verb() and not @sees_noun_phrase() { continue }
     @words.rewind(start)
-    return
+    return lead
   }
 }
 

@@ -57,8 +57,8 @@ fn Parser.follow_up(edit self, lead: Lead) -> Query? {
   query
 }
 
-fn Parser.about_the_deed(edit self, take lead: Lead) -> Query? {
-  @auxiliaries(edit lead)
+fn Parser.about_the_deed(edit self, start: Lead) -> Query? {
+  lead = @auxiliaries(start)
   var deed = Event { ..@context.deed, manner: lead.manner }
   if @words.skip(:happen) {
     if @words.sees(:by) and @words.span(lexicon.manners) == 0 { deed.actor = :anything }

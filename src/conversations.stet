@@ -1,0 +1,53 @@
+// A game as its player sees it: a line goes in, and a reply comes out.
+import ./english/contexts { Context }
+import ./english/parser
+import ./english/sentences { Sentence }
+import ./english/wording
+import ./games { Game }
+import ./replies
+import ./stories { Story }
+
+pub type Conversation {
+  game: Game,
+  context: Context,
+  leads: List<Text> = [],
+  questions_asked: Int = 0,
+}
+
+pub data Reply { text: Text, is_last: Bool = false }
+
+pub fn Conversation.new(take story: Story) -> Conversation {
+  Conversation { context: Context.new(story.ending()), game: Game.new(story) }
+}
+
+pub fn Conversation.respond(edit self, line: Str) -> Reply uses nothing {
+  match Sentence.new(line).words.join(" ") {
+    "" | "help" => Reply { text: replies.help }
+    "look" => Reply { text: replies.view(@game.story) }
+    "notes" => Reply { text: replies.notes(@game, @leads) }
+    "hint" => Reply { text: replies.hint(@game.hint()) }
+    "give up" | "i give up" => Reply { text: replies.explanation(@game.story), is_last: true }
+    "quit" | "exit" => Reply { text: "Goodbye. The secret is safe with me.", is_last: true }
+    else => @answer(line)
+  }
+}
+
+fn Conversation.answer(edit self, line: Str) -> Reply {
+  question = parser.parse(line, @context) catch why { return Reply { text: replies.puzzled(why) } }
+  turn = @game.ask(question)
+  @questions_asked += 1
+  if turn.answer is not :false_assumption(_) { @context.remember(question, turn.answer.is_yes()) }
+
+  // She repeats a question in her own words, so that a misreading can't pass for a true answer.
+  restated = wording.as_question(question)
+  var text: Text = if Sentence.new(restated).words == Sentence.new(line).words {
+    ""
+  } else {
+    "{restated} "
+  }
+
+  text += replies.answer(turn.answer, question) + replies.progress(@game, turn)
+  if turn.answer is :yes | :indirectly and turn.found.is_empty() { @leads.push_unique(restated) }
+  if not @game.is_solved() { return Reply { text } }
+  Reply { text: "{text}\n\n{replies.victory(@game, @questions_asked)}", is_last: true }
+}

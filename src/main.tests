@@ -1,0 +1,43 @@
+import server/scenarios { becomes_true, run_command, start_command }
+
+fn with_game(scene: fn()) { scenarios.run(main, autostart: false, scene) }
+
+// What story 3 prints after its opening.
+fn replies_to(input: Str) -> Text {
+  opening = run_command("--story 3").stdout
+  played = run_command("--story 3", input: input)
+  expect played.exit_code == 0 and played.stderr == "" and played.stdout.starts_with(opening)
+  played.stdout.trim_prefix(opening)
+}
+
+test "she answers each line, skips blank ones, and reads nothing after quit" with scenarios {
+  with_game(() => {
+    expect replies_to("Is a ladder a tool?\n\n \nWas it a woman?\nQuit\nhint\n")
+      == "Yes.\n\nDid a woman move the portrait? No.\n\nGoodbye. The secret is safe with me.\n\n"
+  })
+}
+
+test "the story is told to a player who gives up, and not to one who leaves" with scenarios {
+  with_game(() => {
+    expect replies_to("give up\n").contains("The colonel was on a strict diet")
+    expect not run_command("--story 3", input: "look\nnotes\nhelp\n").stdout.contains("diet")
+  })
+}
+
+test "she replies before the next question is typed" with scenarios {
+  with_game(() => {
+    game = start_command("", has_terminal: true)
+    game.type_text("Is a gardener a person?\n")
+    expect becomes_true(1s, () => game.terminal_output().contains("Yes."))
+    game.type_text("quit\n")
+    expect game.wait_for_exit(1s) == 0
+  })
+}
+
+test "each game is fresh, unless its number is given" with scenarios {
+  with_game(() => {
+    expect run_command("").stdout != run_command("").stdout
+    expect run_command("--story 7").stdout == run_command("--story 7").stdout
+    expect run_command("--story seven").exit_code == 2
+  })
+}

@@ -1,0 +1,114 @@
+// All that the host says.
+import ./english/parser { Puzzlement }
+import ./english/wording
+import ./games { Game, Hint, Turn }
+import ./host { Answer }
+import ./nouns { Noun }
+import ./questions { Question }
+import ./stories { Story }
+
+pub const help = """
+  Ask me anything that I can answer with yes or no, one question to a line.
+  - Start broadly: Did a person do it? Was an animal involved? Was anything damaged?
+  - Follow up: Was it a servant? Was it the cook? Did she use a tool? A rope?
+  - Look into minds: Did she want to hide something? Did she think there was a ghost?
+  - Join things up: Did the goat escape because a gate was open?
+
+  You establish a link by asking a true question that names who did what. "No" means that it's no part of my story. If I put your question in my own words, it's my wording that I'm answering.
+
+  You can also type: look, notes, hint, give up, quit.
+  """
+
+fn listed(nouns: [Noun]) -> Text {
+  names = nouns.map(noun => "the {noun.label()}")
+  last = names.last() else return "none"
+  if names.size == 1 { last } else { "{names[..names.size - 1].join(", ")} and {last}" }
+}
+
+pub fn opening(story: Story, number: Int) -> Text {
+  """
+    WHY THE STATUE MOVED (story {number})
+
+    {view(story)}
+
+    A chain of {story.links.size} links led to this, and I know them all. Ask me yes-or-no questions until you do too. You can also type: help, look, notes, hint, give up, quit.
+    """
+}
+
+pub fn view(story: Story) -> Text {
+  """
+    {story.scene}
+
+    The men at the house: {listed(story.cast(:man))}.
+    The women: {listed(story.cast(:woman))}.
+    The animals: {listed(story.cast(:animal))}.
+    Things that may or may not matter: {listed(story.cast(:object))}.
+    """
+}
+
+pub fn answer(given: Answer, question: Question) -> Text {
+  asks_what_matters = question.query is :whether(asked) and asked.event.verb == :matter
+  match given {
+    :yes => "Yes."
+    :indirectly => "Yes, though not directly."
+    :no => "No."
+    :imagined if asks_what_matters => "Only in somebody's imagination, but that matters."
+    :imagined => "No, but somebody thought so."
+    :irrelevant(true) => "Yes, but that's irrelevant."
+    :irrelevant(false) => "No, and that's irrelevant."
+    :false_assumption(assumed) =>
+      "That assumes {wording.as_statement(assumed, question)}, which isn't so."
+  }
+}
+
+// What follows an answer, if it got the player anywhere.
+pub fn progress(game: Game, turn: Turn) -> Text {
+  if turn.found.is_empty() {
+    return if turn.is_close { " You're on to something. Can you be more exact?" } else { "" }
+  }
+
+  tellings = turn.found.map(index => "\n* {game.story.links[index].telling}").join("")
+  "{tellings}\nThat's {game.established.count(is_done => is_done)} of {game.established.size} links."
+}
+
+pub fn puzzled(why: Puzzlement) -> Text {
+  match why {
+    :unknown_word(word) if word.has_controls() => "I can't read that."
+    :unknown_word(word) => "I don't know the word \"{word}\". Can you put it another way?"
+    :ambiguous(words) => "I can't tell who or what you mean by \"{words}\". Can you name them?"
+    :open_question => "That would be telling. Make a guess, and I'll say yes or no."
+    :two_questions => "One thing at a time, please."
+    :negative => "I'd tie myself in knots. Can you ask that without a negative?"
+    :unclear =>
+      "I can't follow that. Try something like \"Did someone drop a tool?\", or type help."
+  }
+}
+
+pub fn hint(given: Hint) -> Text {
+  match given {
+    :nudge(text) => text
+    :suggestion(question) => "Try asking: {wording.as_question(question)}"
+  }
+}
+
+// `leads` are the questions that were answered yes, but established nothing.
+pub fn notes(game: Game, leads: [Text]) -> Text {
+  var lines = List<Text>()
+  for index, link in game.story.links {
+    known: Text = if game.established[index] { link.telling } else { "({link.kind.label})" }
+    lines.push("{index + 1}. {known}")
+  }
+
+  if not leads.is_empty() { lines.push("\nI've also said yes to these:") }
+  (lines + leads.map(lead => "- {lead}")).join("\n")
+}
+
+pub fn explanation(story: Story) -> Text {
+  "Here is the whole story.\n\n{story.links.map(link => link.telling).join(" ")}"
+}
+
+pub fn victory(game: Game, questions_asked: Int) -> Text {
+  asked = questions_asked.with_noun("question", "questions")
+  hinted = game.hints_given.sum().with_noun("hint", "hints")
+  "You've solved it, with {asked} and {hinted}! {explanation(game.story)}"
+}
