@@ -40,7 +40,8 @@ pub table Noun | kinds: [Noun]                            | synonyms: Str = "" {
   duchess      | [:woman]
   burglar      | [:person]                                | "intruder, thief, thieves, robber, prowler, stranger, outsider"
   child        | [:person]                                | "children, kid, boy, girl, baby, teenager"
-  policeman    | [:person]                                | "police, detective, guard"
+  policeman    | [:person]                                | "police, detective"
+  guard        | [:person]                                | "watchman"
   artist       | [:person]                                | "sculptor, painter"
   neighbor     | [:person]                                | "neighbour"
   ghost        | [:supernatural]                          | "spirit, phantom"
@@ -119,7 +120,7 @@ pub table Noun | kinds: [Noun]                            | synonyms: Str = "" {
   book         | [:document]                              | "novel"
   newspaper    | [:document]
   card         | [:object, :paper, :small]                | "playing card, poker"
-  lamp         | [:object]                                | "candle, lantern, torch, light"
+  lamp         | [:object]                                | "candle, lantern, torch"
   plant        | [:alive]
   tree         | [:plant, :wooden, :large]                | "branch"
   flower       | [:plant, :small]                         | "rose"
@@ -145,6 +146,7 @@ pub table Noun | kinds: [Noun]                            | synonyms: Str = "" {
   stain        | [:damage]                                | "mess"
   fire         | []                                       | "flame"
   smoke        | []                                       | "smell"
+  air          | []                                       | "fresh air"
   noise        | []                                       | "sound"
   music        | []                                       | "song, concert"
   occasion     | []

@@ -127,38 +127,35 @@ fn staged(beat: Beat, place: Noun?) -> Statement {
   Statement { event: main, content: beat.statement.content }
 }
 
+// What's in a room is in the house, and what leaves a room for the grounds leaves the house.
 fn located(take main: Event, place: Noun) -> Event {
   placed = main.plus(:location, place)
-  if place.is_a(:room) { placed.plus(:location, :house) } else { placed }
+  if place.is_a(:room) { return placed.plus(:location, :house) }
+  leaves_a_room = placed.details.any(each => each.role == :source and each.noun.is_a(:room))
+  if leaves_a_room { placed.plus(:source, :house) } else { placed }
 }
 
 fn real_nouns(statement: Statement) -> List<Noun> {
-  statement.nouns().filter(noun => not noun.is_figment())
+  var real = statement.nouns().filter(noun => not noun.is_figment())
+  if statement.event.verb.is_a_way_to(:damage) { real.push(:damage) }
+  real
 }
-
-const ways_to_have: [Verb] = [:use, :remove, :drop, :spill, :wear, :make, :sell]
 
 // The statement, and whatever anyone who heard it would take as read.
 fn consequences(statement: Statement) -> List<Statement> {
   main = statement.event
-  var events: List<Event> = [main]
+  var follows = side_effects(main)
   if main.detail(:instrument) is some(used) {
-    events.push(Event { ..main, verb: :use, object: used })
+    // If the cook cracked the statue with a hammer, she used it, and it cracked the statue.
+    using = Event { ..main, verb: :use, object: used }
+    follows += [using, Event { ..main, actor: used }] + side_effects(using)
   }
 
-  var follows = copy events[1..]
-  for each in events {
-    if each.actor.is_creature() and each.verb.is_a_way_to(:touch) and each.manner == :on_purpose {
-      follows.push(Event { ..each, verb: :see })
-    }
-
-    if each.actor.is_creature() and ways_to_have.any(way => each.verb.is_a_way_to(way)) {
-      follows.push(Event { ..each, verb: :have, manner: none })
-    }
+  if main.verb == :want
+      and statement.content is some(aim)
+      and aim.verb is :steal | :find | :win | :eat {
+    follows.push(Event { ..main, object: aim.object })
   }
-
-  // If the cook cracked the statue with a hammer, then the hammer cracked the statue.
-  if main.detail(:instrument) is some(used) { follows.push(Event { ..main, actor: used }) }
 
   follows += whereabouts(main) + real_nouns(statement).map(noun => event(noun, :exist))
   var statements = [statement] + follows.map(each => each.stated())
@@ -167,6 +164,32 @@ fn consequences(statement: Statement) -> List<Statement> {
   }
 
   statements
+}
+
+const ways_to_have: [Verb] = [:use, :remove, :drop, :spill, :wear, :make, :sell]
+const ways_to_learn: [Verb] = [:see, :hear, :smell, :find]
+
+fn side_effects(main: Event) -> List<Event> {
+  var follows = List<Event>()
+  if not main.actor.is_creature() { return follows }
+  is_handled = main.verb.is_a_way_to(:touch) and main.manner == :on_purpose
+  if is_handled { follows.push(Event { ..main, verb: :see }) }
+  if is_handled or ways_to_learn.any(way => main.verb.is_a_way_to(way)) {
+    follows.push(event(main.actor, :know, main.object))
+  }
+
+  if ways_to_have.any(way => main.verb.is_a_way_to(way)) {
+    follows.push(Event { ..main, verb: :have, manner: none })
+  }
+
+  // What's made somewhere comes from there.
+  for detail in main.details {
+    if main.verb == :make and detail.role == :location {
+      follows.push(event(main.object, :go).plus(:source, detail.noun).plus(:source, main.actor))
+    }
+  }
+
+  follows
 }
 
 // Those who took part were where it happened, and its object was also wherever it came from.

@@ -45,18 +45,21 @@ pub table Verb | shape: Shape | implies: [Verb] | phrases: Str = name {
   soak         | :deed        | [:damage]       | "soak, drench, wet"
   burn         | :change      | [:damage]       | "burn, set fire to, set on fire, scorch, catch fire"
   overflow     | :motion      | []              | "overflow, flood, run over"
-  leak         | :motion      | []              | "leak, drip"
+  leak         | :motion      | [:go]           | "leak, drip"
   dry          | :change      | []              | "dry, dry out, dry off"
   clean        | :deed        | [:touch]        | "clean, wash, polish"
   mend         | :deed        | [:touch]        | "mend, fix, repair, restore"
   hide         | :deed        | []              | "hide, conceal, cover up, cover, disguise, keep secret"
+  discard      | :deed        | []              | "get rid of, destroy, throw away"
   protect      | :deed        | []              | "protect, save, rescue, guard, keep safe"
+  risk         | :condition   | []              | "be in danger, be at risk"
 
   // Getting about
   fall         | :motion      | [:go]           | "fall, fall over, fall down, tumble, land"
   trip         | :deed        | []              | "trip over, trip, trip on, stumble, stumble over, slip"
   escape       | :motion      | [:leave]        | "escape, get out, run away, fly away, break out, be loose, be on the loose"
   sneak        | :motion      | [:go]           | "sneak, creep, tiptoe, prowl, sneak around, sneak about, sneak out"
+  intrude      | :motion      | [:go]           | "break in, break into"
   leave        | :motion      | [:go]           | "leave, go away, go out, be away, be absent"
   hurry        | :motion      | [:leave]        | "hurry, rush, run, hurry off, rush off, be in a hurry"
   climb        | :deed        | [:touch]        | "climb, climb on, climb onto, climb up, stand on, get up"
@@ -86,6 +89,8 @@ pub table Verb | shape: Shape | implies: [Verb] | phrases: Str = name {
   wear         | :deed        | [:touch]        | "wear, put on"
   dress        | :deed        | [:touch]        | "dress, dress up"
   meet         | :deed        | [:see]          | "meet, meet with, visit, let in"
+  wait         | :deed        | []              | "wait for, expect"
+  miss         | :deed        | []
   impress      | :deed        | []              | "impress, please, woo"
   win          | :deed        | []              | "win, beat"
   play         | :deed        | [:use]          | "play, practice, rehearse"
@@ -111,6 +116,7 @@ pub table Verb | shape: Shape | implies: [Verb] | phrases: Str = name {
   hunger       | :condition   | []              | "be hungry, be starving, be on a diet"
   tire         | :condition   | []              | "be tired, be sleepy, be exhausted"
   have         | :relation    | []              | "have, keep"
+  resemble     | :relation    | []              | "look like, resemble"
   own          | :relation    | [:have]         | "own, possess"
 
   // Nobody in a story does these, though some would like to.

@@ -176,6 +176,7 @@ const uncountable: [Noun] = [
   :cheese,
   :damage,
   :smoke,
+  :air,
   :music,
   :blame,
 ]

@@ -1,7 +1,7 @@
 // How trouble starts. Each function returns a chain that runs from somebody's motive to the state
 // of affairs that the function is named for, choosing among several ways to get there.
 import /src/nouns { Noun }
-import /src/statements { event }
+import /src/statements { Event, event }
 import /src/stories { Link, given, key, step }
 import ./casting { Casting, did, slipped }
 
@@ -11,7 +11,7 @@ pub fn in_love(lover: Noun, beloved: Noun) -> List<Link> {
       kind: :motive,
       telling: "The {lover} was secretly in love with the {beloved}.",
       nudge: "It all began with an affair of the heart.",
-      beats: [key(event(lover, :love, beloved))],
+      beats: [given(event(lover, :have, :secret)), key(event(lover, :love, beloved))],
     },
   ]
 }
@@ -49,6 +49,7 @@ fn knits_late(who: Noun, beloved: Noun) -> List<Link> {
     nudge: "The {who} had been busy making something.",
     beats: [
       step(event(who, :want), event(who, :impress, beloved)),
+      step(event(who, :want), event(who, :give, :gift).plus(:sake, beloved)),
       key(did(who, :knit, :scarf).plus(:sake, beloved)),
       key(did(who, :knit, :gift).plus(:sake, beloved)),
       key(did(who, :stay_up)),
@@ -67,7 +68,7 @@ fn gambles_late(who: Noun) -> List<Link> {
     beats: [
       step(event(who, :want), event(who, :win, :money)),
       key(did(who, :bet)),
-      key(did(who, :play, :card)),
+      key(did(who, :play, :card).plus(:sake, :money)),
       key(did(who, :stay_up)),
     ],
   }
@@ -101,7 +102,10 @@ fn drugged(edit cast: Casting, who: Noun) -> List<Link> {
     telling: "The {schemer} put sleeping medicine in some tea that was meant for the {rival}.",
     nudge: "Somebody had added something to a drink.",
     beats: [
+      step(event(schemer, :want), event(rival, :miss, :party)),
       step(event(schemer, :want), event(rival, :sleep)),
+      step(event(schemer, :want, :tea).plus(:sake, rival)),
+      step(event(schemer, :want, :medicine).plus(:sake, rival)),
       step(event(schemer, :want), event(rival, :drink, :tea)),
       key(did(schemer, :put, :medicine).plus(:location, :tea).plus(:sake, rival)),
       key(did(schemer, :drug, :tea).plus(:instrument, :medicine)),
@@ -180,8 +184,10 @@ fn burns_papers(who: Noun, papers: Noun) -> Link {
       given(event(who, :own, papers)),
       step(event(who, :want), event(who, :hide, papers)),
       step(event(who, :want), event(who, :hide, :secret)),
+      step(event(who, :want), event(who, :discard, papers)),
       given(event(who, :have, :secret)),
       key(did(who, :burn, papers).plus(:location, :stove)),
+      key(did(who, :discard, papers)),
       step(did(who, :make, :fire).plus(:location, :stove)),
       step(slipped(who, :make, :smoke)),
     ],
@@ -223,6 +229,7 @@ fn opens_for_a_lover(who: Noun, beloved: Noun, opening: Noun, place: Noun) -> Li
     beats: [
       step(event(who, :want), event(who, :meet, beloved)),
       step(event(who, :want), event(beloved, :sneak).plus(:through, opening)),
+      step(did(who, :wait, beloved)),
       key(did(who, :open, opening).plus(:sake, beloved)),
     ],
   }
@@ -238,7 +245,9 @@ fn airs_the_room(who: Noun, opening: Noun, place: Noun) -> Link {
     nudge: "Somebody needed some fresh air.",
     beats: [
       step(event(who, :smell, :smoke)),
+      step(event(who, :want, :air)),
       step(event(who, :want), event(who, :release, :smoke)),
+      step(event(who, :want), event(who, :discard, :smoke)),
       key(did(who, :open, opening)),
     ],
   }
@@ -272,12 +281,15 @@ pub fn loose(edit cast: Casting, beast: Noun) -> List<Link> {
     place: home,
     telling: "The {beast} escaped from the {home}.",
     nudge: "An animal wasn't where it belonged.",
-    beats: [
-      key(event(beast, :escape).plus(:through, opening).plus(:source, opening).plus(:source, home)),
-    ],
+    beats: [key(escaping(beast, opening, home))],
   }
 
   left_open(edit cast, opening, home) + [getaway]
+}
+
+fn escaping(beast: Noun, opening: Noun, home: Noun) -> Event {
+  getaway = event(beast, :escape).plus(:through, opening).plus(:source, opening).plus(:source, home)
+  if opening == :door { getaway.plus(:source, :house).plus(:location, :outdoors) } else { getaway }
 }
 
 fn set_loose(edit cast: Casting, beast: Noun, opening: Noun, home: Noun) -> List<Link> {
@@ -302,9 +314,7 @@ fn set_loose(edit cast: Casting, beast: Noun, opening: Noun, home: Noun) -> List
     beats: [
       key(did(schemer, :release, beast).plus(:source, opening).plus(:source, home)),
       key(did(schemer, :open, opening)),
-      step(
-        event(beast, :escape).plus(:through, opening).plus(:source, opening).plus(:source, home)
-      ),
+      step(escaping(beast, opening, home)),
     ],
   }
 

@@ -39,6 +39,7 @@ fn hungry(who: Noun) -> List<Link> {
         key(event(who, :hunger)),
         key(event(who, :want), event(who, :eat)),
         key(event(who, :want, :food)),
+        step(did(who, :search, :cheese)),
       ],
     },
   ]
@@ -78,7 +79,10 @@ pub fn deceived(edit cast: Casting, witness: Noun, figment: Noun, place: Noun) -
     key(event(witness, :fear, figment)),
   ]
 
-  if figment == :burglar { beats.push(step(belief, event(:burglar, :steal))) }
+  if figment == :burglar {
+    beats += [step(belief, event(:burglar, :intrude)), step(belief, event(:burglar, :steal))]
+  }
+
   glimpse = Link {
     kind: :mistake,
     place,
@@ -224,7 +228,7 @@ fn rained_on(thing: Noun, place: Noun) -> Link {
     telling: "Rain came into the {place}, and soaked the {thing}.",
     nudge: "Where might water come from, with nobody to carry it?",
     beats: [
-      given(event(:rain, :fall)),
+      given(event(:rain, :fall).plus(:location, thing)),
       step(event(:rain, :go).plus(:through, :window)),
       key(slipped(:rain, :soak, thing)),
       step(slipped(:water, :soak, thing)),

@@ -3,6 +3,7 @@
 import /src/nouns { Noun }
 import /src/statements { Event, Role, event }
 import /src/stories { Link, key, step }
+import /src/verbs { Verb }
 import ./beginnings { loose }
 import ./casting { Casting, did, slipped }
 import ./mishaps { alarmed, cracked, deceived, missing, soaked, stained }
@@ -31,7 +32,7 @@ fn turned_statue(edit cast: Casting, who: Noun) -> List<Link> {
     0 => (cover_up(edit cast, who, :crack, :statue, :garden), "so that only its good side showed")
     1 => (cover_up(edit cast, who, :stain, :statue, :garden), "so that only its good side showed")
     2 => (hunt(edit cast, who, :under, :statue), "to look under it")
-    else => (deterrent(edit cast, who), "so that it would look like a guard")
+    else => (deterrent(edit cast, who, :statue), "so that it would look like a guard")
   }
 
   turning = did(who, :turn, :statue)
@@ -59,19 +60,18 @@ fn garden_piano(edit cast: Casting, who: Noun) -> List<Link> {
 fn dressed_scarecrow(edit cast: Casting, who: Noun) -> List<Link> {
   (reasons, why) = match cast.below(3) {
     0 => (airing(edit cast, who, :coat, :hall), "where the air could get at it")
-    1 => (
-      cover_up(edit cast, who, :stain, :coat, :hall),
-      "where a little dirt would surprise nobody",
-    )
-    else => (deterrent(edit cast, who), "so that it would look like a guard")
+    1 => (cover_up(edit cast, who, :stain, :coat, :hall), "where dirt would surprise nobody")
+    else => (deterrent(edit cast, who, :scarecrow), "so that it would look like a guard")
   }
 
   deeds = [
     did(who, :put, :coat).plus(:source, :hall).plus(:location, :scarecrow),
-    did(who, :dress, :scarecrow).plus(:instrument, :coat),
+    did(who, :dress, :scarecrow).plus(:instrument, :coat).plus(:location, :coat),
   ]
 
-  reasons + [finale("The {who} put the coat on the scarecrow, {why}.", :garden, deeds)]
+  var dressing = finale("The {who} put the coat on the scarecrow, {why}.", :garden, deeds)
+  dressing.beats.push(step(event(:scarecrow, :wear, :coat)))
+  reasons + [dressing]
 }
 
 fn stabled_portrait(edit cast: Casting, who: Noun) -> List<Link> {
@@ -79,7 +79,7 @@ fn stabled_portrait(edit cast: Casting, who: Noun) -> List<Link> {
     0 => (fire_drill(edit cast, who, :portrait, :hall), "out of harm's way")
     1 => (cover_up(edit cast, who, :stain, :portrait, :hall), "where it's too gloomy to see much")
     else => (
-      deceived(edit cast, who, :burglar, :garden) + [safekeeping(who, :portrait, :burglar)],
+      deceived(edit cast, who, :burglar, :garden) + [safekeeping(who, :portrait, :burglar, :steal)],
       "where nobody would look for it",
     )
   }
@@ -92,8 +92,10 @@ fn teapot_goldfish(edit cast: Casting, who: Noun) -> List<Link> {
   (reasons, why) = match cast.below(3) {
     0 => (cracked(edit cast, :bowl, :library) + [lifesaving(who)], "since nothing else was at hand")
     1 => (hunt(edit cast, who, :location, :bowl), "to get it out of the way")
-    else =>
-      (stalked(edit cast, :goldfish) + [safekeeping(who, :goldfish, :cat)], "since it has a lid")
+    else => (
+      stalked(edit cast, :goldfish) + [safekeeping(who, :goldfish, :cat, :eat)],
+      "since it has a lid",
+    )
   }
 
   scooping = did(who, :put, :goldfish)
@@ -138,8 +140,8 @@ fn cover_up(edit cast: Casting, who: Noun, mark: Noun, thing: Noun, place: Noun)
       ),
       step(event(who, :fear, :blame)),
     ]
-      + hidden.map(each => key(event(who, :want), event(who, :hide, each)))
-      + hidden.map(each => key(did(who, :hide, each))),
+      + hidden.map(each => key(event(who, :want), event(who, :hide, each).plus(:location, thing)))
+      + hidden.map(each => key(did(who, :hide, each).plus(:location, thing))),
   }
 
   causes + [guilt]
@@ -148,14 +150,16 @@ fn cover_up(edit cast: Casting, who: Noun, mark: Noun, thing: Noun, place: Noun)
 fn airing(edit cast: Casting, who: Noun, thing: Noun, place: Noun) -> List<Link> {
   concern = Link {
     kind: :motive,
-    place,
     telling: "The {who} found the {thing} wet through, and wanted to dry it.",
     nudge: "The {who} thought that fresh air would do the {thing} good.",
     beats: [
       step(event(who, :know), event(:anything, :soak, thing)),
       step(event(who, :want), event(who, :protect, thing)),
-      key(event(who, :want), event(who, :dry, thing)),
-      key(did(who, :dry, thing)),
+      key(
+        event(who, :want),
+        event(who, :dry, thing).plus(:location, :garden).plus(:location, :air),
+      ),
+      key(did(who, :dry, thing).plus(:location, :garden)),
     ],
   }
 
@@ -186,7 +190,7 @@ fn hunt(edit cast: Casting, who: Noun, role: Role, spot: Noun) -> List<Link> {
   missing(edit cast, who, jewel) + [wrong_guess]
 }
 
-fn deterrent(edit cast: Casting, who: Noun) -> List<Link> {
+fn deterrent(edit cast: Casting, who: Noun, figure: Noun) -> List<Link> {
   bluff = Link {
     kind: :motive,
     place: :garden,
@@ -195,7 +199,9 @@ fn deterrent(edit cast: Casting, who: Noun) -> List<Link> {
     beats: [
       step(event(who, :want), event(who, :protect, :house).plus(:source, :burglar)),
       step(event(who, :want), event(who, :trick, :burglar)),
-      key(event(who, :want), event(who, :scare, :burglar)),
+      step(event(who, :want), event(figure, :resemble, :guard)),
+      key(event(who, :want), event(who, :scare, :burglar).plus(:instrument, figure)),
+      step(did(who, :use, figure)),
     ],
   }
 
@@ -203,16 +209,18 @@ fn deterrent(edit cast: Casting, who: Noun) -> List<Link> {
 }
 
 fn fire_drill(edit cast: Casting, who: Noun, thing: Noun, place: Noun) -> List<Link> {
-  alarmed(edit cast, who, place) + [safekeeping(who, thing, :fire)]
+  alarmed(edit cast, who, place) + [safekeeping(who, thing, :fire, :burn)]
 }
 
-fn safekeeping(who: Noun, thing: Noun, threat: Noun) -> Link {
+fn safekeeping(who: Noun, thing: Noun, threat: Noun, harm: Verb) -> Link {
   protecting = did(who, :protect, thing).plus(:source, threat)
   var link = Link {
     kind: :motive,
     telling: "The {who} wanted to protect the {thing} from a {threat}.",
     nudge: "The {who} thought that the {thing} was in danger.",
     beats: [
+      step(event(who, :believe), event(thing, :risk)),
+      step(event(who, :believe), event(threat, harm, thing)),
       step(event(who, :worry, thing)),
       key(event(who, :want), event(who, :protect, thing).plus(:source, threat)),
       key(protecting),
@@ -236,6 +244,7 @@ fn lifesaving(who: Noun) -> Link {
     beats: [
       step(event(:bowl, :leak)),
       step(event(:water, :leak).plus(:source, :bowl)),
+      step(event(:goldfish, :risk)),
       step(event(who, :know), event(:bowl, :leak)),
       step(event(who, :know), event(:anything, :crack, :bowl)),
       step(event(who, :worry, :goldfish)),
@@ -256,6 +265,7 @@ fn stalked(edit cast: Casting, prey: Noun) -> List<Link> {
       key(event(:cat, :want), event(:cat, :eat, prey)),
       key(event(:cat, :want), event(:cat, :chase, prey)),
       key(event(:cat, :want), event(:cat, :kill, prey)),
+      step(event(prey, :risk)),
     ],
   }
 
@@ -283,6 +293,7 @@ fn rescue_from_a_tree(edit cast: Casting, who: Noun) -> List<Link> {
       key(event(who, :want), event(who, :reach, stray)),
       step(event(who, :want), event(who, :climb, :piano)),
       step(did(who, :climb, :piano)),
+      step(did(who, :reach, stray).plus(:instrument, :piano)),
       key(did(who, :protect, stray).plus(:source, :tree)),
     ],
   }
