@@ -47,7 +47,7 @@ fn nouns_in(prose: Str) -> List<Noun> {
   var words = Sentence.new(prose), found = List<Noun>()
   while not words.is_done() {
     has_article = words.skip(:definite) or words.skip(:indefinite)
-    if (has_article or words.span(lexicon.actives) == 0)
+    if (has_article or not words.is_at(lexicon.actives))
         and words.accept(lexicon.things) is some(noun) {
       found.push_unique(noun)
     } else {

@@ -2,7 +2,7 @@
 // else.
 import ./nouns { Noun }
 import ./questions { Question }
-import ./statements { Event, Statement }
+import ./statements { Event, Statement, event }
 import ./stories { Fact, Position, Story }
 
 pub type Answer =
@@ -27,6 +27,10 @@ pub fn answer(story: Story, question: Question) -> Answer uses nothing {
     :earlier(first, second) =>
       earlier(story, meant(story, question, first), meant(story, question, second))
     :is_a(noun, kind) => if referent(story, question, noun).is_a(kind) { :yes } else { :no }
+    :several(kind) => {
+      involved = story.cast(kind).count(noun => story.holds(event(noun, :matter).stated()))
+      if involved > 1 { :yes } else { :no }
+    }
   }
 }
 

@@ -1,6 +1,5 @@
 import ./questions { Query }
 import ./samples
-import ./statements { event }
 
 const sample = samples.cracked_statue()
 const turning = event(:gardener, :turn, :statue).stated()
@@ -67,4 +66,9 @@ test "a question can describe someone by what they did" {
   expect answer(sample, Question { query, whoever: event(:anything, :open) }) == :no
   expect answer(sample, Question { query, whoever: event(:anything, :steal) })
     == :false_assumption(event(:anything, :steal).stated())
+}
+
+test "she counts only those who had a part in it" {
+  expect ask(:several(:man)) == :yes
+  expect ask(:several(:woman)) == :no
 }

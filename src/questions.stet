@@ -7,6 +7,7 @@ pub type Query =
   | because(effect: Statement, cause: Statement)
   | earlier(first: Statement, second: Statement)
   | is_a(noun: Noun, kind: Noun)
+  | several(Noun)  // More than one of this kind had a part in it.
 
 pub data Question {
   query: Query,
@@ -22,7 +23,7 @@ pub fn Query.statements(self) -> List<Statement> {
   match self {
     :whether(only) => [only]
     :because(a, b) | :earlier(a, b) => [a, b]
-    :is_a(_, _) => []
+    :is_a(_, _) | :several(_) => []
   }
 }
 
@@ -37,7 +38,7 @@ pub fn Question.assumptions(self) -> List<Statement> {
   match @query {
     :because(effect, _) => assumed + [effect]
     :earlier(first, second) => assumed + [first, second]
-    :whether(_) | :is_a(_, _) => assumed
+    :whether(_) | :is_a(_, _) | :several(_) => assumed
   }
 }
 

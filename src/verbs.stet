@@ -11,8 +11,8 @@ pub table Shape | is_action: Bool | has_object: Bool {
 
 // The host words a verb by the first of its `phrases`.
 pub table Verb | shape: Shape | implies: [Verb] | phrases: Str = name {
-  exist        | :condition   | []              | "exist, be present, be there"
-  matter       | :condition   | []              | "be involved, be relevant, be important, matter, play a part, play a role"
+  exist        | :condition   | []              | "exist, be present, be there, stand, sit, swim, live, stay"
+  matter       | :condition   | []              | "be involved, be relevant, be important, matter, play a part, play a role, be part of the story, have anything to do with it"
   act          | :deed        | []              | "do something to, do something, do anything to, do anything, tamper with"
   touch        | :deed        | []              | "touch, handle, hold, grab"
   use          | :deed        | [:touch]        | "use, need"
@@ -20,7 +20,7 @@ pub table Verb | shape: Shape | implies: [Verb] | phrases: Str = name {
   err          | :motion      | []              | "make a mistake, make an error, misunderstand, be mistaken, be confused, be wrong"
 
   // Moving things
-  move         | :change      | [:touch]        | "move, shift, push, pull"
+  move         | :change      | [:touch]        | "move, shift, push, pull, blow, blow around"
   turn         | :change      | [:move]         | "turn, rotate, spin, swivel, twist, turn around, turn round"
   remove       | :deed        | [:move]         | "take, remove, fetch, take away, take out, pick up"
   carry        | :deed        | [:remove]       | "carry, bring, drag, wheel, roll, lift, haul, transport"
@@ -77,7 +77,7 @@ pub table Verb | shape: Shape | implies: [Verb] | phrases: Str = name {
   eat          | :deed        | [:touch]        | "eat, swallow, chew"
   drink        | :deed        | []
   drug         | :deed        | []              | "drug, poison, spike, sedate"
-  make         | :deed        | []              | "make, create, produce"
+  make         | :deed        | []              | "make, create, produce, start, light"
   bake         | :deed        | [:make]         | "bake, cook"
   knit         | :deed        | [:make]         | "knit, sew"
   write        | :deed        | [:make]         | "write, send"
@@ -100,14 +100,14 @@ pub table Verb | shape: Shape | implies: [Verb] | phrases: Str = name {
   stay_up      | :motion      | []              | "stay up, stay up late, stay awake, be up late"
 
   // Thoughts, feelings and ties
-  want         | :relation    | []              | "want, try, intend, plan, hope, wish, mean, attempt"
+  want         | :relation    | []              | "want, try, intend, plan, hope, wish, mean, attempt, have a reason, have a motive"
   believe      | :relation    | []              | "think, believe, suspect, assume, suppose, imagine"
   know         | :relation    | [:believe]      | "know, realize, realise, be aware of, know about"
   mistake      | :deed        | [:err]          | "mistake, confuse, mix up"
   forget       | :deed        | [:err]          | "forget, forget about, neglect, fail"
   distract     | :condition   | []              | "be distracted, be careless"
   like         | :relation    | []              | "like, be fond of, care about, admire"
-  love         | :relation    | [:like]         | "be in love with, love, adore, fancy, have a crush on"
+  love         | :relation    | [:like]         | "be in love with, love, adore, fancy, have an affair, have an affair with, have a lover"
   dislike      | :relation    | []              | "be angry with, be angry at, dislike, hate, resent, be annoyed with, be mad at"
   envy         | :relation    | [:dislike]      | "be jealous of, envy, be envious of"
   worry        | :relation    | []              | "be worried about, worry about, worry, be anxious about, be upset about"
@@ -134,6 +134,9 @@ pub table Verb | shape: Shape | implies: [Verb] | phrases: Str = name {
   decorate     | :deed        | []              | "decorate, paint"
   help         | :deed        | []              | "help, assist"
   tell         | :deed        | []              | "tell, ask, order, talk to, speak to"
+  smoke        | :motion      | []
+  sleepwalk    | :motion      | []
+  bored        | :condition   | []              | "be bored"
   drunk        | :condition   | []              | "be drunk, be tipsy"
   ill          | :condition   | []              | "be ill, be sick"
   married      | :relation    | []              | "be married to, marry"

@@ -11,10 +11,11 @@ fn Parser.clause(edit self) -> Query {
   lead = Lead { is_be: @words.skip(:be) }
   if not lead.is_be { _ = @words.skip(:helper) }
   _ = @words.skip(:negation)
-  if @words.accept(lexicon.conditions) is some(condition) { return @completed(condition) }
   if @theme() is some(theme) { return @completed(theme) }
   if @words.skip(:there) { return @existence() }
   if @follow_up(lead) is some(query) { return query }
+  if @words.accept(lexicon.conditions) is some(condition) { return @completed(condition) }
+  if @headcount() is some(query) { return query }
   @predicate(@noun_phrase() else fail @stuck(), lead)
 }
 
@@ -27,6 +28,18 @@ fn Parser.predicate(edit self, subject: Noun, start: Lead) -> Query {
       Event { ..@context.deed, actor: subject, manner: lead.manner }.stated(),
       subject,
     )
+  }
+
+  if @words.skip_last(:mean_to) {
+    return @resumed(
+      Event { ..@context.deed, actor: subject, manner: :on_purpose }.stated(),
+      subject,
+    )
+  }
+
+  if @words.skip(:unaided) { return @completed(event(:person, :help, subject)) }
+  if @words.skip(:contain) {
+    return @completed(event(@noun_phrase() else fail @stuck(), :exist).plus(:location, subject))
   }
 
   if @words.skip(:caused_by) {
@@ -46,16 +59,36 @@ fn Parser.predicate(edit self, subject: Noun, start: Lead) -> Query {
 fn Parser.existence(edit self) -> Query {
   lead = @auxiliaries(Lead {})
   if (@theme() else @happening()) is some(named) { return @completed(named) }
+  if @headcount() is some(query) { return query }
   subject = @noun_phrase() else fail @stuck()
   if @sees_complement() { @complement(subject, lead) } else { @completed(event(subject, :exist)) }
 }
 
+// "Was more than one animal involved?" or "Was anyone else involved?", after their first word.
+fn Parser.headcount(edit self) -> Query? {
+  start = @words.position()
+  counted: Noun? = if @words.skip(:several) {
+    @words.accept(lexicon.things)
+  } else if @words.skip(:someone_else) {
+    :person
+  } else {
+    none
+  }
+
+  if counted is some(kind) and @words.accept(lexicon.states) == :matter { return :several(kind) }
+  @words.rewind(start)
+  none
+}
+
 fn Parser.sees_complement(self) -> Bool {
-  @words.span(lexicon.states)
-      + @words.span(lexicon.results)
-      + @words.span(lexicon.passives)
-      + @words.span(lexicon.gerunds)
-    > 0
+  @words.is_at(lexicon.states)
+    or @words.is_at(lexicon.results)
+    or @words.is_at(lexicon.passives)
+    or @words.is_at(lexicon.gerunds)
+}
+
+fn Parser.sees_adjunct(self) -> Bool {
+  @words.is_at(lexicon.prepositions) or @words.is_at(lexicon.adverbs)
 }
 
 fn Parser.auxiliaries(edit self, so_far: Lead) -> Lead {
@@ -69,7 +102,7 @@ fn Parser.auxiliaries(edit self, so_far: Lead) -> Lead {
     }
 
     // "Get", "do" and "have" are main verbs in "get out", "do it" and "have a rope".
-    if @words.span(lexicon.actives) > 1 { return lead }
+    if @words.span(lexicon.actives) > 1 or @words.sees(:unaided) { return lead }
     if @words.skip(:be) or (@words.skip(:become) and @sees_complement()) {
       lead.is_be = true
       continue
@@ -85,7 +118,8 @@ fn Parser.auxiliaries(edit self, so_far: Lead) -> Lead {
 fn Parser.sees_verb(self) -> Bool {
   @words.sees(:be)
     or @words.sees(:negation)
-    or @words.span(lexicon.manners) + @words.span(lexicon.actives) > 0
+    or @words.is_at(lexicon.manners)
+    or @words.is_at(lexicon.actives)
 }
 
 // What follows "the cook was".
@@ -100,10 +134,8 @@ fn Parser.complement(edit self, subject: Noun, lead: Lead) -> Query {
     return @completed(Event { verb, object: subject, manner: lead.manner })
   }
 
-  if @words.span(lexicon.gerunds) > 0 { return @active(subject, lexicon.gerunds, lead) }
-  if @words.span(lexicon.prepositions) + @words.span(lexicon.adverbs) > 0 {
-    return @completed(event(subject, :exist))
-  }
+  if @words.is_at(lexicon.gerunds) { return @active(subject, lexicon.gerunds, lead) }
+  if @sees_adjunct() { return @completed(event(subject, :exist)) }
 
   @identity(subject)
 }
@@ -116,6 +148,10 @@ fn Parser.state(edit self, subject: Noun, verb: Verb) -> Query {
 }
 
 fn Parser.identity(edit self, subject: Noun) -> Query {
+  if @inner_clauses == 0 and (@words.skip(:the_thief) or @words.skip(:a_thief)) {
+    return @completed(event(subject, :steal))
+  }
+
   kind = @noun_phrase() else fail @stuck()
 
   // "Was the ghost the goat?" asks whether the goat was taken for one.
@@ -143,10 +179,13 @@ fn Parser.active(edit self, subject: Noun, forms: Phrases<Verb>, lead: Lead) -> 
   start = @words.position()
   @verb = @words.accept(forms)
   if @verb is some(first) and @introduced(subject, first) is some(query) { return query }
-
   @words.rewind(start)
 
   (verb, target) = @verb_and_object(forms)
+  @first_object = @first_object else target
+
+  // "It hung there."
+  if target is none and verb == :put { return @completed(event(subject, :exist)) }
   var main = Event { actor: subject, verb, object: target else :anything, manner: lead.manner }
   if target is none and verb.shape == :change and not subject.is_creature() {
     swap(edit main.actor, edit main.object)  // "The statue turned."
@@ -163,7 +202,7 @@ fn Parser.verb_and_object(edit self, forms: Phrases<Verb>) -> (Verb, Noun?) {
   }
 
   verb = @words.accept(forms) else fail @stuck()
-  (verb, if @words.span(lexicon.adverbs) > 0 { none } else { @noun_phrase() })
+  (verb, if @words.is_at(lexicon.adverbs) { none } else { @noun_phrase() })
 }
 
 // A verb with its object in the middle, as in "knock the ladder over".
@@ -191,7 +230,7 @@ fn Parser.adjunct(edit self, edit main: Event) -> Bool {
 
   if @words.accept(lexicon.prepositions) is some(role) {
     is_to = @words.words[start] == "to"
-    if not (is_to and @words.span(lexicon.actives) > 0) and @noun_phrase() is some(noun) {
+    if not (is_to and @words.is_at(lexicon.actives)) and @noun_phrase() is some(noun) {
       is_partner = noun.is_a(:person) and (is_to or main.verb == :bet)
       main =
         main.plus(if noun.is_a(:time) { :time } else if is_partner { :sake } else { role }, noun)

@@ -21,6 +21,8 @@ fn Parser.sentence(edit self) -> Query {
     return if looks_back { :earlier(main, moment) } else { :earlier(moment, main) }
   }
 
+  // In "it was supposed to fall", the "to" gives no purpose.
+  if main.content is none and main.event.verb is :want | :believe | :tell { return :whether(main) }
   if @words.skip(:purpose) { return with_purpose(main, @wish(actor, actor)) }
   if @words.skip(:so_that) { :because(main, @wish(actor, none)) } else { :whether(main) }
 }
@@ -47,7 +49,7 @@ fn Parser.inner_clause(edit self, subject: Noun?) -> Query {
   if @inner_clauses == most_inner_clauses { fail Puzzlement.unclear }
   @inner_clauses += 1
   actor = subject else return @clause()
-  @predicate(actor, Lead { is_be: @words.span(lexicon.gerunds) > 0 })
+  @predicate(actor, Lead { is_be: @words.is_at(lexicon.gerunds) })
 }
 
 // Unlike the main clause, an inner one means something else without its "not".
@@ -65,7 +67,7 @@ fn Parser.is_negated_since(self, start: Int) -> Bool {
 // What follows "before" or "after".
 fn Parser.occasion(edit self, actor: Noun) -> Statement {
   if @happening() is some(named) { return named.stated() }
-  as_experienced(@inner_statement(if @words.span(lexicon.gerunds) > 0 { actor } else { none }))
+  as_experienced(@inner_statement(if @words.is_at(lexicon.gerunds) { actor } else { none }))
 }
 
 // "Because of love" may mean anyone's, but "out of love" means the actor's own.
@@ -149,7 +151,7 @@ fn Parser.introduced(edit self, subject: Noun, verb: Verb) -> Query? {
 
 fn Parser.infinitive(edit self, subject: Noun, verb: Verb) -> Query? {
   doer = @noun_phrase() else subject
-  if not (@words.skip(:purpose) and @sees_verb()) { return none }
+  if not (@words.skip(:purpose) and (@sees_verb() or not @sees_noun_phrase())) { return none }
   :whether(Statement { ..@wish(subject, doer), event: event(subject, verb) })
 }
 

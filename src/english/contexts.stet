@@ -90,6 +90,7 @@ pub fn Context.something(self, verb: Verb?, other_than: Noun?) -> Noun? {
 
 // What "Was it the cook?" asks. A fragment, such as "The cook?", can echo any kind of question.
 pub fn Context.guess(self, noun: Noun, is_fragment: Bool) -> Statement {
+  if noun.is_a(:time) { return @deed.plus(:time, noun).stated() }
   narrower = @narrowed(noun)
   if @denied is some(last) and (narrower is none or not last.entails(@topic)) {
     if (is_fragment or last.event.verb.shape.is_action) and swapped(last, noun) is some(again) {

@@ -7,6 +7,13 @@ fn Parser.pronoun(edit self) -> Noun? {
   word: Text = try @words.words.get(@words.position())
   kind = try @words.accept(lexicon.pronouns)
   if kind == :object {
+    if @first_object is some(first)
+        and first.is_a(:object)
+        and first != @subject
+        and not first.is_a(:tool) {
+      return first
+    }
+
     return @recalled(@context.something(@verb, @subject) else fail Puzzlement.ambiguous(word))
   }
 
@@ -48,7 +55,7 @@ fn Parser.fragment(edit self) -> Query? {
 fn Parser.follow_up(edit self, lead: Lead) -> Query? {
   var trial = copy self
   word = try trial.words.next_word()
-  if word != "it" and (word is not "this" | "that" or trial.words.span(lexicon.things) > 0) {
+  if word != "it" and (word is not "this" | "that" or trial.words.is_at(lexicon.things)) {
     return none
   }
 
@@ -61,7 +68,7 @@ fn Parser.about_the_deed(edit self, start: Lead) -> Query? {
   lead = @auxiliaries(start)
   var deed = Event { ..@context.deed, manner: lead.manner }
   if @words.skip(:happen) {
-    if @words.sees(:by) and @words.span(lexicon.manners) == 0 { deed.actor = :anything }
+    if @words.sees(:by) and not @words.is_at(lexicon.manners) { deed.actor = :anything }
     return @resumed(deed.stated())
   }
 
@@ -78,11 +85,7 @@ fn Parser.about_the_deed(edit self, start: Lead) -> Query? {
 
   if @sees_complement() { return none }
   leads_on = connectives.any(cue => @words.sees(cue))
-  if lead.manner is not none
-      or leads_on
-      or @words.span(lexicon.prepositions) + @words.span(lexicon.adverbs) > 0 {
-    return @resumed(deed.stated())
-  }
+  if lead.manner is not none or leads_on or @sees_adjunct() { return @resumed(deed.stated()) }
 
   noun = try @noun_phrase()
   if noun.is_quality() and noun != :supernatural { return none }

@@ -13,6 +13,12 @@ pub fn plain_form(said: Event) -> Event? {
     return Event { ..main, verb: :mistake }  // "took it for a ghost"
   }
 
+  if main.verb == :remove and main.object == :medicine { return Event { ..main, verb: :drink } }
+  if main.verb.is_a_way_to(:move) and main.detail(:location) == :trolley {
+    others = main.details.filter(detail => detail.noun != :trolley)
+    return Event { ..main, details: others }.plus(:instrument, :trolley)
+  }
+
   is_travel = main.details.any(detail => detail.role is :through | :source)
   if main.verb == :go and main.detail(:location) is not none and not is_travel {
     return Event { ..main, verb: :exist, manner: none }

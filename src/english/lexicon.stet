@@ -19,7 +19,7 @@ pub table Cue     | phrases: Str {
   there           | "there"
   definite        | "the, this, that, his, her, their, its"
   indefinite      | "a, an, some, any, one of the, any of the"
-  padding         | "old, poor, young, own, real, kind of, sort of, cup of, glass of, pile of, bucket of"
+  padding         | "old, bad, poor, young, own, real, kind of, sort of, cup of, glass of, pile of, bucket of"
   possessive      | "'s"
   part            | "face, front, side, head, surface"
   made_of         | "made of, made from, made out of"
@@ -27,7 +27,7 @@ pub table Cue     | phrases: Str {
   by              | "by"
   alone           | "by itself"
   regarding       | "of, with, about, by"
-  filler          | "in it, in this, in the story, to the story, at all, here, right, in any way, somewhere"
+  filler          | "in it, in this, in the story, to the story, at all, here, there, right, somewhere"
   purpose         | "to, in order to, so as to"
   so_that         | "so that, so"
   because         | "because, since"
@@ -41,6 +41,12 @@ pub table Cue     | phrases: Str {
   that            | "that"
   whoever         | "whoever, whatever, the person who, the one who, the person that"
   the_thief       | "the thief"
+  a_thief         | "a thief"
+  several         | "more than one, several, multiple"
+  someone_else    | "someone else, somebody else, anyone else, anybody else, another person, other people"
+  unaided         | "act alone, acting alone, work alone, working alone, have help, have any help"
+  mean_to         | "mean to, intend to, mean to do it"
+  contain         | "contain, contains, contained, full of"
   happen          | "happen, happens, happened, occur, occurred, committed, done"
   do_it           | "do it, did it, done it, do this, do that, do so, responsible, to blame, guilty, the culprit"
   what_about      | "what about, how about"
@@ -160,7 +166,6 @@ pub const conditions = index([
   (listed("it snow, it snowing, it snowed, it cold"), event(:snow, :exist)),
   (listed("it windy"), event(:wind, :exist)),
   (listed("it sunny, it hot"), event(:sunshine, :exist)),
-  (listed("it dark, it night, it nighttime"), event(:night, :exist)),
 ])
 
 // Nouns for events.
@@ -176,12 +181,13 @@ pub const happenings = index([
   (listed("debt, debts, poverty"), event(:person, :owe)),
   (listed("greed"), event(:person, :want, :money)),
   (listed("bet, wager, dare, gambling"), event(:person, :bet)),
-  (listed("prank, joke, trick, practical joke, fun"), event(:person, :trick)),
-  (listed("revenge, protest, insult, punishment"), event(:person, :annoy)),
-  (listed("argument, quarrel, fight"), event(:person, :quarrel)),
-  (listed("signal, warning, code"), event(:person, :signal)),
+  (listed("prank, joke, trick, practical joke, fun"), event(:person, :trick, :person)),
+  (listed("revenge, protest, insult, punishment"), event(:person, :annoy, :person)),
+  (listed("argument, quarrel, fight"), event(:person, :quarrel, :person)),
+  (listed("signal, warning, code"), event(:person, :signal, :person)),
   (listed("murder, killing"), event(:anything, :kill, :person)),
   (listed("death"), event(:alive, :die)),
+  (listed("break in"), event(:person, :intrude)),
   (listed("flood"), event(:anything, :overflow)),
   (listed("leak"), event(:anything, :leak)),
   (listed("vandalism"), Event { verb: :damage, manner: :on_purpose }),

@@ -5,6 +5,7 @@ part of parser
 fn Parser.noun_phrase(edit self) -> Noun? {
   start = @words.position()
   _ = @words.skip(:negation)
+  if @words.sees(:someone_else) { fail Puzzlement.ambiguous("someone else") }
   if @words.skip(:whoever) { return @refer_to(@description()) }
 
   // "Her" and "that" are pronouns only if no noun follows, but "the culprit" always is one.

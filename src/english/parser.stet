@@ -22,8 +22,9 @@ pub type Puzzlement =
 type Parser {
   words: Sentence,
   context: Context,
-  // The main clause's subject, and the subject and verb of the clause that's being read.
+  // The main clause's subject and object, and the subject and verb of the clause in hand.
   first_subject: Noun? = none,
+  first_object: Noun? = none,
   subject: Noun? = none,
   verb: Verb? = none,
   definite: List<Noun> = [],
@@ -50,6 +51,12 @@ pub fn parse(line: Str, context: Context) -> Question uses nothing {
   query = parser.fragment() else parser.sentence()
   if is_granted and query is :whether(fact) { parser.granted.push(fact.event) }
   if not parser.words.is_done() { fail parser.stuck() }
+
+  // "Didn't she shut it because…" assumes that she did, but "Did she not shut it because…" doesn't.
+  if (is_granted or query is :because(_, _) | :earlier(_, _)) and parser.is_negated_since(2) {
+    fail Puzzlement.negative
+  }
+
   parser.finish(query)
 }
 

@@ -67,7 +67,7 @@ test "synonyms, tenses, voices and word order make no difference" {
 
 test restated {
   "Is a gardener a person?"                     => "Is a gardener a person?"
-  "Did the statue turn by itself?"              => "Did the statue turn the statue?"
+  "Did the statue turn by itself?"              => "Did the statue turn by itself?"
   "Did the cook put the coat on the scarecrow?" => "Did the cook put the coat on the scarecrow?"
   "Did the cook put the coat on?"               => "Did the cook wear the coat?"
   "Did the cook have paint?"                    => "Did the cook have paint?"
@@ -172,7 +172,7 @@ test restated_in {
   "Was it an accident?"                                  => "Was the statue turned by accident?"
   "Was it done by a man on purpose?"                     => "Did a man turn the statue on purpose?"
   "Did it happen at night?"                              => "Was the statue turned during the night?"
-  "Was it a prank?"                                      => "Was the statue turned because someone played a trick on something?"
+  "Was it a prank?"                                      => "Was the statue turned because someone played a trick on someone?"
   "Is it heavy?"                                         => "Is the statue large?"
   "Did they use a tool?"                                 => "Did whoever turned the statue use a tool?"
   "Was the culprit the maid?"                            => "Did the maid turn the statue?"
@@ -195,4 +195,31 @@ test restated_in {
 test "she asks when she can't tell who is meant" {
   expect restated_in("Did the cook turn it? Was he afraid?") fails :ambiguous("he")
   expect restated_in("Was an animal involved? Was it big?") fails :ambiguous("the animal")
+}
+
+// Things that came up in play.
+test restated_in {
+  "Was anyone else involved?"                     => "Was more than one person involved?"
+  "Were there several animals involved?"          => "Was more than one animal involved?"
+  "Did the cook act alone?"                       => "Did someone help the cook?"
+  "Did the cook have help?"                       => "Did someone help the cook?"
+  "Did the cook drop a hammer? Did she mean to?"  => "Did the cook drop the hammer on purpose?"
+  "Did the maid tell the cook to do it?"          => "Did the maid tell the cook to turn the statue?"
+  "Did the cook want to let someone in?"          => "Did the cook want to meet someone?"
+  "Is there something wrong with the statue?"     => "Was the statue damaged?"
+  "Does the hammer have something to do with it?" => "Was the hammer involved?"
+  "Was the portrait hanging in the hall?"         => "Was the portrait in the hall?"
+  "Did the tea contain medicine?"                 => "Was medicine in the tea?"
+  "Did the cook take the medicine?"               => "Did the cook drink the medicine?"
+  "Was the piano pushed outside on a trolley?"    => "Was the piano moved outdoors with a trolley?"
+  "Is the maid a thief?"                          => "Did the maid steal something?"
+  "Was the coat wet? Was it rain?"                => "Did the rain soak the coat?"
+  "Was it dark?"                                  => "Was the statue turned during the night?"
+  "Did the cook move the coat to hide it?"        => "Did the cook move the coat because the cook wanted to hide the coat?"
+}
+
+test "she doesn't guess at what came up in play, either" {
+  expect meaning("Did someone else damage it?") fails :ambiguous("someone else")
+  expect meaning("Was the cat supposed to be inside?") fails :unclear
+  expect meaning("Did the cook not shut the gate because she was asleep?") fails :negative
 }

@@ -18,6 +18,7 @@ const rewrites = [
   (" nothing ", " not anything "),
   (" on purpose ", " deliberately "),
   (" something to do with ", " anything to do with "),
+  (" wrong with ", " damaging "),
   (" on its own ", " by itself "),
 ]
 
@@ -59,6 +60,8 @@ pub fn Sentence.span<T>(self, phrases: Phrases<T>, prefix: Str = "") -> Int {
   0
 }
 
+pub fn Sentence.is_at<T>(self, phrases: Phrases<T>) -> Bool { @span(phrases) > 0 }
+
 fn Sentence.ahead(self, size: Int) -> Text { @words[@at..@at + size].join(" ") }
 
 // Moves past the longest of these phrases that's here, and returns its meaning.
@@ -71,5 +74,10 @@ pub fn Sentence.accept<T: Copy>(edit self, phrases: Phrases<T>, prefix: Str = ""
 }
 
 pub fn Sentence.sees(self, cue: Cue) -> Bool { @span(lexicon.cues[Int(cue)]) > 0 }
+
+// Skips the cue only if nothing comes after it.
+pub fn Sentence.skip_last(edit self, cue: Cue) -> Bool {
+  @at + @span(lexicon.cues[Int(cue)]) == @words.size and @skip(cue)
+}
 
 pub fn Sentence.skip(edit self, cue: Cue) -> Bool { @accept(lexicon.cues[Int(cue)]) is not none }

@@ -26,6 +26,7 @@ pub fn as_question(question: Question) -> Text {
       "{clause(effect, question).asked()} because {as_cause(cause, question)}?"
     :earlier(first, second) =>
       "{clause(first, question).asked()} before {as_statement(second, question)}?"
+    :several(kind) => "Was more than one {kind.label()} involved?"
     :is_a(noun, kind) => {
       described = if kind.is_quality() { kind.label() } else { indefinite(kind) }
       "Is {noun_phrase(noun, question)} {described}?"
@@ -97,7 +98,16 @@ fn core(main: Event, question: Question) -> Clause {
     return Clause { subject: target, verb: "be", rest }
   }
 
-  Clause { subject, verb, rest: joined([particles, target]) }
+  if main.verb.shape == :change and main.actor == main.object and not main.actor.is_creature() {
+    return Clause { subject, verb, rest: joined([particles, "by itself"]) }
+  }
+
+  is_unplaced = main.verb == :put and main.details.is_empty()
+  Clause {
+    subject,
+    verb,
+    rest: joined([particles, target, if is_unplaced { "somewhere" } else { "" }]),
+  }
 }
 
 // The first word of the verb's usual phrase, and the rest of it.
