@@ -1,7 +1,9 @@
 // These put typed questions to generated stories, and look at what the player would see.
 import ./english/lexicon
+import ./host
 import ./nouns { Noun }
 import ./plot/plot
+import ./questions { Question }
 
 fn reply(story: Story, line: Str) -> Text {
   var conversation = Conversation.new(story)
@@ -72,4 +74,120 @@ test "nothing that the explanation mentions is called irrelevant" {
   })
 
   expect dismissed == []
+}
+
+test "a player who only follows hints wins, on the last link and no sooner" {
+  story = plot.generate(each(0..150))
+  var conversation = Conversation.new(story)
+  for index in reverse 0..story.links.size {
+    expect conversation.respond("hint").text == story.links[index].nudge
+    var last = Reply { text: "" }
+    for _ in 0..2 {
+      if conversation.game.established[index] { break }
+      last = conversation.respond(conversation.respond("hint").text.trim_prefix("Try asking: "))
+      expect last.text.starts_with("Yes.")
+    }
+
+    expect last.text.contains(story.links[index].telling)
+    expect last.is_last == (index == 0)
+  }
+}
+
+test "every key of every link can be asked in English, and establishes that link alone" {
+  story = plot.generate(each(150..230))
+  for index, link in story.links {
+    for beat in link.beats.filter(each => each.kind == :key) {
+      line = wording.as_question(Question { query: :whether(beat.statement) })
+      var game = Game.new(story)
+      expect (line, game.ask(parser.parse(line, Context.new(story.ending()))).found)
+        == (line, [index])
+    }
+  }
+}
+
+// Ways to ask one thing about a person, P, and an object, O.
+const paraphrases: [[Str]] = [
+  ["Did P move O?", "Was O shifted by P?", "P has pushed O, right?", "Didn't P move O?"],
+  ["Did P break O by accident?", "Was O accidentally cracked by P?", "Had P chipped O by mistake?"],
+  ["Did P move O with a tool?", "Did P use a tool to move O?", "Was O moved by P using any tools?"],
+  ["Did P want to save O?", "Was P trying to protect O?", "Did P hope to keep O safe?"],
+  ["Was O damaged before P moved it?", "Did P move O after it was ruined?"],
+  ["Does P own O?", "Did O belong to P?", "Is O owned by P?"],
+]
+
+test "equivalent questions get the same answer, about anyone and anything" {
+  story = plot.generate(each(0..10))
+  wordings = each(paraphrases)
+  for who in story.cast(:person) + [Noun.child] {
+    for thing in [story.ending().object, Noun.ladder] {
+      answers = wordings.map(
+        line => verdict(story, line.replace("P", "the {who}").replace("O", "the {thing}"))
+      )
+      expect answers.all(each => each == answers[0])
+      expect answers[0].cut_in(ascii_set(" ,")).0 is "Yes" | "No" | "That"
+    }
+  }
+}
+
+const openers = ["did", "was", "has", "was there", "was it", "didn't", "does it matter that", ""]
+
+const names = [
+  "someone", "the cook", "the vicar", "she", "he", "they", "it", "an animal", "the goat",
+  "the statue", "a tool", "the tool", "something", "a ghost", "the burglar", "whoever moved it",
+  "the thief", "the duchess's coat", "",
+]
+
+const doings = [
+  "turn", "moved", "see", "do it", "use", "afraid of", "involved", "scare", "leave", "broken",
+  "have", "make", "want to hide", "think", "know that", "forget to close", "go", "happen",
+  "an accident", "love", "",
+]
+
+const links = [
+  "because", "because of", "before", "when", "to", "so that", "by", "with", "in the garden",
+  "on purpose", "not", "",
+]
+
+data Phrase { name: u8, doing: u8, other: u8, link: u8 }
+data Line { opener: u8, phrases: List<Phrase> } where phrases.size <= 3
+
+fn Line.typed(self) -> Text {
+  var text: Text = openers[Int(@opener) % openers.size]
+  for index, phrase in @phrases {
+    if index > 0 { text += " {links[Int(phrase.link) % links.size]}" }
+    text += " {names[Int(phrase.name) % names.size]} {doings[Int(phrase.doing) % doings.size]}"
+    text += " {names[Int(phrase.other) % names.size]}"
+  }
+
+  text
+}
+
+test "whatever was said before, a question without pronouns gets the same answer" (
+  number: u16,
+  lines: List<Line>,
+) {
+  story = plot.generate(number)
+  var conversation = Conversation.new(story)
+  for line in lines { _ = conversation.respond(line.typed()) }
+  for question in ["Was an animal involved?", "Did a man use a tool?", "Was the cook afraid?"] {
+    expect conversation.respond(question).text.cut('.').0 == verdict(story, question)
+  }
+}
+
+test "the answer that she gives is the answer to the question that she restates" (
+  number: u16,
+  lines: List<Line>,
+) {
+  story = plot.generate(number)
+  fresh = Context.new(story.ending())
+  var context = copy fresh
+  for line in lines {
+    question = parser.parse(line.typed(), context) catch _ { continue }
+    given = host.answer(story, question)
+    if given is :false_assumption(_) { continue }
+    restated = wording.as_question(question)
+    again = parser.parse(restated, fresh) catch _ { panic("{line.typed()} became {restated}") }
+    expect (restated, host.answer(story, again)) == (restated, given)
+    context.remember(question, given.is_yes())
+  }
 }

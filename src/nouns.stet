@@ -167,7 +167,7 @@ pub table Noun | kinds: [Noun]                            | synonyms: Str = "" {
   earthquake   | [:nature]
 
   // Places and times
-  place        | []                                       | "somewhere, anywhere, location"
+  place        | []                                       | "location"
   building     | [:place]
   house        | [:building]                              | "manor, home"
   stable       | [:building]                              | "barn"

@@ -143,8 +143,12 @@ fn Parser.complement(edit self, subject: Noun, lead: Lead) -> Query {
 fn Parser.state(edit self, subject: Noun, verb: Verb) -> Query {
   if not verb.shape.has_object { return @completed(event(subject, verb)) }
   if @introduced(subject, verb) is some(query) { return query }
-  _ = @words.skip(:regarding)
-  @completed(event(subject, verb, @noun_phrase() else :anything))
+
+  // The preposition may have been read already, as the last word of "afraid of".
+  has_preposition =
+    @words.skip(:regarding) or lexicon.prepositions.has(@words.words[@words.position() - 1])
+  target = if has_preposition { @noun_phrase() } else { none }
+  @completed(event(subject, verb, target else :anything))
 }
 
 fn Parser.identity(edit self, subject: Noun) -> Query {
@@ -159,15 +163,21 @@ fn Parser.identity(edit self, subject: Noun) -> Query {
     return :whether(event(:anything, :mistake, kind).plus(:sake, subject).stated())
   }
 
-  if subject == :whoever {
-    if not kind.is_general() and @whoever is some(described) {
+  if @whoever is some(described) {
+    if kind == :whoever {
+      return :whether(Event { ..described, actor: subject }.stated())
+    }
+
+    if subject == :whoever and not kind.is_general() {
       return :whether(Event { ..described, actor: kind }.stated())
     }
-  } else if subject.is_general() and @definite.has(subject) {
-    return @which_one(subject, kind)
   }
 
-  :is_a(subject, kind)
+  if subject.is_general() and @definite.has(subject) {
+    @which_one(subject, kind)
+  } else {
+    :is_a(subject, kind)
+  }
 }
 
 fn Parser.active(edit self, subject: Noun, forms: Phrases<Verb>, lead: Lead) -> Query {
@@ -182,7 +192,7 @@ fn Parser.active(edit self, subject: Noun, forms: Phrases<Verb>, lead: Lead) -> 
   @words.rewind(start)
 
   (verb, target) = @verb_and_object(forms)
-  @first_object = @first_object else target
+  if verb != :use { @first_object = @first_object else target }
 
   // "It hung there."
   if target is none and verb == :put { return @completed(event(subject, :exist)) }
@@ -202,7 +212,10 @@ fn Parser.verb_and_object(edit self, forms: Phrases<Verb>) -> (Verb, Noun?) {
   }
 
   verb = @words.accept(forms) else fail @stuck()
-  (verb, if @words.is_at(lexicon.adverbs) { none } else { @noun_phrase() })
+
+  // "This morning" is no object, and nor is the outer verb in "Did whoever left crack it?"
+  is_bare = @words.is_at(lexicon.adverbs) or (@is_describing and @words.is_at(lexicon.actives))
+  (verb, if is_bare { none } else { @noun_phrase() })
 }
 
 // A verb with its object in the middle, as in "knock the ladder over".
@@ -215,7 +228,16 @@ fn Parser.split_verb(edit self, forms: Phrases<Verb>) -> (Verb, Noun)? {
 
 // Reads the rest of the clause.
 fn Parser.completed(edit self, take main: Event) -> Query {
+  end_of_core = @words.position()
+  core = copy main
   while @adjunct(edit main) {}
+
+  // In "Was whoever moved it in the garden?", the garden belongs to the outer clause.
+  if @is_describing and (@words.is_done() or @sees_connective()) {
+    @words.rewind(end_of_core)
+    main = core
+  }
+
   plain = idioms.plain_form(main) else fail Puzzlement.unclear
   :whether(plain.stated())
 }

@@ -134,12 +134,13 @@ fn Parser.wish(edit self, holder: Noun, subject: Noun?) -> Statement {
 
 // Reads the clause that `verb` introduces, or nothing if it doesn't introduce one here.
 fn Parser.introduced(edit self, subject: Noun, verb: Verb) -> Query? {
+  if @is_describing { return none }
   var trial = copy self
   query = try match verb {
     :want | :forget | :tell => trial.infinitive(subject, verb)
     :believe | :fear | :worry => trial.thought(subject, :believe)
     :know | :see | :hear => trial.thought(subject, :know)
-    :make if trial.noun_phrase() is not none and trial.sees_verb() => {
+    :make if trial.noun_phrase() is not none and trial.words.is_at(lexicon.actives) => {
       return :because(@effect(), event(subject, :matter).stated())
     }
     else => none
@@ -152,7 +153,9 @@ fn Parser.introduced(edit self, subject: Noun, verb: Verb) -> Query? {
 fn Parser.infinitive(edit self, subject: Noun, verb: Verb) -> Query? {
   doer = @noun_phrase() else subject
   if not (@words.skip(:purpose) and (@sees_verb() or not @sees_noun_phrase())) { return none }
-  :whether(Statement { ..@wish(subject, doer), event: event(subject, verb) })
+  var main = event(subject, verb), aim = try @wish(subject, doer).content
+  if verb == :forget { main.manner = aim.manner.take() }  // It's the forgetting that's accidental.
+  :whether(Statement { event: main, content: aim })
 }
 
 fn Parser.thought(edit self, subject: Noun, verb: Verb) -> Query? {
@@ -171,7 +174,12 @@ fn Parser.thought(edit self, subject: Noun, verb: Verb) -> Query? {
 
 // What follows "whoever" or "the person who".
 fn Parser.description(edit self) -> Event {
+  (first_subject, subject) = (@first_subject, @subject)
+  @is_describing = true
   described = @inner_statement(:anything)
+  @is_describing = false
+  @first_subject = first_subject
+  @subject = subject
   if described.content is not none or described.event.actor != :anything { fail Puzzlement.unclear }
   described.event
 }

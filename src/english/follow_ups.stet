@@ -3,19 +3,18 @@ part of parser
 
 const connectives: [Cue] = [:because, :because_of, :out_of, :purpose, :so_that, :before, :after]
 
+fn Parser.sees_connective(self) -> Bool { connectives.any(cue => @words.sees(cue)) }
+
 fn Parser.pronoun(edit self) -> Noun? {
   word: Text = try @words.words.get(@words.position())
   kind = try @words.accept(lexicon.pronouns)
   if kind == :object {
-    if @first_object is some(first)
-        and first.is_a(:object)
-        and first != @subject
-        and not first.is_a(:tool) {
-      return first
-    }
+    if @first_object is some(first) and first.is_a(:object) and first != @subject { return first }
 
     return @recalled(@context.something(@verb, @subject) else fail Puzzlement.ambiguous(word))
   }
+
+  if kind == :person and @whoever is not none { return :whoever }
 
   // In "Did the cook run because she was afraid?", she is the cook.
   if @first_subject is some(first) and first != @subject and could_be(first, kind) { return first }
@@ -84,8 +83,9 @@ fn Parser.about_the_deed(edit self, start: Lead) -> Query? {
   }
 
   if @sees_complement() { return none }
-  leads_on = connectives.any(cue => @words.sees(cue))
-  if lead.manner is not none or leads_on or @sees_adjunct() { return @resumed(deed.stated()) }
+  if lead.manner is not none or @sees_connective() or @sees_adjunct() {
+    return @resumed(deed.stated())
+  }
 
   noun = try @noun_phrase()
   if noun.is_quality() and noun != :supernatural { return none }

@@ -36,6 +36,7 @@ fn with_fitting_object(said: Event) -> Event? {
     )
   }
 
+  if said.verb == :believe and target != :anything { return none }
   if said.verb.shape.has_object or target == :anything { return said }
   if target.is_a(:time) { return bare.plus(:time, target) }
   match said.verb {

@@ -30,6 +30,7 @@ type Parser {
   definite: List<Noun> = [],
   granted: List<Event> = [],
   whoever: Event? = none,
+  is_describing: Bool = false,
   inner_clauses: Int = 0,
   // Each "not" before this position is accounted for.
   negations_read_to: Int = 0,

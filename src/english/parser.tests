@@ -223,3 +223,18 @@ test "she doesn't guess at what came up in play, either" {
   expect meaning("Was the cat supposed to be inside?") fails :unclear
   expect meaning("Did the cook not shut the gate because she was asleep?") fails :negative
 }
+
+// Things that generated questions found.
+test restated_in {
+  "Did something want to hide someone?"        => "Did something want to hide someone?"
+  "Was whoever moved it in the hall?"          => "Was whoever moved the statue in the hall?"
+  "Was whoever put it in the hall afraid?"     => "Was whoever put the statue in the hall afraid?"
+  "Did whoever was afraid crack it?"           => "Did whoever was afraid crack the statue?"
+  "Did whoever left crack it?"                 => "Did whoever left crack the statue?"
+  "Is the cook the person who moved it?"       => "Did the cook move the statue?"
+  "Did they run to hide it?"                   => "Did whoever turned the statue hurry because that person wanted to hide the statue?"
+  "Did the cook make a noise on purpose?"      => "Did the cook make a noise on purpose?"
+  "Did the cook move the rope after it broke?" => "Was the rope cracked before the cook moved the rope?"
+}
+
+expect meaning("Did the cook suspect the maid?") fails :unclear

@@ -20,6 +20,13 @@ fn Clause.asked(self) -> Text {
 fn Clause.told(self) -> Text { joined([@subject, past(@verb), @rest]) }
 
 pub fn as_question(question: Question) -> Text {
+  full = in_full(question)
+  description = noun_phrase(:whoever, question)
+  (start, some(rest)) = full.cut_text(description) else return full
+  "{start}{description}{rest.replace(description, "that person")}"
+}
+
+fn in_full(question: Question) -> Text {
   match question.query {
     :whether(asked) => "{clause(asked, question).asked()}?"
     :because(effect, cause) =>
@@ -98,7 +105,7 @@ fn core(main: Event, question: Question) -> Clause {
     return Clause { subject: target, verb: "be", rest }
   }
 
-  if main.verb.shape == :change and main.actor == main.object and not main.actor.is_creature() {
+  if main.verb.shape == :change and main.actor == main.object and main.actor.is_a(:object) {
     return Clause { subject, verb, rest: joined([particles, "by itself"]) }
   }
 
@@ -117,14 +124,16 @@ fn usual_phrase(main: Event) -> (Text, Text) {
 }
 
 fn attitude(main: Event, content: Event, question: Question) -> Clause {
-  inner = clause(content.stated(), question)
-  rest = if main.verb is :want | :forget | :tell {
-    joined([
-      if content.actor == main.actor { "" } else { inner.subject },
-      "to",
-      inner.verb,
-      inner.rest,
-    ])
+  is_infinitive = main.verb is :want | :forget | :tell
+  is_own = is_infinitive and content.actor == main.actor
+
+  // One's own aim has no subject, and any actor will keep it out of the passive.
+  inner = clause(
+    Event { ..content, actor: if is_own { :person } else { content.actor } }.stated(),
+    question,
+  )
+  rest = if is_infinitive {
+    joined([if is_own { "" } else { inner.subject }, "to", inner.verb, inner.rest])
   } else {
     "that {inner.told()}"
   }
