@@ -4,13 +4,14 @@ import ./english/parser
 import ./english/sentences { Sentence }
 import ./english/wording
 import ./games { Game }
+import ./questions { Question }
 import ./replies
 import ./stories { Story }
 
 pub type Conversation {
   game: Game,
   context: Context,
-  leads: List<Text> = [],
+  leads: List<Question> = [],
   questions_asked: Int = 0,
 }
 
@@ -47,7 +48,7 @@ fn Conversation.answer(edit self, line: Str) -> Reply {
   }
 
   text += replies.answer(turn.answer, question) + replies.progress(@game, turn)
-  if turn.answer is :yes | :indirectly and turn.found.is_empty() { @leads.push_unique(restated) }
+  if turn.answer is :yes | :indirectly and turn.found.is_empty() { @leads.push(question) }
   if not @game.is_solved() { return Reply { text } }
   Reply { text: "{text}\n\n{replies.victory(@game, @questions_asked)}", is_last: true }
 }

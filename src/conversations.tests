@@ -3,7 +3,7 @@ import ./english/lexicon
 import ./host
 import ./nouns { Noun }
 import ./plot/plot
-import ./questions { Question }
+import ./samples
 
 fn reply(story: Story, line: Str) -> Text {
   var conversation = Conversation.new(story)
@@ -190,4 +190,39 @@ test "the answer that she gives is the answer to the question that she restates"
     expect (restated, host.answer(story, again)) == (restated, given)
     context.remember(question, given.is_yes())
   }
+}
+
+test "the notes show the chain so far, and the leads that it doesn't cover" {
+  var conversation = Conversation.new(samples.cracked_statue())
+  for line in ["Did a man do it?", "Was it broken?", "Did it break?", "Did the gardener turn it?"] {
+    _ = conversation.respond(line)
+  }
+
+  expect conversation.respond("notes").text == """
+    1. (a motive)
+    2. (a deed)
+    3. (an accident)
+    4. (a motive)
+    5. The gardener turned the statue.
+
+    I've also said yes to these:
+    - Was the statue cracked?
+    """
+}
+
+fn verdict_on_sample(line: Str) -> Text { verdict(samples.cracked_statue(), line) }
+
+test verdict_on_sample {
+  "Did the dog turn it?"                      => "That assumes there was a dog, which isn't so"
+  "Did a dog turn it?"                        => "No"
+  "Did the ghost turn it?"                    => "That assumes there was a ghost, which isn't so"
+  "Was there a ghost?"                        => "No, but somebody thought so"
+  "Did the cook turn it on purpose?"          => "That assumes the cook turned the statue, which isn't so"
+  "Did the maid turn it to hide a crack?"     => "That assumes the maid turned the statue, which isn't so"
+  "Did the maid's ladder fall?"               => "That assumes the maid had the ladder, which isn't so"
+  "Did the gardener's ladder break it?"       => "Yes"
+  "Was the thief hungry?"                     => "That assumes something was stolen, which isn't so"
+  "Does it matter that the maid slept?"       => "That assumes the maid fell asleep, which isn't so"
+  "Does it matter that the maid read a book?" => "Yes, but that's irrelevant"
+  "Was it turned because of love?"            => "Yes, though not directly"
 }

@@ -33,7 +33,7 @@ pub fn Game.ask(edit self, question: Question) -> Turn {
     if pins_down(question, link) {
       @established[index] = true
       turn.found.push(index)
-    } else if question.query.statements().any(asked => link.is_touched_by(asked)) {
+    } else if touches(question, link) {
       turn.is_close = true
     }
   }
@@ -43,6 +43,17 @@ pub fn Game.ask(edit self, question: Question) -> Turn {
 
 fn pins_down(question: Question, link: Link) -> Bool {
   question.query.statements().any(asked => link.is_pinned_by(asked))
+}
+
+fn touches(question: Question, link: Link) -> Bool {
+  question.query.statements().any(asked => link.is_touched_by(asked))
+}
+
+// Whether the question was a step toward a link that has been established since.
+pub fn Game.has_settled(self, question: Question) -> Bool {
+  any index in 0..@established.size {
+    @established[index] and touches(question, @story.links[index])
+  }
 }
 
 // Hints work back from the scene. Each link has a nudge, then a broad question, then an exact one.

@@ -64,7 +64,11 @@ pub fn answer(given: Answer, question: Question) -> Text {
 // What follows an answer, if it got the player anywhere.
 pub fn progress(game: Game, turn: Turn) -> Text {
   if turn.found.is_empty() {
-    return if turn.is_close { " You're on to something. Can you be more exact?" } else { "" }
+    return if turn.is_close {
+      " You're on to something. Now name exactly who and what."
+    } else {
+      ""
+    }
   }
 
   tellings = turn.found.map(index => "\n* {game.story.links[index].telling}").join("")
@@ -92,15 +96,17 @@ pub fn hint(given: Hint) -> Text {
 }
 
 // `leads` are the questions that were answered yes, but established nothing.
-pub fn notes(game: Game, leads: [Text]) -> Text {
+pub fn notes(game: Game, leads: [Question]) -> Text {
   var lines = List<Text>()
   for index, link in game.story.links {
     known: Text = if game.established[index] { link.telling } else { "({link.kind.label})" }
     lines.push("{index + 1}. {known}")
   }
 
-  if not leads.is_empty() { lines.push("\nI've also said yes to these:") }
-  (lines + leads.map(lead => "- {lead}")).join("\n")
+  live =
+    Set.of(leads.filter(lead => not game.has_settled(lead)).map(lead => wording.as_question(lead)))
+  if not live.is_empty() { lines.push("\nI've also said yes to these:") }
+  (lines + live.map(lead => "- {lead}")).join("\n")
 }
 
 pub fn explanation(story: Story) -> Text {
