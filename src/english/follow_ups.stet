@@ -29,7 +29,7 @@ fn could_be(noun: Noun, kind: Noun) -> Bool {
 }
 
 fn Parser.recalled(edit self, noun: Noun) -> Noun {
-  @definite.push(noun)
+  @definite.push_unique(noun)
   noun
 }
 

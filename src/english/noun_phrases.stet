@@ -26,12 +26,12 @@ fn Parser.named(edit self) -> Noun? {
   if @inner_clauses == 0 and @words.skip(:the_thief) { return @refer_to(event(:anything, :steal)) }
   is_definite = not @words.skip(:indefinite) and @words.skip(:definite)
   noun = try @head()
-  if is_definite { @definite.push(noun) }
+  if is_definite { @definite.push_unique(noun) }
   if not @words.skip(:possessive) or @words.skip(:part) { return noun }
 
   possession = try @head()
-  @definite.push(possession)
-  @granted.push(event(noun, :have, possession))
+  @definite.push_unique(possession)
+  @granted.push_unique(event(noun, :have, possession))
   possession
 }
 

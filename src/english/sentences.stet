@@ -29,13 +29,14 @@ const idle_words = [
 
 const punctuation = ascii_set("?!.,;:\"()-")
 
-pub type Sentence { pub readonly words: List<Text>, at: Size = 0 }
+// The words are shared, because the parser copies itself each time that it looks ahead.
+pub type Sentence { pub readonly words: Frozen<List<Text>>, at: Size = 0 }
 
 pub fn Sentence.new(line: Str) -> Sentence {
   spaced = line.lower_ascii().split_in(punctuation).join(" ")
   var text = " {spaced.words().filter(word => not idle_words.has(word)).join(" ")} "
   for (from, to) in rewrites { text = text.replace(from, to) }
-  Sentence { words: text.words().map(word => "{word}") }
+  Sentence { words: Frozen.of(text.words().map(word => "{word}")) }
 }
 
 pub fn Sentence.is_done(self) -> Bool { @at == @words.size }
