@@ -14,6 +14,8 @@ pub type Conversation {
   leads: List<Question> = [],
   questions_asked: Int = 0,
 }
+  // Nothing that the player types changes the story.
+  claim every method { identical(@game.story, old @game.story) }
 
 pub data Reply { text: Text, is_last: Bool = false }
 

@@ -11,6 +11,13 @@ pub type Game {
   pub readonly established: List<Bool>,
   pub readonly hints_given: List<Int>,
 }
+  claim @established.size == @story.links.size
+  claim every method { identical(@story, old @story) }
+  claim every method {
+    every index, was_done in old @established {
+      if was_done { @established[index] }
+    }
+  }
 
 // `found` has the links that the question established. It `is_close` if it was true of another that
 // is still open, but didn't name everything in it.
@@ -19,13 +26,28 @@ pub data Turn { answer: Answer, found: List<Int> = [], is_close: Bool = false }
 pub type Hint = nudge(Text) | suggestion(Question)
 
 pub fn Game.new(take story: Story) -> Game {
+  claim identical(result.story, old story) and not result.established.has(true)
+
   count = story.links.size
   Game { story, established: List.filled(count, false), hints_given: List.filled(count, 0) }
 }
 
-pub fn Game.is_solved(self) -> Bool { not @established.has(false) }
+pub fn Game.is_solved(self) -> Bool {
+  claim result == every index in 0..@story.links.size { @established[index] }
+
+  not @established.has(false)
+}
 
 pub fn Game.ask(edit self, question: Question) -> Turn {
+  // The answer owes nothing to what has been asked before.
+  claim result.answer == host.answer(@story, question)
+
+  // A link becomes established just when a question that pins it down is answered yes.
+  claim every index, link in @story.links {
+    @established[index]
+      == ((old @established)[index] or (result.answer.is_yes() and pins_down(question, link)))
+  }
+
   var turn = Turn { answer: host.answer(@story, question) }
   if not turn.answer.is_yes() { return turn }
   for index, link in @story.links {
@@ -58,6 +80,8 @@ pub fn Game.has_settled(self, question: Question) -> Bool {
 
 // Hints work back from the scene. Each link has a nudge, then a broad question, then an exact one.
 pub fn Game.hint(edit self) -> Hint {
+  claim @established == old @established
+
   index = @established.find_last_where(is_done => not is_done) else panic("the game is over")
   link = @story.links[index]
   @hints_given[index] += 1

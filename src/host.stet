@@ -16,6 +16,35 @@ pub type Answer =
 pub fn Answer.is_yes(self) -> Bool { self is :yes | :indirectly | :irrelevant(true) }
 
 pub fn answer(story: Story, question: Question) -> Answer uses nothing {
+  // She points out a false assumption whenever there is one, and the one that she names is false.
+  claim (result is :false_assumption(_))
+    == any assumed in question.assumptions() { not story.holds(meant(story, question, assumed)) }
+  claim if result is :false_assumption(named) {
+    question.assumptions().has(named) and not story.holds(meant(story, question, named))
+  }
+
+  // Otherwise she says yes to just what the story's facts entail.
+  claim if result is not :false_assumption(_) and question.query is :whether(asked) {
+    result.is_yes() == story.holds(meant(story, question, asked))
+  }
+
+  // What she calls irrelevant follows from no fact of the chain. If it's false, then it doesn't
+  // even name anything that the chain does.
+  claim if result is :irrelevant(_) { question.query is :whether(_) }
+  claim every fact in story.facts {
+    if fact.origin is :chain(_) and result is :irrelevant(_) and question.query is :whether(asked) {
+      not fact.statement.entails(meant(story, question, asked))
+    }
+  }
+
+  claim if result is :irrelevant(false) and question.query is :whether(asked) {
+    every fact in story.facts {
+      every kind in meant(story, question, asked).nouns() {
+        if fact.origin is :chain(_) { not fact.statement.nouns().any(noun => noun.is_a(kind)) }
+      }
+    }
+  }
+
   for assumption in question.assumptions() {
     if not story.holds(meant(story, question, assumption)) { return :false_assumption(assumption) }
   }
@@ -72,9 +101,14 @@ fn imagines(fact: Statement, asked: Statement) -> Bool {
 
 fn overlaps(fact: Statement, asked: Statement) -> Bool {
   verb = asked.event.verb
+  shares_verb =
+    fact.event.verb.is_a_way_to(verb) or (fact.content is some(aim) and aim.verb.is_a_way_to(verb))
+  (shares_verb and not verb.is_vague()) or shares_a_noun(fact, asked)
+}
+
+fn shares_a_noun(fact: Statement, asked: Statement) -> Bool {
   named = asked.nouns()
-  (fact.event.verb.is_a_way_to(verb) and not verb.is_vague())
-    or fact.nouns().any(noun => named.any(kind => noun.is_a(kind)))
+  fact.nouns().any(noun => named.any(kind => noun.is_a(kind)))
 }
 
 fn positions(story: Story, asked: Statement) -> List<Position> {

@@ -65,6 +65,11 @@ pub fn Statement.entails(self, asked: Statement) -> Bool {
 
 // Whether `asked` is true of this, and also names everyone and everything that took a main part.
 pub fn Statement.is_pinned_by(self, asked: Statement) -> Bool {
+  // Neither a false guess nor a vague one, such as "someone moved something", pins anything down.
+  claim if result {
+    @entails(asked) and asked.event.actor == @event.actor and asked.event.object == @event.object
+  }
+
   if not @entails(asked) or not names_the_parts(asked.event, @event) { return false }
   content = @content else return true
   asked.content is some(guess) and names_the_parts(guess, content)
