@@ -38,6 +38,12 @@ test verdict_in {
   "Rain came into the library", "Was there any damage?"                              => "Yes"
   "found a crack", "Did anyone know about the crack?"                                => "Yes"
   "found a crack", "Did someone want to hide the crack on the statue?"               => "Yes"
+  "leaked into the hall", "Did the hall flood?"                                      => "Yes"
+  "Rain came into the hall", "Did the coat get wet in the rain?"                     => "Yes"
+  "coat wet through", "Was the coat hung up to dry?"                                 => "Yes"
+  "in the teapot", "Is there water in the teapot?"                                   => "Yes"
+  "into the bowl", "Did someone search the bowl?"                                    => "Yes"
+  "scare off a burglar", "Was it meant to scare someone?"                            => "Yes"
   "cat escaped", "Did the cat get out of the house?"                                 => "Yes"
   "steal some cheese", "Did someone want the cheese?"                                => "Yes"
   "portrait from a burglar", "Was someone afraid that the portrait would be stolen?" => "Yes"

@@ -11,12 +11,12 @@ pub table Shape | is_action: Bool | has_object: Bool {
 
 // The host words a verb by the first of its `phrases`.
 pub table Verb | shape: Shape | implies: [Verb] | phrases: Str = name {
-  exist        | :condition   | []              | "exist, be present, be there, stand, sit, swim, live, stay"
+  exist        | :condition   | []              | "exist, be present, be there, stand, sit, swim, live, stay, lean"
   matter       | :condition   | []              | "be involved, be relevant, be important, matter, play a part, play a role, be part of the story, have anything to do with it"
   act          | :deed        | []              | "do something to, do something, do anything to, do anything, tamper with"
   touch        | :deed        | []              | "touch, handle, hold, grab"
   use          | :deed        | [:touch]        | "use, need"
-  go           | :motion      | []              | "go, come, walk, get, enter, fly, get in, come in, fly in"
+  go           | :motion      | []              | "go, come, walk, get, enter, jump, fly, get in, come in, fly in"
   err          | :motion      | []              | "make a mistake, make an error, misunderstand, be mistaken, be confused, be wrong"
 
   // Moving things
@@ -24,7 +24,7 @@ pub table Verb | shape: Shape | implies: [Verb] | phrases: Str = name {
   turn         | :change      | [:move]         | "turn, rotate, spin, swivel, twist, turn around, turn round"
   remove       | :deed        | [:move]         | "take, remove, fetch, take away, take out, pick up"
   carry        | :deed        | [:remove]       | "carry, bring, drag, wheel, roll, lift, haul, transport"
-  put          | :deed        | [:carry]        | "put, place, hang, set, transfer"
+  put          | :deed        | [:carry]        | "put, place, hang, hang up, set, transfer"
   steal        | :deed        | [:carry]        | "steal, pinch, snatch, rob, make off with"
   borrow       | :deed        | [:remove]
   drop         | :change      | [:touch]        | "drop, let go of"

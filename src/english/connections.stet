@@ -23,8 +23,11 @@ fn Parser.sentence(edit self) -> Query {
 
   // In "it was supposed to fall", the "to" gives no purpose.
   if main.content is none and main.event.verb is :want | :believe | :tell { return :whether(main) }
-  if @words.skip(:purpose) { return with_purpose(main, @wish(actor, actor)) }
-  if @words.skip(:so_that) { :because(main, @wish(actor, none)) } else { :whether(main) }
+
+  // If something was done for a purpose, then someone had that purpose.
+  holder = if actor == :anything and main.event.verb != :use { Noun.person } else { actor }
+  if @words.skip(:purpose) { return with_purpose(main, @wish(holder, holder)) }
+  if @words.skip(:so_that) { :because(main, @wish(holder, none)) } else { :whether(main) }
 }
 
 fn as_experienced(said: Statement) -> Statement {

@@ -107,10 +107,17 @@ pub fn Context.guess(self, noun: Noun, is_fragment: Bool) -> Statement {
   }
 }
 
+// After "Did she lose something?", "it" is whatever she lost.
+pub fn Context.has_unnamed_object(self) -> Bool {
+  main = @topic.content else @topic.event
+  main.verb.shape.is_action and main.verb.shape.has_object and main.object == :anything
+}
+
 // The topic, with this noun in place of something that it left open.
 pub fn Context.narrowed(self, noun: Noun) -> Statement? {
   blank = @topic.nouns().last_where(each => {
-    each.is_general() and (noun.is_a(each) or likeness(each, noun) > 0 or noun.is_quality())
+    describes_it = noun.is_quality() and not each.is_a(:person)
+    each.is_general() and (noun.is_a(each) or likeness(each, noun) > 0 or describes_it)
   })
 
   if blank is some(vague) { return with_swap(@topic, vague, noun) }

@@ -82,13 +82,20 @@ fn Parser.about_the_deed(edit self, start: Lead) -> Query? {
     return :because(effect, named.stated())
   }
 
+  if @words.skip(:meant) {
+    return if @words.sees(:purpose) { @resumed(deed.stated()) } else { none }
+  }
+
   if @sees_complement() { return none }
   if lead.manner is not none or @sees_connective() or @sees_adjunct() {
     return @resumed(deed.stated())
   }
 
   noun = try @noun_phrase()
-  if noun.is_quality() and noun != :supernatural { return none }
+  if noun.is_quality() and noun != :supernatural and not @context.has_unnamed_object() {
+    return none
+  }
+
   if @inner_clauses > 0 { return @completed(event(noun, :exist)) }  // "She thought it was a ghost."
   @resumed(@context.guess(noun, is_fragment: false), noun)
 }

@@ -19,6 +19,14 @@ pub fn plain_form(said: Event) -> Event? {
     return Event { ..main, details: others }.plus(:instrument, :trolley)
   }
 
+  if main.verb == :overflow and main.actor.is_a(:place) {
+    return Event { ..main, actor: :anything }.plus(:location, main.actor)  // "The hall flooded."
+  }
+
+  if main.verb == :soak and main.actor == :anything and main.detail(:location) == :rain {
+    return Event { ..main, actor: :rain, details: main.details.filter(each => each.noun != :rain) }
+  }
+
   is_travel = main.details.any(detail => detail.role is :through | :source)
   if main.verb == :go and main.detail(:location) is not none and not is_travel {
     return Event { ..main, verb: :exist, manner: none }
@@ -30,10 +38,12 @@ pub fn plain_form(said: Event) -> Event? {
 fn with_fitting_object(said: Event) -> Event? {
   target = said.object
   bare = Event { ..said, object: :anything }
-  if target.is_a(:place) and said.verb is :meet | :search {
-    return Event { ..bare, verb: if said.verb == :meet { :go } else { :search } }.plus(
-      :location, target,
-    )
+  if said.verb == :meet and target.is_a(:place) {
+    return Event { ..bare, verb: :go }.plus(:location, target)
+  }
+
+  if said.verb == :search and (target.is_a(:place) or target.is_a(:container)) {
+    return bare.plus(:location, target)
   }
 
   if said.verb == :believe and target != :anything { return none }

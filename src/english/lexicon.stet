@@ -46,6 +46,7 @@ pub table Cue     | phrases: Str {
   someone_else    | "someone else, somebody else, anyone else, anybody else, another person, other people"
   unaided         | "act alone, acting alone, work alone, working alone, have help, have any help"
   mean_to         | "mean to, intend to, mean to do it"
+  meant           | "meant, supposed, intended"
   contain         | "contain, contains, contained, full of"
   happen          | "happen, happens, happened, occur, occurred, committed, done"
   do_it           | "do it, did it, done it, do this, do that, do so, responsible, to blame, guilty, the culprit"

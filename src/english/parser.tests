@@ -214,6 +214,14 @@ test restated_in {
   "Was the piano pushed outside on a trolley?"    => "Was the piano moved outdoors with a trolley?"
   "Is the maid a thief?"                          => "Did the maid steal something?"
   "Was the coat wet? Was it rain?"                => "Did the rain soak the coat?"
+  "Did someone lose something? Was it valuable?"  => "Did someone lose something valuable?"
+  "Was it meant to scare birds?"                  => "Was the statue turned because someone wanted to scare a bird?"
+  "Did the cook visit the village?"               => "Was the cook in the village?"
+  "Did the goat escape the yard?"                 => "Did the goat escape from the yard?"
+  "Did the cook bet money?"                       => "Did the cook make a bet?"
+  "Was the crack caused by a goat?"               => "Was there a crack because of a goat?"
+  "Did something happen to it?"                   => "Did something happen to the statue?"
+  "Is it about money?"                            => "Was money involved?"
   "Was it dark?"                                  => "Was the statue turned during the night?"
   "Did the cook move the coat to hide it?"        => "Did the cook move the coat because the cook wanted to hide the coat?"
 }

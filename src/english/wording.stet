@@ -119,6 +119,7 @@ fn core(main: Event, question: Question) -> Clause {
 
 // The first word of the verb's usual phrase, and the rest of it.
 fn usual_phrase(main: Event) -> (Text, Text) {
+  if main.verb == :go and main.detail(:source) is not none { return ("come", "") }
   (first, rest) = main.verb.phrases.cut(',').0.cut(' ')
   (first, rest else "")
 }
@@ -158,11 +159,11 @@ fn detail_phrase(detail: Detail, main: Event, question: Question) -> Text {
   "{preposition} {noun_phrase(detail.noun, question)}"
 }
 
-const enclosures: [Noun] = [:place, :container, :liquid, :stove, :tree, :car]
+const enclosures: [Noun] = [:place, :container, :liquid, :weather, :air, :stove, :tree, :car]
 
 fn location_word(noun: Noun, main: Event) -> Str {
   if main.verb is :move | :remove | :carry | :hurry and noun.is_a(:place) { return "to" }
-  if enclosures.any(kind => noun.is_a(kind)) { return "in" }
+  if main.verb == :dress or enclosures.any(kind => noun.is_a(kind)) { return "in" }
   if noun.is_a(:occasion) { "at" } else { "on" }
 }
 

@@ -258,7 +258,7 @@ fn flooded(edit cast: Casting, thing: Noun, place: Noun) -> List<Link> {
     telling: "The bath overflowed, and water leaked into the {place} and soaked the {thing}.",
     nudge: "The water came from upstairs.",
     beats: [
-      key(slipped(:bath, :overflow).plus(:location, :bathroom)),
+      key(slipped(:bath, :overflow).plus(:location, :bathroom).plus(:location, place)),
       step(slipped(:water, :leak).plus(:location, place).plus(:source, :bath)),
       key(slipped(:bath, :soak, thing).plus(:instrument, :water)),
     ],

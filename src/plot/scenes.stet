@@ -102,9 +102,10 @@ fn teapot_goldfish(edit cast: Casting, who: Noun) -> List<Link> {
     .plus(:source, :bowl)
     .plus(:location, :teapot)
     .plus(:instrument, :ladle)
-  reasons + [
-    finale("The {who} put the goldfish in the teapot with a ladle, {why}.", :library, [scooping]),
-  ]
+  var rehousing =
+    finale("The {who} put the goldfish in the teapot with a ladle, {why}.", :library, [scooping])
+  rehousing.beats.push(step(did(who, :put, :water).plus(:source, :bowl).plus(:location, :teapot)))
+  reasons + [rehousing]
 }
 
 fn finale(take telling: Text, place: Noun, deeds: [Event]) -> Link {
