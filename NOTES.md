@@ -11,3 +11,16 @@
 4. The host never tells me that something doesn't matter when the explanation depends on it.
 5. I win when I've established every link, and no sooner. A link that I've established stays established.
 6. Every story can be solved with questions that the host understands.
+
+## Other rules
+- "No" means that something is no part of the story, even if the story doesn't rule it out.
+- The chain runs its course in one night. The red herrings happened that afternoon.
+- Asking why, how, with what or at what time something was done assumes that it was. So do "before", "after" and "know that", and "the cook's ring" assumes that she had it.
+- "The wind", "the morning" and "the kitchen" assume nothing.
+- A negative question is answered as the positive one, which the host restates. If dropping the "not" would change a reason or a belief, she asks for another wording.
+- "By accident" and "by mistake" mean the same.
+- Ghosts and burglars are never real. If someone believed in one, the host says so, and doesn't call it irrelevant.
+- A link can be established in several ways, such as by what was dropped or by what it broke. The host then tells the whole of that link.
+- Hints cost nothing, and work back from the scene: a nudge, then a broad question, then the exact one.
+- Giving up tells the story. Quitting, or the end of input, doesn't. All of these exit with 0.
+- A story's number gives the same story only in the same version of the program.
