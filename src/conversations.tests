@@ -50,6 +50,29 @@ test verdict_in {
   "on the scarecrow", "Is the scarecrow wearing the duchess's coat?"                 => "Yes"
 }
 
+fn verdict_at(number: Int, line: Str) -> Text { verdict(plot.generate(number), line) }
+
+// What was only looked for, waited for, wanted or feared isn't so.
+test verdict_at {
+  16, "Was the locket in the bowl?"                      => "No, but somebody thought so"
+  40, "Was the ring under the statue?"                   => "No, but somebody thought so"
+  16, "Did the actress look for the locket in the bowl?" => "Yes"
+  2, "Was the chauffeur in the kitchen?"                 => "No"
+  1, "Was the portrait in a fire?"                       => "No"
+  9, "Was there a guard?"                                => "No"
+  2, "Was there any blame?"                              => "No"
+  2, "Was the cook afraid of the blame?"                 => "Yes"
+  50, "Did the duchess have money?"                      => "No"
+}
+
+// Nor is what only comes close to something that happened.
+test verdict_at {
+  23, "Was the bath in the hall?"                  => "No"
+  23, "Did the bath overflow into the hall?"       => "Yes"
+  14, "Was the letter on the actress?"             => "No"
+  0, "Did the cook think that she saw the donkey?" => "No"
+}
+
 // The nouns in some prose. One that's also a verb counts only after an article.
 fn nouns_in(prose: Str) -> List<Noun> {
   var words = Sentence.new(prose), found = List<Noun>()
