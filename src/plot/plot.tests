@@ -1,3 +1,6 @@
+import /src/statements { Event }
+import /src/stories { Beat }
+
 test "a number always gives the same story" (number: Int) {
   expect generate(number) == generate(number)
 }
@@ -35,4 +38,43 @@ test "stories differ in their plots, and not only in their casts" {
 
   expect sights.size == Scene.all.size
   expect plots.size >= 50
+}
+
+// Whether it's about something that needn't be there, or needn't be so.
+fn is_in_the_mind(beat: Beat) -> Bool {
+  beat.statement.event.verb is :believe | :want | :fear | :worry | :search | :wait | :protect
+    | :hide
+}
+
+// Whether it says that something happened, that something was somewhere, or that a person exists.
+fn is_about_the_world(said: Event) -> Bool {
+  said.verb.shape.is_action
+    or (said.verb == :exist and (not said.details.is_empty() or said.actor.is_a(:person)))
+}
+
+test "what someone believes, wants, fears or looks for makes nothing true of anything else" {
+  story = generate(each(0..150))
+  thoughtless = Story.new(
+    story.scene,
+    story.links.map(link => Link {
+      ..link,
+      beats: link.beats.filter(beat => not is_in_the_mind(beat)),
+    }),
+    [],
+  )
+
+  var unfounded = List<Event>()
+  for fact in story.facts {
+    :chain(position) = fact.origin else continue
+    said = fact.statement.event
+    is_of_a_thinker = story.links[position.link].beats.any(
+      beat => is_in_the_mind(beat) and beat.statement.event.actor == said.actor
+    )
+
+    if is_about_the_world(said) and not is_of_a_thinker and not thoughtless.holds(said.stated()) {
+      unfounded.push(said)
+    }
+  }
+
+  expect unfounded == []
 }
