@@ -218,6 +218,9 @@ pub fn Noun.is_creature(self) -> Bool { @is_a(:person) or @is_a(:animal) }
 // People in a story may believe in these, but they're never really there.
 pub fn Noun.is_figment(self) -> Bool { self is :ghost | :burglar }
 
+// These are only ever believed in, wished for or feared.
+pub fn Noun.is_only_thought_of(self) -> Bool { @is_figment() or self is :guard | :blame }
+
 // English says "the wind", "the morning" and "the kitchen" without claiming that they play a part.
 pub fn Noun.is_ambient(self) -> Bool { @is_a(:nature) or @is_a(:time) or @is_a(:place) }
 

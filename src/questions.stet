@@ -43,7 +43,7 @@ pub fn Question.assumptions(self) -> List<Statement> {
 }
 
 fn is_assumed_real(noun: Noun, parts: [Statement]) -> Bool {
-  if not noun.is_figment() { return true }
+  if not noun.is_only_thought_of() { return true }
 
   // Someone can fear the ghost without there being one, but can't be pushed by it.
   parts.any(part => {

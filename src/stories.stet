@@ -157,7 +157,8 @@ fn consequences(statement: Statement) -> List<Statement> {
     follows.push(Event { ..main, object: aim.object })
   }
 
-  follows += whereabouts(main) + real_nouns(statement).map(noun => event(noun, :exist))
+  existing = real_nouns(statement).filter(noun => not noun.is_only_thought_of())
+  follows += whereabouts(main) + existing.map(noun => event(noun, :exist))
   var statements = [statement] + follows.map(each => each.stated())
   if main.actor.is_a(:person) and main.manner != :by_accident {
     statements.push(Statement { event: event(main.actor, :know), content: main })
@@ -192,13 +193,24 @@ fn side_effects(main: Event) -> List<Event> {
   follows
 }
 
-// Those who took part were where it happened, and its object was also wherever it came from.
+// Who or what went somewhere, or was taken there.
+fn traveler(main: Event) -> Noun? {
+  if main.verb.is_a_way_to(:go) { return main.actor }
+  if main.verb.is_a_way_to(:move) or main.verb == :release { main.object } else { none }
+}
+
+// Those who took part were where it happened, and where it started if anything traveled. Other
+// sources aren't places: to protect a portrait from a fire doesn't put it in one.
 fn whereabouts(main: Event) -> List<Event> {
   var sightings = List<(Noun, Noun)>()
   for detail in main.details {
-    if detail.role is not :location | :source { continue }
-    if main.verb.shape.is_action { sightings.push((main.object, detail.noun)) }
-    if detail.noun.is_a(:place) or not main.verb.shape.has_object {
+    is_start =
+      detail.role == :source and traveler(main) is not none and not detail.noun.is_creature()
+    if detail.role != :location and not is_start { continue }
+    if main.verb.shape is :deed | :change { sightings.push((main.object, detail.noun)) }
+
+    // A bath stays where it is when it overflows into the hall.
+    if main.verb != :overflow and (detail.noun.is_a(:place) or not main.verb.shape.has_object) {
       sightings.push((main.actor, detail.noun))
       if main.detail(:instrument) is some(used) { sightings.push((used, detail.noun)) }
     }
@@ -210,7 +222,8 @@ fn whereabouts(main: Event) -> List<Event> {
     .map(((who, there)) => located(Event { actor: who, verb: :exist, details: times }, there))
 }
 
-// Everyone lives at the house and knows the others. The duchess owns what nobody else does.
+// Everyone lives at the house and knows the others. The duchess owns what nobody else does,
+// unless she's in want of it.
 fn setting(facts: [Fact]) -> List<Event> {
   nouns = present(facts)
   people = nouns.filter(noun => noun.is_a(:person))
@@ -223,7 +236,8 @@ fn setting(facts: [Fact]) -> List<Event> {
   for thing in nouns.filter(
     noun => noun.is_a(:object) or noun.is_a(:pet) or noun.is_a(:farm_animal)
   ) {
-    if not facts.any(fact => fact.statement.event.entails(event(:person, :own, thing))) {
+    ruled_out_by = [event(:person, :own, thing), event(:duchess, :want, thing)]
+    if not facts.any(fact => ruled_out_by.any(each => fact.statement.event.entails(each))) {
       events.push(event(:duchess, :own, thing))
     }
   }

@@ -4,6 +4,8 @@ pub table Shape | is_action: Bool | has_object: Bool {
   deed          | true            | true
   // A deed whose object can also be its subject, as in "the statue turned".
   change        | true            | true
+  // A deed whose object needn't be there, as in "she looked for the ring".
+  pursuit       | true            | true
   motion        | true            | false
   relation      | false           | true
   condition     | false           | false
@@ -67,9 +69,9 @@ pub table Verb | shape: Shape | implies: [Verb] | phrases: Str = name {
   stick        | :condition   | []              | "be stuck, be trapped, be caught, be tangled"
 
   // Everyday doings
-  search       | :deed        | []              | "look for, search for, hunt for, look, search, seek"
+  search       | :pursuit     | []              | "look for, search for, hunt for, look, search, seek"
   find         | :deed        | []              | "find, recover, retrieve, get back"
-  lose         | :deed        | []              | "lose, misplace, mislay"
+  lose         | :pursuit     | []              | "lose, misplace, mislay"
   see          | :deed        | []              | "see, notice, spot, look at, witness, discover"
   hear         | :deed        | []              | "hear, listen to"
   smell        | :deed        | []
@@ -89,8 +91,8 @@ pub table Verb | shape: Shape | implies: [Verb] | phrases: Str = name {
   wear         | :deed        | [:touch]        | "wear, put on"
   dress        | :deed        | [:touch]        | "dress, dress up"
   meet         | :deed        | [:see]          | "meet, meet with, visit, let in"
-  wait         | :deed        | []              | "wait for, expect"
-  miss         | :deed        | []
+  wait         | :pursuit     | []              | "wait for, expect"
+  miss         | :pursuit     | []
   impress      | :deed        | []              | "impress, please, woo"
   win          | :deed        | []              | "win, beat"
   play         | :deed        | [:use]          | "play, practice, rehearse"

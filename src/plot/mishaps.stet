@@ -69,8 +69,8 @@ pub fn deceived(edit cast: Casting, witness: Noun, figment: Noun, place: Noun) -
   var beats: List<Beat> = [
     step(slipped(seen, :make, :noise)),
     step(event(witness, :hear, :noise)),
-    step(event(witness, :hear, seen)),
-    step(event(witness, :see, seen)),
+    step(slipped(witness, :hear, seen)),
+    step(slipped(witness, :see, seen)),
     key(slipped(witness, :mistake, seen).plus(:sake, figment)),
     key(belief, event(figment, :exist).plus(:location, place).plus(:location, :house)),
     key(belief, event(witness, :see, figment).plus(:location, place)),
