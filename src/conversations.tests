@@ -73,6 +73,20 @@ test verdict_at {
   0, "Did the cook think that she saw the donkey?" => "No"
 }
 
+// She agrees to what her explanation says.
+test verdict_at {
+  2, "Did the cook find a crack on the statue?"                      => "Yes"
+  2, "Did the cook see the crack on the statue?"                     => "Yes"
+  2, "Did the cook find a crack on the statue before she turned it?" => "Yes"
+  2, "Did the maid find a crack on the statue?"                      => "No"
+  5, "Did the governess burn the letters to keep a secret?"          => "Yes"
+  5, "Was the piano on the trolley?"                                 => "Yes"
+  14, "Was the letter for the butler?"                               => "Yes"
+  14, "Was the letter meant for the butler?"                         => "Yes"
+  14, "Was the letter for the cook?"                                 => "No"
+  47, "Was the scarf for the governess?"                             => "Yes"
+}
+
 // The nouns in some prose. One that's also a verb counts only after an article.
 fn nouns_in(prose: Str) -> List<Noun> {
   var words = Sentence.new(prose), found = List<Noun>()
