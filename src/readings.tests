@@ -1,0 +1,255 @@
+// What a reader would ask after each sentence of an explanation. These are written from the
+// printed words alone, and are put to every story that has them, whoever takes part.
+import ./english/contexts { Context }
+import ./english/parser
+import ./host
+import ./plot/plot
+import ./stories { Link, Story }
+
+// Each paragraph has the start of a link's telling, and then questions. A word in capitals stands
+// for whichever word the telling has there. The answers are yes, except on a line that says "No:".
+const said = """
+  The WHO was secretly in love with the OTHER
+  Was the WHO secretly in love with the OTHER? Did the WHO keep a secret?
+  No: Did the OTHER love the WHO?
+
+  The WHO was deep in debt
+  Was the WHO in debt?
+  No: Did the WHO have money?
+
+  The WHO stayed up late, knitting a scarf as a gift for the OTHER
+  Did the WHO stay up late? Did the WHO knit a scarf for the OTHER? Was the scarf a gift?
+  Was the scarf for the OTHER? Was the gift for the OTHER? Was the scarf meant for the OTHER?
+  Did the WHO mean the scarf for the OTHER? Did the WHO want to give the scarf to the OTHER?
+  No: Was the scarf for the WHO? Did the WHO give the scarf to the OTHER?
+
+  The WHO stayed up late playing cards in the village, hoping to win some money
+  Did the WHO stay up late? Did the WHO play cards in the village? Did the WHO hope to win money?
+  Did the WHO play cards to win money? Did the WHO gamble for money?
+  No: Did the WHO win money?
+
+  The WHO was so tired as to fall asleep
+  Was the WHO tired? Did the WHO fall asleep because the WHO was tired?
+
+  The WHO was jealous of the OTHER, who was to be the star of a party
+  Was the WHO jealous of the OTHER? Was there a party?
+  No: Did the OTHER miss the party?
+
+  The WHO put sleeping medicine in some tea that was meant for the OTHER
+  Did the WHO put sleeping medicine in some tea? Was the tea meant for the OTHER?
+  Was the tea for the OTHER? Was the medicine for the OTHER? Did the WHO drug the OTHER's tea?
+  No: Was the tea for the WHO? Did the OTHER drink the tea? Was the OTHER drugged?
+
+  The WHO drank somebody else's tea, and fell fast asleep
+  Did the WHO drink somebody's tea? Did the WHO fall asleep after drinking the tea?
+  No: Was the tea meant for the WHO?
+
+  The WHO wrote a letter with no name on it, asking the OTHER to meet
+  Did the WHO write a letter to the OTHER? Did the WHO ask the OTHER to meet?
+  Was the letter for the OTHER? Was the letter meant for the OTHER?
+  Did the WHO mean the letter for the OTHER?
+  No: Did the WHO meet the OTHER? Was the OTHER in the village? Did the OTHER read the letter?
+
+  The WHO read a letter that was meant for somebody else, and hurried off to the village
+  Did the WHO read a letter for someone? Was the letter meant for somebody?
+  Did the WHO hurry off to the village?
+  No: Was the letter for the WHO?
+
+  To keep a secret, the WHO burned a pile of PAPERS in the stove. Smoke filled the house
+  Did the WHO burn a pile of PAPERS in the stove to keep a secret?
+  Did the WHO want to keep a secret? Was the house full of smoke?
+
+  The WHO had left a DISH in the stove. It burned, and smoke filled the house
+  Did the WHO leave a DISH in the stove? Did the DISH burn? Was the house full of smoke?
+
+  The WHO left the PLACE OPENING open, hoping that somebody would slip in
+  Did the WHO leave the PLACE OPENING open? Did the WHO want someone to come into the PLACE?
+  No: Did someone sneak through the OPENING?
+
+  The WHO opened the PLACE OPENING, coughing, and left it open
+  Did the WHO open the PLACE OPENING? Did the WHO leave the OPENING open?
+
+  The WHO forgot to close the OPENING in the PLACE
+  Did the WHO forget to close the OPENING in the PLACE?
+  No: Did the WHO close the OPENING?
+
+  The BEAST escaped from the PLACE
+  Did the BEAST escape from the PLACE?
+
+  The WHO was jealous of the OTHER, whose BEAST was sure to win the county show
+  Was the WHO jealous of the OTHER? Did the BEAST belong to the OTHER?
+  No: Did the BEAST win the show?
+
+  The WHO opened the OPENING and let the BEAST out of the PLACE, on purpose
+  Did the WHO open the OPENING on purpose? Did the WHO let the BEAST out of the PLACE on purpose?
+  Did the WHO let the BEAST out through the OPENING?
+
+  The WHO sneaked through the PLACE in the dark, hoping to VERB
+  Did the WHO sneak through the PLACE in the dark to VERB something?
+  No: Did the WHO VERB something?
+
+  The WHO was on a strict diet, and desperately hungry
+  Was the WHO on a diet? Was the WHO hungry?
+  No: Did the WHO have the cheese? Did the WHO find the cheese?
+
+  The WHO had made a bet with the OTHER: to go all the way round the house unseen
+  Did the WHO make a bet with the OTHER? Did the WHO want to go around the house?
+
+  The WHO heard a noise in the PLACE, and mistook the SEEN for a FIGMENT
+  Did the WHO hear a noise in the PLACE? Did the WHO mistake the SEEN for a FIGMENT?
+  No: Was there a FIGMENT? Did the WHO see a FIGMENT?
+
+  The WHO smelled smoke, and thought that the house was on fire
+  Did the WHO smell smoke? Did the WHO think that the house was on fire?
+  No: Was the house on fire?
+
+  The WHO tripped over the BEAST in the dark
+  Did the WHO trip over the BEAST in the dark?
+
+  The WHO dropped a TOOL, which cracked the THING
+  Did the WHO drop a TOOL? Did the TOOL crack the THING?
+
+  The BEAST ran through the PLACE and knocked over a TOOL
+  Did the BEAST run through the PLACE? Did the BEAST knock over a TOOL?
+
+  The TOOL fell on the THING and cracked it
+  Did the TOOL fall on the THING? Did the TOOL crack the THING?
+
+  The WHO spilled LIQUID on the THING, and stained it
+  Did the WHO spill LIQUID on the THING? Did the WHO stain the THING?
+
+  Rain came into the PLACE, and soaked the THING
+  Did rain come into the PLACE? Did the rain soak the THING?
+
+  The WHO left the tap running in the bathroom
+  Did the WHO leave the tap running in the bathroom? Was the tap running?
+
+  The bath overflowed, and water leaked into the PLACE and soaked the THING
+  Did the bath overflow? Did water leak into the PLACE? Did water soak the THING in the PLACE?
+  No: Was the bath in the PLACE?
+
+  The WHO threw a bucket of water over the THING, to save it
+  Did the WHO throw a bucket of water over the THING to save it? Was the water in the bucket?
+
+  A magpie got into the bedroom, and stole the JEWEL
+  Did a magpie get into the bedroom? Did the magpie steal the JEWEL from the bedroom?
+
+  The WHO found a MARK on the THING, was afraid of being blamed, and wanted to hide it
+  Did the WHO find a MARK on the THING? Did the WHO see the MARK on the THING?
+  Did the WHO know about the MARK on the THING? Did the WHO know that a MARK was on the THING?
+  Was the WHO afraid of being blamed? Did the WHO want to hide the MARK?
+
+  The WHO found the THING wet through, and wanted to dry it
+  Did the WHO find the THING? Was the THING wet through? Did the WHO want to dry the THING?
+
+  The WHO had lost a JEWEL, and thought that it had fallen WHERE the SPOT
+  Had the WHO lost a JEWEL? Did the WHO think that the JEWEL had fallen WHERE the SPOT?
+  No: Did the JEWEL fall WHERE the SPOT? Was the JEWEL WHERE the SPOT? Did the WHO find the JEWEL?
+
+  The WHO wanted to scare off a burglar
+  Did the WHO want to scare off a burglar?
+  No: Did the WHO scare off a burglar? Was there a guard?
+
+  The WHO wanted to protect the THING from a THREAT
+  Did the WHO want to protect the THING from a THREAT?
+  No: Was the THING in a THREAT?
+
+  The WHO saw that the bowl was leaking, and wanted to save the goldfish
+  Did the WHO see that the bowl was leaking? Did the WHO see the bowl?
+  Did the WHO see water leak from the bowl? Did the WHO want to save the goldfish?
+
+  The cat got into the library, and wanted to eat the goldfish
+  Did the cat get into the library? Did the cat want to eat the goldfish?
+  No: Did the cat eat the goldfish?
+
+  The BEAST got stuck in a tree
+  Did the BEAST get stuck in a tree?
+
+  The WHO wanted to rescue the BEAST, and couldn't reach it
+  Did the WHO want to rescue the BEAST?
+
+  The WHO turned the statue with a TOOL
+  Did the WHO turn the statue with a TOOL?
+
+  The WHO turned the statue with a TOOL, to look under it
+  Did the WHO turn the statue with a TOOL to look under it?
+
+  The WHO turned the statue with a TOOL, so that it would look like a guard
+  Did the WHO turn the statue so that it would look like a guard?
+
+  The WHO wheeled the piano to the garden on a trolley
+  Did the WHO wheel the piano to the garden on a trolley? Was the piano on the trolley?
+  Did the WHO wheel the trolley?
+
+  The WHO put the coat on the scarecrow
+  Did the WHO put the coat on the scarecrow? Was the coat on the scarecrow?
+
+  The WHO put the coat on the scarecrow, so that it would look like a guard
+  Did the WHO put the coat on the scarecrow so that it would look like a guard?
+
+  The WHO hung the portrait in the stable
+  Did the WHO hang the portrait in the stable?
+
+  The WHO hung the portrait in the stable, where nobody would look for it
+  Did the WHO hang the portrait in the stable so that nobody would find it?
+  Did the WHO hide the portrait in the stable? Did the WHO want to hide the portrait in the stable?
+
+  The WHO put the goldfish in the teapot with a ladle
+  Did the WHO put the goldfish in the teapot with a ladle? Was the goldfish in the ladle?
+  """
+
+const stories_read = 200
+
+fn words_of(prose: Str) -> List<Text> {
+  prose.split_in(ascii_set(" ,.:")).filter(word => not word.is_empty()).map(word => "{word}")
+}
+
+// The paragraph's lines of questions, filled in from the link. It's none if it's about another.
+fn questions_about(link: Link, paragraph: Str) -> List<Text>? {
+  (start, rest) = paragraph.cut('\n')
+  var questions: Text = try rest
+  told = words_of(link.telling)
+  for index, word in words_of(start) {
+    actual = try told.get(index)
+    if word.size > 1 and word == word.upper_ascii() {
+      questions = questions.replace(word, actual)
+    } else if actual != word {
+      return none
+    }
+  }
+
+  questions.lines().map(line => "{line}")
+}
+
+fn is_answered(story: Story, line: Str, expects_yes: Bool) -> Bool {
+  question = parser.parse(line, Context.new(story.ending())) catch _ { return false }
+  given = host.answer(story, question)
+  if expects_yes { given is :yes | :indirectly } else { given is :no | :imagined }
+}
+
+fn wrongly_answered(story: Story, readings: Str) -> List<Text> {
+  var wrong = List<Text>()
+  for link in story.links {
+    for paragraph in readings.split_text("\n\n") {
+      for row in questions_about(link, paragraph) else [] {
+        for line in row.trim_prefix("No:").split('?').filter(each => not each.is_blank()) {
+          if not is_answered(story, line, not row.starts_with("No:")) { wrong.push(line.trim()) }
+        }
+      }
+    }
+  }
+
+  wrong
+}
+
+test "she agrees to whatever the explanation says" {
+  expect wrongly_answered(plot.generate(each(0..stories_read)), said) == []
+}
+
+test "every link has questions here, and all of them get asked" {
+  links = List.filled_by(stories_read, number => plot.generate(number).links).join([])
+  paragraphs = said.split_text("\n\n")
+  unread = links.filter(link => paragraphs.all(each => questions_about(link, each) is none))
+  expect unread.map(link => link.telling) == []
+  expect paragraphs.filter(each => links.all(link => questions_about(link, each) is none)) == []
+}
