@@ -149,12 +149,20 @@ fn consequences(statement: Statement) -> List<Statement> {
     // If the cook cracked the statue with a hammer, she used it, and it cracked the statue.
     using = Event { ..main, verb: :use, object: used }
     follows += [using, Event { ..main, actor: used }] + side_effects(using)
+    if carriers.has(used) { follows.push(Event { ..using, verb: :carry }) }
   }
 
   if main.verb == :want
       and statement.content is some(aim)
       and aim.verb is :steal | :find | :win | :eat {
     follows.push(Event { ..main, object: aim.object })
+  }
+
+  // What's prepared for someone is meant for them.
+  is_prepared = main.object != :anything and ways_to_prepare.any(way => main.verb.is_a_way_to(way))
+  if is_prepared and main.detail(:sake) is some(recipient) {
+    follows.push(event(main.actor, :want, main.object).plus(:sake, recipient))
+    follows.push(event(main.object, :exist).plus(:sake, recipient))
   }
 
   existing = real_nouns(statement).filter(noun => not noun.is_only_thought_of())
@@ -168,7 +176,11 @@ fn consequences(statement: Statement) -> List<Statement> {
 }
 
 const ways_to_have: [Verb] = [:use, :remove, :drop, :spill, :wear, :make, :sell]
+const ways_to_prepare: [Verb] = [:make, :put, :drug]
 const ways_to_learn: [Verb] = [:see, :hear, :smell, :find]
+
+// What's moved with one of these is on it or in it.
+const carriers: [Noun] = [:trolley, :bucket, :ladle]
 
 fn side_effects(main: Event) -> List<Event> {
   var follows = List<Event>()
@@ -214,6 +226,10 @@ fn whereabouts(main: Event) -> List<Event> {
       sightings.push((main.actor, detail.noun))
       if main.detail(:instrument) is some(used) { sightings.push((used, detail.noun)) }
     }
+  }
+
+  if main.detail(:instrument) is some(used) and carriers.has(used) {
+    sightings.push((main.object, used))
   }
 
   times = main.details.filter(detail => detail.role == :time)

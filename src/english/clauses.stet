@@ -253,6 +253,11 @@ fn Parser.adjunct(edit self, edit main: Event) -> Bool {
   if @words.accept(lexicon.prepositions) is some(role) {
     is_to = @words.words[start] == "to"
     if not (is_to and @words.is_at(lexicon.actives)) and @noun_phrase() is some(noun) {
+      // After "threw water over the piano", "it" is the piano.
+      if main.verb.is_a_way_to(:spill) and role == :location and @inner_clauses == 0 {
+        if noun.is_a(:object) { @first_object = noun }
+      }
+
       is_partner = noun.is_a(:person) and (is_to or main.verb == :bet)
       main =
         main.plus(if noun.is_a(:time) { :time } else if is_partner { :sake } else { role }, noun)

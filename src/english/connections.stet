@@ -125,6 +125,9 @@ fn Parser.wish(edit self, holder: Noun, subject: Noun?) -> Statement {
     aim = deeper  // "To try to hide it"
   }
 
+  // To want to keep a secret isn't to want to have one.
+  if aim.verb == :have and aim.object == :secret { aim.verb = :hide }
+
   // Not to want someone to see a thing is to want to hide it.
   if aim.verb is :see | :find and aim.actor != holder and @is_negated_since(0) {
     aim = Event { ..aim, actor: holder, verb: :hide }

@@ -19,6 +19,14 @@ pub fn plain_form(said: Event) -> Event? {
     return Event { ..main, details: others }.plus(:instrument, :trolley)
   }
 
+  if main.verb == :want and main.actor == :anything and main.detail(:sake) is not none {
+    return Event { ..main, actor: main.object, verb: :exist, object: :anything }  // "was meant for"
+  }
+
+  if main.verb == :hurry and main.actor is :tap | :bath {
+    return Event { ..main, actor: :anything, verb: :turn_on, object: main.actor }  // "was running"
+  }
+
   if main.verb == :overflow and main.actor.is_a(:place) {
     return Event { ..main, actor: :anything }.plus(:location, main.actor)  // "The hall flooded."
   }

@@ -150,7 +150,7 @@ fn detail_phrase(detail: Detail, main: Event, question: Question) -> Text {
     :under => "under"
     :through => "through"
     :source => "from"
-    :sake if main.verb == :bet => "with"
+    :sake if main.verb == :bet and detail.noun.is_a(:person) => "with"
     :sake if main.verb is :write | :give => "to"
     :sake => "for"
     :instrument => "with"
@@ -159,7 +159,17 @@ fn detail_phrase(detail: Detail, main: Event, question: Question) -> Text {
   "{preposition} {noun_phrase(detail.noun, question)}"
 }
 
-const enclosures: [Noun] = [:place, :container, :liquid, :weather, :air, :stove, :tree, :car]
+const enclosures: [Noun] = [
+  :place,
+  :container,
+  :liquid,
+  :weather,
+  :air,
+  :stove,
+  :tree,
+  :car,
+  :ladle,
+]
 
 fn location_word(noun: Noun, main: Event) -> Str {
   if main.verb is :move | :remove | :carry | :hurry and noun.is_a(:place) { return "to" }

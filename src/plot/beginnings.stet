@@ -49,7 +49,7 @@ fn knits_late(who: Noun, beloved: Noun) -> List<Link> {
     nudge: "The {who} had been busy making something.",
     beats: [
       step(event(who, :want), event(who, :impress, beloved)),
-      step(event(who, :want), event(who, :give, :gift).plus(:sake, beloved)),
+      step(event(who, :want), event(who, :give, :scarf).plus(:sake, beloved)),
       key(did(who, :knit, :scarf).plus(:sake, beloved)),
       key(did(who, :knit, :gift).plus(:sake, beloved)),
       key(did(who, :stay_up)),
@@ -68,6 +68,7 @@ fn gambles_late(who: Noun) -> List<Link> {
     beats: [
       step(event(who, :want), event(who, :win, :money)),
       key(did(who, :bet)),
+      step(did(who, :bet).plus(:sake, :money)),
       key(did(who, :play, :card).plus(:sake, :money)),
       key(did(who, :stay_up)),
     ],
@@ -102,13 +103,12 @@ fn drugged(edit cast: Casting, who: Noun) -> List<Link> {
     telling: "The {schemer} put sleeping medicine in some tea that was meant for the {rival}.",
     nudge: "Somebody had added something to a drink.",
     beats: [
+      given(event(rival, :own, :tea)),
       step(event(schemer, :want), event(rival, :miss, :party)),
       step(event(schemer, :want), event(rival, :sleep)),
-      step(event(schemer, :want, :tea).plus(:sake, rival)),
-      step(event(schemer, :want, :medicine).plus(:sake, rival)),
       step(event(schemer, :want), event(rival, :drink, :tea)),
       key(did(schemer, :put, :medicine).plus(:location, :tea).plus(:sake, rival)),
-      key(did(schemer, :drug, :tea).plus(:instrument, :medicine)),
+      key(did(schemer, :drug, :tea).plus(:instrument, :medicine).plus(:sake, rival)),
       key(slipped(schemer, :drug, who)),
       key(event(schemer, :want), event(schemer, :drug, rival)),
     ],
@@ -144,16 +144,18 @@ fn lured_away(edit cast: Casting, who: Noun) -> List<Link> {
       step(event(writer, :want), event(writer, :meet, beloved).plus(:location, :village)),
       key(did(writer, :write, :letter).plus(:sake, beloved)),
       key(did(writer, :write).plus(:sake, beloved)),
+      step(did(writer, :tell), event(beloved, :meet, writer)),
     ],
   }
 
+  reading = slipped(who, :peruse, :letter).plus(:location, :house)
   mix_up = Link {
     kind: :mistake,
     telling: "The {who} read a letter that was meant for somebody else, and hurried off to the village.",
     nudge: "The {who} was suddenly wanted elsewhere, or thought so.",
     beats: [
       step(slipped(who, :err)),
-      key(slipped(who, :peruse, :letter).plus(:location, :house).plus(:source, writer)),
+      key(reading.plus(:source, writer).plus(:sake, beloved)),
       key(slipped(who, :receive, :letter).plus(:source, writer)),
       key(slipped(who, :find, :letter)),
       key(did(who, :hurry).plus(:location, :village).plus(:source, :house)),
@@ -229,6 +231,7 @@ fn opens_for_a_lover(who: Noun, beloved: Noun, opening: Noun, place: Noun) -> Li
     beats: [
       step(event(who, :want), event(who, :meet, beloved)),
       step(event(who, :want), event(beloved, :sneak).plus(:through, opening)),
+      step(event(who, :want), event(beloved, :exist).plus(:location, place)),
       step(did(who, :wait, beloved)),
       key(did(who, :open, opening).plus(:sake, beloved)),
     ],
@@ -261,7 +264,7 @@ fn forgets_to_close(who: Noun, opening: Noun, place: Noun) -> Link {
     nudge: "Something that should have been shut wasn't.",
     beats: [
       key(slipped(who, :open, opening)),
-      key(slipped(who, :forget), event(who, :close, opening)),
+      key(slipped(who, :forget), event(who, :close, opening).plus(:location, place)),
       key(slipped(who, :forget, opening)),
     ],
   }
@@ -306,13 +309,14 @@ fn set_loose(edit cast: Casting, beast: Noun, opening: Noun, home: Noun) -> List
     ],
   }
 
+  freeing = did(schemer, :release, beast).plus(:through, opening)
   sabotage = Link {
     kind: :deed,
     place: home,
     telling: "The {schemer} opened the {opening} and let the {beast} out of the {home}, on purpose.",
     nudge: "An animal wasn't where it belonged, and it had help.",
     beats: [
-      key(did(schemer, :release, beast).plus(:source, opening).plus(:source, home)),
+      key(freeing.plus(:source, opening).plus(:source, home)),
       key(did(schemer, :open, opening)),
       step(escaping(beast, opening, home)),
     ],

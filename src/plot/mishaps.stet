@@ -1,7 +1,7 @@
 // The middles of stories. As in beginnings.stet, each public function returns a whole chain, which
 // here ends with something that has gone wrong, or seems to have.
 import /src/nouns { Noun }
-import /src/statements { event }
+import /src/statements { Event, event }
 import /src/stories { Beat, Link, given, key, step }
 import ./beginnings { distracted, in_debt, in_love, left_open, loose, smoky }
 import ./casting { Casting, did, slipped }
@@ -51,7 +51,11 @@ fn wagered(who: Noun, other: Noun) -> List<Link> {
       kind: :motive,
       telling: "The {who} had made a bet with the {other}: to go all the way round the house unseen.",
       nudge: "It all began with a sporting challenge.",
-      beats: [key(did(who, :bet).plus(:sake, other)), key(did(other, :bet).plus(:sake, who))],
+      beats: [
+        key(did(who, :bet).plus(:sake, other)),
+        key(did(other, :bet).plus(:sake, who)),
+        step(event(who, :want), event(who, :exist).plus(:location, :house)),
+      ],
     },
   ]
 }
@@ -247,7 +251,7 @@ fn flooded(edit cast: Casting, thing: Noun, place: Noun) -> List<Link> {
       key(slipped(who, :turn_on, :tap)),
       key(slipped(who, :turn_on, :bath)),
       key(slipped(who, :turn_on, :water)),
-      key(slipped(who, :forget), event(who, :close, :tap)),
+      key(slipped(who, :forget), event(who, :close, :tap).plus(:location, :bathroom)),
       key(slipped(who, :forget, :tap)),
       key(slipped(who, :forget, :bath)),
     ],
@@ -261,6 +265,7 @@ fn flooded(edit cast: Casting, thing: Noun, place: Noun) -> List<Link> {
       key(slipped(:bath, :overflow).plus(:location, :bathroom).plus(:location, place)),
       step(slipped(:water, :leak).plus(:location, place).plus(:source, :bath)),
       key(slipped(:bath, :soak, thing).plus(:instrument, :water)),
+      step(slipped(:water, :soak, thing).plus(:location, place)),
     ],
   }
 
@@ -287,17 +292,18 @@ fn doused(edit cast: Casting, thing: Noun, place: Noun) -> List<Link> {
 // The owner's jewel has gone, and the owner doesn't know why.
 pub fn missing(edit cast: Casting, owner: Noun, jewel: Noun) -> List<Link> {
   taker = if cast.below(2) == 0 { cast.newcomer() } else { Noun.magpie }
+  stealing = did(taker, :steal, jewel).plus(:source, :bedroom).plus(:source, owner)
   (causes, telling, beats): (List<Link>, Text, List<Beat>) = if taker == :magpie {
     (
       left_open(edit cast, :window, :bedroom),
       "A magpie got into the bedroom, and stole the {jewel}.",
-      [step(event(:magpie, :go).plus(:through, :window)), key(did(:magpie, :steal, jewel))],
+      [step(event(:magpie, :go).plus(:through, :window)), key(stealing)],
     )
   } else if cast.below(2) == 0 {
     (
       in_debt(taker),
       "The {taker} stole the {jewel} from the bedroom, and sold it.",
-      [key(did(taker, :steal, jewel)), key(did(taker, :sell, jewel).plus(:sake, :money))],
+      [key(stealing), key(did(taker, :sell, jewel).plus(:sake, :money))],
     )
   } else {
     beloved = cast.newcomer()
@@ -306,7 +312,7 @@ pub fn missing(edit cast: Casting, owner: Noun, jewel: Noun) -> List<Link> {
       "The {taker} borrowed the {jewel} without asking, to impress somebody at a party.",
       [
         step(event(taker, :want), event(taker, :impress, beloved).plus(:location, :party)),
-        key(did(taker, :borrow, jewel)),
+        key(Event { ..stealing, verb: :borrow }),
         key(did(taker, :wear, jewel)),
       ],
     )

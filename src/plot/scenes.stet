@@ -61,7 +61,7 @@ fn dressed_scarecrow(edit cast: Casting, who: Noun) -> List<Link> {
   (reasons, why) = match cast.below(3) {
     0 => (airing(edit cast, who, :coat, :hall), "where the air could get at it")
     1 => (cover_up(edit cast, who, :stain, :coat, :hall), "where dirt would surprise nobody")
-    else => (deterrent(edit cast, who, :scarecrow), "so that it would look like a guard")
+    else => (deterrent(edit cast, who, :scarecrow, :coat), "so that it would look like a guard")
   }
 
   deeds = [
@@ -79,7 +79,8 @@ fn stabled_portrait(edit cast: Casting, who: Noun) -> List<Link> {
     0 => (fire_drill(edit cast, who, :portrait, :hall), "out of harm's way")
     1 => (cover_up(edit cast, who, :stain, :portrait, :hall), "where it's too gloomy to see much")
     else => (
-      deceived(edit cast, who, :burglar, :garden) + [safekeeping(who, :portrait, :burglar, :steal)],
+      deceived(edit cast, who, :burglar, :garden)
+        + [safekeeping(who, :portrait, :burglar, :steal, :stable)],
       "where nobody would look for it",
     )
   }
@@ -93,7 +94,7 @@ fn teapot_goldfish(edit cast: Casting, who: Noun) -> List<Link> {
     0 => (cracked(edit cast, :bowl, :library) + [lifesaving(who)], "since nothing else was at hand")
     1 => (hunt(edit cast, who, :location, :bowl), "to get it out of the way")
     else => (
-      stalked(edit cast, :goldfish) + [safekeeping(who, :goldfish, :cat, :eat)],
+      stalked(edit cast, :goldfish) + [safekeeping(who, :goldfish, :cat, :eat, :teapot)],
       "since it has a lid",
     )
   }
@@ -133,8 +134,11 @@ fn cover_up(edit cast: Casting, who: Noun, mark: Noun, thing: Noun, place: Noun)
     telling: "The {who} found a {mark} on the {thing}, was afraid of being blamed, and wanted to hide it.",
     nudge: "There was something that the {who} didn't want anybody to see.",
     beats: [
-      step(event(who, :find, mark)),
-      step(event(who, :see, mark)),
+      step(event(who, :find, mark).plus(:location, thing)),
+      step(event(who, :see, mark).plus(:location, thing)),
+      step(event(who, :know, mark).plus(:location, thing)),
+      step(event(who, :know), event(mark, :exist).plus(:location, thing)),
+      step(event(who, :know), event(thing, :have, mark)),
       step(
         event(who, :know),
         event(:anything, if mark == :crack { :crack } else { :stain }, thing),
@@ -154,6 +158,7 @@ fn airing(edit cast: Casting, who: Noun, thing: Noun, place: Noun) -> List<Link>
     telling: "The {who} found the {thing} wet through, and wanted to dry it.",
     nudge: "The {who} thought that fresh air would do the {thing} good.",
     beats: [
+      step(event(who, :find, thing)),
       step(event(who, :know), event(:anything, :soak, thing)),
       step(event(who, :want), event(who, :protect, thing)),
       key(
@@ -191,8 +196,8 @@ fn hunt(edit cast: Casting, who: Noun, role: Role, spot: Noun) -> List<Link> {
   missing(edit cast, who, jewel) + [wrong_guess]
 }
 
-fn deterrent(edit cast: Casting, who: Noun, figure: Noun) -> List<Link> {
-  bluff = Link {
+fn deterrent(edit cast: Casting, who: Noun, figure: Noun, costume: Noun? = none) -> List<Link> {
+  var bluff = Link {
     kind: :motive,
     place: :garden,
     telling: "The {who} wanted to scare off a burglar.",
@@ -206,6 +211,10 @@ fn deterrent(edit cast: Casting, who: Noun, figure: Noun) -> List<Link> {
     ],
   }
 
+  if costume is some(worn) {
+    bluff.beats.push(step(event(who, :want), event(worn, :resemble, :guard)))
+  }
+
   deceived(edit cast, who, :burglar, :garden) + [bluff]
 }
 
@@ -213,8 +222,7 @@ fn fire_drill(edit cast: Casting, who: Noun, thing: Noun, place: Noun) -> List<L
   alarmed(edit cast, who, place) + [safekeeping(who, thing, :fire, :burn)]
 }
 
-fn safekeeping(who: Noun, thing: Noun, threat: Noun, harm: Verb) -> Link {
-  protecting = did(who, :protect, thing).plus(:source, threat)
+fn safekeeping(who: Noun, thing: Noun, threat: Noun, harm: Verb, hideout: Noun? = none) -> Link {
   var link = Link {
     kind: :motive,
     telling: "The {who} wanted to protect the {thing} from a {threat}.",
@@ -224,13 +232,13 @@ fn safekeeping(who: Noun, thing: Noun, threat: Noun, harm: Verb) -> Link {
       step(event(who, :believe), event(threat, harm, thing)),
       step(event(who, :worry, thing)),
       key(event(who, :want), event(who, :protect, thing).plus(:source, threat)),
-      key(protecting),
+      key(did(who, :protect, thing).plus(:source, threat)),
     ],
   }
 
-  if threat.is_creature() {
-    hiding = event(who, :hide, thing).plus(:source, threat)
-    link.beats += [key(event(who, :want), hiding), key(Event { ..protecting, verb: :hide })]
+  if hideout is some(there) {
+    hiding = event(who, :hide, thing).plus(:source, threat).plus(:location, there)
+    link.beats += [key(event(who, :want), hiding), key(Event { ..hiding, manner: :on_purpose })]
   }
 
   link
@@ -246,7 +254,10 @@ fn lifesaving(who: Noun) -> Link {
       step(event(:bowl, :leak)),
       step(event(:water, :leak).plus(:source, :bowl)),
       step(event(:goldfish, :risk)),
+      step(event(who, :see, :bowl)),
       step(event(who, :know), event(:bowl, :leak)),
+      step(event(who, :know), event(:water, :leak).plus(:source, :bowl)),
+      step(event(who, :know), event(:goldfish, :risk)),
       step(event(who, :know), event(:anything, :crack, :bowl)),
       step(event(who, :worry, :goldfish)),
       key(event(who, :want), event(who, :protect, :goldfish)),
