@@ -87,6 +87,18 @@ test verdict_at {
   47, "Was the scarf for the governess?"                             => "Yes"
 }
 
+// She agrees to what plainly follows from it, and not to wrong guesses nearby.
+test verdict_at {
+  1, "Did the smoke come from the stove?"         => "Yes"
+  1, "Did the smoke come from the pie?"           => "Yes"
+  1, "Did the smoke come from the garden?"        => "No"
+  5, "Did the governess use the stove?"           => "Yes"
+  23, "Did the water come from the bathroom?"     => "Yes"
+  23, "Did the water come from the tap?"          => "Yes"
+  23, "Did the water come from the kitchen?"      => "No"
+  0, "Did the duchess want the donkey to escape?" => "Yes"
+}
+
 // The nouns in some prose. One that's also a verb counts only after an article.
 fn nouns_in(prose: Str) -> List<Noun> {
   var words = Sentence.new(prose), found = List<Noun>()
