@@ -4,6 +4,7 @@ import ./english/contexts { Context }
 import ./english/parser
 import ./host
 import ./plot/plot
+import ./statements { Statement, event }
 import ./stories { Link, Story }
 
 // Each paragraph has the start of a link's telling, and then questions. A word in capitals stands
@@ -198,6 +199,102 @@ const said = """
   Did the WHO put the goldfish in the teapot with a ladle? Was the goldfish in the ladle?
   """
 
+// The same, for what the explanation takes as read.
+const implied = """
+  The WHO stayed up late, knitting a scarf
+  Was the scarf from the WHO? Did the WHO stay up late to knit a scarf?
+
+  The WHO stayed up late playing cards in the village
+  Did the WHO leave the house? Did the WHO go to the village to play cards?
+  Did the WHO play cards with someone?
+
+  The WHO put sleeping medicine in some tea that was meant for the OTHER
+  Did the WHO want the OTHER to drink the medicine? Was there medicine in the tea?
+
+  The WHO wrote a letter with no name on it, asking the OTHER to meet
+  Did the letter come from the WHO? Did the WHO want the OTHER to read the letter?
+  No: Did the letter come from the OTHER?
+
+  The WHO read a letter
+  Did the WHO have the letter?
+
+  To keep a secret, the WHO burned a pile of PAPERS in the stove
+  Did the smoke come from the stove? Was the smoke from the PAPERS? Did smoke come from a fire?
+  Did the WHO use the stove? Did the WHO use the stove to burn the PAPERS?
+  Did the WHO put the PAPERS in the stove? Was the stove in the kitchen? Did the stove make smoke?
+  No: Did the smoke come from the garden? Did the WHO want to make smoke?
+
+  The WHO had left a DISH in the stove
+  Did the smoke come from the stove? Did the smoke come from the DISH? Did smoke come from a fire?
+  Did the WHO use the stove? Did the WHO bake the DISH in the stove? Did the stove burn the DISH?
+  Did the WHO leave the stove on? Did the DISH make smoke?
+  No: Did the smoke come from the garden? Did the WHO want to burn the DISH?
+
+  The BEAST escaped from the PLACE
+  Did the BEAST come from the PLACE? Was the BEAST in the PLACE?
+
+  The WHO was jealous of the OTHER, whose BEAST was sure to win the county show
+  Did the WHO want the BEAST to miss the show?
+
+  The WHO opened the OPENING and let the BEAST out of the PLACE, on purpose
+  Did the WHO want the BEAST to escape? Did the WHO want the BEAST to get out of the PLACE?
+  Did the WHO mean to open the OPENING? Did the WHO open the OPENING to let the BEAST out?
+  Did the WHO open the OPENING so that the BEAST would escape?
+  Did the WHO know that the BEAST escaped?
+  No: Did the WHO want to escape?
+
+  The WHO heard a noise in the PLACE, and mistook the SEEN for a FIGMENT
+  Did the noise come from the SEEN? Did the noise come from the PLACE?
+  Did the WHO hear a noise from the PLACE? Did the WHO mistake the noise for a FIGMENT?
+  No: Did the noise come from a FIGMENT? Did the WHO think that the WHO saw the SEEN?
+
+  The WHO dropped a TOOL, which cracked the THING
+  Did the crack come from the TOOL?
+  No: Did the WHO mean to drop the TOOL?
+
+  The TOOL fell on the THING and cracked it
+  Did the crack come from the TOOL?
+
+  The WHO spilled LIQUID on the THING, and stained it
+  Did the stain come from the LIQUID? Was there LIQUID on the THING?
+
+  Rain came into the PLACE, and soaked the THING
+  Did the water come from the rain? Did the water come through the window?
+  Did the water come from the window? Was there water on the THING?
+  No: Did the water come from the bathroom?
+
+  The bath overflowed, and water leaked into the PLACE and soaked the THING
+  Did the water come from the bathroom? Did the water come from the tap?
+  Did the water come from the bath? Did water leak from the bathroom onto the THING?
+  Did the water overflow? Was there water on the THING?
+  No: Did the water come from the kitchen? Did the water come from the THING?
+
+  The WHO threw a bucket of water over the THING
+  Did the water come from the bucket? Did the WHO use the bucket?
+  No: Did the water come from the THING?
+
+  A magpie got into the bedroom, and stole the JEWEL
+  Did the magpie want the JEWEL? Did the JEWEL come from the bedroom?
+
+  The WHO wanted to rescue the BEAST
+  Did the WHO know that the BEAST was stuck?
+
+  The WHO wheeled the piano to the garden
+  Did the piano come from the library? Did the piano go from the library to the garden?
+  No: Did the piano come from the garden?
+
+  The WHO put the coat on the scarecrow
+  Did the coat come from the hall?
+
+  The WHO hung the portrait in the stable
+  Did the portrait come from the hall?
+
+  The WHO put the goldfish in the teapot
+  Did the goldfish come from the bowl? Did the water come from the bowl?
+  Was the teapot in the library? Did the WHO use the teapot?
+  No: Did the goldfish jump?
+  """
+
 const stories_read = 200
 
 fn words_of(prose: Str) -> List<Text> {
@@ -246,10 +343,27 @@ test "she agrees to whatever the explanation says" {
   expect wrongly_answered(plot.generate(each(0..stories_read)), said) == []
 }
 
+test "she agrees to what plainly follows from the explanation" {
+  expect wrongly_answered(plot.generate(each(0..stories_read)), implied) == []
+}
+
+test "whoever did something on purpose that night wanted to" {
+  story = plot.generate(each(0..stories_read))
+  for beat in story.links.flat_map(link => link.beats) {
+    deed = beat.statement.event
+    if beat.kind != :given and deed.manner == :on_purpose {
+      expect story.holds(Statement { event: event(deed.actor, :want), content: deed })
+    }
+  }
+}
+
 test "every link has questions here, and all of them get asked" {
   links = List.filled_by(stories_read, number => plot.generate(number).links).join([])
   paragraphs = said.split_text("\n\n")
   unread = links.filter(link => paragraphs.all(each => questions_about(link, each) is none))
   expect unread.map(link => link.telling) == []
-  expect paragraphs.filter(each => links.all(link => questions_about(link, each) is none)) == []
+  unasked = (paragraphs + implied.split_text("\n\n")).filter(
+    each => links.all(link => questions_about(link, each) is none)
+  )
+  expect unasked == []
 }
