@@ -104,7 +104,7 @@ fn chain_facts(links: [Link]) -> List<Fact> {
       position = Position { link: index, beat: beats_so_far, is_given: beat.kind == :given }
       statement = staged(beat, link.place)
       involved = real_nouns(statement).map(noun => event(noun, :matter).stated())
-      for each in consequences(statement) + involved {
+      for each in consequences(statement) + involved + intentions(beat, statement.event) {
         facts.push(Fact { statement: each, origin: :chain(position) })
       }
 
@@ -113,6 +113,12 @@ fn chain_facts(links: [Link]) -> List<Fact> {
   }
 
   facts
+}
+
+// To do something on purpose is to want to. What's given is routine, and is nobody's motive.
+fn intentions(beat: Beat, deed: Event) -> List<Statement> {
+  if beat.kind == :given or deed.manner != :on_purpose { return [] }
+  [Statement { event: event(deed.actor, :want), content: deed }]
 }
 
 // The chain runs its course in one night, but what's given, and how people feel, was so all day.
@@ -166,7 +172,7 @@ fn consequences(statement: Statement) -> List<Statement> {
   }
 
   existing = real_nouns(statement).filter(noun => not noun.is_only_thought_of())
-  follows += whereabouts(main) + existing.map(noun => event(noun, :exist))
+  follows += origins(main) + whereabouts(main) + existing.map(noun => event(noun, :exist))
   var statements = [statement] + follows.map(each => each.stated())
   if main.actor.is_a(:person) and main.manner != :by_accident {
     statements.push(Statement { event: event(main.actor, :know), content: main })
@@ -175,7 +181,8 @@ fn consequences(statement: Statement) -> List<Statement> {
   statements
 }
 
-const ways_to_have: [Verb] = [:use, :remove, :drop, :spill, :wear, :make, :sell]
+const ways_to_have: [Verb] = [:use, :remove, :drop, :spill, :wear, :make, :sell, :receive]
+const ways_to_send: [Verb] = [:move, :spill, :release]
 const ways_to_prepare: [Verb] = [:make, :put, :drug]
 const ways_to_learn: [Verb] = [:see, :hear, :smell, :find]
 
@@ -195,20 +202,31 @@ fn side_effects(main: Event) -> List<Event> {
     follows.push(Event { ..main, verb: :have, manner: none })
   }
 
-  // What's made somewhere comes from there.
-  for detail in main.details {
-    if main.verb == :make and detail.role == :location {
-      follows.push(event(main.object, :go).plus(:source, detail.noun).plus(:source, main.actor))
-    }
-  }
-
   follows
 }
 
 // Who or what went somewhere, or was taken there.
 fn traveler(main: Event) -> Noun? {
   if main.verb.is_a_way_to(:go) { return main.actor }
-  if main.verb.is_a_way_to(:move) or main.verb == :release { main.object } else { none }
+  if ways_to_send.any(way => main.verb.is_a_way_to(way)) { main.object } else { none }
+}
+
+// What traveled comes from where it started. What's made comes from its maker, from where it was
+// made, and from what it was made with.
+fn origins(main: Event) -> List<Event> {
+  context = main.details.filter(detail => detail.role is :location | :source | :time)
+  if traveler(main) is some(moved) and main.detail(:source) is not none {
+    return [Event { actor: moved, verb: :exist, details: context }]
+  }
+
+  if not main.verb.is_a_way_to(:make) or main.object == :anything { return [] }
+  var product =
+    Event { actor: main.object, verb: :exist, details: context }.plus(:source, main.actor)
+  for detail in main.details {
+    if detail.role is :location | :instrument { product = product.plus(:source, detail.noun) }
+  }
+
+  [product]
 }
 
 // Those who took part were where it happened, and where it started if anything traveled. Other
@@ -226,6 +244,12 @@ fn whereabouts(main: Event) -> List<Event> {
       sightings.push((main.actor, detail.noun))
       if main.detail(:instrument) is some(used) { sightings.push((used, detail.noun)) }
     }
+  }
+
+  // What was done at the stove in the kitchen puts the stove there too.
+  spots = main.details.filter(detail => detail.role == :location).map(detail => detail.noun)
+  for there in spots.filter(spot => spot.is_a(:place)) {
+    sightings += spots.filter(spot => not spot.is_a(:place)).map(spot => (spot, there))
   }
 
   if main.detail(:instrument) is some(used) and carriers.has(used) {

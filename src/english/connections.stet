@@ -37,7 +37,7 @@ fn as_experienced(said: Statement) -> Statement {
 // To use a rope to turn something is to turn it with a rope.
 fn with_purpose(main: Statement, wish: Statement) -> Query {
   means = main.event.object
-  is_tool = means.is_a(:tool) or means.is_general()
+  is_tool = means.is_a(:tool) or means == :stove or means.is_general()
   if main.event.verb == :use and is_tool and wish.content is some(aim) {
     var both = Event { ..aim, manner: aim.manner else main.event.manner }.plus(:instrument, means)
     for detail in main.event.details { both = both.plus(detail.role, detail.noun) }

@@ -35,8 +35,9 @@ pub fn plain_form(said: Event) -> Event? {
     return Event { ..main, actor: :rain, details: main.details.filter(each => each.noun != :rain) }
   }
 
-  is_travel = main.details.any(detail => detail.role is :through | :source)
-  if main.verb == :go and main.detail(:location) is not none and not is_travel {
+  // To go to the hall is to be in it, and to come from the hall is to be from it.
+  has_an_end = main.details.any(detail => detail.role is :location | :source)
+  if main.verb == :go and has_an_end and main.detail(:through) is none {
     return Event { ..main, verb: :exist, manner: none }
   }
 

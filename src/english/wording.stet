@@ -73,6 +73,10 @@ fn clause(statement: Statement, question: Question) -> Clause {
 fn core(main: Event, question: Question) -> Clause {
   subject = noun_phrase(main.actor, question)
   target = noun_phrase(main.object, question)
+  if main.verb is :exist | :go and main.detail(:source) is not none {
+    return Clause { subject, verb: "come", rest: "" }
+  }
+
   if main.verb == :exist {
     if main.details.any(each => each.role != :time) {
       return Clause { subject, verb: "be", rest: "" }
@@ -119,7 +123,6 @@ fn core(main: Event, question: Question) -> Clause {
 
 // The first word of the verb's usual phrase, and the rest of it.
 fn usual_phrase(main: Event) -> (Text, Text) {
-  if main.verb == :go and main.detail(:source) is not none { return ("come", "") }
   (first, rest) = main.verb.phrases.cut(',').0.cut(' ')
   (first, rest else "")
 }
@@ -150,7 +153,7 @@ fn detail_phrase(detail: Detail, main: Event, question: Question) -> Text {
     :under => "under"
     :through => "through"
     :source => "from"
-    :sake if main.verb == :bet and detail.noun.is_a(:person) => "with"
+    :sake if main.verb is :bet | :play and detail.noun.is_a(:person) => "with"
     :sake if main.verb is :write | :give => "to"
     :sake => "for"
     :instrument => "with"

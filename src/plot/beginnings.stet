@@ -2,7 +2,7 @@
 // of affairs that the function is named for, choosing among several ways to get there.
 import /src/nouns { Noun }
 import /src/statements { Event, event }
-import /src/stories { Link, given, key, step }
+import /src/stories { Beat, Link, given, key, step }
 import ./casting { Casting, did, slipped }
 
 pub fn in_love(lover: Noun, beloved: Noun) -> List<Link> {
@@ -67,9 +67,11 @@ fn gambles_late(who: Noun) -> List<Link> {
     nudge: "The {who} had been out, trying to get rich quickly.",
     beats: [
       step(event(who, :want), event(who, :win, :money)),
+      step(did(who, :leave).plus(:source, :house)),
       key(did(who, :bet)),
       step(did(who, :bet).plus(:sake, :money)),
       key(did(who, :play, :card).plus(:sake, :money)),
+      step(did(who, :play, :card).plus(:sake, :person)),
       key(did(who, :stay_up)),
     ],
   }
@@ -107,6 +109,7 @@ fn drugged(edit cast: Casting, who: Noun) -> List<Link> {
       step(event(schemer, :want), event(rival, :miss, :party)),
       step(event(schemer, :want), event(rival, :sleep)),
       step(event(schemer, :want), event(rival, :drink, :tea)),
+      step(event(schemer, :want), event(rival, :drink, :medicine)),
       key(did(schemer, :put, :medicine).plus(:location, :tea).plus(:sake, rival)),
       key(did(schemer, :drug, :tea).plus(:instrument, :medicine).plus(:sake, rival)),
       key(slipped(schemer, :drug, who)),
@@ -142,6 +145,7 @@ fn lured_away(edit cast: Casting, who: Noun) -> List<Link> {
     nudge: "Somebody had put pen to paper.",
     beats: [
       step(event(writer, :want), event(writer, :meet, beloved).plus(:location, :village)),
+      step(event(writer, :want), event(beloved, :peruse, :letter)),
       key(did(writer, :write, :letter).plus(:sake, beloved)),
       key(did(writer, :write).plus(:sake, beloved)),
       step(did(writer, :tell), event(beloved, :meet, writer)),
@@ -188,11 +192,11 @@ fn burns_papers(who: Noun, papers: Noun) -> Link {
       step(event(who, :want), event(who, :hide, :secret)),
       step(event(who, :want), event(who, :discard, papers)),
       given(event(who, :have, :secret)),
-      key(did(who, :burn, papers).plus(:location, :stove)),
+      step(did(who, :put, papers).plus(:location, :stove)),
+      key(did(who, :burn, papers).plus(:location, :stove).plus(:instrument, :stove)),
       key(did(who, :discard, papers)),
       step(did(who, :make, :fire).plus(:location, :stove)),
-      step(slipped(who, :make, :smoke)),
-    ],
+    ] + smoking_stove(who, papers),
   }
 }
 
@@ -203,14 +207,20 @@ fn burns_food(who: Noun, dish: Noun) -> Link {
     telling: "The {who} had left a {dish} in the stove. It burned, and smoke filled the house.",
     nudge: "There's no smoke without fire. Somebody had been busy in the kitchen.",
     beats: [
-      given(did(who, :bake, dish)),
+      given(did(who, :bake, dish).plus(:location, :stove).plus(:instrument, :stove)),
       given(did(who, :put, dish).plus(:location, :stove)),
       key(slipped(who, :forget, dish).plus(:location, :stove)),
-      key(slipped(who, :burn, dish).plus(:location, :stove)),
+      step(slipped(who, :turn_on, :stove)),
+      key(slipped(who, :burn, dish).plus(:location, :stove).plus(:instrument, :stove)),
       step(slipped(who, :make, :fire).plus(:location, :stove)),
-      step(slipped(who, :make, :smoke)),
-    ],
+    ] + smoking_stove(who, dish),
   }
+}
+
+fn smoking_stove(who: Noun, fuel: Noun) -> List<Beat> {
+  [who, :stove, fuel, :fire].map(
+    maker => step(slipped(maker, :make, :smoke).plus(:location, :stove))
+  )
 }
 
 pub fn left_open(edit cast: Casting, opening: Noun, place: Noun) -> List<Link> {
@@ -306,9 +316,11 @@ fn set_loose(edit cast: Casting, beast: Noun, opening: Noun, home: Noun) -> List
       given(event(owner, :own, beast)),
       step(event(schemer, :want), event(schemer, :win, :contest)),
       key(event(schemer, :envy, owner)),
+      step(event(schemer, :want), event(beast, :miss, :contest)),
     ],
   }
 
+  getaway = escaping(beast, opening, home)
   freeing = did(schemer, :release, beast).plus(:through, opening)
   sabotage = Link {
     kind: :deed,
@@ -316,9 +328,11 @@ fn set_loose(edit cast: Casting, beast: Noun, opening: Noun, home: Noun) -> List
     telling: "The {schemer} opened the {opening} and let the {beast} out of the {home}, on purpose.",
     nudge: "An animal wasn't where it belonged, and it had help.",
     beats: [
+      step(event(schemer, :want), getaway),
       key(freeing.plus(:source, opening).plus(:source, home)),
       key(did(schemer, :open, opening)),
-      step(escaping(beast, opening, home)),
+      step(getaway),
+      step(event(schemer, :know), getaway),
     ],
   }
 

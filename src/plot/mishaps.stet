@@ -72,10 +72,11 @@ pub fn deceived(edit cast: Casting, witness: Noun, figment: Noun, place: Noun) -
   belief = event(witness, :believe)
   var beats: List<Beat> = [
     step(slipped(seen, :make, :noise)),
-    step(event(witness, :hear, :noise)),
+    step(event(witness, :hear, :noise).plus(:source, place)),
     step(slipped(witness, :hear, seen)),
     step(slipped(witness, :see, seen)),
     key(slipped(witness, :mistake, seen).plus(:sake, figment)),
+    step(slipped(witness, :mistake, :noise).plus(:sake, figment)),
     key(belief, event(figment, :exist).plus(:location, place).plus(:location, :house)),
     key(belief, event(witness, :see, figment).plus(:location, place)),
     key(belief, event(witness, :hear, figment).plus(:location, place)),
@@ -226,6 +227,7 @@ pub fn soaked(edit cast: Casting, thing: Noun, place: Noun) -> List<Link> {
 }
 
 fn rained_on(thing: Noun, place: Noun) -> Link {
+  coming_in = event(:rain, :go).plus(:through, :window).plus(:source, :window)
   Link {
     kind: :accident,
     place,
@@ -233,7 +235,8 @@ fn rained_on(thing: Noun, place: Noun) -> Link {
     nudge: "Where might water come from, with nobody to carry it?",
     beats: [
       given(event(:rain, :fall).plus(:location, thing)),
-      step(event(:rain, :go).plus(:through, :window)),
+      step(coming_in),
+      step(Event { ..coming_in, actor: :water }.plus(:source, :rain).plus(:location, thing)),
       key(slipped(:rain, :soak, thing)),
       step(slipped(:water, :soak, thing)),
     ],
@@ -257,13 +260,16 @@ fn flooded(edit cast: Casting, thing: Noun, place: Noun) -> List<Link> {
     ],
   }
 
+  overflowing = slipped(:bath, :overflow).plus(:location, :bathroom).plus(:location, place)
+  leaking = slipped(:water, :leak).plus(:source, :tap).plus(:source, :bath).plus(:source, :bathroom)
   flood = Link {
     kind: :accident,
     telling: "The bath overflowed, and water leaked into the {place} and soaked the {thing}.",
     nudge: "The water came from upstairs.",
     beats: [
-      key(slipped(:bath, :overflow).plus(:location, :bathroom).plus(:location, place)),
-      step(slipped(:water, :leak).plus(:location, place).plus(:source, :bath)),
+      key(overflowing),
+      step(Event { ..overflowing, actor: :water }),
+      step(leaking.plus(:location, place).plus(:location, thing)),
       key(slipped(:bath, :soak, thing).plus(:instrument, :water)),
       step(slipped(:water, :soak, thing).plus(:location, place)),
     ],
@@ -274,6 +280,7 @@ fn flooded(edit cast: Casting, thing: Noun, place: Noun) -> List<Link> {
 
 fn doused(edit cast: Casting, thing: Noun, place: Noun) -> List<Link> {
   who = cast.newcomer()
+  pouring = did(who, :pour, :water).plus(:source, :bucket).plus(:instrument, :bucket)
   drenching = Link {
     kind: :deed,
     place,
@@ -281,7 +288,7 @@ fn doused(edit cast: Casting, thing: Noun, place: Noun) -> List<Link> {
     nudge: "Somebody got the {thing} wet on purpose, and meant well.",
     beats: [
       step(event(who, :want), event(who, :protect, thing).plus(:source, :fire)),
-      key(did(who, :pour, :water).plus(:location, thing).plus(:instrument, :bucket)),
+      key(pouring.plus(:location, thing)),
       key(did(who, :soak, thing).plus(:instrument, :water)),
     ],
   }
@@ -297,7 +304,11 @@ pub fn missing(edit cast: Casting, owner: Noun, jewel: Noun) -> List<Link> {
     (
       left_open(edit cast, :window, :bedroom),
       "A magpie got into the bedroom, and stole the {jewel}.",
-      [step(event(:magpie, :go).plus(:through, :window)), key(stealing)],
+      [
+        step(event(:magpie, :want, jewel)),
+        step(event(:magpie, :go).plus(:through, :window)),
+        key(stealing),
+      ],
     )
   } else if cast.below(2) == 0 {
     (

@@ -2,7 +2,7 @@
 // several explanations, so having met it before doesn't give it away.
 import /src/nouns { Noun }
 import /src/statements { Event, Role, event }
-import /src/stories { Link, key, step }
+import /src/stories { Link, given, key, step }
 import /src/verbs { Verb }
 import ./beginnings { loose }
 import ./casting { Casting, did, slipped }
@@ -105,7 +105,12 @@ fn teapot_goldfish(edit cast: Casting, who: Noun) -> List<Link> {
     .plus(:instrument, :ladle)
   var rehousing =
     finale("The {who} put the goldfish in the teapot with a ladle, {why}.", :library, [scooping])
-  rehousing.beats.push(step(did(who, :put, :water).plus(:source, :bowl).plus(:location, :teapot)))
+  rehousing.beats += [
+    step(did(who, :put, :water).plus(:source, :bowl).plus(:location, :teapot)),
+    step(did(who, :use, :teapot)),
+    given(event(:bowl, :exist).plus(:location, :library)),
+  ]
+
   reasons + [rehousing]
 }
 
@@ -300,6 +305,7 @@ fn rescue_from_a_tree(edit cast: Casting, who: Noun) -> List<Link> {
     telling: "The {who} wanted to rescue the {stray}, and couldn't reach it.",
     nudge: "The {who} was worried about an animal.",
     beats: [
+      step(event(who, :know), event(stray, :stick).plus(:location, :tree)),
       step(event(who, :worry, stray)),
       key(event(who, :want), event(who, :protect, stray).plus(:source, :tree)),
       key(event(who, :want), event(who, :reach, stray)),
