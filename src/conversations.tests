@@ -99,6 +99,20 @@ test verdict_at {
   0, "Did the duchess want the donkey to escape?" => "Yes"
 }
 
+fn reply_at(number: Int, line: Str) -> Text { reply(plot.generate(number), line) }
+
+// To fear that something will happen isn't to think that it has.
+test reply_at {
+  1, "Was the portrait damaged?"                          => "No."
+  1, "Did the vicar think that the portrait was damaged?" => "No."
+  0, "Was the portrait stolen?"                           => "No."
+  0, "Was something stolen?"                              => "No."
+  1, "Was the house burning?"                             => "No, but somebody thought so."
+  1, "Was the vicar afraid that the portrait would burn?" => "Yes."
+  1, "Did the vicar fear the portrait might burn?"        => "Was the vicar afraid that the portrait would burn? Yes."
+  1, "Did the vicar think that the portrait would burn?"  => "Yes."
+}
+
 // The nouns in some prose. One that's also a verb counts only after an article.
 fn nouns_in(prose: Str) -> List<Noun> {
   var words = Sentence.new(prose), found = List<Noun>()
