@@ -3,9 +3,12 @@
 import ./english/contexts { Context }
 import ./english/parser
 import ./host
+import ./nouns { Noun }
 import ./plot/plot
+import ./questions { Question }
 import ./statements { Statement, event }
 import ./stories { Link, Story }
+import ./verbs { Verb }
 
 // Each paragraph has the start of a link's telling, and then questions. A word in capitals stands
 // for whichever word the telling has there. The answers are yes, except on a line that says "No:".
@@ -234,7 +237,8 @@ const implied = """
   Did the BEAST come from the PLACE? Was the BEAST in the PLACE?
 
   The WHO was jealous of the OTHER, whose BEAST was sure to win the county show
-  Did the WHO want the BEAST to miss the show?
+  Did the WHO want the BEAST to miss the show? Did the WHO think that the BEAST would win the show?
+  No: Did the WHO think that the BEAST had won the show?
 
   The WHO opened the OPENING and let the BEAST out of the PLACE, on purpose
   Did the WHO want the BEAST to escape? Did the WHO want the BEAST to get out of the PLACE?
@@ -271,10 +275,35 @@ const implied = """
 
   The WHO threw a bucket of water over the THING
   Did the water come from the bucket? Did the WHO use the bucket?
+  Was the WHO afraid that the THING would burn?
   No: Did the water come from the THING?
 
   A magpie got into the bedroom, and stole the JEWEL
   Did the magpie want the JEWEL? Did the JEWEL come from the bedroom?
+
+  The WHO smelled smoke, and thought that the house was on fire
+  Was the WHO afraid that the house would burn? Was the WHO afraid that the house was on fire?
+  Did the WHO think that the house might be on fire?
+
+  The WHO had lost a JEWEL, and thought that it had fallen WHERE the SPOT
+  Was the WHO worried that the JEWEL might be WHERE the SPOT?
+  Was the WHO afraid that the JEWEL might have fallen WHERE the SPOT?
+
+  The WHO wanted to protect the THING from a fire
+  Was the WHO afraid that the THING would burn? Did the WHO think the THING would be damaged?
+  No: Did the WHO think that the THING was damaged? Was the WHO afraid that the THING had burned?
+
+  The WHO wanted to protect the THING from a burglar
+  Was the WHO afraid that the THING would be stolen? Did the WHO fear a burglar would break in?
+  No: Did the WHO think that the THING was stolen? Did the WHO think that something was stolen?
+
+  The WHO wanted to protect the THING from a cat
+  Was the WHO worried that the cat might eat the THING? Was the WHO afraid?
+  No: Did the WHO think that the cat ate the THING?
+
+  The WHO saw that the bowl was leaking, and wanted to save the goldfish
+  Did the WHO think that the goldfish was in danger? Did the WHO fear that the goldfish would die?
+  No: Did the WHO think that the goldfish had died?
 
   The WHO wanted to rescue the BEAST
   Did the WHO know that the BEAST was stuck?
@@ -355,6 +384,36 @@ test "whoever did something on purpose that night wanted to" {
       expect story.holds(Statement { event: event(deed.actor, :want), content: deed })
     }
   }
+}
+
+// Whether the explanation has somebody thinking that this was done to the thing.
+fn is_told_as_thought(explanation: Str, verb: Verb, thing: Noun) -> Bool {
+  beliefs: List<(Text, Verb, Noun)> = [
+    ("thought that the house was on fire", :burn, :house),
+    ("{thing}, and thought that it had fallen", :drop, thing),
+    (", and thought that it had fallen", :drop, :anything),
+  ]
+
+  beliefs.any(((words, done, target)) => {
+    explanation.contains(words) and done.is_a_way_to(verb) and target.is_a(thing)
+  })
+}
+
+test "she says that somebody thought so only if the explanation does" {
+  story = plot.generate(each(0..60))
+  explanation = story.links.map(link => link.telling).join(" ")
+  var invented = List<(Verb, Noun)>()
+  for thing in story.cast(:object) + story.cast(:animal) + [:house, :anything] {
+    for verb in Verb.all.filter(each => each.shape.is_action and each.shape.has_object) {
+      given =
+        host.answer(story, Question { query: :whether(event(:anything, verb, thing).stated()) })
+      if given == :imagined and not is_told_as_thought(explanation, verb, thing) {
+        invented.push((verb, thing))
+      }
+    }
+  }
+
+  expect invented == []
 }
 
 test "every link has questions here, and all of them get asked" {
