@@ -209,7 +209,7 @@ const names = [
 const doings = [
   "turn", "moved", "see", "do it", "use", "afraid of", "involved", "scare", "leave", "broken",
   "have", "make", "want to hide", "think", "know that", "forget to close", "go", "happen",
-  "an accident", "love", "",
+  "an accident", "love", "afraid that", "would burn", "might be stolen", "",
 ]
 
 const links = [

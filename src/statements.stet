@@ -18,7 +18,8 @@ pub data Event {
   manner: Manner? = none,
 }
 
-// `content` is what the main event's actor wants, thinks, knows or forgets. It needn't be true.
+// `content` is what the main event's actor wants, fears, thinks, knows or forgets. It needn't be
+// true.
 pub data Statement { event: Event, content: Event? = none }
 
 pub fn event(actor: Noun, verb: Verb, object: Noun = :anything) -> Event {

@@ -103,7 +103,9 @@ pub table Verb | shape: Shape | implies: [Verb] | phrases: Str = name {
 
   // Thoughts, feelings and ties
   want         | :relation    | []              | "want, try, intend, plan, hope, wish, mean, attempt, have a reason, have a motive"
-  believe      | :relation    | []              | "think, believe, suspect, assume, suppose, imagine"
+  // To think that something would happen. Only the "would" tells it from believing that it has.
+  foresee      | :relation    | []              | ""
+  believe      | :relation    | [:foresee]      | "think, believe, suspect, assume, suppose, imagine"
   know         | :relation    | [:believe]      | "know, realize, realise, be aware of, know about"
   mistake      | :deed        | [:err]          | "mistake, confuse, mix up"
   forget       | :deed        | [:err]          | "forget, forget about, neglect, fail"
@@ -112,7 +114,7 @@ pub table Verb | shape: Shape | implies: [Verb] | phrases: Str = name {
   love         | :relation    | [:like]         | "be in love with, love, adore, fancy, have an affair, have an affair with, have a lover"
   dislike      | :relation    | []              | "be angry with, be angry at, dislike, hate, resent, be annoyed with, be mad at"
   envy         | :relation    | [:dislike]      | "be jealous of, envy, be envious of"
-  worry        | :relation    | []              | "be worried about, worry about, worry, be anxious about, be upset about"
+  worry        | :relation    | [:foresee]      | "be worried about, worry about, worry, be anxious about, be upset about"
   fear         | :relation    | [:worry]        | "be afraid of, fear, be scared of, be frightened of, panic"
   owe          | :relation    | []              | "be in debt to, owe money to, owe money, owe, have debts, be poor, need money"
   hunger       | :condition   | []              | "be hungry, be starving, be on a diet"

@@ -144,8 +144,9 @@ fn Parser.introduced(edit self, subject: Noun, verb: Verb) -> Query? {
   var trial = copy self
   query = try match verb {
     :want | :forget | :tell => trial.infinitive(subject, verb)
-    :believe | :fear | :worry => trial.thought(subject, :believe)
-    :know | :see | :hear => trial.thought(subject, :know)
+    :believe => trial.thought(subject, :believe, if_ahead: :foresee)
+    :fear | :worry => trial.thought(subject, :believe, if_ahead: :fear)
+    :know | :see | :hear => trial.thought(subject, :know, if_ahead: :know)
     :make if trial.noun_phrase() is not none and trial.words.is_at(lexicon.actives) => {
       return :because(@effect(), event(subject, :matter).stated())
     }
@@ -164,18 +165,33 @@ fn Parser.infinitive(edit self, subject: Noun, verb: Verb) -> Query? {
   :whether(Statement { event: main, content: aim })
 }
 
-fn Parser.thought(edit self, subject: Noun, verb: Verb) -> Query? {
+// To be afraid that the house had burned is to think so. `if_ahead` is the verb for a thought about
+// what's yet to happen, as in being afraid that it would burn.
+fn Parser.thought(edit self, subject: Noun, verb: Verb, if_ahead: Verb) -> Query? {
   _ = @words.skip(:that)
   start = @words.position()
   inner = @inner_clause(none) catch :unclear { return none }
   if @is_negated_since(start) { fail Puzzlement.negative }
   match inner {
-    :whether(held) if held.content is none =>
-      :whether(Statement { event: event(subject, verb), content: held.event })
+    :whether(held) if held.content is none => {
+      is_ahead = held.event.verb.shape.is_action and @looks_ahead_since(start)
+      :whether(Statement {
+        event: event(subject, if is_ahead { if_ahead } else { verb }),
+        content: held.event,
+      })
+    }
     :is_a(seen, kind) if verb == :believe =>
       :whether(event(subject, :mistake, seen).plus(:sake, kind).stated())
     else => fail Puzzlement.unclear
   }
+}
+
+// "Might fall" looks ahead, but "might have fallen" doesn't.
+fn Parser.looks_ahead_since(self, start: Int) -> Bool {
+  said = @words.words[start..@words.position()]
+  at = said.find_where(word => word is "would" | "will" | "might" | "may" | "could")
+    else return false
+  said.get(at + 1) != "have"
 }
 
 // What follows "whoever" or "the person who".

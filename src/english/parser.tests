@@ -117,6 +117,13 @@ test "causes, purposes, wishes and beliefs can be worded in many ways too" {
     Did the cook believe the house was on fire?
     Was the cook afraid that the house had caught fire?
 
+    Was the cook afraid that the house would burn?
+    Did the cook fear that the house might catch fire?
+    Was the cook worried the house could be burned?
+
+    Did the cook think that the ring would be stolen?
+    Did the cook believe the ring might get stolen?
+
     Did the ladder fall because of the goat?
     Did the goat make the ladder fall?
     Did the goat cause the ladder to fall over?

@@ -19,6 +19,10 @@ fn Clause.asked(self) -> Text {
 
 fn Clause.told(self) -> Text { joined([@subject, past(@verb), @rest]) }
 
+fn Clause.foretold(self) -> Text {
+  joined([@subject, "would", @verb, @rest]).replace("would be burning", "would burn")
+}
+
 pub fn as_question(question: Question) -> Text {
   full = in_full(question)
   description = noun_phrase(:whoever, question)
@@ -138,11 +142,18 @@ fn attitude(main: Event, content: Event, question: Question) -> Clause {
   )
   rest = if is_infinitive {
     joined([if is_own { "" } else { inner.subject }, "to", inner.verb, inner.rest])
+  } else if main.verb is :fear | :foresee {
+    "that {inner.foretold()}"
   } else {
     "that {inner.told()}"
   }
 
-  Clause { subject: noun_phrase(main.actor, question), verb: usual_phrase(main).0, rest }
+  subject = noun_phrase(main.actor, question)
+  match main.verb {
+    :fear => Clause { subject, verb: "be", rest: "afraid {rest}" }
+    :foresee => Clause { subject, verb: "think", rest }
+    else => Clause { subject, verb: usual_phrase(main).0, rest }
+  }
 }
 
 fn detail_phrase(detail: Detail, main: Event, question: Question) -> Text {

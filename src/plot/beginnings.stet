@@ -315,6 +315,7 @@ fn set_loose(edit cast: Casting, beast: Noun, opening: Noun, home: Noun) -> List
     beats: [
       given(event(owner, :own, beast)),
       step(event(schemer, :want), event(schemer, :win, :contest)),
+      step(event(schemer, :foresee), event(beast, :win, :contest)),
       key(event(schemer, :envy, owner)),
       step(event(schemer, :want), event(beast, :miss, :contest)),
     ],

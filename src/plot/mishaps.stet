@@ -85,7 +85,11 @@ pub fn deceived(edit cast: Casting, witness: Noun, figment: Noun, place: Noun) -
   ]
 
   if figment == :burglar {
-    beats += [step(belief, event(:burglar, :intrude)), step(belief, event(:burglar, :steal))]
+    beats += [
+      step(belief, event(:burglar, :intrude)),
+      step(event(witness, :fear), event(:burglar, :intrude)),
+      step(event(witness, :fear), event(:burglar, :steal)),
+    ]
   }
 
   glimpse = Link {
@@ -113,6 +117,7 @@ pub fn alarmed(edit cast: Casting, witness: Noun, place: Noun) -> List<Link> {
       key(event(witness, :believe), event(:anything, :burn, :house)),
       key(event(witness, :believe), event(:fire, :exist).plus(:location, :house)),
       key(event(witness, :fear, :fire)),
+      key(event(witness, :fear), event(:anything, :burn, :house)),
     ],
   }
 
@@ -287,6 +292,7 @@ fn doused(edit cast: Casting, thing: Noun, place: Noun) -> List<Link> {
     telling: "The {who} threw a bucket of water over the {thing}, to save it.",
     nudge: "Somebody got the {thing} wet on purpose, and meant well.",
     beats: [
+      step(event(who, :fear), event(:fire, :burn, thing)),
       step(event(who, :want), event(who, :protect, thing).plus(:source, :fire)),
       key(pouring.plus(:location, thing)),
       key(did(who, :soak, thing).plus(:instrument, :water)),

@@ -234,7 +234,7 @@ fn safekeeping(who: Noun, thing: Noun, threat: Noun, harm: Verb, hideout: Noun? 
     nudge: "The {who} thought that the {thing} was in danger.",
     beats: [
       step(event(who, :believe), event(thing, :risk)),
-      step(event(who, :believe), event(threat, harm, thing)),
+      step(event(who, :fear), event(threat, harm, thing)),
       step(event(who, :worry, thing)),
       key(event(who, :want), event(who, :protect, thing).plus(:source, threat)),
       key(did(who, :protect, thing).plus(:source, threat)),
@@ -265,6 +265,7 @@ fn lifesaving(who: Noun) -> Link {
       step(event(who, :know), event(:goldfish, :risk)),
       step(event(who, :know), event(:anything, :crack, :bowl)),
       step(event(who, :worry, :goldfish)),
+      step(event(who, :fear), event(:goldfish, :die)),
       key(event(who, :want), event(who, :protect, :goldfish)),
       key(did(who, :protect, :goldfish)),
     ],
