@@ -113,6 +113,23 @@ test reply_at {
   1, "Did the vicar think that the portrait would burn?"  => "Yes."
 }
 
+// Wording makes no difference to the answer, nor to whether it's a clue.
+test "each wording gets the same answer" {
+  (number, wordings) = each(
+    (
+      0,
+      "Was the colonel in love? Was the colonel in love with someone? Did the colonel love someone",
+    ),
+    (19, "Was the gardener in debt? Did the gardener owe money to someone"),
+    (23, "Did the butler gamble? Did the butler gamble with someone"),
+    (5, "Was the piano damaged? Was there damage to the piano"),
+    (1, "Was the house damaged? Was there damage to the house"),
+  )
+
+  answers = wordings.split('?').map(line => verdict_at(number, line))
+  expect answers == answers.map(_ => answers[0])
+}
+
 // The nouns in some prose. One that's also a verb counts only after an article.
 fn nouns_in(prose: Str) -> List<Noun> {
   var words = Sentence.new(prose), found = List<Noun>()
