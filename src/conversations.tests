@@ -1,9 +1,11 @@
 // These put typed questions to generated stories, and look at what the player would see.
 import ./english/lexicon
-import ./host
+import ./host { Answer }
 import ./nouns { Noun }
 import ./plot/plot
 import ./samples
+import ./statements { Event, event }
+import ./verbs { Verb }
 
 fn reply(story: Story, line: Str) -> Text {
   var conversation = Conversation.new(story)
@@ -211,6 +213,55 @@ test "equivalent questions get the same answer, about anyone and anything" {
       )
       expect answers.all(each => each == answers[0])
       expect answers[0].cut_in(ascii_set(" ,")).0 is "Yes" | "No" | "That"
+    }
+  }
+}
+
+fn answer_to(story: Story, take asked: Event) -> Answer {
+  host.answer(story, Question { query: :whether(asked.stated()) })
+}
+
+test "a wrong guess is as much of a clue with a someone in it as without" {
+  story = plot.generate(each(0..10))
+  for noun in story.cast(:anything) {
+    for verb in Verb.all.filter(each => each.shape.has_object) {
+      for (bare, filled) in [
+        (event(noun, verb), event(noun, verb, :person)),
+        (event(:anything, verb, noun), event(:person, verb, noun)),
+      ] {
+        answers = [answer_to(story, bare), answer_to(story, filled)]
+        expect not (answers.has(:no) and answers.has(:irrelevant(false)))
+      }
+    }
+  }
+}
+
+// Each pair differs only by what goes without saying.
+const longhands: [(Str, Str)] = [
+  ("Was P in love?", "Did P love someone?"),
+  ("Was P loved?", "Did anybody love P?"),
+  ("Was P jealous?", "Was P jealous of someone?"),
+  ("Was P in debt?", "Did P owe money to someone?"),
+  ("Did P make a bet?", "Did P make a bet with someone?"),
+  ("Did P quarrel?", "Did P quarrel with anyone?"),
+  ("Was O for P?", "Was O meant for P?"),
+  ("Was O from P?", "Did O come from P?"),
+  ("Was O damaged?", "Was there damage to O?"),
+]
+
+test "spelling out what goes without saying doesn't change an answer" {
+  story = plot.generate(each(0..50))
+  context = Context.new(story.ending())
+  people = story.cast(:person)
+  things = story.cast(:object)
+  for (short, long) in longhands {
+    for who in people.first_items(if short.contains("P") { people.size } else { 1 }) {
+      for thing in things.first_items(if short.contains("O") { things.size } else { 1 }) {
+        lines =
+          [short, long].map(line => line.replace("P", "the {who}").replace("O", "the {thing}"))
+        answers = lines.map(line => host.answer(story, parser.parse(line, context)))
+        expect (lines, answers[0]) == (lines, answers[1])
+      }
     }
   }
 }
