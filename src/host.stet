@@ -29,7 +29,7 @@ pub fn answer(story: Story, question: Question) -> Answer uses nothing {
   }
 
   // What she calls irrelevant follows from no fact of the chain. If it's false, then it doesn't
-  // even name anything that the chain does.
+  // even name anything that the chain does, other than "someone".
   claim if result is :irrelevant(_) { question.query is :whether(_) }
   claim every fact in story.facts {
     if fact.origin is :chain(_) and result is :irrelevant(_) and question.query is :whether(asked) {
@@ -40,7 +40,9 @@ pub fn answer(story: Story, question: Question) -> Answer uses nothing {
   claim if result is :irrelevant(false) and question.query is :whether(asked) {
     every fact in story.facts {
       every kind in meant(story, question, asked).nouns() {
-        if fact.origin is :chain(_) { not fact.statement.nouns().any(noun => noun.is_a(kind)) }
+        if fact.origin is :chain(_) and kind is not :person | :alive {
+          not fact.statement.nouns().any(noun => noun.is_a(kind))
+        }
       }
     }
   }
@@ -106,9 +108,10 @@ fn overlaps(fact: Statement, asked: Statement) -> Bool {
   (shares_verb and not verb.is_vague()) or shares_a_noun(fact, asked)
 }
 
+// Every chain has someone in it, and a question means the same with its "someone" left unsaid.
 fn shares_a_noun(fact: Statement, asked: Statement) -> Bool {
   named = asked.nouns()
-  fact.nouns().any(noun => named.any(kind => noun.is_a(kind)))
+  fact.nouns().any(noun => named.any(kind => kind is not :person | :alive and noun.is_a(kind)))
 }
 
 fn positions(story: Story, asked: Statement) -> List<Position> {

@@ -164,6 +164,10 @@ fn consequences(statement: Statement) -> List<Statement> {
     follows.push(Event { ..main, object: aim.object })
   }
 
+  if main.verb.is_a_way_to(:damage) {
+    follows.push(event(:damage, :exist).plus(:location, main.object))
+  }
+
   // What's prepared for someone is meant for them.
   is_prepared = main.object != :anything and ways_to_prepare.any(way => main.verb.is_a_way_to(way))
   if is_prepared and main.detail(:sake) is some(recipient) {

@@ -24,6 +24,7 @@ pub fn in_debt(debtor: Noun) -> List<Link> {
       nudge: "It all began with somebody's money troubles.",
       beats: [
         key(event(debtor, :owe)),
+        key(event(debtor, :owe, :person)),
         key(event(debtor, :want, :money)),
         key(event(debtor, :worry, :money)),
       ],
@@ -68,10 +69,8 @@ fn gambles_late(who: Noun) -> List<Link> {
     beats: [
       step(event(who, :want), event(who, :win, :money)),
       step(did(who, :leave).plus(:source, :house)),
-      key(did(who, :bet)),
-      step(did(who, :bet).plus(:sake, :money)),
-      key(did(who, :play, :card).plus(:sake, :money)),
-      step(did(who, :play, :card).plus(:sake, :person)),
+      key(did(who, :bet).plus(:sake, :person).plus(:sake, :money)),
+      key(did(who, :play, :card).plus(:sake, :person).plus(:sake, :money)),
       key(did(who, :stay_up)),
     ],
   }

@@ -116,6 +116,7 @@ pub fn alarmed(edit cast: Casting, witness: Noun, place: Noun) -> List<Link> {
       step(slipped(witness, :err)),
       key(event(witness, :believe), event(:anything, :burn, :house)),
       key(event(witness, :believe), event(:fire, :exist).plus(:location, :house)),
+      step(event(witness, :believe), event(:damage, :exist).plus(:location, :house)),
       key(event(witness, :fear, :fire)),
       key(event(witness, :fear), event(:anything, :burn, :house)),
     ],
