@@ -15,6 +15,7 @@ import ./verbs { Verb }
 const said = """
   The WHO was secretly in love with the OTHER
   Was the WHO secretly in love with the OTHER? Did the WHO keep a secret?
+  Was the WHO hiding a secret?
   No: Did the OTHER love the WHO?
 
   The WHO was deep in debt
@@ -45,7 +46,8 @@ const said = """
   No: Was the tea for the WHO? Did the OTHER drink the tea? Was the OTHER drugged?
 
   The WHO drank somebody else's tea, and fell fast asleep
-  Did the WHO drink somebody's tea? Did the WHO fall asleep after drinking the tea?
+  Did the WHO have some tea? Did the WHO drink somebody's tea?
+  Did the WHO fall asleep after drinking the tea?
   No: Was the tea meant for the WHO?
 
   The WHO wrote a letter with no name on it, asking the OTHER to meet
@@ -87,6 +89,7 @@ const said = """
   The WHO opened the OPENING and let the BEAST out of the PLACE, on purpose
   Did the WHO open the OPENING on purpose? Did the WHO let the BEAST out of the PLACE on purpose?
   Did the WHO let the BEAST out through the OPENING?
+  Did the WHO let the BEAST out after opening the OPENING?
 
   The WHO sneaked through the PLACE in the dark, hoping to VERB
   Did the WHO sneak through the PLACE in the dark to VERB something?
@@ -177,6 +180,11 @@ const said = """
 
   The WHO turned the statue with a TOOL, to look under it
   Did the WHO turn the statue with a TOOL to look under it?
+  Did the WHO use a TOOL to look under the statue?
+  Did the WHO look under the statue after turning it?
+
+  The WHO turned the statue with a TOOL, so that only its good side showed
+  Did the WHO use a TOOL to hide the damage? Did the WHO hide the damage with a TOOL?
 
   The WHO turned the statue with a TOOL, so that it would look like a guard
   Did the WHO turn the statue so that it would look like a guard?
@@ -200,6 +208,7 @@ const said = """
 
   The WHO put the goldfish in the teapot with a ladle
   Did the WHO put the goldfish in the teapot with a ladle? Was the goldfish in the ladle?
+  No: Was some jewelry in the ladle?
   """
 
 // The same, for what the explanation takes as read.
@@ -225,6 +234,7 @@ const implied = """
   Did the smoke come from the stove? Was the smoke from the PAPERS? Did smoke come from a fire?
   Did the WHO use the stove? Did the WHO use the stove to burn the PAPERS?
   Did the WHO put the PAPERS in the stove? Was the stove in the kitchen? Did the stove make smoke?
+  Did the WHO light the stove?
   No: Did the smoke come from the garden? Did the WHO want to make smoke?
 
   The WHO had left a DISH in the stove
@@ -288,6 +298,12 @@ const implied = """
   The WHO had lost a JEWEL, and thought that it had fallen WHERE the SPOT
   Was the WHO worried that the JEWEL might be WHERE the SPOT?
   Was the WHO afraid that the JEWEL might have fallen WHERE the SPOT?
+
+  The cat got into the library, and wanted to eat the goldfish
+  Did the cat see the goldfish?
+
+  The WHO wanted to protect the THING from a THREAT
+  Was the WHO afraid for the THING?
 
   The WHO wanted to protect the THING from a fire
   Was the WHO afraid that the THING would burn? Did the WHO think the THING would be damaged?
