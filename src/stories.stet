@@ -185,7 +185,7 @@ fn consequences(statement: Statement) -> List<Statement> {
   statements
 }
 
-const ways_to_have: [Verb] = [:use, :remove, :drop, :spill, :wear, :make, :sell, :receive]
+const ways_to_have: [Verb] = [:use, :remove, :drop, :spill, :wear, :make, :sell, :receive, :drink]
 const ways_to_send: [Verb] = [:move, :spill, :release]
 const ways_to_prepare: [Verb] = [:make, :put, :drug]
 const ways_to_learn: [Verb] = [:see, :hear, :smell, :find]
@@ -256,8 +256,10 @@ fn whereabouts(main: Event) -> List<Event> {
     sightings += spots.filter(spot => not spot.is_a(:place)).map(spot => (spot, there))
   }
 
-  if main.detail(:instrument) is some(used) and carriers.has(used) {
-    sightings.push((main.object, used))
+  if main.detail(:instrument) is some(used)
+      and carriers.has(used)
+      and traveler(main) is some(load) {
+    sightings.push((load, used))
   }
 
   times = main.details.filter(detail => detail.role == :time)

@@ -14,6 +14,8 @@ pub fn plain_form(said: Event) -> Event? {
   }
 
   if main.verb == :remove and main.object == :medicine { return Event { ..main, verb: :drink } }
+  if main.verb == :make and main.object == :stove { return Event { ..main, verb: :turn_on } }
+  if main.verb == :hide and main.object == :secret { return Event { ..main, verb: :have } }
   if main.verb.is_a_way_to(:move) and main.detail(:location) == :trolley {
     others = main.details.filter(detail => detail.noun != :trolley)
     return Event { ..main, details: others }.plus(:instrument, :trolley)

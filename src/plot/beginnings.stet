@@ -191,6 +191,7 @@ fn burns_papers(who: Noun, papers: Noun) -> Link {
       step(event(who, :want), event(who, :hide, :secret)),
       step(event(who, :want), event(who, :discard, papers)),
       given(event(who, :have, :secret)),
+      step(did(who, :turn_on, :stove)),
       step(did(who, :put, papers).plus(:location, :stove)),
       key(did(who, :burn, papers).plus(:location, :stove).plus(:instrument, :stove)),
       key(did(who, :discard, papers)),
@@ -321,7 +322,8 @@ fn set_loose(edit cast: Casting, beast: Noun, opening: Noun, home: Noun) -> List
   }
 
   getaway = escaping(beast, opening, home)
-  freeing = did(schemer, :release, beast).plus(:through, opening)
+  freeing =
+    did(schemer, :release, beast).plus(:through, opening).plus(:source, opening).plus(:source, home)
   sabotage = Link {
     kind: :deed,
     place: home,
@@ -329,7 +331,9 @@ fn set_loose(edit cast: Casting, beast: Noun, opening: Noun, home: Noun) -> List
     nudge: "An animal wasn't where it belonged, and it had help.",
     beats: [
       step(event(schemer, :want), getaway),
-      key(freeing.plus(:source, opening).plus(:source, home)),
+      step(event(schemer, :want), freeing),
+      step(did(schemer, :open, opening)),
+      key(freeing),
       key(did(schemer, :open, opening)),
       step(getaway),
       step(event(schemer, :know), getaway),

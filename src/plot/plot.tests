@@ -42,8 +42,9 @@ test "stories differ in their plots, and not only in their casts" {
 
 // Whether it's about something that needn't be there, or needn't be so.
 fn is_in_the_mind(beat: Beat) -> Bool {
-  beat.statement.event.verb is :believe | :want | :fear | :worry | :search | :wait | :protect
-    | :hide
+  main = beat.statement.event
+  main.verb is :believe | :foresee | :want | :fear | :worry | :search | :wait | :protect
+    or (main.verb == :hide and main.detail(:source) is not none)
 }
 
 // Whether it says that something happened, that something was somewhere, or that a person exists.
@@ -67,9 +68,10 @@ test "what someone believes, wants, fears or looks for makes nothing true of any
   for fact in story.facts {
     :chain(position) = fact.origin else continue
     said = fact.statement.event
-    is_of_a_thinker = story.links[position.link].beats.any(
-      beat => is_in_the_mind(beat) and beat.statement.event.actor == said.actor
-    )
+    is_of_a_thinker = story.links[position.link].beats.any(beat => {
+      main = beat.statement.event
+      is_in_the_mind(beat) and (said.actor == main.actor or said.actor == main.detail(:instrument))
+    })
 
     if is_about_the_world(said) and not is_of_a_thinker and not thoughtless.holds(said.stated()) {
       unfounded.push(said)

@@ -18,13 +18,31 @@ pub table Scene | sight: Str {
 
 pub fn Scene.explain(self, edit cast: Casting) -> List<Link> {
   who = cast.newcomer()
-  match self {
+  links = match self {
     :statue => turned_statue(edit cast, who)
     :piano => garden_piano(edit cast, who)
     :scarecrow => dressed_scarecrow(edit cast, who)
     :portrait => stabled_portrait(edit cast, who)
     :goldfish => teapot_goldfish(edit cast, who)
   }
+
+  with_aim_carried_out(links)
+}
+
+// The last link is the means of doing what the one before it set out to do.
+fn with_aim_carried_out(take links: List<Link>) -> List<Link> {
+  aims = links[links.size - 2].beats.filter(
+    beat => beat.kind == :key and beat.statement.event.manner == :on_purpose
+  )
+
+  edit last = links[links.size - 1]
+  means = last.main_key().event.detail(:instrument)
+  for aim in aims {
+    deed = aim.statement.event
+    last.beats.push(step(if means is some(used) { deed.plus(:instrument, used) } else { deed }))
+  }
+
+  links
 }
 
 fn turned_statue(edit cast: Casting, who: Noun) -> List<Link> {
@@ -234,7 +252,7 @@ fn safekeeping(who: Noun, thing: Noun, threat: Noun, harm: Verb, hideout: Noun? 
     nudge: "The {who} thought that the {thing} was in danger.",
     beats: [
       step(event(who, :believe), event(thing, :risk)),
-      step(event(who, :fear), event(threat, harm, thing)),
+      step(event(who, :fear).plus(:sake, thing), event(threat, harm, thing)),
       step(event(who, :worry, thing)),
       key(event(who, :want), event(who, :protect, thing).plus(:source, threat)),
       key(did(who, :protect, thing).plus(:source, threat)),
@@ -280,6 +298,7 @@ fn stalked(edit cast: Casting, prey: Noun) -> List<Link> {
     nudge: "The {prey} looked delicious.",
     beats: [
       step(event(:cat, :hunger)),
+      step(event(:cat, :see, prey)),
       key(event(:cat, :want), event(:cat, :eat, prey)),
       key(event(:cat, :want), event(:cat, :chase, prey)),
       key(event(:cat, :want), event(:cat, :kill, prey)),
