@@ -1,8 +1,7 @@
 # Notes
 
 ## Open questions about the spec
-- What is an "essential link"? Here it's one event of the chain. The player has to say what happened and who or what took part, but needn't also ask whether each event caused the next.
-- Are "Did a dog bark?" and "Did the dog bark?" equivalent? Here they aren't. Only the second assumes that there is a dog.
+- Did the last deed achieve its aim? An explanation says only that someone wanted to dry the piano or rescue the cat, and what they did about it. Here they did dry it or rescue it, so that doesn't count as only wanted. Nobody does scare off a burglar or find a lost jewel.
 
 ## Rules that must always hold
 1. The story never changes once I've started asking.
@@ -11,9 +10,16 @@
 4. The host never tells me that something doesn't matter when the explanation depends on it.
 5. I win when I've established every link, and no sooner. A link that I've established stays established.
 6. Every story can be solved with questions that the host understands.
+7. If the explanation says that something happened, and I ask about it in words that the host understands, she says yes, and never calls it a false assumption.
+8. She never says yes to something that was only believed, wanted, feared or searched for.
 
 ## Other rules
+- An essential link is one event of the chain. The player has to say what happened and who or what took part, but needn't also ask whether each event caused the next.
+- "The dog" assumes that there is a dog, and "a dog" doesn't.
 - "No" means that something is no part of the story, even if the story doesn't rule it out.
+- A wrong guess gets a plain no if it has a verb or a noun in common with the chain, and is otherwise irrelevant. "Someone" doesn't count.
+- "Somebody thought so" is for a belief, and not for a fear. To be afraid that something would or might happen is a fear, but to be afraid that it had is to think so.
+- Whoever did something on purpose that night wanted to.
 - The chain runs its course in one night. The red herrings happened that afternoon.
 - Asking why, how, with what or at what time something was done assumes that it was. So do "before", "after" and "know that", and "the cook's ring" assumes that she had it.
 - "The wind", "the morning" and "the kitchen" assume nothing.
