@@ -121,6 +121,8 @@ fn positions(story: Story, asked: Statement) -> List<Position> {
 }
 
 fn because(story: Story, effect: Statement, cause: Statement) -> Answer {
+  claim result is :yes | :indirectly | :no
+
   causes = positions(story, cause)
   var found = Answer.no
   for later in positions(story, effect) {
