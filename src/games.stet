@@ -1,5 +1,6 @@
 // One game: a story that stays fixed, and how much of it the player has established.
 import ./host { Answer }
+import ./meanings { pins }
 import ./nouns { Noun }
 import ./questions { Question }
 import ./statements { Statement }
@@ -45,7 +46,7 @@ pub fn Game.ask(edit self, question: Question) -> Turn {
   // A link becomes established just when a question that pins it down is answered yes.
   claim every index, link in @story.links {
     @established[index]
-      == ((old @established)[index] or (result.answer.is_yes() and pins_down(question, link)))
+      == ((old @established)[index] or (result.answer.is_yes() and pins(question, link)))
   }
 
   var turn = Turn { answer: host.answer(@story, question) }
@@ -64,6 +65,8 @@ pub fn Game.ask(edit self, question: Question) -> Turn {
 }
 
 fn pins_down(question: Question, link: Link) -> Bool {
+  claim result == pins(question, link)
+
   question.query.statements().any(asked => link.is_pinned_by(asked))
 }
 

@@ -1,5 +1,6 @@
 // How the host answers. An answer depends on the story and the question's meaning, and nothing
 // else.
+import ./meanings { describes, follows, is_reworded, is_true, takes_for_granted }
 import ./nouns { Noun }
 import ./questions { Question }
 import ./statements { Event, Statement, event }
@@ -17,15 +18,17 @@ pub fn Answer.is_yes(self) -> Bool { self is :yes | :indirectly | :irrelevant(tr
 
 pub fn answer(story: Story, question: Question) -> Answer uses nothing {
   // She points out a false assumption whenever there is one, and the one that she names is false.
-  claim (result is :false_assumption(_))
-    == any assumed in question.assumptions() { not story.holds(meant(story, question, assumed)) }
+  claim (result is :false_assumption(_)) == any assumed: Statement {
+    takes_for_granted(question, assumed) and not is_true(story, meant(story, question, assumed))
+  }
+
   claim if result is :false_assumption(named) {
-    question.assumptions().has(named) and not story.holds(meant(story, question, named))
+    takes_for_granted(question, named) and not is_true(story, meant(story, question, named))
   }
 
   // Otherwise she says yes to just what the story's facts entail.
   claim if result is not :false_assumption(_) and question.query is :whether(asked) {
-    result.is_yes() == story.holds(meant(story, question, asked))
+    result.is_yes() == is_true(story, meant(story, question, asked))
   }
 
   // What she calls irrelevant follows from no fact of the chain. If it's false, then it doesn't
@@ -33,7 +36,7 @@ pub fn answer(story: Story, question: Question) -> Answer uses nothing {
   claim if result is :irrelevant(_) { question.query is :whether(_) }
   claim every fact in story.facts {
     if fact.origin is :chain(_) and result is :irrelevant(_) and question.query is :whether(asked) {
-      not fact.statement.entails(meant(story, question, asked))
+      not follows(meant(story, question, asked), fact.statement)
     }
   }
 
@@ -67,10 +70,21 @@ pub fn answer(story: Story, question: Question) -> Answer uses nothing {
 
 // A part of the question, with :whoever replaced by the one whom it describes.
 fn meant(story: Story, question: Question, part: Statement) -> Statement {
+  claim is_reworded(part, result, referent(story, question, :whoever))
+
   part.replacing(noun => referent(story, question, noun))
 }
 
 fn referent(story: Story, question: Question, noun: Noun) -> Noun {
+  claim if noun != :whoever { result == noun }
+  claim if noun == :whoever and question.whoever is some(deed) {
+    if any fact in story.facts { describes(deed, fact.statement.event) } {
+      any fact in story.facts {
+        describes(deed, fact.statement.event) and fact.statement.event.actor == result
+      }
+    }
+  }
+
   if noun != :whoever { return noun }
   described = question.whoever else return noun
   fact = story.facts.first_where(each => each.statement.event.entails(described)) else return noun

@@ -1,4 +1,5 @@
 // What a question means. Questions that differ only in their wording are equal as Questions.
+import ./meanings { has_to_be_real, presupposes, takes_as_given, takes_for_granted }
 import ./nouns { Noun }
 import ./statements { Event, Statement, event }
 
@@ -29,20 +30,29 @@ pub fn Query.statements(self) -> List<Statement> {
 
 // All that must be true for the question to make sense, the most basic first.
 pub fn Question.assumptions(self) -> List<Statement> {
+  claim every assumed: Statement { result.has(assumed) == takes_for_granted(self, assumed) }
+
   parts = @query.statements()
   var events =
     @definite.filter(noun => is_assumed_real(noun, parts)).map(noun => event(noun, :exist))
   if @whoever is some(described) { events.push(described) }
   events += @granted + parts.filter_map(part => taken_as_read(part))
-  assumed = events.map(each => each.stated())
+  prove every said: Event { events.has(said) == takes_as_given(self, said) }
+  basics = events.map(each => each.stated())
+  prove every each: Statement {
+    basics.has(each) == (each.content is none and events.has(each.event))
+  }
+
   match @query {
-    :because(effect, _) => assumed + [effect]
-    :earlier(first, second) => assumed + [first, second]
-    :whether(_) | :is_a(_, _) | :several(_) => assumed
+    :because(effect, _) => basics + [effect]
+    :earlier(first, second) => basics + [first, second]
+    :whether(_) | :is_a(_, _) | :several(_) => basics
   }
 }
 
 fn is_assumed_real(noun: Noun, parts: [Statement]) -> Bool {
+  claim result == has_to_be_real(noun, parts)
+
   if not noun.is_only_thought_of() { return true }
 
   // Someone can fear the ghost without there being one, but can't be pushed by it.
@@ -54,6 +64,8 @@ fn is_assumed_real(noun: Noun, parts: [Statement]) -> Bool {
 
 // To ask how or when something was done assumes that it was, and only what's true can be known.
 fn taken_as_read(statement: Statement) -> Event? {
+  claim every said: Event { (result == said) == presupposes(statement, said) }
+
   main = statement.event
   if main.verb == :know { return statement.content }
   asks_how =

@@ -1,4 +1,5 @@
 // What a sentence means, once its wording is gone. Stories and questions are both made of these.
+import ./meanings { describes, follows, spells_out }
 import ./nouns { Noun }
 import ./verbs { Verb }
 
@@ -28,6 +29,11 @@ pub fn event(actor: Noun, verb: Verb, object: Noun = :anything) -> Event {
 
 // Details are kept in one order, so that the order of a sentence's phrases makes no difference.
 pub fn Event.plus(take self, role: Role, noun: Noun) -> Event {
+  claim identical(result, Event { ..old self, details: result.details })
+  claim every detail: Detail {
+    result.details.has(detail) == ((old @details).has(detail) or detail == Detail { role, noun })
+  }
+
   @details.push_unique(Detail { role, noun })
   @details.sort_by(detail => (Int(detail.role), Int(detail.noun)))
   self
@@ -49,6 +55,8 @@ pub fn Statement.nouns(self) -> List<Noun> {
 
 // Whether `asked` has to be true if this is.
 pub fn Event.entails(self, asked: Event) -> Bool {
+  claim result == describes(asked, self)
+
   @verb.is_a_way_to(asked.verb)
     and @actor.is_a(asked.actor)
     and @object.is_a(asked.object)
@@ -59,6 +67,8 @@ pub fn Event.entails(self, asked: Event) -> Bool {
 }
 
 pub fn Statement.entails(self, asked: Statement) -> Bool {
+  claim result == follows(asked, self)
+
   if not @event.entails(asked.event) { return false }
   wanted = asked.content else return true
   @content is some(content) and content.entails(wanted)
@@ -66,9 +76,13 @@ pub fn Statement.entails(self, asked: Statement) -> Bool {
 
 // Whether `asked` is true of this, and also names everyone and everything that took a main part.
 pub fn Statement.is_pinned_by(self, asked: Statement) -> Bool {
+  claim result == spells_out(asked, self)
+
   // Neither a false guess nor a vague one, such as "someone moved something", pins anything down.
   claim if result {
-    @entails(asked) and asked.event.actor == @event.actor and asked.event.object == @event.object
+    follows(asked, self)
+      and asked.event.actor == @event.actor
+      and asked.event.object == @event.object
   }
 
   if not @entails(asked) or not names_the_parts(asked.event, @event) { return false }
@@ -90,7 +104,20 @@ pub fn Event.replacing(self, change: fn(Noun) -> Noun) -> Event {
     manner: @manner,
   }
 
-  for detail in @details { changed = changed.plus(detail.role, change(detail.noun)) }
+  for at, detail in @details {
+    invariant changed.actor == change(@actor) and changed.object == change(@object)
+    invariant changed.verb == @verb and changed.manner == @manner
+    invariant every from in @details[..at] {
+      changed.details.has(Detail { role: from.role, noun: change(from.noun) })
+    }
+
+    invariant every to in changed.details {
+      any from in @details { to.role == from.role and to.noun == change(from.noun) }
+    }
+
+    changed = changed.plus(detail.role, change(detail.noun))
+  }
+
   changed
 }
 

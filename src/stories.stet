@@ -1,4 +1,5 @@
 // A hidden story: a chain of links that ends in a scene, and every fact that follows from it.
+import ./meanings { is_true }
 import ./nouns { Noun }
 import ./statements { Event, Statement, event }
 import ./verbs { Verb }
@@ -73,6 +74,8 @@ pub fn Story.new(take scene: Text, take links: List<Link>, asides: [Aside]) -> S
 }
 
 pub fn Story.holds(self, asked: Statement) -> Bool {
+  claim result == is_true(self, asked)
+
   @facts.any(fact => fact.statement.entails(asked))
 }
 
@@ -122,7 +125,7 @@ fn intentions(beat: Beat, deed: Event) -> List<Statement> {
 }
 
 // The chain runs its course in one night, but what's given, and how people feel, was so all day.
-fn staged(beat: Beat, place: Noun?) -> Statement {
+pub fn staged(beat: Beat, place: Noun?) -> Statement {
   var main = beat.statement.event.plus(:time, :night)
   if beat.kind == :given or main.verb is :love | :envy | :dislike | :owe {
     main = main.plus(:time, :day)

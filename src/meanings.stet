@@ -1,0 +1,137 @@
+// The terms that the claims are written in. Each is defined from NOTES.md, apart from the code that
+// works it out, so that a slip in the code can't change the claim too. Don't merge them with it.
+import ./nouns { Noun }
+import ./questions { Query, Question }
+import ./statements { Detail, Event, Statement }
+import ./stories { Link, Story }
+import ./verbs { Verb }
+
+// `asked` may leave things out, or put them more broadly, but may not add or alter anything.
+pub spec fn describes(asked: Event, actual: Event) -> Bool {
+  if not actual.actor.is_a(asked.actor) or not actual.object.is_a(asked.object) { return false }
+  if not actual.verb.is_a_way_to(asked.verb) { return false }
+  if asked.manner is some(manner) and actual.manner != manner { return false }
+  every wanted in asked.details {
+    any detail in actual.details { detail.role == wanted.role and detail.noun.is_a(wanted.noun) }
+  }
+}
+
+// What's thought or wanted answers only a question about what's thought or wanted.
+pub spec fn follows(asked: Statement, fact: Statement) -> Bool {
+  describes(asked.event, fact.event) and match asked.content {
+    none => true
+    some(guess) => fact.content is some(held) and describes(guess, held)
+  }
+}
+
+pub spec fn is_true(story: Story, asked: Statement) -> Bool {
+  any fact in story.facts { follows(asked, fact.statement) }
+}
+
+// `asked` is true of the key, and leaves nobody and nothing in a main part to be guessed.
+pub spec fn spells_out(asked: Statement, key: Statement) -> Bool {
+  follows(asked, key) and is_as_exact(asked.event, key.event) and match key.content {
+    none => true
+    some(held) => asked.content is some(guess) and is_as_exact(guess, held)
+  }
+}
+
+spec fn is_as_exact(asked: Event, actual: Event) -> Bool {
+  if asked.verb != actual.verb and says_too_little(asked.verb) { return false }
+  asked.actor == actual.actor and asked.object == actual.object
+}
+
+pub spec fn pins(question: Question, link: Link) -> Bool {
+  any beat in link.beats {
+    beat.kind == :key and any asked in parts_of(question.query) {
+      spells_out(asked, stories.staged(beat, link.place))
+    }
+  }
+}
+
+spec fn parts_of(query: Query) -> [Statement] {
+  match query {
+    :whether(asked) => [asked]
+    :because(effect, cause) => [effect, cause]
+    :earlier(first, second) => [first, second]
+    :is_a(_, _) | :several(_) => []
+  }
+}
+
+pub spec fn takes_for_granted(question: Question, assumed: Statement) -> Bool {
+  // To ask why something happened assumes that it did. To ask which came first assumes both.
+  if question.query is :because(effect, _) and assumed == effect { return true }
+  if question.query is :earlier(first, second) and (assumed == first or assumed == second) {
+    return true
+  }
+
+  assumed.content is none and takes_as_given(question, assumed.event)
+}
+
+pub spec fn takes_as_given(question: Question, said: Event) -> Bool {
+  parts = parts_of(question.query)
+  question.whoever == said
+    or question.granted.has(said)
+    or (any part in parts { presupposes(part, said) })
+    or (any noun in question.definite {
+      is_bare(said, noun, :exist, :anything) and has_to_be_real(noun, parts)
+    })
+}
+
+// What's known is so, and what was done on purpose, by accident, with a tool or at a time was done.
+pub spec fn presupposes(part: Statement, said: Event) -> Bool {
+  main = part.event
+  if main.verb == :know { return part.content == said }
+  is_bare(said, main.actor, main.verb, main.object)
+    and not says_too_little(main.verb)
+    and (main.manner is not none
+      or any detail in main.details { detail.role is :instrument | :time })
+}
+
+// "The ghost" needn't be real to be feared, but has to be if it does or undergoes anything.
+pub spec fn has_to_be_real(noun: Noun, parts: [Statement]) -> Bool {
+  noun is not :ghost | :burglar | :guard | :blame or any part in parts {
+    part.event.verb.shape.is_action and (part.event.actor == noun or part.event.object == noun)
+  }
+}
+
+spec fn is_bare(said: Event, actor: Noun, verb: Verb, object: Noun) -> Bool {
+  said.actor == actor
+    and said.verb == verb
+    and said.object == object
+    and said.details.is_empty()
+    and said.manner is none
+}
+
+spec fn says_too_little(verb: Verb) -> Bool {
+  verb is :exist | :matter | :act | :touch | :use | :go | :err
+}
+
+// `named` says all that `part` does and no more, with `who` in each place where that has :whoever.
+pub spec fn is_reworded(part: Statement, named: Statement, who: Noun) -> Bool {
+  has_name_put_in(part.event, named.event, who) and match part.content {
+    none => named.content is none
+    some(content) => named.content is some(other) and has_name_put_in(content, other, who)
+  }
+}
+
+pub spec fn has_name_put_in(part: Event, named: Event, who: Noun) -> Bool {
+  named.verb == part.verb
+    and named.manner == part.manner
+    and named.actor == name(part.actor, who)
+    and named.object == name(part.object, who)
+    and (every from in part.details {
+      any to in named.details { is_renamed(from, to, who) }
+    })
+    and (every to in named.details {
+      any from in part.details { is_renamed(from, to, who) }
+    })
+}
+
+pub spec fn is_renamed(from: Detail, to: Detail, who: Noun) -> Bool {
+  to.role == from.role and to.noun == name(from.noun, who)
+}
+
+spec fn name(noun: Noun, who: Noun) -> Noun {
+  if noun == :whoever { who } else { noun }
+}
