@@ -208,6 +208,16 @@ const categories = Set.of(Noun.all.flat_map(noun => copy noun.kinds))
 
 pub fn Noun.is_a(self, kind: Noun) -> Bool { kind == :anything or lineages[Int(self)].has(kind) }
 
+// A thing is itself, and whatever its kinds in the table are, and nothing else.
+pub proof fn kinds_follow_the_table(noun: Noun, kind: Noun) {
+  claim noun.is_a(kind)
+    == (kind == :anything or kind == noun or noun.kinds.any(each => each.is_a(kind)))
+}
+
+pub proof fn kinds_nest(noun: Noun, kind: Noun, wider: Noun) {
+  claim if noun.is_a(kind) and kind.is_a(wider) { noun.is_a(wider) } by { cases kind }
+}
+
 // Whether it could mean several things, as "a tool" could.
 pub fn Noun.is_general(self) -> Bool { self is :anything | :whoever or categories.has(self) }
 

@@ -156,5 +156,27 @@ pub fn Verb.is_a_way_to(self, wider: Verb) -> Bool {
   (wider == :act and @shape.is_action) or lineages[Int(self)].has(wider)
 }
 
+// A verb is itself, and whatever the table says that it implies, and nothing else.
+pub proof fn ways_follow_the_table(verb: Verb, wider: Verb) {
+  claim if wider != :act {
+    verb.is_a_way_to(wider) == (wider == verb or verb.implies.any(each => each.is_a_way_to(wider)))
+  }
+
+  // No thought, feeling or tie is a way of doing something.
+  claim if verb.is_a_way_to(wider) and wider.shape.is_action { verb.shape.is_action }
+}
+
+pub proof fn ways_nest(verb: Verb, way: Verb, wider: Verb) {
+  claim if verb.is_a_way_to(way) and way.is_a_way_to(wider) { verb.is_a_way_to(wider) }
+  decreases lineages[Int(verb)].size
+
+  ways_follow_the_table(verb, way)
+  ways_follow_the_table(verb, wider)
+  ways_follow_the_table(way, wider)
+  if verb.implies.first_where(each => each.is_a_way_to(way)) is some(parent) {
+    ways_nest(parent, way, wider)
+  }
+}
+
 // Whether it says too little to count as an account of what happened.
 pub fn Verb.is_vague(self) -> Bool { self is :exist | :matter | :act | :touch | :use | :go | :err }

@@ -1,0 +1,55 @@
+// What a player relies on when reasoning from several answers. These compare one answer with
+// another, so they don't depend on how any single answer is worked out.
+import ./host
+import ./meanings { describes, follows }
+import ./nouns
+import ./questions { Question }
+import ./statements { Event, Statement }
+import ./stories { Story }
+import ./verbs
+
+// If the gardener turned the statue, she can't deny that a man moved something.
+pub proof fn vaguer_is_true_too(story: Story, exact: Statement, vague: Statement) {
+  claim if story.holds(exact) and exact.entails(vague) { story.holds(vague) }
+
+  prove every fact in story.facts {
+    if follows(exact, fact.statement) and follows(vague, exact) { follows(vague, fact.statement) }
+  } by {
+    descriptions_nest(fact.statement.event, exact.event, vague.event)
+    if fact.statement.content is some(a) and exact.content is some(b) and vague.content is some(c) {
+      descriptions_nest(a, b, c)
+    }
+  }
+}
+
+proof fn descriptions_nest(actual: Event, exact: Event, vague: Event) {
+  claim if describes(exact, actual) and describes(vague, exact) { describes(vague, actual) }
+
+  verbs.ways_nest(actual.verb, exact.verb, vague.verb)
+  prove every a: nouns.Noun {
+    every b: nouns.Noun {
+      every c: nouns.Noun {
+        if a.is_a(b) and b.is_a(c) { a.is_a(c) }
+      }
+    }
+  } by {
+    nouns.kinds_nest(a, b, c)
+  }
+}
+
+// Whatever is believed, wanted or feared, a deed is true only if some fact is itself that deed.
+pub proof fn thinking_makes_nothing_so(story: Story, deed: Statement) {
+  claim if deed.event.verb.shape.is_action and story.holds(deed) {
+    any fact in story.facts {
+      fact.statement.event.verb.shape.is_action and describes(deed.event, fact.statement.event)
+    }
+  }
+
+  prove every fact in story.facts {
+    if fact.statement.event.verb.is_a_way_to(deed.event.verb) and deed.event.verb.shape.is_action {
+      fact.statement.event.verb.shape.is_action
+    }
+  } by {
+    verbs.ways_follow_the_table(fact.statement.event.verb, deed.event.verb)
+  }
+}
