@@ -184,7 +184,7 @@ test "a player who only follows hints wins, on the last link and no sooner" {
 test "every key of every link can be asked in English, and establishes that link alone" {
   story = plot.generate(each(150..230))
   for index, link in story.links {
-    for beat in link.beats.filter(each => each.kind == :key) {
+    for beat in link.beats.filter(each => each.kind is :key | :minor_key) {
       line = wording.as_question(Question { query: :whether(beat.statement) })
       var game = Game.new(story)
       expect (line, game.ask(parser.parse(line, Context.new(story.ending()))).found)

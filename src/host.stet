@@ -160,9 +160,10 @@ fn earlier(story: Story, first: Statement, second: Statement) -> Answer {
 
 // What was always so comes first, then the afternoon's asides, and then the night's chain.
 fn moments(story: Story, asked: Statement) -> List<Int> {
-  story.facts.filter(fact => fact.statement.entails(asked)).map(fact => match fact.origin {
-    :chain(position) if not position.is_given => position.beat
-    :aside => -1
-    :chain(_) | :setting => -2
+  story.facts.filter(fact => fact.statement.entails(asked)).filter_map(fact => match fact.origin {
+    :chain(position) if position.is_aim => none
+    :chain(position) if not position.is_given => some(position.beat)
+    :aside => some(-1)
+    :chain(_) | :setting => some(-2)
   })
 }

@@ -43,7 +43,7 @@ spec fn is_as_exact(asked: Event, actual: Event) -> Bool {
 
 pub spec fn pins(question: Question, link: Link) -> Bool {
   any beat in link.beats {
-    beat.kind == :key and any asked in parts_of(question.query) {
+    beat.kind is :key | :minor_key and any asked in parts_of(question.query) {
       spells_out(asked, stories.staged(beat, link.place))
     }
   }

@@ -1,6 +1,6 @@
 // What a player relies on when reasoning from several answers. These compare one answer with
 // another, so they don't depend on how any single answer is worked out.
-import ./host
+
 import ./meanings { describes, follows }
 import ./nouns
 import ./questions { Question }

@@ -90,6 +90,7 @@ const said = """
   Did the WHO open the OPENING on purpose? Did the WHO let the BEAST out of the PLACE on purpose?
   Did the WHO let the BEAST out through the OPENING?
   Did the WHO let the BEAST out after opening the OPENING?
+  No: Did the WHO open the OPENING after the WHO let the BEAST out?
 
   The WHO sneaked through the PLACE in the dark, hoping to VERB
   Did the WHO sneak through the PLACE in the dark to VERB something?
@@ -170,18 +171,21 @@ const said = """
   No: Did the cat eat the goldfish?
 
   The BEAST got stuck in a tree
-  Did the BEAST get stuck in a tree?
+  Did the BEAST get stuck in a tree? Did the BEAST get stuck because the BEAST climbed a tree?
+  No: Was the BEAST stuck before the BEAST climbed the tree?
 
   The WHO wanted to rescue the BEAST, and couldn't reach it
   Did the WHO want to rescue the BEAST?
 
   The WHO turned the statue with a TOOL
-  Did the WHO turn the statue with a TOOL?
+  Did the WHO turn the statue with a TOOL? Did the WHO want to turn the statue before turning it?
 
   The WHO turned the statue with a TOOL, to look under it
   Did the WHO turn the statue with a TOOL to look under it?
   Did the WHO use a TOOL to look under the statue?
   Did the WHO look under the statue after turning it?
+  Did the WHO turn the statue because the WHO was looking for something?
+  No: Did the WHO look under the statue before turning it?
 
   The WHO turned the statue with a TOOL, so that only its good side showed
   Did the WHO use a TOOL to hide the damage? Did the WHO hide the damage with a TOOL?
@@ -271,6 +275,7 @@ const implied = """
 
   The WHO spilled LIQUID on the THING, and stained it
   Did the stain come from the LIQUID? Was there LIQUID on the THING?
+  No: Did the WHO stain the THING before spilling LIQUID?
 
   Rain came into the PLACE, and soaked the THING
   Did the water come from the rain? Did the water come through the window?
@@ -322,11 +327,12 @@ const implied = """
   No: Did the WHO think that the goldfish had died?
 
   The WHO wanted to rescue the BEAST
-  Did the WHO know that the BEAST was stuck?
+  Did the WHO know that the BEAST was stuck? Did the WHO climb the piano after moving the piano?
+  No: Did the WHO climb the piano before moving the piano?
 
   The WHO wheeled the piano to the garden
   Did the piano come from the library? Did the piano go from the library to the garden?
-  No: Did the piano come from the garden?
+  No: Did the piano come from the garden? Was the piano in the garden before the WHO moved the piano?
 
   The WHO put the coat on the scarecrow
   Did the coat come from the hall?

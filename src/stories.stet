@@ -11,15 +11,18 @@ pub table LinkKind | label: Str {
   deed             | "a deed"
 }
 
-// Pinning down any one key establishes a link. A step is part of what happened, and a given was so
-// before the chain began.
-pub type BeatKind = key | step | given
+// Pinning down any one key establishes a link, but hints pass over a minor one. A step is part of
+// what happened, and a given was so before the chain began.
+pub type BeatKind = key | minor_key | step | given
 
-pub data Beat { kind: BeatKind, statement: Statement }
+// An aim is a deed that someone sets about here, and that only the last link carries out.
+pub data Beat { kind: BeatKind, statement: Statement, is_aim: Bool = false }
 
 pub fn key(take main: Event, take content: Event? = none) -> Beat {
   Beat { kind: :key, statement: Statement { event: main, content } }
 }
+
+pub fn minor_key(take main: Event) -> Beat { Beat { kind: :minor_key, statement: main.stated() } }
 
 pub fn step(take main: Event, take content: Event? = none) -> Beat {
   Beat { kind: :step, statement: Statement { event: main, content } }
@@ -44,14 +47,15 @@ pub fn Link.is_touched_by(self, asked: Statement) -> Bool {
 }
 
 fn Link.keys(self) -> List<Statement> {
-  @beats.filter(beat => beat.kind == :key).map(beat => staged(beat, @place))
+  @beats.filter(beat => beat.kind is :key | :minor_key).map(beat => staged(beat, @place))
 }
 
 // A red herring: something that happened the same day, and led to nothing.
 pub data Aside { event: Event, place: Noun }
 
-// `beat` counts from the start of the whole chain.
-pub data Position { link: Int, beat: Int, is_given: Bool }
+// `beat` counts from the start of the whole chain. An aim has a place among the causes, but none in
+// time.
+pub data Position { link: Size, beat: Size, is_given: Bool = false, is_aim: Bool = false }
 pub type Origin = chain(Position) | aside | setting
 pub data Fact { statement: Statement, origin: Origin }
 
@@ -104,10 +108,26 @@ fn chain_facts(links: [Link]) -> List<Fact> {
   var facts = List<Fact>(), beats_so_far = 0
   for index, link in links {
     for beat in link.beats {
-      position = Position { link: index, beat: beats_so_far, is_given: beat.kind == :given }
       statement = staged(beat, link.place)
+      for wish in intentions(beat, statement.event) {
+        facts.push(Fact {
+          statement: wish,
+          origin: :chain(Position { link: index, beat: beats_so_far }),
+        })
+
+        beats_so_far += 1
+      }
+
+      position = Position {
+        link: index,
+        beat: beats_so_far,
+        is_given: beat.kind == :given,
+        is_aim: beat.is_aim,
+      }
+
+      effects = if beat.is_aim { [statement] } else { consequences(statement) }
       involved = real_nouns(statement).map(noun => event(noun, :matter).stated())
-      for each in consequences(statement) + involved + intentions(beat, statement.event) {
+      for each in effects + involved {
         facts.push(Fact { statement: each, origin: :chain(position) })
       }
 

@@ -2,7 +2,7 @@
 // of affairs that the function is named for, choosing among several ways to get there.
 import /src/nouns { Noun }
 import /src/statements { Event, event }
-import /src/stories { Beat, Link, given, key, step }
+import /src/stories { Beat, Link, given, key, minor_key, step }
 import ./casting { Casting, did, slipped }
 
 pub fn in_love(lover: Noun, beloved: Noun) -> List<Link> {
@@ -332,9 +332,8 @@ fn set_loose(edit cast: Casting, beast: Noun, opening: Noun, home: Noun) -> List
     beats: [
       step(event(schemer, :want), getaway),
       step(event(schemer, :want), freeing),
-      step(did(schemer, :open, opening)),
+      minor_key(did(schemer, :open, opening)),
       key(freeing),
-      key(did(schemer, :open, opening)),
       step(getaway),
       step(event(schemer, :know), getaway),
     ],

@@ -2,7 +2,7 @@
 // here ends with something that has gone wrong, or seems to have.
 import /src/nouns { Noun }
 import /src/statements { Event, event }
-import /src/stories { Beat, Link, given, key, step }
+import /src/stories { Beat, Link, given, key, minor_key, step }
 import ./beginnings { distracted, in_debt, in_love, left_open, loose, smoky }
 import ./casting { Casting, did, slipped }
 
@@ -202,15 +202,15 @@ fn impact(culprit: Noun, falling: Noun, thing: Noun) -> List<Beat> {
 pub fn stained(edit cast: Casting, thing: Noun, place: Noun) -> List<Link> {
   spiller = if cast.below(2) == 0 { cast.newcomer() } else { cast.one_of([:goat, :cat, :parrot]) }
   spilled = cast.one_of([:wine, :coffee, :ink, :paint])
-  var beats: List<Beat> = [
+  is_animal = spiller.is_a(:animal)
+  beats: List<Beat> = [
+    minor_key(slipped(spiller, if is_animal { :topple } else { :drop }, spilled)),
     key(slipped(spiller, :spill, spilled).plus(:location, thing)),
     key(slipped(spiller, :stain, thing).plus(:instrument, spilled)),
     step(slipped(spiller, :make, :stain).plus(:instrument, spilled).plus(:location, thing)),
     step(event(thing, :have, :stain)),
   ]
 
-  is_animal = spiller.is_a(:animal)
-  beats.insert(1, key(slipped(spiller, if is_animal { :topple } else { :drop }, spilled)))
   causes = if is_animal { loose(edit cast, spiller) } else { jolted(edit cast, spiller, place) }
   splash = Link {
     kind: :accident,

@@ -2,7 +2,7 @@
 // several explanations, so having met it before doesn't give it away.
 import /src/nouns { Noun }
 import /src/statements { Event, Role, event }
-import /src/stories { Link, given, key, step }
+import /src/stories { Beat, Link, given, key, minor_key, step }
 import /src/verbs { Verb }
 import ./beginnings { loose }
 import ./casting { Casting, did, slipped }
@@ -31,17 +31,20 @@ pub fn Scene.explain(self, edit cast: Casting) -> List<Link> {
 
 // The last link is the means of doing what the one before it set out to do.
 fn with_aim_carried_out(take links: List<Link>) -> List<Link> {
-  aims = links[links.size - 2].beats.filter(
-    beat => beat.kind == :key and beat.statement.event.manner == :on_purpose
-  )
-
-  edit last = links[links.size - 1]
-  means = last.main_key().event.detail(:instrument)
-  for aim in aims {
-    deed = aim.statement.event
-    last.beats.push(step(if means is some(used) { deed.plus(:instrument, used) } else { deed }))
+  means = links[links.size - 1].main_key().event.detail(:instrument)
+  var achieved = List<Beat>()
+  for edit beat in links[links.size - 2].beats {
+    deed = beat.statement.event
+    if deed.manner != :on_purpose { continue }
+    achieved.push(
+      step(
+        if beat.kind == :key and means is some(used) { deed.plus(:instrument, used) } else { deed }
+      )
+    )
+    beat.is_aim = true
   }
 
+  links[links.size - 1].beats += achieved
   links
 }
 
@@ -316,7 +319,10 @@ fn rescue_from_a_tree(edit cast: Casting, who: Noun) -> List<Link> {
     place: :garden,
     telling: "The {stray} got stuck in a tree.",
     nudge: "The {stray} was somewhere high up.",
-    beats: [key(slipped(stray, :stick).plus(:location, :tree)), key(did(stray, :climb, :tree))],
+    beats: [
+      minor_key(did(stray, :climb, :tree)),
+      key(slipped(stray, :stick).plus(:location, :tree)),
+    ],
   }
 
   rescue = Link {

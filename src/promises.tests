@@ -1,0 +1,45 @@
+// These hold every generated story to what a player takes for granted, without a list of answers.
+import ./english/wording
+import ./host { Answer }
+import ./plot/plot
+import ./questions { Query, Question }
+import ./statements { event }
+
+const stories_tried = 200
+
+fn agrees(story: Story, take query: Query) -> Bool {
+  host.answer(story, Question { query }).is_yes()
+}
+
+fn worded(take query: Query) -> Text { wording.as_question(Question { query }) }
+
+// Who did what to what, for each thing that happened.
+fn deeds(story: Story) -> List<Statement> {
+  var found = List<Statement>()
+  for beat in story.links.flat_map(link => link.beats) {
+    main = beat.statement.event
+    if main.verb.shape.is_action and not main.verb.is_vague() {
+      found.push_unique(Statement {
+        ..beat.statement,
+        event: event(main.actor, main.verb, main.object),
+      })
+    }
+  }
+
+  found
+}
+
+test "no deed is done both before and after another" {
+  story = plot.generate(each(0..stories_tried))
+  done = deeds(story)
+  var muddled = List<Text>()
+  for index, one in done {
+    for other in done[..index] {
+      if agrees(story, :earlier(one, other)) and agrees(story, :earlier(other, one)) {
+        muddled.push(worded(:earlier(one, other)))
+      }
+    }
+  }
+
+  expect muddled == []
+}
