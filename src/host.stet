@@ -134,13 +134,27 @@ fn positions(story: Story, asked: Statement) -> List<Position> {
   })
 }
 
+// Whoever finds a crack isn't the cause of it, though it's there again at that point in the chain.
+fn was_there_already(story: Story, asked: Statement, thing: Noun, now: Position) -> Bool {
+  asked.event.verb == :exist
+    and (asked.event.details.is_empty() or thing.is_a(:damage))
+    and story.facts.any(fact => {
+      fact.origin is :chain(then)
+        and then.beat < now.beat
+        and fact.statement.event.actor == thing
+        and fact.statement.entails(asked)
+    })
+}
+
 fn because(story: Story, effect: Statement, cause: Statement) -> Answer {
   claim result is :yes | :indirectly | :no
 
   causes = positions(story, cause)
   var found = Answer.no
-  for later in positions(story, effect) {
-    if later.is_given { continue }
+  for fact in story.facts {
+    :chain(later) = fact.origin else continue
+    if later.is_given or not fact.statement.entails(effect) { continue }
+    if was_there_already(story, effect, fact.statement.event.actor, later) { continue }
     for prior in causes {
       // In "because of the goat", the goat can be a part of the effect itself.
       if prior.beat < later.beat or (prior.beat == later.beat and cause.event.verb == :matter) {

@@ -267,11 +267,15 @@ const implied = """
   No: Did the noise come from a FIGMENT? Did the WHO think that the WHO saw the SEEN?
 
   The WHO dropped a TOOL, which cracked the THING
-  Did the crack come from the TOOL?
+  Did the crack come from the TOOL? Did the WHO cause the crack?
   No: Did the WHO mean to drop the TOOL?
 
   The TOOL fell on the THING and cracked it
-  Did the crack come from the TOOL?
+  Did the crack come from the TOOL? Did the TOOL cause the crack?
+
+  The WHO found a MARK on the THING
+  No: Did the WHO cause the MARK? Was the damage caused by the WHO?
+  No: Was the MARK on the THING because the WHO found it?
 
   The WHO spilled LIQUID on the THING, and stained it
   Did the stain come from the LIQUID? Was there LIQUID on the THING?
@@ -298,7 +302,8 @@ const implied = """
 
   The WHO smelled smoke, and thought that the house was on fire
   Was the WHO afraid that the house would burn? Was the WHO afraid that the house was on fire?
-  Did the WHO think that the house might be on fire?
+  Did the WHO think that the house might be on fire? Was the smoke caused by the stove?
+  No: Did the WHO cause the smoke? Was there smoke because the WHO smelled smoke?
 
   The WHO had lost a JEWEL, and thought that it had fallen WHERE the SPOT
   Was the WHO worried that the JEWEL might be WHERE the SPOT?
