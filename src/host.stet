@@ -1,6 +1,9 @@
 // How the host answers. An answer depends on the story and the question's meaning, and nothing
 // else.
-import ./meanings { describes, follows, is_reworded, is_true, takes_for_granted }
+import ./meanings {
+  brings_about, came_first, can_explain, is_before, led_to, describes, follows, is_reworded,
+  is_true, takes_for_granted,
+}
 import ./nouns { Noun }
 import ./questions { Question }
 import ./statements { Event, Statement, event }
@@ -29,6 +32,21 @@ pub fn answer(story: Story, question: Question) -> Answer uses nothing {
   // Otherwise she says yes to just what the story's facts entail.
   claim if result is not :false_assumption(_) and question.query is :whether(asked) {
     result.is_yes() == is_true(story, meant(story, question, asked))
+  }
+
+  // "Before" and "after" get a yes just when the one happened earlier than the other.
+  claim if result is not :false_assumption(_) and question.query is :earlier(first, second) {
+    result.is_yes()
+      == came_first(story, meant(story, question, first), meant(story, question, second))
+  }
+
+  // "Because" gets a yes just when the chain leads from the one to the other, and a plain yes just
+  // when no link lies between them.
+  claim if result is not :false_assumption(_) and question.query is :because(effect, cause) {
+    result.is_yes()
+        == led_to(story, meant(story, question, cause), meant(story, question, effect), false)
+      and (result is :yes)
+        == led_to(story, meant(story, question, cause), meant(story, question, effect), true)
   }
 
   // What she calls irrelevant follows from no fact of the chain. If it's false, then it doesn't
@@ -134,6 +152,25 @@ fn positions(story: Story, asked: Statement) -> List<Position> {
   })
 }
 
+// Where in the chain this came about.
+fn outcomes(story: Story, asked: Statement) -> List<Position> {
+  claim every position: Position {
+    result.has(position) == any fact in story.facts {
+      fact.origin == :chain(position) and brings_about(story, fact, asked)
+    }
+  }
+
+  story.facts.filter_map(fact => {
+    :chain(position) = fact.origin else return none
+    if position.is_given or not fact.statement.entails(asked) { return none }
+    if was_there_already(story, asked, fact.statement.event.actor, position) {
+      none
+    } else {
+      position
+    }
+  })
+}
+
 // Whoever finds a crack isn't the cause of it, though it's there again at that point in the chain.
 fn was_there_already(story: Story, asked: Statement, thing: Noun, now: Position) -> Bool {
   asked.event.verb == :exist
@@ -148,26 +185,33 @@ fn was_there_already(story: Story, asked: Statement, thing: Noun, now: Position)
 
 fn because(story: Story, effect: Statement, cause: Statement) -> Answer {
   claim result is :yes | :indirectly | :no
+  claim (result is not :no) == led_to(story, cause, effect, false)
+  claim (result is :yes) == led_to(story, cause, effect, true)
 
   causes = positions(story, cause)
-  var found = Answer.no
-  for fact in story.facts {
-    :chain(later) = fact.origin else continue
-    if later.is_given or not fact.statement.entails(effect) { continue }
-    if was_there_already(story, effect, fact.statement.event.actor, later) { continue }
-    for prior in causes {
-      // In "because of the goat", the goat can be a part of the effect itself.
-      if prior.beat < later.beat or (prior.beat == later.beat and cause.event.verb == :matter) {
-        if later.link - prior.link <= 1 { return :yes }
-        found = :indirectly
-      }
-    }
+  effects = outcomes(story, effect)
+  if effects.any(
+    later => causes.any(prior => later.link - prior.link <= 1 and explains(cause, prior, later))
+  ) {
+    return :yes
   }
 
-  found
+  if effects.any(later => causes.any(prior => explains(cause, prior, later))) {
+    :indirectly
+  } else {
+    :no
+  }
+}
+
+// In "because of the goat", the goat can be a part of the effect itself.
+fn explains(cause: Statement, prior: Position, later: Position) -> Bool {
+  prior.beat < later.beat or (prior.beat == later.beat and cause.event.verb == :matter)
 }
 
 fn earlier(story: Story, first: Statement, second: Statement) -> Answer {
+  claim result is :yes | :no
+  claim (result is :yes) == came_first(story, first, second)
+
   ends = moments(story, second)
   if moments(story, first).any(start => ends.any(end => start < end)) { :yes } else { :no }
 }

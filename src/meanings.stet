@@ -3,7 +3,7 @@
 import ./nouns { Noun }
 import ./questions { Query, Question }
 import ./statements { Detail, Event, Statement }
-import ./stories { Link, Story }
+import ./stories { Fact, Link, Origin, Position, Story }
 import ./verbs { Verb }
 
 // `asked` may leave things out, or put them more broadly, but may not add or alter anything.
@@ -134,4 +134,57 @@ pub spec fn is_renamed(from: Detail, to: Detail, who: Noun) -> Bool {
 
 spec fn name(noun: Noun, who: Noun) -> Noun {
   if noun == :whoever { who } else { noun }
+}
+
+// What was always so comes first, then the afternoon's asides, and then the night's chain in order.
+pub spec fn is_before(first: Origin, second: Origin) -> Bool {
+  match second {
+    :chain(later) if not later.is_given and not later.is_aim => match first {
+      :chain(prior) => not prior.is_aim and (prior.is_given or prior.beat < later.beat)
+      :aside | :setting => true
+    }
+    :aside => first is :setting or (first is :chain(prior) and prior.is_given and not prior.is_aim)
+    :chain(_) | :setting => false
+  }
+}
+
+pub spec fn came_first(story: Story, first: Statement, second: Statement) -> Bool {
+  any one in story.facts {
+    follows(first, one.statement) and any other in story.facts {
+      follows(second, other.statement) and is_before(one.origin, other.origin)
+    }
+  }
+}
+
+// Each beat of the chain leads to those after it. It does so directly if it's in the same link, or
+// in the one just before.
+pub spec fn led_to(story: Story, cause: Statement, effect: Statement, only_directly: Bool) -> Bool {
+  any outcome in story.facts {
+    outcome.origin is :chain(later)
+      and brings_about(story, outcome, effect)
+      and any reason in story.facts {
+        reason.origin is :chain(prior)
+          and follows(cause, reason.statement)
+          and can_explain(cause, prior, later)
+          and (not only_directly or later.link <= prior.link + 1)
+      }
+  }
+}
+
+// "Because of the goat" asks only whether it had a part, which may be in the effect itself.
+pub spec fn can_explain(cause: Statement, prior: Position, later: Position) -> Bool {
+  if cause.event.verb == :matter { prior.beat <= later.beat } else { prior.beat < later.beat }
+}
+
+// Nothing in the chain caused what was so before it began, or a thing that was there already.
+pub spec fn brings_about(story: Story, outcome: Fact, effect: Statement) -> Bool {
+  :chain(now) = outcome.origin else return false
+  if now.is_given or not follows(effect, outcome.statement) { return false }
+  thing = outcome.statement.event.actor
+  lasts = effect.event.verb == :exist and (effect.event.details.size == 0 or thing.is_a(:damage))
+  not lasts or every other in story.facts {
+    if other.origin is :chain(then) and then.beat < now.beat {
+      other.statement.event.actor != thing or not follows(effect, other.statement)
+    }
+  }
 }

@@ -1,7 +1,7 @@
 // What a player relies on when reasoning from several answers. These compare one answer with
 // another, so they don't depend on how any single answer is worked out.
 
-import ./meanings { describes, follows }
+import ./meanings { came_first, is_before, led_to, describes, follows }
 import ./nouns
 import ./questions { Question }
 import ./statements { Event, Statement }
@@ -51,5 +51,44 @@ pub proof fn thinking_makes_nothing_so(story: Story, deed: Statement) {
     }
   } by {
     verbs.ways_follow_the_table(fact.statement.event.verb, deed.event.verb)
+  }
+}
+
+// Whether the story has this at no more than one point.
+spec fn happens_once(story: Story, asked: Statement) -> Bool {
+  every one in story.facts {
+    every other in story.facts {
+      if follows(asked, one.statement) and follows(asked, other.statement) {
+        not is_before(one.origin, other.origin)
+      }
+    }
+  }
+}
+
+// She agrees to both "before" and "after" only if one of the two things happened twice.
+pub proof fn time_runs_one_way(story: Story, one: Statement, other: Statement) {
+  claim if happens_once(story, one) and happens_once(story, other) {
+    not (came_first(story, one, other) and came_first(story, other, one))
+  }
+}
+
+// What she agrees is a cause, she agrees came first, unless one of the two is a deed's aim.
+pub proof fn causes_come_first(story: Story, cause: Statement, effect: Statement) {
+  require cause.event.verb != :matter
+  require every fact in story.facts {
+    if fact.origin is :chain(position) and position.is_aim {
+      not follows(cause, fact.statement) and not follows(effect, fact.statement)
+    }
+  }
+
+  claim if led_to(story, cause, effect, false) { came_first(story, cause, effect) }
+}
+
+// A red herring is never a cause or an effect, and nor is anything that didn't happen.
+pub proof fn causes_are_in_the_chain(story: Story, cause: Statement, effect: Statement) {
+  claim if led_to(story, cause, effect, false) {
+    every part in [cause, effect] {
+      any fact in story.facts { fact.origin is :chain(_) and follows(part, fact.statement) }
+    }
   }
 }

@@ -43,3 +43,16 @@ test "no deed is done both before and after another" {
 
   expect muddled == []
 }
+
+test "time and cause run in the order that the links are told" {
+  story = plot.generate(each(0..stories_tried))
+  told = story.links.map(link => link.main_key())
+  for index, later in told {
+    for gap, prior in told[..index].reversed() {
+      expect agrees(story, :earlier(prior, later)) and not agrees(story, :earlier(later, prior))
+      expect not agrees(story, :because(prior, later))
+      expect host.answer(story, Question { query: :because(later, prior) })
+        == if gap == 0 { Answer.yes } else { Answer.indirectly }
+    }
+  }
+}

@@ -107,17 +107,15 @@ fn present(facts: [Fact]) -> List<Noun> {
 fn chain_facts(links: [Link]) -> List<Fact> {
   var facts = List<Fact>(), beats_so_far = 0
   for index, link in links {
-    for beat in link.beats {
-      statement = staged(beat, link.place)
-      for wish in intentions(beat, statement.event) {
-        facts.push(Fact {
-          statement: wish,
-          origin: :chain(Position { link: index, beat: beats_so_far }),
-        })
-
+    first_deed = link.beats.find_where(beat => is_willed(beat))
+    for at, beat in link.beats {
+      if at == first_deed {
+        resolve = Position { link: index, beat: beats_so_far }
+        facts += intentions(link).map(wish => Fact { statement: wish, origin: :chain(resolve) })
         beats_so_far += 1
       }
 
+      statement = staged(beat, link.place)
       position = Position {
         link: index,
         beat: beats_so_far,
@@ -138,10 +136,17 @@ fn chain_facts(links: [Link]) -> List<Fact> {
   facts
 }
 
-// To do something on purpose is to want to. What's given is routine, and is nobody's motive.
-fn intentions(beat: Beat, deed: Event) -> List<Statement> {
-  if beat.kind == :given or deed.manner != :on_purpose { return [] }
-  [Statement { event: event(deed.actor, :want), content: deed }]
+// What's given is routine, and is nobody's motive.
+fn is_willed(beat: Beat) -> Bool {
+  beat.kind != :given and beat.statement.event.manner == :on_purpose
+}
+
+// To do something on purpose is to have wanted to, since before the link's first such deed.
+fn intentions(link: Link) -> List<Statement> {
+  link.beats.filter(beat => is_willed(beat)).map(beat => {
+    deed = staged(beat, link.place).event
+    Statement { event: event(deed.actor, :want), content: deed }
+  })
 }
 
 // The chain runs its course in one night, but what's given, and how people feel, was so all day.
