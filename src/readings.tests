@@ -112,7 +112,8 @@ const said = """
   No: Was the house on fire?
 
   The WHO tripped over the BEAST in the dark
-  Did the WHO trip over the BEAST in the dark?
+  Did the WHO trip over the BEAST in the dark? Did the WHO trip?
+  No: Did the BEAST trip over the WHO? Did the WHO trip the BEAST? Did the BEAST trip?
 
   The WHO dropped a TOOL, which cracked the THING
   Did the WHO drop a TOOL? Did the TOOL crack the THING?

@@ -58,7 +58,9 @@ pub table Verb | shape: Shape | implies: [Verb] | phrases: Str = name {
 
   // Getting about
   fall         | :motion      | [:go]           | "fall, fall over, fall down, tumble, land"
-  trip         | :deed        | []              | "trip over, trip, trip on, stumble, stumble over, slip"
+  trip         | :deed        | []              | "trip over, trip on, stumble, stumble over, slip"
+  // The parser turns this into the other's tripping over, so no fact has it.
+  trip_up      | :deed        | []              | "trip up, trip"
   escape       | :motion      | [:leave]        | "escape, get out, run away, fly away, break out, be loose, be on the loose"
   sneak        | :motion      | [:go]           | "sneak, creep, tiptoe, prowl, sneak around, sneak about, sneak out"
   intrude      | :motion      | [:go]           | "break in, break into"

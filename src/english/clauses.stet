@@ -197,6 +197,7 @@ fn Parser.active(edit self, subject: Noun, forms: Phrases<Verb>, lead: Lead) -> 
   // "It hung there."
   if target is none and verb == :put { return @completed(event(subject, :exist)) }
   var main = Event { actor: subject, verb, object: target else :anything, manner: lead.manner }
+  if target is none and verb == :trip_up { main.verb = :trip }  // "She tripped."
   if target is none and verb.shape == :change and not subject.is_creature() {
     swap(edit main.actor, edit main.object)  // "The statue turned."
   }

@@ -13,6 +13,10 @@ pub fn plain_form(said: Event) -> Event? {
     return Event { ..main, verb: :mistake }  // "took it for a ghost"
   }
 
+  if main.verb == :trip_up {
+    return Event { ..main, actor: main.object, verb: :trip, object: main.actor }
+  }
+
   if main.verb == :remove and main.object == :medicine { return Event { ..main, verb: :drink } }
   if main.verb == :make and main.object == :stove { return Event { ..main, verb: :turn_on } }
   if main.verb == :hide and main.object == :secret { return Event { ..main, verb: :have } }

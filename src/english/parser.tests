@@ -45,6 +45,11 @@ test "synonyms, tenses, voices and word order make no difference" {
     Was the cook frightened by an animal?
     Did the chef feel scared of some creature?
 
+    Did the maid trip over the cat?
+    Did the cat trip the maid?
+    Did the cat trip the maid up?
+    Was the maid tripped by the cat?
+
     Was the maid in the kitchen?
     Did the maid go to the kitchen?
     Did the maid enter the kitchen?

@@ -134,11 +134,7 @@ fn jolted(edit cast: Casting, who: Noun, place: Noun) -> List<Link> {
     place,
     telling: "The {who} tripped over the {beast} in the dark.",
     nudge: "The {who} should have looked down.",
-    beats: [
-      key(slipped(who, :trip, beast)),
-      key(slipped(beast, :trip, who)),
-      step(slipped(who, :fall)),
-    ],
+    beats: [key(slipped(who, :trip, beast)), step(slipped(who, :fall))],
   }
 
   loose(edit cast, beast) + [tumble]
