@@ -73,6 +73,8 @@ test verdict_at {
   23, "Did the bath overflow into the hall?"       => "Yes"
   14, "Was the letter on the actress?"             => "No"
   0, "Did the cook think that she saw the donkey?" => "No"
+  0, "Did the cook know about the donkey?"         => "No"
+  47, "Did the duchess own the scarf?"             => "No"
 }
 
 // She agrees to what her explanation says.

@@ -26,7 +26,7 @@ const said = """
   Did the WHO stay up late? Did the WHO knit a scarf for the OTHER? Was the scarf a gift?
   Was the scarf for the OTHER? Was the gift for the OTHER? Was the scarf meant for the OTHER?
   Did the WHO mean the scarf for the OTHER? Did the WHO want to give the scarf to the OTHER?
-  No: Was the scarf for the WHO? Did the WHO give the scarf to the OTHER?
+  No: Was the scarf for the WHO? Did the WHO give the scarf to the OTHER? Did the WHO want a scarf?
 
   The WHO stayed up late playing cards in the village, hoping to win some money
   Did the WHO stay up late? Did the WHO play cards in the village? Did the WHO hope to win money?
@@ -44,6 +44,7 @@ const said = """
   Did the WHO put sleeping medicine in some tea? Was the tea meant for the OTHER?
   Was the tea for the OTHER? Was the medicine for the OTHER? Did the WHO drug the OTHER's tea?
   No: Was the tea for the WHO? Did the OTHER drink the tea? Was the OTHER drugged?
+  No: Did the WHO want some tea?
 
   The WHO drank somebody else's tea, and fell fast asleep
   Did the WHO have some tea? Did the WHO drink somebody's tea?
@@ -120,18 +121,21 @@ const said = """
 
   The BEAST ran through the PLACE and knocked over a TOOL
   Did the BEAST run through the PLACE? Did the BEAST knock over a TOOL?
+  No: Did the BEAST use a TOOL? Did the BEAST have a TOOL?
 
   The TOOL fell on the THING and cracked it
   Did the TOOL fall on the THING? Did the TOOL crack the THING?
 
   The WHO spilled LIQUID on the THING, and stained it
   Did the WHO spill LIQUID on the THING? Did the WHO stain the THING?
+  No: Did the WHO use LIQUID? Did the WHO have a stain?
 
   Rain came into the PLACE, and soaked the THING
   Did rain come into the PLACE? Did the rain soak the THING?
 
   The WHO left the tap running in the bathroom
   Did the WHO leave the tap running in the bathroom? Was the tap running?
+  No: Did the WHO have a bath?
 
   The bath overflowed, and water leaked into the PLACE and soaked the THING
   Did the bath overflow? Did water leak into the PLACE? Did water soak the THING in the PLACE?
@@ -180,6 +184,7 @@ const said = """
 
   The WHO turned the statue with a TOOL
   Did the WHO turn the statue with a TOOL? Did the WHO want to turn the statue before turning it?
+  No: Did the TOOL turn the statue on purpose? Did the TOOL look for something?
 
   The WHO turned the statue with a TOOL, to look under it
   Did the WHO turn the statue with a TOOL to look under it?

@@ -178,13 +178,8 @@ fn real_nouns(statement: Statement) -> List<Noun> {
 // The statement, and whatever anyone who heard it would take as read.
 fn consequences(statement: Statement) -> List<Statement> {
   main = statement.event
-  var follows = side_effects(main)
-  if main.detail(:instrument) is some(used) {
-    // If the cook cracked the statue with a hammer, she used it, and it cracked the statue.
-    using = Event { ..main, verb: :use, object: used }
-    follows += [using, Event { ..main, actor: used }] + side_effects(using)
-    if carriers.has(used) { follows.push(Event { ..using, verb: :carry }) }
-  }
+  var statements: List<Statement> = [statement], follows = side_effects(main)
+  if main.detail(:instrument) is some(used) { follows += by_means_of(used, main) }
 
   if main.verb == :want
       and statement.content is some(aim)
@@ -199,13 +194,14 @@ fn consequences(statement: Statement) -> List<Statement> {
   // What's prepared for someone is meant for them.
   is_prepared = main.object != :anything and ways_to_prepare.any(way => main.verb.is_a_way_to(way))
   if is_prepared and main.detail(:sake) is some(recipient) {
-    follows.push(event(main.actor, :want, main.object).plus(:sake, recipient))
-    follows.push(event(main.object, :exist).plus(:sake, recipient))
+    meant = event(main.object, :exist).plus(:sake, recipient)
+    follows.push(meant)
+    statements.push(Statement { event: event(main.actor, :want), content: meant })
   }
 
   existing = real_nouns(statement).filter(noun => not noun.is_only_thought_of())
   follows += origins(main) + whereabouts(main) + existing.map(noun => event(noun, :exist))
-  var statements = [statement] + follows.map(each => each.stated())
+  statements += follows.map(each => each.stated())
   if main.actor.is_a(:person) and main.manner != :by_accident {
     statements.push(Statement { event: event(main.actor, :know), content: main })
   }
@@ -213,24 +209,50 @@ fn consequences(statement: Statement) -> List<Statement> {
   statements
 }
 
-const ways_to_have: [Verb] = [:use, :remove, :drop, :spill, :wear, :make, :sell, :receive, :drink]
+const ways_to_have: [Verb] = [:use, :remove, :drop, :pour, :wear, :make, :sell, :receive, :drink]
 const ways_to_send: [Verb] = [:move, :spill, :release]
 const ways_to_prepare: [Verb] = [:make, :put, :drug]
+const ways_of_tools: [Verb] = [:touch, :damage, :make, :drug]
 const ways_to_learn: [Verb] = [:see, :hear, :smell, :find]
 
 // What's moved with one of these is on it or in it.
 const carriers: [Noun] = [:trolley, :bucket, :ladle]
+
+// If the cook turned the statue with a crowbar, she used it, and it turned the statue. But it meant
+// nothing by that, and she didn't use a hammer by dropping it.
+fn by_means_of(tool: Noun, main: Event) -> List<Event> {
+  var follows = List<Event>()
+  is_accident = main.manner == :by_accident
+  if ways_of_tools.any(way => main.verb.is_a_way_to(way)) {
+    follows.push(Event {
+      ..main,
+      actor: tool,
+      manner: if is_accident { main.manner } else { none },
+    })
+  }
+
+  if is_accident { return follows }
+  using = Event { ..main, verb: :use, object: tool }
+  follows += [using] + side_effects(using)
+  if carriers.has(tool) { follows.push(Event { ..using, verb: :carry }) }
+  follows
+}
 
 fn side_effects(main: Event) -> List<Event> {
   var follows = List<Event>()
   if not main.actor.is_creature() { return follows }
   is_handled = main.verb.is_a_way_to(:touch) and main.manner == :on_purpose
   if is_handled { follows.push(Event { ..main, verb: :see }) }
-  if is_handled or ways_to_learn.any(way => main.verb.is_a_way_to(way)) {
+
+  // Whoever glimpses a donkey and takes it for a ghost doesn't know about the donkey.
+  is_glimpse = main.verb is :see | :hear and main.manner == :by_accident
+  if is_handled or (ways_to_learn.any(way => main.verb.is_a_way_to(way)) and not is_glimpse) {
     follows.push(event(main.actor, :know, main.object))
   }
 
-  if ways_to_have.any(way => main.verb.is_a_way_to(way)) {
+  // To run a bath isn't to have one, and nor is making a stain.
+  can_be_had = main.verb != :turn_on and not main.object.is_a(:damage)
+  if can_be_had and ways_to_have.any(way => main.verb.is_a_way_to(way)) {
     follows.push(Event { ..main, verb: :have, manner: none })
   }
 
@@ -297,7 +319,7 @@ fn whereabouts(main: Event) -> List<Event> {
 }
 
 // Everyone lives at the house and knows the others. The duchess owns what nobody else does,
-// unless she's in want of it.
+// unless she's in want of it, or someone wrote or knitted it.
 fn setting(facts: [Fact]) -> List<Event> {
   nouns = present(facts)
   people = nouns.filter(noun => noun.is_a(:person))
@@ -310,7 +332,12 @@ fn setting(facts: [Fact]) -> List<Event> {
   for thing in nouns.filter(
     noun => noun.is_a(:object) or noun.is_a(:pet) or noun.is_a(:farm_animal)
   ) {
-    ruled_out_by = [event(:person, :own, thing), event(:duchess, :want, thing)]
+    ruled_out_by = [
+      event(:person, :own, thing),
+      event(:duchess, :want, thing),
+      event(:person, :write, thing),
+      event(:person, :knit, thing),
+    ]
     if not facts.any(fact => ruled_out_by.any(each => fact.statement.event.entails(each))) {
       events.push(event(:duchess, :own, thing))
     }

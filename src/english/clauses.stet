@@ -240,7 +240,7 @@ fn Parser.completed(edit self, take main: Event) -> Query {
   }
 
   plain = idioms.plain_form(main) else fail Puzzlement.unclear
-  :whether(plain.stated())
+  :whether(idioms.as_stated(plain))
 }
 
 // Adds a phrase that says where, when, how or by whom. Returns false if none is here.

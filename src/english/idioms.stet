@@ -1,5 +1,5 @@
 // English has several ways to say some things. This picks the one that stories are written in.
-import /src/statements { Event, event }
+import /src/statements { Event, Statement, event }
 
 // Returns none if the event makes no sense, as "sleep the statue" doesn't.
 pub fn plain_form(said: Event) -> Event? {
@@ -48,6 +48,16 @@ pub fn plain_form(said: Event) -> Event? {
   }
 
   if main.verb == :exist and main.details.is_empty() { event(main.actor, :exist) } else { main }
+}
+
+// To mean a scarf for someone isn't to want a scarf.
+pub fn as_stated(main: Event) -> Statement {
+  if main.verb != :want or main.object == :anything or main.detail(:sake) is none {
+    return main.stated()
+  }
+
+  meant = Event { actor: main.object, verb: :exist, details: main.details }
+  Statement { event: Event { actor: main.actor, verb: :want, manner: main.manner }, content: meant }
 }
 
 fn with_fitting_object(said: Event) -> Event? {
