@@ -74,6 +74,7 @@ test verdict_at {
   14, "Was the letter on the actress?"             => "No"
   0, "Did the cook think that she saw the donkey?" => "No"
   0, "Did the cook know about the donkey?"         => "No"
+  23, "Did the butler have a bath?"                => "No"
   47, "Did the duchess own the scarf?"             => "No"
 }
 

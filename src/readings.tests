@@ -11,8 +11,9 @@ import ./stories { Link, Story }
 import ./verbs { Verb }
 
 // Each paragraph has the start of a link's telling, and then questions. A word in capitals stands
-// for whichever word the telling has there. The answers are yes, except on a line that says "No:".
-const said = """
+// for whichever word the telling has there, though PERSON and ANIMAL fit only their own kinds. The
+// answers are yes, except on a line that says "No:".
+pub const said = """
   The WHO was secretly in love with the OTHER
   Was the WHO secretly in love with the OTHER? Did the WHO keep a secret?
   Was the WHO hiding a secret?
@@ -135,7 +136,6 @@ const said = """
 
   The WHO left the tap running in the bathroom
   Did the WHO leave the tap running in the bathroom? Was the tap running?
-  No: Did the WHO have a bath?
 
   The bath overflowed, and water leaked into the PLACE and soaked the THING
   Did the bath overflow? Did water leak into the PLACE? Did water soak the THING in the PLACE?
@@ -222,7 +222,7 @@ const said = """
   """
 
 // The same, for what the explanation takes as read.
-const implied = """
+pub const implied = """
   The WHO stayed up late, knitting a scarf
   Was the scarf from the WHO? Did the WHO stay up late to knit a scarf?
 
@@ -357,10 +357,16 @@ const implied = """
   No: Did the goldfish jump?
   """
 
-const stories_read = 200
+pub const stories_read = 200
 
 fn words_of(prose: Str) -> List<Text> {
   prose.split_in(ascii_set(" ,.:")).filter(word => not word.is_empty()).map(word => "{word}")
+}
+
+fn is_named_kind(name: Str, kind: Str) -> Bool {
+  Noun.from_name(name) is some(noun)
+    and Noun.from_name(kind.lower_ascii()) is some(wider)
+    and noun.is_a(wider)
 }
 
 // The paragraph's lines of questions, filled in from the link. It's none if it's about another.
@@ -371,6 +377,7 @@ fn questions_about(link: Link, paragraph: Str) -> List<Text>? {
   for index, word in words_of(start) {
     actual = try told.get(index)
     if word.size > 1 and word == word.upper_ascii() {
+      if word is "PERSON" | "ANIMAL" and not is_named_kind(actual, word) { return none }
       questions = questions.replace(word, actual)
     } else if actual != word {
       return none
@@ -380,25 +387,44 @@ fn questions_about(link: Link, paragraph: Str) -> List<Text>? {
   questions.lines().map(line => "{line}")
 }
 
+// Each question that these paragraphs put to the story, and whether its answer should be yes.
+fn questions_in(story: Story, readings: Str) -> List<(Text, Bool)> {
+  var found = List<(Text, Bool)>()
+  for link in story.links {
+    for paragraph in readings.split_text("\n\n") {
+      for row in questions_about(link, paragraph) else [] {
+        for line in row.trim_prefix("No:").split('?').filter(each => not each.is_blank()) {
+          found.push(("{line.trim()}", not row.starts_with("No:")))
+        }
+      }
+    }
+  }
+
+  found
+}
+
+// All that a reader takes to be true of the story, given these further paragraphs.
+pub fn accepted(story: Story, further: Str) -> List<Statement> {
+  context = Context.new(story.ending())
+  [said, implied, further]
+    .flat_map(readings => questions_in(story, readings))
+    .filter(((_, is_so)) => is_so)
+    .flat_map(((line, _)) => {
+      question = parser.parse(line, context) catch _ { panic("she can't follow {line}") }
+      question.query.statements() + question.granted.map(each => each.stated())
+    })
+}
+
 fn is_answered(story: Story, line: Str, expects_yes: Bool) -> Bool {
   question = parser.parse(line, Context.new(story.ending())) catch _ { return false }
   given = host.answer(story, question)
   if expects_yes { given is :yes | :indirectly } else { given is :no | :imagined }
 }
 
-fn wrongly_answered(story: Story, readings: Str) -> List<Text> {
-  var wrong = List<Text>()
-  for link in story.links {
-    for paragraph in readings.split_text("\n\n") {
-      for row in questions_about(link, paragraph) else [] {
-        for line in row.trim_prefix("No:").split('?').filter(each => not each.is_blank()) {
-          if not is_answered(story, line, not row.starts_with("No:")) { wrong.push(line.trim()) }
-        }
-      }
-    }
-  }
-
-  wrong
+pub fn wrongly_answered(story: Story, readings: Str) -> List<Text> {
+  questions_in(story, readings)
+    .filter(((line, expects_yes)) => not is_answered(story, line, expects_yes))
+    .map(((line, _)) => line)
 }
 
 test "she agrees to whatever the explanation says" {
@@ -449,13 +475,21 @@ test "she says that somebody thought so only if the explanation does" {
   expect invented == []
 }
 
+fn links_read() -> List<Link> {
+  List.filled_by(stories_read, number => plot.generate(number).links).join([])
+}
+
+// The paragraphs that fit no link.
+pub fn unasked(readings: Str) -> List<Text> {
+  links = links_read()
+  readings.split_text("\n\n")
+    .filter(each => links.all(link => questions_about(link, each) is none))
+    .map(each => "{each}")
+}
+
 test "every link has questions here, and all of them get asked" {
-  links = List.filled_by(stories_read, number => plot.generate(number).links).join([])
   paragraphs = said.split_text("\n\n")
-  unread = links.filter(link => paragraphs.all(each => questions_about(link, each) is none))
+  unread = links_read().filter(link => paragraphs.all(each => questions_about(link, each) is none))
   expect unread.map(link => link.telling) == []
-  unasked = (paragraphs + implied.split_text("\n\n")).filter(
-    each => links.all(link => questions_about(link, each) is none)
-  )
-  expect unasked == []
+  expect unasked(said) + unasked(implied) == []
 }
