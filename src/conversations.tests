@@ -167,6 +167,25 @@ test "nothing that the explanation mentions is called irrelevant" {
   expect dismissed == []
 }
 
+// A true statement is irrelevant if only a red herring makes it so.
+test "no red herring has anyone or anything in it that the explanation mentions" {
+  story = plot.generate(each(0..150))
+  told = nouns_in(story.links.map(link => link.telling).join(" "))
+  for fact in story.facts.filter(each => each.origin == :aside) {
+    main = fact.statement.event
+    parts = event(main.actor, main.verb, main.object).nouns()
+    expect parts.filter(noun => told.has(noun) and not noun.is_a(:place)) == []
+  }
+}
+
+// She has no way to know that a verb is no description of anything in the chain.
+test verdict_at {
+  1, "Did someone play a trick?"  => "Yes"
+  2, "Did someone play a trick?"  => "No"
+  2, "Was there a murder?"        => "No"
+  2, "Did the maid play a trick?" => "No, and that's irrelevant"
+}
+
 test "a player who only follows hints wins, on the last link and no sooner" {
   story = plot.generate(each(0..150))
   var conversation = Conversation.new(story)

@@ -1,8 +1,8 @@
 // How the host answers. An answer depends on the story and the question's meaning, and nothing
 // else.
 import ./meanings {
-  brings_about, came_first, can_explain, is_before, led_to, describes, follows, is_reworded,
-  is_true, takes_for_granted,
+  brings_about, came_first, can_explain, is_before, led_to, describes, follows, is_about_outsiders,
+  is_reworded, is_true, takes_for_granted,
 }
 import ./nouns { Noun }
 import ./questions { Question }
@@ -49,8 +49,7 @@ pub fn answer(story: Story, question: Question) -> Answer uses nothing {
         == led_to(story, meant(story, question, cause), meant(story, question, effect), true)
   }
 
-  // What she calls irrelevant follows from no fact of the chain. If it's false, then it doesn't
-  // even name anything that the chain does, other than "someone".
+  // What she calls irrelevant follows from no fact of the chain.
   claim if result is :irrelevant(_) { question.query is :whether(_) }
   claim every fact in story.facts {
     if fact.origin is :chain(_) and result is :irrelevant(_) and question.query is :whether(asked) {
@@ -58,14 +57,10 @@ pub fn answer(story: Story, question: Question) -> Answer uses nothing {
     }
   }
 
+  // If it's false, then it names something more exactly than as "someone", and nothing that it so
+  // names has any part in the chain.
   claim if result is :irrelevant(false) and question.query is :whether(asked) {
-    every fact in story.facts {
-      every kind in meant(story, question, asked).nouns() {
-        if fact.origin is :chain(_) and kind is not :person | :alive {
-          not fact.statement.nouns().any(noun => noun.is_a(kind))
-        }
-      }
-    }
+    is_about_outsiders(story, meant(story, question, asked))
   }
 
   for assumption in question.assumptions() {
@@ -110,12 +105,18 @@ fn referent(story: Story, question: Question, noun: Noun) -> Noun {
 }
 
 fn whether(story: Story, asked: Statement) -> Answer {
+  claim if result is :irrelevant(false) { is_about_outsiders(story, asked) }
+
   if story.facts.any(fact => fact.origin != :aside and fact.statement.entails(asked)) {
     return :yes
   }
 
   if story.holds(asked) { return :irrelevant(true) }
   if story.facts.any(fact => imagines(fact.statement, asked)) { return :imagined }
+
+  // The facts can't hold every way to describe a deed, so a verb alone is never ruled out of the
+  // story. Only a guess about someone or something in particular can be.
+  if asked.nouns().all(noun => noun is :person | :alive) { return :no }
 
   // A plain "no" is a clue, so keep it for a guess that has anything in common with the chain.
   if story.facts.any(fact => fact.origin is :chain(_) and overlaps(fact.statement, asked)) {

@@ -188,3 +188,32 @@ pub spec fn brings_about(story: Story, outcome: Fact, effect: Statement) -> Bool
     }
   }
 }
+
+pub spec fn is_about_outsiders(story: Story, asked: Statement) -> Bool {
+  (any kind: Noun { singles_out(asked, kind) }) and every fact in story.facts {
+    every kind: Noun {
+      every noun: Noun {
+        if fact.origin is :chain(_)
+            and singles_out(asked, kind)
+            and mentions(fact.statement, noun) {
+          not noun.is_a(kind)
+        }
+      }
+    }
+  }
+}
+
+pub spec fn singles_out(asked: Statement, kind: Noun) -> Bool {
+  mentions(asked, kind) and kind is not :person | :alive
+}
+
+pub spec fn mentions(said: Statement, noun: Noun) -> Bool {
+  has_part_in(said.event, noun) or (said.content is some(content) and has_part_in(content, noun))
+}
+
+pub spec fn has_part_in(said: Event, noun: Noun) -> Bool {
+  noun != :anything
+    and (said.actor == noun
+      or said.object == noun
+      or any detail in said.details { detail.noun == noun })
+}

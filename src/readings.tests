@@ -223,6 +223,12 @@ pub const said = """
 
 // The same, for what the explanation takes as read.
 pub const implied = """
+  The WHO was secretly in love with the OTHER
+  Did the WHO know the OTHER?
+
+  The WHO was jealous of the OTHER
+  Did the WHO know the OTHER?
+
   The WHO stayed up late, knitting a scarf
   Was the scarf from the WHO? Did the WHO stay up late to knit a scarf?
 
@@ -232,6 +238,7 @@ pub const implied = """
 
   The WHO put sleeping medicine in some tea that was meant for the OTHER
   Did the WHO want the OTHER to drink the medicine? Was there medicine in the tea?
+  Did someone play a trick? Was there a prank? Did the WHO try to play a trick on the OTHER?
 
   The WHO wrote a letter with no name on it, asking the OTHER to meet
   Did the letter come from the WHO? Did the WHO want the OTHER to read the letter?
@@ -264,7 +271,7 @@ pub const implied = """
   Did the WHO want the BEAST to escape? Did the WHO want the BEAST to get out of the PLACE?
   Did the WHO mean to open the OPENING? Did the WHO open the OPENING to let the BEAST out?
   Did the WHO open the OPENING so that the BEAST would escape?
-  Did the WHO know that the BEAST escaped?
+  Did the WHO know that the BEAST escaped? Did the WHO play a trick on someone?
   No: Did the WHO want to escape?
 
   The WHO heard a noise in the PLACE, and mistook the SEEN for a FIGMENT

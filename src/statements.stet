@@ -1,5 +1,5 @@
 // What a sentence means, once its wording is gone. Stories and questions are both made of these.
-import ./meanings { describes, follows, spells_out }
+import ./meanings { describes, follows, has_part_in, mentions, spells_out }
 import ./nouns { Noun }
 import ./verbs { Verb }
 
@@ -46,10 +46,14 @@ pub fn Event.detail(self, role: Role) -> Noun? {
 pub fn Event.stated(take self) -> Statement { Statement { event: self } }
 
 pub fn Event.nouns(self) -> List<Noun> {
+  claim every noun: Noun { result.has(noun) == has_part_in(self, noun) }
+
   (@details.map(detail => detail.noun) + [@object, @actor]).filter(noun => noun != :anything)
 }
 
 pub fn Statement.nouns(self) -> List<Noun> {
+  claim every noun: Noun { result.has(noun) == mentions(self, noun) }
+
   if @content is some(content) { content.nouns() + @event.nouns() } else { @event.nouns() }
 }
 

@@ -213,7 +213,7 @@ const ways_to_have: [Verb] = [:use, :remove, :drop, :pour, :wear, :make, :sell, 
 const ways_to_send: [Verb] = [:move, :spill, :release]
 const ways_to_prepare: [Verb] = [:make, :put, :drug]
 const ways_of_tools: [Verb] = [:touch, :damage, :make, :drug]
-const ways_to_learn: [Verb] = [:see, :hear, :smell, :find]
+const ways_to_know: [Verb] = [:see, :hear, :smell, :find, :love, :envy]
 
 // What's moved with one of these is on it or in it.
 const carriers: [Noun] = [:trolley, :bucket, :ladle]
@@ -246,7 +246,7 @@ fn side_effects(main: Event) -> List<Event> {
 
   // Whoever glimpses a donkey and takes it for a ghost doesn't know about the donkey.
   is_glimpse = main.verb is :see | :hear and main.manner == :by_accident
-  if is_handled or (ways_to_learn.any(way => main.verb.is_a_way_to(way)) and not is_glimpse) {
+  if is_handled or (ways_to_know.any(way => main.verb.is_a_way_to(way)) and not is_glimpse) {
     follows.push(event(main.actor, :know, main.object))
   }
 

@@ -106,11 +106,13 @@ fn drugged(edit cast: Casting, who: Noun) -> List<Link> {
     beats: [
       given(event(rival, :own, :tea)),
       step(event(schemer, :want), event(rival, :miss, :party)),
+      step(event(schemer, :want), event(schemer, :trick, rival)),
       step(event(schemer, :want), event(rival, :sleep)),
       step(event(schemer, :want), event(rival, :drink, :tea)),
       step(event(schemer, :want), event(rival, :drink, :medicine)),
       key(did(schemer, :put, :medicine).plus(:location, :tea).plus(:sake, rival)),
       key(did(schemer, :drug, :tea).plus(:instrument, :medicine).plus(:sake, rival)),
+      step(did(schemer, :trick, :person)),
       key(slipped(schemer, :drug, who)),
       key(event(schemer, :want), event(schemer, :drug, rival)),
     ],
@@ -335,6 +337,7 @@ fn set_loose(edit cast: Casting, beast: Noun, opening: Noun, home: Noun) -> List
       minor_key(did(schemer, :open, opening)),
       key(freeing),
       step(getaway),
+      step(did(schemer, :trick, owner)),
       step(event(schemer, :know), getaway),
     ],
   }
