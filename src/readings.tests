@@ -49,6 +49,7 @@ pub const said = """
 
   The WHO drank somebody else's tea, and fell fast asleep
   Did the WHO have some tea? Did the WHO drink somebody's tea?
+  Was the tea drunk? Was the tea drunk by the WHO?
   Did the WHO fall asleep after drinking the tea?
   No: Was the tea meant for the WHO?
 

@@ -125,9 +125,14 @@ fn Parser.sees_verb(self) -> Bool {
 // What follows "the cook was".
 fn Parser.complement(edit self, subject: Noun, lead: Lead) -> Query {
   if @words.skip(:made_of) { return @identity(subject) }
-  if @words.span(lexicon.states) >= @words.span(lexicon.passives)
-      and @words.accept(lexicon.states) is some(verb) {
-    return @state(subject, verb)
+  start = @words.position()
+  passive_span = @words.span(lexicon.passives)
+  if @words.span(lexicon.states) >= passive_span and @words.accept(lexicon.states) is some(verb) {
+    // "Drunk" and "caught" are passives in "the tea was drunk" and "it was caught by the cook".
+    has_doer = @words.sees(:by) and not @words.is_at(lexicon.manners) and not verb.shape.has_object
+    is_passive = has_doer or (verb == :drunk and subject.is_a(:liquid))
+    if not is_passive or @words.position() != start + passive_span { return @state(subject, verb) }
+    @words.rewind(start)
   }
 
   if (@words.accept(lexicon.results) else @words.accept(lexicon.passives)) is some(verb) {
