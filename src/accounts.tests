@@ -110,10 +110,10 @@ const conceded = """
   The WHO dropped a TOOL, which cracked the THING
   Did the WHO carry the TOOL? Did the TOOL fall on the THING? Did the TOOL hit the THING?
   Did the WHO hit the THING with the TOOL? Did the WHO crack the THING? Did the TOOL make a crack?
-  Did the WHO make a crack in the THING? Did the THING have a crack?
+  Did the WHO make a crack? Was the THING's crack on the THING?
 
   The TOOL fell on the THING
-  Did the TOOL hit the THING? Did the TOOL make a crack in the THING? Did the THING have a crack?
+  Did the TOOL hit the THING? Did the TOOL make a crack? Was the THING's crack on the THING?
 
   The BEAST ran through the garden and knocked over a TOOL
   Did the BEAST hit the statue with the TOOL? Did the BEAST crack the statue?
@@ -124,8 +124,8 @@ const conceded = """
   Did the BEAST make a crack?
 
   The WHO spilled LIQUID on the THING
-  Did the LIQUID stain the THING? Did the WHO make a stain on the THING? Did LIQUID make a stain?
-  Did the THING have a stain?
+  Did the LIQUID stain the THING? Did the WHO make a stain? Did LIQUID make a stain?
+  Was the THING's stain on the THING?
 
   The ANIMAL spilled LIQUID
   Did the ANIMAL knock over the LIQUID?

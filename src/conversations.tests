@@ -128,6 +128,7 @@ test "each wording gets the same answer" {
     (19, "Was the gardener in debt? Did the gardener owe money to someone"),
     (23, "Did the butler gamble? Did the butler gamble with someone"),
     (5, "Was the piano damaged? Was there damage to the piano"),
+    (5, "Was the piano taken out of the house? Did the piano leave the house"),
     (1, "Was the house damaged? Was there damage to the house"),
   )
 

@@ -2,9 +2,12 @@
 import ./english/contexts { Context }
 import ./english/inflection { gerund, participle, past }
 import ./english/parser
+import ./host
 import ./nouns { Noun }
+import ./plot/plot
 import ./questions { Question }
 import ./statements { event }
+import ./stories { Link, Story }
 import ./verbs { Verb }
 
 const opening = Context.new(event(:anything, :turn, :statue))
@@ -79,5 +82,91 @@ test "every name of every noun means the same, wherever it stands" {
   for noun in Noun.all.filter(each => each != :whoever) {
     names = [noun.label()] + listed(noun.synonyms)
     expect strays(names.map(name => frame.replace("NOUN", name))) == []
+  }
+}
+
+// Each line is one question, put with different verbs or from the other side. Each word in capitals
+// is filled in with everything of its sort in the chain, and with something that's outside it.
+const converses = """
+  Was THING taken out of PLACE? Did THING leave PLACE? Did THING go out of PLACE?
+  Did WHO take THING from the house? Did WHO move THING out of the house?
+  Was the goldfish taken out of VESSEL? Did the goldfish leave VESSEL?
+  Did WHO leave PLACE? Did WHO go out of PLACE? Did WHO go away from PLACE?
+  Did WHO go to PLACE? Was WHO in PLACE? Did WHO visit PLACE?
+  Did WHO escape from PLACE? Did WHO get out of PLACE?
+  Was THING in PLACE? Did PLACE contain THING?
+  Did THING move? Was THING moved?
+  Was THING cracked? Did THING have a crack? Was there a crack in THING? Did THING break?
+  Was THING stained? Did THING have a stain? Was there a stain on THING? Was THING dirty?
+  Was THING damaged? Was there damage to THING? Did THING have any damage?
+  Was THING burned? Did THING catch fire? Was THING on fire?
+  Was THING soaked? Did THING get wet?
+  Did WHO crack THING? Did WHO make a crack in THING?
+  Did WHO stain THING? Did WHO make a stain on THING?
+  Did WHO make a noise? Did a noise come from WHO?
+  Did THING make smoke? Did smoke come from THING?
+  Did VESSEL leak? Did something leak from VESSEL?
+  Did VESSEL overflow? Did something overflow from VESSEL?
+  Did WHO own THING? Did THING belong to WHO?
+  Was THING missing? Did someone lose THING?
+  Was THING used? Did someone use THING?
+  Did WHO scare OTHER? Was OTHER afraid of WHO?
+  Did WHO trip OTHER? Did OTHER trip over WHO?
+  Did WHO make a bet with OTHER? Did OTHER make a bet with WHO?
+  """
+
+fn fits(blank: Str, noun: Noun) -> Bool {
+  not noun.is_general() and match blank {
+    "THING" => noun.is_a(:object) and not noun.is_a(:liquid)
+    "VESSEL" => noun.is_a(:container)
+    "PLACE" => noun.is_a(:place)
+    else => noun.is_creature()
+  }
+}
+
+fn fillings(story: Story, blank: Str) -> List<Noun> {
+  present = story.cast(:anything).filter(noun => fits(blank, noun))
+  involved = present.filter(noun => story.holds(event(noun, :matter).stated()))
+  outsider = (present + Noun.all.filter(noun => fits(blank, noun))).first_where(
+    noun => not involved.has(noun)
+  )
+  involved + [outsider else panic("no chain has everything of one sort")]
+}
+
+fn disagreements(story: Story) -> List<Text> {
+  var rows = converses.lines().map(row => "{row}")
+  for blank in ["WHO", "OTHER", "THING", "VESSEL", "PLACE"] {
+    nouns = fillings(story, blank)
+    rows = rows.filter(row => not row.contains(blank))
+      + rows
+        .filter(row => row.contains(blank))
+        .flat_map(row => nouns.map(noun => row.replace(blank, "the {noun}")))
+  }
+
+  rows.filter(row => {
+    answers =
+      row.split_text("? ").map(line => meaning(line).map(question => host.answer(story, question)))
+    answers.any(given => given is none or given != answers[0])
+  })
+}
+
+// Between them, these stories have every kind of link.
+const showcase = [0, 1, 2, 3, 4, 5, 6, 8, 9, 10, 14, 15, 16, 19, 23, 26, 30, 40, 43, 47, 58, 132]
+
+test "a question gets the same answer from either side, about anyone and anything" {
+  expect disagreements(plot.generate(each(showcase))) == []
+}
+
+fn kind_of(link: Link) -> List<Verb> {
+  link.beats.map(beat => beat.statement.content?.verb else beat.statement.event.verb)
+}
+
+test "the showcase has every kind of link" {
+  shown =
+    Set.of(showcase.flat_map(number => plot.generate(number).links.map(link => kind_of(link))))
+  for number in 0..200 {
+    for link in plot.generate(number).links {
+      expect (number, shown.has(kind_of(link))) == (number, true)
+    }
   }
 }

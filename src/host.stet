@@ -8,6 +8,7 @@ import ./nouns { Noun }
 import ./questions { Question }
 import ./statements { Event, Statement, event }
 import ./stories { Fact, Position, Story }
+import ./verbs { Verb }
 
 pub type Answer =
   | yes
@@ -135,7 +136,11 @@ fn imagines(fact: Statement, asked: Statement) -> Bool {
 }
 
 fn overlaps(fact: Statement, asked: Statement) -> Bool {
-  verb = asked.event.verb
+  // To ask where smoke or a noise came from is to ask what made it.
+  main = asked.event
+  asks_maker =
+    main.verb == :exist and main.actor is :smoke | :noise and main.detail(:source) is not none
+  verb = if asks_maker { Verb.make } else { main.verb }
   shares_verb =
     fact.event.verb.is_a_way_to(verb) or (fact.content is some(aim) and aim.verb.is_a_way_to(verb))
   (shares_verb and not verb.is_vague()) or shares_a_noun(fact, asked)

@@ -293,6 +293,7 @@ pub const implied = """
 
   The WHO spilled LIQUID on the THING, and stained it
   Did the stain come from the LIQUID? Was there LIQUID on the THING?
+  Did the LIQUID fall on the THING?
   No: Did the WHO stain the THING before spilling LIQUID?
 
   Rain came into the PLACE, and soaked the THING
@@ -303,7 +304,7 @@ pub const implied = """
   The bath overflowed, and water leaked into the PLACE and soaked the THING
   Did the water come from the bathroom? Did the water come from the tap?
   Did the water come from the bath? Did water leak from the bathroom onto the THING?
-  Did the water overflow? Was there water on the THING?
+  Did the water overflow? Did the bath leak? Was there water on the THING?
   No: Did the water come from the kitchen? Did the water come from the THING?
 
   The WHO threw a bucket of water over the THING
@@ -313,6 +314,7 @@ pub const implied = """
 
   A magpie got into the bedroom, and stole the JEWEL
   Did the magpie want the JEWEL? Did the JEWEL come from the bedroom?
+  Did the JEWEL leave? Did the magpie leave the bedroom?
 
   The WHO smelled smoke, and thought that the house was on fire
   Was the WHO afraid that the house would burn? Was the WHO afraid that the house was on fire?
@@ -351,13 +353,14 @@ pub const implied = """
 
   The WHO wheeled the piano to the garden
   Did the piano come from the library? Did the piano go from the library to the garden?
+  Did the piano leave the house? Did the piano leave? Did the WHO leave the house?
   No: Did the piano come from the garden? Was the piano in the garden before the WHO moved the piano?
 
   The WHO put the coat on the scarecrow
-  Did the coat come from the hall?
+  Did the coat come from the hall? Did the coat leave? Did the WHO leave the hall?
 
   The WHO hung the portrait in the stable
-  Did the portrait come from the hall?
+  Did the portrait come from the hall? Did the portrait leave? Did the WHO leave the house?
 
   The WHO put the goldfish in the teapot
   Did the goldfish come from the bowl? Did the water come from the bowl?

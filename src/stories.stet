@@ -200,7 +200,10 @@ fn consequences(statement: Statement) -> List<Statement> {
   }
 
   existing = real_nouns(statement).filter(noun => not noun.is_only_thought_of())
-  follows += origins(main) + whereabouts(main) + existing.map(noun => event(noun, :exist))
+  follows += origins(main)
+    + departures(main)
+    + whereabouts(main)
+    + existing.map(noun => event(noun, :exist))
   statements += follows.map(each => each.stated())
   if main.actor.is_a(:person) and main.manner != :by_accident {
     statements.push(Statement { event: event(main.actor, :know), content: main })
@@ -281,6 +284,19 @@ fn origins(main: Event) -> List<Event> {
   }
 
   [product]
+}
+
+// What's taken from a place leaves it, and so does whoever takes it.
+fn departures(main: Event) -> List<Event> {
+  if not main.verb.is_a_way_to(:remove)
+      or not main.details.any(each => each.role == :source and each.noun.is_a(:place)) {
+    return []
+  }
+
+  details = main.details.filter(
+    each => each.role == :time or (each.role == :source and each.noun.is_a(:place))
+  )
+  [main.object, main.actor].map(leaver => Event { actor: leaver, verb: :leave, details })
 }
 
 // Those who took part were where it happened, and where it started if anything traveled. Other

@@ -264,7 +264,8 @@ fn Parser.adjunct(edit self, edit main: Event) -> Bool {
         if noun.is_a(:object) { @first_object = noun }
       }
 
-      is_partner = noun.is_a(:person) and (is_to or main.verb is :bet | :play)
+      is_partner =
+        (is_to and noun.is_a(:person)) or (main.verb is :bet | :play and noun.is_creature())
       main =
         main.plus(if noun.is_a(:time) { :time } else if is_partner { :sake } else { role }, noun)
       return true

@@ -1,5 +1,5 @@
 // English has several ways to say some things. This picks the one that stories are written in.
-import /src/statements { Event, Statement, event }
+import /src/statements { Detail, Event, Statement, event }
 
 // Returns none if the event makes no sense, as "sleep the statue" doesn't.
 pub fn plain_form(said: Event) -> Event? {
@@ -7,6 +7,36 @@ pub fn plain_form(said: Event) -> Event? {
   if main.verb == :err and main.detail(:sake) is not none {
     // "was mistaken for"
     return Event { ..main, actor: :anything, verb: :mistake, object: main.actor }
+  }
+
+  if main.verb == :move and main.detail(:source) is not none {
+    return plain_form(Event { ..main, verb: :remove })
+  }
+
+  // A piano can't leave the house unless it's taken out, and nor can a goldfish leave its bowl.
+  is_helpless =
+    main.actor == :goldfish or (main.actor.is_a(:object) and not main.actor.is_a(:liquid))
+  if main.verb == :leave and is_helpless and main.detail(:source) is not none {
+    return Event { ..main, actor: :anything, verb: :remove, object: main.actor }
+  }
+
+  if main.verb == :have and main.object.is_a(:damage) {
+    return Event { ..main, actor: main.object, verb: :exist, object: :anything }.plus(
+      :location, main.actor,
+    )
+  }
+
+  if main.verb == :make
+      and main.object is :crack | :stain
+      and main.detail(:location) is some(marked)
+      and marked.is_a(:object) {
+    others = main.details.filter(detail => detail != Detail { role: :location, noun: marked })
+    return Event {
+      ..main,
+      verb: if main.object == :crack { :crack } else { :stain },
+      object: marked,
+      details: others,
+    }
   }
 
   if main.verb == :remove and main.detail(:sake) is some(other) and other.is_figment() {
@@ -76,7 +106,8 @@ fn with_fitting_object(said: Event) -> Event? {
   if target.is_a(:time) { return bare.plus(:time, target) }
   match said.verb {
     :escape => bare.plus(:source, target)
-    :leave if target.is_a(:place) => bare.plus(:source, target)
+    :leave if target.is_a(:place) or (target.is_a(:container) and not said.actor.is_a(:person)) =>
+      bare.plus(:source, target)
     :leave => Event { ..said, verb: :put }
     _ if target.is_a(:place) => bare.plus(:location, target)
     :go => Event { ..said, verb: :receive }     // "got a letter"

@@ -164,7 +164,7 @@ fn detail_phrase(detail: Detail, main: Event, question: Question) -> Text {
     :under => "under"
     :through => "through"
     :source => "from"
-    :sake if main.verb is :bet | :play and detail.noun.is_a(:person) => "with"
+    :sake if main.verb is :bet | :play and detail.noun.is_creature() => "with"
     :sake if main.verb is :write | :give => "to"
     :sake => "for"
     :instrument => "with"

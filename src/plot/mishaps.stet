@@ -202,6 +202,7 @@ pub fn stained(edit cast: Casting, thing: Noun, place: Noun) -> List<Link> {
   beats: List<Beat> = [
     minor_key(slipped(spiller, if is_animal { :topple } else { :drop }, spilled)),
     key(slipped(spiller, :spill, spilled).plus(:location, thing)),
+    step(slipped(spilled, :fall).plus(:location, thing)),
     key(slipped(spiller, :stain, thing).plus(:instrument, spilled)),
     step(slipped(spiller, :make, :stain).plus(:instrument, spilled).plus(:location, thing)),
     step(event(thing, :have, :stain)),
@@ -270,7 +271,8 @@ fn flooded(edit cast: Casting, thing: Noun, place: Noun) -> List<Link> {
     nudge: "The water came from upstairs.",
     beats: [
       key(overflowing),
-      step(Event { ..overflowing, actor: :water }),
+      step(Event { ..overflowing, actor: :water }.plus(:source, :bath)),
+      step(slipped(:bath, :leak)),
       step(leaking.plus(:location, place).plus(:location, thing)),
       key(slipped(:bath, :soak, thing).plus(:instrument, :water)),
       step(slipped(:water, :soak, thing).plus(:location, place)),

@@ -164,7 +164,6 @@ fn cover_up(edit cast: Casting, who: Noun, mark: Noun, thing: Noun, place: Noun)
       step(event(who, :see, mark).plus(:location, thing)),
       step(event(who, :know, mark).plus(:location, thing)),
       step(event(who, :know), event(mark, :exist).plus(:location, thing)),
-      step(event(who, :know), event(thing, :have, mark)),
       step(
         event(who, :know),
         event(:anything, if mark == :crack { :crack } else { :stain }, thing),
