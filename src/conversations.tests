@@ -294,7 +294,7 @@ const openers = ["did", "was", "has", "was there", "was it", "didn't", "does it 
 const names = [
   "someone", "the cook", "the vicar", "she", "he", "they", "it", "an animal", "the goat",
   "the statue", "a tool", "the tool", "something", "a ghost", "the burglar", "whoever moved it",
-  "the thief", "the duchess's coat", "",
+  "whatever hit it", "the thief", "the duchess's coat", "",
 ]
 
 const doings = [
@@ -350,6 +350,12 @@ test "the answer that she gives is the answer to the question that she restates"
     expect (restated, host.answer(story, again)) == (restated, given)
     context.remember(question, given.is_yes())
   }
+}
+
+test "after a someone has done something, she is that someone, and not the tool" {
+  var conversation = Conversation.new(plot.generate(2))
+  expect conversation.respond("Did someone crack the statue?").text.starts_with("Yes.")
+  expect conversation.respond("Did she trip?").text.contains("? Yes.")
 }
 
 test "the notes show the chain so far, and the leads that it doesn't cover" {

@@ -1,8 +1,8 @@
 // How the host answers. An answer depends on the story and the question's meaning, and nothing
 // else.
 import ./meanings {
-  brings_about, came_first, can_explain, is_before, led_to, describes, follows, is_about_outsiders,
-  is_reworded, is_true, takes_for_granted,
+  brings_about, came_first, can_explain, is_before, led_to, describes, did, follows,
+  is_about_outsiders, is_reworded, is_true, takes_for_granted,
 }
 import ./nouns { Noun }
 import ./questions { Question }
@@ -91,18 +91,31 @@ fn meant(story: Story, question: Question, part: Statement) -> Statement {
 
 fn referent(story: Story, question: Question, noun: Noun) -> Noun {
   claim if noun != :whoever { result == noun }
+
+  // "Whoever" is one who did it, and a person if any person did.
   claim if noun == :whoever and question.whoever is some(deed) {
-    if any fact in story.facts { describes(deed, fact.statement.event) } {
-      any fact in story.facts {
-        describes(deed, fact.statement.event) and fact.statement.event.actor == result
+    every fact in story.facts {
+      if describes(deed, fact.statement.event) {
+        did(story, result, deed)
+          and (question.is_whatever
+            or result.is_a(:person)
+            or not fact.statement.event.actor.is_a(:person))
       }
     }
   }
 
   if noun != :whoever { return noun }
   described = question.whoever else return noun
-  fact = story.facts.first_where(each => each.statement.event.entails(described)) else return noun
-  fact.statement.event.actor
+  doers = story.facts.filter_map(fact => {
+    main = fact.statement.event
+    if main.entails(described) { main.actor } else { none }
+  })
+
+  first = doers.first() else return noun
+  if question.is_whatever { return first }
+  doers.first_where(each => each.is_a(:person))
+    else doers.first_where(each => each.is_a(:animal))
+    else first
 }
 
 fn whether(story: Story, asked: Statement) -> Answer {

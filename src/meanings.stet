@@ -107,6 +107,12 @@ spec fn says_too_little(verb: Verb) -> Bool {
   verb is :exist | :matter | :act | :touch | :use | :go | :err
 }
 
+pub spec fn did(story: Story, who: Noun, deed: Event) -> Bool {
+  any fact in story.facts {
+    describes(deed, fact.statement.event) and fact.statement.event.actor == who
+  }
+}
+
 // `named` says all that `part` does and no more, with `who` in each place where that has :whoever.
 pub spec fn is_reworded(part: Statement, named: Statement, who: Noun) -> Bool {
   has_name_put_in(part.event, named.event, who) and match part.content {

@@ -18,6 +18,8 @@ pub data Question {
   granted: List<Event> = [],
   // What the one that it calls :whoever did.
   whoever: Event? = none,
+  // It says "whatever", and so may mean a tool sooner than whoever held it.
+  is_whatever: Bool = false,
 }
 
 pub fn Query.statements(self) -> List<Statement> {

@@ -282,10 +282,12 @@ pub const implied = """
 
   The WHO dropped a TOOL, which cracked the THING
   Did the crack come from the TOOL? Did the WHO cause the crack?
+  Did whoever cracked the THING drop a TOOL? Did whatever hit the THING fall on the THING?
   No: Did the WHO mean to drop the TOOL?
 
   The TOOL fell on the THING and cracked it
   Did the crack come from the TOOL? Did the TOOL cause the crack?
+  Is whoever cracked the THING an animal? Is whatever cracked the THING a tool?
 
   The WHO found a MARK on the THING
   No: Did the WHO cause the MARK? Was the damage caused by the WHO?

@@ -73,6 +73,7 @@ fn Parser.finish(self, take query: Query) -> Question {
     ),
     granted: @granted.sorted_by(each => Int(each.object)),
     whoever: @whoever,
+    is_whatever: @words.words.has("whatever"),
   }
 }
 

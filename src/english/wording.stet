@@ -25,6 +25,7 @@ fn Clause.foretold(self) -> Text {
 
 pub fn as_question(question: Question) -> Text {
   full = in_full(question)
+  if question.is_whatever { return full }
   description = noun_phrase(:whoever, question)
   (start, some(rest)) = full.cut_text(description) else return full
   "{start}{description}{rest.replace(description, "that person")}"
@@ -198,7 +199,7 @@ fn noun_phrase(noun: Noun, question: Question) -> Text {
   }
 
   match noun {
-    :whoever => "whoever"
+    :whoever => if question.is_whatever { "whatever" } else { "whoever" }
     :anything => "something"
     :person => "someone"
     _ if noun.is_quality() => "something {noun}"
