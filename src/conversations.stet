@@ -36,6 +36,9 @@ pub fn Conversation.respond(edit self, line: Str) -> Reply uses nothing {
 }
 
 fn Conversation.answer(edit self, line: Str) -> Reply {
+  // A question ends the game just when it establishes the last link.
+  claim if not (old @game).is_solved() { result.is_last == @game.is_solved() }
+
   question = parser.parse(line, @context) catch why { return Reply { text: replies.puzzled(why) } }
   turn = @game.ask(question)
   @questions_asked += 1

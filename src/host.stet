@@ -35,6 +35,17 @@ pub fn answer(story: Story, question: Question) -> Answer uses nothing {
     result.is_yes() == is_true(story, meant(story, question, asked))
   }
 
+  // Whatever is true of a beat of any link gets a plain yes.
+  claim if result is not :false_assumption(_) and question.query is :whether(asked) {
+    every link in story.links {
+      every beat in link.beats {
+        if follows(meant(story, question, asked), stories.staged(beat, link.place)) {
+          result is :yes
+        }
+      }
+    }
+  }
+
   // "Before" and "after" get a yes just when the one happened earlier than the other.
   claim if result is not :false_assumption(_) and question.query is :earlier(first, second) {
     result.is_yes()

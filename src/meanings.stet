@@ -223,3 +223,9 @@ pub spec fn has_part_in(said: Event, noun: Noun) -> Bool {
       or said.object == noun
       or any detail in said.details { detail.noun == noun })
 }
+
+pub spec fn is_recorded(facts: [Fact], link: Int, told: Statement) -> Bool {
+  any fact in facts {
+    fact.statement == told and fact.origin is :chain(position) and position.link == link
+  }
+}

@@ -1,5 +1,5 @@
 // A hidden story: a chain of links that ends in a scene, and every fact that follows from it.
-import ./meanings { is_true }
+import ./meanings { is_recorded, is_true }
 import ./nouns { Noun }
 import ./statements { Event, Statement, event }
 import ./verbs { Verb }
@@ -65,12 +65,19 @@ pub type Story {
   pub readonly links: List<Link>,
   pub readonly facts: List<Fact>,
 }
+  // Nothing that happens in a link is left out of the chain's facts.
+  claim every index, link in @links {
+    every beat in link.beats { is_recorded(@facts, index, staged(beat, link.place)) }
+  }
 
 pub fn Story.new(take scene: Text, take links: List<Link>, asides: [Aside]) -> Story {
   var facts = chain_facts(links)
   for aside in asides {
     statement = located(aside.event, aside.place).plus(:time, :day).stated()
-    facts += consequences(statement).map(each => Fact { statement: each, origin: :aside })
+    facts += ([statement] + consequences(statement)).map(each => Fact {
+      statement: each,
+      origin: :aside,
+    })
   }
 
   facts += setting(facts).map(each => Fact { statement: each.stated(), origin: :setting })
@@ -105,10 +112,28 @@ fn present(facts: [Fact]) -> List<Noun> {
 }
 
 fn chain_facts(links: [Link]) -> List<Fact> {
+  claim every index, link in links {
+    every beat in link.beats { is_recorded(result, index, staged(beat, link.place)) }
+  }
+
   var facts = List<Fact>(), beats_so_far = 0
   for index, link in links {
+    invariant every done in 0..index {
+      every each in links[done].beats { is_recorded(facts, done, staged(each, links[done].place)) }
+    }
+
     first_deed = link.beats.find_where(beat => is_willed(beat))
     for at, beat in link.beats {
+      invariant every done in 0..index {
+        every each in links[done].beats {
+          is_recorded(facts, done, staged(each, links[done].place))
+        }
+      }
+
+      invariant every each in link.beats[..at] {
+        is_recorded(facts, index, staged(each, link.place))
+      }
+
       if at == first_deed {
         resolve = Position { link: index, beat: beats_so_far }
         facts += intentions(link).map(wish => Fact { statement: wish, origin: :chain(resolve) })
@@ -123,12 +148,10 @@ fn chain_facts(links: [Link]) -> List<Fact> {
         is_aim: beat.is_aim,
       }
 
-      effects = if beat.is_aim { [statement] } else { consequences(statement) }
+      facts.push(Fact { statement, origin: :chain(position) })
+      effects = if beat.is_aim { List<Statement>() } else { consequences(statement) }
       involved = real_nouns(statement).map(noun => event(noun, :matter).stated())
-      for each in effects + involved {
-        facts.push(Fact { statement: each, origin: :chain(position) })
-      }
-
+      facts += (effects + involved).map(each => Fact { statement: each, origin: :chain(position) })
       beats_so_far += 1
     }
   }
@@ -151,6 +174,17 @@ fn intentions(link: Link) -> List<Statement> {
 
 // The chain runs its course in one night, but what's given, and how people feel, was so all day.
 pub fn staged(beat: Beat, place: Noun?) -> Statement {
+  // It only adds when and where.
+  claim result.content == beat.statement.content
+  claim identical(result.event, Event { ..beat.statement.event, details: result.event.details })
+  claim every detail in beat.statement.event.details { result.event.details.has(detail) }
+  claim every detail in result.event.details {
+    beat.statement.event.details.has(detail)
+      or detail.role is :time
+      or detail.noun == place
+      or detail.noun == :house
+  }
+
   var main = beat.statement.event.plus(:time, :night)
   if beat.kind == :given or main.verb is :love | :envy | :dislike | :owe {
     main = main.plus(:time, :day)
@@ -175,10 +209,10 @@ fn real_nouns(statement: Statement) -> List<Noun> {
   real
 }
 
-// The statement, and whatever anyone who heard it would take as read.
+// Whatever anyone who heard the statement would take as read.
 fn consequences(statement: Statement) -> List<Statement> {
   main = statement.event
-  var statements: List<Statement> = [statement], follows = side_effects(main)
+  var statements = List<Statement>(), follows = side_effects(main)
   if main.detail(:instrument) is some(used) { follows += by_means_of(used, main) }
 
   if main.verb == :want
