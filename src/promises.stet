@@ -16,6 +16,8 @@ pub proof fn vaguer_is_true_too(story: Story, exact: Statement, vague: Statement
     if follows(exact, fact.statement) and follows(vague, exact) { follows(vague, fact.statement) }
   } by {
     descriptions_nest(fact.statement.event, exact.event, vague.event)
+
+    // The same goes for what's thought or wanted.
     if fact.statement.content is some(a) and exact.content is some(b) and vague.content is some(c) {
       descriptions_nest(a, b, c)
     }
@@ -49,8 +51,6 @@ pub proof fn thinking_makes_nothing_so(story: Story, deed: Statement) {
     if fact.statement.event.verb.is_a_way_to(deed.event.verb) and deed.event.verb.shape.is_action {
       fact.statement.event.verb.shape.is_action
     }
-  } by {
-    verbs.ways_follow_the_table(fact.statement.event.verb, deed.event.verb)
   }
 }
 

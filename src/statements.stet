@@ -109,7 +109,6 @@ pub fn Event.replacing(self, change: fn(Noun) -> Noun) -> Event {
   }
 
   for at, detail in @details {
-    invariant changed.actor == change(@actor) and changed.object == change(@object)
     invariant changed.verb == @verb and changed.manner == @manner
     invariant every from in @details[..at] {
       changed.details.has(Detail { role: from.role, noun: change(from.noun) })

@@ -118,10 +118,6 @@ fn chain_facts(links: [Link]) -> List<Fact> {
 
   var facts = List<Fact>(), beats_so_far = 0
   for index, link in links {
-    invariant every done in 0..index {
-      every each in links[done].beats { is_recorded(facts, done, staged(each, links[done].place)) }
-    }
-
     first_deed = link.beats.find_where(beat => is_willed(beat))
     for at, beat in link.beats {
       invariant every done in 0..index {
