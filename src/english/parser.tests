@@ -246,6 +246,7 @@ test "she doesn't guess at what came up in play, either" {
 
 // Things that generated questions found.
 test restated_in {
+  "Did something burn someone?"                => "Was someone burned?"
   "Did something want to hide someone?"        => "Did something want to hide someone?"
   "Was whoever moved it in the hall?"          => "Was whoever moved the statue in the hall?"
   "Was whoever put it in the hall afraid?"     => "Was whoever put the statue in the hall afraid?"

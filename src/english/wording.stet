@@ -110,7 +110,9 @@ fn core(main: Event, question: Question) -> Clause {
   }
 
   if verb != "be" and main.actor == :anything {
-    rest = if main.verb == :burn { "burning" } else { joined([participle(verb), particles]) }
+    // "Was the cook burning?" would ask whether she burned something.
+    is_alight = main.verb == :burn and not main.object.is_creature()
+    rest = if is_alight { "burning" } else { joined([participle(verb), particles]) }
     return Clause { subject: target, verb: "be", rest }
   }
 
