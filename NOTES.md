@@ -2,6 +2,7 @@
 
 ## Open questions about the spec
 - Did the last deed achieve its aim? An explanation says only that someone wanted to dry the piano or rescue the cat, and what they did about it. Here they did dry it or rescue it, so that doesn't count as only wanted. Nobody does scare off a burglar or find a lost jewel.
+- Should "Did anyone die?" be irrelevant? Here it gets a plain no, as does any wrong guess with only a "someone" and a verb. That gives less away, but she can't be sure that a verb doesn't describe something in the chain.
 
 ## Rules that must always hold
 1. The story never changes once I've started asking.
@@ -12,14 +13,20 @@
 6. Every story can be solved with questions that the host understands.
 7. If the explanation says that something happened, and I ask about it in words that the host understands, she says yes, and never calls it a false assumption.
 8. She never says yes to something that was only believed, wanted, feared or searched for.
+9. She never agrees that one deed came both before and after another.
 
 ## Other rules
 - An essential link is one event of the chain. The player has to say what happened and who or what took part, but needn't also ask whether each event caused the next.
 - "The dog" assumes that there is a dog, and "a dog" doesn't.
 - "No" means that something is no part of the story, even if the story doesn't rule it out.
-- A wrong guess gets a plain no if it has a verb or a noun in common with the chain, and is otherwise irrelevant. "Someone" doesn't count.
+- A wrong guess gets a plain no if it has a verb or a noun in common with the chain, or names nobody and nothing in particular. Otherwise it's irrelevant. "Someone" counts as neither in common nor in particular.
 - "Somebody thought so" is for a belief, and not for a fear. To be afraid that something would or might happen is a fear, but to be afraid that it had is to think so.
-- Whoever did something on purpose that night wanted to.
+- Whoever did something on purpose that night wanted to, beforehand.
+- Everything in the chain is a cause of all that comes later in it, but finding a crack doesn't cause it.
+- The last deed's aim, such as hiding the crack, happens after that deed. It counts as both a reason for it and a result of it.
+- Two accounts of one deed, such as putting medicine in the tea and drugging it, count as one after the other.
+- A tool shares in what's physically done with it, but never on purpose. What does harm by accident wasn't "used".
+- "Whoever" means a person if one did it, and otherwise an animal. "Whatever" may mean a thing.
 - The chain runs its course in one night. The red herrings happened that afternoon.
 - Asking why, how, with what or at what time something was done assumes that it was. So do "before", "after" and "know that", and "the cook's ring" assumes that she had it.
 - "The wind", "the morning" and "the kitchen" assume nothing.
