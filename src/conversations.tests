@@ -392,3 +392,11 @@ test verdict_on_sample {
   "Does it matter that the maid read a book?" => "Yes, but that's irrelevant"
   "Was it turned because of love?"            => "Yes, though not directly"
 }
+
+test "a pronoun can stand for what the same question has named" {
+  expect verdict_at(1, "Did the pie burn because the butler forgot it?") == "Yes"
+  expect verdict_at(1, "Did the governess drug the butler before he fell asleep?") == "Yes"
+  expect verdict_at(2, "Did the actress trip over the cat after it escaped?") == "Yes"
+  expect verdict_at(21, "Did the ladder fall because the goat hit it?") == "Yes"
+  expect verdict_at(21, "Did the goat escape before the duchess turned it?") == "Yes"
+}
