@@ -2,11 +2,12 @@
 import ./english/contexts { Context }
 import ./english/inflection { gerund, participle, past }
 import ./english/parser
+import ./english/wording
 import ./host
 import ./nouns { Noun }
 import ./plot/plot
 import ./questions { Question }
-import ./statements { event }
+import ./statements { Statement, event }
 import ./stories { Link, Story }
 import ./verbs { Verb }
 
@@ -169,4 +170,47 @@ test "the showcase has every kind of link" {
       expect (number, shown.has(kind_of(link))) == (number, true)
     }
   }
+}
+
+fn pronoun_for(noun: Noun) -> Str? {
+  if noun.is_general() { return none }
+  if noun.is_a(:man) { return "he" }
+  if noun.is_a(:woman) { return "she" }
+  if noun.is_a(:object) or noun.is_a(:animal) { "it" } else { none }
+}
+
+// Who did what to what, in each beat of the chain.
+fn gists(story: Story) -> List<Statement> {
+  var found = List<Statement>()
+  for beat in story.links.flat_map(link => link.beats) {
+    main = beat.statement.event
+    if beat.statement.content is none {
+      found.push_unique(event(main.actor, main.verb, main.object).stated())
+    }
+  }
+
+  found
+}
+
+// A question about both, and the same with a pronoun for whatever the second has in common with the
+// first. There are none where the pronoun could stand for two things.
+fn with_pronouns(first: Statement, second: Statement) -> List<Text> {
+  named = first.nouns() + second.nouns()
+  line = wording.as_question(Question { query: :earlier(first, second), definite: named })
+  (start, some(rest)) = line.cut_text(" before ") else return []
+  [line] + second.nouns().filter_map(noun => {
+    pronoun = try pronoun_for(noun)
+    has_rival = named.any(other => other != noun and pronoun_for(other) == pronoun)
+
+    // The scene has the statue turned, so that's a rival for the "it" of "moved it".
+    recalls_scene = pronoun == "it" and Verb.turn.is_a_way_to(second.event.verb)
+    if has_rival or recalls_scene or not first.nouns().has(noun) { return none }
+    "{start} before {rest.replace("the {noun}", pronoun)}"
+  })
+}
+
+test "a pronoun means the only one of its sort in the question, wherever that stands" {
+  told = gists(plot.generate(each(showcase)))
+  groups = told.flat_map(first => told.map(second => with_pronouns(first, second)))
+  expect groups.filter(lines => lines.size > 1).flat_map(lines => strays(lines)) == []
 }
