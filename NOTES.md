@@ -26,6 +26,7 @@
 - The last deed's aim, such as hiding the crack, happens after that deed. It counts as both a reason for it and a result of it.
 - Two accounts of one deed, such as putting medicine in the tea and drugging it, count as one after the other.
 - A tool shares in what's physically done with it, but never on purpose. What does harm by accident wasn't "used".
+- After "because", "before", "after" or "when", a pronoun means what the same question has named, if anything fits. But the "it" of "turned it" is still whatever was last agreed to be turned.
 - "Whoever" means a person if one did it, and otherwise an animal. "Whatever" may mean a thing.
 - The chain runs its course in one night. The red herrings happened that afternoon.
 - Asking why, how, with what or at what time something was done assumes that it was. So do "before", "after" and "know that", and "the cook's ring" assumes that she had it.

@@ -77,14 +77,19 @@ pub fn Context.somebody(self, kind: Noun, other_than: Noun?) -> Referent? {
   if @agent is :named(noun) and (not noun.is_a(kind) or noun == other_than) { none } else { @agent }
 }
 
-// What "it" means. After a verb that has been used before, it's that verb's object again.
-pub fn Context.something(self, verb: Verb?, other_than: Noun?) -> Noun? {
-  if verb is some(used) and not used.is_vague() {
-    for known in [@deed, @ending] {
-      if known.verb.is_a_way_to(used) and known.object != :anything { return known.object }
-    }
+// After a verb that has been used before, "it" is that verb's object again.
+pub fn Context.usual_object(self, verb: Verb?) -> Noun? {
+  used = try verb
+  if used.is_vague() { return none }
+  for known in [@deed, @ending] {
+    if known.verb.is_a_way_to(used) and known.object != :anything { return known.object }
   }
 
+  none
+}
+
+// What "it" means when the question gives no better clue.
+pub fn Context.something(self, other_than: Noun?) -> Noun? {
   @mentioned.last_where(each => (each.is_a(:object) or each.is_a(:animal)) and each != other_than)
 }
 

@@ -9,19 +9,48 @@ fn Parser.pronoun(edit self) -> Noun? {
   word: Text = try @words.words.get(@words.position())
   kind = try @words.accept(lexicon.pronouns)
   if kind == :object {
-    if @first_object is some(first) and first.is_a(:object) and first != @subject { return first }
-
-    return @recalled(@context.something(@verb, @subject) else fail Puzzlement.ambiguous(word))
+    return @thing_in_question() else fail Puzzlement.ambiguous(word)
   }
 
   if kind == :person and @whoever is not none { return :whoever }
 
   // In "Did the cook run because she was afraid?", she is the cook.
   if @first_subject is some(first) and first != @subject and could_be(first, kind) { return first }
+  if kind != :person and @antecedent(noun => noun.is_a(kind)) is some(named) {
+    return @recalled(named)
+  }
+
   match @context.somebody(kind, @subject) else fail Puzzlement.ambiguous(word) {
     :named(noun) => @recalled(noun)
     :described(doing) => @refer_to(doing)
   }
+}
+
+// What the "it" that has just been read stands for.
+fn Parser.thing_in_question(edit self) -> Noun? {
+  may_be_lifeless = not @sees_verb_of_a_creature()
+  if @first_object is some(first)
+      and first.is_a(:object)
+      and first != @subject
+      and may_be_lifeless {
+    return first
+  }
+
+  if @context.usual_object(@verb) is some(usual) { return @recalled(usual) }
+  named = @antecedent(noun => noun.is_a(:animal) or (noun.is_a(:object) and may_be_lifeless))
+  @recalled(try (named else @context.something(@subject)))
+}
+
+fn Parser.antecedent(self, fits: fn(Noun) -> Bool) -> Noun? {
+  @antecedents.first_where(noun => noun != @subject and fits(noun))
+}
+
+// In "Was the gate open before it escaped?", it isn't the gate.
+fn Parser.sees_verb_of_a_creature(self) -> Bool {
+  var words = copy @words
+  while words.skip(:be) or (words.span(lexicon.actives) <= 1 and words.skip(:helper)) {}
+  verb = words.accept(lexicon.states) else words.accept(lexicon.actives)
+  @subject is none and verb is some(:escape | :want | :hunger | :fear)
 }
 
 fn could_be(noun: Noun, kind: Noun) -> Bool {

@@ -27,6 +27,8 @@ type Parser {
   first_object: Noun? = none,
   subject: Noun? = none,
   verb: Verb? = none,
+  // All that the main clause named, once a cause or a time is being read. Its subject is first.
+  antecedents: List<Noun> = [],
   definite: List<Noun> = [],
   granted: List<Event> = [],
   whoever: Event? = none,

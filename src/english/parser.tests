@@ -204,6 +204,12 @@ test restated_in {
   "Did the cook think it was a ghost?"                   => "Did the cook think that there was a ghost?"
 }
 
+// Only a creature escapes, whatever else the question has named.
+test restated_in {
+  "Did the goat hit a ladder after it had got out?"       => "Did the goat escape before the goat hit a ladder?"
+  "Did the goat fall? Was a gate open before it escaped?" => "Was a gate opened before the goat escaped?"
+}
+
 test "she asks when she can't tell who is meant" {
   expect restated_in("Did the cook turn it? Was he afraid?") fails :ambiguous("he")
   expect restated_in("Was an animal involved? Was it big?") fails :ambiguous("the animal")
