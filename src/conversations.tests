@@ -400,3 +400,10 @@ test "a pronoun can stand for what the same question has named" {
   expect verdict_at(21, "Did the ladder fall because the goat hit it?") == "Yes"
   expect verdict_at(21, "Did the goat escape before the duchess turned it?") == "Yes"
 }
+
+test "she agrees to the scene that she has just shown" {
+  expect verdict_at(1, "Is the portrait hanging in the stable this morning?") == "Yes"
+  expect verdict_at(1, "Was the portrait in the hall before the vicar moved it?") == "Yes"
+  expect verdict_at(21, "Is the statue facing the wrong way this morning?") == "Yes"
+  expect verdict_at(21, "Was the statue in the garden because the goat escaped?") == "No"
+}
