@@ -182,14 +182,16 @@ pub spec fn can_explain(cause: Statement, prior: Position, later: Position) -> B
   if cause.event.verb == :matter { prior.beat <= later.beat } else { prior.beat < later.beat }
 }
 
-// Nothing in the chain caused what was so before it began, or a thing that was there already.
+// Nothing in the chain caused what was so before it began, or a thing that was there already, or
+// its being where it always is.
 pub spec fn brings_about(story: Story, outcome: Fact, effect: Statement) -> Bool {
   :chain(now) = outcome.origin else return false
   if now.is_given or not follows(effect, outcome.statement) { return false }
   thing = outcome.statement.event.actor
-  lasts = effect.event.verb == :exist and (effect.event.details.size == 0 or thing.is_a(:damage))
-  not lasts or every other in story.facts {
-    if other.origin is :chain(then) and then.beat < now.beat {
+  lasts = effect.event.details.size == 0 or thing.is_a(:damage)
+  effect.event.verb != :exist or every other in story.facts {
+    if other.origin is :setting
+        or (lasts and other.origin is :chain(then) and then.beat < now.beat) {
       other.statement.event.actor != thing or not follows(effect, other.statement)
     }
   }

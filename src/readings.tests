@@ -290,6 +290,7 @@ pub const implied = """
   Is whoever cracked the THING an animal? Is whatever cracked the THING a tool?
 
   The WHO found a MARK on the THING
+  Is there a MARK on the THING this morning?
   No: Did the WHO cause the MARK? Was the damage caused by the WHO?
   No: Was the MARK on the THING because the WHO found it?
 
@@ -370,6 +371,38 @@ pub const implied = """
   No: Did the goldfish jump?
   """
 
+// The same, for the opening scene.
+const shown = """
+  The statue in the garden has always faced the house
+  Is the statue facing the other way this morning? Is the statue in the garden this morning?
+  Was the statue in the garden yesterday afternoon?
+  No: Was the statue turned this morning? Was the statue in the garden because someone turned it?
+
+  The grand piano belongs in the library
+  Is the piano in the garden this morning? Was the piano in the library yesterday afternoon?
+  Was the piano in the library before it was moved? Is the piano in the garden because it was moved?
+  No: Is the piano in the library this morning? Was the piano in the garden yesterday afternoon?
+  No: Was the piano in the library because of someone?
+
+  This morning the scarecrow in the garden is wearing the duchess's velvet coat
+  Is the scarecrow wearing the coat this morning? Is the coat on the scarecrow this morning?
+  Is the scarecrow in the garden this morning? Was the scarecrow in the garden yesterday afternoon?
+  Was the coat in the hall before it was moved? Is the coat on the scarecrow because it was moved?
+  No: Is the coat in the hall this morning? Was the scarecrow in the garden because of someone?
+
+  The duchess's portrait belongs in the hall
+  Is the portrait in the stable this morning? Was the portrait in the hall yesterday afternoon?
+  Was the portrait in the hall before it was moved? Was the portrait in the house during the day?
+  Is the portrait in the stable because it was moved?
+  No: Is the portrait in the hall this morning? Was the portrait in the hall because of someone?
+
+  This morning the goldfish is swimming in the teapot
+  Is the goldfish swimming in the teapot this morning? Is there water in the teapot this morning?
+  Was the goldfish in the bowl yesterday afternoon? Was the goldfish in the bowl before it was moved?
+  Is the goldfish in the teapot because it was moved?
+  No: Is the goldfish in the bowl this morning? Was the goldfish in the bowl because of someone?
+  """
+
 pub const stories_read = 200
 
 fn words_of(prose: Str) -> List<Text> {
@@ -382,11 +415,11 @@ fn is_named_kind(name: Str, kind: Str) -> Bool {
     and noun.is_a(wider)
 }
 
-// The paragraph's lines of questions, filled in from the link. It's none if it's about another.
-fn questions_about(link: Link, paragraph: Str) -> List<Text>? {
+// The paragraph's lines of questions, filled in from the prose. It's none if it doesn't fit.
+fn questions_about(prose: Str, paragraph: Str) -> List<Text>? {
   (start, rest) = paragraph.cut('\n')
   var questions: Text = try rest
-  told = words_of(link.telling)
+  told = words_of(prose)
   for index, word in words_of(start) {
     actual = try told.get(index)
     if word.size > 1 and word == word.upper_ascii() {
@@ -403,9 +436,9 @@ fn questions_about(link: Link, paragraph: Str) -> List<Text>? {
 // Each question that these paragraphs put to the story, and whether its answer should be yes.
 fn questions_in(story: Story, readings: Str) -> List<(Text, Bool)> {
   var found = List<(Text, Bool)>()
-  for link in story.links {
+  for prose in story.links.map(link => link.telling) + [story.scene] {
     for paragraph in readings.split_text("\n\n") {
-      for row in questions_about(link, paragraph) else [] {
+      for row in questions_about(prose, paragraph) else [] {
         for line in row.trim_prefix("No:").split('?').filter(each => not each.is_blank()) {
           found.push(("{line.trim()}", not row.starts_with("No:")))
         }
@@ -446,6 +479,12 @@ test "she agrees to whatever the explanation says" {
 
 test "she agrees to what plainly follows from the explanation" {
   expect wrongly_answered(plot.generate(each(0..stories_read)), implied) == []
+}
+
+test "she agrees to what the scene shows, and to how things stood before" {
+  story = plot.generate(each(0..stories_read))
+  expect not questions_in(story, shown).is_empty()
+  expect wrongly_answered(story, shown) == []
 }
 
 test "whoever did something on purpose that night wanted to" {
@@ -496,13 +535,14 @@ fn links_read() -> List<Link> {
 pub fn unasked(readings: Str) -> List<Text> {
   links = links_read()
   readings.split_text("\n\n")
-    .filter(each => links.all(link => questions_about(link, each) is none))
+    .filter(each => links.all(link => questions_about(link.telling, each) is none))
     .map(each => "{each}")
 }
 
 test "every link has questions here, and all of them get asked" {
   paragraphs = said.split_text("\n\n")
-  unread = links_read().filter(link => paragraphs.all(each => questions_about(link, each) is none))
+  unread =
+    links_read().filter(link => paragraphs.all(each => questions_about(link.telling, each) is none))
   expect unread.map(link => link.telling) == []
   expect unasked(said) + unasked(implied) == []
 }
