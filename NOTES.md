@@ -22,13 +22,13 @@
 - A wrong guess gets a plain no if it has a verb or a noun in common with the chain, or names nobody and nothing in particular. Otherwise it's irrelevant. "Someone" counts as neither in common nor in particular.
 - "Somebody thought so" is for a belief, and not for a fear. To be afraid that something would or might happen is a fear, but to be afraid that it had is to think so.
 - Whoever did something on purpose that night wanted to, beforehand.
-- Everything in the chain is a cause of all that comes later in it, but finding a crack doesn't cause it.
+- Everything in the chain is a cause of all that comes later in it, but finding a crack doesn't cause it, and nothing causes a thing to be where it always is.
 - The last deed's aim, such as hiding the crack, happens after that deed. It counts as both a reason for it and a result of it.
 - Two accounts of one deed, such as putting medicine in the tea and drugging it, count as one after the other.
 - A tool shares in what's physically done with it, but never on purpose. What does harm by accident wasn't "used".
 - After "because", "before", "after" or "when", a pronoun means what the same question has named, if anything fits. But the "it" of "turned it" is still whatever was last agreed to be turned.
 - "Whoever" means a person if one did it, and otherwise an animal. "Whatever" may mean a thing.
-- The chain runs its course in one night. The red herrings happened that afternoon.
+- The chain runs its course in one night. The red herrings happened that afternoon. The scene is there in the morning, as is any crack or stain.
 - Asking why, how, with what or at what time something was done assumes that it was. So do "before", "after" and "know that", and "the cook's ring" assumes that she had it.
 - "The wind", "the morning" and "the kitchen" assume nothing.
 - A negative question is answered as the positive one, which the host restates. If dropping the "not" would change a reason or a belief, she asks for another wording.

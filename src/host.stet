@@ -202,15 +202,18 @@ fn outcomes(story: Story, asked: Statement) -> List<Position> {
 }
 
 // Whoever finds a crack isn't the cause of it, though it's there again at that point in the chain.
+// Nor does anything in it cause the statue to be in the garden.
 fn was_there_already(story: Story, asked: Statement, thing: Noun, now: Position) -> Bool {
-  asked.event.verb == :exist
-    and (asked.event.details.is_empty() or thing.is_a(:damage))
-    and story.facts.any(fact => {
-      fact.origin is :chain(then)
-        and then.beat < now.beat
-        and fact.statement.event.actor == thing
-        and fact.statement.entails(asked)
-    })
+  stays = asked.event.details.is_empty() or thing.is_a(:damage)
+  asked.event.verb == :exist and story.facts.any(fact => {
+    is_older = match fact.origin {
+      :setting => true
+      :chain(then) => stays and then.beat < now.beat
+      :aside => false
+    }
+
+    is_older and fact.statement.event.actor == thing and fact.statement.entails(asked)
+  })
 }
 
 fn because(story: Story, effect: Statement, cause: Statement) -> Answer {

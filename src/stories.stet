@@ -70,7 +70,13 @@ pub type Story {
     every beat in link.beats { is_recorded(@facts, index, staged(beat, link.place)) }
   }
 
-pub fn Story.new(take scene: Text, take links: List<Link>, asides: [Aside]) -> Story {
+// `usual` is how things stood before the chain began.
+pub fn Story.new(
+  take scene: Text,
+  take links: List<Link>,
+  asides: [Aside],
+  usual: [Event] = [],
+) -> Story {
   var facts = chain_facts(links)
   for aside in asides {
     statement = located(aside.event, aside.place).plus(:time, :day).stated()
@@ -80,7 +86,7 @@ pub fn Story.new(take scene: Text, take links: List<Link>, asides: [Aside]) -> S
     })
   }
 
-  facts += setting(facts).map(each => Fact { statement: each.stated(), origin: :setting })
+  facts += (setting(facts) + usual).map(each => Fact { statement: each.stated(), origin: :setting })
   Story { scene, links, facts }
 }
 
@@ -313,7 +319,8 @@ fn origins(main: Event) -> List<Event> {
     if detail.role is :location | :instrument { product = product.plus(:source, detail.noun) }
   }
 
-  [product]
+  // A crack or a stain is still there to be seen.
+  [if main.object.is_a(:damage) { product.plus(:time, :morning) } else { product }]
 }
 
 // What's taken from a place leaves it, and so does whoever takes it.

@@ -135,7 +135,11 @@ fn Parser.complement(edit self, subject: Noun, lead: Lead) -> Query {
     @words.rewind(start)
   }
 
-  if (@words.accept(lexicon.results) else @words.accept(lexicon.passives)) is some(verb) {
+  if @words.accept(lexicon.results) is some(verb) {
+    return @result(Event { verb, object: subject, manner: lead.manner })
+  }
+
+  if @words.accept(lexicon.passives) is some(verb) {
     return @completed(Event { verb, object: subject, manner: lead.manner })
   }
 
@@ -143,6 +147,16 @@ fn Parser.complement(edit self, subject: Noun, lead: Lead) -> Query {
   if @sees_adjunct() { return @completed(event(subject, :exist)) }
 
   @identity(subject)
+}
+
+// What faces the wrong way this morning, or is dirty or missing, needn't have got so this morning.
+fn Parser.result(edit self, deed: Event) -> Query {
+  var query = @completed(deed)
+  if deed.verb is :turn | :stain | :lose and edit query is :whether(said) {
+    said.event.details.retain(detail => detail.noun != :morning)
+  }
+
+  query
 }
 
 fn Parser.state(edit self, subject: Noun, verb: Verb) -> Query {

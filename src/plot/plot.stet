@@ -39,7 +39,7 @@ pub fn generate(number: Int) -> Story uses nothing {
     links = scene.explain(edit cast)
     if is_worth_telling(links) {
       asides = red_herrings(edit rng, links, bystanders(cast.idle))
-      return Story.new(scene.sight, links, asides)
+      return Story.new(scene.sight, links, asides, scene.usual())
     }
   }
 }

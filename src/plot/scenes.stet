@@ -18,7 +18,7 @@ pub table Scene | sight: Str {
 
 pub fn Scene.explain(self, edit cast: Casting) -> List<Link> {
   who = cast.newcomer()
-  links = match self {
+  var links = match self {
     :statue => turned_statue(edit cast, who)
     :piano => garden_piano(edit cast, who)
     :scarecrow => dressed_scarecrow(edit cast, who)
@@ -26,7 +26,38 @@ pub fn Scene.explain(self, edit cast: Casting) -> List<Link> {
     :goldfish => teapot_goldfish(edit cast, who)
   }
 
+  links[links.size - 1].beats += @on_show().map(each => step(each.plus(:time, :morning)))
   with_aim_carried_out(links)
+}
+
+// What the last deed left to be seen.
+fn Scene.on_show(self) -> List<Event> {
+  match self {
+    :statue => []
+    :piano => [lying(:piano, [:garden])]
+    :scarecrow => [event(:scarecrow, :wear, :coat), lying(:coat, [:scarecrow])]
+    :portrait => [lying(:portrait, [:stable])]
+    :goldfish => [lying(:goldfish, [:teapot]), lying(:water, [:teapot])]
+  }
+}
+
+// Where things were before the chain began. The statue and the scarecrow have stayed there.
+pub fn Scene.usual(self) -> List<Event> {
+  throughout: [Noun] = [:day, :night, :morning]
+  match self {
+    :statue => [lying(:statue, [:garden], throughout)]
+    :piano => [lying(:piano, [:library, :house], [:day])]
+    :scarecrow => [lying(:scarecrow, [:garden], throughout), lying(:coat, [:hall, :house], [:day])]
+    :portrait => [lying(:portrait, [:hall, :house], [:day])]
+    :goldfish => [lying(:goldfish, [:bowl, :library, :house], [:day])]
+  }
+}
+
+fn lying(thing: Noun, spots: [Noun], times: [Noun] = []) -> Event {
+  var there = event(thing, :exist)
+  for spot in spots { there = there.plus(:location, spot) }
+  for time in times { there = there.plus(:time, time) }
+  there
 }
 
 // The last link is the means of doing what the one before it set out to do.
@@ -90,9 +121,7 @@ fn dressed_scarecrow(edit cast: Casting, who: Noun) -> List<Link> {
     did(who, :dress, :scarecrow).plus(:instrument, :coat).plus(:location, :coat),
   ]
 
-  var dressing = finale("The {who} put the coat on the scarecrow, {why}.", :garden, deeds)
-  dressing.beats.push(step(event(:scarecrow, :wear, :coat)))
-  reasons + [dressing]
+  reasons + [finale("The {who} put the coat on the scarecrow, {why}.", :garden, deeds)]
 }
 
 fn stabled_portrait(edit cast: Casting, who: Noun) -> List<Link> {
