@@ -407,3 +407,10 @@ test "she agrees to the scene that she has just shown" {
   expect verdict_at(21, "Is the statue facing the wrong way this morning?") == "Yes"
   expect verdict_at(21, "Was the statue in the garden because the goat escaped?") == "No"
 }
+
+test "what's forgotten is left as it is because it was forgotten" {
+  expect verdict_at(16, "Was the window open because the duchess forgot to close it?") == "Yes"
+  expect verdict_at(23, "Did the butler leave the tap running because he forgot it?") == "Yes"
+  expect verdict_at(1, "Did the butler leave the pie in the stove because he fell asleep?") == "Yes"
+  expect reply_at(1, "Did the butler leave the pie in the stove?").contains("1 of 7 links")
+}
