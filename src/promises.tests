@@ -56,3 +56,16 @@ test "time and cause run in the order that the links are told" {
     }
   }
 }
+
+test "whatever someone does by forgetting, they do because they forgot" {
+  story = plot.generate(each(0..stories_tried))
+  for link in story.links {
+    beats = link.beats.filter(beat => beat.kind != :given).map(beat => beat.statement)
+    (lapses, others) =
+      (beats.filter(each => is_lapse(each)), beats.filter(each => not is_lapse(each)))
+    queries = lapses.flat_map(lapse => others.map(other => Query.because(other, lapse)))
+    expect queries.filter(query => not agrees(story, query)).map(query => worded(query)) == []
+  }
+}
+
+fn is_lapse(beat: Statement) -> Bool { beat.event.verb == :forget }

@@ -2,6 +2,7 @@
 // printed words alone, and are put to every story that has them, whoever takes part.
 import ./english/contexts { Context }
 import ./english/parser
+import ./games { Game }
 import ./host
 import ./nouns { Noun }
 import ./plot/plot
@@ -475,6 +476,18 @@ pub fn wrongly_answered(story: Story, readings: Str) -> List<Text> {
 
 test "she agrees to whatever the explanation says" {
   expect wrongly_answered(plot.generate(each(0..stories_read)), said) == []
+}
+
+test "to ask what the explanation says is to establish every link" {
+  story = plot.generate(each(0..stories_read))
+  var game = Game.new(story)
+  for (line, _) in questions_in(story, said) {
+    _ = game.ask(parser.parse(line, Context.new(story.ending())))
+  }
+
+  for index, link in story.links {
+    expect (link.telling, game.established[index]) == (link.telling, true)
+  }
 }
 
 test "she agrees to what plainly follows from the explanation" {
