@@ -53,7 +53,7 @@ const conceded = """
   The WHO had left a DISH in the stove
   Did the WHO forget the DISH? Did the stove bake the DISH? Did the WHO burn the DISH?
   Did the WHO start a fire in the stove? Did the WHO make smoke? Did the stove make smoke?
-  Did the fire make smoke? Was there damage to the DISH?
+  Did the fire make smoke? Was there damage to the DISH? Did the WHO put the DISH in the stove?
 
   The WHO left the PLACE OPENING open, hoping
   Did the WHO wait for someone? Did the WHO want to meet someone?

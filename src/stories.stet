@@ -22,7 +22,9 @@ pub fn key(take main: Event, take content: Event? = none) -> Beat {
   Beat { kind: :key, statement: Statement { event: main, content } }
 }
 
-pub fn minor_key(take main: Event) -> Beat { Beat { kind: :minor_key, statement: main.stated() } }
+pub fn minor_key(take main: Event, take content: Event? = none) -> Beat {
+  Beat { kind: :minor_key, statement: Statement { event: main, content } }
+}
 
 pub fn step(take main: Event, take content: Event? = none) -> Beat {
   Beat { kind: :step, statement: Statement { event: main, content } }

@@ -108,6 +108,10 @@ fn with_fitting_object(said: Event) -> Event? {
     :escape => bare.plus(:source, target)
     :leave if target.is_a(:place) or (target.is_a(:container) and not said.actor.is_a(:person)) =>
       bare.plus(:source, target)
+    :leave if target.is_a(:food) and said.detail(:location) == :stove => Event {
+      ..said,
+      verb: :forget,
+    }
     :leave => Event { ..said, verb: :put }
     _ if target.is_a(:place) => bare.plus(:location, target)
     :go => Event { ..said, verb: :receive }     // "got a letter"

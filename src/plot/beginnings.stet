@@ -275,9 +275,9 @@ fn forgets_to_close(who: Noun, opening: Noun, place: Noun) -> Link {
     telling: "The {who} forgot to close the {opening} in the {place}.",
     nudge: "Something that should have been shut wasn't.",
     beats: [
+      minor_key(slipped(who, :forget), event(who, :close, opening).plus(:location, place)),
+      minor_key(slipped(who, :forget, opening)),
       key(slipped(who, :open, opening)),
-      key(slipped(who, :forget), event(who, :close, opening).plus(:location, place)),
-      key(slipped(who, :forget, opening)),
     ],
   }
 }

@@ -254,12 +254,12 @@ fn flooded(edit cast: Casting, thing: Noun, place: Noun) -> List<Link> {
     telling: "The {who} left the tap running in the bathroom.",
     nudge: "Something had been left on.",
     beats: [
+      minor_key(slipped(who, :forget), event(who, :close, :tap).plus(:location, :bathroom)),
+      minor_key(slipped(who, :forget, :tap)),
+      minor_key(slipped(who, :forget, :bath)),
       key(slipped(who, :turn_on, :tap)),
       key(slipped(who, :turn_on, :bath)),
       key(slipped(who, :turn_on, :water)),
-      key(slipped(who, :forget), event(who, :close, :tap).plus(:location, :bathroom)),
-      key(slipped(who, :forget, :tap)),
-      key(slipped(who, :forget, :bath)),
     ],
   }
 
