@@ -414,3 +414,11 @@ test "what's forgotten is left as it is because it was forgotten" {
   expect verdict_at(1, "Did the butler leave the pie in the stove because he fell asleep?") == "Yes"
   expect reply_at(1, "Did the butler leave the pie in the stove?").contains("1 of 7 links")
 }
+
+test "a thing can be called someone's without being in their hands" {
+  expect verdict_at(14, "Did the cook read the butler's letter?") == "Yes"
+  expect verdict_at(14, "Did the butler have the letter?") == "No"
+  expect verdict_at(8, "Was the goldfish's bowl cracked?") == "Yes"
+  expect verdict_at(30, "Did the butler open the parrot's cage?") == "Yes"
+  expect verdict_at(21, "Did the duchess's chauffeur open the gate?") == "Yes"
+}
