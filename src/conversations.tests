@@ -422,3 +422,35 @@ test "a thing can be called someone's without being in their hands" {
   expect verdict_at(30, "Did the butler open the parrot's cage?") == "Yes"
   expect verdict_at(21, "Did the duchess's chauffeur open the gate?") == "Yes"
 }
+
+// Whom a player may call each thing's, going by what she agrees to and by how a household works.
+fn belongings(story: Story) -> List<(Noun, Noun)> {
+  var pairs = List<(Noun, Noun)>()
+  for who in story.cast(:alive).filter(each => each.is_creature()) {
+    for thing in story.cast(:anything).filter(each => each != who) {
+      is_theirs = [
+        event(who, :have, thing),
+        event(who, :use, thing),
+        event(thing, :exist).plus(:sake, who),
+      ].any(tie => story.holds(tie.stated()))
+
+      lives_in_it =
+        thing.is_a(:container) and story.holds(event(who, :exist).plus(:location, thing).stated())
+      is_at_her_house = who == :duchess and (thing.is_a(:servant) or thing.is_a(:guest))
+      if is_theirs or lives_in_it or is_at_her_house or thing.is_a(:place) {
+        pairs.push((who, thing))
+      }
+    }
+  }
+
+  pairs
+}
+
+test "it's no false assumption to call a thing the one's whose it is" {
+  story = plot.generate(each(0..60))
+  context = Context.new(story.ending())
+  lines = belongings(story).map(((who, thing)) => "Was the {who}'s {thing.label()} involved?")
+  expect lines.filter(
+    line => host.answer(story, parser.parse(line, context)) is :false_assumption(_)
+  ) == []
+}
