@@ -458,7 +458,8 @@ pub fn accepted(story: Story, further: Str) -> List<Statement> {
     .filter(((_, is_so)) => is_so)
     .flat_map(((line, _)) => {
       question = parser.parse(line, context) catch _ { panic("she can't follow {line}") }
-      question.query.statements() + question.granted.map(each => each.stated())
+      question.query.statements()
+        + question.granted.map(each => event(each.actor, :have, each.object).stated())
     })
 }
 

@@ -88,7 +88,11 @@ pub fn Story.new(
     })
   }
 
-  facts += (setting(facts) + usual).map(each => Fact { statement: each.stated(), origin: :setting })
+  facts += (setting(facts) + belongings(facts) + usual).map(each => Fact {
+    statement: each.stated(),
+    origin: :setting,
+  })
+
   Story { scene, links, facts }
 }
 
@@ -381,6 +385,7 @@ fn setting(facts: [Fact]) -> List<Event> {
   var events: List<Event> = [event(:house, :exist), event(:duchess, :own, :house)]
   for person in people {
     events.push(event(person, :exist).plus(:location, :house))
+    if person != :duchess { events.push(event(:duchess, :whose, person)) }
     events += people.filter(other => other != person).map(other => event(person, :know, other))
   }
 
@@ -395,6 +400,24 @@ fn setting(facts: [Fact]) -> List<Event> {
     ]
     if not facts.any(fact => ruled_out_by.any(each => fact.statement.event.entails(each))) {
       events.push(event(:duchess, :own, thing))
+    }
+  }
+
+  events
+}
+
+// A thing is whose it's meant for or who uses it, and a cage or a bowl is whose home it is.
+fn belongings(facts: [Fact]) -> List<Event> {
+  var events = List<Event>()
+  for fact in facts {
+    main = fact.statement.event
+    if main.verb.is_a_way_to(:use) { events.push_unique(event(main.actor, :whose, main.object)) }
+    if main.verb != :exist { continue }
+    for detail in main.details {
+      if detail.role == :sake { events.push_unique(event(detail.noun, :whose, main.actor)) }
+      if detail.role == :location and detail.noun.is_a(:container) and main.actor.is_a(:animal) {
+        events.push_unique(event(main.actor, :whose, detail.noun))
+      }
     }
   }
 

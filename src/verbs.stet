@@ -121,7 +121,9 @@ pub table Verb | shape: Shape | implies: [Verb] | phrases: Str = name {
   owe          | :relation    | []              | "be in debt to, owe money to, owe money, owe, have debts, be poor, need money"
   hunger       | :condition   | []              | "be hungry, be starving, be on a diet"
   tire         | :condition   | []              | "be tired, be sleepy, be exhausted"
-  have         | :relation    | []              | "have, keep"
+  // To be the one whose it is. It's "the butler's letter" even if it never reaches him.
+  whose        | :relation    | []              | ""
+  have         | :relation    | [:whose]        | "have, keep"
   resemble     | :relation    | []              | "look like, resemble"
   own          | :relation    | [:have]         | "own, possess"
 

@@ -31,7 +31,7 @@ fn Parser.named(edit self) -> Noun? {
 
   possession = try @head()
   @definite.push_unique(possession)
-  @granted.push_unique(event(noun, :have, possession))
+  if not possession.is_ambient() { @granted.push_unique(event(noun, :whose, possession)) }
   possession
 }
 

@@ -86,7 +86,7 @@ test restated {
 test "a question keeps what it takes for granted" {
   asked = meaning("Did a bird steal the cook's ring?")
   expect asked.definite == [:cook, :ring]
-  expect asked.granted == [event(:cook, :have, :ring)]
+  expect asked.granted == [event(:cook, :whose, :ring)]
 }
 
 test "she says why she can't answer, and doesn't guess" {

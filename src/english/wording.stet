@@ -130,7 +130,8 @@ fn core(main: Event, question: Question) -> Clause {
 
 // The first word of the verb's usual phrase, and the rest of it.
 fn usual_phrase(main: Event) -> (Text, Text) {
-  (first, rest) = main.verb.phrases.cut(',').0.cut(' ')
+  verb = if main.verb == :whose { :have } else { main.verb }
+  (first, rest) = verb.phrases.cut(',').0.cut(' ')
   (first, rest else "")
 }
 
