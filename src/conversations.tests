@@ -454,3 +454,11 @@ test "it's no false assumption to call a thing the one's whose it is" {
     line => host.answer(story, parser.parse(line, context)) is :false_assumption(_)
   ) == []
 }
+
+test "her donkey is assumed to be hers" {
+  expect verdict_at(0, "Did the duchess let out her own donkey?")
+    == "That assumes the duchess had the donkey, which isn't so"
+  expect verdict_at(30, "Did the parrot escape from its cage?") == "Yes"
+  expect reply_at(0, "Did the duchess envy the actress because of her donkey?")
+    .starts_with("I can't tell")
+}
