@@ -214,3 +214,19 @@ test "a pronoun means the only one of its sort in the question, wherever that st
   groups = told.flat_map(first => told.map(second => with_pronouns(first, second)))
   expect groups.filter(lines => lines.size > 1).flat_map(lines => strays(lines)) == []
 }
+
+test "his, her, its and their say whose a thing is, just as a name does" {
+  (owner, pronoun) =
+    each(("the vicar", "his"), ("the cook", "her"), ("the goat", "its"), ("someone", "their"))
+  frame = each(
+    "Did OWNER see WHOSE NOUN?",
+    "Did OWNER want to hide WHOSE own NOUN?",
+    "Did OWNER fall because WHOSE NOUN was missing?",
+    "Did it rain after OWNER came with WHOSE NOUN?",
+  )
+
+  for noun in Noun.all.filter(each => each is not :anything | :whoever) {
+    line = frame.replace("OWNER", owner).replace("NOUN", noun.label())
+    expect strays([line.replace("WHOSE", "{owner}'s"), line.replace("WHOSE", pronoun)]) == []
+  }
+}
