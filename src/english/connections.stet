@@ -9,12 +9,12 @@ fn Parser.sentence(edit self) -> Query {
   :whether(said) = first else return first
   main = as_experienced(said)
   actor = said.event.actor
-  if @words.skip(:because_of) { return :because(main, @reason(:anything)) }
-  if @words.skip(:out_of) { return :because(main, @reason(actor)) }
-  if [Cue.because, :before, :after, :when].any(cue => @words.sees(cue)) {
+  if [Cue.because, :because_of, :before, :after, :when].any(cue => @words.sees(cue)) {
     @antecedents = said.nouns().reversed().filter(noun => not noun.is_general())
   }
 
+  if @words.skip(:because_of) { return :because(main, @reason(:anything)) }
+  if @words.skip(:out_of) { return :because(main, @reason(actor)) }
   if @words.skip(:because) { return :because(main, as_experienced(@inner_statement())) }
   if @words.skip(:before) { return :earlier(main, @occasion(actor)) }
   if @words.skip(:after) { return :earlier(@occasion(actor), main) }

@@ -20,9 +20,28 @@ fn Parser.pronoun(edit self) -> Noun? {
     return @recalled(named)
   }
 
-  match @context.somebody(kind, @subject) else fail Puzzlement.ambiguous(word) {
+  @somebody_recalled(kind) else fail Puzzlement.ambiguous(word)
+}
+
+fn Parser.somebody_recalled(edit self, kind: Noun) -> Noun? {
+  match try @context.somebody(kind, @subject) {
     :named(noun) => @recalled(noun)
     :described(doing) => @refer_to(doing)
+  }
+}
+
+// Whom "his", "her", "its" or "their" means. It's none if the question has named two who would fit.
+fn Parser.owner(edit self, kind: Noun) -> Noun? {
+  named = [@subject, @first_subject, @first_object].filter_map(each => each) + @antecedents
+  fitting = named.filter(noun => could_be(noun, kind) or (kind == :object and noun.is_a(:animal)))
+  if fitting.first() is some(first) {
+    return if fitting.all(noun => noun == first) { first } else { none }
+  }
+
+  if kind == :object {
+    @recalled(try @context.something(@subject))
+  } else {
+    @somebody_recalled(kind)
   }
 }
 
@@ -54,7 +73,7 @@ fn Parser.sees_verb_of_a_creature(self) -> Bool {
 }
 
 fn could_be(noun: Noun, kind: Noun) -> Bool {
-  noun.is_a(kind) or noun is :whoever | :person | :servant | :guest
+  noun.is_a(kind) or (kind != :object and noun is :whoever | :person | :servant | :guest)
 }
 
 fn Parser.recalled(edit self, noun: Noun) -> Noun {

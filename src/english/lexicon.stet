@@ -132,6 +132,13 @@ pub const pronouns = index<Noun>([
   (listed("it, this, that"), :object),
 ])
 
+pub const possessives = index<Noun>([
+  (listed("his"), :man),
+  (listed("her"), :woman),
+  (listed("their"), :person),
+  (listed("its"), :object),
+])
+
 pub const manners = index<Manner>([
   (listed("deliberately, deliberate, intentionally, intentional, purposely"), :on_purpose),
   (

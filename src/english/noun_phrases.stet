@@ -24,9 +24,17 @@ fn Parser.sees_noun_phrase(self) -> Bool {
 
 fn Parser.named(edit self) -> Noun? {
   if @inner_clauses == 0 and @words.skip(:the_thief) { return @refer_to(event(:anything, :steal)) }
+  determiner = @words.words.get(@words.position()).map(word => "{word}")
   is_definite = not @words.skip(:indefinite) and @words.skip(:definite)
   noun = try @head()
   if is_definite { @definite.push_unique(noun) }
+  if determiner is some(word)
+      and lexicon.possessives.get(word) is some(kind)
+      and not noun.is_ambient() {
+    owner = @owner(kind) else fail Puzzlement.ambiguous(word)
+    @granted.push_unique(event(owner, :whose, noun))
+  }
+
   if not @words.skip(:possessive) or @words.skip(:part) { return noun }
 
   possession = try @head()
