@@ -462,3 +462,10 @@ test "her donkey is assumed to be hers" {
   expect reply_at(0, "Did the duchess envy the actress because of her donkey?")
     .starts_with("I can't tell")
 }
+
+test "a question that begins with a negative is answered as the positive one" {
+  expect verdict_at(14, "Didn't the actress want the butler to see the letter?") == "Yes"
+  expect verdict_at(2, "Didn't the cook want someone to see the crack?") == "No"
+  expect verdict_at(2, "So, didn't the cat escape because the door was open?") == "Yes"
+  expect verdict_at(2, "Can't the cat escape?") == "Yes"
+}
