@@ -230,3 +230,39 @@ test "his, her, its and their say whose a thing is, just as a name does" {
     expect strays([line.replace("WHOSE", "{owner}'s"), line.replace("WHOSE", pronoun)]) == []
   }
 }
+
+// What can follow "Did the cook", with room for any deed.
+const continuations = [
+  "DEED",
+  "want to DEED",
+  "want someone to DEED",
+  "tell the maid to DEED",
+  "sleep so that the maid would DEED",
+  "sleep because the maid did DEED",
+  "sleep before the maid did DEED",
+  "think that the maid would DEED",
+]
+
+fn deeds() -> List<Text> {
+  Verb.all.filter(verb => verb.shape == :deed).map(verb => "{verb.phrases.cut(',').0} the goat")
+}
+
+test "no negative at the start of a question changes its meaning" {
+  rest = each(continuations)
+  for deed in deeds() {
+    lines = ["Did", "Didn't", "So, didn't", "Well, hmm, couldn't", "Can't", "Won't"].map(
+      start => "{start} the cook {rest.replace("DEED", deed)}?"
+    )
+    expect strays(lines) == []
+  }
+}
+
+test "nobody is said to want to hide what they wanted someone to see or find" {
+  line = each(
+    "Did the cook not sleep so that the maid would VERB the goat?",
+    "Did the cook not tell the maid to VERB the goat?",
+    "Did nobody sleep because the cook wanted the maid to VERB the goat?",
+  ).replace("VERB", each("see", "find"))
+  parts = meaning(line)?.query.statements() else []
+  expect parts.filter(part => part.content?.verb == :hide) == []
+}
