@@ -8,9 +8,13 @@ data Lead { is_be: Bool = false, manner: Manner? = none }
 fn Parser.clause(edit self) -> Query {
   @subject = none
   @verb = none
+  @clause_start = @words.position()
   lead = Lead { is_be: @words.skip(:be) }
-  if not lead.is_be { _ = @words.skip(:helper) }
-  _ = @words.skip(:negation)
+  is_inverted = lead.is_be or @words.skip(:helper)
+  if @words.skip(:negation) and is_inverted and @inner_clauses == 0 {
+    @negations_read.push(@words.position() - 1)
+  }
+
   if @theme() is some(theme) { return @completed(theme) }
   if @words.skip(:there) { return @existence() }
   if @follow_up(lead) is some(query) { return query }
@@ -109,7 +113,11 @@ fn Parser.auxiliaries(edit self, so_far: Lead) -> Lead {
     }
 
     @words.rewind(start)
-    if @words.skip(:helper) and @sees_verb() and not @sees_noun_phrase() { continue }
+    may_take_object = @words.is_at(lexicon.actives)
+    if @words.skip(:helper) and @sees_verb() and not (may_take_object and @sees_noun_phrase()) {
+      continue
+    }
+
     @words.rewind(start)
     return lead
   }

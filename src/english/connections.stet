@@ -67,8 +67,15 @@ fn Parser.inner_statement(edit self, subject: Noun? = none) -> Statement {
   inner
 }
 
-fn Parser.is_negated_since(self, start: Int) -> Bool {
-  @words.words[max(start, @negations_read_to)..@words.position()].has("not")
+fn Parser.is_negated_since(self, start: Int) -> Bool { @last_negation(start) is not none }
+
+// Where the latest "not" is, of those since `start` that aren't accounted for.
+fn Parser.last_negation(self, start: Int) -> Int? {
+  for at in reverse start..@words.position() {
+    if @words.words[at] == "not" and not @negations_read.has(at) { return at }
+  }
+
+  none
 }
 
 // What follows "before" or "after".
@@ -120,7 +127,8 @@ fn Parser.effect(edit self) -> Statement {
   if @words.is_done() { event(affected, :exist).stated() } else { @inner_statement(affected) }
 }
 
-fn Parser.wish(edit self, holder: Noun, subject: Noun?) -> Statement {
+// `wanting_start` is where the clause began that has the "want", if there is one.
+fn Parser.wish(edit self, holder: Noun, subject: Noun?, wanting_start: Int? = none) -> Statement {
   start = @words.position()
   :whether(inner) = @inner_clause(subject) else fail Puzzlement.unclear
   var aim = copy inner.event
@@ -133,9 +141,11 @@ fn Parser.wish(edit self, holder: Noun, subject: Noun?) -> Statement {
   if aim.verb == :have and aim.object == :secret { aim.verb = :hide }
 
   // Not to want someone to see a thing is to want to hide it.
-  if aim.verb is :see | :find and aim.actor != holder and @is_negated_since(0) {
+  if aim.verb is :see | :find
+      and aim.actor != holder
+      and @last_negation(wanting_start else start) is some(at) {
     aim = Event { ..aim, actor: holder, verb: :hide }
-    @negations_read_to = @words.position()
+    @negations_read.push(at)
   }
 
   if @is_negated_since(start) { fail Puzzlement.negative }
@@ -162,9 +172,10 @@ fn Parser.introduced(edit self, subject: Noun, verb: Verb) -> Query? {
 }
 
 fn Parser.infinitive(edit self, subject: Noun, verb: Verb) -> Query? {
+  wanting_start: Int? = if verb == :want { @clause_start } else { none }
   doer = @noun_phrase() else subject
   if not (@words.skip(:purpose) and (@sees_verb() or not @sees_noun_phrase())) { return none }
-  var main = event(subject, verb), aim = try @wish(subject, doer).content
+  var main = event(subject, verb), aim = try @wish(subject, doer, wanting_start).content
   if verb == :forget { main.manner = aim.manner.take() }  // It's the forgetting that's accidental.
   :whether(Statement { event: main, content: aim })
 }

@@ -34,8 +34,9 @@ type Parser {
   whoever: Event? = none,
   is_describing: Bool = false,
   inner_clauses: Int = 0,
-  // Each "not" before this position is accounted for.
-  negations_read_to: Int = 0,
+  // Where the clause in hand begins, and where there's a "not" that is accounted for.
+  clause_start: Int = 0,
+  negations_read: List<Int> = [],
 }
 
 pub fn parse(line: Str, context: Context) -> Question uses nothing {
@@ -56,7 +57,7 @@ pub fn parse(line: Str, context: Context) -> Question uses nothing {
   if not parser.words.is_done() { fail parser.stuck() }
 
   // "Didn't she shut it because…" assumes that she did, but "Did she not shut it because…" doesn't.
-  if (is_granted or query is :because(_, _) | :earlier(_, _)) and parser.is_negated_since(2) {
+  if (is_granted or query is :because(_, _) | :earlier(_, _)) and parser.is_negated_since(0) {
     fail Puzzlement.negative
   }
 

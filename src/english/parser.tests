@@ -156,6 +156,12 @@ test restated {
   "Did the cook sleep after drinking tea?" => "Did the cook drink tea before the cook fell asleep?"
 }
 
+// A word that's also a noun is a verb after "would", and a noun after "had".
+test restated {
+  "Did the cook fear a fire would damage the piano?" => "Was the cook afraid that a fire would damage the piano?"
+  "Did the cook think that the maid had paint?"      => "Did the cook think that the maid had paint?"
+}
+
 test "an inner clause can't lose its not" {
   expect meaning("Did the goat escape because the gate wasn't shut?") fails :negative
   expect meaning("Did the cook think that nobody was hungry?") fails :negative

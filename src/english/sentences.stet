@@ -6,6 +6,8 @@ const longest_phrase = 6
 // These apply in order. "On purpose" and "on its own" go, so that their "on" can't join a verb.
 const rewrites = [
   ("’", "'"),
+  (" can't ", " can not "),
+  (" won't ", " will not "),
   ("n't ", " not "),
   ("'s ", " 's "),
   (" it 's ", " it is "),
