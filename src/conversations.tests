@@ -469,3 +469,12 @@ test "a question that begins with a negative is answered as the positive one" {
   expect verdict_at(2, "So, didn't the cat escape because the door was open?") == "Yes"
   expect verdict_at(2, "Can't the cat escape?") == "Yes"
 }
+
+test "she doesn't play along with a ghost, a burglar or a wish that never was" {
+  expect verdict_at(0, "Did the burglar want to steal the portrait?")
+    == "That assumes there was a burglar, which isn't so"
+  expect verdict_at(0, "Was the ghost a man?")
+    == "That assumes someone thought that there was a ghost, which isn't so"
+  expect verdict_at(21, "Does it matter that the duchess wanted to steal the statue?")
+    == "That assumes the duchess wanted to steal the statue, which isn't so"
+}
