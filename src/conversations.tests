@@ -478,3 +478,32 @@ test "she doesn't play along with a ghost, a burglar or a wish that never was" {
   expect verdict_at(21, "Does it matter that the duchess wanted to steal the statue?")
     == "That assumes the duchess wanted to steal the statue, which isn't so"
 }
+
+fn is_called_false(story: Story, line: Str) -> Bool {
+  given = host.answer(story, parser.parse(line, Context.new(story.ending())))
+  given is :false_assumption(_)
+}
+
+test "the ghost and the burglar can be spoken of just if the explanation has one" {
+  story = plot.generate(each(0..60))
+  figment = each("ghost", "burglar")
+  is_told = replies.explanation(story).contains(figment)
+  for line in ["Was the F a man?", "Was anyone afraid of the F?", "Was the F in the garden?"] {
+    expect is_called_false(story, line.replace("F", figment)) == not is_told
+  }
+}
+
+// Each beat of the next story is a guess about this one.
+test "to ask whether it matters that something is so assumes all of it" {
+  number = each(0..40)
+  story = plot.generate(number)
+  for beat in [story, plot.generate(number + 1)].flat_map(
+    each => each.links.flat_map(link => link.beats)
+  ) {
+    asked = Question { query: :whether(beat.statement) }
+    told = wording.as_statement(beat.statement, asked)
+    plain = parser.parse(told, Context.new(story.ending())) catch _ { continue }
+    expect (told, is_called_false(story, "Does it matter that {told}?"))
+      == (told, not host.answer(story, plain).is_yes())
+  }
+}

@@ -65,7 +65,15 @@ pub spec fn takes_for_granted(question: Question, assumed: Statement) -> Bool {
     return true
   }
 
-  assumed.content is none and takes_as_given(question, assumed.event)
+  // To speak of "the ghost" at all assumes that somebody thought there was one.
+  if assumed.content is some(belief) {
+    return is_bare(assumed.event, :person, :believe, :anything)
+      and is_bare(belief, belief.actor, :exist, :anything)
+      and belief.actor is :ghost | :burglar
+      and question.definite.has(belief.actor)
+  }
+
+  takes_as_given(question, assumed.event)
 }
 
 pub spec fn takes_as_given(question: Question, said: Event) -> Bool {
@@ -88,10 +96,12 @@ pub spec fn presupposes(part: Statement, said: Event) -> Bool {
       or any detail in main.details { detail.role is :instrument | :time })
 }
 
-// "The ghost" needn't be real to be feared, but has to be if it does or undergoes anything.
+// "The ghost" needn't be real to be feared, but has to be if it does, feels, wants or undergoes
+// anything.
 pub spec fn has_to_be_real(noun: Noun, parts: [Statement]) -> Bool {
   noun is not :ghost | :burglar | :guard | :blame or any part in parts {
-    part.event.verb.shape.is_action and (part.event.actor == noun or part.event.object == noun)
+    (part.event.actor == noun and part.event.verb is not :exist | :matter)
+      or (part.event.object == noun and part.event.verb.shape.is_action)
   }
 }
 
