@@ -30,12 +30,13 @@
 - After "because", "before", "after" or "when", a pronoun means what the same question has named, if anything fits. But the "it" of "turned it" is still whatever was last agreed to be turned.
 - "Whoever" means a person if one did it, and otherwise an animal. "Whatever" may mean a thing.
 - The chain runs its course in one night. The red herrings happened that afternoon. The scene is there in the morning, as is any crack or stain.
-- Asking why, how, with what or at what time something was done assumes that it was. So do "before", "after" and "know that", and "the cook's ring" assumes that she had it or used it, or that it was meant for her. An animal's cage or bowl is its own, and the servants and guests are the duchess's.
+- Asking why, how, with what or at what time something was done assumes that it was. So do "before", "after", "know that" and "does it matter that", and "the cook's ring" assumes that she had it or used it, or that it was meant for her. An animal's cage or bowl is its own, and the servants and guests are the duchess's.
+- She refuses "Does it matter that…" before a kind, a cause or an order, as in "…the statue is heavy".
 - "The wind", "the morning" and "the kitchen" assume nothing, and nor does "the cook's kitchen".
 - "Her ring" assumes what "the cook's ring" does. If the question has named two women, the host asks which.
 - A negative question is answered as the positive one, which the host restates. If dropping the "not" would change a reason or a belief, she asks for another wording.
 - "By accident" and "by mistake" mean the same.
-- Ghosts and burglars are never real. If someone believed in one, the host says so, and doesn't call it irrelevant.
+- Ghosts and burglars are never real. If someone believed in one, the host says so, and doesn't call it irrelevant. "The ghost" assumes that someone did, and that it's real if it's said to do, feel or want anything.
 - A link can be established in several ways, such as by what was dropped or by what it broke. The host then tells the whole of that link.
 - Hints cost nothing, and work back from the scene: a nudge, then a broad question, then the exact one.
 - Giving up tells the story. Quitting, or the end of input, doesn't. All of these exit with 0.

@@ -59,6 +59,10 @@ spec fn parts_of(query: Query) -> [Statement] {
 }
 
 pub spec fn takes_for_granted(question: Question, assumed: Statement) -> Bool {
+  if question.is_taken_as_true and question.query is :whether(asked) and assumed == asked {
+    return true
+  }
+
   // To ask why something happened assumes that it did. To ask which came first assumes both.
   if question.query is :because(effect, _) and assumed == effect { return true }
   if question.query is :earlier(first, second) and (assumed == first or assumed == second) {

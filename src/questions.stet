@@ -16,6 +16,8 @@ pub data Question {
   definite: List<Noun> = [],
   // What it takes for granted in passing, as "the cook's ring" does.
   granted: List<Event> = [],
+  // It asks whether it matters that this is so.
+  is_taken_as_true: Bool = false,
   // What the one that it calls :whoever did.
   whoever: Event? = none,
   // It says "whatever", and so may mean a tool sooner than whoever held it.
@@ -45,11 +47,19 @@ pub fn Question.assumptions(self) -> List<Statement> {
     basics.has(each) == (each.content is none and events.has(each.event))
   }
 
-  match @query {
-    :because(effect, _) => basics + [effect]
-    :earlier(first, second) => basics + [first, second]
-    :whether(_) | :is_a(_, _) | :several(_) => basics
+  beliefs = @definite.filter(noun => noun.is_figment()).map(noun => belief_in(noun))
+  whole: List<Statement> = match @query {
+    :because(effect, _) => [effect]
+    :earlier(first, second) => [first, second]
+    :whether(asked) if @is_taken_as_true => [asked]
+    :whether(_) | :is_a(_, _) | :several(_) => []
   }
+
+  basics + beliefs + whole
+}
+
+pub fn belief_in(figment: Noun) -> Statement {
+  Statement { event: event(:person, :believe), content: event(figment, :exist) }
 }
 
 fn is_assumed_real(noun: Noun, parts: [Statement]) -> Bool {
@@ -57,10 +67,11 @@ fn is_assumed_real(noun: Noun, parts: [Statement]) -> Bool {
 
   if not noun.is_only_thought_of() { return true }
 
-  // Someone can fear the ghost without there being one, but can't be pushed by it.
+  // Someone can fear the ghost without there being one, but can't push it or be loved by it.
   parts.any(part => {
     main = part.event
-    main.verb.shape.is_action and (main.actor == noun or main.object == noun)
+    if main.actor == noun and main.verb is not :exist | :matter { return true }
+    main.object == noun and main.verb.shape.is_action
   })
 }
 

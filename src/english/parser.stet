@@ -53,15 +53,17 @@ pub fn parse(line: Str, context: Context) -> Question uses nothing {
 
   is_granted = parser.words.skip(:matters_that)
   query = parser.fragment() else parser.sentence()
-  if is_granted and query is :whether(fact) { parser.granted.push(fact.event) }
   if not parser.words.is_done() { fail parser.stuck() }
+
+  // She can't say whether a kind, a cause or an order matters, nor name one as a false assumption.
+  if is_granted and query is not :whether(_) { fail Puzzlement.unclear }
 
   // "Didn't she shut it because…" assumes that she did, but "Did she not shut it because…" doesn't.
   if (is_granted or query is :because(_, _) | :earlier(_, _)) and parser.is_negated_since(0) {
     fail Puzzlement.negative
   }
 
-  parser.finish(query)
+  Question { ..parser.finish(query), is_taken_as_true: is_granted }
 }
 
 fn Parser.finish(self, take query: Query) -> Question {
