@@ -507,3 +507,9 @@ test "to ask whether it matters that something is so assumes all of it" {
       == (told, not host.answer(story, plain).is_yes())
   }
 }
+
+test "she doesn't deny the part that an imagined burglar played" {
+  expect verdict_at(0, "Did the cook move the portrait because of a burglar?")
+    == "Only in somebody's imagination, but that matters"
+  expect verdict_at(0, "Was the donkey the burglar?") == "Yes"
+}
