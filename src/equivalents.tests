@@ -114,6 +114,8 @@ const converses = """
   Did WHO scare OTHER? Was OTHER afraid of WHO?
   Did WHO trip OTHER? Did OTHER trip over WHO?
   Did WHO make a bet with OTHER? Did OTHER make a bet with WHO?
+  Was WHO the ghost? Was the ghost WHO? Was WHO mistaken for the ghost?
+  Was WHO the burglar? Was the burglar WHO? Was WHO mistaken for the burglar?
   """
 
 fn fits(blank: Str, noun: Noun) -> Bool {

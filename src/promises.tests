@@ -1,6 +1,7 @@
 // These hold every generated story to what a player takes for granted, without a list of answers.
 import ./english/wording
 import ./host { Answer }
+import ./nouns { Noun }
 import ./plot/plot
 import ./questions { Query, Question }
 import ./statements { event }
@@ -69,3 +70,14 @@ test "whatever someone does by forgetting, they do because they forgot" {
 }
 
 fn is_lapse(beat: Statement) -> Bool { beat.event.verb == :forget }
+
+test "a ghost or a burglar is an imagined cause of just what the belief in it led to" {
+  story = plot.generate(each(0..stories_tried))
+  figment = each(Noun.ghost, Noun.burglar)
+  belief = Statement { event: event(:person, :believe), content: event(figment, :exist) }
+  for effect in story.links.map(link => link.main_key()) {
+    expected = if agrees(story, :because(effect, belief)) { Answer.imagined } else { Answer.no }
+    query = Query.because(effect, event(figment, :matter).stated())
+    expect (worded(query), host.answer(story, Question { query })) == (worded(query), expected)
+  }
+}
