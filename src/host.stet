@@ -5,7 +5,7 @@ import ./meanings {
   is_about_outsiders, is_reworded, is_true, takes_for_granted,
 }
 import ./nouns { Noun }
-import ./questions { Question }
+import ./questions { Question, belief_in }
 import ./statements { Event, Statement, event }
 import ./stories { Fact, Position, Story }
 import ./verbs { Verb }
@@ -82,7 +82,7 @@ pub fn answer(story: Story, question: Question) -> Answer uses nothing {
   match question.query {
     :whether(asked) => whether(story, meant(story, question, asked))
     :because(effect, cause) =>
-      because(story, meant(story, question, effect), meant(story, question, cause))
+      because_or_imagined(story, meant(story, question, effect), meant(story, question, cause))
     :earlier(first, second) =>
       earlier(story, meant(story, question, first), meant(story, question, second))
     :is_a(noun, kind) => if referent(story, question, noun).is_a(kind) { :yes } else { :no }
@@ -214,6 +214,18 @@ fn was_there_already(story: Story, asked: Statement, thing: Noun, now: Position)
 
     is_older and fact.statement.event.actor == thing and fact.statement.entails(asked)
   })
+}
+
+// No burglar causes anything, but the belief in one may.
+fn because_or_imagined(story: Story, effect: Statement, cause: Statement) -> Answer {
+  claim result is :yes | :indirectly | :no | :imagined
+  claim result.is_yes() == led_to(story, cause, effect, false)
+  claim (result is :yes) == led_to(story, cause, effect, true)
+
+  given = because(story, effect, cause)
+  blamed = cause.event.actor
+  if given is not :no or cause.event.verb != :matter or not blamed.is_figment() { return given }
+  if because(story, effect, belief_in(blamed)).is_yes() { :imagined } else { :no }
 }
 
 fn because(story: Story, effect: Statement, cause: Statement) -> Answer {

@@ -47,7 +47,7 @@ pub fn view(story: Story) -> Text {
 }
 
 pub fn answer(given: Answer, question: Question) -> Text {
-  asks_what_matters = question.query is :whether(asked) and asked.event.verb == :matter
+  asks_what_matters = question.query.statements().any(asked => asked.event.verb == :matter)
   match given {
     :yes => "Yes."
     :indirectly => "Yes, though not directly."

@@ -185,9 +185,12 @@ fn Parser.identity(edit self, subject: Noun) -> Query {
 
   kind = @noun_phrase() else fail @stuck()
 
-  // "Was the ghost the goat?" asks whether the goat was taken for one.
-  if subject.is_figment() and @definite.has(subject) {
-    return :whether(event(:anything, :mistake, kind).plus(:sake, subject).stated())
+  // "Was the ghost the goat?" asks whether the goat was taken for one. After "think", it's the
+  // thinking that says so.
+  for (figment, seen) in [(subject, kind), (kind, subject)] {
+    if figment.is_figment() and @definite.has(figment) and @inner_clauses == 0 {
+      return :whether(event(:anything, :mistake, seen).plus(:sake, figment).stated())
+    }
   }
 
   if @whoever is some(described) {

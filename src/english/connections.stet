@@ -195,8 +195,10 @@ fn Parser.thought(edit self, subject: Noun, verb: Verb, if_ahead: Verb) -> Query
         content: held.event,
       })
     }
-    :is_a(seen, kind) if verb == :believe =>
+    :is_a(one, other) if verb == :believe => {
+      (seen, kind) = if one.is_figment() { (other, one) } else { (one, other) }
       :whether(event(subject, :mistake, seen).plus(:sake, kind).stated())
+    }
     else => fail Puzzlement.unclear
   }
 }

@@ -118,6 +118,10 @@ test "causes, purposes, wishes and beliefs can be worded in many ways too" {
     Did the cook think the goat was a ghost?
     Did the cook take the goat for a ghost?
 
+    Did the cook mistake the goat for the ghost?
+    Did the cook think the goat was the ghost?
+    Did the cook think the ghost was the goat?
+
     Did the cook think that the house was burning?
     Did the cook believe the house was on fire?
     Was the cook afraid that the house had caught fire?
