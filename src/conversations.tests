@@ -513,3 +513,7 @@ test "she doesn't deny the part that an imagined burglar played" {
     == "Only in somebody's imagination, but that matters"
   expect verdict_at(0, "Was the donkey the burglar?") == "Yes"
 }
+
+test "an escape that the notes call an accident is one" {
+  expect verdict_at(21, "Did the goat escape by accident?") == "Yes"
+}
