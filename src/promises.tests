@@ -4,7 +4,7 @@ import ./host { Answer }
 import ./nouns { Noun }
 import ./plot/plot
 import ./questions { Query, Question }
-import ./statements { event }
+import ./statements { Event, Manner, event }
 
 const stories_tried = 200
 
@@ -79,5 +79,15 @@ test "a ghost or a burglar is an imagined cause of just what the belief in it le
     expected = if agrees(story, :because(effect, belief)) { Answer.imagined } else { Answer.no }
     query = Query.because(effect, event(figment, :matter).stated())
     expect (worded(query), host.answer(story, Question { query })) == (worded(query), expected)
+  }
+}
+
+test "what the notes call an accident was one, and what they call a deed was done on purpose" {
+  story = plot.generate(each(0..stories_tried))
+  for link in story.links.filter(each => each.kind is :accident | :deed) {
+    manner: Manner = if link.kind == :accident { :by_accident } else { :on_purpose }
+    keys = link.beats.filter(beat => beat.kind == :key and beat.statement.content is none)
+    is_so = keys.any(beat => story.holds(Event { ..beat.statement.event, manner }.stated()))
+    expect (link.telling, is_so) == (link.telling, true)
   }
 }
