@@ -296,7 +296,7 @@ pub fn loose(edit cast: Casting, beast: Noun) -> List<Link> {
     place: home,
     telling: "The {beast} escaped from the {home}.",
     nudge: "An animal wasn't where it belonged.",
-    beats: [key(escaping(beast, opening, home))],
+    beats: [key(Event { ..escaping(beast, opening, home), manner: :by_accident })],
   }
 
   left_open(edit cast, opening, home) + [getaway]
