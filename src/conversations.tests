@@ -517,3 +517,8 @@ test "she doesn't deny the part that an imagined burglar played" {
 test "an escape that the notes call an accident is one" {
   expect verdict_at(21, "Did the goat escape by accident?") == "Yes"
 }
+
+test "nobody is drugged until they drink the tea" {
+  expect verdict_at(1, "Was the butler drugged because he drank the tea?") == "Yes"
+  expect verdict_at(1, "Was the butler drugged before he drank the tea?") == "No"
+}
