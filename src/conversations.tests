@@ -522,3 +522,22 @@ test "nobody is drugged until they drink the tea" {
   expect verdict_at(1, "Was the butler drugged because he drank the tea?") == "Yes"
   expect verdict_at(1, "Was the butler drugged before he drank the tea?") == "No"
 }
+
+test "nobody does or undergoes anything before the explanation has brought them in" {
+  story = plot.generate(each(0..150))
+  var told = List<Noun>(), early = List<Event>()
+  for link in story.links {
+    told += nouns_in(link.telling)
+    early += link.beats
+      .filter(beat => beat.kind != :given)
+      .map(beat => beat.statement.event)
+      .filter(deed => {
+        deed.verb.shape.is_action
+          and [deed.actor, deed.object].any(
+            who => who.is_creature() and not who.is_general() and not told.has(who)
+          )
+      })
+  }
+
+  expect early == []
+}
