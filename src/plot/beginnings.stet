@@ -113,7 +113,6 @@ fn drugged(edit cast: Casting, who: Noun) -> List<Link> {
       key(did(schemer, :put, :medicine).plus(:location, :tea).plus(:sake, rival)),
       key(did(schemer, :drug, :tea).plus(:instrument, :medicine).plus(:sake, rival)),
       step(did(schemer, :trick, :person)),
-      key(slipped(schemer, :drug, who)),
       key(event(schemer, :want), event(schemer, :drug, rival)),
     ],
   }
@@ -127,6 +126,7 @@ fn drugged(edit cast: Casting, who: Noun) -> List<Link> {
       step(slipped(who, :err)),
       key(slipped(who, :drink, :tea)),
       key(slipped(who, :drink, :medicine)),
+      key(slipped(schemer, :drug, who)),
       step(event(who, :tire)),
       key(slipped(who, :sleep)),
       step(event(who, :distract)),
