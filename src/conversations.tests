@@ -541,3 +541,8 @@ test "nobody does or undergoes anything before the explanation has brought them 
 
   expect early == []
 }
+
+test "to guess that someone made something isn't to know about the letter" {
+  expect reply_at(14, "Did the actress make something?")
+    == "Yes. You're on to something. Now name exactly who and what."
+}
