@@ -1,5 +1,7 @@
+import ./plot/plot
 import ./samples
 import ./statements { Event, event }
+import ./verbs { Verb }
 
 const sample = samples.cracked_statue()
 
@@ -42,4 +44,15 @@ test "hints grow plainer, and then move back along the chain" {
   expect game.hint() is :suggestion(broad) and game.ask(broad).is_close
   expect game.hint() is :suggestion(exact) and game.ask(exact).found == [4]
   expect game.hint() == :nudge("What can't be seen now?")
+}
+
+test "no link is established by asking whether someone did a deed to something" {
+  story = plot.generate(each(0..200))
+  for link in story.links {
+    doers = link.beats.map(beat => beat.statement.event.actor)
+    guesses = Verb.all
+      .filter(verb => verb.shape.is_action and verb.shape.has_object)
+      .flat_map(verb => Set.of(doers).map(doer => event(doer, verb).stated()))
+    expect guesses.filter(guess => link.is_pinned_by(guess)) == []
+  }
 }
