@@ -148,7 +148,6 @@ fn lured_away(edit cast: Casting, who: Noun) -> List<Link> {
       step(event(writer, :want), event(writer, :meet, beloved).plus(:location, :village)),
       step(event(writer, :want), event(beloved, :peruse, :letter)),
       key(did(writer, :write, :letter).plus(:sake, beloved)),
-      key(did(writer, :write).plus(:sake, beloved)),
       step(did(writer, :tell), event(beloved, :meet, writer)),
     ],
   }
