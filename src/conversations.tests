@@ -546,3 +546,11 @@ test "to guess that someone made something isn't to know about the letter" {
   expect reply_at(14, "Did the actress make something?")
     == "Yes. You're on to something. Now name exactly who and what."
 }
+
+test "not everything that's worded as a question of kind is one" {
+  expect verdict_at(16, "Was one of the animals a magpie?") == "Yes"
+  expect verdict_at(16, "Is anyone a servant?") == "Yes"
+  expect verdict_at(16, "Is a tool a ladle?") == "No"
+  expect reply_at(16, "Is the cook a thing?") == "Is the cook an object? No."
+  expect reply_at(6, "Was the stable dark?").starts_with("I can't follow that")
+}
