@@ -268,3 +268,27 @@ test "nobody is said to want to hide what they wanted someone to see or find" {
   parts = meaning(line)?.query.statements() else []
   expect parts.filter(part => part.content?.verb == :hide) == []
 }
+
+test "to ask whether any of a kind is a certain thing is to ask whether there is one" {
+  kind = each(
+    Noun.all.filter(
+      noun => noun.is_general() and not noun.is_quality() and noun is not :anything | :whoever
+    )
+  )
+  for noun in Noun.all.filter(each => each != kind and each.is_a(kind)) {
+    lines = ["Was there any", "Is any KIND a", "Was some KIND a", "Was one of the KIND a"].map(
+      start => "{start.replace("KIND", kind.label())} {noun.label()}?"
+    )
+    expect strays(lines) == []
+  }
+}
+
+test "a question of kind is never about being a time, or being anything at all" {
+  for noun in Noun.all.filter(each => each != :whoever) {
+    for word in [noun.label()] + listed(noun.synonyms) {
+      if meaning("Is the stable {word}?")?.query is some(:is_a(_, kind)) {
+        expect (word, kind == :anything or kind.is_a(:time)) == (word, false)
+      }
+    }
+  }
+}
