@@ -32,6 +32,7 @@
 - The chain runs its course in one night. The red herrings happened that afternoon. The scene is there in the morning, as is any crack or stain.
 - Asking why, how, with what or at what time something was done assumes that it was. So do "before", "after", "know that" and "does it matter that", and "the cook's ring" assumes that she had it or used it, or that it was meant for her. An animal's cage or bowl is its own, and the servants and guests are the duchess's.
 - She refuses "Does it matter that…" before a kind, a cause or an order, as in "…the statue is heavy".
+- "Is an animal a goat?" is about kinds, and gets a no. "Is any animal a goat?" asks whether there is one.
 - "The wind", "the morning" and "the kitchen" assume nothing, and nor does "the cook's kitchen".
 - "Her ring" assumes what "the cook's ring" does. If the question has named two women, the host asks which.
 - A negative question is answered as the positive one, which the host restates. If dropping the "not" would change a reason or a belief, she asks for another wording.

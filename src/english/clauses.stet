@@ -79,7 +79,10 @@ fn Parser.headcount(edit self) -> Query? {
     none
   }
 
-  if counted is some(kind) and @words.accept(lexicon.states) == :matter { return :several(kind) }
+  if counted is some(kind) and @words.accept(lexicon.states) == :matter {
+    return :several(if kind == :anything { :object } else { kind })
+  }
+
   @words.rewind(start)
   none
 }
@@ -183,7 +186,10 @@ fn Parser.identity(edit self, subject: Noun) -> Query {
     return @completed(event(subject, :steal))
   }
 
-  kind = @noun_phrase() else fail @stuck()
+  is_one_of_many =
+    @words.words[@clause_start..@words.position()].any(word => singling_words.has(word))
+  named = @noun_phrase() else fail @stuck()
+  kind = if named == :anything { :object } else { named }
 
   // "Was the ghost the goat?" asks whether the goat was taken for one. After "think", it's the
   // thinking that says so.
@@ -203,12 +209,21 @@ fn Parser.identity(edit self, subject: Noun) -> Query {
     }
   }
 
-  if subject.is_general() and @definite.has(subject) {
-    @which_one(subject, kind)
-  } else {
-    :is_a(subject, kind)
+  if subject.is_general() and @definite.has(subject) { return @which_one(subject, kind) }
+
+  // "Is any animal a goat?" asks whether there's a goat. She can't tell whether any is a large one.
+  is_about_some = is_one_of_many and subject.is_general() and subject != :whoever
+  if is_about_some and @inner_clauses == 0 and not subject.is_a(kind) {
+    if not kind.is_a(subject) { fail Puzzlement.unclear }
+    return :whether(event(kind, :exist).stated())
   }
+
+  // "The stable is dark."
+  if kind.is_a(:time) and not subject.is_a(:time) { fail Puzzlement.unclear }
+  :is_a(subject, kind)
 }
+
+const singling_words = ["any", "some", "one", "anyone", "anybody", "someone", "somebody"]
 
 fn Parser.active(edit self, subject: Noun, forms: Phrases<Verb>, lead: Lead) -> Query {
   if @words.skip(:belong) {
