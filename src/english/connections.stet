@@ -10,7 +10,8 @@ fn Parser.sentence(edit self) -> Query {
   main = as_experienced(said)
   actor = said.event.actor
   if [Cue.because, :because_of, :before, :after, :when].any(cue => @words.sees(cue)) {
-    @antecedents = said.nouns().reversed().filter(noun => not noun.is_general())
+    named = said.nouns().reversed() + @granted.map(each => each.actor)
+    @antecedents = named.filter(noun => not noun.is_general())
   }
 
   if @words.skip(:because_of) { return :because(main, @reason(:anything)) }

@@ -45,9 +45,12 @@ fn Parser.owner(edit self, kind: Noun) -> Noun? {
   }
 }
 
-// What the "it" that has just been read stands for.
+// What the "it" that has just been read stands for. If it's a subject, the verb ahead is a clue: a
+// gate doesn't escape, and a goat isn't cracked.
 fn Parser.thing_in_question(edit self) -> Noun? {
-  may_be_lifeless = not @sees_verb_of_a_creature()
+  (doing, undergone) = if @subject is none { @verb_ahead() } else { (none, @verb) }
+  may_be_lifeless = doing is not some(:escape | :want | :hunger | :fear)
+  may_be_alive = not (undergone is some(verb) and (verb == :turn or verb.is_a_way_to(:damage)))
   if @first_object is some(first)
       and first.is_a(:object)
       and first != @subject
@@ -56,7 +59,9 @@ fn Parser.thing_in_question(edit self) -> Noun? {
   }
 
   if @context.usual_object(@verb) is some(usual) { return @recalled(usual) }
-  named = @antecedent(noun => noun.is_a(:animal) or (noun.is_a(:object) and may_be_lifeless))
+  named = @antecedent(
+    noun => (noun.is_a(:animal) and may_be_alive) or (noun.is_a(:object) and may_be_lifeless)
+  )
   @recalled(try (named else @context.something(@subject)))
 }
 
@@ -64,12 +69,13 @@ fn Parser.antecedent(self, fits: fn(Noun) -> Bool) -> Noun? {
   @antecedents.first_where(noun => noun != @subject and fits(noun))
 }
 
-// In "Was the gate open before it escaped?", it isn't the gate.
-fn Parser.sees_verb_of_a_creature(self) -> Bool {
+// What the subject that has just been read does, or else what's done to it.
+fn Parser.verb_ahead(self) -> (Verb?, Verb?) {
   var words = copy @words
-  while words.skip(:be) or (words.span(lexicon.actives) <= 1 and words.skip(:helper)) {}
-  verb = words.accept(lexicon.states) else words.accept(lexicon.actives)
-  @subject is none and verb is some(:escape | :want | :hunger | :fear)
+  while words.span(lexicon.actives) <= 1 and words.skip(:helper) {}
+  if not words.skip(:be) { return (words.accept(lexicon.actives), none) }
+  if words.accept(lexicon.states) is some(state) { return (state, none) }
+  (none, words.accept(lexicon.passives))
 }
 
 fn could_be(noun: Noun, kind: Noun) -> Bool {

@@ -220,6 +220,14 @@ test restated_in {
   "Did the goat fall? Was a gate open before it escaped?" => "Was a gate opened before the goat escaped?"
 }
 
+// What's turned or cracked is still the statue, and an owner has been named like anyone else.
+test restated_in {
+  "Did a goat escape before it was turned?"           => "Did a goat escape before the statue was turned?"
+  "Did a goat escape before it was cracked?"          => "Did a goat escape before the statue was cracked?"
+  "Did a ladder fall after it was pushed?"            => "Was the ladder moved before the ladder fell?"
+  "Did the cook drink the vicar's tea after he left?" => "Did the vicar leave before the cook drank the tea?"
+}
+
 test "she asks when she can't tell who is meant" {
   expect restated_in("Did the cook turn it? Was he afraid?") fails :ambiguous("he")
   expect restated_in("Was an animal involved? Was it big?") fails :ambiguous("the animal")
