@@ -554,3 +554,8 @@ test "not everything that's worded as a question of kind is one" {
   expect reply_at(16, "Is the cook a thing?") == "Is the cook an object? No."
   expect reply_at(6, "Was the stable dark?").starts_with("I can't follow that")
 }
+
+test "a thing is found where it is" {
+  expect verdict_at(23, "Did the gardener find the coat in the hall?") == "Yes"
+  expect verdict_at(14, "Did the cook find the letter in the house?") == "Yes"
+}
