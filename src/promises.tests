@@ -91,3 +91,16 @@ test "what the notes call an accident was one, and what they call a deed was don
     expect (link.telling, is_so) == (link.telling, true)
   }
 }
+
+test "whatever is done to a thing that's there is done in some place" {
+  story = plot.generate(each(0..stories_tried))
+  placeless = deeds(story).filter(deed => {
+    main = deed.event
+
+    // No story says where a thing was lost or looked for in vain, or how far it was carried.
+    is_at_hand = main.object.is_a(:object) and main.verb is not :lose | :search | :carry
+    is_at_hand and not agrees(story, :whether(main.plus(:location, :place).stated()))
+  })
+
+  expect placeless.map(deed => worded(:whether(deed))) == []
+}
