@@ -204,7 +204,7 @@ pub fn staged(beat: Beat, place: Noun?) -> Statement {
 }
 
 // What's in a room is in the house, and what leaves a room for the grounds leaves the house.
-fn located(take main: Event, place: Noun) -> Event {
+pub fn located(take main: Event, place: Noun) -> Event {
   placed = main.plus(:location, place)
   if place.is_a(:room) { return placed.plus(:location, :house) }
   leaves_a_room = placed.details.any(each => each.role == :source and each.noun.is_a(:room))
@@ -353,7 +353,7 @@ fn whereabouts(main: Event) -> List<Event> {
     if main.verb.shape is :deed | :change { sightings.push((main.object, detail.noun)) }
 
     // A bath stays where it is when it overflows into the hall.
-    if main.verb != :overflow and (detail.noun.is_a(:place) or not main.verb.shape.has_object) {
+    if main.actor != :bath and (detail.noun.is_a(:place) or not main.verb.shape.has_object) {
       sightings.push((main.actor, detail.noun))
       if main.detail(:instrument) is some(used) { sightings.push((used, detail.noun)) }
     }

@@ -2,7 +2,7 @@
 // of affairs that the function is named for, choosing among several ways to get there.
 import /src/nouns { Noun }
 import /src/statements { Event, event }
-import /src/stories { Beat, Link, given, key, minor_key, step }
+import /src/stories { Beat, Link, given, key, located, minor_key, step }
 import ./casting { Casting, did, slipped }
 
 pub fn in_love(lover: Noun, beloved: Noun) -> List<Link> {
@@ -160,8 +160,8 @@ fn lured_away(edit cast: Casting, who: Noun) -> List<Link> {
     beats: [
       step(slipped(who, :err)),
       key(reading.plus(:source, writer).plus(:sake, beloved)),
-      key(slipped(who, :receive, :letter).plus(:source, writer)),
-      key(slipped(who, :find, :letter)),
+      key(slipped(who, :receive, :letter).plus(:source, writer).plus(:location, :house)),
+      key(slipped(who, :find, :letter).plus(:location, :house)),
       key(did(who, :hurry).plus(:location, :village).plus(:source, :house)),
       step(event(who, :distract)),
     ],
@@ -208,8 +208,10 @@ fn burns_food(who: Noun, dish: Noun) -> Link {
     telling: "The {who} had left a {dish} in the stove. It burned, and smoke filled the house.",
     nudge: "There's no smoke without fire. Somebody had been busy in the kitchen.",
     beats: [
-      given(did(who, :bake, dish).plus(:location, :stove).plus(:instrument, :stove)),
-      given(did(who, :put, dish).plus(:location, :stove)),
+      given(
+        located(did(who, :bake, dish).plus(:location, :stove).plus(:instrument, :stove), :kitchen)
+      ),
+      given(located(did(who, :put, dish).plus(:location, :stove), :kitchen)),
       key(slipped(who, :forget, dish).plus(:location, :stove)),
       step(slipped(who, :turn_on, :stove)),
       key(slipped(who, :burn, dish).plus(:location, :stove).plus(:instrument, :stove)),

@@ -2,7 +2,7 @@
 // here ends with something that has gone wrong, or seems to have.
 import /src/nouns { Noun }
 import /src/statements { Event, event }
-import /src/stories { Beat, Link, given, key, minor_key, step }
+import /src/stories { Beat, Link, given, key, located, minor_key, step }
 import ./beginnings { distracted, in_debt, in_love, left_open, loose, smoky }
 import ./casting { Casting, did, slipped }
 
@@ -274,8 +274,8 @@ fn flooded(edit cast: Casting, thing: Noun, place: Noun) -> List<Link> {
       step(Event { ..overflowing, actor: :water }.plus(:source, :bath)),
       step(slipped(:bath, :leak)),
       step(leaking.plus(:location, place).plus(:location, thing)),
-      key(slipped(:bath, :soak, thing).plus(:instrument, :water)),
-      step(slipped(:water, :soak, thing).plus(:location, place)),
+      key(located(slipped(:bath, :soak, thing).plus(:instrument, :water), place)),
+      step(located(slipped(:water, :soak, thing), place)),
     ],
   }
 

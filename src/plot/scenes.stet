@@ -2,7 +2,7 @@
 // several explanations, so having met it before doesn't give it away.
 import /src/nouns { Noun }
 import /src/statements { Event, Role, event }
-import /src/stories { Beat, Link, given, key, minor_key, step }
+import /src/stories { Beat, Link, given, key, located, minor_key, step }
 import /src/verbs { Verb }
 import ./beginnings { loose }
 import ./casting { Casting, did, slipped }
@@ -212,7 +212,7 @@ fn airing(edit cast: Casting, who: Noun, thing: Noun, place: Noun) -> List<Link>
     telling: "The {who} found the {thing} wet through, and wanted to dry it.",
     nudge: "The {who} thought that fresh air would do the {thing} good.",
     beats: [
-      step(event(who, :find, thing)),
+      step(located(event(who, :find, thing), place)),
       step(event(who, :know), event(:anything, :soak, thing)),
       step(event(who, :want), event(who, :protect, thing)),
       key(
