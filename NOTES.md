@@ -3,6 +3,12 @@
 ## Open questions about the spec
 - Did the last deed achieve its aim? An explanation says only that someone wanted to dry the piano or rescue the cat, and what they did about it. Here they did dry it or rescue it, so that doesn't count as only wanted. Nobody does scare off a burglar or find a lost jewel.
 - Should "Did anyone die?" be irrelevant? Here it gets a plain no, as does any wrong guess with only a "someone" and a verb. That gives less away, but she can't be sure that a verb doesn't describe something in the chain.
+- Should "because of" ask for more than a part in the chain by then? In story 21, "Did the statue cause the ladder to fall?" and "Did the garden cause the crack?" get a yes. The alternative is to mark in each link who and what brought it about.
+- Should two accounts of one deed happen at once? In story 21, she agrees that the ladder cracked the statue before the goat did. The alternative is to group each link's beats into moments.
+- Has someone done what they only let happen? In story 2, "Did the vicar let the cat out?" gets a no, though he left the door open, as does "Did the butler soak the coat?" in story 23. With "cause" or "because of", they get a yes.
+- Should what's always so be called irrelevant? In story 2, "Does it matter that the duchess owns the car?" is restated as "Did the duchess own the car?" and gets a plain yes, though the car is a red herring.
+- May a ghost scare someone? In story 6, "Did a ghost scare the vicar?" is restated as "Was the vicar afraid of a ghost?" and gets a yes. The alternative is "No, but somebody thought so."
+- Should a person ever steal or borrow the jewel, or the parrot escape by itself? Those links are written, but are in none of stories 0 to 1,999, as their chains come out too short or too long. To let them in would renumber the stories.
 
 ## Rules that must always hold
 1. The story never changes once I've started asking.
