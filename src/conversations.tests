@@ -559,3 +559,47 @@ test "a thing is found where it is" {
   expect verdict_at(23, "Did the gardener find the coat in the hall?") == "Yes"
   expect verdict_at(14, "Did the cook find the letter in the house?") == "Yes"
 }
+
+// Plays one game. Each row has a question, and then her reply without the telling of any link.
+fn expect_replies(number: Int, rows: Str) {
+  var conversation = Conversation.new(plot.generate(number))
+  for row in rows.lines() {
+    line = row.cut_text(" > ").0
+    text = conversation.respond(line).text.lines().filter(each => not each.starts_with("*"))
+    expect "{line} > {text.join(" ")}" == row
+  }
+}
+
+test "she agrees to the solution" {
+  expect_replies(23, """
+    Did the gardener dry the coat? > Yes. That's 1 of 7 links.
+    Did the gardener put the coat on the scarecrow? > Yes. That's 2 of 7 links.
+    Did the gardener dry the coat on the scarecrow? > Yes.
+    Did the gardener want to dry the coat on the scarecrow? > Yes.
+    Did the gardener use the scarecrow? > Yes.
+    Did the butler dry the coat on the scarecrow? > No.
+    Did the gardener dry the coat in the hall? > No.
+    """)
+
+  expect_replies(4, """
+    Did the gardener rescue the cat? > Did the gardener protect the cat? Yes. That's 1 of 6 links.
+    Did the gardener move the piano to the garden? > Yes. That's 2 of 6 links.
+    Did the gardener rescue the cat with the piano? > Did the gardener protect the cat with the piano? Yes.
+    Did the gardener rescue the cat with the spade? > Did the gardener protect the cat with the spade? No.
+    """)
+
+  expect_replies(6, """
+    Did the chauffeur hide the stain? > Yes. That's 1 of 7 links.
+    Did the chauffeur hang the portrait in the stable? > Did the chauffeur put the portrait in the stable? Yes. That's 2 of 7 links.
+    Did the chauffeur hide the portrait in the stable? > Yes.
+    Did the chauffeur hide the portrait in the hall? > No.
+    """)
+}
+
+test "the things that served the aim were used, and to name them costs no link" {
+  expect verdict_at(23, "Did the gardener use the scarecrow to dry the coat?") == "Yes"
+  expect_replies(8, """
+    Did the chauffeur save the goldfish with the teapot? > Did the chauffeur protect the goldfish with the teapot? Yes. That's 1 of 7 links.
+    """)
+  expect reply_at(6, "Did the chauffeur hide the portrait in the stable?") == "Yes."
+}
