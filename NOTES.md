@@ -1,7 +1,6 @@
 # Notes
 
 ## Open questions about the spec
-- Did the last deed achieve its aim? An explanation says only that someone wanted to dry the piano or rescue the cat, and what they did about it. Here they did dry it or rescue it, so that doesn't count as only wanted. Nobody does scare off a burglar or find a lost jewel.
 - Should "Did anyone die?" be irrelevant? Here it gets a plain no, as does any wrong guess with only a "someone" and a verb. That gives less away, but she can't be sure that a verb doesn't describe something in the chain.
 - Should "because of" ask for more than a part in the chain by then? In story 21, "Did the statue cause the ladder to fall?" and "Did the garden cause the crack?" get a yes. The alternative is to mark in each link who and what brought it about.
 - Should two accounts of one deed happen at once? In story 21, she agrees that the ladder cracked the statue before the goat did. The alternative is to group each link's beats into moments.
@@ -20,6 +19,7 @@
 7. If the explanation says that something happened, and I ask about it in words that the host understands, she says yes, and never calls it a false assumption.
 8. She never says yes to something that was only believed, wanted, feared or searched for.
 9. She never agrees that one deed came both before and after another.
+10. If I guess rightly who did the last deed, what for and with what, in words that she understands, she says yes.
 
 ## Other rules
 - An essential link is one event of the chain. The player has to say what happened and who or what took part, but needn't also ask whether each event caused the next.
@@ -29,6 +29,9 @@
 - "Somebody thought so" is for a belief, and not for a fear. To be afraid that something would or might happen is a fear, but to be afraid that it had is to think so.
 - Whoever did something on purpose that night wanted to, beforehand.
 - Everything in the chain is a cause of all that comes later in it, but finding a crack doesn't cause it, and nothing causes a thing to be where it always is.
+- The last deed's aim was wanted, and if it was achieved then achieved, in the place and with or on the things that served it. Those things were used. They are the deed's tool, the scarecrow, the teapot, the piano that's stood on, the air that dries, and whatever is to look like a guard. A lost jewel isn't looked for in the teapot.
+- The piano is dried and the cat rescued, but no burglar is scared off and no lost jewel found.
+- To hide a stain by taking the portrait to the stable also hides the portrait. A statue or a coat that's left in plain view isn't hidden.
 - The last deed's aim, such as hiding the crack, happens after that deed. It counts as both a reason for it and a result of it.
 - Two accounts of one deed, such as putting medicine in the tea and drugging it, count as one after the other.
 - To open a window or turn on a tap is the same as to leave it so, and comes after forgetting about it. To leave food in the stove is to forget it there.

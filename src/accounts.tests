@@ -158,6 +158,7 @@ const conceded = """
   The WHO found the THING wet through
   Did the WHO know that the THING was wet? Did the WHO want to save the THING?
   Did the WHO want to dry the THING in the air? Did the WHO dry the THING?
+  Did the WHO use the air?
   Was there damage to the THING?
 
   The WHO had lost a JEWEL, and thought that it had fallen WHERE the SPOT
@@ -197,7 +198,7 @@ const conceded = """
 
   The WHO wanted to rescue the BEAST
   Was the WHO worried about the BEAST? Did the WHO reach the BEAST with the piano?
-  Did the WHO rescue the BEAST from the tree?
+  Did the WHO rescue the BEAST from the tree? Did the WHO use the piano?
 
   The WHO turned the statue with a TOOL
   Did the TOOL turn the statue?
@@ -210,10 +211,13 @@ const conceded = """
 
   The WHO put the coat on the scarecrow
   Did the WHO dress the scarecrow with the coat? Did the coat dress the scarecrow?
-  Did the scarecrow wear the coat?
+  Did the scarecrow wear the coat? Did the WHO use the scarecrow?
 
   The WHO put the coat on the scarecrow, so that it would look like a guard
-  Did the WHO use the scarecrow? Did the WHO want the scarecrow to look like a guard?
+  Did the WHO use the coat? Did the WHO want the scarecrow to look like a guard?
+
+  The WHO hung the portrait in the stable, where it's too gloomy
+  Did the WHO hide the portrait?
 
   The WHO put the goldfish in the teapot
   Did the WHO take the goldfish from the bowl? Did the WHO carry a ladle?

@@ -15,8 +15,15 @@ pub table LinkKind | label: Str {
 // what happened, and a given was so before the chain began.
 pub type BeatKind = key | minor_key | step | given
 
-// An aim is a deed that someone sets about here, and that only the last link carries out.
-pub data Beat { kind: BeatKind, statement: Statement, is_aim: Bool = false }
+pub data Beat {
+  kind: BeatKind,
+  statement: Statement,
+  // A deed that someone sets about here, and that only the last link carries out.
+  is_aim: Bool = false,
+  // Another account of what other beats tell. It's true, but it doesn't put those whom it names on
+  // the spot, or give them a part here. It shares the moment of any beat before it in its link.
+  is_retold: Bool = false,
+}
 
 pub fn key(take main: Event, take content: Event? = none) -> Beat {
   Beat { kind: :key, statement: Statement { event: main, content } }
@@ -28,6 +35,10 @@ pub fn minor_key(take main: Event, take content: Event? = none) -> Beat {
 
 pub fn step(take main: Event, take content: Event? = none) -> Beat {
   Beat { kind: :step, statement: Statement { event: main, content } }
+}
+
+pub fn retold(take main: Event, take content: Event? = none) -> Beat {
+  Beat { ..step(main, content), is_retold: true }
 }
 
 pub fn given(take main: Event) -> Beat { Beat { kind: :given, statement: main.stated() } }
@@ -143,11 +154,12 @@ fn chain_facts(links: [Link]) -> List<Fact> {
       }
 
       if at == first_deed {
+        beats_so_far += 1
         resolve = Position { link: index, beat: beats_so_far }
         facts += intentions(link).map(wish => Fact { statement: wish, origin: :chain(resolve) })
-        beats_so_far += 1
       }
 
+      if at == 0 or not beat.is_retold { beats_so_far += 1 }
       statement = staged(beat, link.place)
       position = Position {
         link: index,
@@ -157,14 +169,23 @@ fn chain_facts(links: [Link]) -> List<Fact> {
       }
 
       facts.push(Fact { statement, origin: :chain(position) })
-      effects = if beat.is_aim { List<Statement>() } else { consequences(statement) }
-      involved = real_nouns(statement).map(noun => event(noun, :matter).stated())
-      facts += (effects + involved).map(each => Fact { statement: each, origin: :chain(position) })
-      beats_so_far += 1
+      facts += inferences(beat, statement)
+        .map(each => Fact { statement: each, origin: :chain(position) })
     }
   }
 
   facts
+}
+
+// What follows from a beat, which is `statement` once it's staged.
+fn inferences(beat: Beat, statement: Statement) -> List<Statement> {
+  involved = real_nouns(statement).map(noun => event(noun, :matter).stated())
+  match (beat.is_retold, beat.is_aim) {
+    (false, false) => consequences(statement) + involved
+    (false, true) => involved
+    (true, false) => awareness(statement.event)
+    (true, true) => []
+  }
 }
 
 // What's given is routine, and is nobody's motive.
@@ -246,12 +267,13 @@ fn consequences(statement: Statement) -> List<Statement> {
     + departures(main)
     + whereabouts(main)
     + existing.map(noun => event(noun, :exist))
-  statements += follows.map(each => each.stated())
-  if main.actor.is_a(:person) and main.manner != :by_accident {
-    statements.push(Statement { event: event(main.actor, :know), content: main })
-  }
+  statements + follows.map(each => each.stated()) + awareness(main)
+}
 
-  statements
+// People know what they do, unless it's by accident.
+fn awareness(main: Event) -> List<Statement> {
+  if not main.actor.is_a(:person) or main.manner == :by_accident { return [] }
+  [Statement { event: event(main.actor, :know), content: main }]
 }
 
 const ways_to_have: [Verb] = [:use, :remove, :drop, :pour, :wear, :make, :sell, :receive, :drink]

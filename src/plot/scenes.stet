@@ -1,8 +1,8 @@
 // The baffling scenes, and the reasons that someone might have to arrange one. Every scene has
 // several explanations, so having met it before doesn't give it away.
 import /src/nouns { Noun }
-import /src/statements { Event, Role, event }
-import /src/stories { Beat, Link, given, key, located, minor_key, step }
+import /src/statements { Detail, Event, Role, event }
+import /src/stories { Beat, Link, given, key, located, minor_key, retold, step }
 import /src/verbs { Verb }
 import ./beginnings { loose }
 import ./casting { Casting, did, slipped }
@@ -16,9 +16,18 @@ pub table Scene | sight: Str {
   goldfish      | "This morning the goldfish is swimming in the teapot, in the best of health."
 }
 
+// `props` are what the aim of the last deed was in, on or with, besides that deed's place and tool.
+data Plot { links: List<Link>, props: List<Detail> = [] }
+
+fn upon(thing: Noun) -> List<Detail> { [Detail { role: :location, noun: thing }] }
+
+fn using(thing: Noun) -> List<Detail> { [Detail { role: :instrument, noun: thing }] }
+
+fn upon_and_using(thing: Noun) -> List<Detail> { upon(thing) + using(thing) }
+
 pub fn Scene.explain(self, edit cast: Casting) -> List<Link> {
   who = cast.newcomer()
-  var links = match self {
+  var plot = match self {
     :statue => turned_statue(edit cast, who)
     :piano => garden_piano(edit cast, who)
     :scarecrow => dressed_scarecrow(edit cast, who)
@@ -26,8 +35,8 @@ pub fn Scene.explain(self, edit cast: Casting) -> List<Link> {
     :goldfish => teapot_goldfish(edit cast, who)
   }
 
-  links[links.size - 1].beats += @on_show().map(each => step(each.plus(:time, :morning)))
-  with_aim_carried_out(links)
+  plot.links[plot.links.size - 1].beats += @on_show().map(each => step(each.plus(:time, :morning)))
+  with_aim_carried_out(plot.links, plot.props)
 }
 
 // What the last deed left to be seen.
@@ -61,59 +70,116 @@ fn lying(thing: Noun, spots: [Noun], times: [Noun] = []) -> Event {
 }
 
 // The last link is the means of doing what the one before it set out to do.
-fn with_aim_carried_out(take links: List<Link>) -> List<Link> {
-  means = links[links.size - 1].main_key().event.detail(:instrument)
-  var achieved = List<Beat>()
-  for edit beat in links[links.size - 2].beats {
+fn with_aim_carried_out(take links: List<Link>, props: [Detail]) -> List<Link> {
+  last_deed = links[links.size - 1].main_key().event
+  there = links[links.size - 1].place else panic("the last deed is done somewhere")
+  tool = last_deed.detail(:instrument)
+  circumstances = upon(there) + props + (tool.map(used => using(used)) else [])
+  var motive = List<Beat>()
+  var achieved = props
+    .filter(prop => prop.role == :instrument)
+    .map(prop => retold(did(last_deed.actor, :use, prop.noun)))
+  for beat in links[links.size - 2].beats {
     deed = beat.statement.event
-    if deed.manner != :on_purpose { continue }
-    achieved.push(
-      step(
-        if beat.kind == :key and means is some(used) { deed.plus(:instrument, used) } else { deed }
+    is_aim = deed.manner == :on_purpose
+    motive.push(Beat { ..beat, is_aim })
+    if is_aim {
+      achieved.push(
+        step(
+          if beat.kind == :key and tool is some(used) { deed.plus(:instrument, used) } else { deed }
+        )
       )
-    )
-    beat.is_aim = true
+    }
+
+    if beat.kind == :key and not props.is_empty() and aim_retold(beat, props) is some(guess) {
+      motive.push(Beat { ..guess, kind: :minor_key, is_aim })
+    }
+
+    if aim_retold(beat, circumstances) is some(in_full) {
+      if is_aim { achieved.push(in_full) } else { motive.push(in_full) }
+    }
   }
 
+  links[links.size - 2].beats = motive
   links[links.size - 1].beats += achieved
   links
 }
 
-fn turned_statue(edit cast: Casting, who: Noun) -> List<Link> {
-  (reasons, why) = match cast.below(4) {
-    0 => (cover_up(edit cast, who, :crack, :statue, :garden), "so that only its good side showed")
-    1 => (cover_up(edit cast, who, :stain, :statue, :garden), "so that only its good side showed")
-    2 => (hunt(edit cast, who, :under, :statue), "to look under it")
-    else => (deterrent(edit cast, who, :statue), "so that it would look like a guard")
+// What the beat has someone doing on purpose, or wanting to do, with these details too. It's none
+// for any other beat, and for one that only gets a prop ready, as climbing the piano does.
+fn aim_retold(beat: Beat, details: [Detail]) -> Beat? {
+  main = beat.statement.event
+  var aim = beat.statement.content else main
+  is_wish = main.verb == :want and aim.actor == main.actor
+  if not is_wish and main.manner != :on_purpose { return none }
+  if details.any(detail => detail.noun == aim.object) { return none }
+  for detail in details {
+    aim = if detail.role == :location {
+      located(aim, detail.noun)
+    } else {
+      aim.plus(detail.role, detail.noun)
+    }
+  }
+
+  if is_wish { retold(main, aim) } else { retold(aim) }
+}
+
+fn turned_statue(edit cast: Casting, who: Noun) -> Plot {
+  (reasons, why, props): (List<Link>, Str, List<Detail>) = match cast.below(4) {
+    0 => (
+      cover_up(edit cast, who, :crack, :statue, :garden),
+      "so that only its good side showed",
+      [],
+    )
+    1 => (
+      cover_up(edit cast, who, :stain, :statue, :garden),
+      "so that only its good side showed",
+      [],
+    )
+    2 => (hunt(edit cast, who, :under, :statue), "to look under it", [])
+    else =>
+      (deterrent(edit cast, who, :statue), "so that it would look like a guard", using(:statue))
   }
 
   turning = did(who, :turn, :statue)
   lever = cast.one_of([:crowbar, :rope])
-  reasons + [
-    finale("The {who} turned the statue with a {lever}, {why}.", :garden, [
-      turning.plus(:instrument, lever),
-    ]),
-  ]
+  last = finale("The {who} turned the statue with a {lever}, {why}.", :garden, [
+    turning.plus(:instrument, lever),
+  ])
+  Plot { links: reasons + [last], props }
 }
 
-fn garden_piano(edit cast: Casting, who: Noun) -> List<Link> {
-  (reasons, why) = match cast.below(3) {
-    0 => (airing(edit cast, who, :piano, :library), "where the air could get at it")
-    1 => (fire_drill(edit cast, who, :piano, :library), "out of harm's way")
-    else => (rescue_from_a_tree(edit cast, who), "to have something to stand on")
+fn garden_piano(edit cast: Casting, who: Noun) -> Plot {
+  (reasons, why, props) = match cast.below(3) {
+    0 => (
+      airing(edit cast, who, :piano, :library),
+      "where the air could get at it",
+      upon(:trolley) + upon_and_using(:air),
+    )
+    1 => (fire_drill(edit cast, who, :piano, :library), "out of harm's way", upon(:trolley))
+    else =>
+      (rescue_from_a_tree(edit cast, who), "to have something to stand on", upon_and_using(:piano))
   }
 
   wheeling = did(who, :put, :piano).plus(:source, :library).plus(:instrument, :trolley)
-  reasons + [
-    finale("The {who} wheeled the piano to the garden on a trolley, {why}.", :garden, [wheeling]),
-  ]
+  last =
+    finale("The {who} wheeled the piano to the garden on a trolley, {why}.", :garden, [wheeling])
+  Plot { links: reasons + [last], props }
 }
 
-fn dressed_scarecrow(edit cast: Casting, who: Noun) -> List<Link> {
-  (reasons, why) = match cast.below(3) {
-    0 => (airing(edit cast, who, :coat, :hall), "where the air could get at it")
-    1 => (cover_up(edit cast, who, :stain, :coat, :hall), "where dirt would surprise nobody")
-    else => (deterrent(edit cast, who, :scarecrow, :coat), "so that it would look like a guard")
+fn dressed_scarecrow(edit cast: Casting, who: Noun) -> Plot {
+  (reasons, why, props): (List<Link>, Str, List<Detail>) = match cast.below(3) {
+    0 => (
+      airing(edit cast, who, :coat, :hall),
+      "where the air could get at it",
+      upon_and_using(:air),
+    )
+    1 => (cover_up(edit cast, who, :stain, :coat, :hall), "where dirt would surprise nobody", [])
+    else => (
+      deterrent(edit cast, who, :scarecrow, :coat),
+      "so that it would look like a guard",
+      using(:coat),
+    )
   }
 
   deeds = [
@@ -121,31 +187,44 @@ fn dressed_scarecrow(edit cast: Casting, who: Noun) -> List<Link> {
     did(who, :dress, :scarecrow).plus(:instrument, :coat).plus(:location, :coat),
   ]
 
-  reasons + [finale("The {who} put the coat on the scarecrow, {why}.", :garden, deeds)]
+  last = finale("The {who} put the coat on the scarecrow, {why}.", :garden, deeds)
+  Plot { links: reasons + [last], props: upon_and_using(:scarecrow) + props }
 }
 
-fn stabled_portrait(edit cast: Casting, who: Noun) -> List<Link> {
-  (reasons, why) = match cast.below(3) {
-    0 => (fire_drill(edit cast, who, :portrait, :hall), "out of harm's way")
-    1 => (cover_up(edit cast, who, :stain, :portrait, :hall), "where it's too gloomy to see much")
+fn stabled_portrait(edit cast: Casting, who: Noun) -> Plot {
+  (reasons, why, results): (List<Link>, Str, List<Beat>) = match cast.below(3) {
+    0 => (fire_drill(edit cast, who, :portrait, :hall), "out of harm's way", [])
+    1 => (
+      cover_up(edit cast, who, :stain, :portrait, :hall),
+      "where it's too gloomy to see much",
+      [step(did(who, :hide, :portrait))],
+    )
     else => (
       deceived(edit cast, who, :burglar, :garden)
         + [safekeeping(who, :portrait, :burglar, :steal, :stable)],
       "where nobody would look for it",
+      [],
     )
   }
 
   hanging = did(who, :put, :portrait).plus(:source, :hall)
-  reasons + [finale("The {who} hung the portrait in the stable, {why}.", :stable, [hanging])]
+  var last = finale("The {who} hung the portrait in the stable, {why}.", :stable, [hanging])
+  last.beats += results
+  Plot { links: reasons + [last] }
 }
 
-fn teapot_goldfish(edit cast: Casting, who: Noun) -> List<Link> {
-  (reasons, why) = match cast.below(3) {
-    0 => (cracked(edit cast, :bowl, :library) + [lifesaving(who)], "since nothing else was at hand")
-    1 => (hunt(edit cast, who, :location, :bowl), "to get it out of the way")
+fn teapot_goldfish(edit cast: Casting, who: Noun) -> Plot {
+  (reasons, why, props) = match cast.below(3) {
+    0 => (
+      cracked(edit cast, :bowl, :library) + [lifesaving(who)],
+      "since nothing else was at hand",
+      upon_and_using(:teapot),
+    )
+    1 => (hunt(edit cast, who, :location, :bowl), "to get it out of the way", using(:teapot))
     else => (
       stalked(edit cast, :goldfish) + [safekeeping(who, :goldfish, :cat, :eat, :teapot)],
       "since it has a lid",
+      upon_and_using(:teapot),
     )
   }
 
@@ -161,7 +240,7 @@ fn teapot_goldfish(edit cast: Casting, who: Noun) -> List<Link> {
     given(event(:bowl, :exist).plus(:location, :library)),
   ]
 
-  reasons + [rehousing]
+  Plot { links: reasons + [rehousing], props }
 }
 
 fn finale(take telling: Text, place: Noun, deeds: [Event]) -> Link {
