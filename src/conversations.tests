@@ -603,3 +603,9 @@ test "the things that served the aim were used, and to name them costs no link" 
     """)
   expect reply_at(6, "Did the chauffeur hide the portrait in the stable?") == "Yes."
 }
+
+test "a thing can be used for an aim that fails, and so can a place for one that doesn't" {
+  expect verdict_at(9, "Did the vicar use a crowbar to scare off a burglar?") == "Yes"
+  expect verdict_at(40, "Did the colonel use a crowbar to find the ring?") == "Yes"
+  expect verdict_at(6, "Did the chauffeur use the stable to hide the stain?") == "Yes"
+}
