@@ -10,7 +10,8 @@ import ./statements { event }
 import ./stories { Story }
 
 // An ending fits a story whose last two sentences have both `motive` and `deed` in them. MARK,
-// JEWEL, BEAST and TOOL stand for the one that those name. `spots` are what the aim was in or on.
+// JEWEL, BEAST and TOOL stand for the one that those name. `spots` are what the aim was in or on,
+// starting with the place.
 data Ending {
   motive: Text,
   deed: Text,
@@ -209,8 +210,9 @@ test "the aim was wanted, and perhaps achieved, in the place and with the things
 test "the things that served the aim were used, and used for it" {
   story = plot.generate(each(0..stories_read))
   for ending in endings_of(story) {
-    purposes: List<Text> = [""] + ending.achieved.map(aim => " to {aim}")
+    purposes: List<Text> = [""] + (ending.achieved + ending.only_wanted).map(aim => " to {aim}")
     guesses = ending.means.flat_map(thing => purposes.map(purpose => "use the {thing}{purpose}"))
+      + ending.achieved.map(aim => "use the {ending.spots[0]} to {aim}")
     expect misjudged(story, guesses, are_right: true) == []
   }
 }
