@@ -35,6 +35,7 @@
 - The last deed's aim, such as hiding the crack, happens after that deed. It counts as both a reason for it and a result of it.
 - Two accounts of one deed, such as putting medicine in the tea and drugging it, count as one after the other.
 - To open a window or turn on a tap is the same as to leave it so, and comes after forgetting about it. To leave food in the stove is to forget it there.
+- To use a tool or a place to do something is to do it with that tool or in that place. But to use a tool to find, scare or fool, or to protect the house, says only what it was used for.
 - A tool shares in what's physically done with it, but never on purpose. What does harm by accident wasn't "used".
 - After "because", "before", "after" or "when", a pronoun means what the same question has named, if anything fits. But the "it" of "turned it" is still whatever was last agreed to be turned.
 - "Whoever" means a person if one did it, and otherwise an animal. "Whatever" may mean a thing.

@@ -39,17 +39,30 @@ fn as_experienced(said: Statement) -> Statement {
   Statement { ..said, event: idioms.as_experienced(said.event) }
 }
 
-// To use a rope to turn something is to turn it with a rope.
+// To use a rope to turn something is to turn it with a rope, and to use the stable to hide it is to
+// hide it there.
 fn with_purpose(main: Statement, wish: Statement) -> Query {
   means = main.event.object
   is_tool = means.is_a(:tool) or means == :stove or means.is_general()
-  if main.event.verb == :use and is_tool and wish.content is some(aim) {
-    var both = Event { ..aim, manner: aim.manner else main.event.manner }.plus(:instrument, means)
+  is_place = means.is_a(:place)
+  if main.event.verb == :use
+      and (is_tool or is_place)
+      and wish.content is some(aim)
+      and not is_only_a_hope(aim) {
+    var both = Event { ..aim, manner: aim.manner else main.event.manner }.plus(
+      if is_place { :location } else { :instrument },
+      means,
+    )
     for detail in main.event.details { both = both.plus(detail.role, detail.noun) }
     return :whether(both.stated())
   }
 
   :because(main, wish)
+}
+
+// Whoever uses a rope to find a ring, or to keep a burglar from the house, may not succeed.
+fn is_only_a_hope(aim: Event) -> Bool {
+  aim.verb is :find | :scare | :trick or (aim.verb == :protect and aim.object.is_a(:place))
 }
 
 // With a `subject`, the clause has none of its own, as in "to hide it" or "turning it".
