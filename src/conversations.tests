@@ -609,3 +609,32 @@ test "a thing can be used for an aim that fails, and so can a place for one that
   expect verdict_at(40, "Did the colonel use a crowbar to find the ring?") == "Yes"
   expect verdict_at(6, "Did the chauffeur use the stable to hide the stain?") == "Yes"
 }
+
+test "to leave a door open or a tap running is to let it happen" {
+  expect_replies(2, """
+    Did the vicar leave the door open? > Did the vicar open the door? Yes. That's 1 of 7 links.
+    Did the cat escape? > Yes. That's 2 of 7 links.
+    Did the vicar let the cat out? > Did the vicar let out the cat? Yes.
+    Did the vicar let out the cat by accident? > Yes.
+    Did the vicar let out the cat on purpose? > No.
+    Did the vicar want to let out the cat? > No.
+    Did the cook let out the cat? > No.
+    Did the cat escape by accident? > Yes.
+    """)
+
+  expect_replies(16, """
+    Did the duchess leave the window open? > Did the duchess open the window? Yes. That's 1 of 7 links.
+    Did the magpie steal the locket? > Yes. That's 2 of 7 links.
+    Did the duchess let the magpie in? > Did the duchess let in the magpie? Yes.
+    Did the maid let in the magpie? > No.
+    """)
+
+  expect_replies(23, """
+    Did the butler leave the tap running? > Did the butler turn on the tap? Yes. That's 1 of 7 links.
+    Did the bath soak the coat? > Yes. That's 2 of 7 links.
+    Did the butler soak the coat? > Yes.
+    Did the butler make the coat wet? > Did the butler soak the coat? Yes.
+    Did the butler soak the coat on purpose? > No.
+    Did the gardener soak the coat? > No.
+    """)
+}
