@@ -292,3 +292,26 @@ test "a question of kind is never about being a time, or being anything at all" 
     }
   }
 }
+
+test "to make a thing wet, dirty or clean is to do that to it" {
+  (state, verb) = each(("wet", "soak"), ("damp", "soak"), ("dirty", "stain"), ("clean", "clean"))
+  frame = each(
+    "Did the cook DEED?",
+    "Did the cook deliberately DEED?",
+    "Did the cook want to DEED?",
+    "Did the rain DEED in the hall?",
+  )
+  for noun in Noun.all.filter(each => each.is_a(:object) or each.is_a(:animal)) {
+    deeds = ["{verb} the {noun.label()}", "make the {noun.label()} {state}"]
+    expect strays(deeds.map(deed => frame.replace("DEED", deed))) == []
+  }
+}
+
+test "to let a person in is to meet them, and to let anything else in isn't" {
+  frame = each("Did the cook let NOUN in?", "Did the cook want to let in NOUN?", "Was NOUN let in?")
+  for noun in Noun.all.filter(each => each.is_creature() or each.is_a(:weather)) {
+    said = meaning(frame.replace("NOUN", "any {noun.label()}"))?.query.statements() else []
+    meetings = said.map(each => (each.content else each.event).verb == :meet)
+    expect (noun, meetings) == (noun, [noun.is_a(:person)])
+  }
+}

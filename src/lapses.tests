@@ -1,0 +1,85 @@
+// Whoever leaves something open or running has a share in what comes of it. These tests find who
+// that is from the printed explanation, and ask about everyone.
+import ./english/contexts { Context }
+import ./english/parser
+import ./games { Game, Turn }
+import ./nouns { Noun }
+import ./plot/plot
+import ./readings { stories_read }
+import ./stories { Story }
+
+// `deed` can follow "Did the cook".
+data Share { who: Text, deed: Text, is_accident: Bool = true }
+
+fn shares(story: Story) -> List<Share> {
+  var found = List<Share>()
+  for index, link in story.links[..story.links.size - 1] {
+    (told, sequel) = (link.telling, story.links[index + 1].telling)
+    (words, next) = (words_of(told), words_of(sequel))
+    who = words[1]
+    if sequel.contains("escaped from") {
+      found.push(Share { who, deed: "let out the {next[1]}" })
+    } else if sequel.starts_with("A magpie got into") {
+      found.push(Share { who, deed: "let in the magpie" })
+    } else if sequel.starts_with("Rain came into") {
+      found += [Share { who, deed: "let in the rain" }, Share { who, deed: "let in the water" }]
+    } else if told.contains("left the tap running") {
+      found.push(Share { who, deed: "soak the {next[next.size - 1]}" })
+    }
+
+    if told.contains(" and let the ") {
+      found.push(Share { who, deed: "let out the {words[8]}", is_accident: false })
+    } else if told.contains("threw a bucket") {
+      found.push(Share { who, deed: "soak the {words[9]}", is_accident: false })
+    }
+  }
+
+  found
+}
+
+fn words_of(prose: Str) -> List<Text> {
+  prose.words().map(word => "{word.trim_suffix(".").trim_suffix(",")}")
+}
+
+fn turn(story: Story, line: Str) -> Turn {
+  var game = Game.new(story)
+  game.ask(parser.parse(line, Context.new(story.ending())) catch _ {
+    panic("she can't follow {line}")
+  })
+}
+
+test "she names just those who let something out, let it in or soaked it" {
+  story = plot.generate(each(0..stories_read))
+  comers = story.cast(:animal) + [:rain, :water]
+  deeds = comers.flat_map(each => ["let out the {each}", "let in the {each}"])
+    + (story.cast(:object) + story.cast(:animal)).map(each => "soak the {each}")
+  agreed = story.cast(:person)
+    .flat_map(who => deeds.map(deed => "Did the {who} {deed}?"))
+    .filter(line => turn(story, line).answer.is_yes())
+  expect agreed.sorted() == shares(story).map(each => "Did the {each.who} {each.deed}?").sorted()
+}
+
+test "what's only let happen is an accident that nobody wanted, and wins no link" {
+  story = plot.generate(each(0..stories_read))
+  for share in shares(story).filter(each => each.is_accident) {
+    line = "Did the {share.who} {share.deed}"
+    expect (line, turn(story, "{line} by accident?")) == (line, Turn { answer: :yes })
+    expect turn(story, "{line} on purpose?").answer == :no
+    expect turn(story, "Did anyone want to {share.deed}?").answer == :no
+  }
+}
+
+test "it comes of the lapse, and leaves its doer as far as ever from what follows" {
+  story = plot.generate(each(0..stories_read))
+  for share in shares(story).filter(each => each.is_accident) {
+    expect turn(
+      story,
+      "Did the {share.who} {share.deed} because the {share.who} opened something?",
+    ).answer == :yes
+    if share.deed.starts_with("soak") {
+      expect turn(story, "Did anyone want to dry something because of the {share.who}?").answer
+        == :indirectly
+      expect turn(story, "Was the {share.who} in the hall?").answer == :no
+    }
+  }
+}
