@@ -4,7 +4,6 @@
 - Should "Did anyone die?" be irrelevant? Here it gets a plain no, as does any wrong guess with only a "someone" and a verb. That gives less away, but she can't be sure that a verb doesn't describe something in the chain.
 - Should "because of" ask for more than a part in the chain by then? In story 21, "Did the statue cause the ladder to fall?" and "Did the garden cause the crack?" get a yes. The alternative is to mark in each link who and what brought it about.
 - Should two accounts of one deed happen at once? In story 21, she agrees that the ladder cracked the statue before the goat did. The alternative is to group each link's beats into moments.
-- Has someone done what they only let happen? In story 2, "Did the vicar let the cat out?" gets a no, though he left the door open, as does "Did the butler soak the coat?" in story 23. With "cause" or "because of", they get a yes.
 - Should what's always so be called irrelevant? In story 2, "Does it matter that the duchess owns the car?" is restated as "Did the duchess own the car?" and gets a plain yes, though the car is a red herring.
 - May a ghost scare someone? In story 6, "Did a ghost scare the vicar?" is restated as "Was the vicar afraid of a ghost?" and gets a yes. The alternative is "No, but somebody thought so."
 - Should a person ever steal or borrow the jewel, or the parrot escape by itself? Those links are written, but are in none of stories 0 to 1,999, as their chains come out too short or too long. To let them in would renumber the stories.
@@ -35,6 +34,8 @@
 - The last deed's aim, such as hiding the crack, happens after that deed. It counts as both a reason for it and a result of it.
 - Two accounts of one deed, such as putting medicine in the tea and drugging it, count as one after the other.
 - To open a window or turn on a tap is the same as to leave it so, and comes after forgetting about it. To leave food in the stove is to forget it there.
+- Whoever left a door, gate or window open let out, or let in, the animal or the rain that came through it. Whoever left the tap running soaked what the water soaked. These are accidents: not done on purpose, and not wanted. They establish no link. To let the rain in isn't to soak anything.
+- To let a person in is to meet them. To make a thing wet, dirty or clean is to soak, stain or clean it.
 - To use a tool or a place to do something is to do it with that tool or in that place. But to use a tool to find, scare or fool, or to protect the house, says only what it was used for.
 - A tool shares in what's physically done with it, but never on purpose. What does harm by accident wasn't "used".
 - After "because", "before", "after" or "when", a pronoun means what the same question has named, if anything fits. But the "it" of "turned it" is still whatever was last agreed to be turned.

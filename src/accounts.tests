@@ -67,10 +67,10 @@ const conceded = """
   Did the WHO leave the OPENING open? Did the WHO forget about the OPENING?
 
   The BEAST escaped from the yard
-  Did the BEAST escape through the gate?
+  Did the BEAST escape through the gate? Did someone let the BEAST out through the gate?
 
   The BEAST escaped from the kitchen
-  Did the BEAST escape through the door?
+  Did the BEAST escape through the door? Did someone let the BEAST out through the door?
 
   The WHO was jealous of the OTHER, whose BEAST
   Did the WHO want to win the show? Did the WHO want the prize?
@@ -135,13 +135,14 @@ const conceded = """
 
   Rain came into the PLACE, and soaked the THING
   Did rain fall on the THING? Did rain come through the window? Did water soak the THING?
+  Did someone let the rain in through the window? Did someone let water in through the window?
 
   The WHO left the tap running
   Did the WHO run a bath? Did the WHO leave the water running? Did the WHO forget the tap?
   Did the WHO forget to turn off the tap? Did the WHO forget the bath?
 
   The bath overflowed, and water leaked into the PLACE and soaked the THING
-  Did the bath soak the THING?
+  Did the bath soak the THING? Did someone soak the THING with water?
 
   The WHO threw a bucket of water over the THING
   Did the WHO soak the THING with water? Did the water soak the THING? Did the WHO carry a bucket?
@@ -150,6 +151,7 @@ const conceded = """
   A magpie got into the bedroom, and stole the JEWEL
   Did the magpie fly in through the window? Did the magpie steal the JEWEL from someone?
   Did the magpie see the JEWEL? Did the magpie know about the JEWEL? Did the magpie have the JEWEL?
+  Did someone let the magpie in through the window?
 
   The WHO found a MARK on the THING
   Did the WHO know that the THING had a MARK? Did the WHO know that the THING was MARKed?

@@ -3,7 +3,6 @@
 import ./english/contexts { Context }
 import ./english/parser
 import ./games { Game, Turn }
-import ./nouns { Noun }
 import ./plot/plot
 import ./readings { stories_read }
 import ./stories { Story }

@@ -37,19 +37,21 @@ pub table Verb | shape: Shape | implies: [Verb] | phrases: Str = name {
   close        | :change      | [:touch]        | "close, shut, lock, latch, turn off"
   turn_on      | :deed        | [:open, :use]   | "turn on, leave on, leave running"
   release      | :deed        | []              | "let out, release, free, set free, let loose, set loose"
+  // The parser reads letting a person in as meeting them.
+  let_in       | :deed        | []              | "let in"
 
   // Harm and repair
   hit          | :deed        | [:touch]        | "hit, strike, knock, bump, bump into, run into, crash into, collide with"
   attack       | :deed        | [:hit]          | "attack, fight"
   damage       | :deed        | []              | "damage, ruin, spoil"
   crack        | :change      | [:damage]       | "crack, break, chip, smash"
-  stain        | :deed        | [:damage]       | "stain, dirty, soil"
-  soak         | :deed        | [:damage]       | "soak, drench, wet"
+  stain        | :deed        | [:damage]       | "stain, dirty, soil, make dirty"
+  soak         | :deed        | [:damage]       | "soak, drench, wet, make wet, make damp"
   burn         | :change      | [:damage]       | "burn, set fire to, set on fire, scorch, catch fire"
   overflow     | :motion      | []              | "overflow, flood, run over"
   leak         | :motion      | [:go]           | "leak, drip"
   dry          | :change      | []              | "dry, dry out, dry off"
-  clean        | :deed        | [:touch]        | "clean, wash, polish"
+  clean        | :deed        | [:touch]        | "clean, wash, polish, make clean"
   mend         | :deed        | [:touch]        | "mend, fix, repair, restore"
   hide         | :deed        | []              | "hide, conceal, cover up, cover, disguise, keep secret"
   discard      | :deed        | []              | "get rid of, destroy, throw away"
@@ -92,7 +94,7 @@ pub table Verb | shape: Shape | implies: [Verb] | phrases: Str = name {
   pay          | :deed        | []              | "pay, repay, pay back, pay off"
   wear         | :deed        | [:touch]        | "wear, put on"
   dress        | :deed        | [:touch]        | "dress, dress up"
-  meet         | :deed        | [:see]          | "meet, meet with, visit, let in"
+  meet         | :deed        | [:see]          | "meet, meet with, visit"
   wait         | :pursuit     | []              | "wait for, expect"
   miss         | :pursuit     | []
   impress      | :deed        | []              | "impress, please, woo"

@@ -284,8 +284,15 @@ fn Parser.completed(edit self, take main: Event) -> Query {
     main = core
   }
 
+  if main.verb == :let_in and @is_somebody(main.object) { main.verb = :meet }
   plain = idioms.plain_form(main) else fail Puzzlement.unclear
   :whether(idioms.as_stated(plain))
+}
+
+// "Him" and "the person who" are people, but "whoever" and "the thief" may turn out to be a magpie.
+fn Parser.is_somebody(self, noun: Noun) -> Bool {
+  if noun != :whoever { return noun.is_a(:person) or noun.is_figment() }
+  not @words.words.any(word => word is "whoever" | "whatever" | "thief")
 }
 
 // Adds a phrase that says where, when, how or by whom. Returns false if none is here.

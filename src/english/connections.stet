@@ -175,7 +175,7 @@ fn Parser.introduced(edit self, subject: Noun, verb: Verb) -> Query? {
     :believe => trial.thought(subject, :believe, if_ahead: :foresee)
     :fear | :worry => trial.thought(subject, :believe, if_ahead: :fear)
     :know | :see | :hear => trial.thought(subject, :know, if_ahead: :know)
-    :make if trial.noun_phrase() is not none and trial.words.is_at(lexicon.actives) => {
+    :make if trial.noun_phrase() is not none and trial.sees_effect() => {
       return :because(@effect(), event(subject, :matter).stated())
     }
     else => none
@@ -183,6 +183,17 @@ fn Parser.introduced(edit self, subject: Noun, verb: Verb) -> Query? {
 
   self = trial
   query
+}
+
+// Whether what follows "make the water" is something that it does, as "wet the coat" is. "Wet"
+// alone is the end of the verb "make wet".
+fn Parser.sees_effect(self) -> Bool {
+  var trial = copy self
+  if trial.words.accept(lexicon.actives, prefix: "make ") is not some(:soak | :stain | :clean) {
+    return @words.is_at(lexicon.actives)
+  }
+
+  trial.sees_noun_phrase() and not trial.words.is_at(lexicon.adverbs)
 }
 
 fn Parser.infinitive(edit self, subject: Noun, verb: Verb) -> Query? {

@@ -2,7 +2,8 @@
 // of affairs that the function is named for, choosing among several ways to get there.
 import /src/nouns { Noun }
 import /src/statements { Event, event }
-import /src/stories { Beat, Link, given, key, located, minor_key, step }
+import /src/stories { Beat, Link, given, key, located, minor_key, retold, step }
+import /src/verbs { Verb }
 import ./casting { Casting, did, slipped }
 
 pub fn in_love(lover: Noun, beloved: Noun) -> List<Link> {
@@ -235,6 +236,12 @@ pub fn left_open(edit cast: Casting, opening: Noun, place: Noun) -> List<Link> {
   }
 }
 
+// Whoever left the way open, in a chain from `left_open`, let out or let in what came through it.
+pub fn let_through(causes: [Link], verb: Verb, passage: Event) -> Beat {
+  opener = causes[causes.size - 1].main_key().event.actor
+  retold(Event { ..slipped(opener, verb, passage.actor), details: passage.details })
+}
+
 fn opens_for_a_lover(who: Noun, beloved: Noun, opening: Noun, place: Noun) -> List<Link> {
   tryst = Link {
     kind: :deed,
@@ -292,15 +299,17 @@ pub fn loose(edit cast: Casting, beast: Noun) -> List<Link> {
   }
 
   if cast.below(5) == 0 { return set_loose(edit cast, beast, opening, home) }
+  causes = left_open(edit cast, opening, home)
+  flight = Event { ..escaping(beast, opening, home), manner: :by_accident }
   getaway = Link {
     kind: :accident,
     place: home,
     telling: "The {beast} escaped from the {home}.",
     nudge: "An animal wasn't where it belonged.",
-    beats: [key(Event { ..escaping(beast, opening, home), manner: :by_accident })],
+    beats: [let_through(causes, :release, flight), key(flight)],
   }
 
-  left_open(edit cast, opening, home) + [getaway]
+  causes + [getaway]
 }
 
 fn escaping(beast: Noun, opening: Noun, home: Noun) -> Event {

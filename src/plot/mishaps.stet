@@ -2,8 +2,8 @@
 // here ends with something that has gone wrong, or seems to have.
 import /src/nouns { Noun }
 import /src/statements { Event, event }
-import /src/stories { Beat, Link, given, key, located, minor_key, step }
-import ./beginnings { distracted, in_debt, in_love, left_open, loose, smoky }
+import /src/stories { Beat, Link, given, key, located, minor_key, retold, step }
+import ./beginnings { distracted, in_debt, in_love, left_open, let_through, loose, smoky }
 import ./casting { Casting, did, slipped }
 
 const clumsy_animals: [Noun] = [:goat, :pig, :donkey, :dog]
@@ -223,27 +223,33 @@ pub fn stained(edit cast: Casting, thing: Noun, place: Noun) -> List<Link> {
 // `place` is a room.
 pub fn soaked(edit cast: Casting, thing: Noun, place: Noun) -> List<Link> {
   match cast.below(3) {
-    0 => left_open(edit cast, :window, place) + [rained_on(thing, place)]
+    0 => rained_on(edit cast, thing, place)
     1 => flooded(edit cast, thing, place)
     else => doused(edit cast, thing, place)
   }
 }
 
-fn rained_on(thing: Noun, place: Noun) -> Link {
+fn rained_on(edit cast: Casting, thing: Noun, place: Noun) -> List<Link> {
+  causes = left_open(edit cast, :window, place)
   coming_in = event(:rain, :go).plus(:through, :window).plus(:source, :window)
-  Link {
+  pouring_in = Event { ..coming_in, actor: :water }.plus(:source, :rain).plus(:location, thing)
+  downpour = Link {
     kind: :accident,
     place,
     telling: "Rain came into the {place}, and soaked the {thing}.",
     nudge: "Where might water come from, with nobody to carry it?",
     beats: [
+      let_through(causes, :let_in, coming_in),
+      let_through(causes, :let_in, pouring_in),
       given(event(:rain, :fall).plus(:location, thing)),
       step(coming_in),
-      step(Event { ..coming_in, actor: :water }.plus(:source, :rain).plus(:location, thing)),
+      step(pouring_in),
       key(slipped(:rain, :soak, thing)),
       step(slipped(:water, :soak, thing)),
     ],
   }
+
+  causes + [downpour]
 }
 
 fn flooded(edit cast: Casting, thing: Noun, place: Noun) -> List<Link> {
@@ -276,6 +282,7 @@ fn flooded(edit cast: Casting, thing: Noun, place: Noun) -> List<Link> {
       step(leaking.plus(:location, place).plus(:location, thing)),
       key(located(slipped(:bath, :soak, thing).plus(:instrument, :water), place)),
       step(located(slipped(:water, :soak, thing), place)),
+      retold(located(slipped(who, :soak, thing).plus(:instrument, :water), place)),
     ],
   }
 
@@ -306,12 +313,15 @@ pub fn missing(edit cast: Casting, owner: Noun, jewel: Noun) -> List<Link> {
   taker = if cast.below(2) == 0 { cast.newcomer() } else { Noun.magpie }
   stealing = did(taker, :steal, jewel).plus(:source, :bedroom).plus(:source, owner)
   (causes, telling, beats): (List<Link>, Text, List<Beat>) = if taker == :magpie {
+    lapse = left_open(edit cast, :window, :bedroom)
+    flying_in = event(:magpie, :go).plus(:through, :window)
     (
-      left_open(edit cast, :window, :bedroom),
+      lapse,
       "A magpie got into the bedroom, and stole the {jewel}.",
       [
         step(event(:magpie, :want, jewel)),
-        step(event(:magpie, :go).plus(:through, :window)),
+        let_through(lapse, :let_in, flying_in),
+        step(flying_in),
         key(stealing),
       ],
     )
