@@ -638,3 +638,13 @@ test "to leave a door open or a tap running is to let it happen" {
     Did the gardener soak the coat? > No.
     """)
 }
+
+test "she blames neither the victim nor the place" {
+  expect_replies(21, """
+    Did the statue cause the ladder to fall? > Did the ladder fall because of the statue? No.
+    Did the garden cause the crack? > Was there a crack because of the garden? No.
+    Did the ladder fall because of the goat? > Yes. That's 1 of 7 links.
+    Did the duchess turn the statue because of the crack? > Yes. That's 2 of 7 links.
+    Did the duchess hide the statue? > No.
+    """)
+}
