@@ -186,6 +186,7 @@ pub spec fn led_to(story: Story, cause: Statement, effect: Statement, only_direc
         reason.origin is :chain(prior)
           and follows(cause, reason.statement)
           and can_explain(cause, prior, later)
+          and not is_blameless(story, reason.statement.event, later)
           and (not only_directly or later.link <= prior.link + 1)
       }
   }
@@ -194,6 +195,33 @@ pub spec fn led_to(story: Story, cause: Statement, effect: Statement, only_direc
 // "Because of the goat" asks only whether it had a part, which may be in the effect itself.
 pub spec fn can_explain(cause: Statement, prior: Position, later: Position) -> Bool {
   if cause.event.verb == :matter { prior.beat <= later.beat } else { prior.beat < later.beat }
+}
+
+// A place is never a cause, and having a part in an accident as its victim causes nothing in that
+// link.
+pub spec fn is_blameless(story: Story, reason: Event, later: Position) -> Bool {
+  reason.actor.is_a(:place)
+    or (reason.verb == :matter and any index, link in story.links {
+      index == later.link and only_befalls(link, reason.actor)
+    })
+}
+
+// The thing is struck, cracked, stained or soaked by accident. It does nothing, and nothing is done
+// with it.
+pub spec fn only_befalls(link: Link, thing: Noun) -> Bool {
+  (any beat in link.beats { befalls(beat.statement.event, thing) })
+    and every beat in link.beats { not is_at_work(beat.statement.event, thing) }
+}
+
+spec fn befalls(said: Event, thing: Noun) -> Bool {
+  said.manner == :by_accident
+    and said.object == thing
+    and (said.verb.is_a_way_to(:hit) or said.verb is :crack | :stain | :soak)
+}
+
+spec fn is_at_work(said: Event, thing: Noun) -> Bool {
+  (said.actor == thing and said.verb.shape.is_action)
+    or any detail in said.details { detail.role == :instrument and detail.noun == thing }
 }
 
 // Nothing in the chain caused what was so before it began, or a thing that was there already, or

@@ -92,3 +92,16 @@ pub proof fn causes_are_in_the_chain(story: Story, cause: Statement, effect: Sta
     }
   }
 }
+
+// She never blames a place, however broadly it's named.
+pub proof fn no_place_is_a_cause(story: Story, cause: Statement, effect: Statement) {
+  claim if cause.event.actor.is_a(:place) { not led_to(story, cause, effect, false) }
+
+  prove every fact in story.facts {
+    if follows(cause, fact.statement) and cause.event.actor.is_a(:place) {
+      fact.statement.event.actor.is_a(:place)
+    }
+  } by {
+    nouns.kinds_nest(fact.statement.event.actor, cause.event.actor, :place)
+  }
+}

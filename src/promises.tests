@@ -5,6 +5,7 @@ import ./nouns { Noun }
 import ./plot/plot
 import ./questions { Query, Question }
 import ./statements { Event, Manner, event }
+import ./stories { Link }
 
 const stories_tried = 200
 
@@ -103,4 +104,36 @@ test "whatever is done to a thing that's there is done in some place" {
   })
 
   expect placeless.map(deed => worded(:whether(deed))) == []
+}
+
+// What the printed words have an accident befall, as "and cracked it" or "soaked the coat" do.
+fn victim(link: Link) -> Noun? {
+  if link.kind != :accident { return none }
+  harms = [
+    "cracked the", "fell on the", "soaked the", "knocked over a", "wine on the", "coffee on the",
+    "ink on the", "paint on the",
+  ]
+  Noun.all.first_where(
+    thing => harms.any(
+      harm => [" ", ".", ","].any(end => link.telling.contains("{harm} {thing}{end}"))
+    )
+  )
+}
+
+test "all that has had a part is a cause, except a place, and a victim in its own accident" {
+  story = plot.generate(each(0..stories_tried))
+  var on_stage = List<Noun>(), wrong = List<Text>()
+  for link in story.links {
+    for beat in link.beats.filter(each => not each.is_retold) {
+      on_stage += stories.staged(beat, link.place).nouns().filter(noun => not on_stage.has(noun))
+      if beat.kind != :key { continue }
+      for noun in on_stage.filter(each => not each.is_general() and not each.is_figment()) {
+        query = Query.because(beat.statement, event(noun, :matter).stated())
+        is_cause = not noun.is_a(:place) and noun != victim(link)
+        if agrees(story, query) != is_cause { wrong.push(worded(query)) }
+      }
+    }
+  }
+
+  expect wrong == []
 }
