@@ -2,7 +2,6 @@
 
 ## Open questions about the spec
 - Should "Did anyone die?" be irrelevant? Here it gets a plain no, as does any wrong guess with only a "someone" and a verb. That gives less away, but she can't be sure that a verb doesn't describe something in the chain.
-- Should "because of" ask for more than a part in the chain by then? In story 21, "Did the statue cause the ladder to fall?" and "Did the garden cause the crack?" get a yes. The alternative is to mark in each link who and what brought it about.
 - Should two accounts of one deed happen at once? In story 21, she agrees that the ladder cracked the statue before the goat did. The alternative is to group each link's beats into moments.
 - Should what's always so be called irrelevant? In story 2, "Does it matter that the duchess owns the car?" is restated as "Did the duchess own the car?" and gets a plain yes, though the car is a red herring.
 - May a ghost scare someone? In story 6, "Did a ghost scare the vicar?" is restated as "Was the vicar afraid of a ghost?" and gets a yes. The alternative is "No, but somebody thought so."
@@ -28,6 +27,7 @@
 - "Somebody thought so" is for a belief, and not for a fear. To be afraid that something would or might happen is a fear, but to be afraid that it had is to think so.
 - Whoever did something on purpose that night wanted to, beforehand.
 - Everything in the chain is a cause of all that comes later in it, but finding a crack doesn't cause it, and nothing causes a thing to be where it always is.
+- "Because of" accepts whatever has had a part in the chain by then, with two exceptions. A place is never a cause. A thing that an accident only befalls, by striking, cracking, staining or soaking it, is no cause of anything in that link, though it's a cause of later links. A ladder that's knocked over has been struck.
 - The last deed's aim was wanted, and if it was achieved then achieved, in the place and with or on the things that served it. Those things were used. They are the deed's tool, the scarecrow, the teapot, the piano that's stood on, the air that dries, and whatever is to look like a guard. A lost jewel isn't looked for in the teapot.
 - The piano is dried and the cat rescued, but no burglar is scared off and no lost jewel found.
 - To hide a stain by taking the portrait to the stable also hides the portrait. A statue or a coat that's left in plain view isn't hidden.

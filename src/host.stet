@@ -2,7 +2,7 @@
 // else.
 import ./meanings {
   brings_about, came_first, can_explain, is_before, led_to, describes, did, follows,
-  is_about_outsiders, is_reworded, is_true, takes_for_granted,
+  is_about_outsiders, is_blameless, is_reworded, is_true, takes_for_granted,
 }
 import ./nouns { Noun }
 import ./questions { Question, belief_in }
@@ -176,12 +176,6 @@ fn shares_a_noun(fact: Statement, asked: Statement) -> Bool {
   fact.nouns().any(noun => named.any(kind => kind is not :person | :alive and noun.is_a(kind)))
 }
 
-fn positions(story: Story, asked: Statement) -> List<Position> {
-  story.facts.filter_map(fact => {
-    if fact.origin is :chain(position) and fact.statement.entails(asked) { position } else { none }
-  })
-}
-
 // Where in the chain this came about.
 fn outcomes(story: Story, asked: Statement) -> List<Position> {
   claim every position: Position {
@@ -233,24 +227,47 @@ fn because(story: Story, effect: Statement, cause: Statement) -> Answer {
   claim (result is not :no) == led_to(story, cause, effect, false)
   claim (result is :yes) == led_to(story, cause, effect, true)
 
-  causes = positions(story, cause)
+  reasons = story.facts.filter(fact => fact.statement.entails(cause))
   effects = outcomes(story, effect)
   if effects.any(
-    later => causes.any(prior => later.link - prior.link <= 1 and explains(cause, prior, later))
+    later => reasons.any(reason => explains(story, cause, reason, later, only_directly: true))
   ) {
     return :yes
   }
 
-  if effects.any(later => causes.any(prior => explains(cause, prior, later))) {
+  if effects.any(
+    later => reasons.any(reason => explains(story, cause, reason, later, only_directly: false))
+  ) {
     :indirectly
   } else {
     :no
   }
 }
 
-// In "because of the goat", the goat can be a part of the effect itself.
-fn explains(cause: Statement, prior: Position, later: Position) -> Bool {
-  prior.beat < later.beat or (prior.beat == later.beat and cause.event.verb == :matter)
+// Whether `reason`, a fact that makes `cause` true, led to what came about at `later`.
+fn explains(
+  story: Story,
+  cause: Statement,
+  reason: Fact,
+  later: Position,
+  only_directly: Bool,
+) -> Bool {
+  claim result
+    == (reason.origin is :chain(prior)
+      and can_explain(cause, prior, later)
+      and not is_blameless(story, reason.statement.event, later)
+      and (not only_directly or later.link <= prior.link + 1))
+
+  :chain(prior) = reason.origin else return false
+  if only_directly and later.link - prior.link > 1 { return false }
+
+  // In "because of the goat", the goat can be a part of the effect itself.
+  is_in_time = prior.beat < later.beat or (prior.beat == later.beat and cause.event.verb == :matter)
+  main = reason.statement.event
+  if not is_in_time or main.actor.is_a(:place) { return false }
+
+  // The statue has a part in the ladder's falling on it, but is no cause of that.
+  main.verb != :matter or not story.links[later.link].has_victim(main.actor)
 }
 
 fn earlier(story: Story, first: Statement, second: Statement) -> Answer {

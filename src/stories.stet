@@ -1,7 +1,7 @@
 // A hidden story: a chain of links that ends in a scene, and every fact that follows from it.
-import ./meanings { is_recorded, is_true }
+import ./meanings { is_recorded, is_true, only_befalls }
 import ./nouns { Noun }
-import ./statements { Event, Statement, event }
+import ./statements { Detail, Event, Statement, event }
 import ./verbs { Verb }
 
 pub table LinkKind | label: Str {
@@ -57,6 +57,25 @@ pub fn Link.is_pinned_by(self, asked: Statement) -> Bool {
 
 pub fn Link.is_touched_by(self, asked: Statement) -> Bool {
   not asked.event.verb.is_vague() and @keys().any(each => each.entails(asked))
+}
+
+const blows: [Verb] = [:hit, :crack, :stain, :soak]
+
+// Whether an accident befalls the thing here, and it has no other part. Ink that's knocked over
+// goes on to make a stain, so it's no mere victim.
+pub fn Link.has_victim(self, thing: Noun) -> Bool {
+  claim result == only_befalls(self, thing)
+
+  events = @beats.map(beat => beat.statement.event)
+  events.any(
+    main => main.object == thing
+      and main.manner == :by_accident
+      and blows.any(blow => main.verb.is_a_way_to(blow))
+  )
+    and not events.any(
+      main => (main.actor == thing and main.verb.shape.is_action)
+        or main.details.has(Detail { role: :instrument, noun: thing })
+    )
 }
 
 fn Link.keys(self) -> List<Statement> {
