@@ -648,3 +648,12 @@ test "she blames neither the victim nor the place" {
     Did the duchess hide the statue? > No.
     """)
 }
+
+test "it's irrelevant who owns a red herring" {
+  expect_replies(2, """
+    Does it matter that the duchess owns the car? > Did the duchess own the car? Yes, but that's irrelevant.
+    Did the duchess own the dog? > Yes, but that's irrelevant.
+    Did the duchess own the cat? > Yes.
+    Did the duchess own the statue? > Yes.
+    """)
+}
