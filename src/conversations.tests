@@ -657,3 +657,40 @@ test "it's irrelevant who owns a red herring" {
     Did the duchess own the statue? > Yes.
     """)
 }
+
+const ways_to_ask_who_owns = [
+  "Did the OWNER own the THING?",
+  "Does the THING belong to the OWNER?",
+  "Was the THING owned by the OWNER?",
+  "Does the OWNER have a THING?",
+  "Did anyone own the THING?",
+  "Was the THING owned?",
+  "Does it matter that the OWNER owns the THING?",
+  "Does it matter whether the OWNER keeps a THING?",
+  "Is the OWNER the person who owns the THING?",
+  "Is whoever owns the THING a person?",
+]
+
+test "who owns a thing matters just if the thing does, however it's asked" {
+  story = plot.generate(each(0..60))
+  told = nouns_in(story.scene + " " + story.links.map(link => link.telling).join(" "))
+  context = Context.new(story.ending())
+  for thing in story.cast(:object) + story.cast(:animal) {
+    owner = story.cast(:person).first_where(who => story.holds(event(who, :own, thing).stated()))
+      else continue
+    matters = told.has(thing) or story.holds(event(thing, :matter).stated())
+    expected = if matters { Answer.yes } else { Answer.irrelevant(true) }
+    for way in ways_to_ask_who_owns {
+      line = way.replace("OWNER", owner.label()).replace("THING", thing.label())
+      expect (line, host.answer(story, parser.parse(line, context))) == (line, expected)
+    }
+  }
+}
+
+// A whole kind isn't dismissed, since the magpie or someone else's donkey may matter.
+test verdict_at {
+  0, "Did the duchess own an animal?"  => "Yes"
+  21, "Did the duchess own the house?" => "Yes"
+  2, "Did the cook own the car?"       => "No"
+  2, "Is whoever owns the car a man?"  => "No"
+}

@@ -2,7 +2,7 @@
 // else.
 import ./meanings {
   brings_about, came_first, can_explain, is_before, led_to, describes, did, follows,
-  is_about_outsiders, is_blameless, is_reworded, is_true, takes_for_granted,
+  is_about_outsiders, is_blameless, is_of_owning_a_red_herring, is_reworded, is_true, takes_for_granted,
 }
 import ./nouns { Noun }
 import ./questions { Question, belief_in }
@@ -66,6 +66,17 @@ pub fn answer(story: Story, question: Question) -> Answer uses nothing {
   claim every fact in story.facts {
     if fact.origin is :chain(_) and result is :irrelevant(_) and question.query is :whether(asked) {
       not follows(meant(story, question, asked), fact.statement)
+    }
+  }
+
+  // A right guess at who owns a red herring is irrelevant. All else that's always so gets a plain yes.
+  claim if result is not :false_assumption(_) and question.query is :whether(asked) {
+    if is_of_owning_a_red_herring(story, meant(story, question, asked)) {
+      result is not :yes
+    } else {
+      every fact in story.facts {
+        if fact.origin is :setting and follows(meant(story, question, asked), fact.statement) { result is :yes }
+      }
     }
   }
 

@@ -239,6 +239,19 @@ pub spec fn brings_about(story: Story, outcome: Fact, effect: Statement) -> Bool
   }
 }
 
+// It says who owns or has a particular thing or animal, and the chain makes no mention of that.
+pub spec fn is_of_owning_a_red_herring(story: Story, asked: Statement) -> Bool {
+  thing = asked.event.object
+  asked.event.verb is :own | :have | :whose
+    and (thing.is_a(:object) or thing.is_a(:animal))
+    and not thing.is_general()
+    and every fact in story.facts {
+      every noun: Noun {
+        if fact.origin is :chain(_) and mentions(fact.statement, noun) { not noun.is_a(thing) }
+      }
+    }
+}
+
 pub spec fn is_about_outsiders(story: Story, asked: Statement) -> Bool {
   (any kind: Noun { singles_out(asked, kind) }) and every fact in story.facts {
     every kind: Noun {
