@@ -3,7 +3,6 @@
 ## Open questions about the spec
 - Should "Did anyone die?" be irrelevant? Here it gets a plain no, as does any wrong guess with only a "someone" and a verb. That gives less away, but she can't be sure that a verb doesn't describe something in the chain.
 - Should two accounts of one deed happen at once? In story 21, she agrees that the ladder cracked the statue before the goat did. The alternative is to group each link's beats into moments.
-- Should what's always so be called irrelevant? In story 2, "Does it matter that the duchess owns the car?" is restated as "Did the duchess own the car?" and gets a plain yes, though the car is a red herring.
 - May a ghost scare someone? In story 6, "Did a ghost scare the vicar?" is restated as "Was the vicar afraid of a ghost?" and gets a yes. The alternative is "No, but somebody thought so."
 - Should a person ever steal or borrow the jewel, or the parrot escape by itself? Those links are written, but are in none of stories 0 to 1,999, as their chains come out too short or too long. To let them in would renumber the stories.
 
@@ -24,6 +23,7 @@
 - "The dog" assumes that there is a dog, and "a dog" doesn't.
 - "No" means that something is no part of the story, even if the story doesn't rule it out.
 - A wrong guess gets a plain no if it has a verb or a noun in common with the chain, or names nobody and nothing in particular. Otherwise it's irrelevant. "Someone" counts as neither in common nor in particular.
+- A right guess at who owns or has a particular thing or animal with no part in the chain gets "Yes, but that's irrelevant." All else that's always so gets a plain yes, including who owns the house, or "an animal".
 - "Somebody thought so" is for a belief, and not for a fear. To be afraid that something would or might happen is a fear, but to be afraid that it had is to think so.
 - Whoever did something on purpose that night wanted to, beforehand.
 - Everything in the chain is a cause of all that comes later in it, but finding a crack doesn't cause it, and nothing causes a thing to be where it always is.

@@ -2,7 +2,8 @@
 // else.
 import ./meanings {
   brings_about, came_first, can_explain, is_before, led_to, describes, did, follows,
-  is_about_outsiders, is_blameless, is_of_owning_a_red_herring, is_reworded, is_true, takes_for_granted,
+  is_about_outsiders, is_blameless, is_of_owning_a_red_herring, is_reworded, is_true,
+  takes_for_granted,
 }
 import ./nouns { Noun }
 import ./questions { Question, belief_in }
@@ -61,21 +62,31 @@ pub fn answer(story: Story, question: Question) -> Answer uses nothing {
         == led_to(story, meant(story, question, cause), meant(story, question, effect), true)
   }
 
-  // What she calls irrelevant follows from no fact of the chain.
-  claim if result is :irrelevant(_) { question.query is :whether(_) }
+  // What she calls irrelevant follows from no fact of the chain. She says it only of a statement,
+  // or of a right guess at what kind of one owns a red herring.
+  claim if result is :irrelevant(is_so) and question.query is not :whether(_) {
+    is_so
+      and question.query is :is_a(:whoever, _)
+      and question.whoever is some(described)
+      and is_of_owning_a_red_herring(story, Statement { event: described })
+  }
+
   claim every fact in story.facts {
     if fact.origin is :chain(_) and result is :irrelevant(_) and question.query is :whether(asked) {
       not follows(meant(story, question, asked), fact.statement)
     }
   }
 
-  // A right guess at who owns a red herring is irrelevant. All else that's always so gets a plain yes.
+  // A right guess at who owns a red herring is irrelevant. All else that's always so gets a plain
+  // yes.
   claim if result is not :false_assumption(_) and question.query is :whether(asked) {
     if is_of_owning_a_red_herring(story, meant(story, question, asked)) {
       result is not :yes
     } else {
       every fact in story.facts {
-        if fact.origin is :setting and follows(meant(story, question, asked), fact.statement) { result is :yes }
+        if fact.origin is :setting and follows(meant(story, question, asked), fact.statement) {
+          result is :yes
+        }
       }
     }
   }
@@ -96,7 +107,16 @@ pub fn answer(story: Story, question: Question) -> Answer uses nothing {
       because_or_imagined(story, meant(story, question, effect), meant(story, question, cause))
     :earlier(first, second) =>
       earlier(story, meant(story, question, first), meant(story, question, second))
-    :is_a(noun, kind) => if referent(story, question, noun).is_a(kind) { :yes } else { :no }
+    :is_a(noun, kind) => {
+      if not referent(story, question, noun).is_a(kind) { return :no }
+      if noun == :whoever
+          and question.whoever is some(described)
+          and owns_a_red_herring(story, described.stated()) {
+        :irrelevant(true)
+      } else {
+        :yes
+      }
+    }
     :several(kind) => {
       involved = story.cast(kind).count(noun => story.holds(event(noun, :matter).stated()))
       if involved > 1 { :yes } else { :no }
@@ -144,7 +164,7 @@ fn whether(story: Story, asked: Statement) -> Answer {
   claim if result is :irrelevant(false) { is_about_outsiders(story, asked) }
 
   if story.facts.any(fact => fact.origin != :aside and fact.statement.entails(asked)) {
-    return :yes
+    return if owns_a_red_herring(story, asked) { :irrelevant(true) } else { :yes }
   }
 
   if story.holds(asked) { return :irrelevant(true) }
@@ -160,6 +180,17 @@ fn whether(story: Story, asked: Statement) -> Answer {
   }
 
   :irrelevant(false)
+}
+
+// Whether it says whose a particular thing or animal is, and that has no part in the chain.
+fn owns_a_red_herring(story: Story, asked: Statement) -> Bool {
+  claim result == is_of_owning_a_red_herring(story, asked)
+
+  thing = asked.event.object
+  if not asked.event.verb.is_a_way_to(:whose) or thing.is_general() { return false }
+  (thing.is_a(:object) or thing.is_a(:animal)) and not story.facts.any(fact => {
+    fact.origin is :chain(_) and fact.statement.nouns().any(noun => noun.is_a(thing))
+  })
 }
 
 fn imagines(fact: Statement, asked: Statement) -> Bool {
