@@ -1,10 +1,9 @@
 # Notes
 
 ## Open questions about the spec
-- Should "Did anyone die?" be irrelevant? Here it gets a plain no, as does any wrong guess with only a "someone" and a verb. That gives less away, but she can't be sure that a verb doesn't describe something in the chain.
-- Should two accounts of one deed happen at once? In story 21, she agrees that the ladder cracked the statue before the goat did. The alternative is to group each link's beats into moments.
-- May a ghost scare someone? In story 6, "Did a ghost scare the vicar?" is restated as "Was the vicar afraid of a ghost?" and gets a yes. The alternative is "No, but somebody thought so."
-- Should a person ever steal or borrow the jewel, or the parrot escape by itself? Those links are written, but are in none of stories 0 to 1,999, as their chains come out too short or too long. To let them in would renumber the stories.
+- Should a guess at the aim win its link if it also names the last deed's tool or place? In story 8, "Did the chauffeur save the goldfish with the teapot?" wins the link, but "…with the ladle?" gets a yes and wins nothing. The alternative is that both win.
+- Is a stain hidden where it was found? In story 6, "Did the chauffeur hide the stain in the hall?" gets a yes, as "…in the stable?" does. The words may only say which stain.
+- Is a wet piano saved by being dried? In story 5, the actress wanted to save it and did dry it, but "Did the actress use the trolley to save the piano?" is called a false assumption.
 
 ## Rules that must always hold
 1. The story never changes once I've started asking.
@@ -22,17 +21,17 @@
 - An essential link is one event of the chain. The player has to say what happened and who or what took part, but needn't also ask whether each event caused the next.
 - "The dog" assumes that there is a dog, and "a dog" doesn't.
 - "No" means that something is no part of the story, even if the story doesn't rule it out.
-- A wrong guess gets a plain no if it has a verb or a noun in common with the chain, or names nobody and nothing in particular. Otherwise it's irrelevant. "Someone" counts as neither in common nor in particular.
+- A wrong guess gets a plain no if it has a verb or a noun in common with the chain, or names nobody and nothing in particular. Otherwise it's irrelevant. "Someone" counts as neither in common nor in particular. So "Did anyone die?" gets a plain no.
 - A right guess at who owns or has a particular thing or animal with no part in the chain gets "Yes, but that's irrelevant." All else that's always so gets a plain yes, including who owns the house, or "an animal".
 - "Somebody thought so" is for a belief, and not for a fear. To be afraid that something would or might happen is a fear, but to be afraid that it had is to think so.
 - Whoever did something on purpose that night wanted to, beforehand.
-- Everything in the chain is a cause of all that comes later in it, but finding a crack doesn't cause it, and nothing causes a thing to be where it always is.
+- Every event in the chain is a cause of all that comes later in it, but finding a crack doesn't cause it, and nothing causes a thing to be where it always is.
 - "Because of" accepts whatever has had a part in the chain by then, with two exceptions. A place is never a cause. A thing that an accident only befalls, by striking, cracking, staining or soaking it, is no cause of anything in that link, though it's a cause of later links. A ladder that's knocked over has been struck.
 - The last deed's aim was wanted, and if it was achieved then achieved, in the place and with or on the things that served it. Those things were used. They are the deed's tool, the scarecrow, the teapot, the piano that's stood on, the air that dries, and whatever is to look like a guard. A lost jewel isn't looked for in the teapot.
 - The piano is dried and the cat rescued, but no burglar is scared off and no lost jewel found.
 - To hide a stain by taking the portrait to the stable also hides the portrait. A statue or a coat that's left in plain view isn't hidden.
 - The last deed's aim, such as hiding the crack, happens after that deed. It counts as both a reason for it and a result of it.
-- Two accounts of one deed, such as putting medicine in the tea and drugging it, count as one after the other.
+- Two accounts of one deed, such as putting medicine in the tea and drugging it, stay in order, one after the other. So the ladder cracks the statue before the goat does.
 - To open a window or turn on a tap is the same as to leave it so, and comes after forgetting about it. To leave food in the stove is to forget it there.
 - Whoever left a door, gate or window open let out, or let in, the animal or the rain that came through it. Whoever left the tap running soaked what the water soaked. These are accidents: not done on purpose, and not wanted. They establish no link. To let the rain in isn't to soak anything.
 - To let a person in is to meet them. To make a thing wet, dirty or clean is to soak, stain or clean it.
@@ -49,7 +48,8 @@
 - A negative question is answered as the positive one, which the host restates. If dropping the "not" would change a reason or a belief, she asks for another wording.
 - "By accident" and "by mistake" mean the same.
 - Ghosts and burglars are never real. If someone believed in one, the host says so, and doesn't call it irrelevant. "The ghost" assumes that someone did, and that it's real if it's said to do, feel or want anything.
+- "Did a ghost scare the vicar?" is restated as his being afraid of one, and gets a yes if he was.
 - A link can be established in several ways, such as by what was dropped or by what it broke. The host then tells the whole of that link.
 - Hints cost nothing, and work back from the scene: a nudge, then a broad question, then the exact one.
 - Giving up tells the story. Quitting, or the end of input, doesn't. All of these exit with 0.
-- A story's number gives the same story only in the same version of the program.
+- Stories keep their numbers, each with its opening and its explanation. So the links that never appear stay out: no person steals or borrows the jewel, and the parrot never escapes by itself.
