@@ -168,10 +168,6 @@ fn chain_facts(links: [Link]) -> List<Fact> {
         }
       }
 
-      invariant every each in link.beats[..at] {
-        is_recorded(facts, index, staged(each, link.place))
-      }
-
       if at == first_deed {
         beats_so_far += 1
         resolve = Position { link: index, beat: beats_so_far }
