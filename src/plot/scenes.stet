@@ -91,10 +91,12 @@ fn with_aim_carried_out(take links: List<Link>, props: [Detail]) -> List<Link> {
       )
     }
 
+    // A guess that names the props too still establishes this link.
     if beat.kind == :key and not props.is_empty() and aim_retold(beat, props) is some(guess) {
       motive.push(Beat { ..guess, kind: :minor_key, is_aim })
     }
 
+    // A deed is told in full where it's carried out, and a wish where it's made.
     if aim_retold(beat, circumstances) is some(in_full) {
       if is_aim { achieved.push(in_full) } else { motive.push(in_full) }
     }
