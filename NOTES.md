@@ -1,9 +1,9 @@
 # Notes
 
 ## Open questions about the spec
-- Should a guess at the aim win its link if it also names the last deed's tool or place? In story 8, "Did the chauffeur save the goldfish with the teapot?" wins the link, but "…with the ladle?" gets a yes and wins nothing. The alternative is that both win.
-- Is a stain hidden where it was found? In story 6, "Did the chauffeur hide the stain in the hall?" gets a yes, as "…in the stable?" does. The words may only say which stain.
-- Is a wet piano saved by being dried? In story 5, the actress wanted to save it and did dry it, but "Did the actress use the trolley to save the piano?" is called a false assumption.
+- Is a list with a purpose a list with "because"? She reads "to hide the crack" as "because she wanted to hide the crack", so "Did the cook or the duchess turn the statue to hide the crack?" gets "One thing at a time, please."
+- Should saving a wet thing win the link that drying it does? "Did the actress save the piano?" (story 5) gets a yes and wins nothing, as wanting to save it always has.
+- After a yes to "Did the cook or the duchess want to hide the crack?", who is "she"? "Whoever" can't be described by a wish or a belief, so she asks who's meant.
 
 ## Rules that must always hold
 1. The story never changes once I've started asking.
@@ -16,6 +16,8 @@
 8. She never says yes to something that was only believed, wanted, feared or searched for.
 9. She never agrees that one deed came both before and after another.
 10. If I guess rightly who did the last deed, what for and with what, in words that she understands, she says yes.
+11. An answer about several never contradicts what I'd hear by asking about each, and their order doesn't change it.
+12. An "or" never wins a link, and nothing that she says afterwards lets slip which part was true.
 
 ## Other rules
 - An essential link is one event of the chain. The player has to say what happened and who or what took part, but needn't also ask whether each event caused the next.
@@ -28,7 +30,9 @@
 - Every event in the chain is a cause of all that comes later in it, but finding a crack doesn't cause it, and nothing causes a thing to be where it always is.
 - "Because of" accepts whatever has had a part in the chain by then, with two exceptions. A place is never a cause. A thing that an accident only befalls, by striking, cracking, staining or soaking it, is no cause of anything in that link, though it's a cause of later links. A ladder that's knocked over has been struck.
 - The last deed's aim was wanted, and if it was achieved then achieved, in the place and with or on the things that served it. Those things were used. They are the deed's tool, the scarecrow, the teapot, the piano that's stood on, the air that dries, and whatever is to look like a guard. A lost jewel isn't looked for in the teapot.
-- The piano is dried and the cat rescued, but no burglar is scared off and no lost jewel found.
+- A right guess at the aim wins its link, even if it also names the last deed's tool or place, or a thing that served it.
+- A stain is hidden where it was found, as well as where it's taken.
+- A wet thing is dried, and so saved, and the cat is rescued, but no burglar is scared off and no lost jewel found.
 - To hide a stain by taking the portrait to the stable also hides the portrait. A statue or a coat that's left in plain view isn't hidden.
 - The last deed's aim, such as hiding the crack, happens after that deed. It counts as both a reason for it and a result of it.
 - Two accounts of one deed, such as putting medicine in the tea and drugging it, stay in order, one after the other. So the ladder cracks the statue before the goat does.
@@ -53,3 +57,21 @@
 - Hints cost nothing, and work back from the scene: a nudge, then a broad question, then the exact one.
 - Giving up tells the story. Quitting, or the end of input, doesn't. All of these exit with 0.
 - Stories keep their numbers, each with its opening and its explanation. So the links that never appear stay out: no person steals or borrows the jewel, and the parrot never escapes by itself.
+
+## Questions about several
+- One spot in a question may hold a list of people, animals, things or places, or of deeds by one doer. It's joined by "or" or "and", with optional commas and "either" or "both". Each item makes a plain question, called a part. A list counts as one question.
+- Two lists, "and" mixed with "or", or a list with a cause, a purpose or an order in time gets "One thing at a time, please."
+- She restates a list in the player's order, as "A, B or C", without "either" or "both". If the parts aren't worded alike, she restates each in full.
+- In "the cook or duchess", both have the "the". In "move or turn the statue", both have the statue. Otherwise what follows the last deed belongs to it alone, and "want to hide it or sell it" lists two wishes.
+- "Or" gets "Yes, at least one of them." if any part is true, and otherwise "No."
+- "And" gets "Yes." if every part is true, "No." if none is, and otherwise "Partly." For a yes, a vague doer such as "someone" must be the same one throughout.
+- Just when every part alone would be called irrelevant, a yes becomes "Yes, but that's irrelevant." and a no becomes "No, and that's irrelevant." If no part is true, and one was only imagined, she answers as for that part.
+- Each "the" in a list assumes what it does alone, as do "the cook's ring" and "whoever". Beyond that, "and" assumes all that its parts do, while "or" is a false assumption only if every part is. Which of several false assumptions she names doesn't depend on their order.
+- A yes to "and" wins all that its parts would. "Partly." wins nothing and stands alone. Where a true part of an "or" would win a link, or be on to something, she adds "You're on to something."
+- After a yes to "Did the cook or the duchess turn the statue?", "she" is "whoever turned the statue". The notes keep an "or" until a link that it led to is established, and an "and" until that's so of every part.
+- "Someone other than the duchess", or "apart from", is an "or" over everyone else of that kind in the story, with a bare "Yes." So it is for animals and things. If there's no other, it gets a no.
+- A thing is whatever isn't a person, an animal, a place or a time, so a stain is one. "Anything other than the pig" covers animals too. A burglar is among the others just when it's true of him, as being feared may be.
+- "Else" and "another" leave out the one, or the list, of that kind that an answered question last named, without assuming that it exists. If that question named two, she passes over one that the new question names itself. If none was named, she asks who's meant.
+- She restates "else" with "other than", and says "other than a dog" if nothing has shown that there's a dog. "Was anyone else involved?" asks whether more than one person was.
+- "Did the duchess turn the statue alone?" assumes that she turned it. If no other person did, it gets the plain question's yes, and wins what that would. For an animal, that's no other animal, and for a thing no other thing.
+- "Was it the duchess who…?", with "who" or "that", and one doer or a list, is answered as the plain question, but also assumes what "whoever did it" does. Her wording keeps that form.
