@@ -2,6 +2,7 @@
 // what. These tests put those together in every way, going by the printed words alone.
 import ./english/contexts { Context }
 import ./english/parser
+import ./games { Game }
 import ./host
 import ./nouns { Noun }
 import ./plot/plot
@@ -204,6 +205,22 @@ test "the aim was wanted, and perhaps achieved, in the place and with the things
   for ending in endings_of(story) {
     guesses = ending.aims().flat_map(aim => ending.circumstances().map(how => aim + how))
     expect misjudged(story, guesses, are_right: true) == []
+  }
+}
+
+fn links_won(story: Story, guess: Str) -> List<Int> {
+  var game = Game.new(story)
+  game.ask(parser.parse("Did the {doer(story)} {guess}?", Context.new(story.ending()))).found
+}
+
+test "a guess at the aim wins just as much with the place and the tool as without" {
+  story = plot.generate(each(0..stories_read))
+  for ending in endings_of(story) {
+    for aim in ending.aims() {
+      won = links_won(story, aim)
+      guesses = ending.circumstances().map(how => aim + how)
+      expect guesses.filter(guess => links_won(story, guess) != won) == []
+    }
   }
 }
 

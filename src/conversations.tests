@@ -601,6 +601,10 @@ test "the things that served the aim were used, and to name them costs no link" 
   expect_replies(8, """
     Did the chauffeur save the goldfish with the teapot? > Did the chauffeur protect the goldfish with the teapot? Yes. That's 1 of 7 links.
     """)
+  expect_replies(8, """
+    Did the chauffeur save the goldfish with the wrench? > Did the chauffeur protect the goldfish with the wrench? No.
+    Did the chauffeur save the goldfish with the ladle? > Did the chauffeur protect the goldfish with the ladle? Yes. That's 1 of 7 links.
+    """)
   expect reply_at(6, "Did the chauffeur hide the portrait in the stable?") == "Yes."
 }
 

@@ -42,10 +42,10 @@ spec fn is_as_exact(asked: Event, actual: Event) -> Bool {
 }
 
 pub spec fn pins(question: Question, link: Link) -> Bool {
-  any beat in link.beats {
-    beat.kind is :key | :minor_key and any asked in parts_of(question.query) {
-      spells_out(asked, stories.staged(beat, link.place))
-    }
+  any asked in parts_of(question.query) {
+    (any beat in link.beats {
+      beat.kind is :key | :minor_key and spells_out(asked, stories.staged(beat, link.place))
+    }) or any key in link.fuller_keys { spells_out(asked, key) }
   }
 }
 

@@ -44,7 +44,16 @@ pub fn retold(take main: Event, take content: Event? = none) -> Beat {
 pub fn given(take main: Event) -> Beat { Beat { kind: :given, statement: main.stated() } }
 
 // Beats are in order of cause and effect. `nudge` is the link's first hint.
-pub data Link { kind: LinkKind, place: Noun? = none, telling: Text, nudge: Text, beats: List<Beat> }
+pub data Link {
+  kind: LinkKind,
+  place: Noun? = none,
+  telling: Text,
+  nudge: Text,
+  beats: List<Beat>,
+  // Its keys again, with the last deed's tool and place. They establish the link but add no facts,
+  // since a fact here would make that tool a part of the motive.
+  fuller_keys: List<Statement> = [],
+}
 
 pub fn Link.main_key(self) -> Statement {
   beat = @beats.first_where(each => each.kind == :key) else panic("every link has a key")
@@ -80,6 +89,7 @@ pub fn Link.has_victim(self, thing: Noun) -> Bool {
 
 fn Link.keys(self) -> List<Statement> {
   @beats.filter(beat => beat.kind is :key | :minor_key).map(beat => staged(beat, @place))
+    + @fuller_keys
 }
 
 // A red herring: something that happened the same day, and led to nothing.

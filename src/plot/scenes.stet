@@ -1,8 +1,8 @@
 // The baffling scenes, and the reasons that someone might have to arrange one. Every scene has
 // several explanations, so having met it before doesn't give it away.
 import /src/nouns { Noun }
-import /src/statements { Detail, Event, Role, event }
-import /src/stories { Beat, Link, given, key, located, minor_key, retold, step }
+import /src/statements { Detail, Event, Role, Statement, event }
+import /src/stories { Beat, Link, given, key, located, minor_key, retold, staged, step }
 import /src/verbs { Verb }
 import ./beginnings { loose }
 import ./casting { Casting, did, slipped }
@@ -75,7 +75,8 @@ fn with_aim_carried_out(take links: List<Link>, props: [Detail]) -> List<Link> {
   there = links[links.size - 1].place else panic("the last deed is done somewhere")
   tool = last_deed.detail(:instrument)
   circumstances = upon(there) + props + (tool.map(used => using(used)) else [])
-  var motive = List<Beat>()
+  planned_in = links[links.size - 2].place
+  var motive = List<Beat>(), fuller_keys = List<Statement>()
   var achieved = props
     .filter(prop => prop.role == :instrument)
     .map(prop => retold(did(last_deed.actor, :use, prop.noun)))
@@ -98,11 +99,16 @@ fn with_aim_carried_out(take links: List<Link>, props: [Detail]) -> List<Link> {
 
     // A deed is told in full where it's carried out, and a wish where it's made.
     if aim_retold(beat, circumstances) is some(in_full) {
+      if beat.kind == :key {
+        fuller_keys.push(staged(in_full, if is_aim { there } else { planned_in }))
+      }
+
       if is_aim { achieved.push(in_full) } else { motive.push(in_full) }
     }
   }
 
   links[links.size - 2].beats = motive
+  links[links.size - 2].fuller_keys = fuller_keys
   links[links.size - 1].beats += achieved
   links
 }
