@@ -160,7 +160,7 @@ const conceded = """
   The WHO found the THING wet through
   Did the WHO know that the THING was wet? Did the WHO want to save the THING?
   Did the WHO want to dry the THING in the air? Did the WHO dry the THING?
-  Did the WHO use the air?
+  Did the WHO use the air? Did the WHO save the THING?
   Was there damage to the THING?
 
   The WHO had lost a JEWEL, and thought that it had fallen WHERE the SPOT

@@ -20,7 +20,7 @@ data Ending {
   only_wanted: List<Text> = [],
   spots: List<Text>,
   means: List<Text> = [],
-  // "The stain in the hall" may only say which stain, so these are tried neither way.
+  // A stain is also hidden where it was found.
   found_in: List<Text> = [],
 }
 
@@ -50,7 +50,7 @@ const endings: List<Ending> = [
   Ending {
     motive: "dry it",
     deed: "wheeled the piano",
-    achieved: ["dry the piano"],
+    achieved: ["dry the piano", "save the piano"],
     spots: ["garden", "air", "trolley"],
     means: ["trolley", "air"],
   },
@@ -71,7 +71,7 @@ const endings: List<Ending> = [
   Ending {
     motive: "dry it",
     deed: "put the coat",
-    achieved: ["dry the coat"],
+    achieved: ["dry the coat", "save the coat"],
     spots: ["garden", "air", "scarecrow"],
     means: ["scarecrow", "air"],
   },
@@ -204,6 +204,7 @@ test "the aim was wanted, and perhaps achieved, in the place and with the things
   story = plot.generate(each(0..stories_read))
   for ending in endings_of(story) {
     guesses = ending.aims().flat_map(aim => ending.circumstances().map(how => aim + how))
+      + ending.achieved.flat_map(aim => ending.found_in.map(spot => "{aim} in the {spot}"))
     expect misjudged(story, guesses, are_right: true) == []
   }
 }

@@ -608,6 +608,16 @@ test "the things that served the aim were used, and to name them costs no link" 
   expect reply_at(6, "Did the chauffeur hide the portrait in the stable?") == "Yes."
 }
 
+test "a wet thing that's dried is saved" {
+  expect_replies(5, """
+    Did the actress dry the piano with the trolley? > Yes. That's 1 of 6 links.
+    Did the actress move the piano to the garden? > Yes. That's 2 of 6 links.
+    Did the actress save the piano? > Did the actress protect the piano? Yes.
+    Did the actress use the trolley to save the piano? > Did the actress protect the piano with the trolley? Yes.
+    Did the colonel save the piano? > Did the colonel protect the piano? No.
+    """)
+}
+
 test "a thing can be used for an aim that fails, and so can a place for one that doesn't" {
   expect verdict_at(9, "Did the vicar use a crowbar to scare off a burglar?") == "Yes"
   expect verdict_at(40, "Did the colonel use a crowbar to find the ring?") == "Yes"

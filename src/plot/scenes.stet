@@ -307,6 +307,7 @@ fn airing(edit cast: Casting, who: Noun, thing: Noun, place: Noun) -> List<Link>
         event(who, :dry, thing).plus(:location, :garden).plus(:location, :air),
       ),
       key(did(who, :dry, thing).plus(:location, :garden)),
+      step(did(who, :protect, thing)),
     ],
   }
 
