@@ -708,3 +708,32 @@ test verdict_at {
   2, "Did the cook own the car?"       => "No"
   2, "Is whoever owns the car a man?"  => "No"
 }
+
+test "to ask whether it was the cook who did it assumes that somebody did" {
+  expect_replies(21, """
+    Was it the cook who stole the car? > That assumes the car was stolen, which isn't so.
+    Was it the cook who stole a car? > That assumes the car was stolen, which isn't so.
+    Was it the cook who wanted to steal the car? > That assumes something wanted to steal the car, which isn't so.
+    Was it the cook who turned the statue with a spade? > That assumes the statue was turned with the spade, which isn't so.
+    Was it the cook who turned the statue with a crowbar? > That assumes the cook turned the statue, which isn't so.
+    Was it the cook who wanted to hide the crack? > No.
+    Was it the cook who turned the statue? > No.
+    Was it the duchess who turned the statue? > Yes. That's 1 of 7 links.
+    Was it the goat that knocked over a ladder? > Yes. That's 2 of 7 links.
+    """)
+}
+
+test "\"was it the cook who\" assumes what \"whoever\" does, and is otherwise the plain question" {
+  story = plot.generate(each(0..8))
+  deed = each("turned the statue", "opened a door", "used a gun", "read the book", "saw a ghost")
+  described = verdict(story, "Is whoever {deed} alive?")
+  for who in story.cast(:person) {
+    expected = if described.starts_with("That") {
+      described
+    } else {
+      verdict(story, "The {who} {deed}?")
+    }
+
+    expect (deed, verdict(story, "Was it the {who} who {deed}?")) == (deed, expected)
+  }
+}

@@ -1,7 +1,7 @@
 // The terms that the claims are written in. Each is defined from NOTES.md, apart from the code that
 // works it out, so that a slip in the code can't change the claim too. Don't merge them with it.
 import ./nouns { Noun }
-import ./questions { Query, Question }
+import ./questions { Cleft, Query, Question }
 import ./statements { Detail, Event, Statement }
 import ./stories { Fact, Link, Origin, Position, Story }
 import ./verbs { Verb }
@@ -69,6 +69,8 @@ pub spec fn takes_for_granted(question: Question, assumed: Statement) -> Bool {
     return true
   }
 
+  if question.cleft is some(cleft) and somebody_did_it(cleft, assumed) { return true }
+
   // To speak of "the ghost" at all assumes that somebody thought there was one.
   if assumed.content is some(belief) {
     return is_bare(assumed.event, :person, :believe, :anything)
@@ -78,6 +80,16 @@ pub spec fn takes_for_granted(question: Question, assumed: Statement) -> Bool {
   }
 
   takes_as_given(question, assumed.event)
+}
+
+// "Was it the cook who stole a car?" assumes that there was a car, and that it was stolen.
+pub spec fn somebody_did_it(cleft: Cleft, assumed: Statement) -> Bool {
+  thing = assumed.event.actor
+  assumed == cleft.deed
+    or (assumed.content is none
+      and is_bare(assumed.event, thing, :exist, :anything)
+      and cleft.definite.has(thing)
+      and thing is not :ghost | :burglar | :guard | :blame)
 }
 
 pub spec fn takes_as_given(question: Question, said: Event) -> Bool {

@@ -1,5 +1,7 @@
 // What a question means. Questions that differ only in their wording are equal as Questions.
-import ./meanings { has_to_be_real, presupposes, takes_as_given, takes_for_granted }
+import ./meanings {
+  has_to_be_real, presupposes, somebody_did_it, takes_as_given, takes_for_granted,
+}
 import ./nouns { Noun }
 import ./statements { Event, Statement, event }
 
@@ -9,6 +11,16 @@ pub type Query =
   | earlier(first: Statement, second: Statement)
   | is_a(noun: Noun, kind: Noun)
   | several(Noun)  // More than one of this kind had a part in it.
+
+// The form "Was it the duchess who turned the statue?"
+pub data Cleft {
+  doer: Noun,
+  says_who: Bool,  // Otherwise it says "that".
+  // What it assumes that somebody did, and the nouns in that which "whoever did it" would call
+  // "the".
+  deed: Statement,
+  definite: List<Noun> = [],
+}
 
 pub data Question {
   query: Query,
@@ -22,6 +34,7 @@ pub data Question {
   whoever: Event? = none,
   // It says "whatever", and so may mean a tool sooner than whoever held it.
   is_whatever: Bool = false,
+  cleft: Cleft? = none,
 }
 
 pub fn Query.statements(self) -> List<Statement> {
@@ -40,13 +53,14 @@ pub fn Question.assumptions(self) -> List<Statement> {
   var events =
     @definite.filter(noun => is_assumed_real(noun, parts)).map(noun => event(noun, :exist))
   if @whoever is some(described) { events.push(described) }
-  events += @granted + parts.filter_map(part => taken_as_read(part))
-  prove every said: Event { events.has(said) == takes_as_given(self, said) }
-  basics = events.map(each => each.stated())
-  prove every each: Statement {
-    basics.has(each) == (each.content is none and events.has(each.event))
+  in_passing = @granted + parts.filter_map(part => taken_as_read(part))
+  prove every said: Event {
+    (events.has(said) or in_passing.has(said)) == takes_as_given(self, said)
   }
 
+  // That somebody did it is more basic than that this one did.
+  singled_out = @cleft.map(cleft => cleft.assumptions()) else []
+  basics = as_statements(events) + singled_out + as_statements(in_passing)
   beliefs = @definite.filter(noun => noun.is_figment()).map(noun => belief_in(noun))
   whole: List<Statement> = match @query {
     :because(effect, _) => [effect]
@@ -56,6 +70,21 @@ pub fn Question.assumptions(self) -> List<Statement> {
   }
 
   basics + beliefs + whole
+}
+
+fn as_statements(events: [Event]) -> List<Statement> {
+  claim every each: Statement {
+    result.has(each) == (each.content is none and events.has(each.event))
+  }
+
+  events.map(each => each.stated())
+}
+
+fn Cleft.assumptions(self) -> List<Statement> {
+  claim every assumed: Statement { result.has(assumed) == somebody_did_it(self, assumed) }
+
+  real = @definite.filter(noun => not noun.is_only_thought_of())
+  as_statements(real.map(noun => event(noun, :exist))) + [@deed]
 }
 
 pub fn belief_in(figment: Noun) -> Statement {

@@ -57,7 +57,7 @@ pub fn answer(given: Answer, question: Question) -> Text {
     :irrelevant(true) => "Yes, but that's irrelevant."
     :irrelevant(false) => "No, and that's irrelevant."
     :false_assumption(assumed) =>
-      "That assumes {wording.as_statement(assumed, question)}, which isn't so."
+      "That assumes {wording.as_assumption(assumed, question)}, which isn't so."
   }
 }
 

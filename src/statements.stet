@@ -23,6 +23,10 @@ pub data Event {
 // true.
 pub data Statement { event: Event, content: Event? = none }
 
+// Where a sentence's subject is in its event. The goat of "the goat scared the cook" is the object,
+// as that means that the cook was afraid of it.
+pub type Seat = actor | object
+
 pub fn event(actor: Noun, verb: Verb, object: Noun = :anything) -> Event {
   Event { actor, verb, object }
 }
@@ -55,6 +59,22 @@ pub fn Statement.nouns(self) -> List<Noun> {
   claim every noun: Noun { result.has(noun) == mentions(self, noun) }
 
   if @content is some(content) { content.nouns() + @event.nouns() } else { @event.nouns() }
+}
+
+pub fn Statement.seat_of(self, noun: Noun) -> Seat? {
+  if @event.actor == noun { :actor } else if @event.object == noun { :object } else { none }
+}
+
+pub fn Statement.seated(self, seat: Seat) -> Noun {
+  if seat == :actor { @event.actor } else { @event.object }
+}
+
+// The same, without saying who is in this seat.
+pub fn Statement.vacated(self, seat: Seat) -> Statement {
+  match seat {
+    :actor => Statement { ..self, event: Event { ..@event, actor: :anything } }
+    :object => Statement { ..self, event: Event { ..@event, object: :anything } }
+  }
 }
 
 // Whether `asked` has to be true if this is.

@@ -126,6 +126,7 @@ fn Parser.about_the_deed(edit self, start: Lead) -> Query? {
   }
 
   if not lead.is_be { return none }
+  if @singled_out() is some(query) { return query }
   if @happening() is some(named) {
     if named.verb is :act | :err {
       return @resumed(Event { ..deed, manner: :by_accident }.stated())
@@ -152,6 +153,29 @@ fn Parser.about_the_deed(edit self, start: Lead) -> Query? {
 
   if @inner_clauses > 0 { return @completed(event(noun, :exist)) }  // "She thought it was a ghost."
   @resumed(@context.guess(noun, is_fragment: false), noun)
+}
+
+// What follows "was it" in "Was it the cook who slept?" Reads nothing unless that's here.
+fn Parser.singled_out(edit self) -> Query? {
+  if @inner_clauses > 0 or not @words.words.any(word => word is "who" | "that") { return none }
+  var trial = copy self
+  doer = try trial.noun_phrase()
+  says_who = trial.words.sees(:open_question)
+  if not trial.words.skip(:relative) { return none }
+  self = trial
+  query = @predicate(doer, Lead {})
+  said = query.statements().first() else fail Puzzlement.unclear
+  @cleft = singling_out(doer, says_who, as_experienced(said))
+  query
+}
+
+fn singling_out(doer: Noun, says_who: Bool, said: Statement) -> Cleft {
+  var deed = said.seat_of(doer).map(seat => said.vacated(seat)) else said
+  if edit deed.content is some(content) and content.actor == doer { content.actor = :anything }
+
+  // What's only wanted or believed needn't be there.
+  named = deed.event.nouns().filter(noun => not noun.is_general() and not noun.is_ambient())
+  Cleft { doer, says_who, deed, definite: named.sorted_by(noun => Int(noun)) }
 }
 
 // "Was the tool a rope?" asks about the tool that was last spoken of.

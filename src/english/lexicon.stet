@@ -39,6 +39,7 @@ pub table Cue     | phrases: Str {
   after           | "after"
   when            | "when"
   that            | "that"
+  relative        | "who, that"
   whoever         | "whoever, whatever, the person who, the one who, the person that"
   the_thief       | "the thief"
   a_thief         | "a thief"

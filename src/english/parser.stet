@@ -3,7 +3,7 @@
 part noun_phrases, clauses, connections, follow_ups
 
 import /src/nouns { Noun }
-import /src/questions { Query, Question }
+import /src/questions { Cleft, Query, Question }
 import /src/statements { Event, Manner, Statement, event }
 import /src/verbs { Verb }
 import ./contexts { Context }
@@ -32,6 +32,7 @@ type Parser {
   definite: List<Noun> = [],
   granted: List<Event> = [],
   whoever: Event? = none,
+  cleft: Cleft? = none,
   is_describing: Bool = false,
   inner_clauses: Int = 0,
   // Where the clause in hand begins, and where there's a "not" that is accounted for.
@@ -54,6 +55,11 @@ pub fn parse(line: Str, context: Context) -> Question uses nothing {
   is_granted = parser.words.skip(:matters_that)
   query = parser.fragment() else parser.sentence()
   if not parser.words.is_done() { fail parser.stuck() }
+
+  // In "Was it the cook who used a rope to turn it?", the deed is all of that.
+  if parser.cleft is some(cleft) and query is :whether(asked) {
+    parser.cleft = singling_out(cleft.doer, cleft.says_who, asked)
+  }
 
   // She can't say whether a kind, a cause or an order matters, nor name one as a false assumption.
   if is_granted and query is not :whether(_) { fail Puzzlement.unclear }
@@ -79,6 +85,7 @@ fn Parser.finish(self, take query: Query) -> Question {
     granted: @granted.sorted_by(each => Int(each.object)),
     whoever: @whoever,
     is_whatever: @words.words.has("whatever"),
+    cleft: @cleft,
   }
 }
 

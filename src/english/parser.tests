@@ -166,6 +166,19 @@ test restated {
   "Did the cook think that the maid had paint?"      => "Did the cook think that the maid had paint?"
 }
 
+// She keeps the form of "Was it the cook who…?"
+test restated {
+  "Was it the cook who turned it?"                 => "Was it the cook who turned the statue?"
+  "Is it the chef that did it?"                    => "Was it the cook that turned the statue?"
+  "Wasn't it a man who was afraid?"                => "Was it a man who was afraid?"
+  "Was it the goat that toppled a ladder?"         => "Was it the goat that knocked over a ladder?"
+  "Was it the cat that tripped the maid?"          => "Was it the cat that the maid tripped over?"
+  "Was it the cook who wanted to hide it?"         => "Was it the cook who wanted to hide the statue?"
+  "Was it the cook who used a rope to turn it?"    => "Was it the cook who turned the statue with a rope?"
+  "Was it the cook who slept after the goat fell?" => "Was it the cook who fell asleep after the goat fell?"
+  "Was it the cook who slept because it rained?"   => "Was it the cook who fell asleep because there was rain?"
+}
+
 test "an inner clause can't lose its not" {
   expect meaning("Did the goat escape because the gate wasn't shut?") fails :negative
   expect meaning("Did the cook think that nobody was hungry?") fails :negative

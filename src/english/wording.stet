@@ -24,7 +24,7 @@ fn Clause.foretold(self) -> Text {
 }
 
 pub fn as_question(question: Question) -> Text {
-  full = in_full(question)
+  full = as_cleft(question) else in_full(question)
   if question.is_whatever { return full }
   description = noun_phrase(:whoever, question)
   (start, some(rest)) = full.cut_text(description) else return full
@@ -46,7 +46,39 @@ fn in_full(question: Question) -> Text {
   }
 }
 
-// Words a part of the question, or something that it assumes.
+// "Was it the cook who slept?", if that's the question's form and its wording names the doer.
+fn as_cleft(question: Question) -> Text? {
+  cleft = try question.cleft
+  told: Text = match question.query {
+    :whether(asked) => as_statement(asked, question)
+    :because(effect, cause) =>
+      "{as_statement(effect, question)} because {as_cause(cause, question)}"
+    :earlier(first, second)
+      if second.entails(cleft.deed) and second.seat_of(cleft.doer) is not none =>
+        "{as_statement(second, question)} after {as_statement(first, question)}"
+    :earlier(first, second) =>
+      "{as_statement(first, question)} before {as_statement(second, question)}"
+    :several(_) | :is_a(_, _) => return none
+  }
+
+  doer = noun_phrase(cleft.doer, question)
+  (before, after) = try around(told, doer)
+  "{joined(["Was it", doer, if cleft.says_who { "who" } else { "that" }, before, after])}?"
+}
+
+// The words on each side of the first place that the text has this phrase.
+fn around(text: Str, phrase: Str) -> (Text, Text)? {
+  padded = " {text} "
+  (before, after) = padded.cut_text(" {phrase} ")
+  (before.trim(), (try after).trim())
+}
+
+pub fn as_assumption(assumed: Statement, question: Question) -> Text {
+  cleft = question.cleft else return as_statement(assumed, question)
+  as_statement(assumed, Question { ..question, definite: question.definite + cleft.definite })
+}
+
+// Words a part of the question.
 pub fn as_statement(statement: Statement, question: Question) -> Text {
   clause(statement, question).told()
 }
