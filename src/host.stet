@@ -1,13 +1,13 @@
 // How the host answers. An answer depends on the story and the question's meaning, and nothing
 // else.
 import ./meanings {
-  brings_about, came_first, can_explain, is_before, led_to, describes, did, follows,
+  brings_about, came_first, can_explain, is_before, led_to, describes, did, follows, had_company,
   is_about_outsiders, is_blameless, is_of_owning_a_red_herring, is_reworded, is_true,
   takes_for_granted,
 }
 import ./nouns { Noun }
 import ./questions { Question, belief_in }
-import ./statements { Event, Statement, event }
+import ./statements { Event, Seat, Statement, event }
 import ./stories { Fact, Position, Story }
 import ./verbs { Verb }
 
@@ -47,6 +47,11 @@ pub fn answer(story: Story, question: Question) -> Answer uses nothing {
     }
   }
 
+  // "Alone" gets a yes just when no other of the doer's kind did it too.
+  claim if result is not :false_assumption(_) and question.query is :alone(deed, seat) {
+    result.is_yes() == not had_company(story, meant(story, question, deed), seat)
+  }
+
   // "Before" and "after" get a yes just when the one happened earlier than the other.
   claim if result is not :false_assumption(_) and question.query is :earlier(first, second) {
     result.is_yes()
@@ -63,8 +68,8 @@ pub fn answer(story: Story, question: Question) -> Answer uses nothing {
   }
 
   // What she calls irrelevant follows from no fact of the chain. She says it only of a statement,
-  // or of a right guess at what kind of one owns a red herring.
-  claim if result is :irrelevant(is_so) and question.query is not :whether(_) {
+  // with or without an "alone", or of a right guess at what kind of one owns a red herring.
+  claim if result is :irrelevant(is_so) and question.query is not :whether(_) | :alone(_, _) {
     is_so
       and question.query is :is_a(:whoever, _)
       and question.whoever is some(described)
@@ -72,7 +77,9 @@ pub fn answer(story: Story, question: Question) -> Answer uses nothing {
   }
 
   claim every fact in story.facts {
-    if fact.origin is :chain(_) and result is :irrelevant(_) and question.query is :whether(asked) {
+    if fact.origin is :chain(_)
+        and result is :irrelevant(_)
+        and question.query is :whether(asked) | :alone(asked, _) {
       not follows(meant(story, question, asked), fact.statement)
     }
   }
@@ -103,6 +110,10 @@ pub fn answer(story: Story, question: Question) -> Answer uses nothing {
 
   match question.query {
     :whether(asked) => whether(story, meant(story, question, asked))
+    :alone(deed, seat) => {
+      done = meant(story, question, deed)
+      if was_shared(story, done, seat) { :no } else { whether(story, done) }
+    }
     :because(effect, cause) =>
       because_or_imagined(story, meant(story, question, effect), meant(story, question, cause))
     :earlier(first, second) =>
@@ -180,6 +191,24 @@ fn whether(story: Story, asked: Statement) -> Answer {
   }
 
   :irrelevant(false)
+}
+
+fn was_shared(story: Story, deed: Statement, seat: Seat) -> Bool {
+  claim result == had_company(story, deed, seat)
+
+  doer = deed.seated(seat)
+  kind: Noun = if doer.is_a(:person) {
+    :person
+  } else if doer.is_a(:animal) {
+    :animal
+  } else {
+    :object
+  }
+
+  // The burglar whom someone is taken for is no second person.
+  doers =
+    story.doers(deed.vacated(seat), seat).filter(each => each.is_a(kind) and not each.is_figment())
+  doers.any(one => doers.any(other => one != other))
 }
 
 // Whether it says whose a particular thing or animal is, and that has no part in the chain.

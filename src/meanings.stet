@@ -2,7 +2,7 @@
 // works it out, so that a slip in the code can't change the claim too. Don't merge them with it.
 import ./nouns { Noun }
 import ./questions { Cleft, Query, Question }
-import ./statements { Detail, Event, Statement }
+import ./statements { Detail, Event, Seat, Statement }
 import ./stories { Fact, Link, Origin, Position, Story }
 import ./verbs { Verb }
 
@@ -51,7 +51,7 @@ pub spec fn pins(question: Question, link: Link) -> Bool {
 
 spec fn parts_of(query: Query) -> [Statement] {
   match query {
-    :whether(asked) => [asked]
+    :whether(asked) | :alone(asked, _) => [asked]
     :because(effect, cause) => [effect, cause]
     :earlier(first, second) => [first, second]
     :is_a(_, _) | :several(_) => []
@@ -62,6 +62,8 @@ pub spec fn takes_for_granted(question: Question, assumed: Statement) -> Bool {
   if question.is_taken_as_true and question.query is :whether(asked) and assumed == asked {
     return true
   }
+
+  if question.query is :alone(deed, _) and assumed == deed { return true }
 
   // To ask why something happened assumes that it did. To ask which came first assumes both.
   if question.query is :because(effect, _) and assumed == effect { return true }
@@ -137,6 +139,40 @@ pub spec fn did(story: Story, who: Noun, deed: Event) -> Bool {
   any fact in story.facts {
     describes(deed, fact.statement.event) and fact.statement.event.actor == who
   }
+}
+
+// Two real people did it, if the doer is a person, or else two animals or two things.
+pub spec fn had_company(story: Story, deed: Statement, seat: Seat) -> Bool {
+  any one in story.facts {
+    any other in story.facts {
+      follows(deed.vacated(seat), one.statement)
+        and follows(deed.vacated(seat), other.statement)
+        and are_two_of_a_kind(
+          in_seat(deed, seat),
+          in_seat(one.statement, seat),
+          in_seat(other.statement, seat),
+        )
+    }
+  }
+}
+
+pub spec fn in_seat(said: Statement, seat: Seat) -> Noun {
+  match seat {
+    :actor => said.event.actor
+    :object => said.event.object
+  }
+}
+
+spec fn are_two_of_a_kind(doer: Noun, one: Noun, other: Noun) -> Bool {
+  kind: Noun = if doer.is_a(:person) {
+    :person
+  } else if doer.is_a(:animal) {
+    :animal
+  } else {
+    :object
+  }
+
+  one != other and every each in [one, other] { each.is_a(kind) and each is not :ghost | :burglar }
 }
 
 // `named` says all that `part` does and no more, with `who` in each place where that has :whoever.

@@ -3,10 +3,11 @@ import ./meanings {
   has_to_be_real, presupposes, somebody_did_it, takes_as_given, takes_for_granted,
 }
 import ./nouns { Noun }
-import ./statements { Event, Statement, event }
+import ./statements { Event, Seat, Statement, event }
 
 pub type Query =
   | whether(Statement)
+  | alone(deed: Statement, doer: Seat)  // No other of the doer's kind did it.
   | because(effect: Statement, cause: Statement)
   | earlier(first: Statement, second: Statement)
   | is_a(noun: Noun, kind: Noun)
@@ -39,7 +40,7 @@ pub data Question {
 
 pub fn Query.statements(self) -> List<Statement> {
   match self {
-    :whether(only) => [only]
+    :whether(only) | :alone(only, _) => [only]
     :because(a, b) | :earlier(a, b) => [a, b]
     :is_a(_, _) | :several(_) => []
   }
@@ -63,7 +64,7 @@ pub fn Question.assumptions(self) -> List<Statement> {
   basics = as_statements(events) + singled_out + as_statements(in_passing)
   beliefs = @definite.filter(noun => noun.is_figment()).map(noun => belief_in(noun))
   whole: List<Statement> = match @query {
-    :because(effect, _) => [effect]
+    :because(deed, _) | :alone(deed, _) => [deed]
     :earlier(first, second) => [first, second]
     :whether(asked) if @is_taken_as_true => [asked]
     :whether(_) | :is_a(_, _) | :several(_) => []

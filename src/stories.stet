@@ -1,7 +1,7 @@
 // A hidden story: a chain of links that ends in a scene, and every fact that follows from it.
-import ./meanings { is_recorded, is_true, only_befalls }
+import ./meanings { in_seat, is_recorded, is_true, only_befalls }
 import ./nouns { Noun }
-import ./statements { Detail, Event, Statement, event }
+import ./statements { Detail, Event, Seat, Statement, event }
 import ./verbs { Verb }
 
 pub table LinkKind | label: Str {
@@ -140,6 +140,21 @@ pub fn Story.holds(self, asked: Statement) -> Bool {
   claim result == is_true(self, asked)
 
   @facts.any(fact => fact.statement.entails(asked))
+}
+
+// Each one in this seat of a fact that makes `asked` true.
+pub fn Story.doers(self, asked: Statement, seat: Seat) -> List<Noun> {
+  claim every who: Noun {
+    result.has(who) == any fact in @facts {
+      meanings.follows(asked, fact.statement) and in_seat(fact.statement, seat) == who
+    }
+  }
+
+  @facts.filter_map(fact => if fact.statement.entails(asked) {
+    fact.statement.seated(seat)
+  } else {
+    none
+  })
 }
 
 // The things of this kind that are really there, in an order that gives nothing away.

@@ -147,10 +147,12 @@ fn Parser.complement(edit self, subject: Noun, lead: Lead) -> Query {
   }
 
   if @words.accept(lexicon.results) is some(verb) {
+    @undergoer = subject
     return @result(Event { verb, object: subject, manner: lead.manner })
   }
 
   if @words.accept(lexicon.passives) is some(verb) {
+    @undergoer = subject
     return @completed(Event { verb, object: subject, manner: lead.manner })
   }
 
@@ -245,6 +247,7 @@ fn Parser.active(edit self, subject: Noun, forms: Phrases<Verb>, lead: Lead) -> 
   if target is none and verb == :trip_up { main.verb = :trip }  // "She tripped."
   if target is none and verb.shape == :change and not subject.is_creature() {
     swap(edit main.actor, edit main.object)  // "The statue turned."
+    @undergoer = subject
   }
 
   @completed(main)
@@ -300,6 +303,11 @@ fn Parser.adjunct(edit self, edit main: Event) -> Bool {
   start = @words.position()
   if @words.accept(lexicon.manners) is some(manner) {
     main.manner = manner
+    return true
+  }
+
+  if not @is_describing and @words.skip(:solo) {
+    @is_alone = true
     return true
   }
 

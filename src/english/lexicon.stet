@@ -26,6 +26,7 @@ pub table Cue     | phrases: Str {
   belong          | "belong to, belongs to, belonged to"
   by              | "by"
   alone           | "by itself"
+  solo            | "alone"
   regarding       | "of, with, about, by"
   filler          | "in it, in this, in the story, to the story, at all, here, there, right, somewhere"
   purpose         | "to, in order to, so as to"

@@ -4,7 +4,7 @@ part noun_phrases, clauses, connections, follow_ups
 
 import /src/nouns { Noun }
 import /src/questions { Cleft, Query, Question }
-import /src/statements { Event, Manner, Statement, event }
+import /src/statements { Event, Manner, Seat, Statement, event }
 import /src/verbs { Verb }
 import ./contexts { Context }
 import ./idioms
@@ -27,12 +27,15 @@ type Parser {
   first_object: Noun? = none,
   subject: Noun? = none,
   verb: Verb? = none,
+  // The latest subject that has something done to it, as in "the statue was turned".
+  undergoer: Noun? = none,
   // All that the main clause named, once a cause or a time is being read. Its subject is first.
   antecedents: List<Noun> = [],
   definite: List<Noun> = [],
   granted: List<Event> = [],
   whoever: Event? = none,
   cleft: Cleft? = none,
+  is_alone: Bool = false,
   is_describing: Bool = false,
   inner_clauses: Int = 0,
   // Where the clause in hand begins, and where there's a "not" that is accounted for.
@@ -53,13 +56,15 @@ pub fn parse(line: Str, context: Context) -> Question uses nothing {
   }
 
   is_granted = parser.words.skip(:matters_that)
-  query = parser.fragment() else parser.sentence()
+  var query = parser.fragment() else parser.sentence()
   if not parser.words.is_done() { fail parser.stuck() }
 
   // In "Was it the cook who used a rope to turn it?", the deed is all of that.
   if parser.cleft is some(cleft) and query is :whether(asked) {
     parser.cleft = singling_out(cleft.doer, cleft.says_who, asked)
   }
+
+  if parser.is_alone { query = parser.unaccompanied(query) }
 
   // She can't say whether a kind, a cause or an order matters, nor name one as a false assumption.
   if is_granted and query is not :whether(_) { fail Puzzlement.unclear }
@@ -70,6 +75,22 @@ pub fn parse(line: Str, context: Context) -> Question uses nothing {
   }
 
   Question { ..parser.finish(query), is_taken_as_true: is_granted }
+}
+
+fn Parser.unaccompanied(self, take query: Query) -> Query {
+  :whether(deed) = take query else fail Puzzlement.unclear
+  seat = @doer_in(deed) else fail Puzzlement.unclear
+  doer = deed.seated(seat)
+  has_peers = doer == :whoever or doer.is_creature() or doer.is_a(:object)
+  if deed.content is not none or not has_peers { fail Puzzlement.unclear }
+  :alone(deed, seat)
+}
+
+// Where the sentence's doer is in its meaning. A passive with no "by" has only its subject.
+fn Parser.doer_in(self, said: Statement) -> Seat? {
+  subject = @first_subject else return :actor
+  if subject != @undergoer { return said.seat_of(subject) }
+  if said.event.actor == :anything { :object } else { :actor }
 }
 
 fn Parser.finish(self, take query: Query) -> Question {

@@ -179,6 +179,19 @@ test restated {
   "Was it the cook who slept because it rained?"   => "Was it the cook who fell asleep because there was rain?"
 }
 
+test restated {
+  "Did the cook do it alone?"                => "Did the cook turn the statue alone?"
+  "Was the statue turned by the cook alone?" => "Did the cook turn the statue alone?"
+  "Did they turn it alone at night?"         => "Did whoever turned the statue turn the statue during the night alone?"
+  "Was it the cook who turned it alone?"     => "Was it the cook who turned the statue alone?"
+}
+
+test "only a plain deed can be done alone" {
+  expect meaning("Did the cook want to turn it alone?") fails :unclear
+  expect meaning("Did the cook turn it alone because it rained?") fails :unclear
+  expect meaning("Was the cook alone?") fails :unclear
+}
+
 test "an inner clause can't lose its not" {
   expect meaning("Did the goat escape because the gate wasn't shut?") fails :negative
   expect meaning("Did the cook think that nobody was hungry?") fails :negative

@@ -34,6 +34,7 @@ pub fn as_question(question: Question) -> Text {
 fn in_full(question: Question) -> Text {
   match question.query {
     :whether(asked) => "{clause(asked, question).asked()}?"
+    :alone(deed, _) => "{clause(deed, question).asked()} alone?"
     :because(effect, cause) =>
       "{clause(effect, question).asked()} because {as_cause(cause, question)}?"
     :earlier(first, second) =>
@@ -51,6 +52,7 @@ fn as_cleft(question: Question) -> Text? {
   cleft = try question.cleft
   told: Text = match question.query {
     :whether(asked) => as_statement(asked, question)
+    :alone(deed, _) => "{as_statement(deed, question)} alone"
     :because(effect, cause) =>
       "{as_statement(effect, question)} because {as_cause(cause, question)}"
     :earlier(first, second)
