@@ -1,4 +1,5 @@
 // One game: a story that stays fixed, and how much of it the player has established.
+import ./groups { Group, Verdict }
 import ./host { Answer }
 import ./meanings { pins }
 import ./nouns { Noun }
@@ -23,6 +24,8 @@ pub type Game {
 // `found` has the links that the question established. It `is_close` if it was true of another that
 // is still open, but didn't name everything in it.
 pub data Turn { answer: Answer, found: List<Int> = [], is_close: Bool = false }
+
+pub data GroupTurn { verdict: Verdict, found: List<Int> = [], is_close: Bool = false }
 
 pub type Hint = nudge(Text) | suggestion(Question)
 
@@ -62,6 +65,41 @@ pub fn Game.ask(edit self, question: Question) -> Turn {
   }
 
   turn
+}
+
+pub fn Game.ask_group(edit self, group: Group) -> GroupTurn {
+  claim result.verdict == groups.answer(@story, group)
+
+  // A yes to "and" wins all that its parts would, and nothing else wins anything.
+  claim every index, link in @story.links {
+    @established[index]
+      == ((old @established)[index]
+        or (group.form is :both
+          and result.verdict.is_yes()
+          and group.parts.any(part => pins(part.question, link))))
+  }
+
+  // So an "or" never has her tell a link.
+  claim if group.form is not :both { result.found.is_empty() }
+
+  var turn = GroupTurn { verdict: groups.answer(@story, group) }
+  if not turn.verdict.is_yes() { return turn }
+  for index, link in @story.links {
+    if @established[index] { continue }
+    if group.form is :both and group.parts.any(part => pins_down(part.question, link)) {
+      @established[index] = true
+      turn.found.push(index)
+    } else if group.parts.any(part => @is_on_to(part.question, link)) {
+      turn.is_close = true
+    }
+  }
+
+  turn
+}
+
+// Whether the question alone would win the link, or be on to it.
+fn Game.is_on_to(self, question: Question, link: Link) -> Bool {
+  (pins_down(question, link) or touches(question, link)) and host.answer(@story, question).is_yes()
 }
 
 fn pins_down(question: Question, link: Link) -> Bool {

@@ -136,7 +136,7 @@ pub fn answer(story: Story, question: Question) -> Answer uses nothing {
 }
 
 // A part of the question, with :whoever replaced by the one whom it describes.
-fn meant(story: Story, question: Question, part: Statement) -> Statement {
+pub fn meant(story: Story, question: Question, part: Statement) -> Statement {
   claim is_reworded(part, result, referent(story, question, :whoever))
 
   part.replacing(noun => referent(story, question, noun))
