@@ -4,6 +4,7 @@ import ./english/parser
 import ./english/sentences { Sentence }
 import ./english/wording
 import ./games { Game }
+import ./groups { Group }
 import ./questions { Question }
 import ./replies
 import ./stories { Story }
@@ -39,21 +40,28 @@ fn Conversation.answer(edit self, line: Str) -> Reply {
   // A question ends the game just when it establishes the last link.
   claim if not (old @game).is_solved() { result.is_last == @game.is_solved() }
 
-  question = parser.parse(line, @context) catch why { return Reply { text: replies.puzzled(why) } }
-  turn = @game.ask(question)
+  inquiry = parser.inquiry(line, @context) catch why { return Reply { text: replies.puzzled(why) } }
   @questions_asked += 1
-  if turn.answer is not :false_assumption(_) { @context.remember(question, turn.answer.is_yes()) }
-
-  // She repeats a question in her own words, so that a misreading can't pass for a true answer.
-  restated = wording.as_question(question)
-  var text: Text = if Sentence.new(restated).words == Sentence.new(line).words {
-    ""
-  } else {
-    "{restated} "
+  (restated, answer) = match inquiry {
+    :plain(question) => (wording.as_question(question), @answer_plain(question))
+    :group(group) => (wording.group_as_question(group), @answer_group(group))
   }
 
-  text += replies.answer(turn.answer, question) + replies.progress(@game, turn)
-  if turn.answer is :yes | :indirectly and turn.found.is_empty() { @leads.push(question) }
+  // She repeats a question in her own words, so that a misreading can't pass for a true answer.
+  is_verbatim = Sentence.new(restated).words == Sentence.new(line).words
+  text = if is_verbatim { answer } else { "{restated} {answer}" }
   if not @game.is_solved() { return Reply { text } }
   Reply { text: "{text}\n\n{replies.victory(@game, @questions_asked)}", is_last: true }
+}
+
+fn Conversation.answer_plain(edit self, question: Question) -> Text {
+  turn = @game.ask(question)
+  if turn.answer is not :false_assumption(_) { @context.remember(question, turn.answer.is_yes()) }
+  if turn.answer is :yes | :indirectly and turn.found.is_empty() { @leads.push(question) }
+  replies.answer(turn.answer, question) + replies.progress(@game, turn.found, turn.is_close)
+}
+
+fn Conversation.answer_group(edit self, group: Group) -> Text {
+  turn = @game.ask_group(group)
+  replies.verdict(turn.verdict, group) + replies.progress(@game, turn.found, turn.is_close)
 }

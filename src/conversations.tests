@@ -2,6 +2,7 @@
 import ./english/lexicon
 import ./host { Answer }
 import ./nouns { Noun }
+import ./plays { expect_replies }
 import ./plot/plot
 import ./samples
 import ./statements { Event, event }
@@ -558,16 +559,6 @@ test "not everything that's worded as a question of kind is one" {
 test "a thing is found where it is" {
   expect verdict_at(23, "Did the gardener find the coat in the hall?") == "Yes"
   expect verdict_at(14, "Did the cook find the letter in the house?") == "Yes"
-}
-
-// Plays one game. Each row has a question, and then her reply without the telling of any link.
-fn expect_replies(number: Int, rows: Str) {
-  var conversation = Conversation.new(plot.generate(number))
-  for row in rows.lines() {
-    line = row.cut_text(" > ").0
-    text = conversation.respond(line).text.lines().filter(each => not each.starts_with("*"))
-    expect "{line} > {text.join(" ")}" == row
-  }
 }
 
 test "she agrees to the solution" {

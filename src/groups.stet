@@ -19,6 +19,9 @@ pub type Form = either | both
 // The parts are in the player's order.
 pub data Group { form: Form, parts: List<Part> }
 
+// What a typed line asks.
+pub type Inquiry = plain(Question) | group(Group)
+
 // Something false that a part takes for granted.
 pub data Misassumed { part: Part, statement: Statement }
 

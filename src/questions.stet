@@ -46,6 +46,15 @@ pub fn Query.statements(self) -> List<Statement> {
   }
 }
 
+// All that it names.
+pub fn Query.nouns(self) -> List<Noun> {
+  if self is :is_a(noun, kind) {
+    [noun, kind]
+  } else {
+    @statements().flat_map(each => each.nouns())
+  }
+}
+
 // All that must be true for the question to make sense, the most basic first.
 pub fn Question.assumptions(self) -> List<Statement> {
   claim every assumed: Statement { result.has(assumed) == takes_for_granted(self, assumed) }

@@ -1,7 +1,8 @@
 // All that the host says.
 import ./english/parser { Puzzlement }
 import ./english/wording
-import ./games { Game, Hint, Turn }
+import ./games { Game, Hint }
+import ./groups { Group, Verdict }
 import ./host { Answer }
 import ./nouns { Noun }
 import ./questions { Question }
@@ -20,9 +21,7 @@ pub const help = """
   """
 
 fn listed(nouns: [Noun]) -> Text {
-  names = nouns.map(noun => "the {noun.label()}")
-  last = names.last() else return "none"
-  if names.size == 1 { last } else { "{names[..names.size - 1].join(", ")} and {last}" }
+  wording.series(nouns.map(noun => "the {noun.label()}"), "and")
 }
 
 pub fn opening(story: Story, number: Int) -> Text {
@@ -47,31 +46,53 @@ pub fn view(story: Story) -> Text {
 }
 
 pub fn answer(given: Answer, question: Question) -> Text {
-  asks_what_matters = question.query.statements().any(asked => asked.event.verb == :matter)
   match given {
     :yes => "Yes."
     :indirectly => "Yes, though not directly."
     :no => "No."
-    :imagined if asks_what_matters => "Only in somebody's imagination, but that matters."
-    :imagined => "No, but somebody thought so."
-    :irrelevant(true) => "Yes, but that's irrelevant."
-    :irrelevant(false) => "No, and that's irrelevant."
-    :false_assumption(assumed) =>
-      "That assumes {wording.as_assumption(assumed, question)}, which isn't so."
+    :imagined => imagined(asks_what_matters(question))
+    :irrelevant(is_so) => irrelevant(is_so)
+    :false_assumption(assumed) => not_so(wording.as_assumption(assumed, question))
   }
 }
 
+pub fn verdict(given: Verdict, group: Group) -> Text {
+  match given {
+    :yes if group.form is :either => "Yes, at least one of them."
+    :yes => "Yes."
+    :partly => "Partly."
+    :no => "No."
+    :imagined => imagined(group.parts.any(part => asks_what_matters(part.question)))
+    :irrelevant(is_so) => irrelevant(is_so)
+    :false_assumption(assumed) => not_so(wording.any_as_assumption(assumed))
+  }
+}
+
+fn asks_what_matters(question: Question) -> Bool {
+  question.query.statements().any(asked => asked.event.verb == :matter)
+}
+
+fn imagined(is_about_mattering: Bool) -> Str {
+  if is_about_mattering {
+    "Only in somebody's imagination, but that matters."
+  } else {
+    "No, but somebody thought so."
+  }
+}
+
+fn irrelevant(is_so: Bool) -> Str {
+  if is_so { "Yes, but that's irrelevant." } else { "No, and that's irrelevant." }
+}
+
+fn not_so(assumption: Str) -> Text { "That assumes {assumption}, which isn't so." }
+
 // What follows an answer, if it got the player anywhere.
-pub fn progress(game: Game, turn: Turn) -> Text {
-  if turn.found.is_empty() {
-    return if turn.is_close {
-      " You're on to something. Now name exactly who and what."
-    } else {
-      ""
-    }
+pub fn progress(game: Game, found: [Int], is_close: Bool) -> Text {
+  if found.is_empty() {
+    return if is_close { " You're on to something. Now name exactly who and what." } else { "" }
   }
 
-  tellings = turn.found.map(index => "\n* {game.story.links[index].telling}").join("")
+  tellings = found.map(index => "\n* {game.story.links[index].telling}").join("")
   "{tellings}\nThat's {game.established.count(is_done => is_done)} of {game.established.size} links."
 }
 

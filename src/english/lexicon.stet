@@ -12,6 +12,7 @@ pub table Cue     | phrases: Str {
   preamble        | "so, ok, okay, well, and, but, hmm, is it true that, could it be that, i think, i guess"
   open_question   | "who, what, why, how, when, where, which, whose, whom"
   conjunction     | "and, or"
+  correlative     | "either, both"
   be              | "is, was, are, were, be, been, being"
   become          | "get, gets, got, gotten, become, became, feel, feels, felt, feeling, go, went"
   helper          | "do, does, did, have, has, had, can, could, would, will, might, may, manage to"

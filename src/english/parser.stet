@@ -1,7 +1,8 @@
 // Works out what a typed question means. It never sees the story, so it can't give any of it away,
 // and it gives up on a question sooner than skip a word that might change the answer.
-part noun_phrases, clauses, connections, follow_ups
+part noun_phrases, clauses, connections, follow_ups, lists
 
+import /src/groups { Form, Group, Inquiry, Part }
 import /src/nouns { Noun }
 import /src/questions { Cleft, Query, Question }
 import /src/statements { Event, Manner, Seat, Statement, event }
@@ -43,38 +44,51 @@ type Parser {
   negations_read: List<Int> = [],
 }
 
-pub fn parse(line: Str, context: Context) -> Question uses nothing {
-  var parser = Parser { words: Sentence.new(line), context }
-  while parser.words.skip(:preamble) {}
-  _ = parser.words.sees(:matters_that) or parser.words.skip(:matters_whether)
-  if parser.words.sees(:open_question) and not parser.words.sees(:what_about) {
-    fail Puzzlement.open_question
+pub fn inquiry(line: Str, context: Context) -> Inquiry uses nothing {
+  question = parse(line, context) catch why {
+    if why is :unknown_word(_) | :open_question { fail why }
+    layout = Layout.of(line) else fail why
+    return :group(layout.group(context))
   }
 
-  if parser.words.words.first_where(word => not lexicon.knows(word)) is some(strange) {
+  :plain(question)
+}
+
+// Reads a plain question, which is one with no list in it.
+pub fn parse(line: Str, context: Context) -> Question uses nothing {
+  var parser = Parser { words: Sentence.new(line), context }
+  parser.question()
+}
+
+fn Parser.question(edit self) -> Question {
+  while @words.skip(:preamble) {}
+  _ = @words.sees(:matters_that) or @words.skip(:matters_whether)
+  if @words.sees(:open_question) and not @words.sees(:what_about) { fail Puzzlement.open_question }
+
+  if @words.words.first_where(word => not lexicon.knows(word)) is some(strange) {
     fail Puzzlement.unknown_word(strange)
   }
 
-  is_granted = parser.words.skip(:matters_that)
-  var query = parser.fragment() else parser.sentence()
-  if not parser.words.is_done() { fail parser.stuck() }
+  is_granted = @words.skip(:matters_that)
+  var query = @fragment() else @sentence()
+  if not @words.is_done() { fail @stuck() }
 
   // In "Was it the cook who used a rope to turn it?", the deed is all of that.
-  if parser.cleft is some(cleft) and query is :whether(asked) {
-    parser.cleft = singling_out(cleft.doer, cleft.says_who, asked)
+  if @cleft is some(cleft) and query is :whether(asked) {
+    @cleft = singling_out(cleft.doer, cleft.says_who, asked)
   }
 
-  if parser.is_alone { query = parser.unaccompanied(query) }
+  if @is_alone { query = @unaccompanied(query) }
 
   // She can't say whether a kind, a cause or an order matters, nor name one as a false assumption.
   if is_granted and query is not :whether(_) { fail Puzzlement.unclear }
 
   // "Didn't she shut it because…" assumes that she did, but "Did she not shut it because…" doesn't.
-  if (is_granted or query is :because(_, _) | :earlier(_, _)) and parser.is_negated_since(0) {
+  if (is_granted or query is :because(_, _) | :earlier(_, _)) and @is_negated_since(0) {
     fail Puzzlement.negative
   }
 
-  Question { ..parser.finish(query), is_taken_as_true: is_granted }
+  Question { ..@finish(query), is_taken_as_true: is_granted }
 }
 
 fn Parser.unaccompanied(self, take query: Query) -> Query {

@@ -41,6 +41,8 @@ pub fn Sentence.new(line: Str) -> Sentence {
   Sentence { words: Frozen.of(text.words().map(word => "{word}")) }
 }
 
+pub fn Sentence.of(take words: List<Text>) -> Sentence { Sentence { words: Frozen.of(words) } }
+
 pub fn Sentence.is_done(self) -> Bool { @at == @words.size }
 
 pub fn Sentence.position(self) -> Size { @at }

@@ -1,8 +1,12 @@
 // Puts a meaning back into English, so that the host can say what she took a question to mean.
+part list_wording
+
+import /src/groups { Form, Group, Misassumed, Part }
 import /src/nouns { Noun }
 import /src/questions { Question }
 import /src/statements { Detail, Event, Statement }
 import ./inflection { participle, past }
+import ./lexicon
 
 // `verb` is one word, in its plain form.
 type Clause { subject: Text, verb: Text, rest: Text }

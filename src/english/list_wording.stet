@@ -1,0 +1,97 @@
+// Words several parts as one sentence, by wording each and saying what they share only once.
+part of wording
+
+// A part, or something that it assumes, in words.
+data Worded { text: Text, part: Part }
+
+// Those words, cut on each side of what the other parts have something else for.
+data Slot { before: Text, item: Text, after: Text = "" }
+
+pub fn group_as_question(group: Group) -> Text {
+  each_alone =
+    group.parts.map(part => Worded { text: as_question(part.question).trim_suffix("?"), part })
+  "{as_one(each_alone, group.form)}?"
+}
+
+// Says that at least one of these is so.
+pub fn any_as_assumption(assumed: [Misassumed]) -> Text {
+  as_one(
+    assumed.map(each => Worded {
+      text: as_assumption(each.statement, each.part.question),
+      part: each.part,
+    }),
+    :either,
+  )
+}
+
+fn as_one(all: [Worded], form: Form) -> Text {
+  distinct = Map.of(all, each => (each.text, each)).values()
+  if distinct is [only] { return only.text }
+  joiner = if form is :both { "and" } else { "or" }
+  if shared_frame(distinct) is some(slots) {
+    items = series(slots.map(slot => slot.item), joiner)
+    frame = if form is :both { in_the_plural(slots[0]) } else { slots[0] }
+    return joined([frame.before, items, frame.after])
+  }
+
+  // These have too little in common, so each is given whole.
+  rest = distinct[1..].map(each => each.text.first_bytes(1).lower_ascii() + each.text[1..])
+  ([distinct[0].text] + rest).join(", {joiner} ")
+}
+
+// "A, B or C"
+pub fn series(items: [Text], joiner: Str) -> Text {
+  last = items.last() else return "none"
+  if items.size == 1 { last } else { "{items[..items.size - 1].join(", ")} {joiner} {last}" }
+}
+
+// A slot for each, if there's a way to cut them that leaves the same words around every item.
+fn shared_frame(all: [Worded]) -> List<Slot>? {
+  slots = all.filter_map(each => noun_slot(each))
+  if slots.size < all.size { return none }
+  ways = [
+    slots,
+    slots.map(slot => with_preposition(slot)),
+    List.filled_by(all.size, at => without_repeats(slots[at], all[at].part)),
+  ]
+  ways.first_where(
+    way => way.all(slot => slot.before == way[0].before and slot.after == way[0].after)
+  )
+}
+
+fn noun_slot(worded: Worded) -> Slot? {
+  noun = try worded.part.item
+  for item in [noun_phrase(noun, worded.part.question), indefinite(noun), noun.label()] {
+    if around(worded.text, item) is some((before, after)) { return Slot { before, item, after } }
+  }
+
+  none
+}
+
+// As in "in the hall or on the statue".
+fn with_preposition(slot: Slot) -> Slot {
+  (before, some(word)) = slot.before.cut_last(' ') else return slot
+  if lexicon.prepositions.has(word) {
+    Slot { ..slot, before, item: "{word} {slot.item}" }
+  } else {
+    slot
+  }
+}
+
+// As in "Did the cook or the maid think that that person saw a ghost?"
+fn without_repeats(slot: Slot, part: Part) -> Slot {
+  pronoun = if part.item is some(noun) and noun.is_a(:person) { "that person" } else { "it" }
+  Slot { ..slot, after: " {slot.after} ".replace(" {slot.item} ", " {pronoun} ").trim() }
+}
+
+fn in_the_plural(slot: Slot) -> Slot {
+  if slot.before == "Was" { return Slot { ..slot, before: "Were" } }
+  if slot.before == "Is" { return Slot { ..slot, before: "Are" } }
+  for lead in ["", "who ", "that "] {
+    if slot.after.strip_prefix("{lead}was ") is some(rest) {
+      return Slot { ..slot, after: "{lead}were {rest}" }
+    }
+  }
+
+  slot
+}

@@ -1,0 +1,84 @@
+// Questions about several at once, as a player types them.
+import ./conversations { Conversation }
+import ./plays { expect_replies }
+import ./plot/plot
+
+// How she restates a question that opens story 21, or else all her reply.
+fn restated(line: Str) -> Text {
+  var conversation = Conversation.new(plot.generate(21))
+  text = conversation.respond(line).text
+  if text.contains("? ") { "{text.cut('?').0}?" } else { text }
+}
+
+test restated {
+  "Did either the chef or the duchess sleep?"           => "Did the cook or the duchess fall asleep?"
+  "Did the duchess the cook or the butler sleep?"       => "Did the duchess, the cook or the butler fall asleep?"
+  "Did the duchess, cook, or butler sleep?"             => "Did the duchess, the cook or the butler fall asleep?"
+  "Did the cook or the maid or a man sleep?"            => "Did the cook, the maid or a man fall asleep?"
+  "And were the goat and the pig both hungry?"          => "Were the goat and the pig hungry?"
+  "The cook or the duchess?"                            => "Did the cook or the duchess turn the statue?"
+  "Was it turned by the cook or by the duchess?"        => "Did the cook or the duchess turn the statue?"
+  "Did the chef drink wine, coffee or tea?"             => "Did the cook drink wine, coffee or tea?"
+  "Did the chef think that a pig or a goat fell?"       => "Did the cook think that a pig or a goat fell?"
+  "Did the chef leave a gate or a door open?"           => "Did the cook open a gate or a door?"
+  "Did a pig fall in the yard, in the hall or outside?" => "Did a pig fall in the yard, in the hall or outdoors?"
+  "Was ink spilt on a bed in the hall or in the yard?"  => "Was ink spilled on a bed in the hall or the yard?"
+  "Was a jewel under the statue or in the car?"         => "Was jewelry under the statue or in the car?"
+  "Is the chef a man or a woman?"                       => "Is the cook a man or a woman?"
+  "Did the cook or the duchess think she fell?"         => "Did the cook or the duchess think that that person fell?"
+  "Did the cook leave the house or a pie?"              => "Did the cook leave from the house, or did the cook put a pie somewhere?"
+}
+
+test "she takes one list at a time, and none with a cause or an order" {
+  line = each(
+    "Did the cook or the duchess use a spade or a crowbar?",
+    "Did the cook or the duchess drink wine or tea?",
+    "Did the goat and the pig or the magpie escape?",
+    "Did the goat or the pig escape because the gate was open?",
+    "Did the goat escape before the cook or the duchess slept?",
+    "Did the cook or the duchess turn the statue to hide the crack?",
+    "Did the goat hit the ladder and the cook sleep?",
+    "Was it the cook and not the duchess?",
+    "Did both men see the goat and the pig?",
+    "Did the cook sleep or not?",
+  )
+  expect restated(line) == "One thing at a time, please."
+}
+
+test "an or says only that one is true, and an and wins what its parts do" {
+  expect_replies(21, """
+    Was it the gardener, the butler or the chauffeur? > Did the gardener, the butler or the chauffeur turn the statue? No.
+    Was it the duchess or the actress who turned the statue? > Yes, at least one of them. You're on to something. Now name exactly who and what.
+    Were the goat and the pig involved? > Partly.
+    Were both the pig and the magpie involved? > Were the pig and the magpie involved? No, and that's irrelevant.
+    Did the cook and the actress open the gate? > No.
+    Did the cook and the duchess turn the statue? > Partly.
+    Did someone touch the gate and the statue? > Partly.
+    Were the gate and the statue touched? > Yes.
+    Did the goat and the ladder crack the statue? > Yes. That's 1 of 7 links.
+    """)
+
+  expect_replies(6, """
+    Was there a car or a rope? > Yes, but that's irrelevant.
+    Was there a ghost or a car? > Yes, at least one of them.
+    Was there an alien or a ghost? > No, but somebody thought so.
+    Was the rope or the ghost involved? > Only in somebody's imagination, but that matters.
+    Was the rope or the car involved? > No, and that's irrelevant.
+    Was the rope or the wine involved? > Yes, at least one of them.
+    Did the vicar spill wine in the kitchen or the library? > No.
+    Did the vicar spill wine in the kitchen or the hall? > Yes, at least one of them. You're on to something. Now name exactly who and what.
+    """)
+}
+
+test "she points out what a list wrongly assumes" {
+  expect_replies(21, """
+    Did the goat or the dog escape? > That assumes there was a dog, which isn't so.
+    Did the cook or the actress turn the statue with a crowbar? > That assumes the cook or the actress turned the statue, which isn't so.
+    Did the cook or the duchess turn the statue with a spade? > No.
+    Did the cook or the duchess turn the statue with a crowbar? > Yes, at least one of them. You're on to something. Now name exactly who and what.
+    Did the duchess and the cook turn the statue with a crowbar? > That assumes the cook turned the statue, which isn't so.
+    Was it the cook or the duchess who stole the car? > That assumes the car was stolen, which isn't so.
+    Did the goat hit the cook's ladder or the gate? > Did the goat hit the ladder or the gate? That assumes the cook had the ladder, which isn't so.
+    Did the cook or the duchess use her crowbar? > Did the cook or the duchess use the crowbar? Yes, at least one of them.
+    """)
+}
