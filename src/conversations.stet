@@ -4,7 +4,7 @@ import ./english/parser
 import ./english/sentences { Sentence }
 import ./english/wording
 import ./games { Game }
-import ./groups { Group }
+import ./groups { Group, Inquiry }
 import ./questions { Question }
 import ./replies
 import ./stories { Story }
@@ -12,7 +12,8 @@ import ./stories { Story }
 pub type Conversation {
   game: Game,
   context: Context,
-  leads: List<Question> = [],
+  // The questions that were answered yes but established nothing, by her wording of them.
+  leads: Map<Text, Inquiry> = Map(),
   questions_asked: Int = 0,
 }
   // Nothing that the player types changes the story.
@@ -42,26 +43,40 @@ fn Conversation.answer(edit self, line: Str) -> Reply {
 
   inquiry = parser.inquiry(line, @context) catch why { return Reply { text: replies.puzzled(why) } }
   @questions_asked += 1
-  (restated, answer) = match inquiry {
+  (restated, outcome) = match inquiry {
     :plain(question) => (wording.as_question(question), @answer_plain(question))
     :group(group) => (wording.group_as_question(group), @answer_group(group))
   }
 
+  if outcome.is_lead { @leads[restated] = inquiry }
+
   // She repeats a question in her own words, so that a misreading can't pass for a true answer.
   is_verbatim = Sentence.new(restated).words == Sentence.new(line).words
-  text = if is_verbatim { answer } else { "{restated} {answer}" }
+  text = if is_verbatim { outcome.text } else { "{restated} {outcome.text}" }
   if not @game.is_solved() { return Reply { text } }
   Reply { text: "{text}\n\n{replies.victory(@game, @questions_asked)}", is_last: true }
 }
 
-fn Conversation.answer_plain(edit self, question: Question) -> Text {
+data Outcome { text: Text, is_lead: Bool }
+
+fn Conversation.answer_plain(edit self, question: Question) -> Outcome {
   turn = @game.ask(question)
   if turn.answer is not :false_assumption(_) { @context.remember(question, turn.answer.is_yes()) }
-  if turn.answer is :yes | :indirectly and turn.found.is_empty() { @leads.push(question) }
-  replies.answer(turn.answer, question) + replies.progress(@game, turn.found, turn.is_close)
+  Outcome {
+    text: replies.answer(turn.answer, question)
+      + replies.progress(@game, turn.found, turn.is_close),
+    is_lead: turn.answer is :yes | :indirectly and turn.found.is_empty(),
+  }
 }
 
-fn Conversation.answer_group(edit self, group: Group) -> Text {
+fn Conversation.answer_group(edit self, group: Group) -> Outcome {
   turn = @game.ask_group(group)
-  replies.verdict(turn.verdict, group) + replies.progress(@game, turn.found, turn.is_close)
+  if turn.verdict is not :false_assumption(_) {
+    @context.remember_group(group, turn.verdict.is_yes())
+  }
+
+  Outcome {
+    text: replies.verdict(turn.verdict, group) + replies.progress(@game, turn.found, turn.is_close),
+    is_lead: turn.verdict is :yes and turn.found.is_empty(),
+  }
 }

@@ -1,5 +1,5 @@
 // One game: a story that stays fixed, and how much of it the player has established.
-import ./groups { Group, Verdict }
+import ./groups { Group, Inquiry, Verdict }
 import ./host { Answer }
 import ./meanings { pins }
 import ./nouns { Noun }
@@ -113,7 +113,16 @@ fn touches(question: Question, link: Link) -> Bool {
 }
 
 // Whether the question was a step toward a link that has been established since.
-pub fn Game.has_settled(self, question: Question) -> Bool {
+pub fn Game.has_settled(self, inquiry: Inquiry) -> Bool {
+  match inquiry {
+    :plain(question) => @has_gone_past(question)
+    :group(group) if group.form is :both => group.parts.all(part => @has_gone_past(part.question))
+    // To keep an "or" after that would show that another of its parts is true too.
+    :group(group) => group.parts.any(part => @has_gone_past(part.question))
+  }
+}
+
+fn Game.has_gone_past(self, question: Question) -> Bool {
   any index in 0..@established.size {
     @established[index] and touches(question, @story.links[index])
   }

@@ -1,7 +1,9 @@
 // Questions about several at once, as a player types them.
 import ./conversations { Conversation }
+import ./nouns { Noun }
 import ./plays { expect_replies }
 import ./plot/plot
+import ./stories { Story }
 
 // How she restates a question that opens story 21, or else all her reply.
 fn restated(line: Str) -> Text {
@@ -81,4 +83,67 @@ test "she points out what a list wrongly assumes" {
     Did the goat hit the cook's ladder or the gate? > Did the goat hit the ladder or the gate? That assumes the cook had the ladder, which isn't so.
     Did the cook or the duchess use her crowbar? > Did the cook or the duchess use the crowbar? Yes, at least one of them.
     """)
+}
+
+test "after a yes to an or, she is whoever did it" {
+  expect_replies(21, """
+    Was it the gardener, the butler or the chauffeur? > Did the gardener, the butler or the chauffeur turn the statue? No.
+    Did either the cook or the duchess turn the statue? > Did the cook or the duchess turn the statue? Yes, at least one of them. You're on to something. Now name exactly who and what.
+    Did she use a spade or a crowbar? > Did whoever turned the statue use a spade or a crowbar? Yes, at least one of them.
+    Was it the spade? > Did someone use the spade? Yes, but that's irrelevant.
+    Did the duchess or the cook use the crowbar? > Yes, at least one of them.
+    Was she afraid? > Was whoever used the crowbar afraid? Yes.
+    Did the duchess or the cook want to hide the crack? > Yes, at least one of them. You're on to something. Now name exactly who and what.
+    Was she afraid? > I can't tell who or what you mean by "she". Can you name them?
+    """)
+}
+
+fn replies_to(story: Story, lines: [Text]) -> List<Text> {
+  var conversation = Conversation.new(story)
+  lines.map(line => conversation.respond(line).text)
+}
+
+// If swapping the two names in a question swaps them in all that follows, then what follows goes by
+// where a name stood, and not by which was right.
+test "nothing that she says afterwards lets slip which part was true" {
+  story = plot.generate(each(0..20))
+  culprit = story.links[story.links.size - 1].main_key().event.actor
+  other = story.cast(:person).first_where(who => who != culprit and who.is_a(culprit.broader()))
+    else Noun.duchess
+  if other == culprit or not other.is_a(culprit.broader()) { return }
+  question = each(
+    "Was it the A or the B?",
+    "Did the A or the B touch it?",
+    "Did the A or the B do it at night?",
+  )
+  sequel = each(
+    "Did she sleep?",
+    "Did he sleep?",
+    "Did they use her ring?",
+    "Was it on purpose?",
+    "Was it the child?",
+    "A rope?",
+    "notes",
+  )
+  heard = [(culprit, other), (other, culprit)].map(((a, b)) => {
+    replies = replies_to(story, [question.replace("A", a.name).replace("B", b.name), sequel])
+    expect replies[0].contains("Yes, at least one of them.")
+    replies.join(" ").replace("the {a}", "the A").replace("the {b}", "the B")
+  })
+
+  expect heard[0] == heard[1]
+}
+
+test "the notes keep a list as it was asked, until it has led to a link" {
+  lines: List<Text> = [
+    "Was it the duchess or the cook?",
+    "Were the goat and the pig involved?",
+    "notes",
+    "Did the duchess turn the statue?",
+    "notes",
+  ]
+
+  replies = replies_to(plot.generate(21), lines)
+  expect replies[2].ends_with("yes to these:\n- Did the duchess or the cook turn the statue?")
+  expect not replies[4].contains("yes to these")
 }

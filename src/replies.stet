@@ -2,7 +2,7 @@
 import ./english/parser { Puzzlement }
 import ./english/wording
 import ./games { Game, Hint }
-import ./groups { Group, Verdict }
+import ./groups { Group, Inquiry, Verdict }
 import ./host { Answer }
 import ./nouns { Noun }
 import ./questions { Question }
@@ -117,7 +117,7 @@ pub fn hint(given: Hint) -> Text {
 }
 
 // `leads` are the questions that were answered yes, but established nothing.
-pub fn notes(game: Game, leads: [Question]) -> Text {
+pub fn notes(game: Game, leads: Map<Text, Inquiry>) -> Text {
   var lines = List<Text>()
   for index, link in game.story.links {
     known: Text = if game.established[index] { link.telling } else { "({link.kind.label})" }
@@ -125,9 +125,9 @@ pub fn notes(game: Game, leads: [Question]) -> Text {
   }
 
   live =
-    Set.of(leads.filter(lead => not game.has_settled(lead)).map(lead => wording.as_question(lead)))
+    leads.filter_map((worded, lead) => if game.has_settled(lead) { none } else { "- {worded}" })
   if not live.is_empty() { lines.push("\nI've also said yes to these:") }
-  (lines + live.map(lead => "- {lead}")).join("\n")
+  (lines + live).join("\n")
 }
 
 pub fn explanation(story: Story) -> Text {

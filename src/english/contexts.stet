@@ -1,5 +1,6 @@
 // What "he", "it" and "do it" mean at this point in the conversation. A Context is built only from
 // the scene and from what has been said aloud.
+import /src/groups { Group, Part }
 import /src/nouns { Noun }
 import /src/questions { Question }
 import /src/statements { Event, Statement, event }
@@ -11,7 +12,7 @@ pub type Context {
   ending: Event,
   // The latest action that the host confirmed, and the person who was last in question.
   pub readonly deed: Event,
-  agent: Referent,
+  agent: Referent?,
   // The latest statement that she confirmed, and the latest that she has denied since.
   topic: Statement,
   denied: Statement? = none,
@@ -46,6 +47,52 @@ pub fn Context.remember(edit self, question: Question, is_confirmed: Bool) {
   }
 }
 
+// It isn't told which parts were true, so no later pronoun can give that away.
+pub fn Context.remember_group(edit self, group: Group, is_confirmed: Bool) {
+  if is_confirmed and group.form is not :both and blurred(group.parts) is some((kind, said)) {
+    @remember_unnamed(kind, said)
+    return
+  }
+
+  for part in group.parts {
+    @remember(part.question, is_confirmed and group.form is :both)
+  }
+}
+
+const broad_kinds: [Noun] = [:person, :animal, :tool, :object, :place, :time]
+
+// What all of the parts say, with a kind in the list's place, as in "someone turned the statue".
+fn blurred(parts: [Part]) -> (Noun, Statement)? {
+  items = parts.filter_map(part => part.item)
+  kind = broad_kinds.first_where(each => items.all(item => item.is_a(each))) else :anything
+  vague = parts.filter_map(part => {
+    item = try part.item
+    (try part.question.query.statements().first()).replacing(noun => if noun == item {
+      kind
+    } else {
+      noun
+    })
+  })
+
+  if vague.size == parts.size and vague.all(each => each == vague[0]) {
+    (kind, try vague.first())
+  } else {
+    none
+  }
+}
+
+// Takes in that this is so of one of a kind, who hasn't been named.
+fn Context.remember_unnamed(edit self, kind: Noun, said: Statement) {
+  if kind == :person { @mentioned.retain(each => not each.is_a(:person)) }
+  @remember(Question { query: :whether(said) }, is_confirmed: true)
+  main = said.event
+  if kind != :person or main.actor != :person { return }
+
+  // "Whoever" can't tell one person from the rest by a thought, or by having been there.
+  is_telling = said.content is none and main.verb is not :exist | :matter
+  @agent = if is_telling { :described(event(:anything, main.verb, main.object)) } else { none }
+}
+
 fn Context.mention(edit self, noun: Noun) {
   @mentioned.retain(each => each != noun)
   @mentioned.push(noun)
@@ -74,7 +121,11 @@ pub fn Context.somebody(self, kind: Noun, other_than: Noun?) -> Referent? {
   latest =
     @mentioned.last_where(each => each.is_a(kind) and not each.is_general() and each != other_than)
   if kind != :person and latest is some(noun) { return :named(noun) }
-  if @agent is :named(noun) and (not noun.is_a(kind) or noun == other_than) { none } else { @agent }
+  if @agent is some(:named(noun)) and (not noun.is_a(kind) or noun == other_than) {
+    none
+  } else {
+    @agent
+  }
 }
 
 // After a verb that has been used before, "it" is that verb's object again.
