@@ -31,6 +31,37 @@ test restated {
   "Did the cook leave the house or a pie?"              => "Did the cook leave from the house, or did the cook put a pie somewhere?"
 }
 
+test restated {
+  "Did the goat get out, run and topple a ladder?"    => "Did the goat escape, hurry and knock over a ladder?"
+  "Did the goat get out topple a ladder or sleep?"    => "Did the goat escape, knock over a ladder or fall asleep?"
+  "Did the chef either drink or smoke?"               => "Did the cook drink something or smoke?"
+  "Did the chef sleep, drink wine or paint the gate?" => "Did the cook fall asleep, drink wine or decorate the gate?"
+  "Did the duchess move or turn the statue?"          => "Did the duchess move the statue or turn the statue?"
+  "Did the chef panic and drop a hammer?"             => "Was the cook afraid, and did the cook drop a hammer?"
+  "Did a pie burn and produce smoke?"                 => "Was a pie burning, and did a pie make smoke?"
+  "Did the goat topple a ladder and break it?"        => "Did the goat knock over a ladder and crack the ladder?"
+  "Did the pig get out and fall in the hall?"         => "Did the pig escape and fall in the hall?"
+  "Was the statue broken or stained by the goat?"     => "Did the goat crack the statue or stain the statue?"
+  "Was the chef hungry or tired?"                     => "Was the cook hungry or tired?"
+  "Did something fall and break the statue?"          => "Did something fall and crack the statue?"
+  "Did the cook want to hide it or to sell it?"       => "Did the cook want to hide the statue or want to sell the statue?"
+  "Did the cook think a pig fell and move it?"        => "Did the cook think that a pig fell and move the statue?"
+  "Was it the chef who slept or turned it?"           => "Was it the cook who fell asleep or turned the statue?"
+}
+
+test "a list of deeds has one doer" {
+  expect_replies(21, """
+    Did someone open the gate and turn the statue? > Partly.
+    Did the duchess open the gate and turn the statue? > Partly.
+    Did the duchess open the gate or turn the statue? > Yes, at least one of them. You're on to something. Now name exactly who and what.
+    Did something escape and fall? > Partly.
+    Did an animal escape and knock over the ladder? > Yes. You're on to something. Now name exactly who and what.
+    Did the cook deliberately open the gate or turn the statue? > Did the cook open the gate on purpose or turn the statue on purpose? That assumes the cook opened the gate or turned the statue, which isn't so.
+    Did the goat escape or bite the dog? > Did the goat escape or hurt the dog? That assumes there was a dog, which isn't so.
+    Did the goat escape and knock over the ladder? > Yes. That's 2 of 7 links.
+    """)
+}
+
 test "she takes one list at a time, and none with a cause or an order" {
   line = each(
     "Did the cook or the duchess use a spade or a crowbar?",
@@ -43,6 +74,11 @@ test "she takes one list at a time, and none with a cause or an order" {
     "Was it the cook and not the duchess?",
     "Did both men see the goat and the pig?",
     "Did the cook sleep or not?",
+    "Did the goat escape and not hit the ladder?",
+    "Did the goat escape and hit the ladder or the gate?",
+    "Did the goat escape or hit the ladder or the gate?",
+    "Did the goat or the pig escape or fall?",
+    "Did the goat escape and did the cook sleep?",
   )
   expect restated(line) == "One thing at a time, please."
 }

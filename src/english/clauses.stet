@@ -26,7 +26,9 @@ fn Parser.clause(edit self) -> Query {
 fn Parser.predicate(edit self, subject: Noun, start: Lead) -> Query {
   @subject = subject
   @first_subject = @first_subject else subject
+  @mark_deed(subject, start)
   lead = @auxiliaries(start)
+  @mark_deed(subject, lead)
   if @words.skip(:do_it) {
     return @resumed(
       Event { ..@context.deed, actor: subject, manner: lead.manner }.stated(),

@@ -98,6 +98,7 @@ fn inflected(forms: fn(Str) -> List<Text>) -> Phrases<Verb> {
 }
 
 pub const actives = inflected(word => [word, with_s(word), past(word), participle(word)])
+pub const plain_forms = inflected(word => [word])
 pub const passives = inflected(word => [participle(word)])
 pub const gerunds = inflected(word => [gerund(word)])
 

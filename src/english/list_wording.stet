@@ -1,27 +1,56 @@
 // Words several parts as one sentence, by wording each and saying what they share only once.
 part of wording
 
-// A part, or something that it assumes, in words.
-data Worded { text: Text, part: Part }
+// A part, or something that it assumes, in words. `subject` is those that name the one it's about.
+data Worded { text: Text, subject: Text, part: Part }
 
 // Those words, cut on each side of what the other parts have something else for.
 data Slot { before: Text, item: Text, after: Text = "" }
 
 pub fn group_as_question(group: Group) -> Text {
-  each_alone =
-    group.parts.map(part => Worded { text: as_question(part.question).trim_suffix("?"), part })
-  "{as_one(each_alone, group.form)}?"
+  "{as_one(group.parts.map(part => part_in_words(part)), group.form)}?"
 }
 
 // Says that at least one of these is so.
 pub fn any_as_assumption(assumed: [Misassumed]) -> Text {
-  as_one(
-    assumed.map(each => Worded {
-      text: as_assumption(each.statement, each.part.question),
+  each_alone = assumed.map(each => {
+    question = each.part.question
+    Worded {
+      text: as_assumption(each.statement, question),
+      subject: clause(each.statement, question).subject,
       part: each.part,
-    }),
-    :either,
-  )
+    }
+  })
+
+  as_one(each_alone, :either)
+}
+
+// The passive would leave out a "something" that the parts share, so this has "someone" stand in.
+fn done_by_something(part: Part) -> Text? {
+  :whether(said) = part.question.query else return none
+  is_unnamed = part.doer == :actor and said.event.actor == :anything
+  if not is_unnamed or said.content is not none or part.question.cleft is not none { return none }
+  active = Question {
+    ..part.question,
+    query: :whether(Event { ..said.event, actor: :person }.stated()),
+  }
+
+  (before, after) = try around(as_question(active).trim_suffix("?"), "someone")
+  joined([before, "something", after])
+}
+
+fn part_in_words(part: Part) -> Worded {
+  if done_by_something(part) is some(text) { return Worded { text, subject: "something", part } }
+  question = part.question
+  subject: Text = if question.cleft is some(cleft) {
+    if cleft.says_who { "who" } else { "that" }
+  } else if question.query.statements().first() is some(said) {
+    clause(said, question).subject
+  } else {
+    ""
+  }
+
+  Worded { text: as_question(question).trim_suffix("?"), subject, part }
 }
 
 fn as_one(all: [Worded], form: Form) -> Text {
@@ -47,7 +76,8 @@ pub fn series(items: [Text], joiner: Str) -> Text {
 
 // A slot for each, if there's a way to cut them that leaves the same words around every item.
 fn shared_frame(all: [Worded]) -> List<Slot>? {
-  slots = all.filter_map(each => noun_slot(each))
+  are_deeds = all.all(each => each.part.item is none)
+  slots = all.filter_map(each => if are_deeds { deed_slot(each) } else { noun_slot(each) })
   if slots.size < all.size { return none }
   ways = [
     slots,
@@ -59,10 +89,15 @@ fn shared_frame(all: [Worded]) -> List<Slot>? {
   )
 }
 
-fn noun_slot(worded: Worded) -> Slot? {
-  noun = try worded.part.item
-  for item in [noun_phrase(noun, worded.part.question), indefinite(noun), noun.label()] {
-    if around(worded.text, item) is some((before, after)) { return Slot { before, item, after } }
+fn deed_slot(deed: Worded) -> Slot? {
+  (before, after) = try around(deed.text, deed.subject)
+  Slot { before: joined([before, deed.subject]), item: after }
+}
+
+fn noun_slot(naming: Worded) -> Slot? {
+  noun = try naming.part.item
+  for item in [noun_phrase(noun, naming.part.question), indefinite(noun), noun.label()] {
+    if around(naming.text, item) is some((before, after)) { return Slot { before, item, after } }
   }
 
   none

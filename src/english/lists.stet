@@ -62,7 +62,7 @@ fn Layout.pieces(self) -> List<(Int, List<Text>)> {
 // Goes by the first reading in which every item makes a question.
 fn Layout.group(self, context: Context) -> Group {
   var problem = Puzzlement.two_questions
-  for reading in @noun_readings(context) {
+  for reading in @noun_readings(context) + @deed_readings(context) {
     // "Either" may come on either side of a preposition.
     if @correlative is some(at) and (at - reading.start).abs() > 1 { continue }
     parts = @parts(reading, context) catch why {
@@ -77,11 +77,22 @@ fn Layout.group(self, context: Context) -> Group {
 }
 
 fn Layout.parts(self, reading: Reading, context: Context) -> List<Part> {
-  reading.items.map(item => {
+  var parts = List<Part>(), named_earlier = List<Noun>()
+  for item in reading.items {
     words = Sentence.of(@opening[..reading.start] + item.words + reading.ending)
-    var parser = Parser { words, context }
-    parser.as_part(item.noun)
-  })
+    var parser = Parser { words, context, named_earlier }
+    part = parser.as_part(item.noun)
+
+    // In "knock over a ladder and break it", it is the ladder.
+    if item.noun is none {
+      named = part.question.query.nouns().reversed().filter(noun => not noun.is_general())
+      named_earlier = named + named_earlier.filter(noun => not named.has(noun))
+    }
+
+    parts.push(part)
+  }
+
+  parts
 }
 
 fn Parser.as_part(edit self, named: Noun?) -> Part {

@@ -1,6 +1,6 @@
 // Works out what a typed question means. It never sees the story, so it can't give any of it away,
 // and it gives up on a question sooner than skip a word that might change the answer.
-part noun_phrases, clauses, connections, follow_ups, lists
+part noun_phrases, clauses, connections, follow_ups, lists, deed_lists
 
 import /src/groups { Form, Group, Inquiry, Part }
 import /src/nouns { Noun }
@@ -32,6 +32,10 @@ type Parser {
   undergoer: Noun? = none,
   // All that the main clause named, once a cause or a time is being read. Its subject is first.
   antecedents: List<Noun> = [],
+  // What the deeds before this one named, if it's one of a list.
+  named_earlier: List<Noun> = [],
+  // Each place so far where a list of deeds could begin.
+  deed_starts: List<DeedStart> = [],
   definite: List<Noun> = [],
   granted: List<Event> = [],
   whoever: Event? = none,
