@@ -1,5 +1,8 @@
 // Questions about several at once, as a player types them.
 import ./conversations { Conversation }
+import ./english/contexts { Context }
+import ./english/parser
+import ./english/wording
 import ./nouns { Noun }
 import ./plays { expect_replies }
 import ./plot/plot
@@ -182,4 +185,141 @@ test "the notes keep a list as it was asked, until it has led to a link" {
   replies = replies_to(plot.generate(21), lines)
   expect replies[2].ends_with("yes to these:\n- Did the duchess or the cook turn the statue?")
   expect not replies[4].contains("yes to these")
+}
+
+// The rest of these go by her words alone, and work out a list's reply from its parts' replies.
+data Heard { answer: Text, links: List<Text>, is_close: Bool }
+
+fn heard(story: Story, line: Str) -> Heard {
+  var conversation = Conversation.new(story)
+  text = conversation.respond(line).text
+  Heard {
+    answer: (text.cut_text("? ").1 else text).cut('.').0,
+    links: text.lines().filter(each => each.starts_with("*")).map(each => "{each}").sorted(),
+    is_close: text.contains("on to something"),
+  }
+}
+
+fn Heard.is_yes(self) -> Bool { @answer.starts_with("Yes") }
+
+fn Heard.is_refused(self) -> Bool { @answer.starts_with("That assumes") }
+
+// Any false assumption is just "That assumes".
+fn Heard.in_brief(self) -> Heard {
+  if @is_refused() { Heard { ..self, answer: "That assumes" } } else { self }
+}
+
+fn expected_of(parts: [Heard], joiner: Str, yes_to_or: Str = "Yes, at least one of them") -> Heard {
+  is_and = joiner == "and"
+  quiet = Heard { answer: "", links: [], is_close: false }
+  refusals = parts.count(each => each.is_refused())
+  lacks_a_thing = parts.any(each => each.answer.starts_with("That assumes there was"))
+  if lacks_a_thing or refusals == parts.size or (is_and and refusals > 0) {
+    return Heard { ..quiet, answer: "That assumes" }
+  }
+
+  yeses = parts.count(each => each.is_yes())
+  if is_and and 0 < yeses < parts.size { return Heard { ..quiet, answer: "Partly" } }
+  if parts.all(each => each.answer.contains("irrelevant")) {
+    return Heard {
+      ..quiet,
+      answer: if yeses > 0 { "Yes, but that's irrelevant" } else { "No, and that's irrelevant" },
+    }
+  }
+
+  if yeses == 0 {
+    imagined = parts.first_where(each => each.answer.contains("somebody"))
+    return Heard { ..quiet, answer: imagined?.answer else "No" }
+  }
+
+  links = Set.of(parts.flat_map(each => copy each.links)).keys().sorted()
+  is_close = parts.any(each => each.is_close)
+  if is_and {
+    Heard { answer: "Yes", links, is_close: is_close and links.is_empty() }
+  } else {
+    Heard { ..quiet, answer: yes_to_or, is_close: is_close or not links.is_empty() }
+  }
+}
+
+// In each, X is the spot for nouns of the kind.
+const frames: [(Str, Noun)] = [
+  ("Was X involved?", :alive),
+  ("Was it X?", :person),
+  ("Did X do it on purpose?", :person),
+  ("Was it X who opened something?", :person),
+  ("Did X want to hide something?", :person),
+  ("Did X scare someone?", :alive),
+  ("Did X touch something alone?", :person),
+  ("Did X escape?", :animal),
+  ("Was X damaged?", :object),
+  ("Did X leave the house?", :object),
+  ("Did the duchess own X?", :object),
+  ("Was it done with X?", :object),
+  ("Was smoke in X?", :place),
+]
+
+fn expect_as_its_parts(story: Story, frame: Str, items: [Text]) {
+  parts = items.map(item => heard(story, frame.replace("X", item)))
+  for joiner in ["or", "and"] {
+    lines =
+      [items, items.reversed()].map(order => frame.replace("X", wording.series(order, joiner)))
+    (one, other) = (heard(story, lines[0]), heard(story, lines[1]))
+    expect (lines[0], one.in_brief()) == (lines[0], expected_of(parts, joiner))
+
+    // Only the "or" that she repeats in a false assumption is in the player's order.
+    expect (lines[1], other.in_brief()) == (lines[1], one.in_brief())
+    if not one.answer.contains(" or ") { expect (lines[1], other) == (lines[1], one) }
+  }
+}
+
+test "a list of nouns gets what its parts do, in any order" {
+  number = each(0..12)
+  story = plot.generate(number)
+  (frame, kind) = each(frames)
+  names = story.cast(kind).map(noun => "the {noun.label()}") + ["a ghost", "the cow"]
+  for at in 0..names.size by 2 {
+    size = 2 + (number + at) % 4 / 2
+    expect_as_its_parts(
+      story,
+      frame,
+      List.filled_by(size, index => names[(number + at + index) % names.size]),
+    )
+  }
+}
+
+test "a list of deeds gets what its parts do, in any order" {
+  story = plot.generate(each(0..12))
+  deeds: List<Text> = [
+    "do it",
+    "move something",
+    "open a door",
+    "read a book",
+    "see a ghost",
+    "use the crowbar",
+    "drop something by accident",
+    "fall asleep",
+  ]
+
+  for who in story.cast(:person).first_items(4) {
+    for at in 0..deeds.size by 2 {
+      expect_as_its_parts(
+        story,
+        "Did the {who} X?",
+        List.filled_by(3, index => deeds[(at + index) % deeds.size]),
+      )
+    }
+  }
+}
+
+test "she reads her own wording of a list as the list that she answered" {
+  (frame, kind) = each(frames)
+  context = Context.new(plot.generate(21).ending())
+  names = Noun.all.filter(noun => noun.is_a(kind) and not noun.is_general()).first_items(3)
+  line =
+    frame.replace("X", wording.series(names.map(noun => "the {noun.label()}"), each("or", "and")))
+  :group(asked) = parser.inquiry(line, context) else panic("it's a list")
+  :group(again) =
+    parser.inquiry(wording.group_as_question(asked), context) else panic("it's a list")
+  expect again.parts.map(part => part.question.query)
+    == asked.parts.map(part => part.question.query)
 }

@@ -99,7 +99,7 @@ fn Parser.unaccompanied(self, take query: Query) -> Query {
   :whether(deed) = take query else fail Puzzlement.unclear
   seat = @doer_in(deed) else fail Puzzlement.unclear
   doer = deed.seated(seat)
-  has_peers = doer == :whoever or doer.is_creature() or doer.is_a(:object)
+  has_peers = doer is :whoever | :ghost or doer.is_creature() or doer.is_a(:object)
   if deed.content is not none or not has_peers { fail Puzzlement.unclear }
   :alone(deed, seat)
 }
