@@ -84,12 +84,13 @@ pub fn Game.ask_group(edit self, group: Group) -> GroupTurn {
 
   var turn = GroupTurn { verdict: groups.answer(@story, group) }
   if not turn.verdict.is_yes() { return turn }
+  parts = groups.parts_asked(@story, group)
   for index, link in @story.links {
     if @established[index] { continue }
     if group.form is :both and group.parts.any(part => pins_down(part.question, link)) {
       @established[index] = true
       turn.found.push(index)
-    } else if group.parts.any(part => @is_on_to(part.question, link)) {
+    } else if parts.any(part => @is_on_to(part.question, link)) {
       turn.is_close = true
     }
   }
@@ -118,7 +119,7 @@ pub fn Game.has_settled(self, inquiry: Inquiry) -> Bool {
     :plain(question) => @has_gone_past(question)
     :group(group) if group.form is :both => group.parts.all(part => @has_gone_past(part.question))
     // To keep an "or" after that would show that another of its parts is true too.
-    :group(group) => group.parts.any(part => @has_gone_past(part.question))
+    :group(group) => groups.parts_asked(@story, group).any(part => @has_gone_past(part.question))
   }
 }
 

@@ -14,7 +14,14 @@ pub data Part {
   doer: Seat? = none,
 }
 
-pub type Form = either | both
+// A noun, and whether it's called "the".
+pub data Named { noun: Noun, is_definite: Bool }
+
+// "Someone other than the duchess". `frame` is the question with a plain "someone" in its place.
+pub data Others { kind: Noun, left_out: List<Named>, frame: Question }
+
+// With :others, there's a part for every noun of the kind, whether or not the story has it.
+pub type Form = either | both | others(Others)
 
 // The parts are in the player's order.
 pub data Group { form: Form, parts: List<Part> }
@@ -36,7 +43,12 @@ pub type Verdict =
 pub fn Verdict.is_yes(self) -> Bool { self is :yes | :irrelevant(true) }
 
 pub fn answer(story: Story, group: Group) -> Verdict uses nothing {
-  parts = group.parts
+  parts = parts_asked(story, group)
+  if parts.is_empty() and group.form is :others(others) {
+    :false_assumption(statement) = host.answer(story, others.frame) else return :no
+    return :false_assumption([Misassumed { part: Part { question: others.frame }, statement }])
+  }
+
   misnamed = parts.filter_map(part => misnaming(story, part))
   if misnamed.min_by(each => rank(each.statement)) is some(first) {
     return :false_assumption([first])
@@ -64,6 +76,21 @@ pub fn answer(story: Story, group: Group) -> Verdict uses nothing {
 
   if answers.all(given => given is :irrelevant(_)) { return :irrelevant(is_so) }
   if is_so { :yes } else if answers.any(given => given is :imagined) { :imagined } else { :no }
+}
+
+// The parts that the question is about in this story.
+pub fn parts_asked(story: Story, group: Group) -> List<Part> {
+  :others(others) = group.form else return group.parts
+  left_out = others.left_out.map(each => host.referent(story, others.frame, each.noun))
+  cast = story.cast(:anything)
+  group.parts.filter(part => {
+    item = part.item else return false
+
+    // There's no burglar in the cast, but someone may have been afraid of one.
+    not left_out.any(each => item.is_a(each))
+      and (cast.has(item)
+        or (item.is_only_thought_of() and host.answer(story, part.question).is_yes()))
+  })
 }
 
 // The first false thing that the part assumes just by calling something "the" or "the cook's".

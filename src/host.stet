@@ -142,7 +142,7 @@ pub fn meant(story: Story, question: Question, part: Statement) -> Statement {
   part.replacing(noun => referent(story, question, noun))
 }
 
-fn referent(story: Story, question: Question, noun: Noun) -> Noun {
+pub fn referent(story: Story, question: Question, noun: Noun) -> Noun {
   claim if noun != :whoever { result == noun }
 
   // "Whoever" is one who did it, and a person if any person did.

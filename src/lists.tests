@@ -65,6 +65,38 @@ test "a list of deeds has one doer" {
     """)
 }
 
+test restated {
+  "Did anyone apart from the duchess touch it?"             => "Did someone other than the duchess touch the statue?"
+  "Did anybody other than the cook, maid and butler sleep?" => "Did someone other than the cook, the maid or the butler fall asleep?"
+  "Did anyone other than the cook drink wine?"              => "Did someone other than the cook drink wine?"
+  "Did any animal apart from the pig get out?"              => "Did an animal other than the pig escape?"
+  "Was the goat in anything other than the car?"            => "Was the goat in something other than the car?"
+  "Was it someone other than the cook?"                     => "Did someone other than the cook turn the statue?"
+  "Was it anyone other than the cook who did it?"           => "Was it someone other than the cook who turned the statue?"
+  "Did anyone other than the duchess see the duchess?"      => "Did someone other than the duchess see the duchess?"
+  "Did anyone other than a servant think he fell?"          => "Did someone other than a servant think that that person fell?"
+}
+
+test "someone other than one is an or over the rest" {
+  expect_replies(21, """
+    Did someone other than the duchess touch the statue? > No.
+    Did someone other than the cook turn the statue? > Yes. You're on to something. Now name exactly who and what.
+    Did she use a tool? > Did whoever turned the statue use a tool? Yes.
+    Did anyone other than her turn it? > Did someone other than whoever turned the statue turn the statue? No.
+    Did someone other than the duchess turn the statue with a crowbar? > That assumes someone other than the duchess turned the statue, which isn't so.
+    Did an animal other than the dog escape? > That assumes there was a dog, which isn't so.
+    Was an animal other than the goat involved? > No, and that's irrelevant.
+    Did something other than the pig escape? > Yes. You're on to something. Now name exactly who and what.
+    Did the duchess hide something other than the statue? > Yes. You're on to something. Now name exactly who and what.
+    Did a bird other than the magpie escape? > No.
+    Did a bird other than the magpie see the dog? > That assumes there was a dog, which isn't so.
+    """)
+
+  expect_replies(9, """
+    Did the vicar want to scare someone other than the duchess? > Yes. You're on to something. Now name exactly who and what.
+    """)
+}
+
 test "she takes one list at a time, and none with a cause or an order" {
   line = each(
     "Did the cook or the duchess use a spade or a crowbar?",
@@ -77,6 +109,10 @@ test "she takes one list at a time, and none with a cause or an order" {
     "Was it the cook and not the duchess?",
     "Did both men see the goat and the pig?",
     "Did the cook sleep or not?",
+    "Did anyone other than the cook see the goat or the pig?",
+    "Did anyone other than the cook use anything other than a rope?",
+    "Did anyone other than the cook and the maid or the butler sleep?",
+    "Did anyone other than the cook sleep before the goat escaped?",
     "Did the goat escape and not hit the ladder?",
     "Did the goat escape and hit the ladder or the gate?",
     "Did the goat escape or hit the ladder or the gate?",
@@ -322,4 +358,17 @@ test "she reads her own wording of a list as the list that she answered" {
     parser.inquiry(wording.group_as_question(asked), context) else panic("it's a list")
   expect again.parts.map(part => part.question.query)
     == asked.parts.map(part => part.question.query)
+}
+
+test "someone other than one gets what the rest do, one by one" {
+  number = each(0..8)
+  story = plot.generate(number)
+  (frame, kind) = each(frames.filter(((_, each)) => each != :alive))
+  cast = story.cast(kind)
+  parts = cast.map(noun => heard(story, frame.replace("X", "the {noun.label()}")))
+  for at in [number % cast.size, parts.find_where(part => part.is_yes()) else 0] {
+    line = frame.replace("X", "any {kind} other than the {cast[at].label()}")
+    expected = expected_of(parts[..at] + parts[at + 1..], "or", yes_to_or: "Yes")
+    expect (line, heard(story, line).in_brief()) == (line, expected)
+  }
 }

@@ -64,7 +64,7 @@ pub fn verdict(given: Verdict, group: Group) -> Text {
     :no => "No."
     :imagined => imagined(group.parts.any(part => asks_what_matters(part.question)))
     :irrelevant(is_so) => irrelevant(is_so)
-    :false_assumption(assumed) => not_so(wording.any_as_assumption(assumed))
+    :false_assumption(assumed) => not_so(wording.any_as_assumption(assumed, group.form))
   }
 }
 

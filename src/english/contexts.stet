@@ -49,6 +49,16 @@ pub fn Context.remember(edit self, question: Question, is_confirmed: Bool) {
 
 // It isn't told which parts were true, so no later pronoun can give that away.
 pub fn Context.remember_group(edit self, group: Group, is_confirmed: Bool) {
+  if group.form is :others(others) {
+    if is_confirmed and others.frame.query.statements() is [said] {
+      @remember_unnamed(others.kind, said)
+    } else {
+      @remember(others.frame, is_confirmed)
+    }
+
+    return
+  }
+
   if is_confirmed and group.form is not :both and blurred(group.parts) is some((kind, said)) {
     @remember_unnamed(kind, said)
     return
@@ -83,10 +93,10 @@ fn blurred(parts: [Part]) -> (Noun, Statement)? {
 
 // Takes in that this is so of one of a kind, who hasn't been named.
 fn Context.remember_unnamed(edit self, kind: Noun, said: Statement) {
-  if kind == :person { @mentioned.retain(each => not each.is_a(:person)) }
+  if kind.is_a(:person) { @mentioned.retain(each => not each.is_a(:person)) }
   @remember(Question { query: :whether(said) }, is_confirmed: true)
   main = said.event
-  if kind != :person or main.actor != :person { return }
+  if not kind.is_a(:person) or main.actor != kind { return }
 
   // "Whoever" can't tell one person from the rest by a thought, or by having been there.
   is_telling = said.content is none and main.verb is not :exist | :matter

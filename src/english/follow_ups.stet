@@ -15,7 +15,10 @@ fn Parser.pronoun(edit self) -> Noun? {
   if kind == :person and @whoever is not none { return :whoever }
 
   // In "Did the cook run because she was afraid?", she is the cook.
-  if @first_subject is some(first) and first != @subject and could_be(first, kind) { return first }
+  if @first_subject is some(first) and first != @subject and could_be(@as_typed(first), kind) {
+    return first
+  }
+
   if kind != :person and @antecedent(noun => noun.is_a(kind)) is some(named) {
     return @recalled(named)
   }
@@ -24,7 +27,7 @@ fn Parser.pronoun(edit self) -> Noun? {
 }
 
 fn Parser.somebody_recalled(edit self, kind: Noun) -> Noun? {
-  match try @context.somebody(kind, @subject) {
+  match try @context.somebody(kind, @typed_subject()) {
     :named(noun) => @recalled(noun)
     :described(doing) => @refer_to(doing)
   }
@@ -33,13 +36,15 @@ fn Parser.somebody_recalled(edit self, kind: Noun) -> Noun? {
 // Whom "his", "her", "its" or "their" means. It's none if the question has named two who would fit.
 fn Parser.owner(edit self, kind: Noun) -> Noun? {
   named = [@subject, @first_subject, @first_object].filter_map(each => each) + @antecedents
-  fitting = named.filter(noun => could_be(noun, kind) or (kind == :object and noun.is_a(:animal)))
+  fitting = named.filter(
+    noun => could_be(@as_typed(noun), kind) or (kind == :object and noun.is_a(:animal))
+  )
   if fitting.first() is some(first) {
     return if fitting.all(noun => noun == first) { first } else { none }
   }
 
   if kind == :object {
-    @recalled(try @context.something(@subject))
+    @recalled(try @context.something(@typed_subject()))
   } else {
     @somebody_recalled(kind)
   }
@@ -62,7 +67,7 @@ fn Parser.thing_in_question(edit self) -> Noun? {
   named = @antecedent(
     noun => (noun.is_a(:animal) and may_be_alive) or (noun.is_a(:object) and may_be_lifeless)
   )
-  @recalled(try (named else @context.something(@subject)))
+  @recalled(try (named else @context.something(@typed_subject())))
 }
 
 fn Parser.antecedent(self, fits: fn(Noun) -> Bool) -> Noun? {
@@ -101,7 +106,7 @@ fn Parser.fragment(edit self) -> Query? {
   noun = try trial.noun_phrase()
   if not trial.words.is_done() { return none }
   self = trial
-  @resumed(@context.guess(noun, is_fragment: true), noun)
+  @resumed(@guess(noun, is_fragment: true), noun)
 }
 
 // A clause whose subject is an "it" that stands for an event. Reads nothing unless one is here.
@@ -152,7 +157,7 @@ fn Parser.about_the_deed(edit self, start: Lead) -> Query? {
   }
 
   if @inner_clauses > 0 { return @completed(event(noun, :exist)) }  // "She thought it was a ghost."
-  @resumed(@context.guess(noun, is_fragment: false), noun)
+  @resumed(@guess(noun, is_fragment: false), noun)
 }
 
 // What follows "was it" in "Was it the cook who slept?" Reads nothing unless that's here.

@@ -47,6 +47,7 @@ pub table Cue     | phrases: Str {
   a_thief         | "a thief"
   several         | "more than one, several, multiple"
   someone_else    | "someone else, somebody else, anyone else, anybody else, another person, other people"
+  other_than      | "other than, apart from"
   unaided         | "act alone, acting alone, work alone, working alone, have help, have any help"
   mean_to         | "mean to, intend to, mean to do it"
   meant           | "meant, supposed, intended"

@@ -8,11 +8,16 @@ data Worded { text: Text, subject: Text, part: Part }
 data Slot { before: Text, item: Text, after: Text = "" }
 
 pub fn group_as_question(group: Group) -> Text {
+  if group.form is :others(others) {
+    part = example(others, group.parts) else return as_question(others.frame)
+    return "{of_the_others(part_in_words(part), others) else as_question(others.frame).trim_suffix("?")}?"
+  }
+
   "{as_one(group.parts.map(part => part_in_words(part)), group.form)}?"
 }
 
 // Says that at least one of these is so.
-pub fn any_as_assumption(assumed: [Misassumed]) -> Text {
+pub fn any_as_assumption(assumed: [Misassumed], form: Form) -> Text {
   each_alone = assumed.map(each => {
     question = each.part.question
     Worded {
@@ -22,7 +27,43 @@ pub fn any_as_assumption(assumed: [Misassumed]) -> Text {
     }
   })
 
+  // The same may be assumed of each of the others.
+  if form is :others(others)
+      and example(others, assumed.map(each => each.part)) is some(part)
+      and assumed.find_where(each => each.part.item == part.item) is some(at)
+      and assumed.all(each => is_said_of(each, assumed[at]))
+      and of_the_others(each_alone[at], others) is some(text) {
+    return text
+  }
+
   as_one(each_alone, :either)
+}
+
+fn is_said_of(one: Misassumed, model: Misassumed) -> Bool {
+  item = one.part.item else return false
+  one.statement
+    == model.statement.replacing(noun => if noun == model.part.item { item } else { noun })
+}
+
+// A part whose item the question doesn't otherwise name. One that's left out reads best, as it's
+// "in the bowl" but "on the statue".
+fn example(others: Others, parts: [Part]) -> Part? {
+  named = others.frame.query.nouns() + (others.frame.whoever.map(deed => deed.nouns()) else [])
+  fitting = parts.filter(part => part.item is some(item) and not named.has(item))
+  fitting.first_where(part => others.left_out.any(each => each.noun == part.item))
+    else fitting.first()
+}
+
+// The words, with "someone other than…" in place of their part's item.
+fn of_the_others(words: Worded, others: Others) -> Text? {
+  slot = without_repeats(try noun_slot(words), words.part)
+  names = others.left_out.map(each => {
+    if each.is_definite { "the {each.noun.label()}" } else { noun_phrase(each.noun, others.frame) }
+  })
+
+  is_nameless = others.kind is :anything | :person or others.kind.is_quality()
+  kind = if is_nameless { noun_phrase(others.kind, others.frame) } else { indefinite(others.kind) }
+  joined([slot.before, kind, "other than", series(names, "or"), slot.after])
 }
 
 // The passive would leave out a "something" that the parts share, so this has "someone" stand in.

@@ -82,6 +82,7 @@ fn Layout.parts(self, reading: Reading, context: Context) -> List<Part> {
     words = Sentence.of(@opening[..reading.start] + item.words + reading.ending)
     var parser = Parser { words, context, named_earlier }
     part = parser.as_part(item.noun)
+    if parser.others is not none { fail Puzzlement.two_questions }
 
     // In "knock over a ladder and break it", it is the ladder.
     if item.noun is none {

@@ -1,8 +1,8 @@
 // Works out what a typed question means. It never sees the story, so it can't give any of it away,
 // and it gives up on a question sooner than skip a word that might change the answer.
-part noun_phrases, clauses, connections, follow_ups, lists, deed_lists
+part noun_phrases, clauses, connections, follow_ups, lists, deed_lists, others
 
-import /src/groups { Form, Group, Inquiry, Part }
+import /src/groups { Form, Group, Inquiry, Named, Others, Part }
 import /src/nouns { Noun }
 import /src/questions { Cleft, Query, Question }
 import /src/statements { Event, Manner, Seat, Statement, event }
@@ -40,6 +40,10 @@ type Parser {
   granted: List<Event> = [],
   whoever: Event? = none,
   cleft: Cleft? = none,
+  // Any "someone other than", and the one that it stands for in this reading.
+  may_have_others: Bool = false,
+  others: Exclusion? = none,
+  stand_in: Noun? = none,
   is_alone: Bool = false,
   is_describing: Bool = false,
   inner_clauses: Int = 0,
@@ -51,6 +55,7 @@ type Parser {
 pub fn inquiry(line: Str, context: Context) -> Inquiry uses nothing {
   question = parse(line, context) catch why {
     if why is :unknown_word(_) | :open_question { fail why }
+    if why is :two_questions and about_others(line, context) is some(asked) { return asked }
     layout = Layout.of(line) else fail why
     return :group(layout.group(context))
   }
@@ -61,10 +66,13 @@ pub fn inquiry(line: Str, context: Context) -> Inquiry uses nothing {
 // Reads a plain question, which is one with no list in it.
 pub fn parse(line: Str, context: Context) -> Question uses nothing {
   var parser = Parser { words: Sentence.new(line), context }
-  parser.question()
+  question = parser.question()
+  if parser.others is not none { fail Puzzlement.two_questions }
+  question
 }
 
 fn Parser.question(edit self) -> Question {
+  @may_have_others = @words.words.any(word => word is "other" | "apart")
   while @words.skip(:preamble) {}
   _ = @words.sees(:matters_that) or @words.skip(:matters_whether)
   if @words.sees(:open_question) and not @words.sees(:what_about) { fail Puzzlement.open_question }
@@ -116,6 +124,7 @@ fn Parser.finish(self, take query: Query) -> Question {
     query.statements().flat_map(each => each.nouns()) + @granted.flat_map(each => each.nouns())
   if @whoever is some(described) { nouns += described.nouns() }
   if query is :is_a(noun, _) { nouns.push(noun) }
+  if @others is some(others) { nouns += others.left_out }
   Question {
     query,
     definite: Noun.all.filter(

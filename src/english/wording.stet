@@ -1,7 +1,7 @@
 // Puts a meaning back into English, so that the host can say what she took a question to mean.
 part list_wording
 
-import /src/groups { Form, Group, Misassumed, Part }
+import /src/groups { Form, Group, Misassumed, Others, Part }
 import /src/nouns { Noun }
 import /src/questions { Question }
 import /src/statements { Detail, Event, Statement }

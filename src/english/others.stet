@@ -1,0 +1,92 @@
+// "Someone other than the duchess" is an "or" over the rest of that kind. The question is read once
+// with each noun that could stand there, and the host picks out those that her story has.
+part of parser
+
+// `at` is where the phrase begins.
+data Exclusion { at: Int, kind: Noun, left_out: List<Noun> = [] }
+
+// It's none if the line isn't one question with such a phrase in it.
+fn about_others(line: Str, context: Context) -> Inquiry? {
+  words = Sentence.new(line)
+  var parser = Parser { words, context }
+  frame = parser.question() catch _ { return none }
+  phrase = try parser.others
+  if frame.query is :because(_, _) | :earlier(_, _) { fail Puzzlement.two_questions }
+  left_out = phrase.left_out.map(noun => Named { noun, is_definite: frame.definite.has(noun) })
+  others = Others { kind: phrase.kind, left_out, frame }
+
+  // What makes no sense of one of them, as "Did she run the statue?" doesn't, isn't so of that one.
+  parts = Noun.all.filter(noun => is_among(others, noun)).filter_map(noun => {
+    var reader = Parser { words, context, stand_in: noun }
+    some(Part { ..reader.as_part(noun), item: noun }) catch _ { none }
+  })
+
+  if parts.is_empty() { fail Puzzlement.unclear }
+  :group(Group { form: :others(others), parts })
+}
+
+// "Anything other than the pig" may be an animal, but otherwise "anything" is a thing.
+fn is_among(others: Others, noun: Noun) -> Bool {
+  if noun.is_general() { return false }
+  if others.kind != :anything { return noun.is_a(others.kind) }
+  noun.is_thing() or (noun.is_a(:animal) and others.left_out.any(each => each.noun.is_a(:animal)))
+}
+
+// Reads nothing unless such a phrase is here.
+fn Parser.other_one(edit self) -> Noun? {
+  at = @words.position()
+  _ = @words.skip(:indefinite)
+  kind = @head()
+  if kind is none or not @words.skip(:other_than) {
+    @words.rewind(at)
+    return none
+  }
+
+  if @others is some(first) and first.at != at { fail Puzzlement.two_questions }
+  if @is_describing { fail Puzzlement.unclear }
+  var phrase = Exclusion { at, kind: try kind }
+  @others = phrase
+  phrase.left_out = @exceptions()
+  @others = phrase
+  @stand_in else phrase.kind
+}
+
+// What follows "other than". Names that follow the first are a list only if an "or" comes too.
+fn Parser.exceptions(edit self) -> List<Noun> {
+  _ = @words.skip(:correlative)
+  first = @noun_phrase() else fail @stuck()
+  var nouns: List<Noun> = [first], settled = 1, joiners = Set<Text>(), trial = copy self
+  loop {
+    is_joined = trial.words.sees(:conjunction)
+    if is_joined and trial.words.next_word() is some(word) { joiners.add(word) }
+    is_bare = trial.words.is_at(lexicon.things)
+    noun = trial.noun_phrase() else break
+    if is_bare and @definite.has(first) and not noun.is_general() {
+      trial.definite.push_unique(noun)
+    }
+
+    nouns.push_unique(noun)
+    if is_joined {
+      settled = nouns.size
+      self = copy trial
+    }
+  }
+
+  if joiners.size > 1 { fail Puzzlement.two_questions }
+  nouns[..settled]
+}
+
+// A pronoun has to mean the same whoever is standing in, so it goes by the kind that was typed.
+fn Parser.as_typed(self, noun: Noun) -> Noun {
+  if noun == @stand_in and @others is some(phrase) { phrase.kind } else { noun }
+}
+
+fn Parser.typed_subject(self) -> Noun? { @subject.map(noun => @as_typed(noun)) }
+
+// "Was it someone other than the cook?" asks of the others what "Was it the cook?" would ask of
+// her.
+fn Parser.guess(self, noun: Noun, is_fragment: Bool) -> Statement {
+  phrase = @others else return @context.guess(noun, is_fragment)
+  model = phrase.left_out.first() else phrase.kind
+  @context.guess(model, is_fragment).replacing(each => if each == model { noun } else { each })
+}
