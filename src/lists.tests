@@ -97,6 +97,32 @@ test "someone other than one is an or over the rest" {
     """)
 }
 
+test "else leaves out the one or the list that was last named" {
+  expect_replies(21, """
+    Did someone else touch the statue? > I can't tell who or what you mean by "someone else". Can you name them?
+    Did another animal escape? > I can't tell who or what you mean by "another animal". Can you name them?
+    Did the duchess use anything else? > I can't tell who or what you mean by "something else". Can you name them?
+    Did the cook or the actress touch the statue? > No.
+    Did anyone else touch the statue? > Did someone other than the cook or the actress touch the statue? Yes.
+    Did anyone apart from the duchess touch the statue? > Did someone other than the duchess touch the statue? No.
+    Did the duchess use the crowbar? > Yes.
+    Did the duchess use anything else? > Did the duchess use something other than the crowbar? No.
+    Did the pig escape? > No.
+    Did the dog escape? > That assumes there was a dog, which isn't so.
+    Did another animal escape? > Did an animal other than the pig escape? Yes. You're on to something. Now name exactly who and what.
+    Did a dog escape? > No.
+    Did any other animal escape? > Did an animal other than a dog escape? Yes. You're on to something. Now name exactly who and what.
+    Did the cook see the butler? > No.
+    Did anyone else see the butler? > Did someone other than the cook see the butler? No.
+    Did the duchess use a spade? > No.
+    Something else? > Did the duchess use something other than a spade? Yes.
+    Did the cook open the gate? > No.
+    Was it someone else? > Did someone other than the cook open the gate? Yes. You're on to something. Now name exactly who and what.
+    Was anyone else involved? > Was more than one person involved? Yes.
+    Did anyone else play a part? > Was more than one person involved? Yes.
+    """)
+}
+
 test "she takes one list at a time, and none with a cause or an order" {
   line = each(
     "Did the cook or the duchess use a spade or a crowbar?",

@@ -5,6 +5,7 @@ import /src/nouns { Noun }
 import /src/questions { Question }
 import /src/statements { Event, Statement, event }
 import /src/verbs { Verb }
+import ./namings { Namings }
 
 pub type Referent = named(Noun) | described(Event)
 
@@ -18,6 +19,7 @@ pub type Context {
   denied: Statement? = none,
   // Each noun appears once, and the most recent is last.
   mentioned: List<Noun>,
+  pub readonly namings: Namings = Namings.new(),
 }
 
 pub fn Context.new(take ending: Event) -> Context {
@@ -31,6 +33,11 @@ pub fn Context.new(take ending: Event) -> Context {
 }
 
 pub fn Context.remember(edit self, question: Question, is_confirmed: Bool) {
+  @namings.add(question, is_confirmed)
+  @take_in(question, is_confirmed)
+}
+
+fn Context.take_in(edit self, question: Question, is_confirmed: Bool) {
   if question.query is :is_a(noun, _) { @mention(noun) }
   for said in question.query.statements() {
     main = said.event
@@ -49,11 +56,12 @@ pub fn Context.remember(edit self, question: Question, is_confirmed: Bool) {
 
 // It isn't told which parts were true, so no later pronoun can give that away.
 pub fn Context.remember_group(edit self, group: Group, is_confirmed: Bool) {
+  @namings.add_group(group, is_confirmed)
   if group.form is :others(others) {
     if is_confirmed and others.frame.query.statements() is [said] {
       @remember_unnamed(others.kind, said)
     } else {
-      @remember(others.frame, is_confirmed)
+      @take_in(others.frame, is_confirmed)
     }
 
     return
@@ -65,7 +73,7 @@ pub fn Context.remember_group(edit self, group: Group, is_confirmed: Bool) {
   }
 
   for part in group.parts {
-    @remember(part.question, is_confirmed and group.form is :both)
+    @take_in(part.question, is_confirmed and group.form is :both)
   }
 }
 
@@ -94,7 +102,7 @@ fn blurred(parts: [Part]) -> (Noun, Statement)? {
 // Takes in that this is so of one of a kind, who hasn't been named.
 fn Context.remember_unnamed(edit self, kind: Noun, said: Statement) {
   if kind.is_a(:person) { @mentioned.retain(each => not each.is_a(:person)) }
-  @remember(Question { query: :whether(said) }, is_confirmed: true)
+  @take_in(Question { query: :whether(said) }, is_confirmed: true)
   main = said.event
   if not kind.is_a(:person) or main.actor != kind { return }
 

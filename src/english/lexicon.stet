@@ -47,6 +47,8 @@ pub table Cue     | phrases: Str {
   a_thief         | "a thief"
   several         | "more than one, several, multiple"
   someone_else    | "someone else, somebody else, anyone else, anybody else, another person, other people"
+  another         | "another, other, any other, some other, any of the other, one of the other"
+  besides         | "else"
   other_than      | "other than, apart from"
   unaided         | "act alone, acting alone, work alone, working alone, have help, have any help"
   mean_to         | "mean to, intend to, mean to do it"

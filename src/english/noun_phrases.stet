@@ -6,7 +6,6 @@ fn Parser.noun_phrase(edit self) -> Noun? {
   start = @words.position()
   _ = @words.skip(:negation)
   if @may_have_others and @other_one() is some(noun) { return noun }
-  if @words.sees(:someone_else) { fail Puzzlement.ambiguous("someone else") }
   if @words.skip(:whoever) { return @refer_to(@description()) }
 
   // "Her" and "that" are pronouns only if no noun follows, but "the culprit" always is one.

@@ -2,7 +2,7 @@
 // with each noun that could stand there, and the host picks out those that her story has.
 part of parser
 
-// `at` is where the phrase begins.
+// `at` is where the phrase begins. With "else" or "another", it doesn't name any that are left out.
 data Exclusion { at: Int, kind: Noun, left_out: List<Noun> = [] }
 
 // It's none if the line isn't one question with such a phrase in it.
@@ -12,7 +12,22 @@ fn about_others(line: Str, context: Context) -> Inquiry? {
   frame = parser.question() catch _ { return none }
   phrase = try parser.others
   if frame.query is :because(_, _) | :earlier(_, _) { fail Puzzlement.two_questions }
-  left_out = phrase.left_out.map(noun => Named { noun, is_definite: frame.definite.has(noun) })
+
+  // "Did anyone else play a part?" asks what "Was anyone else involved?" does.
+  is_recalled = phrase.left_out.is_empty()
+  if is_recalled
+      and phrase.kind == :person
+      and frame.query == :whether(event(:person, :matter).stated()) {
+    return :plain(Question { query: :several(:person) })
+  }
+
+  left_out = if is_recalled {
+    context.namings.latest(phrase.kind, named_again: frame.query.nouns())
+  } else {
+    phrase.left_out.map(noun => Named { noun, is_definite: frame.definite.has(noun) })
+  }
+
+  if left_out.is_empty() { fail Puzzlement.ambiguous(another(phrase.kind)) }
   others = Others { kind: phrase.kind, left_out, frame }
 
   // What makes no sense of one of them, as "Did she run the statue?" doesn't, isn't so of that one.
@@ -25,6 +40,11 @@ fn about_others(line: Str, context: Context) -> Inquiry? {
   :group(Group { form: :others(others), parts })
 }
 
+fn another(kind: Noun) -> Text {
+  if kind == :person { return "someone else" }
+  if kind == :anything or kind.is_quality() { "something else" } else { "another {kind.label()}" }
+}
+
 // "Anything other than the pig" may be an animal, but otherwise "anything" is a thing.
 fn is_among(others: Others, noun: Noun) -> Bool {
   if noun.is_general() { return false }
@@ -35,9 +55,12 @@ fn is_among(others: Others, noun: Noun) -> Bool {
 // Reads nothing unless such a phrase is here.
 fn Parser.other_one(edit self) -> Noun? {
   at = @words.position()
-  _ = @words.skip(:indefinite)
+  is_another = @words.skip(:another)
+  _ = is_another or @words.skip(:indefinite)
   kind = @head()
-  if kind is none or not @words.skip(:other_than) {
+  is_else = @words.skip(:besides)
+  has_exceptions = @words.skip(:other_than)
+  if kind is none or not (is_another or is_else or has_exceptions) {
     @words.rewind(at)
     return none
   }
@@ -46,7 +69,7 @@ fn Parser.other_one(edit self) -> Noun? {
   if @is_describing { fail Puzzlement.unclear }
   var phrase = Exclusion { at, kind: try kind }
   @others = phrase
-  phrase.left_out = @exceptions()
+  if has_exceptions { phrase.left_out = @exceptions() }
   @others = phrase
   @stand_in else phrase.kind
 }
@@ -87,6 +110,7 @@ fn Parser.typed_subject(self) -> Noun? { @subject.map(noun => @as_typed(noun)) }
 // her.
 fn Parser.guess(self, noun: Noun, is_fragment: Bool) -> Statement {
   phrase = @others else return @context.guess(noun, is_fragment)
-  model = phrase.left_out.first() else phrase.kind
+  model =
+    phrase.left_out.first() else @context.namings.latest(phrase.kind).first()?.noun else phrase.kind
   @context.guess(model, is_fragment).replacing(each => if each == model { noun } else { each })
 }

@@ -72,7 +72,7 @@ pub fn parse(line: Str, context: Context) -> Question uses nothing {
 }
 
 fn Parser.question(edit self) -> Question {
-  @may_have_others = @words.words.any(word => word is "other" | "apart")
+  @may_have_others = @words.words.any(word => word is "other" | "apart" | "another" | "else")
   while @words.skip(:preamble) {}
   _ = @words.sees(:matters_that) or @words.skip(:matters_whether)
   if @words.sees(:open_question) and not @words.sees(:what_about) { fail Puzzlement.open_question }

@@ -289,7 +289,7 @@ test restated_in {
 }
 
 test "she doesn't guess at what came up in play, either" {
-  expect meaning("Did someone else damage it?") fails :ambiguous("someone else")
+  expect inquiry("Did someone else damage it?", opening) fails :ambiguous("someone else")
   expect meaning("Was the cat supposed to be inside?") fails :unclear
   expect meaning("Did the cook not shut the gate because she was asleep?") fails :negative
 }
