@@ -6,6 +6,7 @@ import ./english/wording
 import ./nouns { Noun }
 import ./plays { expect_replies }
 import ./plot/plot
+import ./replies
 import ./stories { Story }
 
 // How she restates a question that opens story 21, or else all her reply.
@@ -123,6 +124,19 @@ test "else leaves out the one or the list that was last named" {
     """)
 }
 
+test "she can follow the examples in help" {
+  var conversation = Conversation.new(plot.generate(21)), asked = 0
+  for row in replies.help.lines()
+      .filter(each => each.starts_with("- Narrow") or each.starts_with("- Make sure")) {
+    for line in (row.cut(':').1 else "").split('?').filter(each => not each.is_blank()) {
+      expect (line, conversation.respond(line).text.starts_with("I ")) == (line, false)
+      asked += 1
+    }
+  }
+
+  expect asked == 5
+}
+
 test "she takes one list at a time, and none with a cause or an order" {
   line = each(
     "Did the cook or the duchess use a spade or a crowbar?",
@@ -227,9 +241,9 @@ test "nothing that she says afterwards lets slip which part was true" {
     "notes",
   )
   heard = [(culprit, other), (other, culprit)].map(((a, b)) => {
-    replies = replies_to(story, [question.replace("A", a.name).replace("B", b.name), sequel])
-    expect replies[0].contains("Yes, at least one of them.")
-    replies.join(" ").replace("the {a}", "the A").replace("the {b}", "the B")
+    said = replies_to(story, [question.replace("A", a.name).replace("B", b.name), sequel])
+    expect said[0].contains("Yes, at least one of them.")
+    said.join(" ").replace("the {a}", "the A").replace("the {b}", "the B")
   })
 
   expect heard[0] == heard[1]
@@ -244,9 +258,9 @@ test "the notes keep a list as it was asked, until it has led to a link" {
     "notes",
   ]
 
-  replies = replies_to(plot.generate(21), lines)
-  expect replies[2].ends_with("yes to these:\n- Did the duchess or the cook turn the statue?")
-  expect not replies[4].contains("yes to these")
+  said = replies_to(plot.generate(21), lines)
+  expect said[2].ends_with("yes to these:\n- Did the duchess or the cook turn the statue?")
+  expect not said[4].contains("yes to these")
 }
 
 // The rest of these go by her words alone, and work out a list's reply from its parts' replies.

@@ -14,8 +14,10 @@ pub const help = """
   - Follow up: Was it a servant? Was it the cook? Did she use a tool? A rope?
   - Look into minds: Did she want to hide something? Did she think there was a ghost?
   - Join things up: Did the goat escape because a gate was open?
+  - Narrow the field: Was it the cook or the duchess? Were the goat and the pig involved? Did anyone else touch the statue?
+  - Make sure: Was it the duchess who turned it? Did she do it alone?
 
-  You establish a link by asking a true question that names who did what. "No" means that it's no part of my story. If I put your question in my own words, it's my wording that I'm answering.
+  You establish a link by asking a true question that names who did what, so an "or" never does. "No" means that it's no part of my story. If I put your question in my own words, it's my wording that I'm answering.
 
   You can also type: look, notes, hint, give up, quit.
   """
