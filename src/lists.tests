@@ -53,6 +53,12 @@ test restated {
   "Was it the chef who slept or turned it?"           => "Was it the cook who fell asleep or turned the statue?"
 }
 
+// Things that came up in play.
+test restated {
+  "Did a man open a gate and let a pig out?"    => "Did a man open a gate and let out a pig?"
+  "Did the duchess find the crack and hide it?" => "Did the duchess find the crack and hide the crack?"
+}
+
 test "a list of deeds has one doer" {
   expect_replies(21, """
     Did someone open the gate and turn the statue? > Partly.
@@ -208,6 +214,8 @@ test "after a yes to an or, she is whoever did it" {
     Was it the spade? > Did someone use the spade? Yes, but that's irrelevant.
     Did the duchess or the cook use the crowbar? > Yes, at least one of them.
     Was she afraid? > Was whoever used the crowbar afraid? Yes.
+    Did the goat or the cook hit the ladder? > Yes, at least one of them. You're on to something. Now name exactly who and what.
+    Was she hungry? > Was whoever hit the ladder hungry? No.
     Did the duchess or the cook want to hide the crack? > Yes, at least one of them. You're on to something. Now name exactly who and what.
     Was she afraid? > I can't tell who or what you mean by "she". Can you name them?
     """)

@@ -77,7 +77,7 @@ pub fn Context.remember_group(edit self, group: Group, is_confirmed: Bool) {
   }
 }
 
-const broad_kinds: [Noun] = [:person, :animal, :tool, :object, :place, :time]
+const broad_kinds: [Noun] = [:person, :animal, :alive, :tool, :object, :place, :time]
 
 // What all of the parts say, with a kind in the list's place, as in "someone turned the statue".
 fn blurred(parts: [Part]) -> (Noun, Statement)? {
@@ -101,10 +101,11 @@ fn blurred(parts: [Part]) -> (Noun, Statement)? {
 
 // Takes in that this is so of one of a kind, who hasn't been named.
 fn Context.remember_unnamed(edit self, kind: Noun, said: Statement) {
-  if kind.is_a(:person) { @mentioned.retain(each => not each.is_a(:person)) }
+  may_be_a_person = kind.is_a(:person) or kind == :alive
+  if may_be_a_person { @mentioned.retain(each => not each.is_a(:person)) }
   @take_in(Question { query: :whether(said) }, is_confirmed: true)
   main = said.event
-  if not kind.is_a(:person) or main.actor != kind { return }
+  if not may_be_a_person or main.actor != kind { return }
 
   // "Whoever" can't tell one person from the rest by a thought, or by having been there.
   is_telling = said.content is none and main.verb is not :exist | :matter

@@ -18,8 +18,16 @@ fn Parser.sees_deed(self, lead: Lead) -> Bool {
     or if lead.is_be {
       @sees_complement()
     } else {
-      @words.is_at(lexicon.actives) or [Cue.be, :become, :do_it].any(cue => @words.sees(cue))
+      @words.is_at(lexicon.actives)
+        or [Cue.be, :become, :do_it].any(cue => @words.sees(cue))
+        or @sees_split_verb()
     }
+}
+
+// As in "let the goat out".
+fn Parser.sees_split_verb(self) -> Bool {
+  var trial = copy self
+  (trial.split_verb(lexicon.actives) is not none) catch _ { false }
 }
 
 // The nearest verb comes first, so "want to hide it or sell it" lists two wishes.

@@ -65,7 +65,9 @@ fn Parser.thing_in_question(edit self) -> Noun? {
 
   if @context.usual_object(@verb) is some(usual) { return @recalled(usual) }
   named = @antecedent(
-    noun => (noun.is_a(:animal) and may_be_alive) or (noun.is_a(:object) and may_be_lifeless)
+    noun => (noun.is_a(:animal) and may_be_alive)
+      or (noun.is_a(:object) and may_be_lifeless)
+      or (noun.is_a(:damage) and @named_earlier.has(noun))
   )
   @recalled(try (named else @context.something(@typed_subject())))
 }
