@@ -1,6 +1,7 @@
 // Questions about several at once. Each item makes a plain question, called a part, and the answer
 // is made of the parts' answers, so that it can't contradict them.
 import ./host { meant }
+import ./meanings { comes_from_a_name, is_true, takes_for_granted }
 import ./nouns { Noun }
 import ./questions { Question, belief_in }
 import ./statements { Event, Seat, Statement, event }
@@ -42,7 +43,61 @@ pub type Verdict =
 
 pub fn Verdict.is_yes(self) -> Bool { self is :yes | :irrelevant(true) }
 
+spec fn is_mistaken(story: Story, named: Misassumed) -> Bool {
+  takes_for_granted(named.part.question, named.statement)
+    and not is_true(story, meant(story, named.part.question, named.statement))
+}
+
 pub fn answer(story: Story, group: Group) -> Verdict uses nothing {
+  // What she names as a false assumption is assumed by a part, and is false.
+  claim if result is :false_assumption(named) {
+    every each in named { is_mistaken(story, each) }
+  }
+
+  // Each "the" assumes what it does alone. Beyond that, "and" assumes all that its parts do, and
+  // "or" is a false assumption only if every part is.
+  claim if not parts_asked(story, group).is_empty() {
+    (result is :false_assumption(_))
+      == ((any part in parts_asked(story, group) { misnaming(story, part) is not none })
+        or if group.form is :both {
+          any part in parts_asked(story, group) {
+            host.answer(story, part.question) is :false_assumption(_)
+          }
+        } else {
+          every part in parts_asked(story, group) {
+            host.answer(story, part.question) is :false_assumption(_)
+          }
+        })
+  }
+
+  // Otherwise it's a yes or a "partly" just when some part alone gets a yes.
+  claim if result is not :false_assumption(_) {
+    (result.is_yes() or result is :partly)
+      == any part in parts_asked(story, group) { host.answer(story, part.question).is_yes() }
+  }
+
+  // Only "and" gets "partly", and it gets a yes just when every part does, with the same doer.
+  claim if result is :partly { group.form is :both }
+  claim if group.form is :both and (result.is_yes() or result is :partly) {
+    result.is_yes()
+      == ((every part in group.parts { host.answer(story, part.question).is_yes() })
+        and is_by_one_doer(story, group.parts))
+  }
+
+  // A yes or a no is irrelevant just when every part is.
+  claim if result is not :false_assumption(_) | :partly
+      and not parts_asked(story, group).is_empty() {
+    (result is :irrelevant(_)) == every part in parts_asked(story, group) {
+      host.answer(story, part.question) is :irrelevant(_)
+    }
+  }
+
+  // If no part is true, she says whether one was imagined.
+  claim if result is :no | :imagined | :irrelevant(false) {
+    (result is :imagined)
+      == any part in parts_asked(story, group) { host.answer(story, part.question) is :imagined }
+  }
+
   parts = parts_asked(story, group)
   if parts.is_empty() and group.form is :others(others) {
     :false_assumption(statement) = host.answer(story, others.frame) else return :no
@@ -50,21 +105,15 @@ pub fn answer(story: Story, group: Group) -> Verdict uses nothing {
   }
 
   misnamed = parts.filter_map(part => misnaming(story, part))
-  if misnamed.min_by(each => rank(each.statement)) is some(first) {
-    return :false_assumption([first])
-  }
+  if not misnamed.is_empty() { return :false_assumption(most_basic(misnamed)) }
 
   answers = parts.map(part => host.answer(story, part.question))
-  var refused = List<Misassumed>()
-  for index, given in answers {
-    if given is :false_assumption(statement) {
-      refused.push(Misassumed { part: parts[index], statement })
-    }
+  if group.form is :both and answers.any(given => given is :false_assumption(_)) {
+    return :false_assumption(most_basic(refusals(story, parts)))
   }
 
-  if refused.min_by(each => rank(each.statement)) is some(first) {
-    if group.form is :both { return :false_assumption([first]) }
-    if refused.size == parts.size { return :false_assumption(refused) }
+  if answers.all(given => given is :false_assumption(_)) {
+    return :false_assumption(refusals(story, parts))
   }
 
   is_so = answers.any(given => given.is_yes())
@@ -80,6 +129,19 @@ pub fn answer(story: Story, group: Group) -> Verdict uses nothing {
 
 // The parts that the question is about in this story.
 pub fn parts_asked(story: Story, group: Group) -> List<Part> {
+  claim if group.form is not :others(_) { result == group.parts }
+
+  // "Other than" asks about each that the story has, except those that are left out.
+  claim if group.form is :others(others) {
+    every part in group.parts {
+      if part.item is some(item) and story.cast(:anything).has(item) {
+        result.has(part) == every each in others.left_out {
+          not item.is_a(host.referent(story, others.frame, each.noun))
+        }
+      }
+    }
+  }
+
   :others(others) = group.form else return group.parts
   left_out = others.left_out.map(each => host.referent(story, others.frame, each.noun))
   cast = story.cast(:anything)
@@ -95,6 +157,13 @@ pub fn parts_asked(story: Story, group: Group) -> List<Part> {
 
 // The first false thing that the part assumes just by calling something "the" or "the cook's".
 fn misnaming(story: Story, part: Part) -> Misassumed? {
+  claim if result is some(found) { is_mistaken(story, found) }
+  claim (result is not none) == any assumed: Statement {
+    takes_for_granted(part.question, assumed)
+      and comes_from_a_name(part, assumed)
+      and not is_true(story, meant(story, part.question, assumed))
+  }
+
   question = part.question
   statement = try question.assumptions().first_where(
     assumed => comes_with_a_name(part, assumed) and not story.holds(meant(story, question, assumed))
@@ -103,6 +172,8 @@ fn misnaming(story: Story, part: Part) -> Misassumed? {
 }
 
 fn comes_with_a_name(part: Part, assumed: Statement) -> Bool {
+  claim result == comes_from_a_name(part, assumed)
+
   question = part.question
   said = assumed.event
   if assumed.content is not none {
@@ -115,9 +186,24 @@ fn comes_with_a_name(part: Part, assumed: Statement) -> Bool {
     or (question.granted.has(said) and said.actor != part.item)
 }
 
-// Chooses among false assumptions without regard to the player's order.
-fn rank(assumed: Statement) -> List<Int> {
-  numbered(assumed.event) + (assumed.content.map(numbered) else [])
+// The false assumption that she'd point out in each part alone.
+fn refusals(story: Story, parts: [Part]) -> List<Misassumed> {
+  claim every each in result { is_mistaken(story, each) }
+
+  parts.filter_map(part => {
+    :false_assumption(statement) = host.answer(story, part.question) else return none
+    Misassumed { part, statement }
+  })
+}
+
+// Chooses one without regard to the player's order.
+fn most_basic(all: [Misassumed]) -> List<Misassumed> {
+  claim every each in result { all.has(each) }
+
+  first = all.min_by(
+    each => numbered(each.statement.event) + (each.statement.content.map(numbered) else [])
+  ) else return []
+  [first]
 }
 
 fn numbered(said: Event) -> List<Int> {
@@ -126,6 +212,14 @@ fn numbered(said: Event) -> List<Int> {
 }
 
 fn is_by_one_doer(story: Story, parts: [Part]) -> Bool {
+  claim result == any who: Noun {
+    every part in parts {
+      if part.doer is some(seat) and part.question.query is :whether(deed) | :alone(deed, _) {
+        story.doers(meant(story, part.question, deed), seat).has(who)
+      }
+    }
+  }
+
   suspects = parts.filter_map(part => doers(story, part))
   first = suspects.first() else return true
   first.any(who => suspects.all(each => each.has(who)))

@@ -1,5 +1,6 @@
 // The terms that the claims are written in. Each is defined from NOTES.md, apart from the code that
 // works it out, so that a slip in the code can't change the claim too. Don't merge them with it.
+import ./groups { Part }
 import ./nouns { Noun }
 import ./questions { Cleft, Query, Question }
 import ./statements { Detail, Event, Seat, Statement }
@@ -102,6 +103,22 @@ pub spec fn takes_as_given(question: Question, said: Event) -> Bool {
     or (any noun in question.definite {
       is_bare(said, noun, :exist, :anything) and has_to_be_real(noun, parts)
     })
+}
+
+// It's assumed by "the dog", "the ghost", "whoever did it" or "the cook's ring", but not by the
+// "her ring" of whoever is in the list.
+pub spec fn comes_from_a_name(part: Part, assumed: Statement) -> Bool {
+  question = part.question
+  said = assumed.event
+  if assumed.content is some(belief) {
+    return is_bare(said, :person, :believe, :anything)
+      and is_bare(belief, belief.actor, :exist, :anything)
+      and question.definite.has(belief.actor)
+  }
+
+  (is_bare(said, said.actor, :exist, :anything) and question.definite.has(said.actor))
+    or question.whoever == said
+    or (question.granted.has(said) and part.item != said.actor)
 }
 
 // What's known is so, and what was done on purpose, by accident, with a tool or at a time was done.

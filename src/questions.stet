@@ -79,6 +79,12 @@ pub fn Question.assumptions(self) -> List<Statement> {
     :whether(_) | :is_a(_, _) | :several(_) => []
   }
 
+  prove every each: Statement {
+    basics.has(each)
+      == ((each.content is none and takes_as_given(self, each.event))
+        or (@cleft is some(cleft) and somebody_did_it(cleft, each)))
+  }
+
   basics + beliefs + whole
 }
 
