@@ -91,6 +91,7 @@ test "someone other than one is an or over the rest" {
     Did she use a tool? > Did whoever turned the statue use a tool? Yes.
     Did anyone other than her turn it? > Did someone other than whoever turned the statue turn the statue? No.
     Did someone other than the duchess turn the statue with a crowbar? > That assumes someone other than the duchess turned the statue, which isn't so.
+    Was it the duchess who killed someone other than the cook? > That assumes someone other than the cook was killed, which isn't so.
     Did an animal other than the dog escape? > That assumes there was a dog, which isn't so.
     Was an animal other than the goat involved? > No, and that's irrelevant.
     Did something other than the pig escape? > Yes. You're on to something. Now name exactly who and what.
@@ -418,5 +419,28 @@ test "someone other than one gets what the rest do, one by one" {
     line = frame.replace("X", "any {kind} other than the {cast[at].label()}")
     expected = expected_of(parts[..at] + parts[at + 1..], "or", yes_to_or: "Yes")
     expect (line, heard(story, line).in_brief()) == (line, expected)
+  }
+}
+
+const scraps = [
+  "the cook", "the duchess", "someone", "she", "it", "the goat", "a tool", "the statue", "a ghost",
+  "whoever turned it", "the cook's ring", "or", "or", "and", "and", ",", "either", "both", "else",
+  "another", "other than", "anything", "who", "that", "alone", "turn", "turn the statue", "escape",
+  "drink", "want to", "think", "afraid", "involved", "in", "with", "by", "outside", "on purpose",
+]
+
+data Jumble { opener: u8, picks: List<u8> } where picks.size <= 7
+
+test "whatever is typed, an or wins no link" (number: u16, lines: List<Jumble>) {
+  story = plot.generate(number)
+  var conversation = Conversation.new(story)
+  for jumble in lines {
+    words = jumble.picks.map(pick => scraps[Int(pick) % scraps.size])
+    line =
+      "{["Did", "Was", "Was it", "Did the duchess", ""][Int(jumble.opener) % 5]} {words.join(" ")}"
+    text = conversation.respond(line).text
+    if words.has("or") or words.has("other than") {
+      expect (line, text.contains("\n*")) == (line, false)
+    }
   }
 }

@@ -62,4 +62,11 @@ survives(b"x" * 1_000_000)
 survives(b"did the cook " + b"have " * 200_000)
 survives(b"did the cook sleep" + b" in the duchess's car" * 50_000)
 survives(b"did the cook think " * 50_000)
+survives(b"did " + b"the cook, " * 50_000 + b"or the maid sleep")
+survives(b"did the cook " + b"sleep and " * 20_000 + b"fall")
+survives(b"did the cook " + b"sleep " * 20_000 + b"or fall")
+survives(b"did anyone other than " + b"the cook or " * 10_000 + b"the maid sleep")
+survives(b"did anything other than the car fall" + b" in the duchess's car" * 2_000)
+survives(b"did " + b"anyone other than " * 50_000 + b"the cook sleep")
+survives(b"was it the cook who " + b"thought it was the cook who " * 50_000)
 survives(b"Was a person involved?\n" * 50_000 + b"notes")

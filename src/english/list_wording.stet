@@ -137,7 +137,8 @@ fn deed_slot(deed: Worded) -> Slot? {
 
 fn noun_slot(naming: Worded) -> Slot? {
   noun = try naming.part.item
-  for item in [noun_phrase(noun, naming.part.question), indefinite(noun), noun.label()] {
+  label = noun.label()
+  for item in [noun_phrase(noun, naming.part.question), indefinite(noun), "the {label}", label] {
     if around(naming.text, item) is some((before, after)) { return Slot { before, item, after } }
   }
 
