@@ -1,6 +1,7 @@
 // What a player relies on when reasoning from several answers. These compare one answer with
 // another, so they don't depend on how any single answer is worked out.
 
+import ./groups { Group }
 import ./meanings { came_first, is_before, led_to, describes, follows }
 import ./nouns
 import ./questions { Question }
@@ -103,5 +104,15 @@ pub proof fn no_place_is_a_cause(story: Story, cause: Statement, effect: Stateme
     }
   } by {
     nouns.kinds_nest(fact.statement.event.actor, cause.event.actor, :place)
+  }
+}
+
+// The order of a list doesn't change the answer, apart from how a false assumption is named.
+pub proof fn order_changes_nothing(story: Story, one: Group, other: Group) {
+  require one.form is :either | :both, other.form == one.form, not one.parts.is_empty()
+  require every part in one.parts { other.parts.has(part) }
+  require every part in other.parts { one.parts.has(part) }
+  claim if groups.answer(story, one) returns first and groups.answer(story, other) returns second {
+    if first is :false_assumption(_) { second is :false_assumption(_) } else { second == first }
   }
 }
