@@ -30,7 +30,7 @@
 - Every event in the chain is a cause of all that comes later in it, but finding a crack doesn't cause it, and nothing causes a thing to be where it always is.
 - "Because of" accepts whatever has had a part in the chain by then, with two exceptions. A place is never a cause. A thing that an accident only befalls, by striking, cracking, staining or soaking it, is no cause of anything in that link, though it's a cause of later links. A ladder that's knocked over has been struck.
 - The last deed's aim was wanted, and if it was achieved then achieved, in the place and with or on the things that served it. Those things were used. They are the deed's tool, the scarecrow, the teapot, the piano that's stood on, the air that dries, and whatever is to look like a guard. A lost jewel isn't looked for in the teapot.
-- A right guess at the aim wins its link, even if it also names the last deed's tool or place, or a thing that served it.
+- A right guess at the aim wins its link, even if it also names the last deed's tool or place, or a thing that served it. A vaguer guess with those is on to something.
 - A stain is hidden where it was found, as well as where it's taken.
 - A wet thing is dried, and so saved, and the cat is rescued, but no burglar is scared off and no lost jewel found.
 - To hide a stain by taking the portrait to the stable also hides the portrait. A statue or a coat that's left in plain view isn't hidden.
@@ -71,6 +71,7 @@
 - After a yes to "Did the cook or the duchess turn the statue?", "she" is "whoever turned the statue". The notes keep an "or" until a link that it led to is established, and an "and" until that's so of every part.
 - "Someone other than the duchess", or "apart from", is an "or" over everyone else of that kind in the story, with a bare "Yes." So it is for animals and things. If there's no other, it gets a no.
 - A thing is whatever isn't a person, an animal, a place or a time, so a stain is one. "Anything other than the pig" covers animals too. A burglar is among the others just when it's true of him, as being feared may be.
+- "Other than" comes right after its "someone", and not at the end of the question. It counts as a list, so it can't share a question with another list or with a cause.
 - "Else" and "another" leave out the one, or the list, of that kind that an answered question last named, without assuming that it exists. If that question named two, she passes over one that the new question names itself. If none was named, she asks who's meant.
 - She restates "else" with "other than", and says "other than a dog" if nothing has shown that there's a dog. "Was anyone else involved?" asks whether more than one person was.
 - "Did the duchess turn the statue alone?" assumes that she turned it. If no other person did, it gets the plain question's yes, and wins what that would. For an animal, that's no other animal, and for a thing no other thing.
