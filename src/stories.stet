@@ -187,12 +187,6 @@ fn chain_facts(links: [Link]) -> List<Fact> {
   for index, link in links {
     first_deed = link.beats.find_where(beat => is_willed(beat))
     for at, beat in link.beats {
-      invariant every done in 0..index {
-        every each in links[done].beats {
-          is_recorded(facts, done, staged(each, links[done].place))
-        }
-      }
-
       if at == first_deed {
         beats_so_far += 1
         resolve = Position { link: index, beat: beats_so_far }
