@@ -1,9 +1,7 @@
 # Notes
 
 ## Open questions about the spec
-- Is a list with a purpose a list with "because"? She reads "to hide the crack" as "because she wanted to hide the crack", so "Did the cook or the duchess turn the statue to hide the crack?" gets "One thing at a time, please."
-- Should saving a wet thing win the link that drying it does? "Did the actress save the piano?" (story 5) gets a yes and wins nothing, as wanting to save it always has.
-- After a yes to "Did the cook or the duchess want to hide the crack?", who is "she"? "Whoever" can't be described by a wish or a belief, so she asks who's meant.
+None.
 
 ## Rules that must always hold
 1. The story never changes once I've started asking.
@@ -32,7 +30,7 @@
 - The last deed's aim was wanted, and if it was achieved then achieved, in the place and with or on the things that served it. Those things were used. They are the deed's tool, the scarecrow, the teapot, the piano that's stood on, the air that dries, and whatever is to look like a guard. A lost jewel isn't looked for in the teapot.
 - A right guess at the aim wins its link, even if it also names the last deed's tool or place, or a thing that served it. A vaguer guess with those is on to something.
 - A stain is hidden where it was found, as well as where it's taken.
-- A wet thing is dried, and so saved, and the cat is rescued, but no burglar is scared off and no lost jewel found.
+- A wet thing is dried, and so saved, and the cat is rescued, but no burglar is scared off and no lost jewel found. Saving a wet thing wins no link, and nor does wanting to.
 - To hide a stain by taking the portrait to the stable also hides the portrait. A statue or a coat that's left in plain view isn't hidden.
 - The last deed's aim, such as hiding the crack, happens after that deed. It counts as both a reason for it and a result of it.
 - Two accounts of one deed, such as putting medicine in the tea and drugging it, stay in order, one after the other. So the ladder cracks the statue before the goat does.
@@ -60,7 +58,7 @@
 
 ## Questions about several
 - One spot in a question may hold a list of people, animals, things or places, or of deeds by one doer. It's joined by "or" or "and", with optional commas and "either" or "both". Each item makes a plain question, called a part. A list counts as one question.
-- Two lists, "and" mixed with "or", or a list with a cause, a purpose or an order in time gets "One thing at a time, please."
+- Two lists, "and" mixed with "or", or a list with a cause, a purpose or an order in time gets "One thing at a time, please." A purpose is a cause: "to hide the crack" is "because she wanted to hide the crack".
 - She restates a list in the player's order, as "A, B or C", without "either" or "both". If the parts aren't worded alike, she restates each in full.
 - In "the cook or duchess", both have the "the". In "move or turn the statue", both have the statue. Otherwise what follows the last deed belongs to it alone, and "want to hide it or sell it" lists two wishes.
 - "Or" gets "Yes, at least one of them." if any part is true, and otherwise "No."
@@ -68,7 +66,7 @@
 - Just when every part alone would be called irrelevant, a yes becomes "Yes, but that's irrelevant." and a no becomes "No, and that's irrelevant." If no part is true, and one was only imagined, she answers as for that part.
 - Each "the" in a list assumes what it does alone, as do "the cook's ring" and "whoever". Beyond that, "and" assumes all that its parts do, while "or" is a false assumption only if every part is. Which of several false assumptions she names doesn't depend on their order.
 - A yes to "and" wins all that its parts would. "Partly." wins nothing and stands alone. Where a true part of an "or" would win a link, or be on to something, she adds "You're on to something."
-- After a yes to "Did the cook or the duchess turn the statue?", "she" is "whoever turned the statue". The notes keep an "or" until a link that it led to is established, and an "and" until that's so of every part.
+- After a yes to "Did the cook or the duchess turn the statue?", "she" is "whoever turned the statue". After an "or" about a wish, a belief or just being there, she asks who's meant. The notes keep an "or" until a link that it led to is established, and an "and" until that's so of every part.
 - "Someone other than the duchess", or "apart from", is an "or" over everyone else of that kind in the story, with a bare "Yes." So it is for animals and things. If there's no other, it gets a no.
 - A thing is whatever isn't a person, an animal, a place or a time, so a stain is one. "Anything other than the pig" covers animals too. A burglar is among the others just when it's true of him, as being feared may be.
 - "Other than" comes right after its "someone", and not at the end of the question. It counts as a list, so it can't share a question with another list or with a cause.
