@@ -4,7 +4,7 @@ import ./english/contexts { Context }
 import ./english/parser
 import ./english/wording
 import ./nouns { Noun }
-import ./plays { expect_replies }
+import ./plays { expect_replies, replies_to }
 import ./plot/plot
 import ./replies
 import ./stories { Story }
@@ -220,11 +220,6 @@ test "after a yes to an or, she is whoever did it" {
     Did the duchess or the cook want to hide the crack? > Yes, at least one of them. You're on to something. Now name exactly who and what.
     Was she afraid? > I can't tell who or what you mean by "she". Can you name them?
     """)
-}
-
-fn replies_to(story: Story, lines: [Text]) -> List<Text> {
-  var conversation = Conversation.new(story)
-  lines.map(line => conversation.respond(line).text)
 }
 
 // If swapping the two names in a question swaps them in all that follows, then what follows goes by

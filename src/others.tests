@@ -1,5 +1,11 @@
 // What "else" and "another" leave out.
-import ./plays { expect_replies }
+import ./english/wording
+import ./nouns { Noun }
+import ./plays { expect_replies, replies_to }
+import ./plot/plot
+import ./questions { Question }
+import ./statements { Statement, event }
+import ./stories { Story }
 
 test "else leaves out all of its kind that the question named" {
   expect_replies(21, """
@@ -14,4 +20,90 @@ test "else leaves out all of its kind that the question named" {
     Did the goat see the pig? > No.
     Did another animal escape? > Did an animal other than the goat or the pig escape? No.
     """)
+}
+
+fn asked(said: Statement) -> Text {
+  definite = said.nouns().filter(noun => not noun.is_general())
+  wording.as_question(Question { query: :whether(said), definite })
+}
+
+// Who did what to what in each beat, both bare and with each one detail.
+fn truths(story: Story) -> List<Statement> {
+  var found = List<Statement>()
+  for said in story.links.flat_map(link => link.beats.map(beat => beat.statement)) {
+    bare = event(said.event.actor, said.event.verb, said.event.object)
+    for main in [bare] + said.event.details.map(detail => bare.plus(detail.role, detail.noun)) {
+      found.push_unique(Statement { ..said, event: main })
+    }
+  }
+
+  found
+}
+
+// The line, with these words where it first names this one.
+fn with_words(line: Str, one: Noun, words: Str) -> Text? {
+  (before, after) = line.cut_text("the {one.label()}")
+  "{before}{words}{try after}"
+}
+
+// Once `lead_in` has got a yes on account of `one`, "else" in its place needs another to account
+// for a yes.
+fn expect_no_double(story: Story, lead_in: [Text], line: Str, one: Noun) {
+  kind: Noun = if one.is_a(:person) { :person } else { :anything }
+  again =
+    with_words(line, one, if kind == :person { "anyone else" } else { "anything else" }) else return
+  said = replies_to(story, lead_in + [again])
+  if not said[said.size - 2].contains("Yes") or not said[said.size - 1].contains("Yes") { return }
+  has_another = (story.cast(kind) + [:burglar, :ghost]).any(other => {
+    other != one
+      and with_words(line, one, "the {other.label()}") is some(swapped)
+      and replies_to(story, [swapped])[0].contains("Yes")
+  })
+
+  misleading = if has_another { [] } else { lead_in + [again] }
+  expect misleading == []
+}
+
+test "a yes about one never makes a yes about anyone or anything else" {
+  story = plot.generate(each(0..40))
+  for said in truths(story) {
+    line = asked(said)
+    for one in Set.of(said.nouns()) {
+      if one.is_general() or not (one.is_a(:person) or one.is_thing()) { continue }
+      expect_no_double(story, [line], line, one)
+
+      // It's the same if that one was in a list.
+      other = story.cast(if one.is_thing() { :object } else { :person })
+          .last_where(each => each != one)
+        else panic("every story has several")
+      if with_words(line, one, "the {one.label()} or the {other.label()}") is some(listed) {
+        expect_no_double(story, [listed], line, one)
+      }
+    }
+  }
+}
+
+test "nor does a yes about whoever or whatever did something" {
+  story = plot.generate(each(0..40))
+  for said in truths(story).filter(each => each.content is none) {
+    main = said.event
+    if main.actor.is_general() or main.actor.is_a(:animal) { continue }
+    told = wording.as_statement(event(:whoever, main.verb, main.object).stated(), Question {
+      query: :whether(said),
+      is_whatever: not main.actor.is_a(:person),
+    })
+
+    line = asked(said)
+    described = with_words(line, main.actor, told) else continue
+    expect_no_double(story, ["Did a child see a gun?", described], line, main.actor)
+  }
+}
+
+test "nor does a yes about all who were involved" {
+  story = plot.generate(each(0..200))
+  involved = story.cast(:person).filter(who => story.holds(event(who, :matter).stated()))
+  names = wording.series(involved.map(who => "the {who}"), each("and", "or"))
+  line = each("Was anyone else involved?", "Did anyone else play a part?")
+  said = replies_to(story, ["Were {names} involved?", line])
+  expect (names, said[0].contains("Yes"), said[1].contains("Yes")) == (names, true, false)
 }

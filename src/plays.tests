@@ -1,6 +1,7 @@
-// A helper for the tests that play a game.
+// Helpers for the tests that play a game.
 import ./conversations { Conversation }
 import ./plot/plot
+import ./stories { Story }
 
 // Plays one game. Each row has a question, and then her reply without the telling of any link.
 pub fn expect_replies(number: Int, rows: Str) {
@@ -10,4 +11,9 @@ pub fn expect_replies(number: Int, rows: Str) {
     text = conversation.respond(line).text.lines().filter(each => not each.starts_with("*"))
     expect "{line} > {text.join(" ")}" == row
   }
+}
+
+pub fn replies_to(story: Story, lines: [Text]) -> List<Text> {
+  var conversation = Conversation.new(story)
+  lines.map(line => conversation.respond(line).text)
 }
