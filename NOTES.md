@@ -16,6 +16,7 @@ None.
 10. If I guess rightly who did the last deed, what for and with what, in words that she understands, she says yes.
 11. An answer about several never contradicts what I'd hear by asking about each, and their order doesn't change it.
 12. An "or" never wins a link, and nothing that she says afterwards lets slip which part was true.
+13. After a yes about a particular person or thing, asking the same of "anyone else" or "anything else" never gets a yes on account of that one.
 
 ## Other rules
 - An essential link is one event of the chain. The player has to say what happened and who or what took part, but needn't also ask whether each event caused the next.
@@ -70,7 +71,9 @@ None.
 - "Someone other than the duchess", or "apart from", is an "or" over everyone else of that kind in the story, with a bare "Yes." So it is for animals and things. If there's no other, it gets a no.
 - A thing is whatever isn't a person, an animal, a place or a time, so a stain is one. "Anything other than the pig" covers animals too. A burglar is among the others just when it's true of him, as being feared may be.
 - "Other than" comes right after its "someone", and not at the end of the question. It counts as a list, so it can't share a question with another list or with a cause.
-- "Else" and "another" leave out the one, or the list, of that kind that an answered question last named, without assuming that it exists. If that question named two, she passes over one that the new question names itself. If none was named, she asks who's meant.
-- She restates "else" with "other than", and says "other than a dog" if nothing has shown that there's a dog. "Was anyone else involved?" asks whether more than one person was.
+- "Else" and "another" go by the last answered question that named any of that kind. They leave out all of that kind that it named, in the order of her wording, without assuming that those exist. If none was named, she asks who's meant.
+- She passes over one that the new question names itself, unless that would leave out nobody, or the question before asked just the same of that one. A crack that has just been "made" is left out too.
+- After a yes about "whoever turned the statue", that one is among the people named. "Whatever" may be of any kind.
+- She restates "else" with "other than", and says "other than a dog" if nothing has shown that there's a dog. "Was anyone else involved?" asks whether more than one person was, except after a yes to whether a list of people were involved, or after "other than" such a list. Then it leaves those out.
 - "Did the duchess turn the statue alone?" assumes that she turned it. If no other person did, it gets the plain question's yes, and wins what that would. For an animal, that's no other animal, and for a thing no other thing.
 - "Was it the duchess who…?", with "who" or "that", and one doer or a list, is answered as the plain question, but also assumes what "whoever did it" does. Her wording keeps that form.

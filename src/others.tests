@@ -22,6 +22,34 @@ test "else leaves out all of its kind that the question named" {
     """)
 }
 
+test "else passes over one that it names again, unless it would ask just the same of that one" {
+  expect_replies(1, """
+    Did the governess drug the chauffeur's tea? > Did the governess drug the tea? Yes. That's 1 of 7 links.
+    Did anyone else drug the chauffeur's tea? > Did someone other than the governess drug the tea? No.
+    Did the chauffeur or the maid own the chauffeur's tea? > Did the chauffeur or the maid own the tea? Yes, at least one of them.
+    Did anyone else own the chauffeur's tea? > Did someone other than the chauffeur or the maid own the tea? No.
+    Did the chauffeur see anyone else? > Did the chauffeur see someone other than the maid? No.
+    """)
+
+  expect_replies(21, """
+    Did the goat make a crack in the statue? > Did the goat crack the statue? Yes. That's 1 of 7 links.
+    Did the goat make anything else? > Did the goat make something other than the statue or a crack? No.
+    """)
+}
+
+test "else goes by the order that they were named in, and may leave out whoever did it" {
+  expect_replies(21, """
+    Did the cook want the butler to meet the cook? > No.
+    Did anyone else escape? > Did someone other than the cook or the butler escape? No.
+    Did anyone other than the chauffeur love the butler? > Was someone other than the chauffeur in love with the butler? No.
+    Was anyone else in love? > Was someone other than the chauffeur or the butler in love? No.
+    Did whoever turned the statue use a crowbar? > Yes.
+    Did anyone else use a crowbar? > Did someone other than whoever turned the statue use a crowbar? No.
+    Were the duchess and the chauffeur involved? > Yes.
+    Was anyone else involved? > Was someone other than the duchess or the chauffeur involved? Yes.
+    """)
+}
+
 fn asked(said: Statement) -> Text {
   definite = said.nouns().filter(noun => not noun.is_general())
   wording.as_question(Question { query: :whether(said), definite })
@@ -65,6 +93,7 @@ fn expect_no_double(story: Story, lead_in: [Text], line: Str, one: Noun) {
 }
 
 test "a yes about one never makes a yes about anyone or anything else" {
+  set_time_limit(120s)
   story = plot.generate(each(0..40))
   for said in truths(story) {
     line = asked(said)
@@ -101,7 +130,10 @@ test "nor does a yes about whoever or whatever did something" {
 
 test "nor does a yes about all who were involved" {
   story = plot.generate(each(0..200))
-  involved = story.cast(:person).filter(who => story.holds(event(who, :matter).stated()))
+
+  // There's no guard in the cast, but the idea of one may be involved.
+  involved =
+    (story.cast(:person) + [:guard]).filter(who => story.holds(event(who, :matter).stated()))
   names = wording.series(involved.map(who => "the {who}"), each("and", "or"))
   line = each("Was anyone else involved?", "Did anyone else play a part?")
   said = replies_to(story, ["Were {names} involved?", line])

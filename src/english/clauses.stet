@@ -75,7 +75,7 @@ fn Parser.headcount(edit self) -> Query? {
   start = @words.position()
   counted: Noun? = if @words.skip(:several) {
     @words.accept(lexicon.things)
-  } else if @words.skip(:someone_else) {
+  } else if @words.skip(:someone_else) and @context.namings.is_headcount_open() {
     :person
   } else {
     none

@@ -9,7 +9,7 @@ data Exclusion { at: Int, kind: Noun, left_out: List<Noun> = [] }
 fn about_others(line: Str, context: Context) -> Inquiry? {
   words = Sentence.new(line)
   var parser = Parser { words, context }
-  frame = parser.question() catch _ { return none }
+  var frame = parser.question() catch _ { return none }
   phrase = try parser.others
   if frame.query is :because(_, _) | :earlier(_, _) { fail Puzzlement.two_questions }
 
@@ -17,27 +17,45 @@ fn about_others(line: Str, context: Context) -> Inquiry? {
   is_recalled = phrase.left_out.is_empty()
   if is_recalled
       and phrase.kind == :person
-      and frame.query == :whether(event(:person, :matter).stated()) {
+      and frame.query == :whether(event(:person, :matter).stated())
+      and context.namings.is_headcount_open() {
     return :plain(Question { query: :several(:person) })
   }
 
+  // What makes no sense of one of them, as "Did she run the statue?" doesn't, isn't so of that one.
+  parts = Noun.all.filter(noun => is_among(phrase, noun)).filter_map(noun => {
+    var reader = Parser { words, context, stand_in: noun }
+    some(Part { ..reader.as_part(noun), item: noun }) catch _ { none }
+  })
+
   left_out = if is_recalled {
-    context.namings.latest(phrase.kind, named_again: frame.query.nouns())
+    context.namings.left_out(phrase.kind, frame, parts)
   } else {
     phrase.left_out.map(noun => Named { noun, is_definite: frame.definite.has(noun) })
   }
 
   if left_out.is_empty() { fail Puzzlement.ambiguous(another(phrase.kind)) }
-  others = Others { kind: phrase.kind, left_out, frame }
-
-  // What makes no sense of one of them, as "Did she run the statue?" doesn't, isn't so of that one.
-  parts = Noun.all.filter(noun => is_among(others, noun)).filter_map(noun => {
-    var reader = Parser { words, context, stand_in: noun }
-    some(Part { ..reader.as_part(noun), item: noun }) catch _ { none }
-  })
-
   if parts.is_empty() { fail Puzzlement.unclear }
-  :group(Group { form: :others(others), parts })
+  if frame.whoever is none
+      and left_out.any(each => each.noun == :whoever)
+      and context.namings.describing is some(earlier) {
+    frame = with_whoever(frame, earlier)
+  }
+
+  :group(Group { form: :others(Others { kind: phrase.kind, left_out, frame }), parts })
+}
+
+// The frame, with :whoever described as in the earlier question.
+fn with_whoever(take frame: Question, earlier: Question) -> Question {
+  named = earlier.whoever.map(deed => deed.nouns()) else []
+  Question {
+    ..frame,
+    definite: Noun.all.filter(
+      noun => frame.definite.has(noun) or (earlier.definite.has(noun) and named.has(noun))
+    ),
+    whoever: earlier.whoever,
+    is_whatever: earlier.is_whatever,
+  }
 }
 
 fn another(kind: Noun) -> Text {
@@ -46,10 +64,10 @@ fn another(kind: Noun) -> Text {
 }
 
 // "Anything other than the pig" may be an animal, but otherwise "anything" is a thing.
-fn is_among(others: Others, noun: Noun) -> Bool {
+fn is_among(others: Exclusion, noun: Noun) -> Bool {
   if noun.is_general() { return false }
   if others.kind != :anything { return noun.is_a(others.kind) }
-  noun.is_thing() or (noun.is_a(:animal) and others.left_out.any(each => each.noun.is_a(:animal)))
+  noun.is_thing() or (noun.is_a(:animal) and others.left_out.any(each => each.is_a(:animal)))
 }
 
 // Reads nothing unless such a phrase is here.
@@ -110,7 +128,6 @@ fn Parser.typed_subject(self) -> Noun? { @subject.map(noun => @as_typed(noun)) }
 // her.
 fn Parser.guess(self, noun: Noun, is_fragment: Bool) -> Statement {
   phrase = @others else return @context.guess(noun, is_fragment)
-  model =
-    phrase.left_out.first() else @context.namings.latest(phrase.kind).first()?.noun else phrase.kind
+  model = phrase.left_out.first() else @context.namings.model(phrase.kind) else phrase.kind
   @context.guess(model, is_fragment).replacing(each => if each == model { noun } else { each })
 }
