@@ -1,5 +1,11 @@
 // Lists that are joined by "and then".
-import ./plays { expect_replies }
+import ./english/wording
+import ./nouns { Noun }
+import ./plays { expect_replies, replies_to }
+import ./plot/plot
+import ./questions { Question }
+import ./statements { Statement, event }
+import ./stories { Story }
 
 test "and then asks about the order too" {
   expect_replies(21, """
@@ -10,4 +16,73 @@ test "and then asks about the order too" {
     Did the goat knock over the ladder and escape? > Yes.
     Then did the ladder fall on the statue? > Yes. That's 3 of 7 links.
     """)
+}
+
+// All that she says to a first question, after any restatement.
+fn reply(story: Story, line: Text) -> Text {
+  text = replies_to(story, [line])[0]
+  text.cut_text("? ").1 else text
+}
+
+fn is_agreed(story: Story, line: Text) -> Bool { reply(story, line).starts_with("Yes") }
+
+// The first few things that this one did, as they'd follow "Did the cook".
+fn deeds_of(story: Story, who: Noun) -> List<Text> {
+  var found = List<Text>()
+  for fact in story.facts {
+    main = fact.statement.event
+    if main.actor != who or fact.statement.content is not none { continue }
+    said = event(who, main.verb, main.object).stated()
+    line = wording.as_question(Question { query: :whether(said), definite: [who] })
+    if line.strip_prefix("Did the {who} ") is some(deed) and not deed.starts_with("know") {
+      found.push_unique(deed.trim_suffix("?"))
+    }
+  }
+
+  found.first_items(6)
+}
+
+fn expect_as_and_and_before(story: Story, who: Noun, deeds: [Text]) {
+  plain = reply(story, "Did the {who} {deeds.join(" and ")}?")
+  is_in_order = every later in 0..deeds.size {
+    deeds[..later].all(
+      deed => is_agreed(story, "Did the {who} {deed} before the {who} would {deeds[later]}?")
+    )
+  }
+
+  line = "Did the {who} {deeds.join(" and then ")}?"
+  expected = if plain.starts_with("Yes") and not is_in_order { "Partly." } else { plain }
+  expect "{line} {reply(story, line)}" == "{line} {expected}"
+}
+
+test "and then gets what and does, but a yes only in an order that before agrees to" {
+  set_time_limit(120s)
+  story = plot.generate(each(0..20))
+  for who in story.cast(:alive) {
+    deeds = deeds_of(story, who) + ["buy a gun"]
+    for at, first in deeds {
+      for second in deeds {
+        expect_as_and_and_before(story, who, [first, second])
+        expect_as_and_and_before(story, who, [first, second, deeds[(at + 1) % deeds.size]])
+      }
+    }
+  }
+}
+
+test "someone did one thing and then another just when one and the same did" {
+  set_time_limit(120s)
+  story = plot.generate(each(0..40))
+  people = story.cast(:person)
+  vague: List<Text> = [
+    "see something", "touch something", "make a mistake", "have something", "move something",
+  ]
+  for first in vague {
+    for second in vague {
+      line = "Did someone {first} and then {second}?"
+      is_so = people.any(
+        who => is_agreed(story, "Did the {who} {first} before the {who} would {second}?")
+      )
+      expect "{line} {is_agreed(story, line)}" == "{line} {is_so}"
+    }
+  }
 }
