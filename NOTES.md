@@ -14,9 +14,10 @@ None.
 8. She never says yes to something that was only believed, wanted, feared or searched for.
 9. She never agrees that one deed came both before and after another.
 10. If I guess rightly who did the last deed, what for and with what, in words that she understands, she says yes.
-11. An answer about several never contradicts what I'd hear by asking about each, and their order doesn't change it.
+11. An answer about several never contradicts what I'd hear by asking about each, and with a plain "and" or "or", their order doesn't change it.
 12. An "or" never wins a link, and nothing that she says afterwards lets slip which part was true.
 13. After a yes about a particular person or thing, asking the same of "anyone else" or "anything else" never gets a yes on account of that one.
+14. "And then" never gets a yes for an order that "before" denies.
 
 ## Other rules
 - An essential link is one event of the chain. The player has to say what happened and who or what took part, but needn't also ask whether each event caused the next.
@@ -59,11 +60,12 @@ None.
 
 ## Questions about several
 - One spot in a question may hold a list of people, animals, things or places, or of deeds by one doer. It's joined by "or" or "and", with optional commas and "either" or "both". Each item makes a plain question, called a part. A list counts as one question.
-- Two lists, "and" mixed with "or", or a list with a cause, a purpose or an order in time gets "One thing at a time, please." A purpose is a cause: "to hide the crack" is "because she wanted to hide the crack".
+- Two lists, "and" mixed with "or", or a list with a cause, a purpose, "before" or "after" gets "One thing at a time, please." A purpose is a cause: "to hide the crack" is "because she wanted to hide the crack".
 - She restates a list in the player's order, as "A, B or C", without "either" or "both". If the parts aren't worded alike, she restates each in full.
 - In "the cook or duchess", both have the "the". In "move or turn the statue", both have the statue. Otherwise what follows the last deed belongs to it alone, and "want to hide it or sell it" lists two wishes.
 - "Or" gets "Yes, at least one of them." if any part is true, and otherwise "No."
 - "And" gets "Yes." if every part is true, "No." if none is, and otherwise "Partly." For a yes, a vague doer such as "someone" must be the same one throughout.
+- A list with "and then" anywhere between its items is in order throughout, and she restates it as "A, B and then C". It's answered as "and", but a yes also needs each part to come before all that follow it, as "before" would tell, and for the same vague doer. Otherwise that yes becomes "Partly." Elsewhere, "then" means nothing.
 - Just when every part alone would be called irrelevant, a yes becomes "Yes, but that's irrelevant." and a no becomes "No, and that's irrelevant." If no part is true, and one was only imagined, she answers as for that part.
 - Each "the" in a list assumes what it does alone, as do "the cook's ring" and "whoever". Beyond that, "and" assumes all that its parts do, while "or" is a false assumption only if every part is. Which of several false assumptions she names doesn't depend on their order.
 - A yes to "and" wins all that its parts would. "Partly." wins nothing and stands alone. Where a true part of an "or" would win a link, or be on to something, she adds "You're on to something."

@@ -74,20 +74,20 @@ pub fn Game.ask_group(edit self, group: Group) -> GroupTurn {
   claim every index, link in @story.links {
     @established[index]
       == ((old @established)[index]
-        or (group.form is :both
+        or (group.form.is_and()
           and result.verdict.is_yes()
           and group.parts.any(part => pins(part.question, link))))
   }
 
   // So an "or" never has her tell a link.
-  claim if group.form is not :both { result.found.is_empty() }
+  claim if not group.form.is_and() { result.found.is_empty() }
 
   var turn = GroupTurn { verdict: groups.answer(@story, group) }
   if not turn.verdict.is_yes() { return turn }
   parts = groups.parts_asked(@story, group)
   for index, link in @story.links {
     if @established[index] { continue }
-    if group.form is :both and group.parts.any(part => pins_down(part.question, link)) {
+    if group.form.is_and() and group.parts.any(part => pins_down(part.question, link)) {
       @established[index] = true
       turn.found.push(index)
     } else if parts.any(part => @is_on_to(part.question, link)) {
@@ -117,7 +117,7 @@ fn touches(question: Question, link: Link) -> Bool {
 pub fn Game.has_settled(self, inquiry: Inquiry) -> Bool {
   match inquiry {
     :plain(question) => @has_gone_past(question)
-    :group(group) if group.form is :both => group.parts.all(part => @has_gone_past(part.question))
+    :group(group) if group.form.is_and() => group.parts.all(part => @has_gone_past(part.question))
     // To keep an "or" after that would show that another of its parts is true too.
     :group(group) => groups.parts_asked(@story, group).any(part => @has_gone_past(part.question))
   }

@@ -1,7 +1,9 @@
 // Questions about several at once. Each item makes a plain question, called a part, and the answer
 // is made of the parts' answers, so that it can't contradict them.
 import ./host { meant }
-import ./meanings { comes_from_a_name, is_true, takes_for_granted }
+import ./meanings {
+  bears_out, went_before, comes_from_a_name, is_true, takes_for_granted, went_in_turn,
+}
 import ./nouns { Noun }
 import ./questions { Question, belief_in }
 import ./statements { Event, Seat, Statement, event }
@@ -21,8 +23,11 @@ pub data Named { noun: Noun, is_definite: Bool }
 // "Someone other than the duchess". `frame` is the question with a plain "someone" in its place.
 pub data Others { kind: Noun, left_out: List<Named>, frame: Question }
 
-// With :others, there's a part for every noun of the kind, whether or not the story has it.
-pub type Form = either | both | others(Others)
+// :in_turn is "and then". With :others, there's a part for every noun of the kind, whether or not
+// the story has it.
+pub type Form = either | both | in_turn | others(Others)
+
+pub fn Form.is_and(self) -> Bool { self is :both | :in_turn }
 
 // The parts are in the player's order.
 pub data Group { form: Form, parts: List<Part> }
@@ -59,7 +64,7 @@ pub fn answer(story: Story, group: Group) -> Verdict uses nothing {
   claim if not parts_asked(story, group).is_empty() {
     (result is :false_assumption(_))
       == ((any part in parts_asked(story, group) { misnaming(story, part) is not none })
-        or if group.form is :both {
+        or if group.form.is_and() {
           any part in parts_asked(story, group) {
             host.answer(story, part.question) is :false_assumption(_)
           }
@@ -77,11 +82,13 @@ pub fn answer(story: Story, group: Group) -> Verdict uses nothing {
   }
 
   // Only "and" gets "partly", and it gets a yes just when every part does, with the same doer.
-  claim if result is :partly { group.form is :both }
-  claim if group.form is :both and (result.is_yes() or result is :partly) {
+  // "And then" also needs that doer to have done each before all that follow it.
+  claim if result is :partly { group.form.is_and() }
+  claim if group.form.is_and() and (result.is_yes() or result is :partly) {
     result.is_yes()
       == ((every part in group.parts { host.answer(story, part.question).is_yes() })
-        and is_by_one_doer(story, group.parts))
+        and is_by_one_doer(story, group.parts)
+        and (group.form is :both or any who: Noun { went_in_turn(story, group.parts, who) }))
   }
 
   // A yes or a no is irrelevant just when every part is.
@@ -108,7 +115,7 @@ pub fn answer(story: Story, group: Group) -> Verdict uses nothing {
   if not misnamed.is_empty() { return :false_assumption(most_basic(misnamed)) }
 
   answers = parts.map(part => host.answer(story, part.question))
-  if group.form is :both and answers.any(given => given is :false_assumption(_)) {
+  if group.form.is_and() and answers.any(given => given is :false_assumption(_)) {
     return :false_assumption(most_basic(refusals(story, parts)))
   }
 
@@ -117,10 +124,12 @@ pub fn answer(story: Story, group: Group) -> Verdict uses nothing {
   }
 
   is_so = answers.any(given => given.is_yes())
-  if is_so and group.form is :both {
+  if is_so and group.form.is_and() {
     if not answers.all(given => given.is_yes()) or not is_by_one_doer(story, parts) {
       return :partly
     }
+
+    if group.form is :in_turn and not is_in_order(story, parts) { return :partly }
   }
 
   if answers.all(given => given is :irrelevant(_)) { return :irrelevant(is_so) }
@@ -230,4 +239,79 @@ fn doers(story: Story, part: Part) -> List<Noun>? {
   seat = try part.doer
   :whether(deed) | :alone(deed, _) = part.question.query else return none
   story.doers(meant(story, part.question, deed), seat)
+}
+
+fn is_in_order(story: Story, parts: [Part]) -> Bool {
+  claim result == any who: Noun { went_in_turn(story, parts, who) }
+
+  prove every who: Noun { Noun.all.has(who) }
+  if parts.all(part => part.doer is none) { return is_in_order_for(story, parts, :anything) }
+  Noun.all.any(who => is_in_order_for(story, parts, who))
+}
+
+// To compare only neighbors would let one that happened twice join two that are out of order.
+fn is_in_order_for(story: Story, parts: [Part], who: Noun) -> Bool {
+  claim result == went_in_turn(story, parts, who)
+
+  // When the last of the parts so far had first happened.
+  var all_begun = Int.min_value()
+  for at, part in parts {
+    invariant every index in 0..at {
+      (any fact in story.facts { bears_out(story, fact, parts[index], who) })
+        and every prior in 0..index { went_before(story, parts[prior], parts[index], who) }
+    }
+
+    invariant every prior in 0..at {
+      any time in moments(story, parts[prior], who) { time <= all_begun }
+    }
+
+    invariant all_begun == Int.min_value() or any prior in 0..at {
+      every time in moments(story, parts[prior], who) { time >= all_begun }
+    }
+
+    prove every prior in 0..at {
+      went_before(story, parts[prior], part, who)
+        == any start in moments(story, parts[prior], who) {
+          any end in moments(story, part, who) { start < end }
+        }
+    } by {
+      moments_tell_the_order(story, parts[prior], part, who)
+    }
+
+    times = moments(story, part, who)
+    if not times.any(time => time > all_begun) { return false }
+    all_begun = max(all_begun, times.min() else panic("it has a time"))
+  }
+
+  true
+}
+
+// When the part was so, with `who` as any vague doer.
+fn moments(story: Story, part: Part, who: Noun) -> List<Int> {
+  claim every time in result {
+    time >= -2 and any fact in story.facts {
+      bears_out(story, fact, part, who) and host.moment(fact.origin) == time
+    }
+  }
+
+  claim every fact in story.facts {
+    if bears_out(story, fact, part, who) {
+      host.moment(fact.origin) is some(time) and result.has(time)
+    }
+  }
+
+  :whether(deed) | :alone(deed, _) = part.question.query else return []
+  asked = meant(story, part.question, deed)
+  story.facts.filter_map(fact => {
+    if part.doer is some(seat) and fact.statement.seated(seat) != who { return none }
+    if fact.statement.entails(asked) { host.moment(fact.origin) } else { none }
+  })
+}
+
+proof fn moments_tell_the_order(story: Story, first: Part, second: Part, who: Noun) {
+  claim if moments(story, first, who) returns starts and moments(story, second, who) returns ends {
+    went_before(story, first, second, who) == any start in starts {
+      any end in ends { start < end }
+    }
+  }
 }

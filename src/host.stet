@@ -8,7 +8,7 @@ import ./meanings {
 import ./nouns { Noun }
 import ./questions { Question, belief_in }
 import ./statements { Event, Seat, Statement, event }
-import ./stories { Fact, Position, Story }
+import ./stories { Fact, Origin, Position, Story }
 import ./verbs { Verb }
 
 pub type Answer =
@@ -349,12 +349,16 @@ fn earlier(story: Story, first: Statement, second: Statement) -> Answer {
   if moments(story, first).any(start => ends.any(end => start < end)) { :yes } else { :no }
 }
 
-// What was always so comes first, then the afternoon's asides, and then the night's chain.
 fn moments(story: Story, asked: Statement) -> List<Int> {
-  story.facts.filter(fact => fact.statement.entails(asked)).filter_map(fact => match fact.origin {
+  story.facts.filter(fact => fact.statement.entails(asked)).filter_map(fact => moment(fact.origin))
+}
+
+// What was always so comes first, then the afternoon's asides, and then the night's chain.
+pub fn moment(origin: Origin) -> Int? {
+  match origin {
     :chain(position) if position.is_aim => none
     :chain(position) if not position.is_given => some(position.beat)
     :aside => some(-1)
     :chain(_) | :setting => some(-2)
-  })
+  }
 }

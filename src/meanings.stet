@@ -6,6 +6,7 @@ import ./questions { Cleft, Query, Question }
 import ./statements { Detail, Event, Seat, Statement }
 import ./stories { Fact, Link, Origin, Position, Story }
 import ./verbs { Verb }
+import ./host
 
 // `asked` may leave things out, or put them more broadly, but may not add or alter anything.
 pub spec fn describes(asked: Event, actual: Event) -> Bool {
@@ -239,6 +240,30 @@ pub spec fn came_first(story: Story, first: Statement, second: Statement) -> Boo
       follows(second, other.statement) and is_before(one.origin, other.origin)
     }
   }
+}
+
+// Each part happened at some time, and before all that follow it, with `who` as any vague doer.
+pub spec fn went_in_turn(story: Story, parts: [Part], who: Noun) -> Bool {
+  every later in 0..parts.size {
+    (any fact in story.facts { bears_out(story, fact, parts[later], who) })
+      and every prior in 0..later { went_before(story, parts[prior], parts[later], who) }
+  }
+}
+
+pub spec fn went_before(story: Story, first: Part, second: Part, who: Noun) -> Bool {
+  any one in story.facts {
+    bears_out(story, one, first, who) and any other in story.facts {
+      bears_out(story, other, second, who) and is_before(one.origin, other.origin)
+    }
+  }
+}
+
+// An aim that's yet to be carried out has no time.
+pub spec fn bears_out(story: Story, fact: Fact, part: Part, who: Noun) -> Bool {
+  if fact.origin is :chain(position) and position.is_aim { return false }
+  if part.doer is some(seat) and in_seat(fact.statement, seat) != who { return false }
+  part.question.query is :whether(deed) | :alone(deed, _)
+    and follows(host.meant(story, part.question, deed), fact.statement)
 }
 
 // Each beat of the chain leads to those after it. It does so directly if it's in the same link, or

@@ -8,6 +8,7 @@ import ./questions { Question }
 import ./statements { Event, Statement }
 import ./stories { Story }
 import ./verbs
+import ./host
 
 // If the gardener turned the statue, she can't deny that a man moved something.
 pub proof fn vaguer_is_true_too(story: Story, exact: Statement, vague: Statement) {
@@ -107,7 +108,22 @@ pub proof fn no_place_is_a_cause(story: Story, cause: Statement, effect: Stateme
   }
 }
 
-// The order of a list doesn't change the answer, apart from how a false assumption is named.
+// "And then" never gets a yes if "before" would be denied of any two of its parts.
+pub proof fn and_then_keeps_to_before(story: Story, group: Group, prior: Size, later: Size) {
+  require group.form is :in_turn, prior < later < group.parts.size
+  claim if groups.answer(story, group) returns verdict and verdict.is_yes() {
+    group.parts[prior].question.query is :whether(first) | :alone(first, _)
+      and group.parts[later].question.query is :whether(second) | :alone(second, _)
+      and came_first(
+        story,
+        host.meant(story, group.parts[prior].question, first),
+        host.meant(story, group.parts[later].question, second),
+      )
+  }
+}
+
+// With a plain "and" or "or", the order of a list doesn't change the answer, apart from how a false
+// assumption is named.
 pub proof fn order_changes_nothing(story: Story, one: Group, other: Group) {
   require one.form is :either | :both, other.form == one.form, not one.parts.is_empty()
   require every part in one.parts { other.parts.has(part) }

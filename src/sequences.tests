@@ -86,3 +86,20 @@ test "someone did one thing and then another just when one and the same did" {
     }
   }
 }
+
+test "she keeps and then in her wording, and elsewhere then means nothing" {
+  expect_replies(21, """
+    And then did the goat knock over the ladder and escape? > Did the goat knock over the ladder and escape? Yes. That's 2 of 7 links.
+    Did the goat then knock over the ladder and escape, then? > Yes.
+    Did the goat knock over the ladder or then escape? > Yes, at least one of them.
+    Did the goat knock over the ladder and, then, escape? > Partly.
+    Did the goat get out and then escape? > Did the goat escape and then escape? Partly.
+    Did the goat get out and then run and topple a ladder? > Did the goat escape, hurry and then knock over a ladder? Yes.
+    Did the goat and then the ladder crack the statue? > Partly.
+    Did the ladder and then the goat crack the statue? > Yes. That's 3 of 7 links.
+    Was the chauffeur in love and then did he open the gate? > One thing at a time, please.
+    Did the goat escape or run and then fall? > One thing at a time, please.
+    Is the cook a woman and then a servant? > Partly.
+    Did anyone other than the cook and then the duchess turn it? > Did someone other than the cook or the duchess turn the statue? No.
+    """)
+}

@@ -67,13 +67,13 @@ pub fn Context.remember_group(edit self, group: Group, is_confirmed: Bool) {
     return
   }
 
-  if is_confirmed and group.form is not :both and blurred(group.parts) is some((kind, said)) {
+  if is_confirmed and not group.form.is_and() and blurred(group.parts) is some((kind, said)) {
     @remember_unnamed(kind, said)
     return
   }
 
   for part in group.parts {
-    @take_in(part.question, is_confirmed and group.form is :both)
+    @take_in(part.question, is_confirmed and group.form.is_and())
   }
 }
 

@@ -9,9 +9,10 @@ pub type Phrases<T> = Map<Text, T>
 
 // The small words that give a sentence its shape.
 pub table Cue     | phrases: Str {
-  preamble        | "so, ok, okay, well, and, but, hmm, is it true that, could it be that, i think, i guess"
+  preamble        | "so, ok, okay, well, and, and then, but, hmm, is it true that, could it be that, i think, i guess"
   open_question   | "who, what, why, how, when, where, which, whose, whom"
   conjunction     | "and, or"
+  then            | "then"
   correlative     | "either, both"
   be              | "is, was, are, were, be, been, being"
   become          | "get, gets, got, gotten, become, became, feel, feels, felt, feeling, go, went"

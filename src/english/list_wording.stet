@@ -95,12 +95,23 @@ fn part_in_words(part: Part) -> Worded {
 }
 
 fn as_one(all: [Worded], form: Form) -> Text {
-  distinct = Map.of(all, each => (each.text, each)).values()
+  // Only with "and then" does it matter that a part comes twice.
+  distinct = if form is :in_turn {
+    copy all
+  } else {
+    Map.of(all, each => (each.text, each)).values()
+  }
+
   if distinct is [only] { return only.text }
-  joiner = if form is :both { "and" } else { "or" }
+  joiner = match form {
+    :both => "and"
+    :in_turn => "and then"
+    :either | :others(_) => "or"
+  }
+
   if shared_frame(distinct) is some(slots) {
     items = series(slots.map(slot => slot.item), joiner)
-    frame = if form is :both { in_the_plural(slots[0]) } else { slots[0] }
+    frame = if form.is_and() { in_the_plural(slots[0]) } else { slots[0] }
     return joined([frame.before, items, frame.after])
   }
 

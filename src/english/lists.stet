@@ -21,8 +21,10 @@ data Reading { start: Int, items: List<Item>, ending: List<Text> = [] }
 // It's none if the line has no list.
 fn Layout.of(line: Str) -> Layout? {
   var joiners = Set<Text>(), stretches: List<List<Text>> = [[]]
-  var commas = List<Int>(), correlative: Int? = none
-  for piece in line.split(',') {
+  var commas = List<Int>(), correlative: Int? = none, is_in_turn = false
+
+  // A comma mustn't part "and" from its "then".
+  for piece in line.lower_ascii().replace(" and,", " and ").split(',') {
     var words = Sentence.new(piece)
     while joiners.is_empty() and stretches[0].is_empty() and words.skip(:preamble) {}
     if joiners.is_empty() { commas.push(stretches[0].size) }
@@ -36,6 +38,7 @@ fn Layout.of(line: Str) -> Layout? {
       word = try words.next_word()
       if is_joiner {
         joiners.add(word)
+        if words.skip(:then) { is_in_turn = true }
         stretches.push([])
       } else {
         stretches[stretches.size - 1].push(word)
@@ -47,7 +50,7 @@ fn Layout.of(line: Str) -> Layout? {
   is_connected = stretches.any(each => each.any(word => word is "because" | "before" | "after"))
   if joiners.size > 1 or is_connected { fail Puzzlement.two_questions }
   opening = stretches.remove(0)
-  form: Form = if joiners.has("or") { :either } else { :both }
+  form: Form = if joiners.has("or") { :either } else if is_in_turn { :in_turn } else { :both }
   Layout { form, opening, commas, correlative, later: stretches }
 }
 

@@ -51,7 +51,7 @@ pub fn Namings.add_group(edit self, group: Group, is_confirmed: Bool) {
   }
 
   @asked = Set.of(group.parts.flat_map(part => readings(part.question.query)))
-  are_all_so = is_confirmed and group.form is :both
+  are_all_so = is_confirmed and group.form.is_and()
   var items = List<Named>()
   for part in group.parts {
     if part.item is some(item) { items.push_unique(as_named(item, part.question, are_all_so)) }

@@ -100,6 +100,7 @@ fn Parser.exceptions(edit self) -> List<Noun> {
   loop {
     is_joined = trial.words.sees(:conjunction)
     if is_joined and trial.words.next_word() is some(word) { joiners.add(word) }
+    _ = trial.words.skip(:then)
     is_bare = trial.words.is_at(lexicon.things)
     noun = trial.noun_phrase() else break
     if is_bare and @definite.has(first) and not noun.is_general() {

@@ -25,18 +25,25 @@ const rewrites = [
 ]
 
 const idle_words = [
-  "really", "actually", "perhaps", "maybe", "possibly", "ever", "just", "also", "then", "already",
+  "really", "actually", "perhaps", "maybe", "possibly", "ever", "just", "also", "already",
   "somehow", "still", "very", "too", "secretly", "physically",
 ]
 
 const punctuation = ascii_set("?!.,;:\"()-")
 
-// The words are shared, because the parser copies itself each time that it looks ahead.
+// "Then" is kept only in "and then". The words are shared, because the parser copies itself each
+// time that it looks ahead.
 pub type Sentence { pub readonly words: Frozen<List<Text>>, at: Size = 0 }
 
 pub fn Sentence.new(line: Str) -> Sentence {
   spaced = line.lower_ascii().split_in(punctuation).join(" ")
-  var text = " {spaced.words().filter(word => not idle_words.has(word)).join(" ")} "
+  var kept = List<Str>()
+  for word in spaced.words() {
+    is_idle = if word == "then" { kept.last() != "and" } else { idle_words.has(word) }
+    if not is_idle { kept.push(word) }
+  }
+
+  var text = " {kept.join(" ")} "
   for (from, to) in rewrites { text = text.replace(from, to) }
   Sentence { words: Frozen.of(text.words().map(word => "{word}")) }
 }
