@@ -1,5 +1,7 @@
 // What "it" is when it comes to harm.
-import ./plays { expect_replies }
+import ./plays { expect_replies, replies_to }
+import ./plot/plot
+import ./stories { Story }
 
 test "what's damaged is what something was spilled or dropped on" {
   expect_replies(6, """
@@ -14,4 +16,64 @@ test "what's damaged is what something was spilled or dropped on" {
     Did it crack the statue? > Did the hammer crack the statue? Yes.
     Did the actress drop the hammer on the statue and crack it? > Did the actress drop the hammer on the statue and crack the statue? Yes.
     """)
+}
+
+// The answer to the last line, and any links that it wins.
+fn last_answer(story: Story, lines: [Text]) -> Text {
+  text = replies_to(story, lines)[lines.size - 1]
+  text.cut_text("? ").1 else text
+}
+
+// FALL is how something came down on the thing, and HARM is what that did, as a verb and as a
+// participle. In each, IT has to mean the thing.
+const ways_to_ask = [
+  "Did WHO FALL and HARM IT?",
+  "Did WHO FALL and then damage IT?",
+  "Did WHO FALL or ruin IT?",
+  "Did WHO FALL before IT was HARMED?",
+  "Did WHO FALL?|Did WHO HARM IT?",
+  "Did WHO FALL?|Did WHAT HARM IT?",
+  "Did WHO FALL?|Was IT HARMED?",
+  "Did WHO FALL?|Did IT get damaged?",
+  "Did WHO FALL?|Did IT break?",
+  "Did WHO FALL?|Did IT get wet?",
+  "Did WHO FALL?|Did WHO make IT dirty?",
+  "Did WHO FALL?|Did WHO want to HARM IT?",
+  "Did WHO FALL?|Did IT have a stain?",
+  "Did WHO FALL?|Was there a crack in IT?",
+  "Did WHO FALL?|Did WHO HARM or burn IT?",
+  "Did WHO FALL?|Did anyone other than the duchess HARM IT?",
+  "Did the duchess or WHO FALL?|Was IT HARMED?",
+  "Did anyone other than the duchess FALL?|Was IT HARMED?",
+  "Did the duchess FALL?|Was IT HARMED?",
+]
+
+test "in every story, an it that's harmed gets what the thing's name would" {
+  set_time_limit(120s)
+  story = plot.generate(each(0..200))
+  for beat in story.links.flat_map(link => link.beats).filter(beat => beat.kind == :key) {
+    main = beat.statement.event
+    thing = main.detail(:location) else continue
+    (fall, harm) = match main.verb {
+      :spill => ("spill WHAT on", "stain")
+      :drop => ("drop WHAT onto", "crack")
+      :pour => ("throw WHAT over", "soak")
+      else => continue
+    }
+
+    for way in ways_to_ask {
+      lines = way
+        .replace("FALL", "{fall} the {thing}")
+        .replace("HARMED", "{harm}ed")
+        .replace("HARM", harm)
+        .replace("WHO", "the {main.actor}")
+        .replace("WHAT", "the {main.object}")
+      answers = ["it", "the {thing}"].map(
+        name => last_answer(story, lines.replace("IT", name).split('|').map(line => "{line}"))
+      )
+      expect "{lines} {answers[0]}" == "{lines} {answers[1]}"
+      expect (lines, answers[0].starts_with("I ") or answers[0].starts_with("One"))
+        == (lines, false)
+    }
+  }
 }
