@@ -77,3 +77,20 @@ test "in every story, an it that's harmed gets what the thing's name would" {
     }
   }
 }
+
+test "any other it is as it was" {
+  expect_replies(2, """
+    Did the actress drop the hammer on the statue? > Yes. That's 1 of 7 links.
+    Did she drop the hammer and break it? > Did the actress drop the hammer and crack the hammer? Partly.
+    Did the actress drop the hammer on the statue and pick it up? > Did the actress drop the hammer on the statue and take the hammer? Yes.
+    Did it crack it? > Did the hammer crack the statue? Yes.
+    Did the actress drop the hammer on the statue? > Yes.
+    Was the statue cracked with it? > Was the statue cracked with the hammer? Yes.
+    Did the actress drop the hammer on the statue? > Yes.
+    Was it heavy? > Is the hammer large? No.
+    Was it cracked? > Was the hammer cracked? No.
+    Was it dropped on the statue and cracked? > Was the hammer dropped on the statue and cracked? Partly.
+    Did the actress drop the hammer in the garden and break it? > Did the actress drop the hammer in the garden and crack the hammer? Partly.
+    Did the actress drop the hammer on something and break it? > Did the actress drop the hammer on something and crack something? Yes.
+    """)
+}

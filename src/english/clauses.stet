@@ -24,6 +24,7 @@ fn Parser.clause(edit self) -> Query {
 }
 
 fn Parser.predicate(edit self, subject: Noun, start: Lead) -> Query {
+  if @harm_to_subject(subject, start) is some(query) { return query }
   @subject = subject
   @first_subject = @first_subject else subject
   @mark_deed(subject, start)
@@ -240,7 +241,9 @@ fn Parser.active(edit self, subject: Noun, forms: Phrases<Verb>, lead: Lead) -> 
   if @verb is some(first) and @introduced(subject, first) is some(query) { return query }
   @words.rewind(start)
 
-  (verb, target) = @verb_and_object(forms)
+  (verb, named) = @verb_and_object(forms)
+  is_harmful = verb.is_a_way_to(:damage) or verb == :overflow  // "It flooded the piano."
+  target = if is_harmful and named is some(noun) { some(@as_harmed(noun)) } else { named }
   if verb != :use { @first_object = @first_object else target }
 
   // "It hung there."
@@ -291,6 +294,7 @@ fn Parser.completed(edit self, take main: Event) -> Query {
 
   if main.verb == :let_in and @is_somebody(main.object) { main.verb = :meet }
   plain = idioms.plain_form(main) else fail Puzzlement.unclear
+  @struck = contexts.struck_in(plain) else @struck
   :whether(idioms.as_stated(plain))
 }
 
@@ -315,7 +319,10 @@ fn Parser.adjunct(edit self, edit main: Event) -> Bool {
 
   if @words.accept(lexicon.prepositions) is some(role) {
     is_to = @words.words[start] == "to"
-    if not (is_to and @words.is_at(lexicon.actives)) and @noun_phrase() is some(noun) {
+    if not (is_to and @words.is_at(lexicon.actives)) and @noun_phrase() is some(named) {
+      is_marked = role == :location and (main.actor.is_a(:damage) or main.object.is_a(:damage))
+      noun = if is_marked { @as_harmed(named) } else { named }  // "A stain on it"
+
       // After "threw water over the piano", "it" is the piano.
       if main.verb.is_a_way_to(:spill) and role == :location and @inner_clauses == 0 {
         if noun.is_a(:object) { @first_object = noun }

@@ -19,6 +19,8 @@ pub type Context {
   denied: Statement? = none,
   // Each noun appears once, and the most recent is last.
   mentioned: List<Noun>,
+  // What the latest question had something spilled, dropped or thrown on.
+  pub readonly struck: Noun? = none,
   pub readonly namings: Namings = Namings.new(),
 }
 
@@ -34,6 +36,7 @@ pub fn Context.new(take ending: Event) -> Context {
 
 pub fn Context.remember(edit self, question: Question, is_confirmed: Bool) {
   @namings.add(question, is_confirmed)
+  @struck = last_struck(question, is_confirmed)
   @take_in(question, is_confirmed)
 }
 
@@ -58,6 +61,7 @@ fn Context.take_in(edit self, question: Question, is_confirmed: Bool) {
 pub fn Context.remember_group(edit self, group: Group, is_confirmed: Bool) {
   @namings.add_group(group, is_confirmed)
   if group.form is :others(others) {
+    @struck = last_struck(others.frame, is_confirmed)
     if is_confirmed and others.frame.query.statements() is [said] {
       @remember_unnamed(others.kind, said)
     } else {
@@ -67,14 +71,28 @@ pub fn Context.remember_group(edit self, group: Group, is_confirmed: Bool) {
     return
   }
 
-  if is_confirmed and not group.form.is_and() and blurred(group.parts) is some((kind, said)) {
+  are_all_so = is_confirmed and group.form.is_and()
+  @struck = group.parts.filter_map(part => last_struck(part.question, are_all_so)).last()
+  if is_confirmed and not are_all_so and blurred(group.parts) is some((kind, said)) {
     @remember_unnamed(kind, said)
     return
   }
 
-  for part in group.parts {
-    @take_in(part.question, is_confirmed and group.form.is_and())
-  }
+  for part in group.parts { @take_in(part.question, are_all_so) }
+}
+
+// The thing that this has something spilled, dropped or thrown on.
+pub fn struck_in(main: Event) -> Noun? {
+  if not main.verb.is_a_way_to(:spill) and main.verb != :drop { return none }
+  main.details.first_where(
+    each => each.role == :location and (each.noun.is_a(:object) or each.noun == :anything)
+  )?.noun
+}
+
+// As with any pronoun, "a piano" can't be taken up after a no.
+fn last_struck(question: Question, is_confirmed: Bool) -> Noun? {
+  things = question.query.statements().filter_map(said => struck_in(said.content else said.event))
+  things.last_where(thing => is_confirmed or question.definite.has(thing))
 }
 
 const broad_kinds: [Noun] = [:person, :animal, :alive, :tool, :object, :place, :time]

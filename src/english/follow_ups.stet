@@ -9,7 +9,9 @@ fn Parser.pronoun(edit self) -> Noun? {
   word: Text = try @words.words.get(@words.position())
   kind = try @words.accept(lexicon.pronouns)
   if kind == :object {
-    return @thing_in_question() else fail Puzzlement.ambiguous(word)
+    noun = @thing_in_question() else fail Puzzlement.ambiguous(word)
+    @it = @victim().map(if_harmed => It { noun, if_harmed })
+    return noun
   }
 
   if kind == :person and @whoever is not none { return :whoever }
@@ -70,6 +72,43 @@ fn Parser.thing_in_question(edit self) -> Noun? {
       or (noun.is_a(:damage) and @named_earlier.has(noun))
   )
   @recalled(try (named else @context.something(@typed_subject())))
+}
+
+// After "Did she drop the hammer on the statue?", "it" is the hammer unless it comes to harm.
+data It { noun: Noun, if_harmed: Noun }
+
+// The last question's doesn't count in "Did she drop the hammer and break it?", which has its own.
+fn Parser.victim(self) -> Noun? {
+  has_its_own = (@first_object is some(first) and first.is_a(:object) and first != @subject)
+    or @antecedent(noun => noun.is_a(:object)) is not none
+
+  // The "it" of "Was it dropped on the statue and cracked?" comes before anything is struck.
+  here = if @words.position() > @item_start { @struck } else { none }
+  thing = try (here else if has_its_own { none } else { @context.struck })
+  if thing == @subject { none } else { thing }
+}
+
+// What the noun that has just been read stands for, given that it comes to harm.
+fn Parser.as_harmed(edit self, noun: Noun) -> Noun {
+  if @it is not some(it) or it.noun != noun { return noun }
+  thing = it.if_harmed
+  if thing.is_general() { thing } else { @recalled(thing) }
+}
+
+// What follows a subject that's such an "it". Reads nothing unless that has it come to harm.
+fn Parser.harm_to_subject(edit self, subject: Noun, lead: Lead) -> Query? {
+  if @it?.noun != subject { return none }
+  var trial = copy self
+  thing = trial.as_harmed(subject)
+  trial.it = none
+  query = trial.predicate(thing, lead) catch _ { return none }
+  :whether(said) = query else return none
+  main = said.event
+  is_harmed = main.verb.is_a_way_to(:damage) and main.object == thing and trial.undergoer == thing
+  is_marked = main.verb == :exist and main.actor.is_a(:damage) and main.detail(:location) == thing
+  if not is_harmed and not is_marked { return none }
+  self = trial
+  query
 }
 
 fn Parser.antecedent(self, fits: fn(Noun) -> Bool) -> Noun? {

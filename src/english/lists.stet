@@ -80,10 +80,10 @@ fn Layout.group(self, context: Context) -> Group {
 }
 
 fn Layout.parts(self, reading: Reading, context: Context) -> List<Part> {
-  var parts = List<Part>(), named_earlier = List<Noun>()
+  var parts = List<Part>(), named_earlier = List<Noun>(), struck: Noun? = none
   for item in reading.items {
     words = Sentence.of(@opening[..reading.start] + item.words + reading.ending)
-    var parser = Parser { words, context, named_earlier }
+    var parser = Parser { words, context, named_earlier, item_start: reading.start, struck }
     part = parser.as_part(item.noun)
     if parser.others is not none { fail Puzzlement.two_questions }
 
@@ -91,6 +91,7 @@ fn Layout.parts(self, reading: Reading, context: Context) -> List<Part> {
     if item.noun is none {
       named = part.question.query.nouns().reversed().filter(noun => not noun.is_general())
       named_earlier = named + named_earlier.filter(noun => not named.has(noun))
+      struck = parser.struck
     }
 
     parts.push(part)

@@ -4,6 +4,7 @@ part of parser
 // Reads nothing unless a noun phrase is here.
 fn Parser.noun_phrase(edit self) -> Noun? {
   start = @words.position()
+  @it = none
   _ = @words.skip(:negation)
   if @may_have_others and @other_one() is some(noun) { return noun }
   if @words.skip(:whoever) { return @refer_to(@description()) }

@@ -32,8 +32,13 @@ type Parser {
   undergoer: Noun? = none,
   // All that the main clause named, once a cause or a time is being read. Its subject is first.
   antecedents: List<Noun> = [],
-  // What the deeds before this one named, if it's one of a list.
+  // What the deeds before this one named, if it's one of a list, and where this one begins.
   named_earlier: List<Noun> = [],
+  item_start: Int = 0,
+  // What this question has had something spilled, dropped or thrown on.
+  struck: Noun? = none,
+  // The noun phrase that was last read, if it's an "it" that may turn out to be such a thing.
+  it: It? = none,
   // Each place so far where a list of deeds could begin.
   deed_starts: List<DeedStart> = [],
   definite: List<Noun> = [],
