@@ -1,5 +1,12 @@
 // Whoever did the last deed with a tool took it first.
-import ./plays { expect_replies }
+import ./english/wording
+import ./nouns { Noun }
+import ./plays { expect_replies, replies_to }
+import ./plot/plot
+import ./questions { Question }
+import ./readings { stories_read }
+import ./statements { event }
+import ./stories { Story }
 
 test "the tool was picked up" {
   expect_replies(21, """
@@ -13,4 +20,46 @@ test "the tool was picked up" {
   expect_replies(4, """
     Did the gardener take the trolley before he moved the piano? > Did the gardener take the trolley before the gardener moved the piano? Yes. That's 1 of 6 links.
     """)
+}
+
+fn expect_answer(story: Story, line: Text, expected: Str) {
+  text = replies_to(story, [line])[0]
+  answer = text.cut_text("? ").1 else text
+  expect "{line} {answer.cut('.').0}" == "{line} {expected}"
+}
+
+// The one who did the last deed and its tool, going by the printed words.
+fn doer_and_tool(story: Story) -> (Noun, Noun)? {
+  telling = story.links[story.links.size - 1].telling
+  who = try story.cast(:person).first_where(each => telling.starts_with("The {each} "))
+  (who, try story.cast(:tool).first_where(each => telling.contains(" a {each},")))
+}
+
+test "just the one who used the tool took it, which is no theft and wins no link" {
+  story = plot.generate(each(0..stories_read))
+  (who, used) = doer_and_tool(story) else return
+  for taking in ["take", "pick up", "fetch"] {
+    line = "Did the {who} {taking} the {used}?"
+    expect (line, replies_to(story, [line])[0].ends_with("Yes.")) == (line, true)
+    for other in story.cast(:person).filter(each => each != who) {
+      expect_answer(story, "Did the {other} {taking} the {used}?", "No")
+    }
+  }
+
+  expect_answer(story, "Was the {used} stolen?", "No")
+  expect_answer(story, "Did the {who} borrow the {used}?", "No")
+}
+
+test "the tool was taken before all that the last link tells, and after none of it" {
+  story = plot.generate(each(0..stories_read))
+  (who, used) = doer_and_tool(story) else return
+  for beat in story.links[story.links.size - 1].beats {
+    main = beat.statement.event
+    if main.actor != who or main.object == used { continue }
+    said = event(who, main.verb, main.object).stated()
+    deed = wording.as_statement(said, Question { query: :whether(said), definite: [who] })
+    expect_answer(story, "Did the {who} take the {used} before {deed}?", "Yes")
+    expect_answer(story, "Did the {who} have the {used} before {deed}?", "Yes")
+    expect_answer(story, "Did the {who} take the {used} after {deed}?", "No")
+  }
 }
