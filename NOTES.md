@@ -40,6 +40,7 @@ None.
 - Whoever left a door, gate or window open let out, or let in, the animal or the rain that came through it. Whoever left the tap running soaked what the water soaked. These are accidents: not done on purpose, and not wanted. They establish no link. To let the rain in isn't to soak anything.
 - To let a person in is to meet them. To make a thing wet, dirty or clean is to soak, stain or clean it.
 - To use a tool or a place to do something is to do it with that tool or in that place. But to use a tool to find, scare or fool, or to protect the house, says only what it was used for.
+- Whoever did the last deed with a tool took it, on purpose, just before that deed, and had it from then on. That's no theft, and wins no link.
 - A tool shares in what's physically done with it, but never on purpose. What does harm by accident wasn't "used".
 - After "because", "before", "after" or "when", a pronoun means what the same question has named, if anything fits. But the "it" of "turned it" is still whatever was last agreed to be turned.
 - Once a question has something spilled, dropped or thrown on a thing, an "it" that's damaged, or has a crack or a stain, is that thing. That holds for the rest of the question, and for the next that she answers, unless that names another thing as an object first. "In" counts as "on". It needs no yes if the thing was called "the", and of several it's the last.

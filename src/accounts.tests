@@ -203,13 +203,14 @@ const conceded = """
   Did the WHO rescue the BEAST from the tree? Did the WHO use the piano?
 
   The WHO turned the statue with a TOOL
-  Did the TOOL turn the statue?
+  Did the TOOL turn the statue? Did the WHO take the TOOL? Did the WHO have the TOOL?
 
   The WHO turned the statue with a TOOL, so that it would look like a guard
   Did the WHO use the statue?
 
   The WHO wheeled the piano
   Did the WHO put the piano in the garden? Did the trolley put the piano in the garden?
+  Did the WHO have the trolley?
 
   The WHO put the coat on the scarecrow
   Did the WHO dress the scarecrow with the coat? Did the coat dress the scarecrow?
@@ -224,6 +225,7 @@ const conceded = """
   The WHO put the goldfish in the teapot
   Did the WHO take the goldfish from the bowl? Did the WHO carry a ladle?
   Did the ladle put the goldfish in the teapot? Did the WHO put water in the teapot?
+  Did the WHO have the ladle?
   """
 
 // A reader says "someone" for a person whom the sentence doesn't name.

@@ -20,8 +20,9 @@ pub data Beat {
   statement: Statement,
   // A deed that someone sets about here, and that only the last link carries out.
   is_aim: Bool = false,
-  // Another account of what other beats tell. It's true, but it doesn't put those whom it names on
-  // the spot, or give them a part here. It shares the moment of any beat before it in its link.
+  // Another account of what other beats tell or imply. It's true, but it doesn't put those whom it
+  // names on the spot, or give them a part here. It shares the moment of any beat before it in its
+  // link.
   is_retold: Bool = false,
 }
 
@@ -335,7 +336,12 @@ fn by_means_of(tool: Noun, main: Event) -> List<Event> {
   if is_accident { return follows }
   using = Event { ..main, verb: :use, object: tool }
   follows += [using] + side_effects(using)
-  if carriers.has(tool) { follows.push(Event { ..using, verb: :carry }) }
+
+  // To move the piano on a trolley is to wheel that, but to dry it there isn't to take it again.
+  if carriers.has(tool) and traveler(main) is not none {
+    follows.push(Event { ..using, verb: :carry })
+  }
+
   follows
 }
 

@@ -257,8 +257,15 @@ fn finale(take telling: Text, place: Noun, deeds: [Event]) -> Link {
     place,
     telling,
     nudge: "Somebody in the household did this, and on purpose. Who?",
-    beats: deeds.map(each => key(each)),
+    beats: fetching(deeds[0]) + deeds.map(each => key(each)),
   }
+}
+
+// Whoever does a deed with a tool has taken it first. That puts nobody on the spot any sooner.
+fn fetching(deed: Event) -> List<Beat> {
+  used = deed.detail(:instrument) else return []
+  if not used.is_a(:tool) { return [] }
+  [retold(did(deed.actor, :remove, used)), retold(event(deed.actor, :have, used))]
 }
 
 // `mark` is a crack or a stain.
