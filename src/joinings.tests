@@ -1,5 +1,12 @@
 // An "and" that makes no list.
+import ./english/contexts { Context }
+import ./english/lexicon
+import ./english/parser { Puzzlement }
+import ./english/wording
+import ./groups { Inquiry }
+import ./nouns { Noun }
 import ./plays { expect_replies }
+import ./statements { event }
 
 test "two clauses are refused, and try and and go and make one deed" {
   expect_replies(21, """
@@ -13,4 +20,71 @@ test "two clauses are refused, and try and and go and make one deed" {
   expect_replies(1, """
     Did the governess drug the tea and the butler drink it? > One thing at a time, please.
     """)
+}
+
+const opening = Context.new(event(:anything, :turn, :statue))
+
+// Her wording of the line, or why she has none.
+fn read_as(line: Str) -> Text {
+  inquiry = parser.inquiry(line, opening) catch why { return "{why}" }
+  match inquiry {
+    :plain(question) => wording.as_question(question)
+    :group(group) => wording.group_as_question(group)
+  }
+}
+
+fn is_plain(line: Str) -> Bool { read_as(line).ends_with("?") }
+
+test "two clauses with a doer each are never a list, whatever the verb" {
+  set_time_limit(120s)
+  doer = each("the maid", "the ladder", "wine", "someone")
+  target = each("", " the statue", " wine", " it", " a noise")
+  second = each("the goat escape", "the butler drink it", "someone smoke")
+  var misread = List<Text>()
+  for verb in lexicon.plain_forms.keys() {
+    first = "Did {doer} {verb}{target}"
+    if not is_plain(first) { continue }
+    for joiner in [" and", " or", ", and then"] {
+      line = "{first}{joiner} {second}?"
+      if read_as(line).ends_with("?") { misread.push(line) }
+    }
+  }
+
+  expect misread == []
+}
+
+test "a list needs no commas, even with a name in it that's also a verb" {
+  frame = each("Was it X?", "Were X involved?", "Did X fall?", "Did the duchess see X?")
+  joiner = each("and", "or")
+  for noun in Noun.all.filter(each => lexicon.actives.has(each.label())) {
+    for at in 0..3 {
+      var names: List<Text> = ["the goat", "the ladder"]
+      names.insert(at, "the {noun.label()}")
+      line = frame.replace("X", wording.series(names, joiner))
+      expect (line, is_plain(line)) == (line, true)
+      expect read_as(line.replace(",", "")) == read_as(line)
+    }
+  }
+}
+
+test "try and is try to, and go and adds nothing, before any verb" {
+  set_time_limit(120s)
+  frame = each(
+    "Did the maid X?",
+    "Did the maid X or sleep?",
+    "Did the maid sleep and X?",
+    "Did the maid or the cook X?",
+    "Did the maid X because the goat escaped?",
+    "Did the maid sleep to X?",
+  )
+
+  // To try and fail isn't to try to.
+  for verb in lexicon.plain_forms.keys().filter(each => each != "fail") {
+    for deed in [verb, "{verb} the statue"].filter(each => is_plain("Did the maid {each}?")) {
+      for (idiom, meaning) in [("try and ", "try to "), ("go and ", "")] {
+        line = frame.replace("X", "{idiom}{deed}")
+        expect "{line} {read_as(line)}" == "{line} {read_as(frame.replace("X", "{meaning}{deed}"))}"
+      }
+    }
+  }
 }
