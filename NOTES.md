@@ -63,6 +63,8 @@ None.
 ## Questions about several
 - One spot in a question may hold a list of people, animals, things or places, or of deeds by one doer. It's joined by "or" or "and", with optional commas and "either" or "both". Each item makes a plain question, called a part. A list counts as one question.
 - Two lists, "and" mixed with "or", or a list with a cause, a purpose, "before" or "after" gets "One thing at a time, please." A purpose is a cause: "to hide the crack" is "because she wanted to hide the crack".
+- Two clauses with a doer each get the same. Where the words could be either, she goes by whether the items are of one sort, and by their articles: "Did she see the goat and the pig escape?" and "Did the maid cook or butler sleep?" are lists, but "…see the crack and the goat escape?" and "Did the maid cook or the butler sleep?" aren't.
+- Before a deed, "try and" is "try to", except in "try and fail", and "go and" or "went and" adds nothing.
 - She restates a list in the player's order, as "A, B or C", without "either" or "both". If the parts aren't worded alike, she restates each in full.
 - In "the cook or duchess", both have the "the". In "move or turn the statue", both have the statue. Otherwise what follows the last deed belongs to it alone, and "want to hide it or sell it" lists two wishes.
 - "Or" gets "Yes, at least one of them." if any part is true, and otherwise "No."

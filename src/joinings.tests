@@ -3,7 +3,6 @@ import ./english/contexts { Context }
 import ./english/lexicon
 import ./english/parser { Puzzlement }
 import ./english/wording
-import ./groups { Inquiry }
 import ./nouns { Noun }
 import ./plays { expect_replies }
 import ./statements { event }
@@ -87,4 +86,23 @@ test "try and is try to, and go and adds nothing, before any verb" {
       }
     }
   }
+}
+
+test read_as {
+  "Did it rain and the goat escape?"                     => "two_questions"
+  "Was the goat in the garden and the pig in the yard?"  => "two_questions"
+  "Is the cook a woman and the butler a man?"            => "two_questions"
+  "Did the cook drink wine, the maid smoke and he fall?" => "two_questions"
+  "Did the maid cook and the butler sleep?"              => "two_questions"
+  "Did the maid cook or butler sleep?"                   => "Did the maid, the cook or the butler fall asleep?"
+  "Did the goat cook or ladder fall?"                    => "Did the goat, a cook or a ladder fall?"
+  "Did wine paint or ink stain it?"                      => "Did wine, paint or ink stain the statue?"
+  "Did the ladder crack and goat matter?"                => "Were the ladder, a crack and a goat involved?"
+  "Did the maid see the goat and the pig escape?"        => "Did the maid know that the goat and the pig escaped?"
+  "Did the maid see the goat or the ladder fall?"        => "Did the maid know that the goat or the ladder fell?"
+  "Did the maid know the car and the goat moved?"        => "Did the maid know that the car was moved, and did the maid know that the goat moved something?"
+  "Was ink on the car or the bed in the hall?"           => "Was ink in the car or on the bed in the hall?"
+  "The maid went and turned it."                         => "Did the maid turn the statue?"
+  "Did the goat escape, go and hit the car?"             => "Did the goat escape, go and hit the car?"
+  "Did the maid go and then sleep?"                      => "Did the maid go and then fall asleep?"
 }

@@ -35,7 +35,8 @@ fn deeds_of(story: Story, who: Noun) -> List<Text> {
     said = event(who, main.verb, main.object).stated()
     line = wording.as_question(Question { query: :whether(said), definite: [who] })
     if line.strip_prefix("Did the {who} ") is some(deed) and not deed.starts_with("know") {
-      found.push_unique(deed.trim_suffix("?"))
+      // "Go and" wouldn't make a list.
+      found.push_unique(if deed == "go?" { "walk" } else { deed.trim_suffix("?") })
     }
   }
 

@@ -106,6 +106,7 @@ fn Parser.auxiliaries(edit self, so_far: Lead) -> Lead {
   loop {
     start = @words.position()
     if @words.skip(:negation) { continue }
+    if sees_idiom(@words, :go_and, @context) and @words.skip(:go_and) { continue }
     if @words.accept(lexicon.manners) is some(manner) {
       lead.manner = manner
       continue

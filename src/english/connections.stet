@@ -199,7 +199,8 @@ fn Parser.sees_effect(self) -> Bool {
 fn Parser.infinitive(edit self, subject: Noun, verb: Verb) -> Query? {
   wanting_start: Int? = if verb == :want { @clause_start } else { none }
   doer = @noun_phrase() else subject
-  if not (@words.skip(:purpose) and (@sees_verb() or not @sees_noun_phrase())) { return none }
+  has_to = @words.skip(:purpose) or @skip_and_of_try()
+  if not (has_to and (@sees_verb() or not @sees_noun_phrase())) { return none }
   var main = event(subject, verb), aim = try @wish(subject, doer, wanting_start).content
   if verb == :forget { main.manner = aim.manner.take() }  // It's the forgetting that's accidental.
   :whether(Statement { event: main, content: aim })

@@ -13,6 +13,8 @@ pub table Cue     | phrases: Str {
   open_question   | "who, what, why, how, when, where, which, whose, whom"
   conjunction     | "and, or"
   then            | "then"
+  go_and          | "go and, goes and, went and"
+  try_and         | "try and"
   correlative     | "either, both"
   be              | "is, was, are, were, be, been, being"
   become          | "get, gets, got, gotten, become, became, feel, feels, felt, feeling, go, went"

@@ -19,18 +19,31 @@ data Item { words: List<Text>, noun: Noun? = none }
 data Reading { start: Int, items: List<Item>, ending: List<Text> = [] }
 
 // It's none if the line has no list.
-fn Layout.of(line: Str) -> Layout? {
+fn Layout.of(line: Str, context: Context) -> Layout? {
   var joiners = Set<Text>(), stretches: List<List<Text>> = [[]]
   var commas = List<Int>(), correlative: Int? = none, is_in_turn = false
 
   // A comma mustn't part "and" from its "then".
-  for piece in line.lower_ascii().replace(" and,", " and ").split(',') {
+  lowered = line.lower_ascii().replace(" and,", " and ")
+  pieces = lowered.split(',').list()
+  for index, piece in pieces {
     var words = Sentence.new(piece)
     while joiners.is_empty() and stretches[0].is_empty() and words.skip(:preamble) {}
     if joiners.is_empty() { commas.push(stretches[0].size) }
     while not words.is_done() {
       if joiners.is_empty() and correlative is none and words.skip(:correlative) {
         correlative = stretches[0].size
+        continue
+      }
+
+      // The "go" of "escape, go and hit it" is an item, as no other "and" could end that list.
+      is_needed = words.position() == 0
+        and index == pieces.size - 1
+        and joiners.is_empty()
+        and not stretches[0].is_empty()
+        and words.words.count(word => word is "and" | "or") == 1
+      if not is_needed and [Cue.go_and, :try_and].any(cue => sees_idiom(words, cue, context)) {
+        stretches[stretches.size - 1] += [try words.next_word(), try words.next_word()]
         continue
       }
 
@@ -173,7 +186,8 @@ fn Layout.noun_readings(self, context: Context) -> List<Reading> {
   for skipped in reverse 0..min(run.size, most_false_items + 1) {
     // Nothing but an item can have been joined on with a preposition of its own.
     if run[1..skipped + 1].any(each => each.is_adjunct()) { continue }
-    readings.push(listed(run[skipped..] + copy later, ending))
+    namings = run[skipped..] + copy later
+    if not @has_two_clauses(namings, ending, context) { readings.push(listed(namings, ending)) }
   }
 
   readings

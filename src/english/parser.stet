@@ -1,6 +1,6 @@
 // Works out what a typed question means. It never sees the story, so it can't give any of it away,
 // and it gives up on a question sooner than skip a word that might change the answer.
-part noun_phrases, clauses, connections, follow_ups, lists, deed_lists, others
+part noun_phrases, clauses, connections, follow_ups, lists, deed_lists, joinings, others
 
 import /src/groups { Form, Group, Inquiry, Named, Others, Part }
 import /src/nouns { Noun }
@@ -61,7 +61,7 @@ pub fn inquiry(line: Str, context: Context) -> Inquiry uses nothing {
   question = parse(line, context) catch why {
     if why is :unknown_word(_) | :open_question { fail why }
     if why is :two_questions and about_others(line, context) is some(asked) { return asked }
-    layout = Layout.of(line) else fail why
+    layout = Layout.of(line, context) else fail why
     return :group(layout.group(context))
   }
 
