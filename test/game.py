@@ -64,6 +64,12 @@ survives(b"did the cook sleep" + b" in the duchess's car" * 50_000)
 survives(b"did the cook think " * 50_000)
 survives(b"did " + b"the cook, " * 50_000 + b"or the maid sleep")
 survives(b"did the cook " + b"sleep and " * 20_000 + b"fall")
+survives(b"did the cook " + b"touch the crowbar and then " * 20_000 + b"fall")
+survives(b"did someone " + b"touch the crowbar and then " * 2_000 + b"turn the statue")
+survives(b"did the cook " + b"go and " * 50_000 + b"sleep")
+survives(b"did the cook " + b"try and " * 50_000 + b"sleep")
+survives(b"did the cook drop the hammer on the statue" + b" and crack it" * 20_000)
+survives(b"did the hammer " + b"crack the statue " * 20_000 + b"and the cat escape")
 survives(b"did the cook " + b"sleep " * 20_000 + b"or fall")
 survives(b"did anyone other than " + b"the cook or " * 10_000 + b"the maid sleep")
 survives(b"did anything other than the car fall" + b" in the duchess's car" * 2_000)
