@@ -42,6 +42,8 @@ const ways_to_ask = [
   "Did WHO FALL?|Did IT have a stain?",
   "Did WHO FALL?|Was there a crack in IT?",
   "Did WHO FALL?|Did WHO HARM or burn IT?",
+  "Did WHO FALL?|Did WHO drop it and HARM IT?",
+  "Did WHO FALL?|Did WHO drop it before IT was HARMED?",
   "Did WHO FALL?|Did anyone other than the duchess HARM IT?",
   "Did the duchess or WHO FALL?|Was IT HARMED?",
   "Did anyone other than the duchess FALL?|Was IT HARMED?",
@@ -82,6 +84,8 @@ test "any other it is as it was" {
   expect_replies(2, """
     Did the actress drop the hammer on the statue? > Yes. That's 1 of 7 links.
     Did she drop the hammer and break it? > Did the actress drop the hammer and crack the hammer? Partly.
+    Did the actress drop the hammer on the statue? > Yes.
+    Did she drop the hammer, hit it and break it? > Did the actress drop the hammer, hit the hammer and crack the hammer? Partly.
     Did the actress drop the hammer on the statue and pick it up? > Did the actress drop the hammer on the statue and take the hammer? Yes.
     Did it crack it? > Did the hammer crack the statue? Yes.
     Did the actress drop the hammer on the statue? > Yes.

@@ -77,10 +77,12 @@ fn Parser.thing_in_question(edit self) -> Noun? {
 // After "Did she drop the hammer on the statue?", "it" is the hammer unless it comes to harm.
 data It { noun: Noun, if_harmed: Noun }
 
-// The last question's doesn't count in "Did she drop the hammer and break it?", which has its own.
+// The last question's doesn't count in "Did she drop the hammer and break it?", which names its
+// own.
 fn Parser.victim(self) -> Noun? {
-  has_its_own = (@first_object is some(first) and first.is_a(:object) and first != @subject)
-    or @antecedent(noun => noun.is_a(:object)) is not none
+  has_its_own = (@antecedents + [@first_object].filter_map(each => each)).any(
+    noun => noun.is_a(:object) and noun != @subject and @by_name.has(noun)
+  )
 
   // The "it" of "Was it dropped on the statue and cracked?" comes before anything is struck.
   here = if @words.position() > @item_start { @struck } else { none }

@@ -94,9 +94,18 @@ fn Layout.group(self, context: Context) -> Group {
 
 fn Layout.parts(self, reading: Reading, context: Context) -> List<Part> {
   var parts = List<Part>(), named_earlier = List<Noun>(), struck: Noun? = none
+  var by_name = List<Noun>()
   for item in reading.items {
     words = Sentence.of(@opening[..reading.start] + item.words + reading.ending)
-    var parser = Parser { words, context, named_earlier, item_start: reading.start, struck }
+    var parser = Parser {
+      words,
+      context,
+      named_earlier,
+      item_start: reading.start,
+      struck,
+      by_name,
+    }
+
     part = parser.as_part(item.noun)
     if parser.others is not none { fail Puzzlement.two_questions }
 
@@ -105,6 +114,7 @@ fn Layout.parts(self, reading: Reading, context: Context) -> List<Part> {
       named = part.question.query.nouns().reversed().filter(noun => not noun.is_general())
       named_earlier = named + named_earlier.filter(noun => not named.has(noun))
       struck = parser.struck
+      by_name = parser.by_name
     }
 
     parts.push(part)

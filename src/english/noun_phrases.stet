@@ -11,7 +11,11 @@ fn Parser.noun_phrase(edit self) -> Noun? {
 
   // "Her" and "that" are pronouns only if no noun follows, but "the culprit" always is one.
   after_negation = @words.position()
-  if @words.span(lexicon.pronouns) <= 1 and @named() is some(noun) { return noun }
+  if @words.span(lexicon.pronouns) <= 1 and @named() is some(noun) {
+    @by_name.push_unique(noun)
+    return noun
+  }
+
   @words.rewind(after_negation)
   found = @pronoun()
   if found is none { @words.rewind(start) }

@@ -39,6 +39,8 @@ type Parser {
   struck: Noun? = none,
   // The noun phrase that was last read, if it's an "it" that may turn out to be such a thing.
   it: It? = none,
+  // What it has called by name so far, and not by a pronoun.
+  by_name: List<Noun> = [],
   // Each place so far where a list of deeds could begin.
   deed_starts: List<DeedStart> = [],
   definite: List<Noun> = [],
