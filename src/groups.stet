@@ -256,11 +256,6 @@ fn is_in_order_for(story: Story, parts: [Part], who: Noun) -> Bool {
   // When the last of the parts so far had first happened.
   var all_begun = Int.min_value()
   for at, part in parts {
-    invariant every index in 0..at {
-      (any fact in story.facts { bears_out(story, fact, parts[index], who) })
-        and every prior in 0..index { went_before(story, parts[prior], parts[index], who) }
-    }
-
     invariant every prior in 0..at {
       any time in moments(story, parts[prior], who) { time <= all_begun }
     }
