@@ -65,7 +65,11 @@ fn Parser.thing_in_question(edit self) -> Noun? {
     return first
   }
 
-  if @context.usual_object(@verb) is some(usual) { return @recalled(usual) }
+  // "Did she drop the hammer and break it?" is about the hammer, whatever was last broken.
+  harms_its_own = @verb is some(verb)
+    and verb.is_a_way_to(:damage)
+    and @antecedent(noun => @named_earlier.has(noun) and @is_own_thing(noun)) is not none
+  if not harms_its_own and @context.usual_object(@verb) is some(usual) { return @recalled(usual) }
   named = @antecedent(
     noun => (noun.is_a(:animal) and may_be_alive)
       or (noun.is_a(:object) and may_be_lifeless)
@@ -80,14 +84,17 @@ data It { noun: Noun, if_harmed: Noun }
 // The last question's doesn't count in "Did she drop the hammer and break it?", which names its
 // own.
 fn Parser.victim(self) -> Noun? {
-  has_its_own = (@antecedents + [@first_object].filter_map(each => each)).any(
-    noun => noun.is_a(:object) and noun != @subject and @by_name.has(noun)
-  )
+  has_its_own =
+    (@antecedents + [@first_object].filter_map(each => each)).any(noun => @is_own_thing(noun))
 
   // The "it" of "Was it dropped on the statue and cracked?" comes before anything is struck.
   here = if @words.position() > @item_start { @struck } else { none }
   thing = try (here else if has_its_own { none } else { @context.struck })
   if thing == @subject { none } else { thing }
+}
+
+fn Parser.is_own_thing(self, noun: Noun) -> Bool {
+  noun.is_a(:object) and noun != @subject and @by_name.has(noun)
 }
 
 // What the noun that has just been read stands for, given that it comes to harm.
