@@ -74,13 +74,13 @@ pub fn Game.ask_group(edit self, group: Group) -> GroupTurn {
   claim every index, link in @story.links {
     @established[index]
       == ((old @established)[index]
-        or (group.form.is_and()
+        or (group.form is :both | :in_turn
           and result.verdict.is_yes()
           and group.parts.any(part => pins(part.question, link))))
   }
 
   // So an "or" never has her tell a link.
-  claim if not group.form.is_and() { result.found.is_empty() }
+  claim if group.form is not :both | :in_turn { result.found.is_empty() }
 
   var turn = GroupTurn { verdict: groups.answer(@story, group) }
   if not turn.verdict.is_yes() { return turn }

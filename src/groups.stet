@@ -64,7 +64,7 @@ pub fn answer(story: Story, group: Group) -> Verdict uses nothing {
   claim if not parts_asked(story, group).is_empty() {
     (result is :false_assumption(_))
       == ((any part in parts_asked(story, group) { misnaming(story, part) is not none })
-        or if group.form.is_and() {
+        or if group.form is :both | :in_turn {
           any part in parts_asked(story, group) {
             host.answer(story, part.question) is :false_assumption(_)
           }
@@ -83,8 +83,8 @@ pub fn answer(story: Story, group: Group) -> Verdict uses nothing {
 
   // Only "and" gets "partly", and it gets a yes just when every part does, with the same doer.
   // "And then" also needs that doer to have done each before all that follow it.
-  claim if result is :partly { group.form.is_and() }
-  claim if group.form.is_and() and (result.is_yes() or result is :partly) {
+  claim if result is :partly { group.form is :both | :in_turn }
+  claim if group.form is :both | :in_turn and (result.is_yes() or result is :partly) {
     result.is_yes()
       == ((every part in group.parts { host.answer(story, part.question).is_yes() })
         and is_by_one_doer(story, group.parts)
