@@ -1,7 +1,8 @@
 # Notes
 
 ## Open questions about the spec
-None.
+- Should a yes about what the duchess owns rule her out? The ticket on ruling out says so, but in story 21 "Does the duchess own the spade?" gets "Yes, but that's irrelevant.", and she turned the statue. To list her would break rule 4, and to list her only when she's innocent would break rule 16. For now, that yes never rules her out.
+- Should an irrelevant "Was any animal other than the goat involved?" rule out the other animals? It's answered as a list, but it names only a kind. For now, it doesn't.
 
 ## Rules that must always hold
 1. The story never changes once I've started asking.
@@ -18,6 +19,8 @@ None.
 12. An "or" never wins a link, and nothing that she says afterwards lets slip which part was true.
 13. After a yes about a particular person or thing, asking the same of "anyone else" or "anything else" never gets a yes on account of that one.
 14. "And then" never gets a yes for an order that "before" denies.
+15. Whatever is ruled out stays ruled out.
+16. The list of what's ruled out gives away nothing that her answers haven't told me.
 
 ## Other rules
 - An essential link is one event of the chain. The player has to say what happened and who or what took part, but needn't also ask whether each event caused the next.
@@ -84,3 +87,10 @@ None.
 - She restates "else" with "other than", and says "other than a dog" if nothing has shown that there's a dog. "Was anyone else involved?" asks whether more than one person was, except after a yes to whether a list of people were involved, or after "other than" such a list. Then it leaves those out.
 - "Did the duchess turn the statue alone?" assumes that she turned it. If no other person did, it gets the plain question's yes, and wins what that would. For an animal, that's no other animal, and for a thing no other thing.
 - "Was it the duchess who…?", with "who" or "that", and one doer or a list, is answered as the plain question, but also assumes what "whoever did it" does. Her wording keeps that form.
+
+## Ruling out
+- A reply that says "irrelevant", with a yes or a no, rules out those in the opening's lists that the question was taken to be about. Pronouns count, as does each item of a list, and "a pig" is "the pig". No other reply rules anything out.
+- A kind rules out nobody, even with "other than" or "else", and nor are those that it leaves out ruled out. The rest of such a question counts.
+- What only says who or what is meant isn't ruled out: the duchess in "the duchess's spade", or the broom in "whoever used the broom". Nor is the one that "whoever" stands for. But "Is whoever owns the spade a woman?" is about the spade, as "Does a woman own the spade?" is.
+- A yes to whether the duchess owns or has something doesn't rule her out. Nor does it rule out another owner in the same "or", which would show which part was true.
+- If anything is ruled out, the notes end with a paragraph such as "Ruled out: the cook, the pig and the spade." It names each once, in the order of the opening.
