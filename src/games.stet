@@ -1,4 +1,5 @@
 // One game: a story that stays fixed, and how much of it the player has established.
+import ./eliminations
 import ./groups { Group, Inquiry, Verdict }
 import ./host { Answer }
 import ./meanings { pins }
@@ -12,6 +13,8 @@ pub type Game {
   // These two have an item for each link.
   pub readonly established: List<Bool>,
   pub readonly hints_given: List<Int>,
+  // All that the irrelevant questions were about, even kinds and what the story doesn't have.
+  pub readonly dismissed: Set<Noun> = Set(),
 }
   claim @established.size == @story.links.size
   claim every method { identical(@story, old @story) }
@@ -42,6 +45,14 @@ pub fn Game.is_solved(self) -> Bool {
   not @established.has(false)
 }
 
+// The kinds that the opening lists, in its order.
+const listed_kinds: [Noun] = [:man, :woman, :animal, :object]
+
+pub fn Game.ruled_out(self) -> List<Noun> {
+  found = @story.cast(:anything).filter(noun => @dismissed.has(noun))
+  listed_kinds.flat_map(kind => found.filter(noun => noun.is_a(kind)))
+}
+
 pub fn Game.ask(edit self, question: Question) -> Turn {
   // The answer owes nothing to what has been asked before.
   claim result.answer == host.answer(@story, question)
@@ -53,6 +64,7 @@ pub fn Game.ask(edit self, question: Question) -> Turn {
   }
 
   var turn = Turn { answer: host.answer(@story, question) }
+  @dismissed.extend(eliminations.by_answer(question, turn.answer))
   if not turn.answer.is_yes() { return turn }
   for index, link in @story.links {
     if @established[index] { continue }

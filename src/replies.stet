@@ -129,7 +129,11 @@ pub fn notes(game: Game, leads: Map<Text, Inquiry>) -> Text {
   live =
     leads.filter_map((worded, lead) => if game.has_settled(lead) { none } else { "- {worded}" })
   if not live.is_empty() { lines.push("\nI've also said yes to these:") }
-  (lines + live).join("\n")
+  lines += live
+
+  ruled_out = game.ruled_out()
+  if not ruled_out.is_empty() { lines.push("\nRuled out: {listed(ruled_out)}.") }
+  lines.join("\n")
 }
 
 pub fn explanation(story: Story) -> Text {

@@ -1,0 +1,34 @@
+// Whom and what the host dismisses by calling a question irrelevant. This never sees the story, so
+// it can't give any of it away.
+import ./host { Answer }
+import ./nouns { Noun }
+import ./questions { Question }
+import ./statements { Event, Statement }
+
+pub fn by_answer(question: Question, given: Answer) -> List<Noun> uses nothing {
+  :irrelevant(is_so) = given else return []
+  subjects(question, spares_owner: is_so and has_duchess_as_owner(question))
+}
+
+fn subjects(question: Question, spares_owner: Bool) -> List<Noun> {
+  asked = gist(question) else return []
+  if spares_owner and is_of_owning(asked) { asked.vacated(:actor).nouns() } else { asked.nouns() }
+}
+
+// She owns what nobody else does, whether or not she has a part in the chain.
+fn has_duchess_as_owner(question: Question) -> Bool {
+  gist(question) is some(asked) and is_of_owning(asked) and asked.event.actor == :duchess
+}
+
+fn is_of_owning(asked: Statement) -> Bool { asked.event.verb.is_a_way_to(:whose) }
+
+// What's asked, without what only says who is meant. It's none for a question that's never
+// irrelevant.
+fn gist(question: Question) -> Statement? {
+  match question.query {
+    :whether(asked) | :alone(asked, _) => asked
+    // "Is whoever owns the spade a woman?" asks whether a woman owns it.
+    :is_a(:whoever, kind) => Event { ..try question.whoever, actor: kind }.stated()
+    :is_a(_, _) | :because(_, _) | :earlier(_, _) | :several(_) => none
+  }
+}

@@ -1,0 +1,110 @@
+import ./plays { replies_to }
+import ./plot/plot
+
+// What the notes have as ruled out after these lines, which are parted by " / ".
+fn listed_after(number: Int, lines: Str) -> Text {
+  typed = "{lines} / notes".split_text(" / ").map(line => "{line}")
+  notes = replies_to(plot.generate(number), typed)[typed.size - 1]
+  notes.cut_text("\n\nRuled out: ").1 else ""
+}
+
+// The same for one question, which she has to call irrelevant.
+fn dismissed_by(number: Int, line: Str) -> Text {
+  expect replies_to(plot.generate(number), [line])[0].ends_with("that's irrelevant.")
+  listed_after(number, line)
+}
+
+test "an irrelevant yes or no rules out what the question was about" {
+  expect dismissed_by(21, "Was a pig involved?") == "the pig."
+  expect dismissed_by(21, "Did the gardener use the broom?") == "the gardener and the broom."
+  expect dismissed_by(21, "Did the gardener use the broom alone?") == "the gardener and the broom."
+  expect dismissed_by(21, "Did the gardener have the broom?") == "the gardener and the broom."
+  expect dismissed_by(21, "Did the gardener know that he used the broom?")
+    == "the gardener and the broom."
+}
+
+test "each is named once, in the order of the opening, and stays" {
+  expect listed_after(
+    21,
+    "Was the spade involved? / Was a pig involved? / Is the cook relevant? / Was the pig involved?",
+  ) == "the cook, the pig and the spade."
+  lines = "Did the duchess clean the car? / Did the duchess turn the statue?"
+  expect listed_after(2, lines + each("", " / Did the duchess clean the car?", " / hint / notes"))
+    == "the duchess and the car."
+}
+
+test "a pronoun counts as what she took it to mean" {
+  lines = "Did the cook turn the statue? / Was she in the kitchen?"
+  expect listed_after(21, lines) == "the cook."
+  expect listed_after(21, "{lines} / Did the duchess use the spade? / Was it involved?")
+    == "the cook and the spade."
+}
+
+test "a kind, a place and what the opening doesn't list are never ruled out" {
+  subject = each("a dog", "the kitchen", "a bird", "a guest", "the weather")
+  expect dismissed_by(21, "Was {subject} involved?") == ""
+}
+
+test "no other reply changes the notes" {
+  line = each(
+    "Did the cook turn the statue?",
+    "Were the pig and the goat involved?",
+    "Did the cook drop the teapot?",
+    "Did the cook sing?",
+    "hint",
+  )
+  said = replies_to(plot.generate(21), ["notes", line, "notes"])
+  expect said[2] == said[0] and said[0].ends_with("7. (a deed)")
+}
+
+test "the list is the last paragraph of the notes" {
+  lines: List<Text> = [
+    "Was an animal involved?",
+    "Did the goat escape?",
+    "Did the gardener use the broom?",
+    "notes",
+  ]
+  expect replies_to(plot.generate(21), lines)[3] == """
+    1. (a motive)
+    2. (a deed)
+    3. The goat escaped from the yard.
+    4. (an accident)
+    5. (an accident)
+    6. (a motive)
+    7. (a deed)
+
+    I've also said yes to these:
+    - Was an animal involved?
+
+    Ruled out: the gardener and the broom.
+    """
+}
+
+// She turned the statue in story 21, and has no part in story 2.
+test "owning a red herring doesn't rule out the duchess, guilty or not" {
+  line = each(
+    "Does the duchess own the spade?",
+    "Did the duchess have a spade?",
+    "Does the spade belong to the duchess?",
+    "Was it the duchess who owned the spade?",
+    "Did the duchess own the spade alone?",
+    "Does it matter that the duchess owns the spade?",
+    "Does a woman own the spade?",
+    "Is whoever owns the spade a woman?",
+    "Is whoever owns the spade a duchess?",
+  )
+  expect dismissed_by(each(2, 21), line) == "the spade."
+}
+
+test "an irrelevant no rules out an owner, even the duchess" {
+  expect dismissed_by(21, "Does the cook own the spade?") == "the cook and the spade."
+  expect dismissed_by(2, "Does the duchess own a gun?") == "the duchess."
+}
+
+test "what only says who or what is meant isn't ruled out, and nor is whoever it means" {
+  expect dismissed_by(each(2, 21), "Was the duchess's spade involved?") == "the spade."
+  expect dismissed_by(21, "Did whoever turned the statue own the spade?") == "the spade."
+  expect dismissed_by(21, "Did she own the spade?") == "the spade."
+  expect dismissed_by(21, "Was whoever used the broom involved?") == ""
+  expect dismissed_by(2, "Was whoever owns the statue involved?") == ""
+}
