@@ -1,5 +1,6 @@
 // Whom and what the host dismisses by calling a question irrelevant. This never sees the story, so
 // it can't give any of it away.
+import ./groups { Group, Verdict }
 import ./host { Answer }
 import ./nouns { Noun }
 import ./questions { Question }
@@ -8,6 +9,20 @@ import ./statements { Event, Statement }
 pub fn by_answer(question: Question, given: Answer) -> List<Noun> uses nothing {
   :irrelevant(is_so) = given else return []
   subjects(question, spares_owner: is_so and has_duchess_as_owner(question))
+}
+
+// It isn't told which parts were true, or who "the others" are.
+pub fn by_verdict(group: Group, given: Verdict) -> List<Noun> uses nothing {
+  :irrelevant(is_so) = given else return []
+  match group.form {
+    :others(others) => by_answer(others.frame, :irrelevant(is_so))
+    :both | :in_turn => group.parts.flat_map(part => by_answer(part.question, :irrelevant(is_so)))
+    :either => {
+      // To spare only the duchess would show that hers is the part that's true.
+      spares_owner = is_so and group.parts.any(part => has_duchess_as_owner(part.question))
+      group.parts.flat_map(part => subjects(part.question, spares_owner))
+    }
+  }
 }
 
 fn subjects(question: Question, spares_owner: Bool) -> List<Noun> {

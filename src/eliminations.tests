@@ -108,3 +108,37 @@ test "what only says who or what is meant isn't ruled out, and nor is whoever it
   expect dismissed_by(21, "Was whoever used the broom involved?") == ""
   expect dismissed_by(2, "Was whoever owns the statue involved?") == ""
 }
+
+test "each item of a list is ruled out, with the rest of its question" {
+  expect dismissed_by(21, "Was the car, the broom or the spade involved?")
+    == "the spade, the broom and the car."
+  expect dismissed_by(21, "Were the magpie and the pig involved?") == "the pig and the magpie."
+  expect dismissed_by(21, "Was a dog, a bird or the cook involved?") == "the cook."
+  expect dismissed_by(21, "Was the cook or the pig in the yard?") == "the cook and the pig."
+  expect dismissed_by(21, "Did the cook eat the spade and then sell the car?")
+    == "the cook, the spade and the car."
+}
+
+test "a list that isn't called irrelevant rules out none of its items" {
+  expect listed_after(21, "Was the pig {each("or", "and")} the goat involved?") == ""
+  expect listed_after(21, "Was the cook or the duchess in the kitchen?") == ""
+  expect listed_after(21, "Was the pig or the dog involved?") == ""
+}
+
+test "\"other than\" rules out neither the others nor those left out" {
+  expect dismissed_by(21, "Was any animal other than the goat involved?") == ""
+  expect dismissed_by(21, "Did an animal other than the goat eat the spade?") == "the spade."
+  expect listed_after(21, "Did the goat escape? / Did another animal eat the spade?")
+    == "the spade."
+}
+
+test "a list of owners spares the duchess, and doesn't show which was right" {
+  owners = each("the duchess or the cook", "the cook or the duchess")
+  expect dismissed_by(21, "Does {owners} own the spade?") == "the spade."
+  expect dismissed_by(21, "Did the duchess and the gardener have the broom?")
+    == "the gardener and the broom."
+  expect dismissed_by(each(2, 21), "Does the duchess own the car {each("or", "and")} the spade?")
+    == "the spade and the car."
+  expect dismissed_by(2, "Did the duchess own the spade or clean the car?")
+    == "the duchess, the spade and the car."
+}

@@ -95,6 +95,7 @@ pub fn Game.ask_group(edit self, group: Group) -> GroupTurn {
   claim if group.form is not :both | :in_turn { result.found.is_empty() }
 
   var turn = GroupTurn { verdict: groups.answer(@story, group) }
+  @dismissed.extend(eliminations.by_verdict(group, turn.verdict))
   if not turn.verdict.is_yes() { return turn }
   parts = groups.parts_asked(@story, group)
   for index, link in @story.links {

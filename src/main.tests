@@ -41,3 +41,23 @@ test "each game is fresh, unless its number is given" with scenarios {
     expect run_command("--story seven").exit_code == 2
   })
 }
+
+test "what's ruled out wraps as her other replies do, and is still on view" with scenarios {
+  with_game(() => {
+    questions = """
+      Was the car, the broom or the spade involved?
+      Were the magpie and the pig involved?
+      Was the actress, the cook or the gardener involved?
+      """
+    ending = """
+      7. (a deed)
+
+      Ruled out: the gardener, the cook, the actress, the pig, the magpie, the spade,
+      the broom and the car.
+      """
+    opening = run_command("--story 21").stdout
+    looked = run_command("--story 21", input: "look\n").stdout
+    expect run_command("--story 21", input: "{questions}\nnotes\nlook\n").stdout
+      .ends_with("{ending}\n\n{looked.trim_prefix(opening)}")
+  })
+}
