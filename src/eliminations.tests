@@ -1,5 +1,8 @@
+import ./english/sentences { Sentence }
 import ./plays { replies_to }
 import ./plot/plot
+import ./replies
+import ./stories { Story }
 
 // What the notes have as ruled out after these lines, which are parted by " / ".
 fn listed_after(number: Int, lines: Str) -> Text {
@@ -141,4 +144,68 @@ test "a list of owners spares the duchess, and doesn't show which was right" {
     == "the spade and the car."
   expect dismissed_by(2, "Did the duchess own the spade or clean the car?")
     == "the duchess, the spade and the car."
+}
+
+// The rest of these go by what she prints.
+fn names_in_opening(story: Story) -> List<Text> {
+  lists = replies.view(story).lines().last_items(4).filter_map(line => line.cut(':').1)
+  Sentence.new(lists.join(" ")).words.filter(word => word is not "the" | "and")
+}
+
+fn names_in_notes(notes: Str) -> List<Text> {
+  list = notes.cut_text("Ruled out: ").1 else return []
+  Sentence.new(list).words.filter(word => word is not "the" | "and")
+}
+
+fn words_of_explanation(story: Story) -> List<Text> {
+  Sentence.new(replies.explanation(story)).words
+}
+
+// P is a person, and O an animal or a thing. Both have just been named, for the pronouns' sake.
+const forms = [
+  "Does P own O?",
+  "Did P have O?",
+  "Did P use O?",
+  "Did P clean it?",
+  "Was he in the yard?",
+  "Did she buy O?",
+  "Was P or O involved?",
+  "Were O and P in the yard?",
+  "Does P or the duchess own O?",
+]
+
+test "the list is what a player would work out from her words, and has nothing that matters" {
+  story = plot.generate(each(0..20))
+  form = each(forms)
+  opening = names_in_opening(story)
+  explained = words_of_explanation(story)
+  for who in story.cast(:person) {
+    for what in story.cast(:animal) + story.cast(:object) {
+      line = form.replace("P", "the {who}").replace("O", "the {what}")
+      said = replies_to(story, ["Is the {what} large?", "Is the {who} a servant?", line, "notes"])
+      reply = said[2]
+      asked = Sentence.new(if reply.has('?') { reply.cut('?').0 } else { line }).words
+      is_hers = reply.ends_with("Yes, but that's irrelevant.")
+        and asked.has("duchess")
+        and (asked.has("own") or asked.has("have"))
+      expected = opening.filter(name => {
+        reply.contains("irrelevant") and asked.has(name) and (not is_hers or name == what.name)
+      })
+
+      names = names_in_notes(said[3])
+      expect (line, names) == (line, expected)
+      expect (line, names.filter(name => explained.has(name))) == (line, [])
+    }
+  }
+}
+
+test "no true statement rules out anything that the explanation mentions" {
+  story = plot.generate(each(0..200))
+  explained = words_of_explanation(story)
+  needed = names_in_opening(story).filter(name => explained.has(name))
+  for fact in story.facts.filter(each => each.origin is not :chain(_)) {
+    question = Question { query: :whether(fact.statement) }
+    dismissed = by_answer(question, host.answer(story, question))
+    expect dismissed.filter(noun => needed.has(noun.name)) == []
+  }
 }
