@@ -19,6 +19,11 @@ pub type Conversation {
   // Nothing that the player types changes the story.
   claim every method { identical(@game.story, old @game.story) }
 
+  // Whatever is ruled out stays ruled out.
+  claim every method {
+    every noun in old @game.dismissed { @game.dismissed.has(noun) }
+  }
+
 pub data Reply { text: Text, is_last: Bool = false }
 
 pub fn Conversation.new(take story: Story) -> Conversation {

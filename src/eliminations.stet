@@ -2,17 +2,22 @@
 // it can't give any of it away.
 import ./groups { Group, Verdict }
 import ./host { Answer }
+import ./meanings { answer_rules_out, asks_if_the_duchess_owns, is_about, verdict_rules_out }
 import ./nouns { Noun }
 import ./questions { Question }
 import ./statements { Event, Statement }
 
 pub fn by_answer(question: Question, given: Answer) -> List<Noun> uses nothing {
+  claim every noun: Noun { result.has(noun) == answer_rules_out(question, given, noun) }
+
   :irrelevant(is_so) = given else return []
   subjects(question, spares_owner: is_so and has_duchess_as_owner(question))
 }
 
 // It isn't told which parts were true, or who "the others" are.
 pub fn by_verdict(group: Group, given: Verdict) -> List<Noun> uses nothing {
+  claim every noun: Noun { result.has(noun) == verdict_rules_out(group, given, noun) }
+
   :irrelevant(is_so) = given else return []
   match group.form {
     :others(others) => by_answer(others.frame, :irrelevant(is_so))
@@ -26,12 +31,16 @@ pub fn by_verdict(group: Group, given: Verdict) -> List<Noun> uses nothing {
 }
 
 fn subjects(question: Question, spares_owner: Bool) -> List<Noun> {
+  claim every noun: Noun { result.has(noun) == is_about(question, noun, spares_owner) }
+
   asked = gist(question) else return []
   if spares_owner and is_of_owning(asked) { asked.vacated(:actor).nouns() } else { asked.nouns() }
 }
 
 // She owns what nobody else does, whether or not she has a part in the chain.
 fn has_duchess_as_owner(question: Question) -> Bool {
+  claim result == asks_if_the_duchess_owns(question)
+
   gist(question) is some(asked) and is_of_owning(asked) and asked.event.actor == :duchess
 }
 

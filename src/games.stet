@@ -2,7 +2,7 @@
 import ./eliminations
 import ./groups { Group, Inquiry, Verdict }
 import ./host { Answer }
-import ./meanings { pins }
+import ./meanings { answer_rules_out, pins, verdict_rules_out }
 import ./nouns { Noun }
 import ./questions { Question }
 import ./statements { Statement }
@@ -23,6 +23,9 @@ pub type Game {
       if was_done { @established[index] }
     }
   }
+  claim every method {
+    every noun in old @dismissed { @dismissed.has(noun) }
+  }
 
 // `found` has the links that the question established. It `is_close` if it was true of another that
 // is still open, but didn't name everything in it.
@@ -34,6 +37,7 @@ pub type Hint = nudge(Text) | suggestion(Question)
 
 pub fn Game.new(take story: Story) -> Game {
   claim identical(result.story, old story) and not result.established.has(true)
+  claim result.dismissed.is_empty()
 
   count = story.links.size
   Game { story, established: List.filled(count, false), hints_given: List.filled(count, 0) }
@@ -49,8 +53,14 @@ pub fn Game.is_solved(self) -> Bool {
 const listed_kinds: [Noun] = [:man, :woman, :animal, :object]
 
 pub fn Game.ruled_out(self) -> List<Noun> {
-  found = @story.cast(:anything).filter(noun => @dismissed.has(noun))
-  listed_kinds.flat_map(kind => found.filter(noun => noun.is_a(kind)))
+  // Of the story, it goes only by what the opening shows.
+  claim every noun: Noun {
+    result.has(noun)
+      == (@dismissed.has(noun)
+        and any kind in [Noun.man, :woman, :animal, :object] { @story.cast(kind).has(noun) })
+  }
+
+  listed_kinds.flat_map(kind => @story.cast(kind)).filter(noun => @dismissed.has(noun))
 }
 
 pub fn Game.ask(edit self, question: Question) -> Turn {
@@ -61,6 +71,11 @@ pub fn Game.ask(edit self, question: Question) -> Turn {
   claim every index, link in @story.links {
     @established[index]
       == ((old @established)[index] or (result.answer.is_yes() and pins(question, link)))
+  }
+
+  claim every noun: Noun {
+    @dismissed.has(noun)
+      == ((old @dismissed).has(noun) or answer_rules_out(question, result.answer, noun))
   }
 
   var turn = Turn { answer: host.answer(@story, question) }
@@ -93,6 +108,11 @@ pub fn Game.ask_group(edit self, group: Group) -> GroupTurn {
 
   // So an "or" never has her tell a link.
   claim if group.form is not :both | :in_turn { result.found.is_empty() }
+
+  claim every noun: Noun {
+    @dismissed.has(noun)
+      == ((old @dismissed).has(noun) or verdict_rules_out(group, result.verdict, noun))
+  }
 
   var turn = GroupTurn { verdict: groups.answer(@story, group) }
   @dismissed.extend(eliminations.by_verdict(group, turn.verdict))
@@ -144,7 +164,7 @@ fn Game.has_gone_past(self, question: Question) -> Bool {
 
 // Hints work back from the scene. Each link has a nudge, then a broad question, then an exact one.
 pub fn Game.hint(edit self) -> Hint {
-  claim @established == old @established
+  claim @established == old @established and identical(@dismissed, old @dismissed)
 
   index = @established.find_last_where(is_done => not is_done) else panic("the game is over")
   link = @story.links[index]

@@ -100,8 +100,8 @@ pub fn answer(story: Story, question: Question) -> Answer uses nothing {
 
   // If it's false, then it names something more exactly than as "someone", and nothing that it so
   // names has any part in the chain.
-  claim if result is :irrelevant(false) and question.query is :whether(asked) {
-    is_about_outsiders(story, meant(story, question, asked))
+  claim if result is :irrelevant(false) {
+    question.query is :whether(asked) and is_about_outsiders(story, meant(story, question, asked))
   }
 
   for assumption in question.assumptions() {

@@ -1,12 +1,12 @@
 // The terms that the claims are written in. Each is defined from NOTES.md, apart from the code that
 // works it out, so that a slip in the code can't change the claim too. Don't merge them with it.
-import ./groups { Part }
+import ./groups { Group, Part, Verdict }
 import ./nouns { Noun }
 import ./questions { Cleft, Query, Question }
 import ./statements { Detail, Event, Seat, Statement }
 import ./stories { Fact, Link, Origin, Position, Story }
 import ./verbs { Verb }
-import ./host
+import ./host { Answer }
 
 // `asked` may leave things out, or put them more broadly, but may not add or alter anything.
 pub spec fn describes(asked: Event, actual: Event) -> Bool {
@@ -375,4 +375,47 @@ pub spec fn is_recorded(facts: [Fact], link: Int, told: Statement) -> Bool {
   any fact in facts {
     fact.statement == told and fact.origin is :chain(position) and position.link == link
   }
+}
+
+// These two go by nothing but the question and her reply.
+pub spec fn answer_rules_out(question: Question, given: Answer, noun: Noun) -> Bool {
+  given is :irrelevant(is_so)
+    and is_about(question, noun, is_so and asks_if_the_duchess_owns(question))
+}
+
+pub spec fn verdict_rules_out(group: Group, given: Verdict, noun: Noun) -> Bool {
+  :irrelevant(is_so) = given else return false
+  if group.form is :others(others) {
+    return answer_rules_out(others.frame, :irrelevant(is_so), noun)
+  }
+
+  offers_her = group.form is :either
+    and any part in group.parts { asks_if_the_duchess_owns(part.question) }
+  any part in group.parts {
+    is_about(part.question, noun, is_so and (offers_her or asks_if_the_duchess_owns(part.question)))
+  }
+}
+
+pub spec fn is_about(question: Question, noun: Noun, but_not_as_owner: Bool) -> Bool {
+  asked = point_of(question) else return false
+  main = asked.event
+  if but_not_as_owner and main.verb is :own | :have | :whose {
+    mentions(Statement { ..asked, event: Event { ..main, actor: :anything } }, noun)
+  } else {
+    mentions(asked, noun)
+  }
+}
+
+pub spec fn asks_if_the_duchess_owns(question: Question) -> Bool {
+  point_of(question) is some(asked)
+    and asked.event.actor == :duchess
+    and asked.event.verb is :own | :have | :whose
+}
+
+spec fn point_of(question: Question) -> Statement? {
+  if question.query is :is_a(:whoever, kind) and question.whoever is some(deed) {
+    return Statement { event: Event { ..deed, actor: kind } }
+  }
+
+  if question.query is :whether(asked) | :alone(asked, _) { asked } else { none }
 }

@@ -2,7 +2,9 @@
 // another, so they don't depend on how any single answer is worked out.
 
 import ./groups { Group }
-import ./meanings { came_first, is_before, led_to, describes, follows }
+import ./meanings {
+  answer_rules_out, came_first, is_before, led_to, describes, follows, mentions, verdict_rules_out,
+}
 import ./nouns
 import ./questions { Question }
 import ./statements { Event, Statement }
@@ -130,5 +132,36 @@ pub proof fn order_changes_nothing(story: Story, one: Group, other: Group) {
   require every part in other.parts { one.parts.has(part) }
   claim if groups.answer(story, one) returns first and groups.answer(story, other) returns second {
     if first is :false_assumption(_) { second is :false_assumption(_) } else { second == first }
+  }
+}
+
+// Kinds aside, the chain makes some mention of it.
+spec fn is_in_the_chain(story: Story, noun: nouns.Noun) -> Bool {
+  not noun.is_general()
+    and any fact in story.facts { fact.origin is :chain(_) and mentions(fact.statement, noun) }
+}
+
+// A wrong guess never rules out anyone or anything that has a part in the chain.
+pub proof fn a_no_spares_the_chain(story: Story, question: Question, noun: nouns.Noun) {
+  claim if host.answer(story, question) returns given and not given.is_yes() {
+    not (answer_rules_out(question, given, noun) and is_in_the_chain(story, noun))
+  }
+
+  nouns.kinds_follow_the_table(noun, noun)
+}
+
+// Nor does a list of wrong guesses.
+pub proof fn a_no_to_a_list_spares_the_chain(story: Story, group: Group, noun: nouns.Noun) {
+  require group.form is not :others(_)
+  claim if groups.answer(story, group) returns given and not given.is_yes() {
+    not (verdict_rules_out(group, given, noun) and is_in_the_chain(story, noun))
+  }
+
+  prove every part in group.parts {
+    if host.answer(story, part.question) returns given and not given.is_yes() {
+      not (answer_rules_out(part.question, given, noun) and is_in_the_chain(story, noun))
+    }
+  } by {
+    a_no_spares_the_chain(story, part.question, noun)
   }
 }
