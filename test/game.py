@@ -76,3 +76,4 @@ survives(b"did anything other than the car fall" + b" in the duchess's car" * 2_
 survives(b"did " + b"anyone other than " * 50_000 + b"the cook sleep")
 survives(b"was it the cook who " + b"thought it was the cook who " * 50_000)
 survives(b"Was a person involved?\n" * 50_000 + b"notes")
+survives(b"was " + b"the duchess, " * 20_000 + b"or the car involved\nnotes")
