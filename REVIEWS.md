@@ -3,8 +3,8 @@
 ## 2027-01-09, after the ruled-out list
 
 ### What I tried
-- About 600 questions by hand in 16 stories, read against the explanation: red herrings, owners, pronouns, lists, "else", "alone", order, cause and `notes`.
-- 4,000 random lines in each of 300 stories. Nothing crashed, and nothing that was ruled out was in the explanation.
+- About 500 questions by hand in 15 stories, read against the explanation: red herrings, owners, pronouns, lists, "else", "alone", order, cause and `notes`.
+- Up to 4,000 random lines in each of 300 stories. Nothing crashed, and nothing that was ruled out was in the explanation.
 - Following the hints in 600 stories, which won them all.
 - Odd story numbers, CRLF, NUL, bad UTF-8, deep nesting, a 600 KB list (3 s) and a game of 60,000 lines (1 s).
 
