@@ -41,3 +41,48 @@ These follow from gaps that README.md or NOTES.md names, but could mislead a pla
 - **"Her own" is true of whatever she had or used.** In story 16, "Did the duchess drink her own tea?" gets a yes, and wins the link "The duchess drank somebody else's tea". So it is with "Did the cook read her own letter?" in story 14. Yet in story 23, "the scarecrow's coat" is a false assumption, though it's wearing it.
 - **What isn't recorded gets a no, even if it plainly follows.** In story 14, "Did the cook think the letter was for her?" gets a no, though that's the mistake that sends her to the village. In story 5, "Smoke filled the house", but "Was there smoke in the hall?" gets a no.
 - **The two open questions in NOTES.md behave as it says.** In story 21, "Did the duchess own the spade?" rules out only the spade, and "Was any animal other than the goat involved?" is irrelevant but rules out nobody. Neither leaves anything false in the list.
+
+## 2027-01-09, a second look: time, order and follow-ups
+
+### What I tried
+- Over 600 questions by hand in 11 stories, read against the explanation, mostly where the last review didn't go: "when", tools, who knew what, intent, negatives, and follow-ups with "it".
+- In 22 stories, "before" both ways round for every pair of true deeds made from 45 verbs.
+- "Was … involved?" with some 70 kinds, places and themes in 19 stories. I saw nothing called irrelevant that the explanation depends on.
+- An "and then" and an "other than" of 3,000 items each, 20,000 hints, 5,000 `notes`, a last line with no newline, and her own output as input. None crashed or took a second.
+
+The program hasn't changed since the last review, so its five bugs are still open. These are new. Each input begins a game.
+
+### Bugs, worst first
+1. **"When" gets the opposite of the right answer.** She shows her wording, with "before", but it often has the order backwards.
+   - Input: story 21, "Did the statue crack when the ladder fell on it?" and "Did the statue crack when the duchess turned it?" Story 23, "Was the butler asleep when the bath overflowed?" and "Was the butler asleep when he played cards?"
+   - Right answer: yes to the first of each pair (rule 7), and no to the second, or else a refusal. "The ladder fell on the statue and cracked it", and the duchess only found the crack. The butler fell asleep after the cards and before the flood.
+   - What she did: "No." to the first of each pair, and "Yes." to the second, which confirms a wrong theory and wins one or two links. Story 44's "Was the bowl leaking when the vicar saw it?" also gets "No.", though he "saw that the bowl was leaking".
+2. **The last deed's tool is used after the deed, and both before and after another.**
+   - Input: story 4, "Did the gardener use the trolley and then climb the piano?" and "Did the gardener climb the piano and then use the trolley?" Story 21, "Was the statue turned before the crowbar was used?"
+   - Right answer: a yes only to the first. The trolley's one use was to bring the piano, and rule 9 forbids both orders. The statue was turned with the crowbar, and not before it was used.
+   - What she did: "Yes." to all three, with no rewording, and the same with "before" and "after". In story 21, "Did the duchess use the crowbar and then turn the statue?" gets "Partly.", while the reverse gets a yes and wins the link.
+3. **A scare that nobody meant was "on purpose".**
+   - Input: story 9, "Did the colonel scare the vicar on purpose?" Story 44, "Did the actress deliberately frighten the cook?"
+   - Right answer: no. The colonel had bet that he'd go unseen, and "Did the colonel want to scare the vicar?" gets a no, though NOTES.md says that whoever did something on purpose wanted to.
+   - What she did: "Was the vicar afraid of the colonel? Yes.", and the like, just as for "by accident". So the natural guess of a prank is confirmed.
+4. **The butler played cards both alone and with someone.**
+   - Input: story 23, "Did the butler play cards alone?" and "Did the butler play cards with anyone other than the gardener?"
+   - Right answer: no, and yes (rule 11). "Did the butler play cards with someone?" gets a yes, and "…with the gardener?" a no.
+   - What she did: a bare "Yes." to the first, which wins the link, and "No." to the second.
+5. **A right guess at whose thing it was gets a no.**
+   - Input: story 23, "Was it the duchess's coat?" Story 40, "Did the magpie steal a ring?" and then "Was it the colonel's ring?"
+   - Right answer: yes, or a refusal. The opening says "the duchess's velvet coat", and "Did the colonel own the ring?" gets a yes.
+   - What she did: "Did the coat move by itself? No." and "Did the ring steal the ring? No."
+6. **"It" can't be the crack, the smoke or the fire that she has just agreed to.**
+   - Input: story 21, "Did the duchess find a crack?" and then "Did she want to hide it?" Story 1, "Was there smoke?" and then "Did the vicar smell it?"
+   - Right answer: yes (rules 2 and 7). The first is the explanation's own wording, and "Did the duchess find a crack and want to hide it?" wins the link.
+   - What she did: "Did the duchess want to hide the statue? No." and "Did the vicar smell the portrait? No."
+7. **She denies what people knew or forgot, though she agrees to it in other words.**
+   - Input: story 40, "Did the colonel know the ring was missing?" Story 44, "Did the vicar know there was a crack in the bowl?" Story 1, "Did the butler forget to take the pie out of the oven?"
+   - Right answer: yes (rules 2 and 7). The colonel is hunting for the ring, and she agrees that it was lost and that he thought so. "Did the vicar know the bowl was cracked?" gets a yes, and "Did the butler forget the pie in the oven?" wins the link.
+   - What she did: "No." to each, after a fair restatement.
+
+### For the owner to decide
+- **Sleepers turn on taps.** NOTES.md makes turning on a tap the same as leaving it on. So in story 23, "Did the butler turn on the tap before he fell asleep?" gets a no, and "Did the butler fall asleep and then run a bath?" wins two links. In story 1, the butler bakes the pie before he turns on the stove.
+- **Whoever uses a thing passes for its owner.** In story 23, "Did the gardener put his own coat on the scarecrow?" wins the link, and "Is the coat the gardener's coat?" gets "Is the coat a coat? Yes." It's the duchess's. This is the last review's "her own" again, but here it contradicts the opening.
+- **Two more noes for what plainly follows.** In story 24, "Was the goldfish in water?" gets a bare "No.", though it's swimming in the teapot. In story 3, the starving colonel hopes to steal cheese, but "Did the colonel want to eat the cheese?" gets a bare "No."
