@@ -1,5 +1,9 @@
 // The words that she refuses sooner than guess at.
-import ./plays { expect_replies }
+import ./english/wording
+import ./plays { expect_replies, replies_to }
+import ./plot/plot
+import ./questions { Question }
+import ./stories { Story }
 
 test "a when that joins two clauses is refused" {
   expect_replies(21, """
@@ -10,4 +14,60 @@ test "a when that joins two clauses is refused" {
     Did the goat escape when the dog barked? > I don't know the word "barked". Can you put it another way?
     Did the statue crack after the ladder fell on it? > Did the ladder fall on the statue before the statue was cracked? Yes. That's 1 of 7 links.
     """)
+}
+
+const when_reply = `I can't tell what you mean by "when". Try "before", "after" or "because".`
+
+// Each link's main fact, as a question without its mark and as a statement.
+fn clauses(story: Story) -> List<(Text, Text)> {
+  story.links.map(link => {
+    said = link.main_key()
+    question = Question { query: :whether(said), definite: said.nouns() }
+    (wording.as_question(question).trim_suffix("?"), wording.as_statement(said, question))
+  })
+}
+
+// She gives this reply, and the game is as it was.
+fn expect_refusal(story: Story, line: Text, reply: Str) {
+  said = replies_to(story, ["notes", line, "notes"])
+  expect "{line} {said[1]}" == "{line} {reply}"
+  expect said[2] == said[0]
+}
+
+test "no two clauses that when joins get an answer, win a link or rule anyone out" {
+  story = plot.generate(each(0..20))
+  told = clauses(story)
+  openings = told.map(((asked, _)) => asked) + [
+    "Was it",
+    "Was the car involved",
+    "Didn't the cook or the duchess sleep",
+    "Did anyone else sleep",
+    "Did the duchess sleep and then fall",
+    "Is the duchess a woman",
+    "Did the duchess fall because she slept",
+    "Did the duchess think that it rained",
+    "Does it matter that it rained just",
+  ]
+  endings = told.map(((_, stated)) => stated) + ["sleeping", "he or she fell", "it didn't rain"]
+  for opening in openings {
+    for ending in endings {
+      expect_refusal(story, "{opening} when {ending}?", when_reply)
+    }
+  }
+}
+
+test "a when that joins nothing gets what any other such word does" {
+  story = plot.generate(21)
+  line = each(
+    "WORD the goat escaped, did the ladder fall?",
+    "So, WORD did the goat escape?",
+    "Does it matter WORD the goat escaped?",
+    "Did the goat escape, and WORD?",
+    "Did the goat escape WORD?",
+  )
+  expect_refusal(
+    story,
+    line.replace("WORD", "when"),
+    replies_to(story, [line.replace("WORD", "why")])[0],
+  )
 }
