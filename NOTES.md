@@ -1,8 +1,7 @@
 # Notes
 
 ## Open questions about the spec
-- Should a yes about what the duchess owns rule her out? The ticket on ruling out says so, but in story 21 "Does the duchess own the spade?" gets "Yes, but that's irrelevant.", and she turned the statue. To list her would break rule 4, and to list her only when she's innocent would break rule 16. For now, that yes never rules her out.
-- Should an irrelevant "Was any animal other than the goat involved?" rule out the other animals? It's answered as a list, but it names only a kind. For now, it doesn't.
+None.
 
 ## Rules that must always hold
 1. The story never changes once I've started asking.
@@ -21,6 +20,7 @@
 14. "And then" never gets a yes for an order that "before" denies.
 15. Whatever is ruled out stays ruled out.
 16. The list of what's ruled out gives away nothing that her answers haven't told me.
+17. A question that she refuses wins nothing and rules out nobody.
 
 ## Other rules
 - An essential link is one event of the chain. The player has to say what happened and who or what took part, but needn't also ask whether each event caused the next.
@@ -45,7 +45,7 @@
 - To use a tool or a place to do something is to do it with that tool or in that place. But to use a tool to find, scare or fool, or to protect the house, says only what it was used for.
 - Whoever did the last deed with a tool took it, on purpose, just before that deed, and had it from then on. That's no theft, and wins no link.
 - A tool shares in what's physically done with it, but never on purpose. What does harm by accident wasn't "used".
-- After "because", "before", "after" or "when", a pronoun means what the same question has named, if anything fits. But the "it" of "turned it" is still whatever was last agreed to be turned.
+- After "because", "before" or "after", a pronoun means what the same question has named, if anything fits. But the "it" of "turned it" is still whatever was last agreed to be turned.
 - Once a question has something spilled, dropped or thrown on a thing, an "it" that's damaged, or has a crack or a stain, is that thing. That holds for the rest of the question, and for the next that she answers, unless that names another thing as an object first. "In" counts as "on". It needs no yes if the thing was called "the", and of several it's the last.
 - In "Did she drop the hammer and break it?", the damaged "it" is the thing that the list named, whatever was last agreed to be broken.
 - "Whoever" means a person if one did it, and otherwise an animal. "Whatever" may mean a thing.

@@ -46,6 +46,9 @@ fn Conversation.answer(edit self, line: Str) -> Reply {
   // A question ends the game just when it establishes the last link.
   claim if not (old @game).is_solved() { result.is_last == @game.is_solved() }
 
+  // A question that she refuses wins nothing and rules out nobody.
+  claim if not (parser.inquiry(line, old @context) returns _) { identical(@game, old @game) }
+
   inquiry = parser.inquiry(line, @context) catch why { return Reply { text: replies.puzzled(why) } }
   @questions_asked += 1
   (restated, outcome) = match inquiry {

@@ -104,6 +104,7 @@ pub fn puzzled(why: Puzzlement) -> Text {
     :unknown_word(word) => "I don't know the word \"{word}\". Can you put it another way?"
     :ambiguous(words) => "I can't tell who or what you mean by \"{words}\". Can you name them?"
     :open_question => "That would be telling. Make a guess, and I'll say yes or no."
+    :vague_when => `I can't tell what you mean by "when". Try "before", "after" or "because".`
     :two_questions => "One thing at a time, please."
     :negative => "I'd tie myself in knots. Can you ask that without a negative?"
     :unclear =>

@@ -9,7 +9,7 @@ fn Parser.sentence(edit self) -> Query {
   :whether(said) = first else return first
   main = as_experienced(said)
   actor = said.event.actor
-  if [Cue.because, :because_of, :before, :after, :when].any(cue => @words.sees(cue)) {
+  if [Cue.because, :because_of, :before, :after].any(cue => @words.sees(cue)) {
     named = said.nouns().reversed() + @granted.map(each => each.actor)
     @antecedents = named.filter(noun => not noun.is_general())
   }
@@ -19,12 +19,6 @@ fn Parser.sentence(edit self) -> Query {
   if @words.skip(:because) { return :because(main, as_experienced(@inner_statement())) }
   if @words.skip(:before) { return :earlier(main, @occasion(actor)) }
   if @words.skip(:after) { return :earlier(@occasion(actor), main) }
-  if @words.skip(:when) {
-    // "Was it broken when he came?" looks back from that moment, and "Did he run when…" looks on.
-    moment = @occasion(actor)
-    looks_back = actor == :anything or not main.event.verb.shape.is_action
-    return if looks_back { :earlier(main, moment) } else { :earlier(moment, main) }
-  }
 
   // In "it was supposed to fall", the "to" gives no purpose.
   if main.content is none and main.event.verb is :want | :believe | :tell { return :whether(main) }

@@ -42,7 +42,6 @@ pub table Cue     | phrases: Str {
   caused_by       | "caused by"
   before          | "before"
   after           | "after"
-  when            | "when"
   that            | "that"
   relative        | "who, that"
   whoever         | "whoever, whatever, the person who, the one who, the person that"

@@ -16,6 +16,7 @@ pub type Puzzlement =
   | unknown_word(Text)
   | ambiguous(Text)
   | open_question
+  | vague_when
   | two_questions
   | negative
   | unclear
@@ -61,7 +62,7 @@ type Parser {
 
 pub fn inquiry(line: Str, context: Context) -> Inquiry uses nothing {
   question = parse(line, context) catch why {
-    if why is :unknown_word(_) | :open_question { fail why }
+    if why is :unknown_word(_) | :open_question | :vague_when { fail why }
     if why is :two_questions and about_others(line, context) is some(asked) { return asked }
     layout = Layout.of(line, context) else fail why
     return :group(layout.group(context))
@@ -88,6 +89,7 @@ fn Parser.question(edit self) -> Question {
     fail Puzzlement.unknown_word(strange)
   }
 
+  if has_a_joining_when(@words.words) { fail Puzzlement.vague_when }
   is_granted = @words.skip(:matters_that)
   var query = @fragment() else @sentence()
   if not @words.is_done() { fail @stuck() }
@@ -108,6 +110,11 @@ fn Parser.question(edit self) -> Question {
   }
 
   Question { ..@finish(query), is_taken_as_true: is_granted }
+}
+
+// It may mean "before", "after", "while" or "because". In "…, and when?" it joins nothing.
+fn has_a_joining_when(words: [Text]) -> Bool {
+  any at in 1..words.size - 1 { words[at] == "when" and words[at - 1] is not "and" | "or" }
 }
 
 fn Parser.unaccompanied(self, take query: Query) -> Query {

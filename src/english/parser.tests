@@ -112,7 +112,6 @@ test "causes, purposes, wishes and beliefs can be worded in many ways too" {
 
     Did the goat escape before the cook turned the statue?
     Did the cook turn the statue after the goat had got out?
-    Did the cook turn the statue when the goat escaped?
 
     Did the cook mistake the goat for a ghost?
     Did the cook think the goat was a ghost?
