@@ -71,3 +71,13 @@ test "a when that joins nothing gets what any other such word does" {
     replies_to(story, [line.replace("WORD", "why")])[0],
   )
 }
+
+test "just isn't dropped before a person, and elsewhere means nothing" {
+  expect_replies(21, """
+    Was it just an accident? > Was the statue turned by accident? No.
+    Was just the duchess involved? > I can't follow that. Try something like "Did someone drop a tool?", or type help.
+    Was just the duchess in the garden? > I can't follow that. Try something like "Did someone drop a tool?", or type help.
+    Did just the duchess turn the statue? > I can't follow that. Try something like "Did someone drop a tool?", or type help.
+    Did the duchess just want to hide the crack? > Yes. That's 1 of 7 links.
+    """)
+}
