@@ -1,5 +1,7 @@
 // The words that she refuses sooner than guess at.
+import ./english/lexicon
 import ./english/wording
+import ./nouns { Noun }
 import ./plays { expect_replies, replies_to }
 import ./plot/plot
 import ./questions { Question }
@@ -80,4 +82,86 @@ test "just isn't dropped before a person, and elsewhere means nothing" {
     Did just the duchess turn the statue? > I can't follow that. Try something like "Did someone drop a tool?", or type help.
     Did the duchess just want to hide the crack? > Yes. That's 1 of 7 links.
     """)
+}
+
+const unclear_reply =
+  `I can't follow that. Try something like "Did someone drop a tool?", or type help.`
+
+test "just is refused before every person, animal, thing and place" {
+  story = plot.generate(21)
+  frame = each(
+    "Was just NAME involved?",
+    "Was there just NAME?",
+    "Was it just NAME?",
+    "Just NAME?",
+    "Did the duchess see just NAME?",
+    "Was the goat near just NAME?",
+    "Did the goat fall because of not just NAME?",
+    "Did the duchess want to hide just NAME?",
+    "Was it the cook, the goat or just NAME?",
+    "Did the goat escape and hit just NAME?",
+    "Did anyone other than just NAME fall?",
+  )
+  nouns = Noun.all.filter(noun => noun != :whoever and not noun.is_a(:time))
+  names = nouns.flat_map(noun => if noun.is_quality() {
+    ["something {noun}"]
+  } else {
+    [noun.label(), "the {noun.label()}", "a {noun.label()}"]
+  })
+
+  others: List<Text> = [
+    "it", "her", "him", "them", "that", "her coat", "the cook's ring", "the thief", "a love letter",
+    "whoever turned it", "someone else", "another animal", "one of the men", "really the cook",
+  ]
+  for name in names + others {
+    expect_refusal(story, frame.replace("NAME", name), unclear_reply)
+  }
+}
+
+fn expect_idle_just(story: Story, line: Text) {
+  said = [line, line.replace(" just ", " ")].map(each => replies_to(story, [each])[0])
+  expect "{line} {said[0]}" == "{line} {said[1]}"
+}
+
+test "just means nothing before a verb, even one that's also a noun" {
+  story = plot.generate(21)
+  frame = each("Did the goat just DEED?", "Did the goat escape and just not DEED?")
+  for phrase, verb in lexicon.plain_forms {
+    expect_idle_just(
+      story,
+      frame.replace("DEED", if verb.shape.has_object { "{phrase} the statue" } else { phrase }),
+    )
+  }
+
+  for phrase in lexicon.gerunds.keys() + lexicon.states.keys() + lexicon.results.keys() {
+    expect_idle_just(story, "Was the goat just {phrase}?")
+  }
+}
+
+test "just means nothing before an event, a time, a quality or a clause" {
+  story = plot.generate(21)
+  for phrase in lexicon.happenings.keys().filter(each => each != "thief") {
+    expect_idle_just(story, "Was it just a {phrase}?")
+  }
+
+  expect_idle_just(
+    story,
+    each(
+      "Was it just her mistake?",
+      "Was it just dark?",
+      "Was the statue turned just this morning?",
+      "Was the statue just heavy?",
+      "Is the statue made of just stone?",
+      "Did it just rain?",
+      "Did it just crack?",
+      "Did the duchess turn it just to hide the crack?",
+      "Did the ladder fall just because of the goat?",
+      "Did the goat escape just before the ladder fell?",
+      "Did the duchess know just that the statue was cracked?",
+      "Was the goat just in the garden?",
+      "Did the goat escape just?",
+      "Was just the zeppelin involved?",
+      "So just who did the duchess see?",
+    ),
+  )
 }
