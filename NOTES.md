@@ -56,6 +56,7 @@ None.
 - "The wind", "the morning" and "the kitchen" assume nothing, and nor does "the cook's kitchen".
 - "Her ring" assumes what "the cook's ring" does. If the question has named two women, the host asks which.
 - A negative question is answered as the positive one, which the host restates. If dropping the "not" would change a reason or a belief, she asks for another wording.
+- "Just" is refused only right before a name, a kind or a pronoun, so it's idle in "just in the garden". It's idle too before a word that she reads as a verb or an adjective, as in "just crack it" or "just heavy". An unknown word, an open question and "when" are pointed out first.
 - "By accident" and "by mistake" mean the same.
 - Ghosts and burglars are never real. If someone believed in one, the host says so, and doesn't call it irrelevant. "The ghost" assumes that someone did, and that it's real if it's said to do, feel or want anything.
 - "Did a ghost scare the vicar?" is restated as his being afraid of one, and gets a yes if he was.

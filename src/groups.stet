@@ -35,6 +35,18 @@ pub data Group { form: Form, parts: List<Part> }
 // What a typed line asks.
 pub type Inquiry = plain(Question) | group(Group)
 
+// Its parts, or for "other than" just the frame.
+pub fn Inquiry.questions(self) -> List<Question> {
+  match self {
+    :plain(question) => [question]
+    :group(group) => group.questions()
+  }
+}
+
+pub fn Group.questions(self) -> List<Question> {
+  if @form is :others(others) { [others.frame] } else { @parts.map(part => part.question) }
+}
+
 // Something false that a part takes for granted.
 pub data Misassumed { part: Part, statement: Statement }
 

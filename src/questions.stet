@@ -55,6 +55,13 @@ pub fn Query.nouns(self) -> List<Noun> {
   }
 }
 
+// Each event that it speaks of, even one that's only wanted, or that says who "whoever" is.
+pub fn Question.events(self) -> List<Event> {
+  parts = @query.statements()
+  parts.map(part => part.event)
+    + (parts.map(part => part.content) + [@whoever]).filter_map(each => each)
+}
+
 // All that must be true for the question to make sense, the most basic first.
 pub fn Question.assumptions(self) -> List<Statement> {
   claim every assumed: Statement { result.has(assumed) == takes_for_granted(self, assumed) }

@@ -96,7 +96,8 @@ test "just is refused before every person, animal, thing and place" {
     "Just NAME?",
     "Did the duchess see just NAME?",
     "Was the goat near just NAME?",
-    "Did the goat fall because of not just NAME?",
+    "Did the goat fall because of just NAME?",
+    "Was not just NAME involved?",
     "Did the duchess want to hide just NAME?",
     "Was it the cook, the goat or just NAME?",
     "Did the goat escape and hit just NAME?",

@@ -1,6 +1,14 @@
 // Works out what a typed question means. It never sees the story, so it can't give any of it away,
 // and it gives up on a question sooner than skip a word that might change the answer.
-part noun_phrases, clauses, connections, follow_ups, lists, deed_lists, joinings, others
+part noun_phrases
+part clauses
+part connections
+part follow_ups
+part lists
+part deed_lists
+part joinings
+part others
+part restrictions
 
 import /src/groups { Form, Group, Inquiry, Named, Others, Part }
 import /src/nouns { Noun }
@@ -60,9 +68,22 @@ type Parser {
   negations_read: List<Int> = [],
 }
 
+// Whether it's a word that she won't take, however the rest of the line is read.
+fn Puzzlement.is_final(self) -> Bool { self is :unknown_word(_) | :open_question | :vague_when }
+
 pub fn inquiry(line: Str, context: Context) -> Inquiry uses nothing {
+  asked = plain_or_group(line, context) catch why {
+    if why.is_final() or not has_a_restriction(line, context, []) { fail why }
+    fail Puzzlement.unclear
+  }
+
+  if has_a_restriction(line, context, asked.questions()) { fail Puzzlement.unclear }
+  asked
+}
+
+fn plain_or_group(line: Str, context: Context) -> Inquiry {
   question = parse(line, context) catch why {
-    if why is :unknown_word(_) | :open_question | :vague_when { fail why }
+    if why.is_final() { fail why }
     if why is :two_questions and about_others(line, context) is some(asked) { return asked }
     layout = Layout.of(line, context) else fail why
     return :group(layout.group(context))

@@ -35,8 +35,19 @@ const punctuation = ascii_set("?!.,;:\"()-")
 // time that it looks ahead.
 pub type Sentence { pub readonly words: Frozen<List<Text>>, at: Size = 0 }
 
+fn unpunctuated(line: Str) -> Text { line.lower_ascii().split_in(punctuation).join(" ") }
+
+// What's on each side of an idle word, wherever the line has it.
+pub fn cut_at(line: Str, idle: Str) -> List<Sentence> {
+  spaced = unpunctuated(line)
+  spaced.words()
+    .list()
+    .split_where(word => word == idle)
+    .map(piece => Sentence.new(piece.join(" ")))
+}
+
 pub fn Sentence.new(line: Str) -> Sentence {
-  spaced = line.lower_ascii().split_in(punctuation).join(" ")
+  spaced = unpunctuated(line)
   var kept = List<Str>()
   for word in spaced.words() {
     is_idle = if word == "then" { kept.last() != "and" } else { idle_words.has(word) }
@@ -83,6 +94,11 @@ pub fn Sentence.accept<T: Copy>(edit self, phrases: Phrases<T>, prefix: Str = ""
   phrase = prefix + @ahead(size)
   @at += size
   phrases.get(phrase)
+}
+
+// The same, without moving.
+pub fn Sentence.peek<T: Copy>(self, phrases: Phrases<T>) -> T? {
+  phrases.get(@ahead(@span(phrases)))
 }
 
 pub fn Sentence.sees(self, cue: Cue) -> Bool { @span(lexicon.cues[Int(cue)]) > 0 }
