@@ -63,3 +63,21 @@ test "the tool was taken before all that the last link tells, and after none of 
     expect_answer(story, "Did the {who} take the {used} after {deed}?", "No")
   }
 }
+
+test "the tool is used in the last deed, and neither before nor after it" {
+  expect_replies(4, """
+    Did the gardener use the trolley and then climb the piano? > Yes.
+    Did the gardener climb the piano and then use the trolley? > Partly.
+    Did the gardener use the trolley before he climbed the piano? > Did the gardener use the trolley before the gardener climbed the piano? Yes.
+    Did the gardener use the trolley after he climbed the piano? > Did the gardener climb the piano before the gardener used the trolley? No.
+    """)
+
+  expect_replies(21, """
+    Was the statue turned before the crowbar was used? > No.
+    Did the duchess turn the statue and then use the crowbar? > Partly.
+    Did the duchess use the crowbar and then turn the statue? > Partly.
+    Did the duchess find the crack and then use the crowbar? > Yes.
+    Did the duchess use the crowbar and turn the statue? > Yes. That's 1 of 7 links.
+    Did the duchess use the crowbar on the statue? > Yes.
+    """)
+}
