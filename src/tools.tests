@@ -1,11 +1,12 @@
 // Whoever did the last deed with a tool took it first.
 import ./english/wording
+import ./host
 import ./nouns { Noun }
 import ./plays { expect_replies, replies_to }
 import ./plot/plot
 import ./questions { Question }
 import ./readings { stories_read }
-import ./statements { event }
+import ./statements { Statement, event }
 import ./stories { Story }
 
 test "the tool was picked up" {
@@ -80,4 +81,45 @@ test "the tool is used in the last deed, and neither before nor after it" {
     Did the duchess use the crowbar and turn the statue? > Yes. That's 1 of 7 links.
     Did the duchess use the crowbar on the statue? > Yes.
     """)
+}
+
+fn came_before(story: Story, first: Statement, second: Statement) -> Bool {
+  host.answer(story, Question { query: :earlier(first, second) }).is_yes()
+}
+
+// Who did what to what, for all that's on record, whether it's told or inferred.
+fn all_deeds(story: Story) -> List<Statement> {
+  var found = List<Statement>()
+  for fact in story.facts {
+    main = fact.statement.event
+    if main.verb.shape.is_action {
+      found.push_unique(event(main.actor, main.verb, main.object).stated())
+    }
+  }
+
+  found
+}
+
+test "the last deed's tool is used after just what that deed is after, and before likewise" {
+  story = plot.generate(each(0..stories_read))
+  (who, used) = doer_and_tool(story) else return
+  last = story.links[story.links.size - 1].main_key()
+  using = event(who, :use, used).stated()
+  expect all_deeds(story).filter(deed => {
+    came_before(story, deed, using) != came_before(story, deed, last)
+      or came_before(story, using, deed) != came_before(story, last, deed)
+  }) == []
+}
+
+// The stove is no tool, and can really be used twice: to bake a pie, and then by being left on.
+test "no tool, and nothing else that serves an aim, is used both before and after the same deed" {
+  story = plot.generate(each(0..stories_read))
+  deeds = all_deeds(story).filter(deed => deed.event.object != :stove)
+  for thing in story.cast(:anything).filter(each => each != :stove) {
+    using = event(:anything, :use, thing).stated()
+    if not story.holds(using) { continue }
+    muddled =
+      deeds.filter(deed => came_before(story, deed, using) and came_before(story, using, deed))
+    expect (thing, muddled) == (thing, [])
+  }
 }
