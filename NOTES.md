@@ -21,6 +21,7 @@ None.
 15. Whatever is ruled out stays ruled out.
 16. The list of what's ruled out gives away nothing that her answers haven't told me.
 17. A question that she refuses wins nothing and rules out nobody.
+18. She never agrees that a tool was used both before and after the same deed.
 
 ## Other rules
 - An essential link is one event of the chain. The player has to say what happened and who or what took part, but needn't also ask whether each event caused the next.
@@ -44,6 +45,7 @@ None.
 - To let a person in is to meet them. To make a thing wet, dirty or clean is to soak, stain or clean it.
 - To use a tool or a place to do something is to do it with that tool or in that place. But to use a tool to find, scare or fool, or to protect the house, says only what it was used for.
 - Whoever did the last deed with a tool took it, on purpose, just before that deed, and had it from then on. That's no theft, and wins no link.
+- The last deed's tool is used once, in that deed, even though the aim is achieved with it too. Whatever else serves the aim is also used once, as soon as it first serves. The stove is no tool, and may be used twice.
 - A tool shares in what's physically done with it, but never on purpose. What does harm by accident wasn't "used".
 - After "because", "before" or "after", a pronoun means what the same question has named, if anything fits. But the "it" of "turned it" is still whatever was last agreed to be turned.
 - Once a question has something spilled, dropped or thrown on a thing, an "it" that's damaged, or has a crack or a stain, is that thing. That holds for the rest of the question, and for the next that she answers, unless that names another thing as an object first. "In" counts as "on". It needs no yes if the thing was called "the", and of several it's the last.

@@ -203,13 +203,32 @@ fn chain_facts(links: [Link]) -> List<Fact> {
         is_aim: beat.is_aim,
       }
 
-      facts.push(Fact { statement, origin: :chain(position) })
-      facts += inferences(beat, statement)
-        .map(each => Fact { statement: each, origin: :chain(position) })
+      facts.push(dated(statement, position, facts))
+      for inferred in inferences(beat, statement) { facts.push(dated(inferred, position, facts)) }
     }
   }
 
   facts
+}
+
+// A link uses a thing once. To hide the crack with the crowbar that turned the statue says more of
+// that use, and isn't a second one.
+fn dated(take statement: Statement, now: Position, so_far: [Fact]) -> Fact {
+  claim result.statement == old statement
+  claim result.origin is :chain(position) and position.link == now.link
+
+  main = statement.event
+  if main.verb == :use {
+    for fact in so_far {
+      :chain(then) = fact.origin else continue
+      earlier = fact.statement.event
+      if then.link == now.link and earlier.verb == :use and earlier.object == main.object {
+        return Fact { statement, origin: :chain(then) }
+      }
+    }
+  }
+
+  Fact { statement, origin: :chain(now) }
 }
 
 // What follows from a beat, which is `statement` once it's staged.

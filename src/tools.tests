@@ -92,7 +92,9 @@ fn all_deeds(story: Story) -> List<Statement> {
   var found = List<Statement>()
   for fact in story.facts {
     main = fact.statement.event
-    if main.verb.shape.is_action {
+    if main.verb == :go {
+      found.push_unique(fact.statement)  // For rain to fall and to come in are two deeds.
+    } else if main.verb.shape.is_action {
       found.push_unique(event(main.actor, main.verb, main.object).stated())
     }
   }
@@ -118,8 +120,11 @@ test "no tool, and nothing else that serves an aim, is used both before and afte
   for thing in story.cast(:anything).filter(each => each != :stove) {
     using = event(:anything, :use, thing).stated()
     if not story.holds(using) { continue }
-    muddled =
-      deeds.filter(deed => came_before(story, deed, using) and came_before(story, using, deed))
+
+    // The gardener sees the piano when he moves it, and again after he has stood on it.
+    muddled = deeds
+      .filter(deed => thing.is_a(:tool) or deed.event.verb != :see)
+      .filter(deed => came_before(story, deed, using) and came_before(story, using, deed))
     expect (thing, muddled) == (thing, [])
   }
 }
