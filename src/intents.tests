@@ -1,5 +1,11 @@
 // What was done on purpose, and what by accident.
-import ./plays { expect_replies }
+import ./equivalents { showcase }
+import ./plays { expect_replies, replies_to }
+import ./plot/plot
+import ./readings { stories_read }
+import ./statements { Statement, event }
+import ./stories { Story }
+import ./verbs { Verb }
 
 test "a scare that nobody meant wasn't on purpose" {
   expect_replies(9, """
@@ -22,4 +28,66 @@ test "the tool that was used on purpose was meant to be" {
     Did the duchess use the crowbar on purpose? > Yes.
     Did the duchess want to use the crowbar? > Yes.
     """)
+}
+
+// Her answer, without her wording or any news of progress.
+fn verdict(story: Story, line: Text) -> Text {
+  text = replies_to(story, [line])[0]
+  (text.cut_text("? ").1 else text).cut('.').0
+}
+
+test "whatever is on record as done on purpose that night was wanted" {
+  story = plot.generate(each(0..stories_read))
+  unwanted = story.facts.map(fact => fact.statement.event).filter(deed => {
+    deed.manner == :on_purpose
+      and story.holds(deed.plus(:time, :night).stated())
+      and not story.holds(Statement { event: event(deed.actor, :want), content: deed })
+  })
+
+  expect unwanted == []
+}
+
+test "if she agrees that someone did something on purpose, she agrees that they wanted to" {
+  story = plot.generate(each(showcase))
+  verbs = Verb.all.filter(verb => verb.shape.is_action and not verb.phrases.is_empty())
+  for who in story.cast(:alive) {
+    deeds = verbs.map(verb => {
+      phrase = verb.phrases.cut(',').0
+      if verb.shape.has_object { "{phrase} something" } else { "{phrase}" }
+    })
+
+    for deed in deeds + ["forget to close something"] {
+      lines: List<Text> = ["Did the {who} {deed} on purpose?", "Did the {who} deliberately {deed}?"]
+      for line in lines.filter(each => verdict(story, each) == "Yes") {
+        if verdict(story, line.replace("?", " last night?")) != "Yes" { continue }
+        expect "{line} {verdict(story, "Did the {who} want to {deed}?")}" == "{line} Yes"
+      }
+    }
+  }
+}
+
+test "every scare is an accident, which gets all that the plain question does" {
+  story = plot.generate(each(showcase))
+  causes = story.cast(:alive).map(each => "the {each}")
+    + ["someone", "a ghost", "the burglar", "a fire", "the noise"]
+  for cause in causes {
+    for who in story.cast(:person).map(each => "the {each}") + ["someone"] {
+      line = "Did {cause} scare {who}"
+      said = ["", " by accident", " on purpose"].map(how => replies_to(story, ["{line}{how}?"])[0])
+      plain = said[0].cut_text("? ").1 else said[0]
+      if plain.starts_with("Yes") {
+        expect said[2].ends_with("No.") and said[1].ends_with(plain)
+        expect said[1].size == plain.size or said[1].contains(" scare {who} by accident? ")
+        expect said[2].size == 3 or said[2].contains(" scare {who} on purpose? ")
+      } else {
+        expect (line, said[1..].all(each => each.contains("That assumes"))) == (line, true)
+      }
+    }
+  }
+
+  for who in story.cast(:person) {
+    if verdict(story, "Was the {who} afraid?") != "Yes" { continue }
+    expect verdict(story, "Was the {who} accidentally scared?") == "Yes"
+    expect verdict(story, "Was the {who} deliberately scared?") == "No"
+  }
 }
