@@ -304,6 +304,8 @@ fn consequences(statement: Statement) -> List<Statement> {
     follows.push(Event { ..main, object: aim.object })
   }
 
+  // Nobody in a story is scared on purpose.
+  if main.verb == :fear { follows.push(Event { ..main, manner: :by_accident }) }
   if main.verb.is_a_way_to(:damage) {
     follows.push(event(:damage, :exist).plus(:location, main.object))
   }
@@ -324,9 +326,10 @@ fn consequences(statement: Statement) -> List<Statement> {
   statements + follows.map(each => each.stated()) + awareness(main)
 }
 
-// People know what they do, unless it's by accident.
+// People know what they feel, and what they do unless it's by accident.
 fn awareness(main: Event) -> List<Statement> {
-  if not main.actor.is_a(:person) or main.manner == :by_accident { return [] }
+  is_unwitting = main.manner == :by_accident and main.verb.shape != :relation
+  if not main.actor.is_a(:person) or is_unwitting { return [] }
   [Statement { event: event(main.actor, :know), content: main }]
 }
 

@@ -146,7 +146,7 @@ fn Parser.complement(edit self, subject: Noun, lead: Lead) -> Query {
     // "Drunk" and "caught" are passives in "the tea was drunk" and "it was caught by the cook".
     has_doer = @words.sees(:by) and not @words.is_at(lexicon.manners) and not verb.shape.has_object
     is_passive = has_doer or (verb == :drunk and subject.is_a(:liquid))
-    if not is_passive or @words.position() != start + passive_span { return @state(subject, verb) }
+    if not is_passive or @words.position() != start + passive_span { return @state(subject, verb, lead) }
     @words.rewind(start)
   }
 
@@ -176,15 +176,16 @@ fn Parser.result(edit self, deed: Event) -> Query {
   query
 }
 
-fn Parser.state(edit self, subject: Noun, verb: Verb) -> Query {
+fn Parser.state(edit self, subject: Noun, verb: Verb, lead: Lead) -> Query {
   if not verb.shape.has_object { return @completed(event(subject, verb)) }
-  if @introduced(subject, verb) is some(query) { return query }
+  if @introduced(subject, verb, lead) is some(query) { return query }
 
   // The preposition may have been read already, as the last word of "afraid of".
   has_preposition =
     @words.skip(:regarding) or lexicon.prepositions.has(@words.words[@words.position() - 1])
   target = if has_preposition { @noun_phrase() } else { none }
-  @completed(event(subject, verb, target else :anything))
+  manner = if verb == :fear { lead.manner } else { none }  // "Was he deliberately scared?"
+  @completed(Event { actor: subject, verb, object: target else :anything, manner })
 }
 
 fn Parser.identity(edit self, subject: Noun) -> Query {
@@ -239,7 +240,7 @@ fn Parser.active(edit self, subject: Noun, forms: Phrases<Verb>, lead: Lead) -> 
 
   start = @words.position()
   @verb = @words.accept(forms)
-  if @verb is some(first) and @introduced(subject, first) is some(query) { return query }
+  if @verb is some(first) and @introduced(subject, first, lead) is some(query) { return query }
   @words.rewind(start)
 
   (verb, named) = @verb_and_object(forms)

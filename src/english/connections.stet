@@ -161,11 +161,11 @@ fn Parser.wish(edit self, holder: Noun, subject: Noun?, wanting_start: Int? = no
 }
 
 // Reads the clause that `verb` introduces, or nothing if it doesn't introduce one here.
-fn Parser.introduced(edit self, subject: Noun, verb: Verb) -> Query? {
+fn Parser.introduced(edit self, subject: Noun, verb: Verb, lead: Lead) -> Query? {
   if @is_describing { return none }
   var trial = copy self
   query = try match verb {
-    :want | :forget | :tell => trial.infinitive(subject, verb)
+    :want | :forget | :tell => trial.infinitive(subject, verb, lead)
     :believe => trial.thought(subject, :believe, if_ahead: :foresee)
     :fear | :worry => trial.thought(subject, :believe, if_ahead: :fear)
     :know | :see | :hear => trial.thought(subject, :know, if_ahead: :know)
@@ -190,13 +190,15 @@ fn Parser.sees_effect(self) -> Bool {
   trial.sees_noun_phrase() and not trial.words.is_at(lexicon.adverbs)
 }
 
-fn Parser.infinitive(edit self, subject: Noun, verb: Verb) -> Query? {
+fn Parser.infinitive(edit self, subject: Noun, verb: Verb, lead: Lead) -> Query? {
   wanting_start: Int? = if verb == :want { @clause_start } else { none }
   doer = @noun_phrase() else subject
   has_to = @words.skip(:purpose) or @skip_and_of_try()
   if not (has_to and (@sees_verb() or not @sees_noun_phrase())) { return none }
   var main = event(subject, verb), aim = try @wish(subject, doer, wanting_start).content
-  if verb == :forget { main.manner = aim.manner.take() }  // It's the forgetting that's accidental.
+
+  // It's the forgetting that's accidental.
+  if verb == :forget { main.manner = aim.manner.take() else lead.manner }
   :whether(Statement { event: main, content: aim })
 }
 

@@ -126,5 +126,17 @@ fn with_fitting_object(said: Event) -> Event? {
 // not for what someone wanted, since to want to scare someone isn't to want to be feared.
 pub fn as_experienced(main: Event) -> Event {
   if main.verb != :scare { return main }
-  Event { actor: main.object, verb: :fear, object: main.actor, details: main.details }
+  Event { ..main, actor: main.object, verb: :fear, object: main.actor }
+}
+
+// The other way round. "On purpose" and "by accident" are said of the scaring, and not of the fear.
+pub fn as_scaring(fear: Event) -> Event {
+  Event { ..fear, actor: fear.object, verb: :scare, object: fear.actor }
+}
+
+// The main event, as the host words it.
+pub fn as_spoken(said: Statement) -> Event {
+  main = said.event
+  is_a_scare = main.verb == :fear and main.manner is not none and said.content is none
+  if is_a_scare { as_scaring(main) } else { main }
 }

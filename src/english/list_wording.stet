@@ -22,7 +22,7 @@ pub fn any_as_assumption(assumed: [Misassumed], form: Form) -> Text {
     question = each.part.question
     Worded {
       text: as_assumption(each.statement, question),
-      subject: clause(each.statement, question).subject,
+      subject: clause(as_asked(each.statement, question), question).subject,
       part: each.part,
     }
   })

@@ -3,6 +3,7 @@ import /src/groups { Group, Named, Part }
 import /src/nouns { Noun }
 import /src/questions { Query, Question }
 import /src/statements { Event, event }
+import ./idioms
 
 data Naming { named: Named, question: Int, is_in_a_list: Bool }
 
@@ -101,7 +102,7 @@ fn in_order(question: Question) -> List<Noun> {
   var nouns = List<Noun>()
   if question.query is :is_a(noun, kind) { nouns += [noun, kind] }
   for said in question.query.statements() {
-    nouns += spoken(said.event) + (said.content.map(content => spoken(content)) else [])
+    nouns += spoken(idioms.as_spoken(said)) + (said.content.map(content => spoken(content)) else [])
   }
 
   if question.whoever is some(deed) {

@@ -5,6 +5,7 @@ import /src/groups { Form, Group, Misassumed, Others, Part }
 import /src/nouns { Noun }
 import /src/questions { Question }
 import /src/statements { Detail, Event, Statement }
+import ./idioms
 import ./inflection { participle, past }
 import ./lexicon
 
@@ -80,8 +81,17 @@ fn around(text: Str, phrase: Str) -> (Text, Text)? {
 }
 
 pub fn as_assumption(assumed: Statement, question: Question) -> Text {
-  cleft = question.cleft else return as_statement(assumed, question)
-  as_statement(assumed, Question { ..question, definite: question.definite + cleft.definite })
+  said = as_asked(assumed, question)
+  cleft = question.cleft else return as_statement(said, question)
+  as_statement(said, Question { ..question, definite: question.definite + cleft.definite })
+}
+
+// What "scare … on purpose" assumes is worded with "scare" too.
+fn as_asked(assumed: Statement, question: Question) -> Statement {
+  is_a_scare = assumed.event.verb == :fear
+    and question.query.statements()
+      .any(part => idioms.as_spoken(part).verb == :scare and part.entails(assumed))
+  if is_a_scare { idioms.as_scaring(assumed.event).stated() } else { assumed }
 }
 
 // Words a part of the question.
@@ -95,6 +105,10 @@ fn as_cause(cause: Statement, question: Question) -> Text {
 }
 
 fn clause(statement: Statement, question: Question) -> Clause {
+  literally(Statement { ..statement, event: idioms.as_spoken(statement) }, question)
+}
+
+fn literally(statement: Statement, question: Question) -> Clause {
   main = statement.event
   var built = if statement.content is some(content) {
     attitude(main, content, question)
@@ -178,7 +192,7 @@ fn attitude(main: Event, content: Event, question: Question) -> Clause {
   is_own = is_infinitive and content.actor == main.actor
 
   // One's own aim has no subject, and any actor will keep it out of the passive.
-  inner = clause(
+  inner = literally(
     Event { ..content, actor: if is_own { :person } else { content.actor } }.stated(),
     question,
   )

@@ -81,7 +81,7 @@ pub fn deceived(edit cast: Casting, witness: Noun, figment: Noun, place: Noun) -
     key(belief, event(witness, :see, figment).plus(:location, place)),
     key(belief, event(witness, :hear, figment).plus(:location, place)),
     step(event(witness, :fear, seen)),
-    key(event(witness, :fear, figment)),
+    key(slipped(witness, :fear, figment)),
   ]
 
   if figment == :burglar {
@@ -117,7 +117,7 @@ pub fn alarmed(edit cast: Casting, witness: Noun, place: Noun) -> List<Link> {
       key(event(witness, :believe), event(:anything, :burn, :house)),
       key(event(witness, :believe), event(:fire, :exist).plus(:location, :house)),
       step(event(witness, :believe), event(:damage, :exist).plus(:location, :house)),
-      key(event(witness, :fear, :fire)),
+      key(slipped(witness, :fear, :fire)),
       key(event(witness, :fear), event(:anything, :burn, :house)),
     ],
   }
