@@ -22,6 +22,7 @@ None.
 16. The list of what's ruled out gives away nothing that her answers haven't told me.
 17. A question that she refuses wins nothing and rules out nobody.
 18. She never agrees that a tool was used both before and after the same deed.
+19. If she agrees that someone did something on purpose that night, she agrees that they wanted to.
 
 ## Other rules
 - An essential link is one event of the chain. The player has to say what happened and who or what took part, but needn't also ask whether each event caused the next.
@@ -30,7 +31,7 @@ None.
 - A wrong guess gets a plain no if it has a verb or a noun in common with the chain, or names nobody and nothing in particular. Otherwise it's irrelevant. "Someone" counts as neither in common nor in particular. So "Did anyone die?" gets a plain no.
 - A right guess at who owns or has a particular thing or animal with no part in the chain gets "Yes, but that's irrelevant." All else that's always so gets a plain yes, including who owns the house, or "an animal".
 - "Somebody thought so" is for a belief, and not for a fear. To be afraid that something would or might happen is a fear, but to be afraid that it had is to think so.
-- Whoever did something on purpose that night wanted to, beforehand.
+- What was done on purpose that night was wanted beforehand, and a routine chore, such as baking the pie, all along. Whoever handles a thing sees it, but neither on purpose nor by accident.
 - Every event in the chain is a cause of all that comes later in it, but finding a crack doesn't cause it, and nothing causes a thing to be where it always is.
 - "Because of" accepts whatever has had a part in the chain by then, with two exceptions. A place is never a cause. A thing that an accident only befalls, by striking, cracking, staining or soaking it, is no cause of anything in that link, though it's a cause of later links. A ladder that's knocked over has been struck.
 - The last deed's aim was wanted, and if it was achieved then achieved, in the place and with or on the things that served it. Those things were used. They are the deed's tool, the scarecrow, the teapot, the piano that's stood on, the air that dries, and whatever is to look like a guard. A lost jewel isn't looked for in the teapot.

@@ -264,7 +264,9 @@ fn goes_without_saying(reading: [Statement], told: Statement) -> Bool {
   if main.verb is :exist | :matter { return true }
   if told.content is some(deed) {
     is_own = deed.actor == main.actor and main.verb is :know | :want
-    return is_own and is_read(reading, deed.stated())
+    is_of_a_tool =
+      main.verb == :want and deed.verb == :use and goes_without_saying(reading, deed.stated())
+    return is_own and (is_read(reading, deed.stated()) or is_of_a_tool)
   }
 
   main.actor.is_a(:person) and reading.any(read => {

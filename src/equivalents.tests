@@ -154,7 +154,9 @@ fn disagreements(story: Story) -> List<Text> {
 }
 
 // Between them, these stories have every kind of link.
-pub const showcase = [0, 1, 2, 3, 4, 5, 6, 8, 9, 10, 14, 15, 16, 19, 23, 26, 30, 40, 43, 47, 58, 132]
+pub const showcase = [
+  0, 1, 2, 3, 4, 5, 6, 8, 9, 10, 14, 15, 16, 19, 23, 26, 30, 40, 43, 47, 58, 132,
+]
 
 test "a question gets the same answer from either side, about anyone and anything" {
   expect disagreements(plot.generate(each(showcase))) == []

@@ -191,7 +191,9 @@ fn chain_facts(links: [Link]) -> List<Fact> {
       if at == first_deed {
         beats_so_far += 1
         resolve = Position { link: index, beat: beats_so_far }
-        facts += intentions(link).map(wish => Fact { statement: wish, origin: :chain(resolve) })
+        wishes =
+          link.beats.filter(each => is_willed(each)).flat_map(each => intentions(each, link.place))
+        facts += wishes.map(wish => Fact { statement: wish, origin: :chain(resolve) })
       }
 
       if at == 0 or not beat.is_retold { beats_so_far += 1 }
@@ -204,7 +206,10 @@ fn chain_facts(links: [Link]) -> List<Fact> {
       }
 
       facts.push(dated(statement, position, facts))
-      for inferred in inferences(beat, statement) { facts.push(dated(inferred, position, facts)) }
+      routine = if beat.kind == :given { intentions(beat, link.place) } else { [] }
+      for inferred in inferences(beat, statement) + routine {
+        facts.push(dated(inferred, position, facts))
+      }
     }
   }
 
@@ -242,17 +247,18 @@ fn inferences(beat: Beat, statement: Statement) -> List<Statement> {
   }
 }
 
-// What's given is routine, and is nobody's motive.
+// A link's deeds have been wanted since before the first of them. What's given is routine, and was
+// wanted all along.
 fn is_willed(beat: Beat) -> Bool {
   beat.kind != :given and beat.statement.event.manner == :on_purpose
 }
 
-// To do something on purpose is to have wanted to, since before the link's first such deed.
-fn intentions(link: Link) -> List<Statement> {
-  link.beats.filter(beat => is_willed(beat)).map(beat => {
-    deed = staged(beat, link.place).event
-    Statement { event: event(deed.actor, :want), content: deed }
-  })
+// To do something on purpose is to have wanted to. That goes for using its tool too.
+fn intentions(beat: Beat, place: Noun?) -> List<Statement> {
+  statement = staged(beat, place)
+  ([statement] + inferences(beat, statement))
+    .filter(each => each.event.manner == :on_purpose)
+    .map(each => Statement { event: event(each.event.actor, :want), content: each.event })
 }
 
 // The chain runs its course in one night, but what's given, and how people feel, was so all day.
@@ -371,7 +377,9 @@ fn side_effects(main: Event) -> List<Event> {
   var follows = List<Event>()
   if not main.actor.is_creature() { return follows }
   is_handled = main.verb.is_a_way_to(:touch) and main.manner == :on_purpose
-  if is_handled { follows.push(Event { ..main, verb: :see }) }
+
+  // Nobody moves a thing in order to see it.
+  if is_handled { follows.push(Event { ..main, verb: :see, manner: none }) }
 
   // Whoever glimpses a donkey and takes it for a ghost doesn't know about the donkey.
   is_glimpse = main.verb is :see | :hear and main.manner == :by_accident

@@ -146,7 +146,10 @@ fn Parser.complement(edit self, subject: Noun, lead: Lead) -> Query {
     // "Drunk" and "caught" are passives in "the tea was drunk" and "it was caught by the cook".
     has_doer = @words.sees(:by) and not @words.is_at(lexicon.manners) and not verb.shape.has_object
     is_passive = has_doer or (verb == :drunk and subject.is_a(:liquid))
-    if not is_passive or @words.position() != start + passive_span { return @state(subject, verb, lead) }
+    if not is_passive or @words.position() != start + passive_span {
+      return @state(subject, verb, lead)
+    }
+
     @words.rewind(start)
   }
 
