@@ -64,6 +64,7 @@ None.
 - Ghosts and burglars are never real. If someone believed in one, the host says so, and doesn't call it irrelevant. "The ghost" assumes that someone did, and that it's real if it's said to do, feel or want anything.
 - "Did a ghost scare the vicar?" is restated as his being afraid of one, and gets a yes if he was.
 - Every scare is an accident. "Scare … on purpose" gets a no, and "scare … by accident" gets what the plain question does. Both assume the scare, and she words them, and what they assume, with "scare".
+- She refuses an "on purpose" that her wording would lose, as in "Did the goat go into the garden on purpose?" or "…deliberately cause the crack?"
 - A link can be established in several ways, such as by what was dropped or by what it broke. The host then tells the whole of that link.
 - Hints cost nothing, and work back from the scene: a nudge, then a broad question, then the exact one.
 - Giving up tells the story. Quitting, or the end of input, doesn't. All of these exit with 0.

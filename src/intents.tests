@@ -91,3 +91,16 @@ test "every scare is an accident, which gets all that the plain question does" {
     expect verdict(story, "Was the {who} deliberately scared?") == "No"
   }
 }
+
+test "she never says yes to a question whose on purpose she has dropped" {
+  story = plot.generate(21)
+  line = each(
+    "Did the goat go into the garden on purpose?",
+    "Did the goat deliberately cause the crack?",
+    "Did the goat deliberately make the ladder fall?",
+    "Was the goat deliberately involved?",
+    "Did the duchess deliberately see that the statue was cracked?",
+  )
+  expect verdict(story, line) == "I can't follow that"
+  expect verdict(story, "Did the duchess deliberately try to hide the crack?") == "Yes"
+}

@@ -130,7 +130,15 @@ fn Parser.question(edit self) -> Question {
     fail Puzzlement.negative
   }
 
-  Question { ..@finish(query), is_taken_as_true: is_granted }
+  question = Question { ..@finish(query), is_taken_as_true: is_granted }
+  if drops_on_purpose(@words.words, question) { fail Puzzlement.unclear }
+  question
+}
+
+// To go to the garden is read as being in it, and a yes to that mustn't pass for "on purpose".
+fn drops_on_purpose(words: [Text], question: Question) -> Bool {
+  words.any(word => lexicon.manners.get(word) == :on_purpose)
+    and not question.events().any(said => said.manner == :on_purpose or said.verb == :want)
 }
 
 // It may mean "before", "after", "while" or "because". In "…, and when?" it joins nothing.
