@@ -1,5 +1,10 @@
 // When "it" is the crack, the stain, the smoke, the fire or the noise.
-import ./plays { expect_replies }
+import ./equivalents { showcase }
+import ./nouns { Noun }
+import ./plays { expect_replies, replies_to }
+import ./plot/plot
+import ./statements { event }
+import ./stories { Story }
 
 test "it can be the crack that she has just agreed to" {
   expect_replies(21, """
@@ -18,4 +23,112 @@ test "it can be the crack that she has just agreed to" {
     Was there smoke? > Yes.
     Did the vicar smell it? > Did the vicar smell the smoke? Yes.
     """)
+}
+
+// Her reply to the last of these lines, which are parted by "|".
+fn last_reply(story: Story, lines: Text) -> Text {
+  said = replies_to(story, lines.split('|').map(line => "{line}"))
+  said[said.size - 1]
+}
+
+// Each of these gets a yes, and names just the TRACE.
+const ways_to_name = [
+  "Was there any TRACE?",
+  "Was the TRACE involved?|notes|Did the zeppelin land?",
+  "Was there a TRACE or a gun?",
+  "Was anything other than the TRACE involved?",
+  "Was there a TRACE?|Did something make it?",
+]
+
+// In each of these, IT has to mean the trace.
+const ways_to_follow_up = [
+  "Did the duchess hide IT?",
+  "Did anyone want to cover IT up?",
+  "Did someone find IT in the garden?",
+  "Did someone see IT?",
+  "Did someone notice IT before the THING was moved?",
+  "Did someone smell or hear IT?",
+  "Did anyone other than the duchess make IT?",
+  "Did the THING make IT?",
+  "Did the THING cause IT?",
+  "Did an animal cause IT?",
+  "Did someone move the THING to hide IT?",
+  "Did someone move it so that nobody would see IT?",
+  "Did someone want IT to be found?",
+  "Was it the duchess who found IT?",
+  "Was IT hidden?",
+  "Did IT get hidden on purpose?",
+  "Was IT seen, heard or smelled?",
+  "Was IT made by an animal?",
+  "Was IT caused by a person?",
+  "Did IT come from the stove?",
+  "Was IT from the garden?",
+  "Did someone think that IT came from a ghost?",
+]
+
+fn traces_in(story: Story) -> List<Noun> {
+  story.cast(:anything).filter(noun => noun is :crack | :stain | :smoke | :fire | :noise)
+}
+
+test "in every story, such an it gets what the name would" {
+  story = plot.generate(each(showcase))
+  for trace in traces_in(story)
+      .filter(each => story.holds(event(:anything, :make, each).stated())) {
+    for first in ways_to_name {
+      for second in ways_to_follow_up {
+        lines = "{first}|{second}"
+          .replace("TRACE", trace.name)
+          .replace("THING", story.ending().object.name)
+        said = ["it", "the {trace}"].map(name => last_reply(story, lines.replace("IT", name)))
+
+        // She leaves out her wording if it's the player's.
+        expect (lines, said[0].ends_with(said[1])) == (lines, true)
+        expect (lines, said[0].contains(" {trace}") and not said[0].starts_with("I "))
+          == (lines, true)
+      }
+    }
+  }
+}
+
+test "any other it is what it would be after a yes about something else" {
+  story = plot.generate(21)
+  second = each(
+    "Did the duchess turn it?",
+    "Did the duchess look for it?",
+    "Did the duchess see it fall?",
+    "Did the duchess find a crack on it?",
+    "Did the duchess hide behind it?",
+    "Did the duchess hide something with it?",
+    "Did the goat make it fall?",
+    "Did the goat make it dirty?",
+    "Did the goat cause it to fall?",
+    "Did the statue hit it?",
+    "Did it hide something?",
+    "Did it make a noise?",
+    "Did it come into the garden?",
+    "Did a noise come from it?",
+    "Was it made of stone?",
+    "Was it in the garden?",
+    "Was it large?",
+  )
+  expect last_reply(story, "Was there a crack?|{second}")
+    == last_reply(story, "Was there damage?|{second}")
+}
+
+test "it takes a yes, to the last question, about just one" {
+  before = each(
+    "Did the cook find the crack?",
+    "Was there a crack or a stain?",
+    "Were there a crack and a gun?",
+    "Was the statue cracked?",
+    "Was there a crack?|Was it dark?",
+    "Was there a crack?|Did the cook hide it?",
+  )
+  expect last_reply(plot.generate(21), "{before}|Did the duchess see it?")
+    .starts_with("Did the duchess see the statue? Yes.")
+}
+
+test "a crack is named even if her wording has it as a verb" {
+  expect last_reply(plot.generate(21), "Did the goat make a crack in it?|Did the duchess see it?")
+    == "Did the duchess see the crack? Yes."
 }
