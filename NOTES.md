@@ -50,6 +50,7 @@ None.
 - A tool shares in what's physically done with it, but never on purpose. What does harm by accident wasn't "used".
 - After "because", "before" or "after", a pronoun means what the same question has named, if anything fits. But the "it" of "turned it" is still whatever was last agreed to be turned.
 - Once a question has something spilled, dropped or thrown on a thing, an "it" that's damaged, or has a crack or a stain, is that thing. That holds for the rest of the question, and for the next that she answers, unless that names another thing as an object first. "In" counts as "on". It needs no yes if the thing was called "the", and of several it's the last.
+- For an "it" that's a crack, a stain, smoke, a fire or a noise, the next question is the next that she answers, so a command, a refusal or a false assumption in between doesn't count. "Partly." is no yes. "Make a crack in the statue" names the crack, and so does "other than the crack".
 - In "Did she drop the hammer and break it?", the damaged "it" is the thing that the list named, whatever was last agreed to be broken.
 - "Whoever" means a person if one did it, and otherwise an animal. "Whatever" may mean a thing.
 - The chain runs its course in one night. The red herrings happened that afternoon. The scene is there in the morning, as is any crack or stain.

@@ -228,6 +228,9 @@ pub fn Noun.is_creature(self) -> Bool { @is_a(:person) or @is_a(:animal) }
 // Whether it's neither a person, an animal, a place nor a time.
 pub fn Noun.is_thing(self) -> Bool { not (@is_creature() or @is_a(:place) or @is_a(:time)) }
 
+// What's left behind or given off.
+pub fn Noun.is_trace(self) -> Bool { self is :crack | :stain | :smoke | :fire | :noise }
+
 // People in a story may believe in these, but they're never really there.
 pub fn Noun.is_figment(self) -> Bool { self is :ghost | :burglar }
 

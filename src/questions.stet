@@ -36,6 +36,8 @@ pub data Question {
   // It says "whatever", and so may mean a tool sooner than whoever held it.
   is_whatever: Bool = false,
   cleft: Cleft? = none,
+  // The crack of "make a crack in the statue", which the query has only as its verb.
+  marks_made: List<Noun> = [],
 }
 
 pub fn Query.statements(self) -> List<Statement> {

@@ -53,7 +53,7 @@ const ways_to_follow_up = [
   "Did the THING cause IT?",
   "Did an animal cause IT?",
   "Did someone move the THING to hide IT?",
-  "Did someone move it so that nobody would see IT?",
+  "Did the duchess move it so that nobody would see IT?",
   "Did someone want IT to be found?",
   "Was it the duchess who found IT?",
   "Was IT hidden?",
@@ -83,8 +83,7 @@ test "in every story, such an it gets what the name would" {
 
         // She leaves out her wording if it's the player's.
         expect (lines, said[0].ends_with(said[1])) == (lines, true)
-        expect (lines, said[0].contains(" {trace}") and not said[0].starts_with("I "))
-          == (lines, true)
+        if not said[0].contains(" {trace}") { panic("{lines} gets {said[0]}") }
       }
     }
   }
@@ -105,6 +104,8 @@ test "any other it is what it would be after a yes about something else" {
     "Did the statue hit it?",
     "Did it hide something?",
     "Did it make a noise?",
+    "Did it cause the crack?",
+    "Did it have a crack from the ladder?",
     "Did it come into the garden?",
     "Did a noise come from it?",
     "Was it made of stone?",

@@ -25,6 +25,7 @@ fn Parser.clause(edit self) -> Query {
 
 fn Parser.predicate(edit self, subject: Noun, start: Lead) -> Query {
   if @harm_to_subject(subject, start) is some(query) { return query }
+  if @trace_as_subject(subject, start) is some(query) { return query }
   @subject = subject
   @first_subject = @first_subject else subject
   @mark_deed(subject, start)
@@ -248,7 +249,9 @@ fn Parser.active(edit self, subject: Noun, forms: Phrases<Verb>, lead: Lead) -> 
 
   (verb, named) = @verb_and_object(forms)
   is_harmful = verb.is_a_way_to(:damage) or verb == :overflow  // "It flooded the piano."
-  target = if is_harmful and named is some(noun) { some(@as_harmed(noun)) } else { named }
+  var target = named
+  if named is some(noun) and is_harmful { target = @as_harmed(noun) }
+  if named is some(noun) and suits_a_trace(verb) { target = @as_trace(noun) }
   if verb != :use { @first_object = @first_object else target }
 
   // "It hung there."

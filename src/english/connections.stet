@@ -132,7 +132,11 @@ fn Parser.effect(edit self) -> Statement {
   if @happening() is some(named) { return named.stated() }
   affected = @noun_phrase() else fail @stuck()
   _ = @words.skip(:purpose)
-  if @words.is_done() { event(affected, :exist).stated() } else { @inner_statement(affected) }
+  if @words.is_done() {
+    event(@as_trace(affected), :exist).stated()
+  } else {
+    @inner_statement(affected)
+  }
 }
 
 // `wanting_start` is where the clause began that has the "want", if there is one.

@@ -21,6 +21,8 @@ pub type Context {
   mentioned: List<Noun>,
   // What the latest question had something spilled, dropped or thrown on.
   pub readonly struck: Noun? = none,
+  // The one crack, stain, smoke, fire or noise that the latest question named, if it got a yes.
+  pub readonly trace: Noun? = none,
   pub readonly namings: Namings = Namings.new(),
 }
 
@@ -37,6 +39,7 @@ pub fn Context.new(take ending: Event) -> Context {
 pub fn Context.remember(edit self, question: Question, is_confirmed: Bool) {
   @namings.add(question, is_confirmed)
   @struck = last_struck(question, is_confirmed)
+  @trace = if is_confirmed { only_trace(named_in(question)) } else { none }
   @take_in(question, is_confirmed)
 }
 
@@ -60,6 +63,7 @@ fn Context.take_in(edit self, question: Question, is_confirmed: Bool) {
 // It isn't told which parts were true, so no later pronoun can give that away.
 pub fn Context.remember_group(edit self, group: Group, is_confirmed: Bool) {
   @namings.add_group(group, is_confirmed)
+  @trace = if is_confirmed { only_trace(named_in_group(group)) } else { none }
   if group.form is :others(others) {
     @struck = last_struck(others.frame, is_confirmed)
     if is_confirmed and others.frame.query.statements() is [said] {
@@ -93,6 +97,22 @@ pub fn struck_in(main: Event) -> Noun? {
 fn last_struck(question: Question, is_confirmed: Bool) -> Noun? {
   things = question.query.statements().filter_map(said => struck_in(said.content else said.event))
   things.last_where(thing => is_confirmed or question.definite.has(thing))
+}
+
+fn named_in(question: Question) -> List<Noun> {
+  question.query.nouns()
+    + (question.whoever.map(deed => deed.nouns()) else [])
+    + question.marks_made
+}
+
+fn named_in_group(group: Group) -> List<Noun> {
+  named = group.questions().flat_map(question => named_in(question))
+  if group.form is :others(others) { named + others.left_out.map(each => each.noun) } else { named }
+}
+
+fn only_trace(named: [Noun]) -> Noun? {
+  trace = try named.first_where(noun => noun.is_trace())
+  if named.all(noun => noun == trace or not noun.is_trace()) { trace } else { none }
 }
 
 const broad_kinds: [Noun] = [:person, :animal, :alive, :tool, :object, :place, :time]

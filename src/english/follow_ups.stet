@@ -9,8 +9,10 @@ fn Parser.pronoun(edit self) -> Noun? {
   word: Text = try @words.words.get(@words.position())
   kind = try @words.accept(lexicon.pronouns)
   if kind == :object {
-    noun = @thing_in_question() else fail Puzzlement.ambiguous(word)
-    @it = @victim().map(if_harmed => It { noun, if_harmed })
+    usual = @thing_in_question()
+    noun = usual else @context.trace else fail Puzzlement.ambiguous(word)
+    if usual is none { @stray_its.push(word) }
+    @it = It { noun, if_harmed: @victim(), is_stray: usual is none }
     return noun
   }
 
@@ -78,8 +80,9 @@ fn Parser.thing_in_question(edit self) -> Noun? {
   @recalled(try (named else @context.something(@typed_subject())))
 }
 
-// After "Did she drop the hammer on the statue?", "it" is the hammer unless it comes to harm.
-data It { noun: Noun, if_harmed: Noun }
+// After "Did she drop the hammer on the statue?", "it" is the hammer unless it comes to harm. A
+// stray one, as in "Did the statue hide it?", can be nothing but the trace.
+data It { noun: Noun, if_harmed: Noun?, is_stray: Bool }
 
 // The last question's doesn't count in "Did she drop the hammer and break it?", which names its
 // own.
@@ -100,13 +103,13 @@ fn Parser.is_own_thing(self, noun: Noun) -> Bool {
 // What the noun that has just been read stands for, given that it comes to harm.
 fn Parser.as_harmed(edit self, noun: Noun) -> Noun {
   if @it is not some(it) or it.noun != noun { return noun }
-  thing = it.if_harmed
+  thing = it.if_harmed else return noun
   if thing.is_general() { thing } else { @recalled(thing) }
 }
 
 // What follows a subject that's such an "it". Reads nothing unless that has it come to harm.
 fn Parser.harm_to_subject(edit self, subject: Noun, lead: Lead) -> Query? {
-  if @it?.noun != subject { return none }
+  if @it is not some(it) or it.noun != subject or it.if_harmed is none { return none }
   var trial = copy self
   thing = trial.as_harmed(subject)
   trial.it = none
@@ -116,6 +119,35 @@ fn Parser.harm_to_subject(edit self, subject: Noun, lead: Lead) -> Query? {
   is_harmed = main.verb.is_a_way_to(:damage) and main.object == thing and trial.undergoer == thing
   is_marked = main.verb == :exist and main.actor.is_a(:damage) and main.detail(:location) == thing
   if not is_harmed and not is_marked { return none }
+  self = trial
+  query
+}
+
+// Whether an "it" that this is done to may be the trace, as in "hide it" after a yes about a crack.
+fn suits_a_trace(verb: Verb) -> Bool { verb is :hide | :find | :see | :smell | :hear | :make }
+
+// What the noun that has just been read stands for, given that it's in such a spot.
+fn Parser.as_trace(edit self, noun: Noun) -> Noun {
+  if @it is not some(it) or it.noun != noun { return noun }
+  trace = @context.trace else return noun
+  if it.is_stray { _ = @stray_its.pop() }
+  @it = none
+  @recalled(trace)
+}
+
+// What follows a subject that's an "it". Reads nothing unless that makes it the trace.
+fn Parser.trace_as_subject(edit self, subject: Noun, lead: Lead) -> Query? {
+  if @it?.noun != subject or @context.trace is none { return none }
+  var trial = copy self
+  trace = trial.as_trace(subject)
+  query = trial.predicate(trace, lead) catch _ { return none }
+  main = (try query.statements().first()).event
+  is_undergone = suits_a_trace(main.verb) and trial.undergoer == trace
+  has_an_origin = main.verb == :exist
+    and main.actor == trace
+    and (main.detail(:source) is not none or query is :because(_, _))
+  is_named_too = query.nouns().count(noun => noun == trace) > 1  // "Did it cause the crack?"
+  if is_named_too or not (is_undergone or has_an_origin) { return none }
   self = trial
   query
 }
@@ -196,7 +228,8 @@ fn Parser.about_the_deed(edit self, start: Lead) -> Query? {
     return if @words.sees(:purpose) { @resumed(deed.stated()) } else { none }
   }
 
-  if @sees_complement() { return none }
+  asks_origin = @context.trace is not none and @words.peek(lexicon.prepositions) == :source
+  if @sees_complement() or asks_origin { return none }
   if lead.manner is not none or @sees_connective() or @sees_adjunct() {
     return @resumed(deed.stated())
   }

@@ -46,8 +46,11 @@ type Parser {
   item_start: Int = 0,
   // What this question has had something spilled, dropped or thrown on.
   struck: Noun? = none,
-  // The noun phrase that was last read, if it's an "it" that may turn out to be such a thing.
+  // The noun phrase that was last read, if it's an "it" that may turn out to be such a thing, or a
+  // trace.
   it: It? = none,
+  // Each "it" so far that has nothing to stand for.
+  stray_its: List<Text> = [],
   // What it has called by name so far, and not by a pronoun.
   by_name: List<Noun> = [],
   // Each place so far where a list of deeds could begin.
@@ -113,6 +116,7 @@ fn Parser.question(edit self) -> Question {
   if has_a_joining_when(@words.words) { fail Puzzlement.vague_when }
   is_granted = @words.skip(:matters_that)
   var query = @fragment() else @sentence()
+  if @stray_its.first() is some(word) { fail Puzzlement.ambiguous(word) }
   if not @words.is_done() { fail @stuck() }
 
   // In "Was it the cook who used a rope to turn it?", the deed is all of that.
@@ -177,6 +181,9 @@ fn Parser.finish(self, take query: Query) -> Question {
     whoever: @whoever,
     is_whatever: @words.words.has("whatever"),
     cleft: @cleft,
+    marks_made: [Noun.crack, :stain].filter(
+      mark => (@by_name.has(mark) or @definite.has(mark)) and not nouns.has(mark)
+    ),
   }
 }
 
