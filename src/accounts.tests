@@ -92,7 +92,7 @@ const conceded = """
 
   The WHO heard a noise in the PLACE, and mistook the SEEN for a FIGMENT
   Did the SEEN make a noise? Did the WHO hear the SEEN's noise? Did the WHO hear the SEEN?
-  Did the WHO see the SEEN? Did the SEEN scare the WHO? Was the WHO afraid of a FIGMENT?
+  Did the SEEN scare the WHO? Was the WHO afraid of a FIGMENT?
   Did the WHO think there was a FIGMENT? Did the WHO think that the WHO saw a FIGMENT?
   Did the WHO think that the WHO heard a FIGMENT?
 

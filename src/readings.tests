@@ -279,6 +279,8 @@ pub const implied = """
   The WHO heard a noise in the PLACE, and mistook the SEEN for a FIGMENT
   Did the noise come from the SEEN? Did the noise come from the PLACE?
   Did the WHO hear a noise from the PLACE? Did the WHO mistake the noise for a FIGMENT?
+  Did the WHO notice the SEEN? Did the WHO notice a noise?
+  No: Did the WHO see the SEEN? Did the WHO spot the SEEN? Was the SEEN seen?
   No: Did the noise come from a FIGMENT? Did the WHO think that the WHO saw the SEEN?
 
   The WHO dropped a TOOL, which cracked the THING
@@ -292,6 +294,7 @@ pub const implied = """
 
   The WHO found a MARK on the THING
   Is there a MARK on the THING this morning?
+  Did the WHO notice the MARK? Did the WHO notice that the THING had a MARK?
   No: Did the WHO cause the MARK? Was the damage caused by the WHO?
   No: Was the MARK on the THING because the WHO found it?
 
