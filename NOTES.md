@@ -63,6 +63,7 @@ None.
 - "Just" is refused only right before a name, a kind or a pronoun, so it's idle in "just in the garden". It's idle too before a word that she reads as a verb or an adjective, as in "just crack it" or "just heavy". An unknown word, an open question and "when" are pointed out first.
 - "By accident" and "by mistake" mean the same.
 - Ghosts and burglars are never real. If someone believed in one, the host says so, and doesn't call it irrelevant. "The ghost" assumes that someone did, and that it's real if it's said to do, feel or want anything.
+- Whoever takes a noise for a ghost or a burglar hears the one who made it, and doesn't see them. To see, hear or smell something is to notice it.
 - "Did a ghost scare the vicar?" is restated as his being afraid of one, and gets a yes if he was.
 - Every scare is an accident. "Scare … on purpose" gets a no, and "scare … by accident" gets what the plain question does. Both assume the scare, and she words them, and what they assume, with "scare".
 - She refuses an "on purpose" that her wording would lose, as in "Did the goat go into the garden on purpose?" or "…deliberately cause the crack?"

@@ -381,9 +381,9 @@ fn side_effects(main: Event) -> List<Event> {
   // Nobody moves a thing in order to see it.
   if is_handled { follows.push(Event { ..main, verb: :see, manner: none }) }
 
-  // Whoever glimpses a donkey and takes it for a ghost doesn't know about the donkey.
-  is_glimpse = main.verb is :see | :hear and main.manner == :by_accident
-  if is_handled or (ways_to_know.any(way => main.verb.is_a_way_to(way)) and not is_glimpse) {
+  // Whoever hears a donkey and takes it for a ghost doesn't know about the donkey.
+  is_unwitting = main.verb == :hear and main.manner == :by_accident
+  if is_handled or (ways_to_know.any(way => main.verb.is_a_way_to(way)) and not is_unwitting) {
     follows.push(event(main.actor, :know, main.object))
   }
 

@@ -76,9 +76,10 @@ pub table Verb | shape: Shape | implies: [Verb] | phrases: Str = name {
   search       | :pursuit     | []              | "look for, search for, hunt for, look, search, seek"
   find         | :deed        | []              | "find, recover, retrieve, get back"
   lose         | :pursuit     | []              | "lose, misplace, mislay"
-  see          | :deed        | []              | "see, notice, spot, look at, witness, discover"
-  hear         | :deed        | []              | "hear, listen to"
-  smell        | :deed        | []
+  notice       | :deed        | []
+  see          | :deed        | [:notice]       | "see, spot, look at, witness, discover"
+  hear         | :deed        | [:notice]       | "hear, listen to"
+  smell        | :deed        | [:notice]
   scare        | :deed        | []              | "scare, frighten, startle, spook, alarm, deter, scare off, scare away, frighten off"
   eat          | :deed        | [:touch]        | "eat, swallow, chew"
   drink        | :deed        | []

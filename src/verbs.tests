@@ -12,6 +12,7 @@ test ways_to {
   :damage  => "crack stain soak burn"
   :make    => "bake knit write"
   :leave   => "escape hurry"
+  :notice  => "see hear smell peruse meet"
   :see     => "peruse meet"
   :err     => "mistake forget"
   :believe => "know"

@@ -153,7 +153,7 @@ fn Parser.wish(edit self, holder: Noun, subject: Noun?, wanting_start: Int? = no
   if aim.verb == :have and aim.object == :secret { aim.verb = :hide }
 
   // Not to want someone to see a thing is to want to hide it.
-  if aim.verb is :see | :find
+  if aim.verb is :notice | :see | :find
       and aim.actor != holder
       and @last_negation(wanting_start else start) is some(at) {
     aim = Event { ..aim, actor: holder, verb: :hide }
@@ -172,7 +172,7 @@ fn Parser.introduced(edit self, subject: Noun, verb: Verb, lead: Lead) -> Query?
     :want | :forget | :tell => trial.infinitive(subject, verb, lead)
     :believe => trial.thought(subject, :believe, if_ahead: :foresee)
     :fear | :worry => trial.thought(subject, :believe, if_ahead: :fear)
-    :know | :see | :hear => trial.thought(subject, :know, if_ahead: :know)
+    :know | :notice | :see | :hear => trial.thought(subject, :know, if_ahead: :know)
     :make if trial.noun_phrase() is not none and trial.sees_effect() => {
       return :because(@effect(), event(subject, :matter).stated())
     }

@@ -124,7 +124,9 @@ fn Parser.harm_to_subject(edit self, subject: Noun, lead: Lead) -> Query? {
 }
 
 // Whether an "it" that this is done to may be the trace, as in "hide it" after a yes about a crack.
-fn suits_a_trace(verb: Verb) -> Bool { verb is :hide | :find | :see | :smell | :hear | :make }
+fn suits_a_trace(verb: Verb) -> Bool {
+  verb is :hide | :find | :notice | :see | :smell | :hear | :make
+}
 
 // What the noun that has just been read stands for, given that it's in such a spot.
 fn Parser.as_trace(edit self, noun: Noun) -> Noun {

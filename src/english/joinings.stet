@@ -53,7 +53,7 @@ fn Layout.has_two_clauses(self, namings: [Naming], ending: [Text], context: Cont
   // "Did she see the goat and the pig escape?" has a list, but "the crack and the goat" isn't one.
   // The "escaped" of a second clause wouldn't go with the "did".
   is_in_tense = ahead.words.is_at(lexicon.plain_forms) or not Sentence.of(@opening).sees(:helper)
-  said.event.verb is :see | :hear | :know | :fear | :worry
+  said.event.verb is :notice | :see | :hear | :know | :fear | :worry
     and is_in_tense
     and not could_all(namings, verb)
 }

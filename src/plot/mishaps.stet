@@ -60,27 +60,26 @@ fn wagered(who: Noun, other: Noun) -> List<Link> {
   ]
 }
 
-// The witness believes in a ghost or a burglar, having glimpsed something else.
+// The witness believes in a ghost or a burglar, having heard something else.
 pub fn deceived(edit cast: Casting, witness: Noun, figment: Noun, place: Noun) -> List<Link> {
-  seen = if cast.below(2) == 0 { cast.newcomer() } else { cast.one_of(clumsy_animals) }
-  causes = if seen.is_a(:person) {
-    sneaking(edit cast, seen, place)
+  heard = if cast.below(2) == 0 { cast.newcomer() } else { cast.one_of(clumsy_animals) }
+  causes = if heard.is_a(:person) {
+    sneaking(edit cast, heard, place)
   } else {
-    loose(edit cast, seen)
+    loose(edit cast, heard)
   }
 
   belief = event(witness, :believe)
   var beats: List<Beat> = [
-    step(slipped(seen, :make, :noise)),
+    step(slipped(heard, :make, :noise)),
     step(event(witness, :hear, :noise).plus(:source, place)),
-    step(slipped(witness, :hear, seen)),
-    step(slipped(witness, :see, seen)),
-    key(slipped(witness, :mistake, seen).plus(:sake, figment)),
+    step(slipped(witness, :hear, heard)),
+    key(slipped(witness, :mistake, heard).plus(:sake, figment)),
     step(slipped(witness, :mistake, :noise).plus(:sake, figment)),
     key(belief, event(figment, :exist).plus(:location, place).plus(:location, :house)),
     key(belief, event(witness, :see, figment).plus(:location, place)),
     key(belief, event(witness, :hear, figment).plus(:location, place)),
-    step(event(witness, :fear, seen)),
+    step(event(witness, :fear, heard)),
     key(slipped(witness, :fear, figment)),
   ]
 
@@ -92,15 +91,15 @@ pub fn deceived(edit cast: Casting, witness: Noun, figment: Noun, place: Noun) -
     ]
   }
 
-  glimpse = Link {
+  mix_up = Link {
     kind: :mistake,
     place,
-    telling: "The {witness} heard a noise in the {place}, and mistook the {seen} for a {figment}.",
-    nudge: "The {witness} saw something in the dark, and jumped to a conclusion.",
+    telling: "The {witness} heard a noise in the {place}, and mistook the {heard} for a {figment}.",
+    nudge: "The {witness} heard something in the dark, and jumped to a conclusion.",
     beats,
   }
 
-  causes + [glimpse]
+  causes + [mix_up]
 }
 
 // The witness believes that the house is on fire.
