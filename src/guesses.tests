@@ -8,3 +8,27 @@ test "the vicar only heard the colonel, and so noticed him" {
     Did the vicar notice the colonel? > Yes.
     """)
 }
+
+test "true guesses from play get a yes or a refusal" {
+  (number, row) = each(
+    (
+      21,
+      "Did the goat knock the ladder onto the statue? > Did the goat hit the ladder on the statue? Yes. That's 1 of 7 links.",
+    ),
+    (
+      21,
+      "Was the ladder responsible for the crack? > Was there a crack because of the ladder? Yes.",
+    ),
+    (21, "Did the duchess carry the crowbar? > Yes."),
+    (
+      2,
+      `Did the cat move? > I can't follow that. Try something like "Did someone drop a tool?", or type help.`,
+    ),
+    (4, "Did the gardener want to help the cat? > Yes. That's 1 of 6 links."),
+    (
+      23,
+      "Is the coat on the scarecrow to dry? > Was the coat on the scarecrow because someone wanted the coat to be dried? Yes.",
+    ),
+  )
+  expect_replies(number, row)
+}
