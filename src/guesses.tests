@@ -1,5 +1,7 @@
 // Fair guesses that are put in other words than the story's.
-import ./plays { expect_replies }
+import ./equivalents { showcase }
+import ./plays { expect_replies, replies_to }
+import ./plot/plot
 
 test "the vicar only heard the colonel, and so noticed him" {
   expect_replies(9, """
@@ -31,4 +33,21 @@ test "true guesses from play get a yes or a refusal" {
     ),
   )
   expect_replies(number, row)
+}
+
+// Nearly everyone moved, though few are on record as going anywhere.
+test "she never denies that a person or an animal moved" {
+  story = plot.generate(each(showcase))
+  for who in story.cast(:alive).filter(each => each.is_creature()).map(each => "the {each}")
+      + ["she"] {
+    for line in ["Did WHO move?", "Did WHO move to the garden?", "Was WHO moving last night?"] {
+      said = replies_to(story, [line.replace("WHO", who)])[0]
+      expect (who, said.cut('.').0) == (who, "I can't follow that")
+    }
+  }
+}
+
+test "she can't tell what it is to be responsible for a statue" {
+  line = each("Was the duchess responsible for the statue?", "Was the duchess to blame for it?")
+  expect replies_to(plot.generate(21), [line])[0].starts_with("I can't follow that.")
 }

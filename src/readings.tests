@@ -285,23 +285,32 @@ pub const implied = """
 
   The WHO dropped a TOOL, which cracked the THING
   Did the crack come from the TOOL? Did the WHO cause the crack?
+  Was the WHO responsible for the crack? Was the TOOL to blame for the damage?
   Did whoever cracked the THING drop a TOOL? Did whatever hit the THING fall on the THING?
   No: Did the WHO mean to drop the TOOL?
 
   The TOOL fell on the THING and cracked it
   Did the crack come from the TOOL? Did the TOOL cause the crack?
+  Was the TOOL responsible for the crack?
+  Did an animal knock the TOOL onto the THING? Did an animal push the TOOL over onto the THING?
   Is whoever cracked the THING an animal? Is whatever cracked the THING a tool?
 
   The WHO found a MARK on the THING
   Is there a MARK on the THING this morning?
   Did the WHO notice the MARK? Did the WHO notice that the THING had a MARK?
   No: Did the WHO cause the MARK? Was the damage caused by the WHO?
-  No: Was the MARK on the THING because the WHO found it?
+  No: Was the MARK on the THING because the WHO found it? Was the WHO responsible for the MARK?
 
   The WHO spilled LIQUID on the THING, and stained it
   Did the stain come from the LIQUID? Was there LIQUID on the THING?
-  Did the LIQUID fall on the THING?
+  Did the LIQUID fall on the THING? Was the WHO responsible for the stain?
   No: Did the WHO stain the THING before spilling LIQUID?
+
+  The ANIMAL spilled LIQUID on the THING
+  Did the ANIMAL knock the LIQUID onto the THING?
+
+  The PERSON spilled LIQUID on the THING
+  Did the PERSON drop the LIQUID on the THING?
 
   Rain came into the PLACE, and soaked the THING
   Did the water come from the rain? Did the water come through the window?
@@ -348,15 +357,42 @@ pub const implied = """
 
   The WHO wanted to protect the THING from a cat
   Was the WHO worried that the cat might eat the THING? Was the WHO afraid?
-  No: Did the WHO think that the cat ate the THING?
+  Did the WHO want to help the THING? Did the WHO help the THING with a ladle?
+  Is the THING in the teapot to hide from the cat?
+  No: Did the WHO think that the cat ate the THING? Did the WHO help the cat?
 
   The WHO saw that the bowl was leaking, and wanted to save the goldfish
   Did the WHO think that the goldfish was in danger? Did the WHO fear that the goldfish would die?
+  Did the WHO want to help the goldfish? Did the WHO help the goldfish with the teapot?
+  Is the goldfish in the teapot to be saved?
   No: Did the WHO think that the goldfish had died?
 
   The WHO wanted to rescue the BEAST
   Did the WHO know that the BEAST was stuck? Did the WHO climb the piano after moving the piano?
-  No: Did the WHO climb the piano before moving the piano?
+  Did the WHO move the piano to help the BEAST? Did the WHO help the BEAST with the piano?
+  Is the piano in the garden to rescue the BEAST?
+  No: Did the WHO climb the piano before moving the piano? Did anyone help the WHO?
+
+  The WHO turned the statue with a TOOL
+  Did the WHO carry the TOOL? Did the WHO bring the TOOL to the garden?
+
+  The WHO wheeled the piano to the garden on a trolley, where the air
+  Is the piano in the garden to dry? Is the piano in the garden so that it would dry?
+
+  The WHO put the coat on the scarecrow, where the air
+  Is the coat on the scarecrow to dry? Is the coat on the scarecrow to be dried?
+  No: Is the coat on the scarecrow to scare a burglar?
+
+  The WHO put the coat on the scarecrow, where dirt
+  Is the coat on the scarecrow to hide the stain?
+  No: Is the coat on the scarecrow to dry?
+
+  The WHO put the coat on the scarecrow, so that it would look like a guard
+  Is the coat on the scarecrow to scare a burglar?
+  Is the scarecrow wearing the coat to look like a guard?
+
+  The WHO hung the portrait in the stable, out of harm's way
+  Is the portrait in the stable to be protected?
 
   The WHO wheeled the piano to the garden
   Did the piano come from the library? Did the piano go from the library to the garden?
