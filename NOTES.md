@@ -67,6 +67,9 @@ None.
 - "Did a ghost scare the vicar?" is restated as his being afraid of one, and gets a yes if he was.
 - Every scare is an accident. "Scare … on purpose" gets a no, and "scare … by accident" gets what the plain question does. Both assume the scare, and she words them, and what they assume, with "scare".
 - She refuses an "on purpose" that her wording would lose, as in "Did the goat go into the garden on purpose?" or "…deliberately cause the crack?"
+- To be responsible or to blame for something is to be its cause. She refuses that of a person, an animal, an object or a place, as in "responsible for the statue".
+- She refuses "Did the cat move?" of any person or animal, unless it says what they moved.
+- A thing has no purposes, and nor has the goldfish. "Is the coat on the scarecrow to dry?" asks whether someone wanted it dried.
 - A link can be established in several ways, such as by what was dropped or by what it broke. The host then tells the whole of that link.
 - Hints cost nothing, and work back from the scene: a nudge, then a broad question, then the exact one.
 - Giving up tells the story. Quitting, or the end of input, doesn't. All of these exit with 0.

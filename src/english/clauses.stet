@@ -31,6 +31,7 @@ fn Parser.predicate(edit self, subject: Noun, start: Lead) -> Query {
   @mark_deed(subject, start)
   lead = @auxiliaries(start)
   @mark_deed(subject, lead)
+  if @words.skip(:responsible_for) { return @responsibility(subject) }
   if @words.skip(:do_it) {
     return @resumed(
       Event { ..@context.deed, actor: subject, manner: lead.manner }.stated(),
@@ -61,6 +62,15 @@ fn Parser.predicate(edit self, subject: Noun, start: Lead) -> Query {
   }
 
   if lead.is_be { @complement(subject, lead) } else { @active(subject, lexicon.actives, lead) }
+}
+
+// To be responsible for the crack is to have caused it, but nobody caused the statue.
+fn Parser.responsibility(edit self, subject: Noun) -> Query {
+  effect = @effect()
+  main = effect.event
+  is_a_fixture = main.actor.is_a(:object) or main.actor.is_a(:place) or main.actor.is_creature()
+  if is_a_fixture and main == event(main.actor, :exist) { fail Puzzlement.unclear }
+  :because(effect, event(subject, :matter).stated())
 }
 
 // What follows "was there".
@@ -258,6 +268,10 @@ fn Parser.active(edit self, subject: Noun, forms: Phrases<Verb>, lead: Lead) -> 
   if target is none and verb == :put { return @completed(event(subject, :exist)) }
   var main = Event { actor: subject, verb, object: target else :anything, manner: lead.manner }
   if target is none and verb == :trip_up { main.verb = :trip }  // "She tripped."
+  if target is none and verb == :move and (subject.is_creature() or subject == :whoever) {
+    @has_someone_moving = true
+  }
+
   if target is none and verb.shape == :change and not subject.is_creature() {
     swap(edit main.actor, edit main.object)  // "The statue turned."
     @undergoer = subject

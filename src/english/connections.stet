@@ -24,9 +24,25 @@ fn Parser.sentence(edit self) -> Query {
   if main.content is none and main.event.verb is :want | :believe | :tell { return :whether(main) }
 
   // If something was done for a purpose, then someone had that purpose.
-  holder = if actor == :anything and main.event.verb != :use { Noun.person } else { actor }
-  if @words.skip(:purpose) { return with_purpose(main, @wish(holder, holder)) }
+  is_helpless = idioms.is_helpless(actor)
+  is_unnamed = is_helpless or (actor == :anything and main.event.verb != :use)
+  holder = if is_unnamed { Noun.person } else { actor }
+  if @words.skip(:purpose) {
+    return with_purpose(main, if is_helpless { @purpose_of(actor) } else { @wish(holder, holder) })
+  }
+
   if @words.skip(:so_that) { :because(main, @wish(holder, none)) } else { :whether(main) }
+}
+
+// The coat that's on the scarecrow "to dry" is to be dried. If it's there "to scare a burglar",
+// somebody means to do that.
+fn Parser.purpose_of(edit self, thing: Noun) -> Statement {
+  var wish = @wish(:person, thing)
+  if edit wish.content is some(aim) and aim.actor == thing and aim.verb.shape.is_action {
+    aim.actor = :person
+  }
+
+  wish
 }
 
 fn as_experienced(said: Statement) -> Statement {

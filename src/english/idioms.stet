@@ -1,4 +1,5 @@
 // English has several ways to say some things. This picks the one that stories are written in.
+import /src/nouns { Noun }
 import /src/statements { Detail, Event, Statement, event }
 
 // Returns none if the event makes no sense, as "sleep the statue" doesn't.
@@ -13,10 +14,7 @@ pub fn plain_form(said: Event) -> Event? {
     return plain_form(Event { ..main, verb: :remove })
   }
 
-  // A piano can't leave the house unless it's taken out, and nor can a goldfish leave its bowl.
-  is_helpless =
-    main.actor == :goldfish or (main.actor.is_a(:object) and not main.actor.is_a(:liquid))
-  if main.verb == :leave and is_helpless and main.detail(:source) is not none {
+  if main.verb == :leave and is_helpless(main.actor) and main.detail(:source) is not none {
     return Event { ..main, actor: :anything, verb: :remove, object: main.actor }
   }
 
@@ -78,6 +76,11 @@ pub fn plain_form(said: Event) -> Event? {
   }
 
   if main.verb == :exist and main.details.is_empty() { event(main.actor, :exist) } else { main }
+}
+
+// A piano can't leave the house unless it's taken out, and nor can a goldfish leave its bowl.
+pub fn is_helpless(noun: Noun) -> Bool {
+  noun == :goldfish or (noun.is_a(:object) and not noun.is_a(:liquid))
 }
 
 // To mean a scarf for someone isn't to want a scarf.

@@ -39,6 +39,7 @@ pub table Cue     | phrases: Str {
   because_of      | "because of, due to"
   out_of          | "out of, for, as"
   cause           | "cause, causes, caused, lead to, leads to, led to"
+  responsible_for | "responsible for, to blame for"
   caused_by       | "caused by"
   before          | "before"
   after           | "after"

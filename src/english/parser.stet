@@ -64,6 +64,9 @@ type Parser {
   others: Exclusion? = none,
   stand_in: Noun? = none,
   is_alone: Bool = false,
+  // Stories don't have everyone's comings and goings, so she can't tell whether the cat moved. It
+  // waits for the end, as "Did the cook move or turn it?" begins the same way.
+  has_someone_moving: Bool = false,
   is_describing: Bool = false,
   inner_clauses: Int = 0,
   // Where the clause in hand begins, and where there's a "not" that is accounted for.
@@ -118,6 +121,7 @@ fn Parser.question(edit self) -> Question {
   var query = @fragment() else @sentence()
   if @stray_its.first() is some(word) { fail Puzzlement.ambiguous(word) }
   if not @words.is_done() { fail @stuck() }
+  if @has_someone_moving { fail Puzzlement.unclear }
 
   // In "Was it the cook who used a rope to turn it?", the deed is all of that.
   if @cleft is some(cleft) and query is :whether(asked) {
