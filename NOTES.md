@@ -45,7 +45,7 @@ None.
 - Whoever left a door, gate or window open let out, or let in, the animal or the rain that came through it. Whoever left the tap running soaked what the water soaked. These are accidents: not done on purpose, and not wanted. They establish no link. To let the rain in isn't to soak anything.
 - To let a person in is to meet them. To make a thing wet, dirty or clean is to soak, stain or clean it.
 - To use a tool or a place to do something is to do it with that tool or in that place. But to use a tool to find, scare or fool, or to protect the house, says only what it was used for.
-- Whoever did the last deed with a tool took it, on purpose, just before that deed, and had it from then on. That's no theft, and wins no link.
+- Whoever did the last deed with a tool took it and carried it there, on purpose, just before that deed, and had it from then on. That's no theft, and wins no link.
 - The last deed's tool is used once, in that deed, even though the aim is achieved with it too. Whatever else serves the aim is also used once, as soon as it first serves. The stove is no tool, and may be used twice.
 - A tool shares in what's physically done with it, but never on purpose. What does harm by accident wasn't "used".
 - After "because", "before" or "after", a pronoun means what the same question has named, if anything fits. But the "it" of "turned it" is still whatever was last agreed to be turned.
@@ -70,6 +70,7 @@ None.
 - To be responsible or to blame for something is to be its cause. She refuses that of a person, an animal, an object or a place, as in "responsible for the statue".
 - She refuses "Did the cat move?" of any person or animal, unless it says what they moved.
 - A thing has no purposes, and nor has the goldfish. "Is the coat on the scarecrow to dry?" asks whether someone wanted it dried.
+- To save an animal is to help it, and wins the same link. What's knocked over or dropped, and then lands on a thing, was knocked or dropped onto it.
 - A link can be established in several ways, such as by what was dropped or by what it broke. The host then tells the whole of that link.
 - Hints cost nothing, and work back from the scene: a nudge, then a broad question, then the exact one.
 - Giving up tells the story. Quitting, or the end of input, doesn't. All of these exit with 0.

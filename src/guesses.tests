@@ -29,7 +29,7 @@ test "true guesses from play get a yes or a refusal" {
     (4, "Did the gardener want to help the cat? > Yes. That's 1 of 6 links."),
     (
       23,
-      "Is the coat on the scarecrow to dry? > Was the coat on the scarecrow because someone wanted the coat to be dried? Yes.",
+      "Is the coat on the scarecrow to dry? > Was the coat on the scarecrow because someone wanted the coat to be dried? Yes. You're on to something. Now name exactly who and what.",
     ),
   )
   expect_replies(number, row)

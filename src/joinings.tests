@@ -100,7 +100,7 @@ test read_as {
   "Did the ladder crack and goat matter?"                => "Were the ladder, a crack and a goat involved?"
   "Did the maid see the goat and the pig escape?"        => "Did the maid know that the goat and the pig escaped?"
   "Did the maid see the goat or the ladder fall?"        => "Did the maid know that the goat or the ladder fell?"
-  "Did the maid know the car and the goat moved?"        => "Did the maid know that the car was moved, and did the maid know that the goat moved something?"
+  "Did the maid know the car and the goat turned?"       => "Did the maid know that the car was turned, and did the maid know that the goat turned something?"
   "Was ink on the car or the bed in the hall?"           => "Was ink in the car or on the bed in the hall?"
   "The maid went and turned it."                         => "Did the maid turn the statue?"
   "Did the goat escape, go and hit the car?"             => "Did the goat escape, go and hit the car?"

@@ -42,6 +42,9 @@ pub fn retold(take main: Event, take content: Event? = none) -> Beat {
   Beat { ..step(main, content), is_retold: true }
 }
 
+// A fuller account that establishes the link too.
+pub fn retold_key(take main: Event) -> Beat { Beat { ..retold(main), kind: :minor_key } }
+
 pub fn given(take main: Event) -> Beat { Beat { kind: :given, statement: main.stated() } }
 
 // Beats are in order of cause and effect. `nudge` is the link's first hint.

@@ -56,6 +56,7 @@ pub table Verb | shape: Shape | implies: [Verb] | phrases: Str = name {
   hide         | :deed        | []              | "hide, conceal, cover up, cover, disguise, keep secret"
   discard      | :deed        | []              | "get rid of, destroy, throw away"
   protect      | :deed        | []              | "protect, save, rescue, guard, keep safe"
+  help         | :deed        | []              | "help, assist"
   risk         | :condition   | []              | "be in danger, be at risk"
 
   // Getting about
@@ -143,7 +144,6 @@ pub table Verb | shape: Shape | implies: [Verb] | phrases: Str = name {
   feed         | :deed        | []
   swap         | :deed        | []              | "replace, swap, switch"
   decorate     | :deed        | []              | "decorate, paint"
-  help         | :deed        | []              | "help, assist"
   tell         | :deed        | []              | "tell, ask, order, talk to, speak to"
   smoke        | :motion      | []
   sleepwalk    | :motion      | []

@@ -2,7 +2,7 @@
 // here ends with something that has gone wrong, or seems to have.
 import /src/nouns { Noun }
 import /src/statements { Event, event }
-import /src/stories { Beat, Link, given, key, located, minor_key, retold, step }
+import /src/stories { Beat, Link, given, key, located, minor_key, retold, retold_key, step }
 import ./beginnings { distracted, in_debt, in_love, left_open, let_through, loose, smoky }
 import ./casting { Casting, did, slipped }
 
@@ -168,6 +168,7 @@ fn struck_by_a_falling_tool(edit cast: Casting, thing: Noun, place: Noun) -> Lis
     beats: [
       step(event(beast, :hurry).plus(:through, place)),
       key(slipped(beast, :topple, leaning)),
+      retold_key(slipped(beast, :topple, leaning).plus(:location, thing)),
     ],
   }
 
@@ -198,8 +199,10 @@ pub fn stained(edit cast: Casting, thing: Noun, place: Noun) -> List<Link> {
   spiller = if cast.below(2) == 0 { cast.newcomer() } else { cast.one_of([:goat, :cat, :parrot]) }
   spilled = cast.one_of([:wine, :coffee, :ink, :paint])
   is_animal = spiller.is_a(:animal)
+  upsetting = slipped(spiller, if is_animal { :topple } else { :drop }, spilled)
   beats: List<Beat> = [
-    minor_key(slipped(spiller, if is_animal { :topple } else { :drop }, spilled)),
+    minor_key(upsetting),
+    retold_key(upsetting.plus(:location, thing)),
     key(slipped(spiller, :spill, spilled).plus(:location, thing)),
     step(slipped(spilled, :fall).plus(:location, thing)),
     key(slipped(spiller, :stain, thing).plus(:instrument, spilled)),

@@ -261,11 +261,11 @@ fn finale(take telling: Text, place: Noun, deeds: [Event]) -> Link {
   }
 }
 
-// Whoever does a deed with a tool has taken it first. That puts nobody on the spot any sooner.
+// Whoever does a deed with a tool has brought it first. That puts nobody on the spot any sooner.
 fn fetching(deed: Event) -> List<Beat> {
   used = deed.detail(:instrument) else return []
   if not used.is_a(:tool) { return [] }
-  [retold(did(deed.actor, :remove, used)), retold(event(deed.actor, :have, used))]
+  [retold(did(deed.actor, :carry, used)), retold(event(deed.actor, :have, used))]
 }
 
 // `mark` is a crack or a stain.
@@ -390,7 +390,13 @@ fn safekeeping(who: Noun, thing: Noun, threat: Noun, harm: Verb, hideout: Noun? 
     link.beats += [key(event(who, :want), hiding), key(Event { ..hiding, manner: :on_purpose })]
   }
 
+  if thing.is_a(:animal) { link.beats += helping(who, thing) }
   link
+}
+
+// To save an animal is to help it. A portrait isn't helped, or that would suggest an accomplice.
+fn helping(who: Noun, beast: Noun) -> List<Beat> {
+  [key(event(who, :want), event(who, :help, beast)), key(did(who, :help, beast))]
 }
 
 fn lifesaving(who: Noun) -> Link {
@@ -412,7 +418,7 @@ fn lifesaving(who: Noun) -> Link {
       step(event(who, :fear), event(:goldfish, :die)),
       key(event(who, :want), event(who, :protect, :goldfish)),
       key(did(who, :protect, :goldfish)),
-    ],
+    ] + helping(who, :goldfish),
   }
 }
 
@@ -462,7 +468,7 @@ fn rescue_from_a_tree(edit cast: Casting, who: Noun) -> List<Link> {
       step(did(who, :climb, :piano)),
       step(did(who, :reach, stray).plus(:instrument, :piano)),
       key(did(who, :protect, stray).plus(:source, :tree)),
-    ],
+    ] + helping(who, stray),
   }
 
   loose(edit cast, stray) + [stranding, rescue]
