@@ -110,6 +110,7 @@ test "any other it is what it would be after a yes about something else" {
     "Did a noise come from it?",
     "Was it made of stone?",
     "Was it in the garden?",
+    "Was it out of love?",
     "Was it large?",
   )
   expect last_reply(story, "Was there a crack?|{second}")

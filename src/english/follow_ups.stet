@@ -230,7 +230,7 @@ fn Parser.about_the_deed(edit self, start: Lead) -> Query? {
     return if @words.sees(:purpose) { @resumed(deed.stated()) } else { none }
   }
 
-  asks_origin = @context.trace is not none and @words.peek(lexicon.prepositions) == :source
+  asks_origin = @context.trace is not none and @words.words.get(@words.position()) == "from"
   if @sees_complement() or asks_origin { return none }
   if lead.manner is not none or @sees_connective() or @sees_adjunct() {
     return @resumed(deed.stated())
