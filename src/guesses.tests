@@ -51,3 +51,7 @@ test "she can't tell what it is to be responsible for a statue" {
   line = each("Was the duchess responsible for the statue?", "Was the duchess to blame for it?")
   expect replies_to(plot.generate(21), [line])[0].starts_with("I can't follow that.")
 }
+
+test "whatever fell may still be asked to have moved" {
+  expect_replies(21, "Did whatever hit the statue move? > Was whatever hit the statue moved? Yes.")
+}
