@@ -1,7 +1,8 @@
 # Notes
 
 ## Open questions about the spec
-None.
+- Is "just" refused in "just in the garden" or "just with a crowbar"? The ticket on "just" has it refused before a place or a thing, and these have a preposition between. For now, it means nothing there.
+- Is the stove a tool for rule 18? She says that it isn't one, and in story 1 the butler uses it both before he falls asleep, to bake, and after, by leaving it on. For now, it isn't.
 
 ## Rules that must always hold
 1. The story never changes once I've started asking.
@@ -46,7 +47,7 @@ None.
 - To let a person in is to meet them. To make a thing wet, dirty or clean is to soak, stain or clean it.
 - To use a tool or a place to do something is to do it with that tool or in that place. But to use a tool to find, scare or fool, or to protect the house, says only what it was used for.
 - Whoever did the last deed with a tool took it and carried it there, on purpose, just before that deed, and had it from then on. That's no theft, and wins no link.
-- The last deed's tool is used once, in that deed, even though the aim is achieved with it too. Whatever else serves the aim is also used once, as soon as it first serves. The stove is no tool, and may be used twice.
+- The last deed's tool is used once, in that deed, even though the aim is achieved with it too. Whatever else serves the aim is also used once, as soon as it first serves.
 - A tool shares in what's physically done with it, but never on purpose. What does harm by accident wasn't "used".
 - After "because", "before" or "after", a pronoun means what the same question has named, if anything fits. But the "it" of "turned it" is still whatever was last agreed to be turned.
 - Once a question has something spilled, dropped or thrown on a thing, an "it" that's damaged, or has a crack or a stain, is that thing. That holds for the rest of the question, and for the next that she answers, unless that names another thing as an object first. "In" counts as "on". It needs no yes if the thing was called "the", and of several it's the last.
@@ -60,7 +61,7 @@ None.
 - "The wind", "the morning" and "the kitchen" assume nothing, and nor does "the cook's kitchen".
 - "Her ring" assumes what "the cook's ring" does. If the question has named two women, the host asks which.
 - A negative question is answered as the positive one, which the host restates. If dropping the "not" would change a reason or a belief, she asks for another wording.
-- "Just" is refused only right before a name, a kind or a pronoun, so it's idle in "just in the garden". It's idle too before a word that she reads as a verb or an adjective, as in "just crack it" or "just heavy". An unknown word, an open question and "when" are pointed out first.
+- "Just" is refused before a kind or a pronoun as it is before a name, but not before a word that she reads as a verb or an adjective, as in "just crack it" or "just heavy". An unknown word, an open question and "when" are pointed out first.
 - "By accident" and "by mistake" mean the same.
 - Ghosts and burglars are never real. If someone believed in one, the host says so, and doesn't call it irrelevant. "The ghost" assumes that someone did, and that it's real if it's said to do, feel or want anything.
 - Whoever takes a noise for a ghost or a burglar hears the one who made it, and doesn't see them. To see, hear or smell something is to notice it.

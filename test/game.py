@@ -75,5 +75,11 @@ survives(b"did anyone other than " + b"the cook or " * 10_000 + b"the maid sleep
 survives(b"did anything other than the car fall" + b" in the duchess's car" * 2_000)
 survives(b"did " + b"anyone other than " * 50_000 + b"the cook sleep")
 survives(b"was it the cook who " + b"thought it was the cook who " * 50_000)
+survives(b"did the cook sleep" + b" when the cook slept" * 50_000)
+survives(b"did the hammer fall" + b" and just crack the statue" * 20_000)
+survives(b"did " + b"just whoever saw " * 50_000 + b"the cook sleep")
+survives(b"was there a crack\ndid the cook find it" + b" and hide it" * 20_000)
+survives(b"was there a crack\ndid the cook " + b"think it " * 50_000 + b"was hidden")
+survives(b"did the cook " + b"deliberately scare the maid and " * 20_000 + b"fall")
 survives(b"Was a person involved?\n" * 50_000 + b"notes")
 survives(b"was " + b"the duchess, " * 20_000 + b"or the car involved\nnotes")
