@@ -155,6 +155,7 @@ test "just means nothing before an event, a time, a quality or a clause" {
       "Is the statue made of just stone?",
       "Did it just rain?",
       "Did it just crack?",
+      "Did the duchess just own furniture?",
       "Did the duchess turn it just to hide the crack?",
       "Did the ladder fall just because of the goat?",
       "Did the goat escape just before the ladder fell?",

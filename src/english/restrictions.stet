@@ -53,9 +53,11 @@ fn Uses.of(asked: [Question]) -> Uses {
 fn Uses.explains(self, before: Sentence, after: Sentence) -> Bool {
   var words = copy after
   _ = words.skip(:negation)
-  noun = words.peek(lexicon.things) else return false
-  if noun.is_quality() and (@qualities.has(noun) or not @is_read) { return true }
-  if noun.is_a(:weather) and before.words.last() == "it" { return @rains or not @is_read }
+  if words.peek(lexicon.things) is some(noun) {
+    if noun.is_quality() and (@qualities.has(noun) or not @is_read) { return true }
+    if noun.is_a(:weather) and before.words.last() == "it" { return @rains or not @is_read }
+  }
+
   [words.peek(lexicon.actives), words.peek(lexicon.gerunds), words.peek(lexicon.states)].any(
     found => found is some(verb) and (@verbs.has(verb) or not @is_read)
   )
