@@ -1,10 +1,7 @@
 // The last two sentences of an explanation say who did the last deed, what for, where and with
 // what. These tests put those together in every way, going by the printed words alone.
-import ./english/contexts { Context }
-import ./english/parser
-import ./games { Game }
-import ./host
 import ./nouns { Noun }
+import ./plays { answer_to, first_turn }
 import ./plot/plot
 import ./readings { stories_read }
 import ./statements { event }
@@ -186,13 +183,7 @@ fn Ending.circumstances(self) -> List<Text> {
   wheres.flat_map(spot => hows.map(how => spot + how))
 }
 
-fn agrees(story: Story, line: Str) -> Bool {
-  question = parser.parse(line, Context.new(story.ending())) catch _ {
-    panic("she can't follow {line}")
-  }
-
-  host.answer(story, question) is :yes | :indirectly
-}
+fn agrees(story: Story, line: Str) -> Bool { answer_to(story, line) is :yes | :indirectly }
 
 // The guesses about the last deed's doer that she answers the other way.
 fn misjudged(story: Story, guesses: [Text], are_right: Bool) -> List<Text> {
@@ -210,8 +201,7 @@ test "the aim was wanted, and perhaps achieved, in the place and with the things
 }
 
 fn links_won(story: Story, guess: Str) -> List<Int> {
-  var game = Game.new(story)
-  game.ask(parser.parse("Did the {doer(story)} {guess}?", Context.new(story.ending()))).found
+  first_turn(story, "Did the {doer(story)} {guess}?").found
 }
 
 test "a guess at the aim wins just as much with the place and the tool as without" {

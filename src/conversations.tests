@@ -2,23 +2,11 @@
 import ./english/lexicon
 import ./host { Answer }
 import ./nouns { Noun }
-import ./plays { expect_replies }
+import ./plays { answer_to, expect_replies, first_turn, reply_at, verdict, verdict_at }
 import ./plot/plot
 import ./samples
 import ./statements { Event, event }
 import ./verbs { Verb }
-
-fn reply(story: Story, line: Str) -> Text {
-  var conversation = Conversation.new(story)
-  conversation.respond(line).text
-}
-
-// The answer alone, without the host's restatement or any news of progress.
-fn verdict(story: Story, line: Str) -> Text {
-  text = reply(story, line)
-  answered = text.cut_text("? ").1 else text
-  answered.cut('.').0
-}
 
 // The first story whose explanation has these words in it.
 fn story_with(words: Str) -> Story {
@@ -52,8 +40,6 @@ test verdict_in {
   "portrait from a burglar", "Was someone afraid that the portrait would be stolen?" => "Yes"
   "on the scarecrow", "Is the scarecrow wearing the duchess's coat?"                 => "Yes"
 }
-
-fn verdict_at(number: Int, line: Str) -> Text { verdict(plot.generate(number), line) }
 
 // What was only looked for, waited for, wanted or feared isn't so.
 test verdict_at {
@@ -104,8 +90,6 @@ test verdict_at {
   23, "Did the water come from the kitchen?"      => "No"
   0, "Did the duchess want the donkey to escape?" => "Yes"
 }
-
-fn reply_at(number: Int, line: Str) -> Text { reply(plot.generate(number), line) }
 
 // To fear that something will happen isn't to think that it has.
 test reply_at {
@@ -210,9 +194,7 @@ test "every key of every link can be asked in English, and establishes that link
   for index, link in story.links {
     for beat in link.beats.filter(each => each.kind is :key | :minor_key) {
       line = wording.as_question(Question { query: :whether(beat.statement) })
-      var game = Game.new(story)
-      expect (line, game.ask(parser.parse(line, Context.new(story.ending()))).found)
-        == (line, [index])
+      expect (line, first_turn(story, line).found) == (line, [index])
     }
   }
 }
@@ -241,7 +223,7 @@ test "equivalent questions get the same answer, about anyone and anything" {
   }
 }
 
-fn answer_to(story: Story, take asked: Event) -> Answer {
+fn answer_about(story: Story, take asked: Event) -> Answer {
   host.answer(story, Question { query: :whether(asked.stated()) })
 }
 
@@ -253,7 +235,7 @@ test "a wrong guess is as much of a clue with a someone in it as without" {
         (event(noun, verb), event(noun, verb, :person)),
         (event(:anything, verb, noun), event(:person, verb, noun)),
       ] {
-        answers = [answer_to(story, bare), answer_to(story, filled)]
+        answers = [answer_about(story, bare), answer_about(story, filled)]
         expect not (answers.has(:no) and answers.has(:irrelevant(false)))
       }
     }
@@ -275,7 +257,6 @@ const longhands: [(Str, Str)] = [
 
 test "spelling out what goes without saying doesn't change an answer" {
   story = plot.generate(each(0..50))
-  context = Context.new(story.ending())
   people = story.cast(:person)
   things = story.cast(:object)
   for (short, long) in longhands {
@@ -283,7 +264,7 @@ test "spelling out what goes without saying doesn't change an answer" {
       for thing in things.first_items(if short.contains("O") { things.size } else { 1 }) {
         lines =
           [short, long].map(line => line.replace("P", "the {who}").replace("O", "the {thing}"))
-        answers = lines.map(line => host.answer(story, parser.parse(line, context)))
+        answers = lines.map(line => answer_to(story, line))
         expect (lines, answers[0]) == (lines, answers[1])
       }
     }
@@ -449,11 +430,8 @@ fn belongings(story: Story) -> List<(Noun, Noun)> {
 
 test "it's no false assumption to call a thing the one's whose it is" {
   story = plot.generate(each(0..60))
-  context = Context.new(story.ending())
   lines = belongings(story).map(((who, thing)) => "Was the {who}'s {thing.label()} involved?")
-  expect lines.filter(
-    line => host.answer(story, parser.parse(line, context)) is :false_assumption(_)
-  ) == []
+  expect lines.filter(line => answer_to(story, line) is :false_assumption(_)) == []
 }
 
 test "her donkey is assumed to be hers" {
@@ -481,8 +459,7 @@ test "she doesn't play along with a ghost, a burglar or a wish that never was" {
 }
 
 fn is_called_false(story: Story, line: Str) -> Bool {
-  given = host.answer(story, parser.parse(line, Context.new(story.ending())))
-  given is :false_assumption(_)
+  answer_to(story, line) is :false_assumption(_)
 }
 
 test "the ghost and the burglar can be spoken of just if the explanation has one" {
@@ -679,7 +656,6 @@ const ways_to_ask_who_owns = [
 test "who owns a thing matters just if the thing does, however it's asked" {
   story = plot.generate(each(0..60))
   told = nouns_in(story.scene + " " + story.links.map(link => link.telling).join(" "))
-  context = Context.new(story.ending())
   for thing in story.cast(:object) + story.cast(:animal) {
     owner = story.cast(:person).first_where(who => story.holds(event(who, :own, thing).stated()))
       else continue
@@ -687,7 +663,7 @@ test "who owns a thing matters just if the thing does, however it's asked" {
     expected = if matters { Answer.yes } else { Answer.irrelevant(true) }
     for way in ways_to_ask_who_owns {
       line = way.replace("OWNER", owner.label()).replace("THING", thing.label())
-      expect (line, host.answer(story, parser.parse(line, context))) == (line, expected)
+      expect (line, answer_to(story, line)) == (line, expected)
     }
   }
 }

@@ -1,19 +1,18 @@
 import ./english/sentences { Sentence }
-import ./plays { replies_to }
+import ./plays { last_reply, replies_to, reply_at }
 import ./plot/plot
 import ./replies
 import ./stories { Story }
 
-// What the notes have as ruled out after these lines, which are parted by " / ".
+// What the notes have as ruled out after these lines, which are parted by "|".
 fn listed_after(number: Int, lines: Str) -> Text {
-  typed = "{lines} / notes".split_text(" / ").map(line => "{line}")
-  notes = replies_to(plot.generate(number), typed)[typed.size - 1]
+  notes = last_reply(plot.generate(number), "{lines}|notes")
   notes.cut_text("\n\nRuled out: ").1 else ""
 }
 
 // The same for one question, which she has to call irrelevant.
 fn dismissed_by(number: Int, line: Str) -> Text {
-  expect replies_to(plot.generate(number), [line])[0].ends_with("that's irrelevant.")
+  expect reply_at(number, line).ends_with("that's irrelevant.")
   listed_after(number, line)
 }
 
@@ -29,17 +28,17 @@ test "an irrelevant yes or no rules out what the question was about" {
 test "each is named once, in the order of the opening, and stays" {
   expect listed_after(
     21,
-    "Was the spade involved? / Was a pig involved? / Is the cook relevant? / Was the pig involved?",
+    "Was the spade involved?|Was a pig involved?|Is the cook relevant?|Was the pig involved?",
   ) == "the cook, the pig and the spade."
-  lines = "Did the duchess clean the car? / Did the duchess turn the statue?"
-  expect listed_after(2, lines + each("", " / Did the duchess clean the car?", " / hint / notes"))
+  lines = "Did the duchess clean the car?|Did the duchess turn the statue?"
+  expect listed_after(2, lines + each("", "|Did the duchess clean the car?", "|hint|notes"))
     == "the duchess and the car."
 }
 
 test "a pronoun counts as what she took it to mean" {
-  lines = "Did the cook turn the statue? / Was she in the kitchen?"
+  lines = "Did the cook turn the statue?|Was she in the kitchen?"
   expect listed_after(21, lines) == "the cook."
-  expect listed_after(21, "{lines} / Did the duchess use the spade? / Was it involved?")
+  expect listed_after(21, "{lines}|Did the duchess use the spade?|Was it involved?")
     == "the cook and the spade."
 }
 
@@ -131,8 +130,7 @@ test "a list that isn't called irrelevant rules out none of its items" {
 test "\"other than\" rules out neither the others nor those left out" {
   expect dismissed_by(21, "Was any animal other than the goat involved?") == ""
   expect dismissed_by(21, "Did an animal other than the goat eat the spade?") == "the spade."
-  expect listed_after(21, "Did the goat escape? / Did another animal eat the spade?")
-    == "the spade."
+  expect listed_after(21, "Did the goat escape?|Did another animal eat the spade?") == "the spade."
 }
 
 test "a list of owners spares the duchess, and doesn't show which was right" {
@@ -183,13 +181,13 @@ test "the list is what a player would work out from her words, and has nothing t
     for what in story.cast(:animal) + story.cast(:object) {
       line = form.replace("P", "the {who}").replace("O", "the {what}")
       said = replies_to(story, ["Is the {what} large?", "Is the {who} a servant?", line, "notes"])
-      reply = said[2]
-      asked = Sentence.new(if reply.has('?') { reply.cut('?').0 } else { line }).words
-      is_hers = reply.ends_with("Yes, but that's irrelevant.")
+      text = said[2]
+      asked = Sentence.new(if text.has('?') { text.cut('?').0 } else { line }).words
+      is_hers = text.ends_with("Yes, but that's irrelevant.")
         and asked.has("duchess")
         and (asked.has("own") or asked.has("have"))
       expected = opening.filter(name => {
-        reply.contains("irrelevant") and asked.has(name) and (not is_hers or name == what.name)
+        text.contains("irrelevant") and asked.has(name) and (not is_hers or name == what.name)
       })
 
       names = names_in_notes(said[3])

@@ -1,6 +1,6 @@
 // Fair guesses that are put in other words than the story's.
 import ./equivalents { showcase }
-import ./plays { expect_replies, replies_to }
+import ./plays { expect_replies, replies_to, reply, reply_at }
 import ./plot/plot
 
 test "the vicar only heard the colonel, and so noticed him" {
@@ -41,7 +41,7 @@ test "she never denies that a person or an animal moved" {
   for who in story.cast(:alive).filter(each => each.is_creature()).map(each => "the {each}")
       + ["she"] {
     for line in ["Did WHO move?", "Did WHO move to the garden?", "Was WHO moving last night?"] {
-      said = replies_to(story, [line.replace("WHO", who)])[0]
+      said = reply(story, line.replace("WHO", who))
       expect (who, said.cut('.').0) == (who, "I can't follow that")
     }
   }
@@ -49,7 +49,7 @@ test "she never denies that a person or an animal moved" {
 
 test "she can't tell what it is to be responsible for a statue" {
   line = each("Was the duchess responsible for the statue?", "Was the duchess to blame for it?")
-  expect replies_to(plot.generate(21), [line])[0].starts_with("I can't follow that.")
+  expect reply_at(21, line).starts_with("I can't follow that.")
 }
 
 test "whatever fell may still be asked to have moved" {

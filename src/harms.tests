@@ -1,7 +1,6 @@
 // What "it" is when it comes to harm.
-import ./plays { expect_replies, replies_to }
+import ./plays { expect_replies, last_reply, replies_to, without_wording }
 import ./plot/plot
-import ./stories { Story }
 
 test "what's damaged is what something was spilled or dropped on" {
   expect_replies(6, """
@@ -17,12 +16,6 @@ test "what's damaged is what something was spilled or dropped on" {
     Did it crack the statue? > Did the hammer crack the statue? Yes.
     Did the actress drop the hammer on the statue and crack it? > Did the actress drop the hammer on the statue and crack the statue? Yes.
     """)
-}
-
-// The answer to the last line, and any links that it wins.
-fn last_answer(story: Story, lines: [Text]) -> Text {
-  text = replies_to(story, lines)[lines.size - 1]
-  text.cut_text("? ").1 else text
 }
 
 // FALL is how something came down on the thing, and HARM is what that did, as a verb and as a
@@ -72,7 +65,7 @@ test "in every story, an it that's harmed gets what the thing's name would" {
         .replace("WHO", "the {main.actor}")
         .replace("WHAT", "the {main.object}")
       answers = ["it", "the {thing}"].map(
-        name => last_answer(story, lines.replace("IT", name).split('|').map(line => "{line}"))
+        name => without_wording(last_reply(story, lines.replace("IT", name)))
       )
       expect "{lines} {answers[0]}" == "{lines} {answers[1]}"
       expect (lines, answers[0].starts_with("I ") or answers[0].starts_with("One"))

@@ -1,10 +1,9 @@
 // What was done on purpose, and what by accident.
 import ./equivalents { showcase }
-import ./plays { expect_replies, replies_to }
+import ./plays { expect_replies, replies_to, reply, verdict, without_wording }
 import ./plot/plot
 import ./readings { stories_read }
 import ./statements { Statement, event }
-import ./stories { Story }
 import ./verbs { Verb }
 
 test "a scare that nobody meant wasn't on purpose" {
@@ -28,12 +27,6 @@ test "the tool that was used on purpose was meant to be" {
     Did the duchess use the crowbar on purpose? > Yes.
     Did the duchess want to use the crowbar? > Yes.
     """)
-}
-
-// Her answer, without her wording or any news of progress.
-fn verdict(story: Story, line: Text) -> Text {
-  text = replies_to(story, [line])[0]
-  (text.cut_text("? ").1 else text).cut('.').0
 }
 
 test "whatever is on record as done on purpose that night was wanted" {
@@ -73,8 +66,8 @@ test "every scare is an accident, which gets all that the plain question does" {
   for cause in causes {
     for who in story.cast(:person).map(each => "the {each}") + ["someone"] {
       line = "Did {cause} scare {who}"
-      said = ["", " by accident", " on purpose"].map(how => replies_to(story, ["{line}{how}?"])[0])
-      plain = said[0].cut_text("? ").1 else said[0]
+      said = ["", " by accident", " on purpose"].map(how => reply(story, "{line}{how}?"))
+      plain = without_wording(said[0])
       if plain.starts_with("Yes") {
         expect said[2].ends_with("No.") and said[1].ends_with(plain)
         expect said[1].size == plain.size or said[1].contains(" scare {who} by accident? ")

@@ -1,10 +1,9 @@
 // Whoever leaves something open or running has a share in what comes of it. These tests find who
 // that is from the printed explanation, and ask about everyone.
-import ./english/contexts { Context }
-import ./english/parser
 import ./games { Game, Turn }
+import ./plays { first_turn }
 import ./plot/plot
-import ./readings { stories_read }
+import ./readings { stories_read, words_of }
 import ./stories { Story }
 
 // `deed` can follow "Did the cook".
@@ -36,17 +35,6 @@ fn shares(story: Story) -> List<Share> {
   found
 }
 
-fn words_of(prose: Str) -> List<Text> {
-  prose.words().map(word => "{word.trim_suffix(".").trim_suffix(",")}")
-}
-
-fn turn(story: Story, line: Str) -> Turn {
-  var game = Game.new(story)
-  game.ask(parser.parse(line, Context.new(story.ending())) catch _ {
-    panic("she can't follow {line}")
-  })
-}
-
 test "she names just those who let something out, let it in or soaked it" {
   story = plot.generate(each(0..stories_read))
   comers = story.cast(:animal) + [:rain, :water]
@@ -54,7 +42,7 @@ test "she names just those who let something out, let it in or soaked it" {
     + (story.cast(:object) + story.cast(:animal)).map(each => "soak the {each}")
   agreed = story.cast(:person)
     .flat_map(who => deeds.map(deed => "Did the {who} {deed}?"))
-    .filter(line => turn(story, line).answer.is_yes())
+    .filter(line => first_turn(story, line).answer.is_yes())
   expect agreed.sorted() == shares(story).map(each => "Did the {each.who} {each.deed}?").sorted()
 }
 
@@ -62,23 +50,25 @@ test "what's only let happen is an accident that nobody wanted, and wins no link
   story = plot.generate(each(0..stories_read))
   for share in shares(story).filter(each => each.is_accident) {
     line = "Did the {share.who} {share.deed}"
-    expect (line, turn(story, "{line} by accident?")) == (line, Turn { answer: :yes })
-    expect turn(story, "{line} on purpose?").answer == :no
-    expect turn(story, "Did anyone want to {share.deed}?").answer == :no
+    expect (line, first_turn(story, "{line} by accident?")) == (line, Turn { answer: :yes })
+    expect first_turn(story, "{line} on purpose?").answer == :no
+    expect first_turn(story, "Did anyone want to {share.deed}?").answer == :no
   }
 }
 
 test "it comes of the lapse, and leaves its doer as far as ever from what follows" {
   story = plot.generate(each(0..stories_read))
   for share in shares(story).filter(each => each.is_accident) {
-    expect turn(
+    expect first_turn(
       story,
       "Did the {share.who} {share.deed} because the {share.who} opened something?",
     ).answer == :yes
     if share.deed.starts_with("soak") {
-      expect turn(story, "Did anyone want to dry something because of the {share.who}?").answer
-        == :indirectly
-      expect turn(story, "Was the {share.who} in the hall?").answer == :no
+      expect first_turn(
+        story,
+        "Did anyone want to dry something because of the {share.who}?",
+      ).answer == :indirectly
+      expect first_turn(story, "Was the {share.who} in the hall?").answer == :no
     }
   }
 }

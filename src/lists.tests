@@ -4,15 +4,14 @@ import ./english/contexts { Context }
 import ./english/parser
 import ./english/wording
 import ./nouns { Noun }
-import ./plays { expect_replies, replies_to }
+import ./plays { expect_replies, replies_to, reply, reply_at, verdict_of }
 import ./plot/plot
 import ./replies
 import ./stories { Story }
 
 // How she restates a question that opens story 21, or else all her reply.
 fn restated(line: Str) -> Text {
-  var conversation = Conversation.new(plot.generate(21))
-  text = conversation.respond(line).text
+  text = reply_at(21, line)
   if text.contains("? ") { "{text.cut('?').0}?" } else { text }
 }
 
@@ -271,10 +270,9 @@ test "the notes keep a list as it was asked, until it has led to a link" {
 data Heard { answer: Text, links: List<Text>, is_close: Bool }
 
 fn heard(story: Story, line: Str) -> Heard {
-  var conversation = Conversation.new(story)
-  text = conversation.respond(line).text
+  text = reply(story, line)
   Heard {
-    answer: (text.cut_text("? ").1 else text).cut('.').0,
+    answer: verdict_of(text),
     links: text.lines().filter(each => each.starts_with("*")).map(each => "{each}").sorted(),
     is_close: text.contains("on to something"),
   }

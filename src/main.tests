@@ -3,7 +3,7 @@ import server/scenarios { becomes_true, run_command, start_command }
 fn with_game(scene: fn()) { scenarios.run(main, autostart: false, scene) }
 
 // What story 3 prints after its opening.
-fn replies_to(input: Str) -> Text {
+fn printed_after_opening(input: Str) -> Text {
   opening = run_command("--story 3").stdout
   played = run_command("--story 3", input: input)
   expect played.exit_code == 0 and played.stderr == "" and played.stdout.starts_with(opening)
@@ -12,14 +12,14 @@ fn replies_to(input: Str) -> Text {
 
 test "she answers each line, skips blank ones, and reads nothing after quit" with scenarios {
   with_game(() => {
-    expect replies_to("Is a ladder a tool?\n\n \nWas it a woman?\nQuit\nhint\n")
+    expect printed_after_opening("Is a ladder a tool?\n\n \nWas it a woman?\nQuit\nhint\n")
       == "Yes.\n\nDid a woman move the portrait? No.\n\nGoodbye. The secret is safe with me.\n\n"
   })
 }
 
 test "the story is told to a player who gives up, and not to one who leaves" with scenarios {
   with_game(() => {
-    expect replies_to("give up\n").contains("The colonel was on a strict diet")
+    expect printed_after_opening("give up\n").contains("The colonel was on a strict diet")
     expect not run_command("--story 3", input: "look\nnotes\nhelp\n").stdout.contains("diet")
   })
 }

@@ -1,7 +1,7 @@
 // What "else" and "another" leave out.
 import ./english/wording
 import ./nouns { Noun }
-import ./plays { expect_replies, replies_to }
+import ./plays { expect_replies, replies_to, reply }
 import ./plot/plot
 import ./questions { Question }
 import ./statements { Statement, event }
@@ -85,7 +85,7 @@ fn expect_no_double(story: Story, lead_in: [Text], line: Str, one: Noun) {
   has_another = (story.cast(kind) + [:burglar, :ghost]).any(other => {
     other != one
       and with_words(line, one, "the {other.label()}") is some(swapped)
-      and replies_to(story, [swapped])[0].contains("Yes")
+      and reply(story, swapped).contains("Yes")
   })
 
   misleading = if has_another { [] } else { lead_in + [again] }

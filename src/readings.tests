@@ -5,6 +5,7 @@ import ./english/parser
 import ./games { Game }
 import ./host
 import ./nouns { Noun }
+import ./plays { question_in }
 import ./plot/plot
 import ./questions { Question }
 import ./statements { Statement, event }
@@ -445,7 +446,7 @@ const shown = """
 
 pub const stories_read = 200
 
-fn words_of(prose: Str) -> List<Text> {
+pub fn words_of(prose: Str) -> List<Text> {
   prose.split_in(ascii_set(" ,.:")).filter(word => not word.is_empty()).map(word => "{word}")
 }
 
@@ -491,12 +492,11 @@ fn questions_in(story: Story, readings: Str) -> List<(Text, Bool)> {
 
 // All that a reader takes to be true of the story, given these further paragraphs.
 pub fn accepted(story: Story, further: Str) -> List<Statement> {
-  context = Context.new(story.ending())
   [said, implied, further]
     .flat_map(readings => questions_in(story, readings))
     .filter(((_, is_so)) => is_so)
     .flat_map(((line, _)) => {
-      question = parser.parse(line, context) catch _ { panic("she can't follow {line}") }
+      question = question_in(story, line)
       question.query.statements()
         + question.granted.map(each => event(each.actor, :have, each.object).stated())
     })
@@ -521,9 +521,7 @@ test "she agrees to whatever the explanation says" {
 test "to ask what the explanation says is to establish every link" {
   story = plot.generate(each(0..stories_read))
   var game = Game.new(story)
-  for (line, _) in questions_in(story, said) {
-    _ = game.ask(parser.parse(line, Context.new(story.ending())))
-  }
+  for (line, _) in questions_in(story, said) { _ = game.ask(question_in(story, line)) }
 
   for index, link in story.links {
     expect (link.telling, game.established[index]) == (link.telling, true)

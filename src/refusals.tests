@@ -2,7 +2,7 @@
 import ./english/lexicon
 import ./english/wording
 import ./nouns { Noun }
-import ./plays { expect_replies, replies_to }
+import ./plays { expect_replies, replies_to, reply }
 import ./plot/plot
 import ./questions { Question }
 import ./stories { Story }
@@ -30,9 +30,9 @@ fn clauses(story: Story) -> List<(Text, Text)> {
 }
 
 // She gives this reply, and the game is as it was.
-fn expect_refusal(story: Story, line: Text, reply: Str) {
+fn expect_refusal(story: Story, line: Text, expected: Str) {
   said = replies_to(story, ["notes", line, "notes"])
-  expect "{line} {said[1]}" == "{line} {reply}"
+  expect "{line} {said[1]}" == "{line} {expected}"
   expect said[2] == said[0]
 }
 
@@ -67,11 +67,7 @@ test "a when that joins nothing gets what any other such word does" {
     "Did the goat escape, and WORD?",
     "Did the goat escape WORD?",
   )
-  expect_refusal(
-    story,
-    line.replace("WORD", "when"),
-    replies_to(story, [line.replace("WORD", "why")])[0],
-  )
+  expect_refusal(story, line.replace("WORD", "when"), reply(story, line.replace("WORD", "why")))
 }
 
 test "just isn't dropped before a person, and elsewhere means nothing" {
@@ -120,7 +116,7 @@ test "just is refused before every person, animal, thing and place" {
 }
 
 fn expect_idle_just(story: Story, line: Text) {
-  said = [line, line.replace(" just ", " ")].map(each => replies_to(story, [each])[0])
+  said = [line, line.replace(" just ", " ")].map(each => reply(story, each))
   expect "{line} {said[0]}" == "{line} {said[1]}"
 }
 

@@ -1,7 +1,7 @@
 // Lists that are joined by "and then".
 import ./english/wording
 import ./nouns { Noun }
-import ./plays { expect_replies, replies_to }
+import ./plays { expect_replies, replies_to, reply, verdict, without_wording }
 import ./plot/plot
 import ./questions { Question }
 import ./statements { Statement, event }
@@ -18,13 +18,7 @@ test "and then asks about the order too" {
     """)
 }
 
-// All that she says to a first question, after any restatement.
-fn reply(story: Story, line: Text) -> Text {
-  text = replies_to(story, [line])[0]
-  text.cut_text("? ").1 else text
-}
-
-fn is_agreed(story: Story, line: Text) -> Bool { reply(story, line).starts_with("Yes") }
+fn is_agreed(story: Story, line: Text) -> Bool { verdict(story, line).starts_with("Yes") }
 
 // The first few things that this one did, as they'd follow "Did the cook".
 fn deeds_of(story: Story, who: Noun) -> List<Text> {
@@ -44,7 +38,7 @@ fn deeds_of(story: Story, who: Noun) -> List<Text> {
 }
 
 fn expect_as_and_and_before(story: Story, who: Noun, deeds: [Text]) {
-  plain = reply(story, "Did the {who} {deeds.join(" and ")}?")
+  plain = without_wording(reply(story, "Did the {who} {deeds.join(" and ")}?"))
   is_in_order = every later in 0..deeds.size {
     deeds[..later].all(
       deed => is_agreed(story, "Did the {who} {deed} before the {who} would {deeds[later]}?")
@@ -53,7 +47,7 @@ fn expect_as_and_and_before(story: Story, who: Noun, deeds: [Text]) {
 
   line = "Did the {who} {deeds.join(" and then ")}?"
   expected = if plain.starts_with("Yes") and not is_in_order { "Partly." } else { plain }
-  expect "{line} {reply(story, line)}" == "{line} {expected}"
+  expect "{line} {without_wording(reply(story, line))}" == "{line} {expected}"
 }
 
 test "and then gets what and does, but a yes only in an order that before agrees to" {

@@ -2,7 +2,7 @@
 import ./english/wording
 import ./host
 import ./nouns { Noun }
-import ./plays { expect_replies, replies_to }
+import ./plays { expect_replies, replies_to, reply, verdict }
 import ./plot/plot
 import ./questions { Question }
 import ./readings { stories_read }
@@ -23,10 +23,8 @@ test "the tool was picked up" {
     """)
 }
 
-fn expect_answer(story: Story, line: Text, expected: Str) {
-  text = replies_to(story, [line])[0]
-  answer = text.cut_text("? ").1 else text
-  expect "{line} {answer.cut('.').0}" == "{line} {expected}"
+fn expect_verdict(story: Story, line: Str, expected: Str) {
+  expect "{line} {verdict(story, line)}" == "{line} {expected}"
 }
 
 // The one who did the last deed and its tool, going by the printed words.
@@ -41,14 +39,14 @@ test "just the one who used the tool took it, which is no theft and wins no link
   (who, used) = doer_and_tool(story) else return
   for taking in ["take", "pick up", "fetch"] {
     line = "Did the {who} {taking} the {used}?"
-    expect (line, replies_to(story, [line])[0].ends_with("Yes.")) == (line, true)
+    expect (line, reply(story, line).ends_with("Yes.")) == (line, true)
     for other in story.cast(:person).filter(each => each != who) {
-      expect_answer(story, "Did the {other} {taking} the {used}?", "No")
+      expect_verdict(story, "Did the {other} {taking} the {used}?", "No")
     }
   }
 
-  expect_answer(story, "Was the {used} stolen?", "No")
-  expect_answer(story, "Did the {who} borrow the {used}?", "No")
+  expect_verdict(story, "Was the {used} stolen?", "No")
+  expect_verdict(story, "Did the {who} borrow the {used}?", "No")
 }
 
 test "the tool was taken before all that the last link tells, and after none of it" {
@@ -59,9 +57,9 @@ test "the tool was taken before all that the last link tells, and after none of 
     if main.actor != who or main.object == used { continue }
     said = event(who, main.verb, main.object).stated()
     deed = wording.as_statement(said, Question { query: :whether(said), definite: [who] })
-    expect_answer(story, "Did the {who} take the {used} before {deed}?", "Yes")
-    expect_answer(story, "Did the {who} have the {used} before {deed}?", "Yes")
-    expect_answer(story, "Did the {who} take the {used} after {deed}?", "No")
+    expect_verdict(story, "Did the {who} take the {used} before {deed}?", "Yes")
+    expect_verdict(story, "Did the {who} have the {used} before {deed}?", "Yes")
+    expect_verdict(story, "Did the {who} take the {used} after {deed}?", "No")
   }
 }
 

@@ -1,7 +1,7 @@
 // When "it" is the crack, the stain, the smoke, the fire or the noise.
 import ./equivalents { showcase }
 import ./nouns { Noun }
-import ./plays { expect_replies, replies_to }
+import ./plays { expect_replies, last_reply, replies_to }
 import ./plot/plot
 import ./statements { event }
 import ./stories { Story }
@@ -23,12 +23,6 @@ test "it can be the crack that she has just agreed to" {
     Was there smoke? > Yes.
     Did the vicar smell it? > Did the vicar smell the smoke? Yes.
     """)
-}
-
-// Her reply to the last of these lines, which are parted by "|".
-fn last_reply(story: Story, lines: Text) -> Text {
-  said = replies_to(story, lines.split('|').map(line => "{line}"))
-  said[said.size - 1]
 }
 
 // Each of these gets a yes, and names just the TRACE.
