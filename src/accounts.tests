@@ -2,8 +2,9 @@
 // agree to nothing more. Every yes is proved to come from a fact, so it goes through the facts.
 import ./nouns { Noun }
 import ./plot/plot
-import ./readings { accepted, stories_read, unasked, wrongly_answered }
-import ./statements { Detail, Event, Statement, event }
+import ./readings { accepted, unasked, wrongly_answered }
+import ./samples { stories_tried }
+import ./statements { Detail, Event, Statement }
 import ./stories { Story }
 
 // The rest of what a reader would accept, written as in readings.tests. A new beat, or a new way to
@@ -324,11 +325,11 @@ fn unaccounted(story: Story) -> List<Text> {
 }
 
 test "she agrees to nothing that a reader wouldn't" {
-  expect unaccounted(plot.generate(each(0..stories_read))) == []
+  expect unaccounted(plot.generate(each(0..stories_tried))) == []
 }
 
 test "she agrees to all that a reader concedes" {
-  expect wrongly_answered(plot.generate(each(0..stories_read)), conceded) == []
+  expect wrongly_answered(plot.generate(each(0..stories_tried)), conceded) == []
 }
 
 test "she agrees to neither more nor less in a story with any other number" (number: Int) {
@@ -340,7 +341,7 @@ test "she agrees to neither more nor less in a story with any other number" (num
 expect unasked(conceded) == []
 
 test "only people and animals do things on purpose, and only what's so is known" {
-  story = plot.generate(each(0..stories_read))
+  story = plot.generate(each(0..stories_tried))
   for fact in story.facts {
     main = fact.statement.event
     expect (main, main.manner == :on_purpose and not main.actor.is_creature()) == (main, false)

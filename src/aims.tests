@@ -3,7 +3,7 @@
 import ./nouns { Noun }
 import ./plays { answer_to, first_turn }
 import ./plot/plot
-import ./readings { stories_read }
+import ./samples { stories_tried }
 import ./statements { event }
 import ./stories { Story }
 
@@ -192,7 +192,7 @@ fn misjudged(story: Story, guesses: [Text], are_right: Bool) -> List<Text> {
 }
 
 test "the aim was wanted, and perhaps achieved, in the place and with the things that served it" {
-  story = plot.generate(each(0..stories_read))
+  story = plot.generate(each(0..stories_tried))
   for ending in endings_of(story) {
     guesses = ending.aims().flat_map(aim => ending.circumstances().map(how => aim + how))
       + ending.achieved.flat_map(aim => ending.found_in.map(spot => "{aim} in the {spot}"))
@@ -205,7 +205,7 @@ fn links_won(story: Story, guess: Str) -> List<Int> {
 }
 
 test "a guess at the aim wins just as much with the place and the tool as without" {
-  story = plot.generate(each(0..stories_read))
+  story = plot.generate(each(0..stories_tried))
   for ending in endings_of(story) {
     for aim in ending.aims() {
       won = links_won(story, aim)
@@ -216,7 +216,7 @@ test "a guess at the aim wins just as much with the place and the tool as withou
 }
 
 test "the things that served the aim were used, and used for it" {
-  story = plot.generate(each(0..stories_read))
+  story = plot.generate(each(0..stories_tried))
   for ending in endings_of(story) {
     purposes: List<Text> = [""] + (ending.achieved + ending.only_wanted).map(aim => " to {aim}")
     guesses = ending.means.flat_map(thing => purposes.map(purpose => "use the {thing}{purpose}"))
@@ -226,7 +226,7 @@ test "the things that served the aim were used, and used for it" {
 }
 
 test "the aim was nowhere else and with nothing else, and what was only wanted wasn't done" {
-  story = plot.generate(each(0..stories_read))
+  story = plot.generate(each(0..stories_tried))
   others = (story.cast(:object) + story.cast(:place)).map(noun => noun.label())
   for ending in endings_of(story) {
     wrong = others
@@ -240,7 +240,7 @@ test "the aim was nowhere else and with nothing else, and what was only wanted w
 }
 
 test "what's left in plain view isn't hidden, and no mark rubs off on what hides it" {
-  story = plot.generate(each(0..stories_read))
+  story = plot.generate(each(0..stories_tried))
   for thing in [Noun.statue, Noun.coat, Noun.piano, Noun.scarecrow] {
     expect not story.holds(event(:anything, :hide, thing).stated())
   }

@@ -2,6 +2,7 @@ import ./english/sentences { Sentence }
 import ./plays { last_reply, replies_to, reply_at }
 import ./plot/plot
 import ./replies
+import ./samples { stories_tried }
 import ./stories { Story }
 
 // What the notes have as ruled out after these lines, which are parted by "|".
@@ -198,7 +199,7 @@ test "the list is what a player would work out from her words, and has nothing t
 }
 
 test "no true statement rules out anything that the explanation mentions" {
-  story = plot.generate(each(0..200))
+  story = plot.generate(each(0..stories_tried))
   explained = words_of_explanation(story)
   needed = names_in_opening(story).filter(name => explained.has(name))
   for fact in story.facts.filter(each => each.origin is not :chain(_)) {

@@ -1,4 +1,5 @@
 // Wordings that have to get the same answer, tried with every word that fits them.
+import ./deeds { told_clauses }
 import ./english/contexts { Context }
 import ./english/inflection { gerund, participle, past }
 import ./english/parser
@@ -7,8 +8,9 @@ import ./host
 import ./nouns { Noun }
 import ./plot/plot
 import ./questions { Question }
+import ./samples { showcase }
 import ./statements { Statement, event }
-import ./stories { Link, Story }
+import ./stories { Story }
 import ./verbs { Verb }
 
 const opening = Context.new(event(:anything, :turn, :statue))
@@ -153,27 +155,8 @@ fn disagreements(story: Story) -> List<Text> {
   })
 }
 
-// Between them, these stories have every kind of link.
-pub const showcase = [
-  0, 1, 2, 3, 4, 5, 6, 8, 9, 10, 14, 15, 16, 19, 23, 26, 30, 40, 43, 47, 58, 132,
-]
-
 test "a question gets the same answer from either side, about anyone and anything" {
   expect disagreements(plot.generate(each(showcase))) == []
-}
-
-fn kind_of(link: Link) -> List<Verb> {
-  link.beats.map(beat => beat.statement.content?.verb else beat.statement.event.verb)
-}
-
-test "the showcase has every kind of link" {
-  shown =
-    Set.of(showcase.flat_map(number => plot.generate(number).links.map(link => kind_of(link))))
-  for number in 0..200 {
-    for link in plot.generate(number).links {
-      expect (number, shown.has(kind_of(link))) == (number, true)
-    }
-  }
 }
 
 fn pronoun_for(noun: Noun) -> Str? {
@@ -181,19 +164,6 @@ fn pronoun_for(noun: Noun) -> Str? {
   if noun.is_a(:man) { return "he" }
   if noun.is_a(:woman) { return "she" }
   if noun.is_a(:object) or noun.is_a(:animal) { "it" } else { none }
-}
-
-// Who did what to what, in each beat of the chain.
-fn gists(story: Story) -> List<Statement> {
-  var found = List<Statement>()
-  for beat in story.links.flat_map(link => link.beats) {
-    main = beat.statement.event
-    if beat.statement.content is none {
-      found.push_unique(event(main.actor, main.verb, main.object).stated())
-    }
-  }
-
-  found
 }
 
 // A question about both, and the same with a pronoun for whatever the second has in common with the
@@ -214,7 +184,7 @@ fn with_pronouns(first: Statement, second: Statement) -> List<Text> {
 }
 
 test "a pronoun means the only one of its sort in the question, wherever that stands" {
-  told = gists(plot.generate(each(showcase)))
+  told = told_clauses(plot.generate(each(showcase)))
   groups = told.flat_map(first => told.map(second => with_pronouns(first, second)))
   expect groups.filter(lines => lines.size > 1).flat_map(lines => strays(lines)) == []
 }
@@ -247,13 +217,13 @@ const continuations = [
   "think that the maid would DEED",
 ]
 
-fn deeds() -> List<Text> {
+fn deed_phrases() -> List<Text> {
   Verb.all.filter(verb => verb.shape == :deed).map(verb => "{verb.phrases.cut(',').0} the goat")
 }
 
 test "no negative at the start of a question changes its meaning" {
   rest = each(continuations)
-  for deed in deeds() {
+  for deed in deed_phrases() {
     lines = ["Did", "Didn't", "So, didn't", "Well, hmm, couldn't", "Can't", "Won't"].map(
       start => "{start} the cook {rest.replace("DEED", deed)}?"
     )

@@ -1,5 +1,5 @@
 import ./plot/plot
-import ./samples
+import ./samples { stories_tried }
 import ./statements { Event, event }
 import ./verbs { Verb }
 
@@ -47,7 +47,7 @@ test "hints grow plainer, and then move back along the chain" {
 }
 
 test "no link is established by asking whether someone did a deed to something" {
-  story = plot.generate(each(0..200))
+  story = plot.generate(each(0..stories_tried))
   for link in story.links {
     doers = link.beats.map(beat => beat.statement.event.actor)
     guesses = Verb.all

@@ -1,7 +1,7 @@
 // Fair guesses that are put in other words than the story's.
-import ./equivalents { showcase }
-import ./plays { expect_replies, replies_to, reply, reply_at }
+import ./plays { expect_replies, reply, reply_at }
 import ./plot/plot
+import ./samples { showcase }
 
 test "the vicar only heard the colonel, and so noticed him" {
   expect_replies(9, """

@@ -1,6 +1,7 @@
 // What "it" is when it comes to harm.
-import ./plays { expect_replies, last_reply, replies_to, without_wording }
+import ./plays { expect_replies, last_reply, without_wording }
 import ./plot/plot
+import ./samples { stories_tried }
 
 test "what's damaged is what something was spilled or dropped on" {
   expect_replies(6, """
@@ -46,7 +47,7 @@ const ways_to_ask = [
 
 test "in every story, an it that's harmed gets what the thing's name would" {
   set_time_limit(120s)
-  story = plot.generate(each(0..200))
+  story = plot.generate(each(0..stories_tried))
   for beat in story.links.flat_map(link => link.beats).filter(beat => beat.kind == :key) {
     main = beat.statement.event
     thing = main.detail(:location) else continue

@@ -1,8 +1,7 @@
 // What was done on purpose, and what by accident.
-import ./equivalents { showcase }
-import ./plays { expect_replies, replies_to, reply, verdict, without_wording }
+import ./plays { expect_replies, reply, verdict, without_wording }
 import ./plot/plot
-import ./readings { stories_read }
+import ./samples { showcase, stories_tried }
 import ./statements { Statement, event }
 import ./verbs { Verb }
 
@@ -30,7 +29,7 @@ test "the tool that was used on purpose was meant to be" {
 }
 
 test "whatever is on record as done on purpose that night was wanted" {
-  story = plot.generate(each(0..stories_read))
+  story = plot.generate(each(0..stories_tried))
   unwanted = story.facts.map(fact => fact.statement.event).filter(deed => {
     deed.manner == :on_purpose
       and story.holds(deed.plus(:time, :night).stated())

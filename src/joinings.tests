@@ -1,7 +1,7 @@
 // An "and" that makes no list.
 import ./english/contexts { Context }
 import ./english/lexicon
-import ./english/parser { Puzzlement }
+import ./english/parser
 import ./english/wording
 import ./nouns { Noun }
 import ./plays { expect_replies }

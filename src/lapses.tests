@@ -1,9 +1,10 @@
 // Whoever leaves something open or running has a share in what comes of it. These tests find who
 // that is from the printed explanation, and ask about everyone.
-import ./games { Game, Turn }
+import ./games { Turn }
 import ./plays { first_turn }
 import ./plot/plot
-import ./readings { stories_read, words_of }
+import ./readings { words_of }
+import ./samples { stories_tried }
 import ./stories { Story }
 
 // `deed` can follow "Did the cook".
@@ -36,7 +37,7 @@ fn shares(story: Story) -> List<Share> {
 }
 
 test "she names just those who let something out, let it in or soaked it" {
-  story = plot.generate(each(0..stories_read))
+  story = plot.generate(each(0..stories_tried))
   comers = story.cast(:animal) + [:rain, :water]
   deeds = comers.flat_map(each => ["let out the {each}", "let in the {each}"])
     + (story.cast(:object) + story.cast(:animal)).map(each => "soak the {each}")
@@ -47,7 +48,7 @@ test "she names just those who let something out, let it in or soaked it" {
 }
 
 test "what's only let happen is an accident that nobody wanted, and wins no link" {
-  story = plot.generate(each(0..stories_read))
+  story = plot.generate(each(0..stories_tried))
   for share in shares(story).filter(each => each.is_accident) {
     line = "Did the {share.who} {share.deed}"
     expect (line, first_turn(story, "{line} by accident?")) == (line, Turn { answer: :yes })
@@ -57,7 +58,7 @@ test "what's only let happen is an accident that nobody wanted, and wins no link
 }
 
 test "it comes of the lapse, and leaves its doer as far as ever from what follows" {
-  story = plot.generate(each(0..stories_read))
+  story = plot.generate(each(0..stories_tried))
   for share in shares(story).filter(each => each.is_accident) {
     expect first_turn(
       story,

@@ -1,9 +1,11 @@
 // What "else" and "another" leave out.
+import ./deeds { told_with_each_detail }
 import ./english/wording
 import ./nouns { Noun }
 import ./plays { expect_replies, replies_to, reply }
 import ./plot/plot
 import ./questions { Question }
+import ./samples { stories_tried }
 import ./statements { Statement, event }
 import ./stories { Story }
 
@@ -55,19 +57,6 @@ fn asked(said: Statement) -> Text {
   wording.as_question(Question { query: :whether(said), definite })
 }
 
-// Who did what to what in each beat, both bare and with each one detail.
-fn truths(story: Story) -> List<Statement> {
-  var found = List<Statement>()
-  for said in story.links.flat_map(link => link.beats.map(beat => beat.statement)) {
-    bare = event(said.event.actor, said.event.verb, said.event.object)
-    for main in [bare] + said.event.details.map(detail => bare.plus(detail.role, detail.noun)) {
-      found.push_unique(Statement { ..said, event: main })
-    }
-  }
-
-  found
-}
-
 // The line, with these words where it first names this one.
 fn with_words(line: Str, one: Noun, words: Str) -> Text? {
   (before, after) = line.cut_text("the {one.label()}")
@@ -95,7 +84,7 @@ fn expect_no_double(story: Story, lead_in: [Text], line: Str, one: Noun) {
 test "a yes about one never makes a yes about anyone or anything else" {
   set_time_limit(120s)
   story = plot.generate(each(0..40))
-  for said in truths(story) {
+  for said in told_with_each_detail(story) {
     line = asked(said)
     for one in Set.of(said.nouns()) {
       if one.is_general() or not (one.is_a(:person) or one.is_thing()) { continue }
@@ -114,7 +103,7 @@ test "a yes about one never makes a yes about anyone or anything else" {
 
 test "nor does a yes about whoever or whatever did something" {
   story = plot.generate(each(0..40))
-  for said in truths(story).filter(each => each.content is none) {
+  for said in told_with_each_detail(story).filter(each => each.content is none) {
     main = said.event
     if main.actor.is_general() or main.actor.is_a(:animal) { continue }
     told = wording.as_statement(event(:whoever, main.verb, main.object).stated(), Question {
@@ -129,7 +118,7 @@ test "nor does a yes about whoever or whatever did something" {
 }
 
 test "nor does a yes about all who were involved" {
-  story = plot.generate(each(0..200))
+  story = plot.generate(each(0..stories_tried))
 
   // There's no guard in the cast, but the idea of one may be involved.
   involved =

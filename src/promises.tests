@@ -1,13 +1,13 @@
 // These hold every generated story to what a player takes for granted, without a list of answers.
+import ./deeds { told_actions }
 import ./english/wording
 import ./host { Answer }
 import ./nouns { Noun }
 import ./plot/plot
 import ./questions { Query, Question }
+import ./samples { stories_tried }
 import ./statements { Event, Manner, event }
 import ./stories { Link }
-
-const stories_tried = 200
 
 fn agrees(story: Story, take query: Query) -> Bool {
   host.answer(story, Question { query }).is_yes()
@@ -15,25 +15,9 @@ fn agrees(story: Story, take query: Query) -> Bool {
 
 fn worded(take query: Query) -> Text { wording.as_question(Question { query }) }
 
-// Who did what to what, for each thing that happened.
-fn deeds(story: Story) -> List<Statement> {
-  var found = List<Statement>()
-  for beat in story.links.flat_map(link => link.beats) {
-    main = beat.statement.event
-    if main.verb.shape.is_action and not main.verb.is_vague() {
-      found.push_unique(Statement {
-        ..beat.statement,
-        event: event(main.actor, main.verb, main.object),
-      })
-    }
-  }
-
-  found
-}
-
 test "no deed is done both before and after another" {
   story = plot.generate(each(0..stories_tried))
-  done = deeds(story)
+  done = told_actions(story)
   var muddled = List<Text>()
   for index, one in done {
     for other in done[..index] {
@@ -95,7 +79,7 @@ test "what the notes call an accident was one, and what they call a deed was don
 
 test "whatever is done to a thing that's there is done in some place" {
   story = plot.generate(each(0..stories_tried))
-  placeless = deeds(story).filter(deed => {
+  placeless = told_actions(story).filter(deed => {
     main = deed.event
 
     // No story says where a thing was lost or looked for in vain, or how far it was carried.

@@ -8,6 +8,7 @@ import ./nouns { Noun }
 import ./plays { question_in }
 import ./plot/plot
 import ./questions { Question }
+import ./samples { stories_tried }
 import ./statements { Statement, event }
 import ./stories { Link, Story }
 import ./verbs { Verb }
@@ -444,8 +445,6 @@ const shown = """
   No: Is the goldfish in the bowl this morning? Was the goldfish in the bowl because of someone?
   """
 
-pub const stories_read = 200
-
 pub fn words_of(prose: Str) -> List<Text> {
   prose.split_in(ascii_set(" ,.:")).filter(word => not word.is_empty()).map(word => "{word}")
 }
@@ -515,11 +514,11 @@ pub fn wrongly_answered(story: Story, readings: Str) -> List<Text> {
 }
 
 test "she agrees to whatever the explanation says" {
-  expect wrongly_answered(plot.generate(each(0..stories_read)), said) == []
+  expect wrongly_answered(plot.generate(each(0..stories_tried)), said) == []
 }
 
 test "to ask what the explanation says is to establish every link" {
-  story = plot.generate(each(0..stories_read))
+  story = plot.generate(each(0..stories_tried))
   var game = Game.new(story)
   for (line, _) in questions_in(story, said) { _ = game.ask(question_in(story, line)) }
 
@@ -529,17 +528,17 @@ test "to ask what the explanation says is to establish every link" {
 }
 
 test "she agrees to what plainly follows from the explanation" {
-  expect wrongly_answered(plot.generate(each(0..stories_read)), implied) == []
+  expect wrongly_answered(plot.generate(each(0..stories_tried)), implied) == []
 }
 
 test "she agrees to what the scene shows, and to how things stood before" {
-  story = plot.generate(each(0..stories_read))
+  story = plot.generate(each(0..stories_tried))
   expect not questions_in(story, shown).is_empty()
   expect wrongly_answered(story, shown) == []
 }
 
 test "whoever did something on purpose that night wanted to" {
-  story = plot.generate(each(0..stories_read))
+  story = plot.generate(each(0..stories_tried))
   for beat in story.links.flat_map(link => link.beats) {
     deed = beat.statement.event
     if beat.kind != :given and deed.manner == :on_purpose {
@@ -579,7 +578,7 @@ test "she says that somebody thought so only if the explanation does" {
 }
 
 fn links_read() -> List<Link> {
-  List.filled_by(stories_read, number => plot.generate(number).links).join([])
+  List.filled_by(stories_tried, number => plot.generate(number).links).join([])
 }
 
 // The paragraphs that fit no link.

@@ -1,7 +1,32 @@
-// A small story, written by hand, for other tests to ask about.
+// The stories that other tests ask about.
+import ./plot/plot
 import ./statements { Event, event }
 import ./stories { Aside, Link, Story, given, key, step }
+import ./verbs { Verb }
 
+// A test of every story goes through this many, from number 0.
+pub const stories_tried = 200
+
+// Between them, these stories have every kind of link.
+pub const showcase = [
+  0, 1, 2, 3, 4, 5, 6, 8, 9, 10, 14, 15, 16, 19, 23, 26, 30, 40, 43, 47, 58, 132,
+]
+
+fn kind_of(link: Link) -> List<Verb> {
+  link.beats.map(beat => beat.statement.content?.verb else beat.statement.event.verb)
+}
+
+test "the showcase has every kind of link" {
+  shown =
+    Set.of(showcase.flat_map(number => plot.generate(number).links.map(link => kind_of(link))))
+  for number in 0..stories_tried {
+    for link in plot.generate(number).links {
+      expect (number, shown.has(kind_of(link))) == (number, true)
+    }
+  }
+}
+
+// A small story, written by hand.
 pub fn cracked_statue() -> Story {
   opening = Event { actor: :cook, verb: :open, object: :gate, manner: :on_purpose }
   toppling = Event { actor: :goat, verb: :topple, object: :ladder, manner: :by_accident }

@@ -1,10 +1,10 @@
 // Lists that are joined by "and then".
 import ./english/wording
 import ./nouns { Noun }
-import ./plays { expect_replies, replies_to, reply, verdict, without_wording }
+import ./plays { expect_replies, reply, verdict, without_wording }
 import ./plot/plot
 import ./questions { Question }
-import ./statements { Statement, event }
+import ./statements { event }
 import ./stories { Story }
 
 test "and then asks about the order too" {

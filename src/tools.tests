@@ -1,11 +1,12 @@
 // Whoever did the last deed with a tool took it first.
+import ./deeds { recorded_actions }
 import ./english/wording
 import ./host
 import ./nouns { Noun }
-import ./plays { expect_replies, replies_to, reply, verdict }
+import ./plays { expect_replies, reply, verdict }
 import ./plot/plot
 import ./questions { Question }
-import ./readings { stories_read }
+import ./samples { stories_tried }
 import ./statements { Statement, event }
 import ./stories { Story }
 
@@ -35,7 +36,7 @@ fn doer_and_tool(story: Story) -> (Noun, Noun)? {
 }
 
 test "just the one who used the tool took it, which is no theft and wins no link" {
-  story = plot.generate(each(0..stories_read))
+  story = plot.generate(each(0..stories_tried))
   (who, used) = doer_and_tool(story) else return
   for taking in ["take", "pick up", "fetch"] {
     line = "Did the {who} {taking} the {used}?"
@@ -50,7 +51,7 @@ test "just the one who used the tool took it, which is no theft and wins no link
 }
 
 test "the tool was taken before all that the last link tells, and after none of it" {
-  story = plot.generate(each(0..stories_read))
+  story = plot.generate(each(0..stories_tried))
   (who, used) = doer_and_tool(story) else return
   for beat in story.links[story.links.size - 1].beats {
     main = beat.statement.event
@@ -85,27 +86,12 @@ fn came_before(story: Story, first: Statement, second: Statement) -> Bool {
   host.answer(story, Question { query: :earlier(first, second) }).is_yes()
 }
 
-// Who did what to what, for all that's on record, whether it's told or inferred.
-fn all_deeds(story: Story) -> List<Statement> {
-  var found = List<Statement>()
-  for fact in story.facts {
-    main = fact.statement.event
-    if main.verb == :go {
-      found.push_unique(fact.statement)  // For rain to fall and to come in are two deeds.
-    } else if main.verb.shape.is_action {
-      found.push_unique(event(main.actor, main.verb, main.object).stated())
-    }
-  }
-
-  found
-}
-
 test "the last deed's tool is used after just what that deed is after, and before likewise" {
-  story = plot.generate(each(0..stories_read))
+  story = plot.generate(each(0..stories_tried))
   (who, used) = doer_and_tool(story) else return
   last = story.links[story.links.size - 1].main_key()
   using = event(who, :use, used).stated()
-  expect all_deeds(story).filter(deed => {
+  expect recorded_actions(story).filter(deed => {
     came_before(story, deed, using) != came_before(story, deed, last)
       or came_before(story, using, deed) != came_before(story, last, deed)
   }) == []
@@ -113,8 +99,8 @@ test "the last deed's tool is used after just what that deed is after, and befor
 
 // The stove is no tool, and can really be used twice: to bake a pie, and then by being left on.
 test "no tool, and nothing else that serves an aim, is used both before and after the same deed" {
-  story = plot.generate(each(0..stories_read))
-  deeds = all_deeds(story).filter(deed => deed.event.object != :stove)
+  story = plot.generate(each(0..stories_tried))
+  deeds = recorded_actions(story).filter(deed => deed.event.object != :stove)
   for thing in story.cast(:anything).filter(each => each != :stove) {
     using = event(:anything, :use, thing).stated()
     if not story.holds(using) { continue }

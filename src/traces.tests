@@ -1,8 +1,8 @@
 // When "it" is the crack, the stain, the smoke, the fire or the noise.
-import ./equivalents { showcase }
 import ./nouns { Noun }
-import ./plays { expect_replies, last_reply, replies_to }
+import ./plays { expect_replies, last_reply }
 import ./plot/plot
+import ./samples { showcase }
 import ./statements { event }
 import ./stories { Story }
 
