@@ -1,7 +1,7 @@
 // The last two sentences of an explanation say who did the last deed, what for, where and with
 // what. These tests put those together in every way, going by the printed words alone.
 import ./nouns { Noun }
-import ./plays { answer_to, first_turn }
+import ./plays { answer_to, expect_replies, first_turn, reply_at, verdict_at }
 import ./plot/plot
 import ./samples { stories_tried }
 import ./statements { event }
@@ -246,4 +246,58 @@ test "what's left in plain view isn't hidden, and no mark rubs off on what hides
   }
 
   expect not agrees(story, "Did a scarecrow have any damage?")
+}
+
+test "she agrees to the solution" {
+  expect_replies(23, """
+    Did the gardener dry the coat? > Yes. That's 1 of 7 links.
+    Did the gardener put the coat on the scarecrow? > Yes. That's 2 of 7 links.
+    Did the gardener dry the coat on the scarecrow? > Yes.
+    Did the gardener want to dry the coat on the scarecrow? > Yes.
+    Did the gardener use the scarecrow? > Yes.
+    Did the butler dry the coat on the scarecrow? > No.
+    Did the gardener dry the coat in the hall? > No.
+    """)
+
+  expect_replies(4, """
+    Did the gardener rescue the cat? > Did the gardener protect the cat? Yes. That's 1 of 6 links.
+    Did the gardener move the piano to the garden? > Yes. That's 2 of 6 links.
+    Did the gardener rescue the cat with the piano? > Did the gardener protect the cat with the piano? Yes.
+    Did the gardener rescue the cat with the spade? > Did the gardener protect the cat with the spade? No.
+    """)
+
+  expect_replies(6, """
+    Did the chauffeur hide the stain? > Yes. That's 1 of 7 links.
+    Did the chauffeur hang the portrait in the stable? > Did the chauffeur put the portrait in the stable? Yes. That's 2 of 7 links.
+    Did the chauffeur hide the portrait in the stable? > Yes.
+    Did the chauffeur hide the portrait in the hall? > No.
+    """)
+}
+
+test "the things that served the aim were used, and to name them costs no link" {
+  expect verdict_at(23, "Did the gardener use the scarecrow to dry the coat?") == "Yes"
+  expect_replies(8, """
+    Did the chauffeur save the goldfish with the teapot? > Did the chauffeur protect the goldfish with the teapot? Yes. That's 1 of 7 links.
+    """)
+  expect_replies(8, """
+    Did the chauffeur save the goldfish with the wrench? > Did the chauffeur protect the goldfish with the wrench? No.
+    Did the chauffeur save the goldfish with the ladle? > Did the chauffeur protect the goldfish with the ladle? Yes. That's 1 of 7 links.
+    """)
+  expect reply_at(6, "Did the chauffeur hide the portrait in the stable?") == "Yes."
+}
+
+test "a wet thing that's dried is saved" {
+  expect_replies(5, """
+    Did the actress dry the piano with the trolley? > Yes. That's 1 of 6 links.
+    Did the actress move the piano to the garden? > Yes. That's 2 of 6 links.
+    Did the actress save the piano? > Did the actress protect the piano? Yes.
+    Did the actress use the trolley to save the piano? > Did the actress protect the piano with the trolley? Yes.
+    Did the colonel save the piano? > Did the colonel protect the piano? No.
+    """)
+}
+
+test "a thing can be used for an aim that fails, and so can a place for one that doesn't" {
+  expect verdict_at(9, "Did the vicar use a crowbar to scare off a burglar?") == "Yes"
+  expect verdict_at(40, "Did the colonel use a crowbar to find the ring?") == "Yes"
+  expect verdict_at(6, "Did the chauffeur use the stable to hide the stain?") == "Yes"
 }

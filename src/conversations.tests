@@ -2,7 +2,7 @@
 import ./english/lexicon
 import ./host { Answer }
 import ./nouns { Noun }
-import ./plays { answer_to, expect_replies, first_turn, reply_at, verdict, verdict_at }
+import ./plays { answer_to, expect_replies, reply_at, verdict, verdict_at }
 import ./plot/plot
 import ./samples
 import ./statements { Event, event }
@@ -103,24 +103,6 @@ test reply_at {
   1, "Did the vicar think that the portrait would burn?"  => "Yes."
 }
 
-// Wording makes no difference to the answer, nor to whether it's a clue.
-test "each wording gets the same answer" {
-  (number, wordings) = each(
-    (
-      0,
-      "Was the colonel in love? Was the colonel in love with someone? Did the colonel love someone",
-    ),
-    (19, "Was the gardener in debt? Did the gardener owe money to someone"),
-    (23, "Did the butler gamble? Did the butler gamble with someone"),
-    (5, "Was the piano damaged? Was there damage to the piano"),
-    (5, "Was the piano taken out of the house? Did the piano leave the house"),
-    (1, "Was the house damaged? Was there damage to the house"),
-  )
-
-  answers = wordings.split('?').map(line => verdict_at(number, line))
-  expect answers == answers.map(_ => answers[0])
-}
-
 // The nouns in some prose. One that's also a verb counts only after an article.
 fn nouns_in(prose: Str) -> List<Noun> {
   var words = Sentence.new(prose), found = List<Noun>()
@@ -172,57 +154,6 @@ test verdict_at {
   2, "Did the maid play a trick?" => "No, and that's irrelevant"
 }
 
-test "a player who only follows hints wins, on the last link and no sooner" {
-  story = plot.generate(each(0..150))
-  var conversation = Conversation.new(story)
-  for index in reverse 0..story.links.size {
-    expect conversation.respond("hint").text == story.links[index].nudge
-    var last = Reply { text: "" }
-    for _ in 0..2 {
-      if conversation.game.established[index] { break }
-      last = conversation.respond(conversation.respond("hint").text.trim_prefix("Try asking: "))
-      expect last.text.starts_with("Yes.")
-    }
-
-    expect last.text.contains(story.links[index].telling)
-    expect last.is_last == (index == 0)
-  }
-}
-
-test "every key of every link can be asked in English, and establishes that link alone" {
-  story = plot.generate(each(150..230))
-  for index, link in story.links {
-    for beat in link.beats.filter(each => each.kind is :key | :minor_key) {
-      line = wording.as_question(Question { query: :whether(beat.statement) })
-      expect (line, first_turn(story, line).found) == (line, [index])
-    }
-  }
-}
-
-// Ways to ask one thing about a person, P, and an object, O.
-const paraphrases: [[Str]] = [
-  ["Did P move O?", "Was O shifted by P?", "P has pushed O, right?", "Didn't P move O?"],
-  ["Did P break O by accident?", "Was O accidentally cracked by P?", "Had P chipped O by mistake?"],
-  ["Did P move O with a tool?", "Did P use a tool to move O?", "Was O moved by P using any tools?"],
-  ["Did P want to save O?", "Was P trying to protect O?", "Did P hope to keep O safe?"],
-  ["Was O damaged before P moved it?", "Did P move O after it was ruined?"],
-  ["Does P own O?", "Did O belong to P?", "Is O owned by P?"],
-]
-
-test "equivalent questions get the same answer, about anyone and anything" {
-  story = plot.generate(each(0..10))
-  wordings = each(paraphrases)
-  for who in story.cast(:person) + [Noun.child] {
-    for thing in [story.ending().object, Noun.ladder] {
-      answers = wordings.map(
-        line => verdict(story, line.replace("P", "the {who}").replace("O", "the {thing}"))
-      )
-      expect answers.all(each => each == answers[0])
-      expect answers[0].cut_in(ascii_set(" ,")).0 is "Yes" | "No" | "That"
-    }
-  }
-}
-
 fn answer_about(story: Story, take asked: Event) -> Answer {
   host.answer(story, Question { query: :whether(asked.stated()) })
 }
@@ -237,35 +168,6 @@ test "a wrong guess is as much of a clue with a someone in it as without" {
       ] {
         answers = [answer_about(story, bare), answer_about(story, filled)]
         expect not (answers.has(:no) and answers.has(:irrelevant(false)))
-      }
-    }
-  }
-}
-
-// Each pair differs only by what goes without saying.
-const longhands: [(Str, Str)] = [
-  ("Was P in love?", "Did P love someone?"),
-  ("Was P loved?", "Did anybody love P?"),
-  ("Was P jealous?", "Was P jealous of someone?"),
-  ("Was P in debt?", "Did P owe money to someone?"),
-  ("Did P make a bet?", "Did P make a bet with someone?"),
-  ("Did P quarrel?", "Did P quarrel with anyone?"),
-  ("Was O for P?", "Was O meant for P?"),
-  ("Was O from P?", "Did O come from P?"),
-  ("Was O damaged?", "Was there damage to O?"),
-]
-
-test "spelling out what goes without saying doesn't change an answer" {
-  story = plot.generate(each(0..50))
-  people = story.cast(:person)
-  things = story.cast(:object)
-  for (short, long) in longhands {
-    for who in people.first_items(if short.contains("P") { people.size } else { 1 }) {
-      for thing in things.first_items(if short.contains("O") { things.size } else { 1 }) {
-        lines =
-          [short, long].map(line => line.replace("P", "the {who}").replace("O", "the {thing}"))
-        answers = lines.map(line => answer_to(story, line))
-        expect (lines, answers[0]) == (lines, answers[1])
       }
     }
   }
@@ -390,13 +292,6 @@ test "she agrees to the scene that she has just shown" {
   expect verdict_at(21, "Was the statue in the garden because the goat escaped?") == "No"
 }
 
-test "what's forgotten is left as it is because it was forgotten" {
-  expect verdict_at(16, "Was the window open because the duchess forgot to close it?") == "Yes"
-  expect verdict_at(23, "Did the butler leave the tap running because he forgot it?") == "Yes"
-  expect verdict_at(1, "Did the butler leave the pie in the stove because he fell asleep?") == "Yes"
-  expect reply_at(1, "Did the butler leave the pie in the stove?").contains("1 of 7 links")
-}
-
 test "a thing can be called someone's without being in their hands" {
   expect verdict_at(14, "Did the cook read the butler's letter?") == "Yes"
   expect verdict_at(14, "Did the butler have the letter?") == "No"
@@ -442,13 +337,6 @@ test "her donkey is assumed to be hers" {
     .starts_with("I can't tell")
 }
 
-test "a question that begins with a negative is answered as the positive one" {
-  expect verdict_at(14, "Didn't the actress want the butler to see the letter?") == "Yes"
-  expect verdict_at(2, "Didn't the cook want someone to see the crack?") == "No"
-  expect verdict_at(2, "So, didn't the cat escape because the door was open?") == "Yes"
-  expect verdict_at(2, "Can't the cat escape?") == "Yes"
-}
-
 test "she doesn't play along with a ghost, a burglar or a wish that never was" {
   expect verdict_at(0, "Did the burglar want to steal the portrait?")
     == "That assumes there was a burglar, which isn't so"
@@ -492,10 +380,6 @@ test "she doesn't deny the part that an imagined burglar played" {
   expect verdict_at(0, "Was the donkey the burglar?") == "Yes"
 }
 
-test "an escape that the notes call an accident is one" {
-  expect verdict_at(21, "Did the goat escape by accident?") == "Yes"
-}
-
 test "nobody is drugged until they drink the tea" {
   expect verdict_at(1, "Was the butler drugged because he drank the tea?") == "Yes"
   expect verdict_at(1, "Was the butler drugged before he drank the tea?") == "No"
@@ -520,105 +404,9 @@ test "nobody does or undergoes anything before the explanation has brought them 
   expect early == []
 }
 
-test "to guess that someone made something isn't to know about the letter" {
-  expect reply_at(14, "Did the actress make something?")
-    == "Yes. You're on to something. Now name exactly who and what."
-}
-
-test "not everything that's worded as a question of kind is one" {
-  expect verdict_at(16, "Was one of the animals a magpie?") == "Yes"
-  expect verdict_at(16, "Is anyone a servant?") == "Yes"
-  expect verdict_at(16, "Is a tool a ladle?") == "No"
-  expect reply_at(16, "Is the cook a thing?") == "Is the cook an object? No."
-  expect reply_at(6, "Was the stable dark?").starts_with("I can't follow that")
-}
-
 test "a thing is found where it is" {
   expect verdict_at(23, "Did the gardener find the coat in the hall?") == "Yes"
   expect verdict_at(14, "Did the cook find the letter in the house?") == "Yes"
-}
-
-test "she agrees to the solution" {
-  expect_replies(23, """
-    Did the gardener dry the coat? > Yes. That's 1 of 7 links.
-    Did the gardener put the coat on the scarecrow? > Yes. That's 2 of 7 links.
-    Did the gardener dry the coat on the scarecrow? > Yes.
-    Did the gardener want to dry the coat on the scarecrow? > Yes.
-    Did the gardener use the scarecrow? > Yes.
-    Did the butler dry the coat on the scarecrow? > No.
-    Did the gardener dry the coat in the hall? > No.
-    """)
-
-  expect_replies(4, """
-    Did the gardener rescue the cat? > Did the gardener protect the cat? Yes. That's 1 of 6 links.
-    Did the gardener move the piano to the garden? > Yes. That's 2 of 6 links.
-    Did the gardener rescue the cat with the piano? > Did the gardener protect the cat with the piano? Yes.
-    Did the gardener rescue the cat with the spade? > Did the gardener protect the cat with the spade? No.
-    """)
-
-  expect_replies(6, """
-    Did the chauffeur hide the stain? > Yes. That's 1 of 7 links.
-    Did the chauffeur hang the portrait in the stable? > Did the chauffeur put the portrait in the stable? Yes. That's 2 of 7 links.
-    Did the chauffeur hide the portrait in the stable? > Yes.
-    Did the chauffeur hide the portrait in the hall? > No.
-    """)
-}
-
-test "the things that served the aim were used, and to name them costs no link" {
-  expect verdict_at(23, "Did the gardener use the scarecrow to dry the coat?") == "Yes"
-  expect_replies(8, """
-    Did the chauffeur save the goldfish with the teapot? > Did the chauffeur protect the goldfish with the teapot? Yes. That's 1 of 7 links.
-    """)
-  expect_replies(8, """
-    Did the chauffeur save the goldfish with the wrench? > Did the chauffeur protect the goldfish with the wrench? No.
-    Did the chauffeur save the goldfish with the ladle? > Did the chauffeur protect the goldfish with the ladle? Yes. That's 1 of 7 links.
-    """)
-  expect reply_at(6, "Did the chauffeur hide the portrait in the stable?") == "Yes."
-}
-
-test "a wet thing that's dried is saved" {
-  expect_replies(5, """
-    Did the actress dry the piano with the trolley? > Yes. That's 1 of 6 links.
-    Did the actress move the piano to the garden? > Yes. That's 2 of 6 links.
-    Did the actress save the piano? > Did the actress protect the piano? Yes.
-    Did the actress use the trolley to save the piano? > Did the actress protect the piano with the trolley? Yes.
-    Did the colonel save the piano? > Did the colonel protect the piano? No.
-    """)
-}
-
-test "a thing can be used for an aim that fails, and so can a place for one that doesn't" {
-  expect verdict_at(9, "Did the vicar use a crowbar to scare off a burglar?") == "Yes"
-  expect verdict_at(40, "Did the colonel use a crowbar to find the ring?") == "Yes"
-  expect verdict_at(6, "Did the chauffeur use the stable to hide the stain?") == "Yes"
-}
-
-test "to leave a door open or a tap running is to let it happen" {
-  expect_replies(2, """
-    Did the vicar leave the door open? > Did the vicar open the door? Yes. That's 1 of 7 links.
-    Did the cat escape? > Yes. That's 2 of 7 links.
-    Did the vicar let the cat out? > Did the vicar let out the cat? Yes.
-    Did the vicar let out the cat by accident? > Yes.
-    Did the vicar let out the cat on purpose? > No.
-    Did the vicar want to let out the cat? > No.
-    Did the cook let out the cat? > No.
-    Did the cat escape by accident? > Yes.
-    """)
-
-  expect_replies(16, """
-    Did the duchess leave the window open? > Did the duchess open the window? Yes. That's 1 of 7 links.
-    Did the magpie steal the locket? > Yes. That's 2 of 7 links.
-    Did the duchess let the magpie in? > Did the duchess let in the magpie? Yes.
-    Did the maid let in the magpie? > No.
-    """)
-
-  expect_replies(23, """
-    Did the butler leave the tap running? > Did the butler turn on the tap? Yes. That's 1 of 7 links.
-    Did the bath soak the coat? > Yes. That's 2 of 7 links.
-    Did the butler soak the coat? > Yes.
-    Did the butler make the coat wet? > Did the butler soak the coat? Yes.
-    Did the butler soak the coat on purpose? > No.
-    Did the gardener soak the coat? > No.
-    """)
 }
 
 test "she blames neither the victim nor the place" {
@@ -702,30 +490,5 @@ test "\"was it the cook who\" assumes what \"whoever\" does, and is otherwise th
     }
 
     expect (deed, verdict(story, "Was it the {who} who {deed}?")) == (deed, expected)
-  }
-}
-
-test "a deed was done alone if no other of the doer's kind did it" {
-  expect_replies(21, """
-    Did the cook turn the statue alone? > That assumes the cook turned the statue, which isn't so.
-    Did a woman turn the statue alone? > Yes. You're on to something. Now name exactly who and what.
-    Did the duchess turn the statue alone? > Yes. That's 1 of 7 links.
-    Did the goat crack the statue alone? > Yes. That's 2 of 7 links.
-    Was the duchess involved alone? > No.
-    Did the duchess act alone? > Did someone help the duchess? No.
-    """)
-  expect verdict_on_sample("Did the maid read the book alone?") == "Yes, but that's irrelevant"
-}
-
-test "to have done it alone is to be the only one of whom she says yes" {
-  story = plot.generate(each(0..12))
-  kind = each(Noun.person, Noun.animal)
-  for deed in ["touch something", "open something", "see something", "escape", "scare someone"] {
-    doers =
-      story.cast(kind).filter(who => verdict(story, "Did the {who} {deed}?").starts_with("Yes"))
-    for who in doers {
-      expected = if doers.size == 1 { verdict(story, "Did the {who} {deed}?") } else { "No" }
-      expect (who, deed, verdict(story, "Did the {who} {deed} alone?")) == (who, deed, expected)
-    }
   }
 }

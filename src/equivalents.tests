@@ -6,6 +6,7 @@ import ./english/parser
 import ./english/wording
 import ./host
 import ./nouns { Noun }
+import ./plays { answer_to, reply_at, verdict, verdict_at }
 import ./plot/plot
 import ./questions { Question }
 import ./samples { showcase }
@@ -286,4 +287,90 @@ test "to let a person in is to meet them, and to let anything else in isn't" {
     meetings = said.map(each => (each.content else each.event).verb == :meet)
     expect (noun, meetings) == (noun, [noun.is_a(:person)])
   }
+}
+
+// Wording makes no difference to the answer, nor to whether it's a clue.
+test "each wording gets the same answer" {
+  (number, wordings) = each(
+    (
+      0,
+      "Was the colonel in love? Was the colonel in love with someone? Did the colonel love someone",
+    ),
+    (19, "Was the gardener in debt? Did the gardener owe money to someone"),
+    (23, "Did the butler gamble? Did the butler gamble with someone"),
+    (5, "Was the piano damaged? Was there damage to the piano"),
+    (5, "Was the piano taken out of the house? Did the piano leave the house"),
+    (1, "Was the house damaged? Was there damage to the house"),
+  )
+
+  answers = wordings.split('?').map(line => verdict_at(number, line))
+  expect answers == answers.map(_ => answers[0])
+}
+
+// Ways to ask one thing about a person, P, and an object, O.
+const paraphrases: [[Str]] = [
+  ["Did P move O?", "Was O shifted by P?", "P has pushed O, right?", "Didn't P move O?"],
+  ["Did P break O by accident?", "Was O accidentally cracked by P?", "Had P chipped O by mistake?"],
+  ["Did P move O with a tool?", "Did P use a tool to move O?", "Was O moved by P using any tools?"],
+  ["Did P want to save O?", "Was P trying to protect O?", "Did P hope to keep O safe?"],
+  ["Was O damaged before P moved it?", "Did P move O after it was ruined?"],
+  ["Does P own O?", "Did O belong to P?", "Is O owned by P?"],
+]
+
+test "equivalent questions get the same answer, about anyone and anything" {
+  story = plot.generate(each(0..10))
+  wordings = each(paraphrases)
+  for who in story.cast(:person) + [Noun.child] {
+    for thing in [story.ending().object, Noun.ladder] {
+      answers = wordings.map(
+        line => verdict(story, line.replace("P", "the {who}").replace("O", "the {thing}"))
+      )
+      expect answers.all(each => each == answers[0])
+      expect answers[0].cut_in(ascii_set(" ,")).0 is "Yes" | "No" | "That"
+    }
+  }
+}
+
+// Each pair differs only by what goes without saying.
+const longhands: [(Str, Str)] = [
+  ("Was P in love?", "Did P love someone?"),
+  ("Was P loved?", "Did anybody love P?"),
+  ("Was P jealous?", "Was P jealous of someone?"),
+  ("Was P in debt?", "Did P owe money to someone?"),
+  ("Did P make a bet?", "Did P make a bet with someone?"),
+  ("Did P quarrel?", "Did P quarrel with anyone?"),
+  ("Was O for P?", "Was O meant for P?"),
+  ("Was O from P?", "Did O come from P?"),
+  ("Was O damaged?", "Was there damage to O?"),
+]
+
+test "spelling out what goes without saying doesn't change an answer" {
+  story = plot.generate(each(0..50))
+  people = story.cast(:person)
+  things = story.cast(:object)
+  for (short, long) in longhands {
+    for who in people.first_items(if short.contains("P") { people.size } else { 1 }) {
+      for thing in things.first_items(if short.contains("O") { things.size } else { 1 }) {
+        lines =
+          [short, long].map(line => line.replace("P", "the {who}").replace("O", "the {thing}"))
+        answers = lines.map(line => answer_to(story, line))
+        expect (lines, answers[0]) == (lines, answers[1])
+      }
+    }
+  }
+}
+
+test "a question that begins with a negative is answered as the positive one" {
+  expect verdict_at(14, "Didn't the actress want the butler to see the letter?") == "Yes"
+  expect verdict_at(2, "Didn't the cook want someone to see the crack?") == "No"
+  expect verdict_at(2, "So, didn't the cat escape because the door was open?") == "Yes"
+  expect verdict_at(2, "Can't the cat escape?") == "Yes"
+}
+
+test "not everything that's worded as a question of kind is one" {
+  expect verdict_at(16, "Was one of the animals a magpie?") == "Yes"
+  expect verdict_at(16, "Is anyone a servant?") == "Yes"
+  expect verdict_at(16, "Is a tool a ladle?") == "No"
+  expect reply_at(16, "Is the cook a thing?") == "Is the cook an object? No."
+  expect reply_at(6, "Was the stable dark?").starts_with("I can't follow that")
 }

@@ -1,3 +1,5 @@
+import ./english/wording
+import ./plays { first_turn, reply_at }
 import ./plot/plot
 import ./samples { stories_tried }
 import ./statements { Event, event }
@@ -38,14 +40,6 @@ test "the game is solved by its last link, whichever that is" {
   expect game.is_solved()
 }
 
-test "hints grow plainer, and then move back along the chain" {
-  var game = Game.new(sample)
-  expect game.hint() == :nudge("Who did it?")
-  expect game.hint() is :suggestion(broad) and game.ask(broad).is_close
-  expect game.hint() is :suggestion(exact) and game.ask(exact).found == [4]
-  expect game.hint() == :nudge("What can't be seen now?")
-}
-
 test "no link is established by asking whether someone did a deed to something" {
   story = plot.generate(each(0..stories_tried))
   for link in story.links {
@@ -55,4 +49,19 @@ test "no link is established by asking whether someone did a deed to something" 
       .flat_map(verb => Set.of(doers).map(doer => event(doer, verb).stated()))
     expect guesses.filter(guess => link.is_pinned_by(guess)) == []
   }
+}
+
+test "every key of every link can be asked in English, and establishes that link alone" {
+  story = plot.generate(each(150..230))
+  for index, link in story.links {
+    for beat in link.beats.filter(each => each.kind is :key | :minor_key) {
+      line = wording.as_question(Question { query: :whether(beat.statement) })
+      expect (line, first_turn(story, line).found) == (line, [index])
+    }
+  }
+}
+
+test "to guess that someone made something isn't to know about the letter" {
+  expect reply_at(14, "Did the actress make something?")
+    == "Yes. You're on to something. Now name exactly who and what."
 }

@@ -1,5 +1,5 @@
 // What was done on purpose, and what by accident.
-import ./plays { expect_replies, reply, verdict, without_wording }
+import ./plays { expect_replies, reply, verdict, verdict_at, without_wording }
 import ./plot/plot
 import ./samples { showcase, stories_tried }
 import ./statements { Statement, event }
@@ -95,4 +95,8 @@ test "she never says yes to a question whose on purpose she has dropped" {
   )
   expect verdict(story, line) == "I can't follow that"
   expect verdict(story, "Did the duchess deliberately try to hide the crack?") == "Yes"
+}
+
+test "an escape that the notes call an accident is one" {
+  expect verdict_at(21, "Did the goat escape by accident?") == "Yes"
 }

@@ -1,7 +1,7 @@
 // Whoever leaves something open or running has a share in what comes of it. These tests find who
 // that is from the printed explanation, and ask about everyone.
 import ./games { Turn }
-import ./plays { first_turn }
+import ./plays { expect_replies, first_turn, reply_at, verdict_at }
 import ./plot/plot
 import ./readings { words_of }
 import ./samples { stories_tried }
@@ -72,4 +72,40 @@ test "it comes of the lapse, and leaves its doer as far as ever from what follow
       expect first_turn(story, "Was the {share.who} in the hall?").answer == :no
     }
   }
+}
+
+test "what's forgotten is left as it is because it was forgotten" {
+  expect verdict_at(16, "Was the window open because the duchess forgot to close it?") == "Yes"
+  expect verdict_at(23, "Did the butler leave the tap running because he forgot it?") == "Yes"
+  expect verdict_at(1, "Did the butler leave the pie in the stove because he fell asleep?") == "Yes"
+  expect reply_at(1, "Did the butler leave the pie in the stove?").contains("1 of 7 links")
+}
+
+test "to leave a door open or a tap running is to let it happen" {
+  expect_replies(2, """
+    Did the vicar leave the door open? > Did the vicar open the door? Yes. That's 1 of 7 links.
+    Did the cat escape? > Yes. That's 2 of 7 links.
+    Did the vicar let the cat out? > Did the vicar let out the cat? Yes.
+    Did the vicar let out the cat by accident? > Yes.
+    Did the vicar let out the cat on purpose? > No.
+    Did the vicar want to let out the cat? > No.
+    Did the cook let out the cat? > No.
+    Did the cat escape by accident? > Yes.
+    """)
+
+  expect_replies(16, """
+    Did the duchess leave the window open? > Did the duchess open the window? Yes. That's 1 of 7 links.
+    Did the magpie steal the locket? > Yes. That's 2 of 7 links.
+    Did the duchess let the magpie in? > Did the duchess let in the magpie? Yes.
+    Did the maid let in the magpie? > No.
+    """)
+
+  expect_replies(23, """
+    Did the butler leave the tap running? > Did the butler turn on the tap? Yes. That's 1 of 7 links.
+    Did the bath soak the coat? > Yes. That's 2 of 7 links.
+    Did the butler soak the coat? > Yes.
+    Did the butler make the coat wet? > Did the butler soak the coat? Yes.
+    Did the butler soak the coat on purpose? > No.
+    Did the gardener soak the coat? > No.
+    """)
 }
