@@ -1,7 +1,9 @@
 // What a reader would ask after each sentence of an explanation. These are written from the
 // printed words alone, and are put to every story that has them, whoever takes part.
 import ./english/contexts { Context }
+import ./english/lexicon
 import ./english/parser
+import ./english/sentences { Sentence }
 import ./games { Game }
 import ./host
 import ./nouns { Noun }
@@ -447,6 +449,22 @@ const shown = """
 
 pub fn words_of(prose: Str) -> List<Text> {
   prose.split_in(ascii_set(" ,.:")).filter(word => not word.is_empty()).map(word => "{word}")
+}
+
+// The nouns in some prose. One that's also a verb counts only after an article.
+pub fn nouns_in(prose: Str) -> List<Noun> {
+  var words = Sentence.new(prose), found = List<Noun>()
+  while not words.is_done() {
+    has_article = words.skip(:definite) or words.skip(:indefinite)
+    if (has_article or not words.is_at(lexicon.actives))
+        and words.accept(lexicon.things) is some(noun) {
+      found.push_unique(noun)
+    } else {
+      _ = words.next_word()
+    }
+  }
+
+  found
 }
 
 fn is_named_kind(name: Str, kind: Str) -> Bool {
