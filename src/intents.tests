@@ -84,19 +84,6 @@ test "every scare is an accident, which gets all that the plain question does" {
   }
 }
 
-test "she never says yes to a question whose on purpose she has dropped" {
-  story = plot.generate(21)
-  line = each(
-    "Did the goat go into the garden on purpose?",
-    "Did the goat deliberately cause the crack?",
-    "Did the goat deliberately make the ladder fall?",
-    "Was the goat deliberately involved?",
-    "Did the duchess deliberately see that the statue was cracked?",
-  )
-  expect verdict(story, line) == "I can't follow that"
-  expect verdict(story, "Did the duchess deliberately try to hide the crack?") == "Yes"
-}
-
 test "an escape that the notes call an accident is one" {
   expect verdict_at(21, "Did the goat escape by accident?") == "Yes"
 }

@@ -1,13 +1,72 @@
-// What "else" and "another" leave out.
+// "Other than", and what "else" and "another" leave out.
 import ./deeds { told_with_each_detail }
 import ./english/wording
 import ./nouns { Noun }
-import ./plays { expect_replies, replies_to, reply }
+import ./plays { expect_replies, replies_to, reply, restated }
 import ./plot/plot
 import ./questions { Question }
 import ./samples { stories_tried }
 import ./statements { Statement, event }
 import ./stories { Story }
+
+test restated {
+  "Did anyone apart from the duchess touch it?"             => "Did someone other than the duchess touch the statue?"
+  "Did anybody other than the cook, maid and butler sleep?" => "Did someone other than the cook, the maid or the butler fall asleep?"
+  "Did anyone other than the cook drink wine?"              => "Did someone other than the cook drink wine?"
+  "Did any animal apart from the pig get out?"              => "Did an animal other than the pig escape?"
+  "Was the goat in anything other than the car?"            => "Was the goat in something other than the car?"
+  "Was it someone other than the cook?"                     => "Did someone other than the cook turn the statue?"
+  "Was it anyone other than the cook who did it?"           => "Was it someone other than the cook who turned the statue?"
+  "Did anyone other than the duchess see the duchess?"      => "Did someone other than the duchess see the duchess?"
+  "Did anyone other than a servant think he fell?"          => "Did someone other than a servant think that that person fell?"
+}
+
+test "someone other than one is an or over the rest" {
+  expect_replies(21, """
+    Did someone other than the duchess touch the statue? > No.
+    Did someone other than the cook turn the statue? > Yes. You're on to something. Now name exactly who and what.
+    Did she use a tool? > Did whoever turned the statue use a tool? Yes.
+    Did anyone other than her turn it? > Did someone other than whoever turned the statue turn the statue? No.
+    Did someone other than the duchess turn the statue with a crowbar? > That assumes someone other than the duchess turned the statue, which isn't so.
+    Was it the duchess who killed someone other than the cook? > That assumes someone other than the cook was killed, which isn't so.
+    Did an animal other than the dog escape? > That assumes there was a dog, which isn't so.
+    Was an animal other than the goat involved? > No, and that's irrelevant.
+    Did something other than the pig escape? > Yes. You're on to something. Now name exactly who and what.
+    Did the duchess hide something other than the statue? > Yes. You're on to something. Now name exactly who and what.
+    Did a bird other than the magpie escape? > No.
+    Did a bird other than the magpie see the dog? > That assumes there was a dog, which isn't so.
+    """)
+
+  expect_replies(9, """
+    Did the vicar want to scare someone other than the duchess? > Yes. You're on to something. Now name exactly who and what.
+    """)
+}
+
+test "else leaves out the one or the list that was last named" {
+  expect_replies(21, """
+    Did someone else touch the statue? > I can't tell who or what you mean by "someone else". Can you name them?
+    Did another animal escape? > I can't tell who or what you mean by "another animal". Can you name them?
+    Did the duchess use anything else? > I can't tell who or what you mean by "something else". Can you name them?
+    Did the cook or the actress touch the statue? > No.
+    Did anyone else touch the statue? > Did someone other than the cook or the actress touch the statue? Yes.
+    Did anyone apart from the duchess touch the statue? > Did someone other than the duchess touch the statue? No.
+    Did the duchess use the crowbar? > Yes.
+    Did the duchess use anything else? > Did the duchess use something other than the crowbar? No.
+    Did the pig escape? > No.
+    Did the dog escape? > That assumes there was a dog, which isn't so.
+    Did another animal escape? > Did an animal other than the pig escape? Yes. You're on to something. Now name exactly who and what.
+    Did a dog escape? > No.
+    Did any other animal escape? > Did an animal other than a dog escape? Yes. You're on to something. Now name exactly who and what.
+    Did the cook see the butler? > No.
+    Did anyone else see the butler? > Did someone other than the cook see the butler? No.
+    Did the duchess use a spade? > No.
+    Something else? > Did the duchess use something other than a spade? Yes.
+    Did the cook open the gate? > No.
+    Was it someone else? > Did someone other than the cook open the gate? Yes. You're on to something. Now name exactly who and what.
+    Was anyone else involved? > Was more than one person involved? Yes.
+    Did anyone else play a part? > Was more than one person involved? Yes.
+    """)
+}
 
 test "else leaves out all of its kind that the question named" {
   expect_replies(21, """

@@ -58,3 +58,9 @@ pub fn first_turn(story: Story, line: Str) -> Turn {
   var game = Game.new(story)
   game.ask(question_in(story, line))
 }
+
+// How she restates a question that opens story 21, or else all her reply.
+pub fn restated(line: Str) -> Text {
+  text = reply_at(21, line)
+  if text.contains("? ") { "{text.cut('?').0}?" } else { text }
+}

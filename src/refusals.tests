@@ -2,9 +2,10 @@
 import ./english/lexicon
 import ./english/wording
 import ./nouns { Noun }
-import ./plays { expect_replies, replies_to, reply }
+import ./plays { expect_replies, replies_to, reply, reply_at, verdict }
 import ./plot/plot
 import ./questions { Question }
+import ./samples { showcase }
 import ./stories { Story }
 
 test "a when that joins two clauses is refused" {
@@ -162,4 +163,38 @@ test "just means nothing before an event, a time, a quality or a clause" {
       "So just who did the duchess see?",
     ),
   )
+}
+
+// Nearly everyone moved, though few are on record as going anywhere.
+test "she never denies that a person or an animal moved" {
+  story = plot.generate(each(showcase))
+  for who in story.cast(:alive).filter(each => each.is_creature()).map(each => "the {each}")
+      + ["she"] {
+    for line in ["Did WHO move?", "Did WHO move to the garden?", "Was WHO moving last night?"] {
+      said = reply(story, line.replace("WHO", who))
+      expect (who, said.cut('.').0) == (who, "I can't follow that")
+    }
+  }
+}
+
+test "whatever fell may still be asked to have moved" {
+  expect_replies(21, "Did whatever hit the statue move? > Was whatever hit the statue moved? Yes.")
+}
+
+test "she can't tell what it is to be responsible for a statue" {
+  line = each("Was the duchess responsible for the statue?", "Was the duchess to blame for it?")
+  expect reply_at(21, line).starts_with("I can't follow that.")
+}
+
+test "she never says yes to a question whose on purpose she has dropped" {
+  story = plot.generate(21)
+  line = each(
+    "Did the goat go into the garden on purpose?",
+    "Did the goat deliberately cause the crack?",
+    "Did the goat deliberately make the ladder fall?",
+    "Was the goat deliberately involved?",
+    "Did the duchess deliberately see that the statue was cracked?",
+  )
+  expect verdict(story, line) == "I can't follow that"
+  expect verdict(story, "Did the duchess deliberately try to hide the crack?") == "Yes"
 }
