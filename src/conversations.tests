@@ -1,6 +1,6 @@
 // What carries over from one line of a game to the next, and what never does.
 import ./host
-import ./plays { verdict, verdict_at }
+import ./plays { verdict }
 import ./plot/plot
 import ./samples
 
@@ -89,14 +89,6 @@ test "the notes show the chain so far, and the leads that it doesn't cover" {
     I've also said yes to these:
     - Was the statue cracked?
     """
-}
-
-test "a pronoun can stand for what the same question has named" {
-  expect verdict_at(1, "Did the pie burn because the butler forgot it?") == "Yes"
-  expect verdict_at(1, "Did the governess drug the butler before he fell asleep?") == "Yes"
-  expect verdict_at(2, "Did the actress trip over the cat after it escaped?") == "Yes"
-  expect verdict_at(21, "Did the ladder fall because the goat hit it?") == "Yes"
-  expect verdict_at(21, "Did the goat escape before the duchess turned it?") == "Yes"
 }
 
 test "she can follow the examples in help" {

@@ -45,7 +45,7 @@ test restated {
   "Was it the chef who slept or turned it?"           => "Was it the cook who fell asleep or turned the statue?"
 }
 
-// Things that came up in play.
+// A later deed may have its object in the middle, or an "it" for what an earlier one named.
 test restated {
   "Did a man open a gate and let a pig out?"    => "Did a man open a gate and let out a pig?"
   "Did the duchess find the crack and hide it?" => "Did the duchess find the crack and hide the crack?"

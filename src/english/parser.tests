@@ -258,14 +258,28 @@ test "she asks when she can't tell who is meant" {
   expect restated_in("Was an animal involved? Was it big?") fails :ambiguous("the animal")
 }
 
-// Things that came up in play.
+// To ask about company is to ask how many were involved, or who helped.
 test restated_in {
-  "Was anyone else involved?"                     => "Was more than one person involved?"
-  "Were there several animals involved?"          => "Was more than one animal involved?"
-  "Did the cook act alone?"                       => "Did someone help the cook?"
-  "Did the cook have help?"                       => "Did someone help the cook?"
-  "Did the cook drop a hammer? Did she mean to?"  => "Did the cook drop the hammer on purpose?"
-  "Did the maid tell the cook to do it?"          => "Did the maid tell the cook to turn the statue?"
+  "Was anyone else involved?"            => "Was more than one person involved?"
+  "Were there several animals involved?" => "Was more than one animal involved?"
+  "Did the cook act alone?"              => "Did someone help the cook?"
+  "Did the cook have help?"              => "Did someone help the cook?"
+}
+
+// A follow-up takes what it leaves unsaid from the last deed, or from the last question.
+test restated_in {
+  "Did the cook drop a hammer? Did she mean to?" => "Did the cook drop the hammer on purpose?"
+  "Did the maid tell the cook to do it?"         => "Did the maid tell the cook to turn the statue?"
+  "Was the coat wet? Was it rain?"               => "Did the rain soak the coat?"
+  "Did someone lose something? Was it valuable?" => "Did someone lose something valuable?"
+  "Was it meant to scare birds?"                 => "Was the statue turned because someone wanted to scare a bird?"
+  "Did something happen to it?"                  => "Did something happen to the statue?"
+  "Was it dark?"                                 => "Was the statue turned during the night?"
+  "Did the cook move the coat to hide it?"       => "Did the cook move the coat because the cook wanted to hide the coat?"
+}
+
+// An idiom is put in the words that stories are written in.
+test restated_in {
   "Did the cook want to let someone in?"          => "Did the cook want to meet someone?"
   "Is there something wrong with the statue?"     => "Was the statue damaged?"
   "Does the hammer have something to do with it?" => "Was the hammer involved?"
@@ -274,37 +288,35 @@ test restated_in {
   "Did the cook take the medicine?"               => "Did the cook drink the medicine?"
   "Was the piano pushed outside on a trolley?"    => "Was the piano moved outdoors with a trolley?"
   "Is the maid a thief?"                          => "Did the maid steal something?"
-  "Was the coat wet? Was it rain?"                => "Did the rain soak the coat?"
-  "Did someone lose something? Was it valuable?"  => "Did someone lose something valuable?"
-  "Was it meant to scare birds?"                  => "Was the statue turned because someone wanted to scare a bird?"
   "Did the cook visit the village?"               => "Was the cook in the village?"
   "Did the goat escape the yard?"                 => "Did the goat escape from the yard?"
   "Did the cook bet money?"                       => "Did the cook make a bet?"
   "Was the crack caused by a goat?"               => "Was there a crack because of a goat?"
-  "Did something happen to it?"                   => "Did something happen to the statue?"
   "Is it about money?"                            => "Was money involved?"
-  "Was it dark?"                                  => "Was the statue turned during the night?"
-  "Did the cook move the coat to hide it?"        => "Did the cook move the coat because the cook wanted to hide the coat?"
 }
 
-test "she doesn't guess at what came up in play, either" {
+test "she refuses an else with nobody named, a supposed to, and a not before a reason" {
   expect inquiry("Did someone else damage it?", opening) fails :ambiguous("someone else")
   expect meaning("Was the cat supposed to be inside?") fails :unclear
   expect meaning("Did the cook not shut the gate because she was asleep?") fails :negative
 }
 
-// Things that generated questions found.
+// What follows "whoever" ends where the outer clause goes on.
+test restated_in {
+  "Was whoever moved it in the hall?"      => "Was whoever moved the statue in the hall?"
+  "Was whoever put it in the hall afraid?" => "Was whoever put the statue in the hall afraid?"
+  "Did whoever was afraid crack it?"       => "Did whoever was afraid crack the statue?"
+  "Did whoever left crack it?"             => "Did whoever left crack the statue?"
+  "Is the cook the person who moved it?"   => "Did the cook move the statue?"
+}
+
+// Her wording loses nobody who is unnamed or is only a pronoun, and no "on purpose".
 test restated_in {
   "Did something burn someone?"                => "Was someone burned?"
   "Did something want to hide someone?"        => "Did something want to hide someone?"
-  "Was whoever moved it in the hall?"          => "Was whoever moved the statue in the hall?"
-  "Was whoever put it in the hall afraid?"     => "Was whoever put the statue in the hall afraid?"
-  "Did whoever was afraid crack it?"           => "Did whoever was afraid crack the statue?"
-  "Did whoever left crack it?"                 => "Did whoever left crack the statue?"
-  "Is the cook the person who moved it?"       => "Did the cook move the statue?"
   "Did they run to hide it?"                   => "Did whoever turned the statue hurry because that person wanted to hide the statue?"
-  "Did the cook make a noise on purpose?"      => "Did the cook make a noise on purpose?"
   "Did the cook move the rope after it broke?" => "Was the rope cracked before the cook moved the rope?"
+  "Did the cook make a noise on purpose?"      => "Did the cook make a noise on purpose?"
 }
 
 expect meaning("Did the cook suspect the maid?") fails :unclear
