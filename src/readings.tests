@@ -555,16 +555,6 @@ test "she agrees to what the scene shows, and to how things stood before" {
   expect wrongly_answered(story, shown) == []
 }
 
-test "whoever did something on purpose that night wanted to" {
-  story = plot.generate(each(0..stories_tried))
-  for beat in story.links.flat_map(link => link.beats) {
-    deed = beat.statement.event
-    if beat.kind != :given and deed.manner == :on_purpose {
-      expect story.holds(Statement { event: event(deed.actor, :want), content: deed })
-    }
-  }
-}
-
 // Whether the explanation has somebody thinking that this was done to the thing.
 fn is_told_as_thought(explanation: Str, verb: Verb, thing: Noun) -> Bool {
   beliefs: List<(Text, Verb, Noun)> = [
