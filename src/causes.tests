@@ -44,3 +44,13 @@ test "nobody does or undergoes anything before the explanation has brought them 
 
   expect early == []
 }
+
+test "a burglar is only an imagined cause, and a belief takes no negative" {
+  expect_replies(0, """
+    Did the cook move the portrait because of a burglar? > Only in somebody's imagination, but that matters.
+    Was the portrait moved because of the donkey? > Yes, though not directly. You're on to something. Now name exactly who and what.
+    Did the burglar want to steal the portrait? > That assumes there was a burglar, which isn't so.
+    Didn't the cook see the donkey? > Did the cook see the donkey? No.
+    Did the cook think that the portrait wasn't stolen? > I'd tie myself in knots. Can you ask that without a negative?
+    """)
+}

@@ -227,3 +227,14 @@ test "a crack is named even if her wording has it as a verb" {
   expect last_reply(plot.generate(21), "Did the goat make a crack in it?|Did the duchess see it?")
     == "Did the duchess see the crack? Yes."
 }
+
+test "a crack stays the it only while each question about it gets a yes" {
+  expect_replies(2, """
+    Did the actress drop the hammer on the statue? > Yes. That's 1 of 7 links.
+    Was there a crack in it? > Was a crack on the statue? Yes.
+    Was it hidden? > Was the crack hidden? Yes. You're on to something. Now name exactly who and what.
+    Did the cook find it? > Did the cook find the crack? Yes.
+    Did the maid find it? > Did the maid find the crack? No.
+    Did the cook see it? > Did the cook see the hammer? No.
+    """)
+}

@@ -198,3 +198,14 @@ test "she never says yes to a question whose on purpose she has dropped" {
   expect verdict(story, line) == "I can't follow that"
   expect verdict(story, "Did the duchess deliberately try to hide the crack?") == "Yes"
 }
+
+test "she refuses what she'd have to guess at, and answers the like where she needn't" {
+  expect_replies(21, """
+    Did the goat go into the garden on purpose? > I can't follow that. Try something like "Did someone drop a tool?", or type help.
+    Did the goat move? > I can't follow that. Try something like "Did someone drop a tool?", or type help.
+    Was the duchess responsible for the statue? > I can't follow that. Try something like "Did someone drop a tool?", or type help.
+    Was the ladder responsible for the crack? > Was there a crack because of the ladder? Yes.
+    Was the goat just in the garden? > Yes.
+    Did the ladder just crack the statue? > Yes. That's 1 of 7 links.
+    """)
+}

@@ -112,3 +112,11 @@ test "no tool, and nothing else that serves an aim, is used both before and afte
     expect (thing, muddled) == (thing, [])
   }
 }
+
+test "the stove is no tool, and can be used both before and after a deed" {
+  expect_replies(1, """
+    Is the stove a tool? > No.
+    Did the butler use the stove before the butler fell asleep? > Yes. That's 1 of 7 links.
+    Did the butler fall asleep before the butler used the stove? > Yes.
+    """)
+}
