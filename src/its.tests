@@ -238,3 +238,13 @@ test "a crack stays the it only while each question about it gets a yes" {
     Did the cook see it? > Did the cook see the hammer? No.
     """)
 }
+
+test "an it with no thing to stand for has to be the trace, or she asks what's meant" {
+  expect_replies(21, """
+    Did the statue hide it? > I can't tell who or what you mean by "it". Can you name them?
+    Was there a crack? > Yes.
+    Did the statue hit that? > I can't tell who or what you mean by "that". Can you name them?
+    Did the statue hit it before the statue hid it? > I can't tell who or what you mean by "it". Can you name them?
+    Did the statue hide it? > Did the statue hide the crack? No.
+    """)
+}

@@ -24,8 +24,7 @@ fn Parser.clause(edit self) -> Query {
 }
 
 fn Parser.predicate(edit self, subject: Noun, start: Lead) -> Query {
-  if @harm_to_subject(subject, start) is some(query) { return query }
-  if @trace_as_subject(subject, start) is some(query) { return query }
+  if @predicate_of_it(subject, start) is some(query) { return query }
   @subject = subject
   @first_subject = @first_subject else subject
   @mark_deed(subject, start)
@@ -258,10 +257,7 @@ fn Parser.active(edit self, subject: Noun, forms: Phrases<Verb>, lead: Lead) -> 
   @words.rewind(start)
 
   (verb, named) = @verb_and_object(forms)
-  is_harmful = verb.is_a_way_to(:damage) or verb == :overflow  // "It flooded the piano."
-  var target = named
-  if named is some(noun) and is_harmful { target = @as_harmed(noun) }
-  if named is some(noun) and suits_a_trace(verb) { target = @as_trace(noun) }
+  target = named.map(noun => @as_object(noun, verb))
   if verb != :use { @first_object = @first_object else target }
 
   // "It hung there."
@@ -314,7 +310,7 @@ fn Parser.completed(edit self, take main: Event) -> Query {
 
   if main.verb == :let_in and @is_somebody(main.object) { main.verb = :meet }
   plain = idioms.plain_form(main) else fail Puzzlement.unclear
-  @struck = contexts.struck_in(plain) else @struck
+  @clues.note(plain)
   :whether(idioms.as_stated(plain))
 }
 
@@ -340,14 +336,7 @@ fn Parser.adjunct(edit self, edit main: Event) -> Bool {
   if @words.accept(lexicon.prepositions) is some(role) {
     is_to = @words.words[start] == "to"
     if not (is_to and @words.is_at(lexicon.actives)) and @noun_phrase() is some(named) {
-      is_marked = role == :location and (main.actor.is_a(:damage) or main.object.is_a(:damage))
-      noun = if is_marked { @as_harmed(named) } else { named }  // "A stain on it"
-
-      // After "threw water over the piano", "it" is the piano.
-      if main.verb.is_a_way_to(:spill) and role == :location and @inner_clauses == 0 {
-        if noun.is_a(:object) { @first_object = noun }
-      }
-
+      noun = if role == :location { @as_location(named, main) } else { named }
       is_partner =
         (is_to and noun.is_a(:person)) or (main.verb is :bet | :play and noun.is_creature())
       main =

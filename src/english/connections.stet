@@ -149,7 +149,7 @@ fn Parser.effect(edit self) -> Statement {
   affected = @noun_phrase() else fail @stuck()
   _ = @words.skip(:purpose)
   if @words.is_done() {
-    event(@as_trace(affected), :exist).stated()
+    event(@as_effect(affected), :exist).stated()
   } else {
     @inner_statement(affected)
   }

@@ -10,7 +10,7 @@ fn Parser.mark_deed(edit self, subject: Noun, lead: Lead) {
   is_inner =
     @deed_starts.first() is some(first) and (first.subject != subject or @inner_clauses > 0)
   @deed_starts.push(DeedStart { at, subject, lead, is_inner })
-  if @antecedents.is_empty() { @antecedents = @named_earlier }
+  if @antecedents.is_empty() { @antecedents = @clues.named_earlier }
 }
 
 fn Parser.sees_deed(self, lead: Lead) -> Bool {

@@ -1,4 +1,4 @@
-// The words that lean on what has been said before.
+// The words that lean on what has been said before. An "it" that names a thing is in its.stet.
 part of parser
 
 const connectives: [Cue] = [:because, :because_of, :out_of, :purpose, :so_that, :before, :after]
@@ -6,16 +6,9 @@ const connectives: [Cue] = [:because, :because_of, :out_of, :purpose, :so_that, 
 fn Parser.sees_connective(self) -> Bool { connectives.any(cue => @words.sees(cue)) }
 
 fn Parser.pronoun(edit self) -> Noun? {
-  word: Text = try @words.words.get(@words.position())
+  at = @words.position()
   kind = try @words.accept(lexicon.pronouns)
-  if kind == :object {
-    usual = @thing_in_question()
-    noun = usual else @context.trace else fail Puzzlement.ambiguous(word)
-    if usual is none { @stray_its.push(word) }
-    @it = It { noun, if_harmed: @victim(), is_stray: usual is none }
-    return noun
-  }
-
+  if kind == :object { return @open_it(at) }
   if kind == :person and @whoever is not none { return :whoever }
 
   // In "Did the cook run because she was afraid?", she is the cook.
@@ -27,7 +20,7 @@ fn Parser.pronoun(edit self) -> Noun? {
     return @recalled(named)
   }
 
-  @somebody_recalled(kind) else fail Puzzlement.ambiguous(word)
+  @somebody_recalled(kind) else fail Puzzlement.ambiguous(@words.words[at])
 }
 
 fn Parser.somebody_recalled(edit self, kind: Noun) -> Noun? {
@@ -52,106 +45,6 @@ fn Parser.owner(edit self, kind: Noun) -> Noun? {
   } else {
     @somebody_recalled(kind)
   }
-}
-
-// What the "it" that has just been read stands for. If it's a subject, the verb ahead is a clue: a
-// gate doesn't escape, and a goat isn't cracked.
-fn Parser.thing_in_question(edit self) -> Noun? {
-  (doing, undergone) = if @subject is none { @verb_ahead() } else { (none, @verb) }
-  may_be_lifeless = doing is not some(:escape | :want | :hunger | :fear)
-  may_be_alive = not (undergone is some(verb) and (verb == :turn or verb.is_a_way_to(:damage)))
-  if @first_object is some(first)
-      and first.is_a(:object)
-      and first != @subject
-      and may_be_lifeless {
-    return first
-  }
-
-  // "Did she drop the hammer and break it?" is about the hammer, whatever was last broken.
-  harms_its_own = @verb is some(verb)
-    and verb.is_a_way_to(:damage)
-    and @antecedent(noun => @named_earlier.has(noun) and @is_own_thing(noun)) is not none
-  if not harms_its_own and @context.usual_object(@verb) is some(usual) { return @recalled(usual) }
-  named = @antecedent(
-    noun => (noun.is_a(:animal) and may_be_alive)
-      or (noun.is_a(:object) and may_be_lifeless)
-      or (noun.is_a(:damage) and @named_earlier.has(noun))
-  )
-  @recalled(try (named else @context.something(@typed_subject())))
-}
-
-// After "Did she drop the hammer on the statue?", "it" is the hammer unless it comes to harm. A
-// stray one, as in "Did the statue hide it?", can be nothing but the trace.
-data It { noun: Noun, if_harmed: Noun?, is_stray: Bool }
-
-// The last question's doesn't count in "Did she drop the hammer and break it?", which names its
-// own.
-fn Parser.victim(self) -> Noun? {
-  has_its_own =
-    (@antecedents + [@first_object].filter_map(each => each)).any(noun => @is_own_thing(noun))
-
-  // The "it" of "Was it dropped on the statue and cracked?" comes before anything is struck.
-  here = if @words.position() > @item_start { @struck } else { none }
-  thing = try (here else if has_its_own { none } else { @context.struck })
-  if thing == @subject { none } else { thing }
-}
-
-fn Parser.is_own_thing(self, noun: Noun) -> Bool {
-  noun.is_a(:object) and noun != @subject and @by_name.has(noun)
-}
-
-// What the noun that has just been read stands for, given that it comes to harm.
-fn Parser.as_harmed(edit self, noun: Noun) -> Noun {
-  if @it is not some(it) or it.noun != noun { return noun }
-  thing = it.if_harmed else return noun
-  if thing.is_general() { thing } else { @recalled(thing) }
-}
-
-// What follows a subject that's such an "it". Reads nothing unless that has it come to harm.
-fn Parser.harm_to_subject(edit self, subject: Noun, lead: Lead) -> Query? {
-  if @it is not some(it) or it.noun != subject or it.if_harmed is none { return none }
-  var trial = copy self
-  thing = trial.as_harmed(subject)
-  trial.it = none
-  query = trial.predicate(thing, lead) catch _ { return none }
-  :whether(said) = query else return none
-  main = said.event
-  is_harmed = main.verb.is_a_way_to(:damage) and main.object == thing and trial.undergoer == thing
-  is_marked = main.verb == :exist and main.actor.is_a(:damage) and main.detail(:location) == thing
-  if not is_harmed and not is_marked { return none }
-  self = trial
-  query
-}
-
-// Whether an "it" that this is done to may be the trace, as in "hide it" after a yes about a crack.
-fn suits_a_trace(verb: Verb) -> Bool {
-  verb is :hide | :find | :notice | :see | :smell | :hear | :make
-}
-
-// What the noun that has just been read stands for, given that it's in such a spot.
-fn Parser.as_trace(edit self, noun: Noun) -> Noun {
-  if @it is not some(it) or it.noun != noun { return noun }
-  trace = @context.trace else return noun
-  if it.is_stray { _ = @stray_its.pop() }
-  @it = none
-  @recalled(trace)
-}
-
-// What follows a subject that's an "it". Reads nothing unless that makes it the trace.
-fn Parser.trace_as_subject(edit self, subject: Noun, lead: Lead) -> Query? {
-  if @it?.noun != subject or @context.trace is none { return none }
-  var trial = copy self
-  trace = trial.as_trace(subject)
-  query = trial.predicate(trace, lead) catch _ { return none }
-  main = (try query.statements().first()).event
-  is_undergone = suits_a_trace(main.verb) and trial.undergoer == trace
-  has_an_origin = main.verb == :exist
-    and main.actor == trace
-    and (main.detail(:source) is not none or query is :because(_, _))
-  is_named_too = query.nouns().count(noun => noun == trace) > 1  // "Did it cause the crack?"
-  if is_named_too or not (is_undergone or has_an_origin) { return none }
-  self = trial
-  query
 }
 
 fn Parser.antecedent(self, fits: fn(Noun) -> Bool) -> Noun? {

@@ -93,30 +93,13 @@ fn Layout.group(self, context: Context) -> Group {
 }
 
 fn Layout.parts(self, reading: Reading, context: Context) -> List<Part> {
-  var parts = List<Part>(), named_earlier = List<Noun>(), struck: Noun? = none
-  var by_name = List<Noun>()
+  var parts = List<Part>(), clues = Clues { item_start: reading.start }
   for item in reading.items {
     words = Sentence.of(@opening[..reading.start] + item.words + reading.ending)
-    var parser = Parser {
-      words,
-      context,
-      named_earlier,
-      item_start: reading.start,
-      struck,
-      by_name,
-    }
-
+    var parser = Parser { words, context, clues }
     part = parser.as_part(item.noun)
     if parser.others is not none { fail Puzzlement.two_questions }
-
-    // In "knock over a ladder and break it", it is the ladder.
-    if item.noun is none {
-      named = part.question.query.nouns().reversed().filter(noun => not noun.is_general())
-      named_earlier = named + named_earlier.filter(noun => not named.has(noun))
-      struck = parser.struck
-      by_name = parser.by_name
-    }
-
+    if item.noun is none { clues = parser.clues.after(part.question.query) }
     parts.push(part)
   }
 

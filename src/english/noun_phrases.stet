@@ -4,7 +4,7 @@ part of parser
 // Reads nothing unless a noun phrase is here.
 fn Parser.noun_phrase(edit self) -> Noun? {
   start = @words.position()
-  @it = none
+  @its.close()
   _ = @words.skip(:negation)
   if @may_have_others and @other_one() is some(noun) { return noun }
   if @words.skip(:whoever) { return @refer_to(@description()) }
@@ -12,7 +12,7 @@ fn Parser.noun_phrase(edit self) -> Noun? {
   // "Her" and "that" are pronouns only if no noun follows, but "the culprit" always is one.
   after_negation = @words.position()
   if @words.span(lexicon.pronouns) <= 1 and @named() is some(noun) {
-    @by_name.push_unique(noun)
+    @clues.by_name.push_unique(noun)
     return noun
   }
 

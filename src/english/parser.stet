@@ -4,6 +4,7 @@ part noun_phrases
 part clauses
 part connections
 part follow_ups
+part its
 part lists
 part deed_lists
 part joinings
@@ -41,18 +42,9 @@ type Parser {
   undergoer: Noun? = none,
   // All that the main clause named, once a cause or a time is being read. Its subject is first.
   antecedents: List<Noun> = [],
-  // What the deeds before this one named, if it's one of a list, and where this one begins.
-  named_earlier: List<Noun> = [],
-  item_start: Int = 0,
-  // What this question has had something spilled, dropped or thrown on.
-  struck: Noun? = none,
-  // The noun phrase that was last read, if it's an "it" that may turn out to be such a thing, or a
-  // trace.
-  it: It? = none,
-  // Each "it" so far that has nothing to stand for.
-  stray_its: List<Text> = [],
-  // What it has called by name so far, and not by a pronoun.
-  by_name: List<Noun> = [],
+  // Each "it" so far, and what the next would go by.
+  its: Its = Its {},
+  clues: Clues = Clues {},
   // Each place so far where a list of deeds could begin.
   deed_starts: List<DeedStart> = [],
   definite: List<Noun> = [],
@@ -119,7 +111,7 @@ fn Parser.question(edit self) -> Question {
   if has_a_joining_when(@words.words) { fail Puzzlement.vague_when }
   is_granted = @words.skip(:matters_that)
   var query = @fragment() else @sentence()
-  if @stray_its.first() is some(word) { fail Puzzlement.ambiguous(word) }
+  if @its.stray() is some(at) { fail Puzzlement.ambiguous(@words.words[at]) }
   if not @words.is_done() { fail @stuck() }
   if @has_someone_moving { fail Puzzlement.unclear }
 
@@ -186,7 +178,7 @@ fn Parser.finish(self, take query: Query) -> Question {
     is_whatever: @words.words.has("whatever"),
     cleft: @cleft,
     marks_made: [Noun.crack, :stain].filter(
-      mark => (@by_name.has(mark) or @definite.has(mark)) and not nouns.has(mark)
+      mark => (@clues.by_name.has(mark) or @definite.has(mark)) and not nouns.has(mark)
     ),
   }
 }
