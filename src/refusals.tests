@@ -209,3 +209,15 @@ test "she refuses what she'd have to guess at, and answers the like where she ne
     Did the ladder just crack the statue? > Yes. That's 1 of 7 links.
     """)
 }
+
+// Each line has two faults, and she points out the one that's checked first.
+test reply_at {
+  21, "Who saw the zeppelin?"                            => "That would be telling. Make a guess, and I'll say yes or no."
+  21, "Did the zeppelin fall when it rained?"            => `I don't know the word "zeppelin". Can you put it another way?`
+  21, "Did just the goat fall when it rained?"           => when_reply
+  21, "Did the goat move and the pig fall?"              => "One thing at a time, please."
+  21, "Did the goat not escape alone because it rained?" => unclear_reply
+  21, "Did the goat not go to the garden on purpose because it rained?" => "I'd tie myself in knots. Can you ask that without a negative?"
+  21, "Did just the cook not sleep because it rained?"   => unclear_reply
+  21, "Did just the goat escape and the pig fall?"       => unclear_reply
+}

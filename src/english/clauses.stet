@@ -264,8 +264,7 @@ fn Parser.active(edit self, subject: Noun, forms: Phrases<Verb>, lead: Lead) -> 
   if target is none and verb == :put { return @completed(event(subject, :exist)) }
   var main = Event { actor: subject, verb, object: target else :anything, manner: lead.manner }
   if target is none and verb == :trip_up { main.verb = :trip }  // "She tripped."
-  is_someone = subject.is_creature() or (subject == :whoever and not @words.words.has("whatever"))
-  if target is none and verb == :move and is_someone { @has_someone_moving = true }
+  if target is none and verb == :move { @movers.push_unique(subject) }
   if target is none and verb.shape == :change and not subject.is_creature() {
     swap(edit main.actor, edit main.object)  // "The statue turned."
     @undergoer = subject

@@ -9,6 +9,7 @@ part lists
 part deed_lists
 part joinings
 part others
+part refusals
 part restrictions
 
 import /src/groups { Form, Group, Inquiry, Named, Others, Part }
@@ -20,15 +21,6 @@ import ./contexts { Context }
 import ./idioms
 import ./lexicon { Cue, Phrases }
 import ./sentences { Sentence }
-
-pub type Puzzlement =
-  | unknown_word(Text)
-  | ambiguous(Text)
-  | open_question
-  | vague_when
-  | two_questions
-  | negative
-  | unclear
 
 type Parser {
   words: Sentence,
@@ -56,9 +48,8 @@ type Parser {
   others: Exclusion? = none,
   stand_in: Noun? = none,
   is_alone: Bool = false,
-  // Stories don't have everyone's comings and goings, so she can't tell whether the cat moved. It
-  // waits for the end, as "Did the cook move or turn it?" begins the same way.
-  has_someone_moving: Bool = false,
+  // The subject of each "move" that has no object.
+  movers: List<Noun> = [],
   is_describing: Bool = false,
   inner_clauses: Int = 0,
   // Where the clause in hand begins, and where there's a "not" that is accounted for.
@@ -66,17 +57,15 @@ type Parser {
   negations_read: List<Int> = [],
 }
 
-// Whether it's a word that she won't take, however the rest of the line is read.
-fn Puzzlement.is_final(self) -> Bool { self is :unknown_word(_) | :open_question | :vague_when }
+type Attempt = read(Inquiry) | refused(Puzzlement)
 
 pub fn inquiry(line: Str, context: Context) -> Inquiry uses nothing {
-  asked = plain_or_group(line, context) catch why {
-    if why.is_final() or not has_a_restriction(line, context, []) { fail why }
-    fail Puzzlement.unclear
+  attempt = Attempt.read(plain_or_group(line, context)) catch why { Attempt.refused(why) }
+  check_line(line, context, attempt)
+  match take attempt {
+    :read(asked) => asked
+    :refused(why) => fail why
   }
-
-  if has_a_restriction(line, context, asked.questions()) { fail Puzzlement.unclear }
-  asked
 }
 
 fn plain_or_group(line: Str, context: Context) -> Inquiry {
@@ -102,57 +91,34 @@ fn Parser.question(edit self) -> Question {
   @may_have_others = @words.words.any(word => word is "other" | "apart" | "another" | "else")
   while @words.skip(:preamble) {}
   _ = @words.sees(:matters_that) or @words.skip(:matters_whether)
-  if @words.sees(:open_question) and not @words.sees(:what_about) { fail Puzzlement.open_question }
+  @check_words()
 
-  if @words.words.first_where(word => not lexicon.knows(word)) is some(strange) {
-    fail Puzzlement.unknown_word(strange)
-  }
-
-  if has_a_joining_when(@words.words) { fail Puzzlement.vague_when }
   is_granted = @words.skip(:matters_that)
-  var query = @fragment() else @sentence()
-  if @its.stray() is some(at) { fail Puzzlement.ambiguous(@words.words[at]) }
-  if not @words.is_done() { fail @stuck() }
-  if @has_someone_moving { fail Puzzlement.unclear }
+  query = @fragment() else @sentence()
+  @check_reading()
 
-  // In "Was it the cook who used a rope to turn it?", the deed is all of that.
-  if @cleft is some(cleft) and query is :whether(asked) {
-    @cleft = singling_out(cleft.doer, cleft.says_who, asked)
-  }
-
-  if @is_alone { query = @unaccompanied(query) }
-
-  // She can't say whether a kind, a cause or an order matters, nor name one as a false assumption.
-  if is_granted and query is not :whether(_) { fail Puzzlement.unclear }
-
-  // "Didn't she shut it because…" assumes that she did, but "Did she not shut it because…" doesn't.
-  if (is_granted or query is :because(_, _) | :earlier(_, _)) and @is_negated_since(0) {
-    fail Puzzlement.negative
-  }
-
-  question = Question { ..@finish(query), is_taken_as_true: is_granted }
-  if drops_on_purpose(@words.words, question) { fail Puzzlement.unclear }
+  @widen_cleft(query)
+  question = Question { ..@finish(@with_any_alone(query)), is_taken_as_true: is_granted }
+  @check_meaning(question)
   question
 }
 
-// To go to the garden is read as being in it, and a yes to that mustn't pass for "on purpose".
-fn drops_on_purpose(words: [Text], question: Question) -> Bool {
-  words.any(word => lexicon.manners.get(word) == :on_purpose)
-    and not question.events().any(said => said.manner == :on_purpose or said.verb == :want)
+// In "Was it the cook who used a rope to turn it?", the deed is all of that.
+fn Parser.widen_cleft(edit self, query: Query) {
+  if @cleft is some(cleft) and query is :whether(asked) {
+    @cleft = singling_out(cleft.doer, cleft.says_who, asked)
+  }
 }
 
-// It may mean "before", "after", "while" or "because". In "…, and when?" it joins nothing.
-fn has_a_joining_when(words: [Text]) -> Bool {
-  any at in 1..words.size - 1 { words[at] == "when" and words[at - 1] is not "and" | "or" }
-}
+// Only a plain deed can be done alone, by a doer who could have had company.
+fn Parser.with_any_alone(self, take query: Query) -> Query {
+  if @is_alone and query is :whether(deed) and @doer_in(deed) is some(seat) {
+    doer = deed.seated(seat)
+    has_peers = doer is :whoever | :ghost or doer.is_creature() or doer.is_a(:object)
+    if deed.content is none and has_peers { return :alone(deed, seat) }
+  }
 
-fn Parser.unaccompanied(self, take query: Query) -> Query {
-  :whether(deed) = take query else fail Puzzlement.unclear
-  seat = @doer_in(deed) else fail Puzzlement.unclear
-  doer = deed.seated(seat)
-  has_peers = doer is :whoever | :ghost or doer.is_creature() or doer.is_a(:object)
-  if deed.content is not none or not has_peers { fail Puzzlement.unclear }
-  :alone(deed, seat)
+  query
 }
 
 // Where the sentence's doer is in its meaning. A passive with no "by" has only its subject.
@@ -181,9 +147,4 @@ fn Parser.finish(self, take query: Query) -> Question {
       mark => (@clues.by_name.has(mark) or @definite.has(mark)) and not nouns.has(mark)
     ),
   }
-}
-
-// Why the sentence can't go on from here.
-fn Parser.stuck(self) -> Puzzlement {
-  if @words.sees(:conjunction) { :two_questions } else { :unclear }
 }

@@ -1,5 +1,6 @@
 // "Just the duchess" means "only the duchess", which she can't follow. Any other "just" is idle, so
-// a line is read without it, and then checked here.
+// a line is read without it, and then checked here. That needs the line as it was typed, since a
+// Sentence has no idle words.
 part of parser
 
 // `asked` is what the line was read as, if anything.
