@@ -128,11 +128,11 @@ pub fn answer(story: Story, group: Group) -> Verdict uses nothing {
 
   answers = parts.map(part => host.answer(story, part.question))
   if group.form.is_and() and answers.any(given => given is :false_assumption(_)) {
-    return :false_assumption(most_basic(refusals(story, parts)))
+    return :false_assumption(most_basic(false_assumptions(story, parts)))
   }
 
   if answers.all(given => given is :false_assumption(_)) {
-    return :false_assumption(refusals(story, parts))
+    return :false_assumption(false_assumptions(story, parts))
   }
 
   is_so = answers.any(given => given.is_yes())
@@ -208,7 +208,7 @@ fn comes_with_a_name(part: Part, assumed: Statement) -> Bool {
 }
 
 // The false assumption that she'd point out in each part alone.
-fn refusals(story: Story, parts: [Part]) -> List<Misassumed> {
+fn false_assumptions(story: Story, parts: [Part]) -> List<Misassumed> {
   claim every each in result { is_mistaken(story, each) }
 
   parts.filter_map(part => {

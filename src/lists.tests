@@ -201,19 +201,19 @@ fn heard(story: Story, line: Str) -> Heard {
 
 fn Heard.is_yes(self) -> Bool { @answer.starts_with("Yes") }
 
-fn Heard.is_refused(self) -> Bool { @answer.starts_with("That assumes") }
+fn Heard.is_false_assumption(self) -> Bool { @answer.starts_with("That assumes") }
 
 // Any false assumption is just "That assumes".
 fn Heard.in_brief(self) -> Heard {
-  if @is_refused() { Heard { ..self, answer: "That assumes" } } else { self }
+  if @is_false_assumption() { Heard { ..self, answer: "That assumes" } } else { self }
 }
 
 fn expected_of(parts: [Heard], joiner: Str, yes_to_or: Str = "Yes, at least one of them") -> Heard {
   is_and = joiner == "and"
   quiet = Heard { answer: "", links: [], is_close: false }
-  refusals = parts.count(each => each.is_refused())
+  misassumed = parts.count(each => each.is_false_assumption())
   lacks_a_thing = parts.any(each => each.answer.starts_with("That assumes there was"))
-  if lacks_a_thing or refusals == parts.size or (is_and and refusals > 0) {
+  if lacks_a_thing or misassumed == parts.size or (is_and and misassumed > 0) {
     return Heard { ..quiet, answer: "That assumes" }
   }
 

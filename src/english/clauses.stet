@@ -327,7 +327,7 @@ fn Parser.adjunct(edit self, edit main: Event) -> Bool {
     return true
   }
 
-  if not @is_describing and @words.skip(:solo) {
+  if not @is_describing and @words.skip(:alone) {
     @is_alone = true
     return true
   }
@@ -342,7 +342,7 @@ fn Parser.adjunct(edit self, edit main: Event) -> Bool {
         main.plus(if noun.is_a(:time) { :time } else if is_partner { :sake } else { role }, noun)
       return true
     }
-  } else if main.actor == :anything and @words.skip(:alone) {
+  } else if main.actor == :anything and @words.skip(:by_itself) {
     main.actor = main.object
     return true
   } else if @words.skip(:by) and @noun_phrase() is some(noun) {

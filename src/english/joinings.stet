@@ -19,7 +19,7 @@ fn Parser.skip_and_of_try(edit self) -> Bool {
 
 // Whether these only look like a list, as they are the end of one clause and the subject of the
 // next. `ending` is what follows them.
-fn Layout.has_two_clauses(self, namings: [Naming], ending: [Text], context: Context) -> Bool {
+fn Layout.has_two_clauses(self, entries: [Entry], ending: [Text], context: Context) -> Bool {
   if ending.is_empty() { return false }
   first = @first_clause(context) else return false
   var ahead = Parser { words: Sentence.of(ending), context }
@@ -28,8 +28,8 @@ fn Layout.has_two_clauses(self, namings: [Naming], ending: [Text], context: Cont
   // "Is the cook a woman and the butler a man?"
   if first is :is_a(_, kind) { return kind.is_general() and ahead.sees_noun_phrase() }
   :whether(said) = first else return false
-  if said.event.verb == :exist and namings[0].is_adjunct() {
-    return @has_two_whereabouts(namings, ending, context)
+  if said.event.verb == :exist and entries[0].is_adjunct() {
+    return @has_two_whereabouts(entries, ending, context)
   }
 
   has_a_verb = ahead.sees_deed(Lead {})
@@ -40,13 +40,13 @@ fn Layout.has_two_clauses(self, namings: [Naming], ending: [Text], context: Cont
   (verb, _) = ahead.verb_ahead()
 
   // "Did it rain and the goat escape?"
-  if namings[0].words == ["it"] and namings.size > @later.size + 1 { return true }
+  if entries[0].words == ["it"] and entries.size > @later.size + 1 { return true }
 
   // "Crack" is a verb in "the ladder crack and the goat", but "cook" isn't in "the maid cook and
   // butler", who share the one "the".
-  if namings[1..].find_where(each => each.is_also_a_verb()) is some(at) {
-    are_bare = namings[at + 1..].all(each => each.is_bare())
-    is_a_name = namings[at + 1].noun.is_creature() or are_alike(namings) or verb == :matter
+  if entries[1..].find_where(each => each.is_also_a_verb()) is some(at) {
+    are_bare = entries[at + 1..].all(each => each.is_bare())
+    is_a_name = entries[at + 1].noun.is_creature() or are_alike(entries) or verb == :matter
     return not (are_bare and is_a_name)
   }
 
@@ -55,19 +55,19 @@ fn Layout.has_two_clauses(self, namings: [Naming], ending: [Text], context: Cont
   is_in_tense = ahead.words.is_at(lexicon.plain_forms) or not Sentence.of(@opening).sees(:helper)
   said.event.verb is :notice | :see | :hear | :know | :fear | :worry
     and is_in_tense
-    and not could_all(namings, verb)
+    and not could_all(entries, verb)
 }
 
 // "Was the coat on the scarecrow and the piano in the garden?"
-fn Layout.has_two_whereabouts(self, namings: [Naming], ending: [Text], context: Context) -> Bool {
+fn Layout.has_two_whereabouts(self, entries: [Entry], ending: [Text], context: Context) -> Bool {
   var words = Sentence.of(ending)
-  whereabouts = naming(edit words, context) else return false
-  subject = namings[namings.size - 1]
+  whereabouts = next_entry(edit words, context) else return false
+  subject = entries[entries.size - 1]
   whereabouts.is_adjunct()
     and not whereabouts.noun.is_a(:time)
     and not subject.is_adjunct()
     and not subject.noun.is_a(:place)
-    and (@form.is_and() or not are_alike(namings))
+    and (@form.is_and() or not are_alike(entries))
 }
 
 // What comes before any comma or joiner, if that's a whole clause.
@@ -79,11 +79,11 @@ fn Layout.first_clause(self, context: Context) -> Query? {
   if parser.words.is_done() { query } else { none }
 }
 
-fn Naming.is_bare(self) -> Bool {
+fn Entry.is_bare(self) -> Bool {
   Sentence.of(@words).is_at(lexicon.things) and @noun is not :person | :anything
 }
 
-fn Naming.is_also_a_verb(self) -> Bool {
+fn Entry.is_also_a_verb(self) -> Bool {
   words = Sentence.of(@words)
   not @is_adjunct() and (words.is_at(lexicon.actives) or words.is_at(lexicon.gerunds))
 }
@@ -96,13 +96,13 @@ fn sort_of(noun: Noun) -> Sort {
   if noun.is_a(:object) and not noun.is_a(:liquid) { :solid } else { :stuff }
 }
 
-fn are_alike(namings: [Naming]) -> Bool {
-  namings.all(each => sort_of(each.noun) == sort_of(namings[0].noun))
+fn are_alike(entries: [Entry]) -> Bool {
+  entries.all(each => sort_of(each.noun) == sort_of(entries[0].noun))
 }
 
 // A ladder can fall, strike or do harm as well as a goat can.
-fn could_all(namings: [Naming], doing: Verb?) -> Bool {
+fn could_all(entries: [Entry], doing: Verb?) -> Bool {
   is_mindless = doing is some(verb) and (verb is :fall | :hit or verb.is_a_way_to(:damage))
-  are_alike(namings)
-    or (is_mindless and namings.all(each => sort_of(each.noun) is :creature | :solid))
+  are_alike(entries)
+    or (is_mindless and entries.all(each => sort_of(each.noun) is :creature | :solid))
 }

@@ -29,8 +29,8 @@ pub table Cue     | phrases: Str {
   made_of         | "made of, made from, made out of"
   belong          | "belong to, belongs to, belonged to"
   by              | "by"
-  alone           | "by itself"
-  solo            | "alone"
+  by_itself       | "by itself"
+  alone           | "alone"
   regarding       | "of, with, about, by"
   filler          | "in it, in this, in the story, to the story, at all, here, there, right, somewhere"
   purpose         | "to, in order to, so as to"

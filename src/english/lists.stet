@@ -127,8 +127,9 @@ fn Parser.vague_doer(self, query: Query, item: Noun?) -> Seat? {
   }
 }
 
-// A noun phrase and any preposition before it, or an adverb such as "indoors".
-data Naming {
+// What may be an item of a list, as it was typed: a noun phrase and any preposition before it, or
+// an adverb such as "indoors".
+data Entry {
   start: Int,
   preposition: List<Text> = [],
   words: List<Text>,
@@ -136,10 +137,10 @@ data Naming {
   is_adverb: Bool = false,
 }
 
-fn Naming.is_adjunct(self) -> Bool { @is_adverb or not @preposition.is_empty() }
+fn Entry.is_adjunct(self) -> Bool { @is_adverb or not @preposition.is_empty() }
 
 // Reads nothing unless one is here.
-fn naming(edit words: Sentence, context: Context) -> Naming? {
+fn next_entry(edit words: Sentence, context: Context) -> Entry? {
   start = words.position()
   var trial = Parser { words, context }
   has_preposition = trial.words.accept(lexicon.prepositions) is not none or trial.words.skip(:by)
@@ -148,7 +149,7 @@ fn naming(edit words: Sentence, context: Context) -> Naming? {
     not trial.words.sees(:negation) and (has_preposition or not words.is_at(lexicon.adverbs))
   if is_named and (trial.noun_phrase() catch _ { none }) is some(noun) {
     words.rewind(trial.words.position())
-    return Naming {
+    return Entry {
       start,
       preposition: words.words[start..core],
       words: words.words[core..words.position()],
@@ -157,7 +158,7 @@ fn naming(edit words: Sentence, context: Context) -> Naming? {
   }
 
   detail = try words.accept(lexicon.adverbs)
-  Naming { start, words: words.words[start..words.position()], noun: detail.noun, is_adverb: true }
+  Entry { start, words: words.words[start..words.position()], noun: detail.noun, is_adverb: true }
 }
 
 // A subject, a "that" and a verb such as "drink" can all look like items, right before the first.
@@ -165,11 +166,11 @@ const most_false_items = 3
 
 // The shortest comes first.
 fn Layout.noun_readings(self, context: Context) -> List<Reading> {
-  var later = List<Naming>(), ending = List<Text>()
+  var later = List<Entry>(), ending = List<Text>()
   for stretch in @later {
     var words = Sentence.of(stretch)
     if not ending.is_empty() { return [] }
-    later.push(naming(edit words, context) else return [])
+    later.push(next_entry(edit words, context) else return [])
     _ = words.skip(:correlative)  // "Were the goat and the pig both involved?"
     ending = stretch[words.position()..]
   }
@@ -179,20 +180,20 @@ fn Layout.noun_readings(self, context: Context) -> List<Reading> {
   for skipped in reverse 0..min(run.size, most_false_items + 1) {
     // Nothing but an item can have been joined on with a preposition of its own.
     if run[1..skipped + 1].any(each => each.is_adjunct()) { continue }
-    namings = run[skipped..] + copy later
-    if not @has_two_clauses(namings, ending, context) { readings.push(listed(namings, ending)) }
+    entries = run[skipped..] + copy later
+    if not @has_two_clauses(entries, ending, context) { readings.push(listed(entries, ending)) }
   }
 
   readings
 }
 
 // The names that follow one another up to the end of the opening.
-fn Layout.last_run(self, context: Context, is_of_adjuncts: Bool) -> List<Naming> {
-  var run = List<Naming>()
+fn Layout.last_run(self, context: Context, is_of_adjuncts: Bool) -> List<Entry> {
+  var run = List<Entry>()
   for (offset, piece) in @pieces() {
     var words = Sentence.of(piece)
     while not words.is_done() {
-      found = naming(edit words, context) else {
+      found = next_entry(edit words, context) else {
         _ = words.next_word()
         run.clear()
         continue
@@ -210,7 +211,7 @@ fn Layout.last_run(self, context: Context, is_of_adjuncts: Bool) -> List<Naming>
         if not goes_on { run.clear() }
       }
 
-      run.push(Naming { ..found, start: offset + found.start })
+      run.push(Entry { ..found, start: offset + found.start })
     }
   }
 
@@ -218,9 +219,9 @@ fn Layout.last_run(self, context: Context, is_of_adjuncts: Bool) -> List<Naming>
 }
 
 // An item that has no preposition or "the" of its own has those of the one before.
-fn listed(namings: [Naming], ending: [Text]) -> Reading {
-  var items = List<Item>(), last = copy namings[0]
-  for each in namings {
+fn listed(entries: [Entry], ending: [Text]) -> Reading {
+  var items = List<Item>(), last = copy entries[0]
+  for each in entries {
     var full = copy each
     if not full.is_adjunct() { full.preposition = last.preposition }
     if can_share_an_article(last, full) { full.words = article(last.words) + full.words }
@@ -228,11 +229,11 @@ fn listed(namings: [Naming], ending: [Text]) -> Reading {
     last = full
   }
 
-  Reading { start: namings[0].start, items, ending }
+  Reading { start: entries[0].start, items, ending }
 }
 
 // "The cook or duchess" do, but not "the cook or someone", or "the goat or magic".
-fn can_share_an_article(first: Naming, second: Naming) -> Bool {
+fn can_share_an_article(first: Entry, second: Entry) -> Bool {
   kinds: [Noun] = [:person, :animal, :object, :damage]
   Sentence.of(second.words).is_at(lexicon.things)
     and not second.noun.is_general()
