@@ -1,7 +1,10 @@
-// A hidden story: a chain of links that ends in a scene, and every fact that follows from it.
+// A hidden story: a chain of links that ends in a scene, and the facts that are on record of it.
+import ./household
+import ./inferences
 import ./meanings { in_seat, is_recorded, is_true, only_befalls }
 import ./nouns { Noun }
 import ./statements { Detail, Event, Seat, Statement, event }
+import ./timeline
 import ./verbs { Verb }
 
 pub table LinkKind | label: Str {
@@ -123,16 +126,16 @@ pub fn Story.new(
   asides: [Aside],
   usual: [Event] = [],
 ) -> Story {
-  var facts = chain_facts(links)
+  var facts = timeline.chain_facts(links)
   for aside in asides {
     statement = located(aside.event, aside.place).plus(:time, :day).stated()
-    facts += ([statement] + consequences(statement)).map(each => Fact {
+    facts += ([statement] + inferences.consequences(statement)).map(each => Fact {
       statement: each,
       origin: :aside,
     })
   }
 
-  facts += (setting(facts) + belongings(facts) + usual).map(each => Fact {
+  facts += (household.setting(facts) + usual).map(each => Fact {
     statement: each.stated(),
     origin: :setting,
   })
@@ -173,95 +176,13 @@ pub fn Story.ending(self) -> Event {
   event(:anything, if deed.verb == :put { :move } else { deed.verb }, deed.object)
 }
 
-fn present(facts: [Fact]) -> List<Noun> {
+pub fn present(facts: [Fact]) -> List<Noun> {
   var found = Set<Noun>()
   for fact in facts {
     if fact.statement.event.verb == :exist { found.add(fact.statement.event.actor) }
   }
 
   Noun.all.filter(noun => found.has(noun) and not noun.is_general())
-}
-
-fn chain_facts(links: [Link]) -> List<Fact> {
-  claim every index, link in links {
-    every beat in link.beats { is_recorded(result, index, staged(beat, link.place)) }
-  }
-
-  var facts = List<Fact>(), beats_so_far = 0
-  for index, link in links {
-    first_deed = link.beats.find_where(beat => is_willed(beat))
-    for at, beat in link.beats {
-      if at == first_deed {
-        beats_so_far += 1
-        resolve = Position { link: index, beat: beats_so_far }
-        wishes =
-          link.beats.filter(each => is_willed(each)).flat_map(each => intentions(each, link.place))
-        facts += wishes.map(wish => Fact { statement: wish, origin: :chain(resolve) })
-      }
-
-      if at == 0 or not beat.is_retold { beats_so_far += 1 }
-      statement = staged(beat, link.place)
-      position = Position {
-        link: index,
-        beat: beats_so_far,
-        is_given: beat.kind == :given,
-        is_aim: beat.is_aim,
-      }
-
-      facts.push(dated(statement, position, facts))
-      routine = if beat.kind == :given { intentions(beat, link.place) } else { [] }
-      for inferred in inferences(beat, statement) + routine {
-        facts.push(dated(inferred, position, facts))
-      }
-    }
-  }
-
-  facts
-}
-
-// A link uses a thing once. To hide the crack with the crowbar that turned the statue says more of
-// that use, and isn't a second one.
-fn dated(take statement: Statement, now: Position, so_far: [Fact]) -> Fact {
-  claim result.statement == old statement
-  claim result.origin is :chain(position) and position.link == now.link
-
-  main = statement.event
-  if main.verb == :use {
-    for fact in so_far {
-      :chain(then) = fact.origin else continue
-      earlier = fact.statement.event
-      if then.link == now.link and earlier.verb == :use and earlier.object == main.object {
-        return Fact { statement, origin: :chain(then) }
-      }
-    }
-  }
-
-  Fact { statement, origin: :chain(now) }
-}
-
-// What follows from a beat, which is `statement` once it's staged.
-fn inferences(beat: Beat, statement: Statement) -> List<Statement> {
-  involved = real_nouns(statement).map(noun => event(noun, :matter).stated())
-  match (beat.is_retold, beat.is_aim) {
-    (false, false) => consequences(statement) + involved
-    (false, true) => involved
-    (true, false) => awareness(statement.event)
-    (true, true) => []
-  }
-}
-
-// A link's deeds have been wanted since before the first of them. What's given is routine, and was
-// wanted all along.
-fn is_willed(beat: Beat) -> Bool {
-  beat.kind != :given and beat.statement.event.manner == :on_purpose
-}
-
-// To do something on purpose is to have wanted to. That goes for using its tool too.
-fn intentions(beat: Beat, place: Noun?) -> List<Statement> {
-  statement = staged(beat, place)
-  ([statement] + inferences(beat, statement))
-    .filter(each => each.event.manner == :on_purpose)
-    .map(each => Statement { event: event(each.event.actor, :want), content: each.event })
 }
 
 // The chain runs its course in one night, but what's given, and how people feel, was so all day.
@@ -293,228 +214,4 @@ pub fn located(take main: Event, place: Noun) -> Event {
   if place.is_a(:room) { return placed.plus(:location, :house) }
   leaves_a_room = placed.details.any(each => each.role == :source and each.noun.is_a(:room))
   if leaves_a_room { placed.plus(:source, :house) } else { placed }
-}
-
-fn real_nouns(statement: Statement) -> List<Noun> {
-  var real = statement.nouns().filter(noun => not noun.is_figment())
-  if statement.event.verb.is_a_way_to(:damage) { real.push(:damage) }
-  real
-}
-
-// Whatever anyone who heard the statement would take as read.
-fn consequences(statement: Statement) -> List<Statement> {
-  main = statement.event
-  var statements = List<Statement>(), follows = side_effects(main)
-  if main.detail(:instrument) is some(used) { follows += by_means_of(used, main) }
-
-  if main.verb == :want
-      and statement.content is some(aim)
-      and aim.verb is :steal | :find | :win | :eat {
-    follows.push(Event { ..main, object: aim.object })
-  }
-
-  // Nobody in a story is scared on purpose.
-  if main.verb == :fear { follows.push(Event { ..main, manner: :by_accident }) }
-  if main.verb.is_a_way_to(:damage) {
-    follows.push(event(:damage, :exist).plus(:location, main.object))
-  }
-
-  // What's prepared for someone is meant for them.
-  is_prepared = main.object != :anything and ways_to_prepare.any(way => main.verb.is_a_way_to(way))
-  if is_prepared and main.detail(:sake) is some(recipient) {
-    meant = event(main.object, :exist).plus(:sake, recipient)
-    follows.push(meant)
-    statements.push(Statement { event: event(main.actor, :want), content: meant })
-  }
-
-  existing = real_nouns(statement).filter(noun => not noun.is_only_thought_of())
-  follows += origins(main)
-    + departures(main)
-    + whereabouts(main)
-    + existing.map(noun => event(noun, :exist))
-  statements + follows.map(each => each.stated()) + awareness(main)
-}
-
-// People know what they feel, and what they do unless it's by accident.
-fn awareness(main: Event) -> List<Statement> {
-  is_unwitting = main.manner == :by_accident and main.verb.shape != :relation
-  if not main.actor.is_a(:person) or is_unwitting { return [] }
-  [Statement { event: event(main.actor, :know), content: main }]
-}
-
-const ways_to_have: [Verb] = [:use, :remove, :drop, :pour, :wear, :make, :sell, :receive, :drink]
-const ways_to_send: [Verb] = [:move, :spill, :release]
-const ways_to_prepare: [Verb] = [:make, :put, :drug]
-const ways_of_tools: [Verb] = [:touch, :damage, :make, :drug]
-const ways_to_know: [Verb] = [:see, :hear, :smell, :find, :love, :envy]
-
-// What's moved with one of these is on it or in it.
-const carriers: [Noun] = [:trolley, :bucket, :ladle]
-
-// If the cook turned the statue with a crowbar, she used it, and it turned the statue. But it meant
-// nothing by that, and she didn't use a hammer by dropping it.
-fn by_means_of(tool: Noun, main: Event) -> List<Event> {
-  var follows = List<Event>()
-  is_accident = main.manner == :by_accident
-  if ways_of_tools.any(way => main.verb.is_a_way_to(way)) {
-    follows.push(Event {
-      ..main,
-      actor: tool,
-      manner: if is_accident { main.manner } else { none },
-    })
-  }
-
-  if is_accident { return follows }
-  using = Event { ..main, verb: :use, object: tool }
-  follows += [using] + side_effects(using)
-
-  // To move the piano on a trolley is to wheel that, but to dry it there isn't to take it again.
-  if carriers.has(tool) and traveler(main) is not none {
-    follows.push(Event { ..using, verb: :carry })
-  }
-
-  follows
-}
-
-fn side_effects(main: Event) -> List<Event> {
-  var follows = List<Event>()
-  if not main.actor.is_creature() { return follows }
-  is_handled = main.verb.is_a_way_to(:touch) and main.manner == :on_purpose
-
-  // Nobody moves a thing in order to see it.
-  if is_handled { follows.push(Event { ..main, verb: :see, manner: none }) }
-
-  // Whoever hears a donkey and takes it for a ghost doesn't know about the donkey.
-  is_unwitting = main.verb == :hear and main.manner == :by_accident
-  if is_handled or (ways_to_know.any(way => main.verb.is_a_way_to(way)) and not is_unwitting) {
-    follows.push(event(main.actor, :know, main.object))
-  }
-
-  // To run a bath isn't to have one, and nor is making a stain.
-  can_be_had = main.verb != :turn_on and not main.object.is_a(:damage)
-  if can_be_had and ways_to_have.any(way => main.verb.is_a_way_to(way)) {
-    follows.push(Event { ..main, verb: :have, manner: none })
-  }
-
-  follows
-}
-
-// Who or what went somewhere, or was taken there.
-fn traveler(main: Event) -> Noun? {
-  if main.verb.is_a_way_to(:go) { return main.actor }
-  if ways_to_send.any(way => main.verb.is_a_way_to(way)) { main.object } else { none }
-}
-
-// What traveled comes from where it started. What's made comes from its maker, from where it was
-// made, and from what it was made with.
-fn origins(main: Event) -> List<Event> {
-  context = main.details.filter(detail => detail.role is :location | :source | :time)
-  if traveler(main) is some(moved) and main.detail(:source) is not none {
-    return [Event { actor: moved, verb: :exist, details: context }]
-  }
-
-  if not main.verb.is_a_way_to(:make) or main.object == :anything { return [] }
-  var product =
-    Event { actor: main.object, verb: :exist, details: context }.plus(:source, main.actor)
-  for detail in main.details {
-    if detail.role is :location | :instrument { product = product.plus(:source, detail.noun) }
-  }
-
-  // A crack or a stain is still there to be seen.
-  [if main.object.is_a(:damage) { product.plus(:time, :morning) } else { product }]
-}
-
-// What's taken from a place leaves it, and so does whoever takes it.
-fn departures(main: Event) -> List<Event> {
-  if not main.verb.is_a_way_to(:remove)
-      or not main.details.any(each => each.role == :source and each.noun.is_a(:place)) {
-    return []
-  }
-
-  details = main.details.filter(
-    each => each.role == :time or (each.role == :source and each.noun.is_a(:place))
-  )
-  [main.object, main.actor].map(leaver => Event { actor: leaver, verb: :leave, details })
-}
-
-// Those who took part were where it happened, and where it started if anything traveled. Other
-// sources aren't places: to protect a portrait from a fire doesn't put it in one.
-fn whereabouts(main: Event) -> List<Event> {
-  var sightings = List<(Noun, Noun)>()
-  for detail in main.details {
-    is_start =
-      detail.role == :source and traveler(main) is not none and not detail.noun.is_creature()
-    if detail.role != :location and not is_start { continue }
-    if main.verb.shape is :deed | :change { sightings.push((main.object, detail.noun)) }
-
-    // A bath stays where it is when it overflows into the hall.
-    if main.actor != :bath and (detail.noun.is_a(:place) or not main.verb.shape.has_object) {
-      sightings.push((main.actor, detail.noun))
-      if main.detail(:instrument) is some(used) { sightings.push((used, detail.noun)) }
-    }
-  }
-
-  // What was done at the stove in the kitchen puts the stove there too.
-  spots = main.details.filter(detail => detail.role == :location).map(detail => detail.noun)
-  for there in spots.filter(spot => spot.is_a(:place)) {
-    sightings += spots.filter(spot => not spot.is_a(:place)).map(spot => (spot, there))
-  }
-
-  if main.detail(:instrument) is some(used)
-      and carriers.has(used)
-      and traveler(main) is some(load) {
-    sightings.push((load, used))
-  }
-
-  times = main.details.filter(detail => detail.role == :time)
-  sightings
-    .filter(((who, _)) => who != :anything and not who.is_figment())
-    .map(((who, there)) => located(Event { actor: who, verb: :exist, details: times }, there))
-}
-
-// Everyone lives at the house and knows the others. The duchess owns what nobody else does,
-// unless she's in want of it, or someone wrote or knitted it.
-fn setting(facts: [Fact]) -> List<Event> {
-  nouns = present(facts)
-  people = nouns.filter(noun => noun.is_a(:person))
-  var events: List<Event> = [event(:house, :exist), event(:duchess, :own, :house)]
-  for person in people {
-    events.push(event(person, :exist).plus(:location, :house))
-    if person != :duchess { events.push(event(:duchess, :whose, person)) }
-    events += people.filter(other => other != person).map(other => event(person, :know, other))
-  }
-
-  for thing in nouns.filter(
-    noun => noun.is_a(:object) or noun.is_a(:pet) or noun.is_a(:farm_animal)
-  ) {
-    ruled_out_by = [
-      event(:person, :own, thing),
-      event(:duchess, :want, thing),
-      event(:person, :write, thing),
-      event(:person, :knit, thing),
-    ]
-    if not facts.any(fact => ruled_out_by.any(each => fact.statement.event.entails(each))) {
-      events.push(event(:duchess, :own, thing))
-    }
-  }
-
-  events
-}
-
-// A thing is whose it's meant for or who uses it, and a cage or a bowl is whose home it is.
-fn belongings(facts: [Fact]) -> List<Event> {
-  var events = List<Event>()
-  for fact in facts {
-    main = fact.statement.event
-    if main.verb.is_a_way_to(:use) { events.push_unique(event(main.actor, :whose, main.object)) }
-    if main.verb != :exist { continue }
-    for detail in main.details {
-      if detail.role == :sake { events.push_unique(event(detail.noun, :whose, main.actor)) }
-      if detail.role == :location and detail.noun.is_a(:container) and main.actor.is_a(:animal) {
-        events.push_unique(event(main.actor, :whose, detail.noun))
-      }
-    }
-  }
-
-  events
 }
