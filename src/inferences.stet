@@ -6,13 +6,19 @@ import ./verbs { Verb }
 
 // What follows from a beat, which is `statement` once it's staged.
 pub fn implications(beat: Beat, statement: Statement) -> List<Statement> {
-  involved = real_nouns(statement).map(noun => event(noun, :matter).stated())
-  match (beat.is_retold, beat.is_aim) {
-    (false, false) => consequences(statement) + involved
-    (false, true) => involved
-    (true, false) => awareness(statement.event)
-    (true, true) => []
-  }
+  aftermath(beat, statement) + involvement(beat, statement)
+}
+
+// Nothing has come of an aim yet. What came of a retold beat is on record from its first account.
+fn aftermath(beat: Beat, statement: Statement) -> List<Statement> {
+  if beat.is_aim { return [] }
+  if beat.is_retold { awareness(statement.event) } else { consequences(statement) }
+}
+
+// All that a beat names has a part in the chain there, unless the beat is only retold.
+fn involvement(beat: Beat, statement: Statement) -> List<Statement> {
+  if beat.is_retold { return [] }
+  real_nouns(statement).map(noun => event(noun, :matter).stated())
 }
 
 // To do something on purpose is to have wanted to. That goes for using its tool too.
