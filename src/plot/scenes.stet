@@ -1,9 +1,10 @@
 // The baffling scenes, and the reasons that someone might have to arrange one. Every scene has
 // several explanations, so having met it before doesn't give it away.
 import /src/nouns { Noun }
-import /src/statements { Detail, Event, Role, Statement, event }
-import /src/stories { Beat, Link, given, key, located, minor_key, retold, staged, step }
+import /src/statements { Detail, Event, Role, event }
+import /src/stories { Beat, Link, given, key, located, minor_key, retold, step }
 import /src/verbs { Verb }
+import ./aims
 import ./beginnings { loose }
 import ./casting { Casting, did, slipped }
 import ./mishaps { alarmed, cracked, deceived, missing, soaked, stained }
@@ -16,8 +17,9 @@ pub table Scene | sight: Str {
   goldfish      | "This morning the goldfish is swimming in the teapot, in the best of health."
 }
 
-// `props` are what the aim of the last deed was in, on or with, besides that deed's place and tool.
-data Plot { links: List<Link>, props: List<Detail> = [] }
+// `reasons` end with the motive for the `last` deed. `props` are what its aim was in, on or with,
+// besides that deed's place and tool.
+data Plot { reasons: List<Link>, last: Link, props: List<Detail> = [] }
 
 fn upon(thing: Noun) -> List<Detail> { [Detail { role: :location, noun: thing }] }
 
@@ -35,8 +37,9 @@ pub fn Scene.explain(self, edit cast: Casting) -> List<Link> {
     :goldfish => teapot_goldfish(edit cast, who)
   }
 
-  plot.links[plot.links.size - 1].beats += @on_show().map(each => step(each.plus(:time, :morning)))
-  with_aim_carried_out(plot.links, plot.props)
+  plot.last.beats += @on_show().map(each => step(each.plus(:time, :morning)))
+  motive = plot.reasons.pop() else panic("every last deed has a motive")
+  plot.reasons + aims.carried_out(motive, plot.last, plot.props)
 }
 
 // What the last deed left to be seen.
@@ -69,69 +72,6 @@ fn lying(thing: Noun, spots: [Noun], times: [Noun] = []) -> Event {
   there
 }
 
-// The last link is the means of doing what the one before it set out to do.
-fn with_aim_carried_out(take links: List<Link>, props: [Detail]) -> List<Link> {
-  last_deed = links[links.size - 1].main_key().event
-  there = links[links.size - 1].place else panic("the last deed is done somewhere")
-  tool = last_deed.detail(:instrument)
-  circumstances = upon(there) + props + (tool.map(used => using(used)) else [])
-  planned_in = links[links.size - 2].place
-  var motive = List<Beat>(), fuller_keys = List<Statement>()
-  var achieved = props
-    .filter(prop => prop.role == :instrument)
-    .map(prop => retold(did(last_deed.actor, :use, prop.noun)))
-  for beat in links[links.size - 2].beats {
-    deed = beat.statement.event
-    is_aim = deed.manner == :on_purpose
-    motive.push(Beat { ..beat, is_aim })
-    if is_aim {
-      achieved.push(
-        step(
-          if beat.kind == :key and tool is some(used) { deed.plus(:instrument, used) } else { deed }
-        )
-      )
-    }
-
-    // A guess that names the props too still establishes this link.
-    if beat.kind == :key and not props.is_empty() and aim_retold(beat, props) is some(guess) {
-      motive.push(Beat { ..guess, kind: :minor_key, is_aim })
-    }
-
-    // A deed is told in full where it's carried out, and a wish where it's made.
-    if aim_retold(beat, circumstances) is some(in_full) {
-      if beat.kind == :key {
-        fuller_keys.push(staged(in_full, if is_aim { there } else { planned_in }))
-      }
-
-      if is_aim { achieved.push(in_full) } else { motive.push(in_full) }
-    }
-  }
-
-  links[links.size - 2].beats = motive
-  links[links.size - 2].fuller_keys = fuller_keys
-  links[links.size - 1].beats += achieved
-  links
-}
-
-// What the beat has someone doing on purpose, or wanting to do, with these details too. It's none
-// for any other beat, and for one that only gets a prop ready, as climbing the piano does.
-fn aim_retold(beat: Beat, details: [Detail]) -> Beat? {
-  main = beat.statement.event
-  var aim = beat.statement.content else main
-  is_wish = main.verb == :want and aim.actor == main.actor
-  if not is_wish and main.manner != :on_purpose { return none }
-  if details.any(detail => detail.noun == aim.object) { return none }
-  for detail in details {
-    aim = if detail.role == :location {
-      located(aim, detail.noun)
-    } else {
-      aim.plus(detail.role, detail.noun)
-    }
-  }
-
-  if is_wish { retold(main, aim) } else { retold(aim) }
-}
-
 fn turned_statue(edit cast: Casting, who: Noun) -> Plot {
   (reasons, why, props): (List<Link>, Str, List<Detail>) = match cast.below(4) {
     0 => (
@@ -154,7 +94,7 @@ fn turned_statue(edit cast: Casting, who: Noun) -> Plot {
   last = finale("The {who} turned the statue with a {lever}, {why}.", :garden, [
     turning.plus(:instrument, lever),
   ])
-  Plot { links: reasons + [last], props }
+  Plot { reasons, last, props }
 }
 
 fn garden_piano(edit cast: Casting, who: Noun) -> Plot {
@@ -172,7 +112,7 @@ fn garden_piano(edit cast: Casting, who: Noun) -> Plot {
   wheeling = did(who, :put, :piano).plus(:source, :library).plus(:instrument, :trolley)
   last =
     finale("The {who} wheeled the piano to the garden on a trolley, {why}.", :garden, [wheeling])
-  Plot { links: reasons + [last], props }
+  Plot { reasons, last, props }
 }
 
 fn dressed_scarecrow(edit cast: Casting, who: Noun) -> Plot {
@@ -196,7 +136,7 @@ fn dressed_scarecrow(edit cast: Casting, who: Noun) -> Plot {
   ]
 
   last = finale("The {who} put the coat on the scarecrow, {why}.", :garden, deeds)
-  Plot { links: reasons + [last], props: upon_and_using(:scarecrow) + props }
+  Plot { reasons, last, props: upon_and_using(:scarecrow) + props }
 }
 
 fn stabled_portrait(edit cast: Casting, who: Noun) -> Plot {
@@ -218,7 +158,7 @@ fn stabled_portrait(edit cast: Casting, who: Noun) -> Plot {
   hanging = did(who, :put, :portrait).plus(:source, :hall)
   var last = finale("The {who} hung the portrait in the stable, {why}.", :stable, [hanging])
   last.beats += results
-  Plot { links: reasons + [last] }
+  Plot { reasons, last }
 }
 
 fn teapot_goldfish(edit cast: Casting, who: Noun) -> Plot {
@@ -248,7 +188,7 @@ fn teapot_goldfish(edit cast: Casting, who: Noun) -> Plot {
     given(event(:bowl, :exist).plus(:location, :library)),
   ]
 
-  Plot { links: reasons + [rehousing], props }
+  Plot { reasons, last: rehousing, props }
 }
 
 fn finale(take telling: Text, place: Noun, deeds: [Event]) -> Link {
