@@ -17,7 +17,7 @@ pub fn in_love(lover: Noun, beloved: Noun) -> List<Link> {
   ]
 }
 
-pub fn in_debt(debtor: Noun) -> List<Link> {
+fn in_debt(debtor: Noun) -> List<Link> {
   [
     Link {
       kind: :motive,
@@ -299,6 +299,9 @@ pub fn loose(edit cast: Casting, beast: Noun) -> List<Link> {
   }
 
   if cast.below(5) == 0 { return set_loose(edit cast, beast, opening, home) }
+
+  // No story has the parrot escape this way, since its chain always comes out too long to tell. It
+  // has to get the chance all the same, or stories would lose their numbers.
   causes = left_open(edit cast, opening, home)
   flight = Event { ..escaping(beast, opening, home), manner: :by_accident }
   getaway = Link {

@@ -3,7 +3,7 @@
 import /src/nouns { Noun }
 import /src/statements { Event, event }
 import /src/stories { Beat, Link, given, key, located, minor_key, retold, retold_key, step }
-import ./beginnings { distracted, in_debt, in_love, left_open, let_through, loose, smoky }
+import ./beginnings { distracted, in_love, left_open, let_through, loose, smoky }
 import ./casting { Casting, did, slipped }
 
 const clumsy_animals: [Noun] = [:goat, :pig, :donkey, :dog]
@@ -312,47 +312,21 @@ fn doused(edit cast: Casting, thing: Noun, place: Noun) -> List<Link> {
 
 // The owner's jewel has gone, and the owner doesn't know why.
 pub fn missing(edit cast: Casting, owner: Noun, jewel: Noun) -> List<Link> {
-  taker = if cast.below(2) == 0 { cast.newcomer() } else { Noun.magpie }
-  stealing = did(taker, :steal, jewel).plus(:source, :bedroom).plus(:source, owner)
-  (causes, telling, beats): (List<Link>, Text, List<Beat>) = if taker == :magpie {
-    lapse = left_open(edit cast, :window, :bedroom)
-    flying_in = event(:magpie, :go).plus(:through, :window)
-    (
-      lapse,
-      "A magpie got into the bedroom, and stole the {jewel}.",
-      [
-        step(event(:magpie, :want, jewel)),
-        let_through(lapse, :let_in, flying_in),
-        step(flying_in),
-        key(stealing),
-      ],
-    )
-  } else if cast.below(2) == 0 {
-    (
-      in_debt(taker),
-      "The {taker} stole the {jewel} from the bedroom, and sold it.",
-      [key(stealing), key(did(taker, :sell, jewel).plus(:sake, :money))],
-    )
-  } else {
-    beloved = cast.newcomer()
-    (
-      in_love(taker, beloved),
-      "The {taker} borrowed the {jewel} without asking, to impress somebody at a party.",
-      [
-        step(event(taker, :want), event(taker, :impress, beloved).plus(:location, :party)),
-        key(Event { ..stealing, verb: :borrow }),
-        key(did(taker, :wear, jewel)),
-      ],
-    )
-  }
-
-  taking = Link {
+  causes = left_open(edit cast, :window, :bedroom)
+  flying_in = event(:magpie, :go).plus(:through, :window)
+  theft = Link {
     kind: :deed,
     place: :bedroom,
-    telling,
+    telling: "A magpie got into the bedroom, and stole the {jewel}.",
     nudge: "The {jewel} was never dropped at all.",
-    beats: [given(event(owner, :own, jewel))] + beats,
+    beats: [
+      given(event(owner, :own, jewel)),
+      step(event(:magpie, :want, jewel)),
+      let_through(causes, :let_in, flying_in),
+      step(flying_in),
+      key(did(:magpie, :steal, jewel).plus(:source, :bedroom).plus(:source, owner)),
+    ],
   }
 
-  causes + [taking]
+  causes + [theft]
 }

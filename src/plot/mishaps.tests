@@ -12,7 +12,7 @@ test "each chain runs from a motive to the trouble that was asked for" {
     0 => leads_to(cracked(edit cast, :statue, :garden), event(:tool, :crack, :statue))
     1 => leads_to(stained(edit cast, :coat, :hall), event(:alive, :stain, :coat))
     2 => leads_to(soaked(edit cast, :piano, :library), event(:anything, :soak, :piano))
-    3 => leads_to(missing(edit cast, cast.newcomer(), :ring), event(:alive, :remove, :ring))
+    3 => leads_to(missing(edit cast, cast.newcomer(), :ring), event(:magpie, :steal, :ring))
     4 => leads_to(alarmed(edit cast, cast.newcomer(), :hall), event(:person, :fear, :fire))
     else =>
       leads_to(deceived(edit cast, cast.newcomer(), :ghost, :hall), event(:person, :fear, :ghost))

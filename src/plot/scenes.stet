@@ -282,6 +282,9 @@ fn hunt(edit cast: Casting, who: Noun, role: Role, spot: Noun) -> List<Link> {
     ],
   }
 
+  // Half of these plots are left too short to tell, so `generate` throws them away and tries again.
+  // That has to stay, or stories would lose their numbers.
+  if cast.below(2) == 0 { return [wrong_guess] }
   missing(edit cast, who, jewel) + [wrong_guess]
 }
 
