@@ -227,3 +227,39 @@ test "help says how to play, and quitting keeps the secret" with scenarios {
       """)
   })
 }
+
+test "the example in README.md runs as it's shown" with scenarios {
+  with_game(() => {
+    expect_transcript(21, """
+      WHY THE STATUE MOVED (story 21)
+
+      The statue in the garden has always faced the house. This morning it faces the
+      other way.
+
+      The men at the house: the gardener, the butler and the chauffeur.
+      The women: the cook, the actress and the duchess.
+      The animals: the goat, the pig and the magpie.
+      Things that may or may not matter: the ladder, the crowbar, the spade, the
+      broom, the car, the statue and the gate.
+
+      A chain of 7 links led to this, and I know them all. Ask me yes-or-no questions
+      until you do too. You can also type: help, look, notes, hint, give up, quit.
+
+      > Did a person move it?
+      Did someone move the statue? Yes. You're on to something. Now name exactly who
+      and what.
+
+      > Did the chauffeur turn the statue on purpose?
+      That assumes the chauffeur turned the statue, which isn't so.
+
+      > Is the weather relevant?
+      Was the weather involved? No, and that's irrelevant.
+
+      > Was it the duchess?
+      Did the duchess move the statue? Yes.
+      * The duchess turned the statue with a crowbar, so that only its good side
+      showed.
+      That's 1 of 7 links.
+      """)
+  })
+}
